@@ -1,0 +1,49 @@
+import ./tempo { Mark }
+
+fn fast_then_slow(is_gradual: Bool) -> TempoMap {
+  TempoMap {
+    marks: [Mark { bar: 1, beats: 4, bpm: 120, is_gradual }, Mark { bar: 4, beats: 3, bpm: 60 }],
+  }
+}
+
+test "bars follow a change of tempo and meter" {
+  clock = Clock(fast_then_slow(false), 5)
+  expect clock.measures.map(measure => measure.start / second) == [0, 2, 4, 6, 9]
+  expect clock.measure(2).start_of(2) == 2_500_000
+  expect clock.measure(4).end_of(2) == 8 * second
+  expect clock.length() == 12 * second
+}
+
+test "a ritardando slows each bar until the next mark" {
+  clock = Clock(fast_then_slow(true), 5)
+  expect clock.measures.map(measure => Int(measure.bpm)) == [120, 100, 80, 60, 60]
+  expect clock.measure(4).start == 7_400_000
+}
+
+test "a beat that the bar doesn't have counts as its last" {
+  expect Clock(fast_then_slow(false), 4).measure(4).start_of(4) == 8 * second
+}
+
+test "a time outside the piece is its first or last beat" {
+  clock = Clock(fast_then_slow(false), 5)
+  expect clock.position_at(-5 * second) == (1, 1)
+  expect clock.position_at(12 * second) == (5, 3)
+}
+
+test "a mark replaces the one in its bar, and the opening mark can't be removed" {
+  var tempo = fast_then_slow(false)
+  tempo.set(Mark { bar: 4, beats: 5, bpm: 70 })
+  tempo.set(Mark { bar: 2, beats: 2, bpm: 90 })
+  expect tempo.marks.map(mark => Int(mark.bpm)) == [120, 90, 70]
+  for bar in [1, 2, 5] { tempo.remove(bar) }
+  expect tempo.marks.map(mark => Int(mark.bar)) == [1, 4]
+}
+
+test "a beat's time leads back to that beat" (marks: List<Mark>, bar: Bar, beat: Beat) {
+  var tempo = TempoMap.steady(4, 100)
+  for mark in marks { tempo.set(mark) }
+  clock = Clock(tempo, bar)
+  measure = clock.measure(bar)
+  expect clock.position_at(measure.start_of(beat)) == (bar, min(beat, measure.beats))
+  expect clock.position_at(measure.end_of(beat) - 1) == (bar, min(beat, measure.beats))
+}

@@ -1,0 +1,67 @@
+// A score's tempo marks, and the meter and the speed that they give each bar.
+import json { Json }
+
+pub type Bar = Int where 1 <= it <= 9999, "Bars are numbered from 1 to 9999."
+pub type Beat = Int where 1 <= it <= 32, "A bar has from 1 to 32 beats."
+pub type Bpm = Int where 10 <= it <= 600, "A tempo is from 10 to 600 beats a minute."
+
+// A gradual mark is an accelerando or a ritardando, which moves evenly to the next mark's tempo.
+pub data Mark is Json { bar: Bar, beats: Beat, bpm: Bpm, is_gradual: Bool = false }
+
+pub data TempoMap is Json { marks: List<Mark> }
+  where marks.size > 0 and marks[0].bar == 1 and are_in_order(marks)
+
+fn are_in_order(marks: [Mark]) -> Bool {
+  every later in 0..marks.size {
+    every earlier in 0..later { marks[earlier].bar < marks[later].bar }
+  }
+}
+
+pub fn TempoMap.steady(beats: Beat, bpm: Bpm) -> TempoMap {
+  TempoMap { marks: [Mark { bar: 1, beats, bpm }] }
+}
+
+// Returns the position of the mark that's in force, which is the latest one up to this bar.
+fn TempoMap.in_force(self, bar: Bar) -> Size {
+  claim result < @marks.size and @marks[result].bar <= bar
+  claim every mark in @marks { mark.bar <= @marks[result].bar or mark.bar > bar }
+
+  @marks.find_last_where(mark => mark.bar <= bar) else panic("bar 1 always has a mark")
+}
+
+pub fn TempoMap.beats_in(self, bar: Bar) -> Beat { @marks[@in_force(bar)].beats }
+
+pub fn TempoMap.bpm_in(self, bar: Bar) -> Bpm {
+  spec written = @marks[@in_force(bar)]
+  spec target = @marks.get(@in_force(bar) + 1) else written
+  claim if not written.is_gradual or written.bar == bar { result == written.bpm }
+  claim min(written.bpm, target.bpm) <= result <= max(written.bpm, target.bpm)
+
+  position = @in_force(bar)
+  mark = @marks[position]
+  next = @marks.get(position + 1) else return mark.bpm
+  if not mark.is_gradual { return mark.bpm }
+  mark.bpm + (next.bpm - mark.bpm) * (bar - mark.bar) / (next.bar - mark.bar)
+}
+
+// Adds a mark, in place of any that its bar had.
+pub fn TempoMap.set(edit self, mark: Mark) {
+  claim @marks.has(mark)
+
+  position = @in_force(mark.bar)
+
+  // allow(slow-guard): A score has few marks, and they change one at a time.
+  if @marks[position].bar == mark.bar {
+    @marks[position] = mark
+  } else {
+    @marks.insert(position + 1, mark)
+  }
+}
+
+// The opening mark stays, since every bar needs a tempo.
+pub fn TempoMap.remove(edit self, bar: Bar) {
+  position = @in_force(bar)
+
+  // allow(slow-guard): A score has few marks, and they change one at a time.
+  if position > 0 and @marks[position].bar == bar { _ = @marks.remove(position) }
+}
