@@ -1,0 +1,37 @@
+// Small problems for tests. Players walk a meter a second, and change sticks in two seconds.
+import ./clock { Clock }
+import ./floor { Length, Spot }
+import ./hall { Hall, Placement }
+import ./problem { Cue, Limits, Problem }
+import ./score { Hands, Passage, Sticks }
+import ./tempo { Bar, TempoMap }
+
+pub const limits = Limits { pace: 100, change_ms: 2000, reach: 100 }
+
+// The drum and the block are neighbors, and the gong is six meters from the drum.
+pub fn small_hall() -> Hall {
+  placements: List<Placement> = [place("Drum", 100), place("Block", 260), place("Gong", 700)]
+  Hall { name: "Hall", width: 1000, depth: 500, placements }
+}
+
+pub fn place(instrument: Str, x: Length) -> Placement {
+  Placement { instrument, spot: Spot { x, y: 200 } }
+}
+
+// `from` and `to` are seconds, since each bar is one beat at 60.
+pub fn cue_on(
+  instrument: Str,
+  from: Int,
+  to: Bar,
+  hands: Hands = 2,
+  sticks: Sticks = :snare_sticks,
+  pin: Size? = none,
+) -> Cue {
+  passage = Passage { id: 0, first_bar: from + 1, last_bar: to, instrument, sticks, hands, pin }
+  Cue(passage, Clock(TempoMap.steady(1, 60), to))
+}
+
+pub fn problem_of(players: Size, take cues: List<Cue>) -> Problem {
+  for id, edit cue in cues { cue.passage.id = id }
+  Problem { cues: cues.sorted_by(cue => cue.start), hall: small_hall(), players, limits }
+}

@@ -1,0 +1,99 @@
+// What has to be shared out on one night, and the rules that say what players can do.
+import json { Json }
+import ./clock { Clock }
+import ./floor { Pace, Spot, squared_distance, walk_time }
+import ./hall { Hall }
+import ./score { Passage }
+
+pub type Reach = Int where 30 <= it <= 200
+pub type Milliseconds = Int where 0 <= it <= 60_000
+
+// `reach` is how far a player can stand from the center of an instrument and still play it.
+pub data Limits is Json { pace: Pace = 120, change_ms: Milliseconds = 1500, reach: Reach = 100 }
+
+pub fn Limits.change_time(self) -> Int { @change_ms * 1000 }
+
+// A cue is a passage with its times worked out.
+pub data Cue { passage: Passage, start: Int, end: Int } where 0 <= start < end
+
+pub fn Cue.new(passage: Passage, clock: Clock) -> Cue {
+  require passage.last_bar <= clock.measures.size
+
+  last = clock.measure(passage.last_bar)
+  start = clock.measure(passage.first_bar).start_of(passage.first_beat)
+  Cue { passage, start, end: last.end_of(passage.last_beat else last.beats) }
+}
+
+pub fn Cue.overlaps(self, other: Cue) -> Bool { @start < other.end and other.start < @end }
+pub fn Cue.is_sounding(self, time: Int) -> Bool { @start <= time < @end }
+
+pub data Problem { cues: List<Cue>, hall: Hall, players: Size, limits: Limits }
+
+pub table Grip | hands: Int | label: Str {
+  right        | 1          | "right hand"
+  left         | 1          | "left hand"
+  both         | 2          | "both hands"
+}
+
+pub fn Grip.shares_a_hand(self, other: Grip) -> Bool {
+  self == other or self == :both or other == :both
+}
+
+// An entry says who plays a cue, on which of the hall's placements, standing where, and with which
+// hands. The player stays on that spot until the cue ends.
+pub data Entry { cue: Cue, player: Size, placement: Size, spot: Spot, grip: Grip }
+
+// Says whether the entry could be played if it were the only one.
+pub fn Problem.allows(self, entry: Entry) -> Bool {
+  passage = entry.cue.passage
+  placement = @hall.placements.get(entry.placement) else return false
+  entry.player < @players
+    and entry.player == (passage.pin else entry.player)
+    and entry.grip.hands == passage.hands
+    and placement.instrument == passage.instrument
+    and squared_distance(entry.spot, placement.spot) <= @limits.reach * @limits.reach
+}
+
+// What a player has to do between two entries, and the time that the music leaves for it.
+pub data Transition { walk: Int, change: Int, gap: Int }
+
+pub fn Transition.new(first: Entry, next: Entry, limits: Limits) -> Transition {
+  must_change =
+    first.grip.shares_a_hand(next.grip) and first.cue.passage.sticks != next.cue.passage.sticks
+
+  Transition {
+    walk: walk_time(first.spot, next.spot, limits.pace),
+    change: if must_change { limits.change_time() } else { 0 },
+    gap: next.cue.start - first.cue.end,
+  }
+}
+
+// Sticks lie on trays, so the time to change them is added to the walk.
+pub fn Transition.spare(self) -> Int { @gap - @walk - @change }
+
+pub type Clash = instrument_taken | spot_taken | hands_full | out_of_reach | too_late(Transition)
+
+// Returns the reason why two entries can't both be played, if there is one.
+pub fn clash(a: Entry, b: Entry, limits: Limits) -> Clash? {
+  if a.cue.overlaps(b.cue) { return clash_at_once(a, b) }
+  if a.player != b.player { return none }
+  between = if a.cue.end <= b.cue.start {
+    Transition(a, b, limits)
+  } else {
+    Transition(b, a, limits)
+  }
+
+  if between.spare() < 0 { :too_late(between) } else { none }
+}
+
+fn clash_at_once(a: Entry, b: Entry) -> Clash? {
+  if a.player == b.player {
+    if a.grip.shares_a_hand(b.grip) { return :hands_full }
+    if a.spot != b.spot { return :out_of_reach }
+  } else {
+    if a.placement == b.placement { return :instrument_taken }
+    if a.spot == b.spot { return :spot_taken }
+  }
+
+  none
+}

@@ -1,0 +1,36 @@
+// The passages that the stage manager enters.
+import json { Json }
+import ./tempo { Bar, Beat }
+
+pub type Hands = Int where 1 <= it <= 2
+
+pub table Sticks  | label: Str {
+  snare_sticks    | "snare sticks"
+  hard_mallets    | "hard mallets"
+  medium_mallets  | "medium mallets"
+  soft_mallets    | "soft mallets"
+  brass_mallets   | "brass mallets"
+  timpani_mallets | "timpani mallets"
+  large_beater    | "large beater"
+  triangle_beater | "triangle beater"
+  hammers         | "hammers"
+  brushes         | "brushes"
+  bow             | "bow"
+  bare_hands      | "bare hands"
+}
+
+pub Sticks is Json
+
+// A passage lasts from the start of its first beat to the end of its last. With no `last_beat`, it
+// runs to the bar line. `pin` is the position of the only player who may be given it.
+pub data Passage is Json {
+  key id: Int,
+  first_bar: Bar,
+  first_beat: Beat = 1,
+  last_bar: Bar,
+  last_beat: Beat? = none,
+  instrument: Text,
+  sticks: Sticks,
+  hands: Hands,
+  pin: Size? = none,
+} where first_bar < last_bar or (first_bar == last_bar and first_beat <= (last_beat else 32))
