@@ -1,0 +1,18 @@
+import ./examples { cue_on, problem_of }
+
+test "a player stands behind an instrument, or between it and its neighbor" {
+  found =
+    options(problem_of(1, [cue_on("Drum", 0, 1), cue_on("Gong", 1, 2), cue_on("Anvil", 2, 3)]))
+  expect found[0].map(entry => entry.spot) == [Spot { x: 100, y: 130 }, Spot { x: 180, y: 140 }]
+  expect found[1].map(entry => entry.spot) == [Spot { x: 700, y: 130 }]
+  expect found[2].is_empty()
+}
+
+test "two instruments are neighbors up to twice the reach apart" (x: u8, y: u8) {
+  (a, b) = (Spot { x: 400, y: 400 }, Spot { x: 200 + Int(x), y: 300 + Int(y) })
+  between = spot_between(a, b, 100)
+  if distance(a, b) < 199 { expect between is not none }
+  if distance(a, b) > 200 { expect between is none }
+}
+
+expect spot_between(Spot { x: 0, y: 90 }, Spot { x: 200, y: 90 }, 100) == Spot { x: 100, y: 90 }

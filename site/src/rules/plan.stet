@@ -1,0 +1,129 @@
+// A plan says who plays each cue. The search only proposes one. Nothing gets into a Plan without
+// passing the checks here, and promises.stet proves what follows from them.
+import ./problem { Entry, Problem, clash }
+
+// There's one item in `entries` for each cue, which is none if that cue is uncovered.
+pub type Plan { pub readonly problem: Problem, pub readonly entries: List<Entry?> }
+  claim @entries.size == @problem.cues.size
+  claim every i in 0..@entries.size {
+    if @entries[i] is some(entry) { entry.cue == @problem.cues[i] and @problem.allows(entry) }
+  }
+  claim every i in 0..@entries.size {
+    every j in 0..@entries.size {
+      if i != j and @entries[i] is some(a) and @entries[j] is some(b) {
+        clash(a, b, @problem.limits) is none
+      }
+    }
+  }
+
+// Takes as much of the proposal as keeps the rules, and fills any gaps from each cue's options.
+// Pinned cues go first, so that nothing else can crowd them out.
+pub fn Plan.new(problem: Problem, options: [List<Entry>], proposal: [Entry?]) -> Plan {
+  require options.size == problem.cues.size and proposal.size == problem.cues.size
+  claim result.problem == problem
+
+  // A cue is uncovered only if none of its options can be added.
+  claim every cue in 0..options.size {
+    if result.entries[cue] is none { options[cue].all(entry => not result.fits(cue, entry)) }
+  }
+
+  // A pinned cue is uncovered only if other pins are in the way of all its options.
+  claim every cue in 0..options.size {
+    if result.entries[cue] is none and is_pinned(problem, cue) {
+      options[cue].all(entry => not result.suits(cue, entry) or result.pin_blocks(entry))
+    }
+  }
+
+  var plan = Plan { problem, entries: List.filled(problem.cues.size, none) }
+  plan.settle(options, proposal, pinned: true)
+  plan.settle(options, proposal, pinned: false)
+  plan
+}
+
+fn is_pinned(problem: Problem, cue: Size) -> Bool { problem.cues[cue].passage.pin is not none }
+
+fn Plan.suits(self, cue: Size, entry: Entry) -> Bool {
+  entry.cue == @problem.cues[cue] and @problem.allows(entry)
+}
+
+fn Plan.fits(self, cue: Size, entry: Entry) -> Bool {
+  @suits(cue, entry)
+    and not @entries.any(
+      held => held is some(other) and clash(entry, other, @problem.limits) is not none
+    )
+}
+
+spec fn Plan.pin_blocks(self, entry: Entry) -> Bool {
+  any i in 0..@entries.size {
+    is_pinned(@problem, i)
+      and @entries[i] is some(other)
+      and clash(entry, other, @problem.limits) is not none
+  }
+}
+
+spec fn Plan.is_settled(self, cue: Size, choices: [Entry]) -> Bool {
+  @entries[cue] is not none or choices.all(entry => not @fits(cue, entry))
+}
+
+// The only change is that some more cues are covered, all of them pinned or else all unpinned.
+spec fn Plan.extends(self, earlier: Plan, pinned: Bool) -> Bool {
+  identical(@problem, earlier.problem) and every i in 0..@entries.size {
+    identical(@entries[i], earlier.entries[i])
+      or (earlier.entries[i] is none and is_pinned(@problem, i) == pinned)
+  }
+}
+
+// Covers the cues that are pinned, or else those that aren't.
+fn Plan.settle(edit self, options: [List<Entry>], proposal: [Entry?], pinned: Bool) {
+  require options.size == @entries.size and proposal.size == @entries.size
+  claim @extends(old self, pinned)
+  claim every cue in 0..options.size {
+    if is_pinned(@problem, cue) == pinned { @is_settled(cue, options[cue]) }
+  }
+
+  for cue, proposed in proposal {
+    invariant @extends(old self, pinned)
+
+    if is_pinned(@problem, cue) == pinned and proposed is some(entry) { @cover(cue, [entry]) }
+  }
+
+  for cue, choices in options {
+    invariant @extends(old self, pinned)
+    invariant every done in 0..cue {
+      if is_pinned(@problem, done) == pinned { @is_settled(done, options[done]) }
+    }
+
+    if is_pinned(@problem, cue) == pinned { @cover(cue, choices) }
+  }
+}
+
+// Gives an uncovered cue the first of these entries that fits.
+fn Plan.cover(edit self, cue: Size, choices: [Entry]) {
+  require cue < @entries.size
+
+  if @entries[cue] is not none { return }
+  chosen = choices.find_where(entry => @fits(cue, entry)) else return
+  @entries[cue] = choices[chosen]
+}
+
+// Returns the positions of the cues that this player has, or for none, those that nobody has.
+pub fn Plan.cues_of(self, player: Size?) -> List<Size> {
+  claim every cue in 0..@entries.size {
+    result.count(listed => listed == cue) == if @entries[cue]?.player == player { 1 } else { 0 }
+  }
+
+  claim every cue in result { cue < @entries.size }
+
+  var found = List<Size>()
+  for cue, entry in @entries {
+    if entry?.player == player { found.push(cue) }
+  }
+
+  found
+}
+
+pub fn Plan.uncovered(self) -> List<Size> { @cues_of(none) }
+
+pub fn Plan.part(self, player: Size) -> List<Entry> {
+  @cues_of(player).filter_map(cue => @entries[cue])
+}
