@@ -35,3 +35,31 @@ pub fn problem_of(players: Size, take cues: List<Cue>) -> Problem {
   for id, edit cue in cues { cue.passage.id = id }
   Problem { cues: cues.sorted_by(cue => cue.start), hall: small_hall(), players, limits }
 }
+
+type Instrument = drum | block | gong
+type Second = Int where 0 <= it <= 14
+type Seconds = Int where 1 <= it <= 5
+type FirstTwo = Int where 0 <= it <= 1
+
+// A cue for generated tests, with so few values that cues often get in each other's way.
+pub data Sketch {
+  instrument: Instrument,
+  start: Second,
+  length: Seconds,
+  hands: Hands,
+  has_brushes: Bool,
+  is_pinned: Bool,
+  pin: FirstTwo?,
+}
+
+pub fn sketched(sketches: [Sketch], has_duplicate: Bool) -> Problem {
+  var problem = problem_of(2, sketches.map(sketch => sketch.cue()))
+  if has_duplicate { problem.hall.placements.push(place("Block", 850)) }
+  problem
+}
+
+fn Sketch.cue(self) -> Cue {
+  name = ["Drum", "Block", "Gong"][Int(@instrument)]
+  sticks = if @has_brushes { Sticks.brushes } else { Sticks.snare_sticks }
+  cue_on(name, @start, @start + @length, @hands, sticks, if @is_pinned { @pin } else { none })
+}

@@ -1,0 +1,115 @@
+// Which options of later cues each choice rules out, as sets of bits for the search.
+import ./floor { Spot, walk_time }
+import ./problem { Entry, Problem, clash }
+
+const word_size = 30
+
+// Each cue has a run of words, with a bit for each of its options. A Blocked begins at the first
+// word of the next cue to be decided, and never ends in a zero, so equal sets are equal lists.
+pub type Blocked = List<u32>
+
+pub type Conflicts {
+  first_word: List<Int>,  // There's one for each cue, and one more for the end.
+  every_option: List<u32>,
+  ruled_out: List<List<Blocked>>,
+}
+
+// The cues have to be in order of their starts.
+pub fn Conflicts.new(problem: Problem, options: [List<Entry>]) -> Conflicts {
+  var conflicts = Conflicts { first_word: [0], every_option: [], ruled_out: [] }
+  for choices in options {
+    add_words(edit conflicts.every_option, choices, _ => true)
+    conflicts.first_word.push(conflicts.every_option.size)
+  }
+
+  longest = longest_transition(problem, options)
+  for i, choices in options {
+    horizon = problem.cues[i].end + longest
+    near = options[i + 1..problem.cues.partition_point(cue => cue.start < horizon)]
+    conflicts.ruled_out.push(choices.map(entry => blocked_by(entry, near, problem)))
+  }
+
+  conflicts
+}
+
+// No two cues that are further apart than this can be in each other's way.
+fn longest_transition(problem: Problem, options: [List<Entry>]) -> Int {
+  spots = Set<Spot>.of(options.flat_map(choices => choices.map(entry => entry.spot)))
+  var longest = 0
+  for from in spots {
+    for to in spots {
+      longest = max(longest, walk_time(from, to, problem.limits.pace))
+    }
+  }
+
+  longest + problem.limits.change_time()
+}
+
+fn blocked_by(entry: Entry, later: [List<Entry>], problem: Problem) -> Blocked {
+  var words = Blocked()
+  for choices in later {
+    add_words(edit words, choices, other => clash(entry, other, problem.limits) is not none)
+  }
+
+  while words.last() == 0 { words.pop() }
+  words
+}
+
+fn add_words(edit words: List<u32>, choices: [Entry], is_set: fn(Entry) -> Bool) {
+  for chunk in choices.chunks(word_size) {
+    var word = u32(0)
+    for bit, entry in chunk {
+      if is_set(entry) { word |= u32(1) << bit }
+    }
+
+    words.push(word)
+  }
+}
+
+pub fn is_blocked(blocked: [u32], option: Size) -> Bool {
+  word = blocked.get(option / word_size) else return false
+  ((word >> (option % word_size)) & 1) == 1
+}
+
+// Returns what's blocked once this cue has been decided. A choice of none leaves it uncovered.
+pub fn Conflicts.after(self, blocked: [u32], cue: Size, choice: Size?) -> Blocked {
+  passed = min(blocked.size, @first_word[cue + 1] - @first_word[cue])
+  var words: Blocked = blocked[passed..]
+  option = choice else return words
+  for i, word in @ruled_out[cue][option] {
+    if i < words.size { words[i] |= word } else { words.push(word) }
+  }
+
+  words
+}
+
+// Adds up the weights of the cues from `next` on that have had all their options blocked.
+pub fn Conflicts.doomed(self, blocked: [u32], next: Size, weights: [Int]) -> Int {
+  base = @first_word[next]
+  var total = 0
+  for cue in next..weights.size {
+    (from, to) = (@first_word[cue], @first_word[cue + 1])
+    if to - base > blocked.size { break }
+    if every word in from..to { blocked[word - base] == @every_option[word] } {
+      total += weights[cue]
+    }
+  }
+
+  total
+}
+
+// A run of cues in which no choice can block anything that comes after the run.
+pub data Scene { from: Size, to: Size }
+
+pub fn Conflicts.scenes(self) -> List<Scene> {
+  var scenes = List<Scene>(), furthest = 0
+  for cue, sets in @ruled_out {
+    next = @first_word[cue + 1]
+    for words in sets { furthest = max(furthest, next + words.size) }
+    if furthest <= next {
+      scenes.push(Scene { from: scenes.last()?.to else 0, to: cue + 1 })
+    }
+  }
+
+  scenes
+}

@@ -1,0 +1,158 @@
+// Looks for the sharing that leaves the fewest cues uncovered.
+//
+// It goes through the cues in order, and keeps the most promising ways to have shared them so far.
+// Two ways that block the same later options have the same future, so only the better is kept.
+// That merges so many that the search can usually tell that nothing it dropped could have won.
+import ./conflicts { Blocked, Conflicts, Scene, is_blocked }
+import ./effort
+import ./options { options }
+import ./plan { Plan }
+import ./problem { Entry, Problem }
+
+// A scene is searched again, keeping more ways, until its answer is certain or would take more
+// steps than the budget.
+const first_width = 12
+const usual_budget = 120_000
+
+// `is_best` says that no other choice among the options covers more.
+pub data Solution { plan: Plan, is_best: Bool }
+
+// One way to share a scene's cues so far. `least_loss` adds to its `loss` the later cues that it
+// has made impossible.
+data Way {
+  parent: Size = 0,
+  choice: Size? = none,
+  blocked: Blocked = [],
+  loss: Int = 0,
+  least_loss: Int = 0,
+  effort: Int = 0,
+}
+
+// The cue and the option that each player had last.
+type Latest = List<(Size, Size)?>
+
+data Outcome { choices: List<Size?>, latest: Latest, loss: Int, is_best: Bool }
+
+data Search {
+  problem: Problem,
+  options: List<List<Entry>>,
+  conflicts: Conflicts,
+  weights: List<Int>,
+}
+
+// The cues have to be in order of their starts.
+pub fn solve(problem: Problem, budget: Int = usual_budget) -> Solution {
+  claim result.plan.problem == problem
+
+  search = Search(problem)
+  var latest: Latest = List.filled(problem.players, none)
+  var proposal = List<Entry?>(), is_best = true
+  for scene in search.conflicts.scenes() {
+    outcome = search.share_scene(scene, latest, budget)
+    for i, choice in outcome.choices {
+      proposal.push(choice.map(option => search.options[scene.from + i][option]))
+    }
+
+    is_best = is_best and outcome.is_best
+    latest = outcome.latest
+  }
+
+  Solution { plan: Plan(problem, search.options, proposal), is_best }
+}
+
+fn Search.new(problem: Problem) -> Search {
+  all = options(problem)
+
+  // One pin outweighs all the other cues, and a cue with no options is lost in any case.
+  weights = List.filled_by(all.size, cue => {
+    if all[cue].is_empty() { return 0 }
+    if problem.cues[cue].passage.pin is none { 1 } else { all.size }
+  })
+
+  Search { problem, conflicts: Conflicts(problem, all), options: all, weights }
+}
+
+fn Search.share_scene(self, scene: Scene, latest: Latest, budget: Int) -> Outcome {
+  steps_for_each_way = @options[scene.from..scene.to].sum(choices => choices.size + 1)
+  var best = @sweep(scene, latest, first_width), width = first_width * 4
+  while not best.is_best and width * steps_for_each_way <= budget {
+    wider = @sweep(scene, latest, width)
+    if wider.loss <= best.loss { best = wider }
+    width *= 4
+  }
+
+  best
+}
+
+fn Search.sweep(self, scene: Scene, start: Latest, width: Int) -> Outcome {
+  var layers: List<List<Way>> = [[Way {}]]
+  var latest: List<Latest> = [start]
+  var least_dropped: Int? = none
+  for cue in scene.from..scene.to {
+    var ways = @branch(layers[layers.size - 1], latest, cue)
+    if ways.get(width) is some(dropped) {
+      least_dropped = min(dropped.least_loss, least_dropped else dropped.least_loss)
+    }
+
+    ways.truncate(width)
+    latest = ways.map(way => @latest_after(latest[way.parent], cue, way.choice))
+    layers.push(ways)
+  }
+
+  loss = layers[layers.size - 1][0].loss
+  Outcome {
+    choices: trace_back(layers),
+    latest: latest[0],
+    loss,
+    is_best: loss <= (least_dropped else loss),
+  }
+}
+
+// Returns every different way to go on through one more cue, with the best first.
+fn Search.branch(self, ways: [Way], latest: [Latest], cue: Size) -> List<Way> {
+  var found = Map<Blocked, Way>()
+  for parent, way in ways {
+    for option, entry in @options[cue] {
+      if is_blocked(way.blocked, option) { continue }
+      previous = latest[parent][entry.player].map(((earlier, chosen)) => @options[earlier][chosen])
+      added = effort.to_play(entry, previous, @problem)
+      keep_better(edit found, @extend(way, parent, cue, option, added))
+    }
+
+    keep_better(
+      edit found,
+      @extend(way, parent, cue, none, effort.to_leave_out(@problem.cues[cue])),
+    )
+  }
+
+  found.values().sorted_by(way => way.rank())
+}
+
+fn Search.extend(self, way: Way, parent: Size, cue: Size, choice: Size?, added_effort: Int) -> Way {
+  blocked = @conflicts.after(way.blocked, cue, choice)
+  loss = if choice is none { way.loss + @weights[cue] } else { way.loss }
+  least_loss = loss + @conflicts.doomed(blocked, cue + 1, @weights)
+  Way { parent, choice, blocked, loss, least_loss, effort: way.effort + added_effort }
+}
+
+fn Way.rank(self) -> (Int, Int) { (@least_loss, @effort) }
+
+fn keep_better(edit found: Map<Blocked, Way>, take way: Way) {
+  if found.get(way.blocked) is some(rival) and rival.rank() <= way.rank() { return }
+  found[copy way.blocked] = way
+}
+
+fn Search.latest_after(self, take latest: Latest, cue: Size, choice: Size?) -> Latest {
+  if choice is some(option) { latest[@options[cue][option].player] = (cue, option) }
+  latest
+}
+
+fn trace_back(layers: [List<Way>]) -> List<Size?> {
+  var choices = List<Size?>(), position = 0
+  for ways in reverse layers[1..] {
+    choices.push(ways[position].choice)
+    position = ways[position].parent
+  }
+
+  choices.reversed()
+}
