@@ -1,4 +1,5 @@
 // Small problems for tests. Players walk a meter a second, and change sticks in two seconds.
+import random
 import ./clock { Clock }
 import ./floor { Length, Spot }
 import ./hall { Hall, Placement }
@@ -62,4 +63,18 @@ fn Sketch.cue(self) -> Cue {
   name = ["Drum", "Block", "Gong"][Int(@instrument)]
   sticks = if @has_brushes { Sticks.brushes } else { Sticks.snare_sticks }
   cue_on(name, @start, @start + @length, @hands, sticks, if @is_pinned { @pin } else { none })
+}
+
+// A cue comes every three seconds or so, which is more than the two players can keep up with.
+pub fn crowded(seed: Int, count: Size) -> Problem {
+  var rng = random.new(seed), cues = List<Cue>()
+  for i in 0..count {
+    name = ["Drum", "Block", "Gong"][rng.below(3)]
+    start = 3 * i + rng.below(3)
+    cues.push(
+      cue_on(name, start, start + 1 + rng.below(6), 1 + rng.below(2), Sticks.all[rng.below(2)])
+    )
+  }
+
+  problem_of(2, cues)
 }

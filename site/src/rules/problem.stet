@@ -18,6 +18,7 @@ pub data Cue { passage: Passage, start: Int, end: Int } where 0 <= start < end
 
 pub fn Cue.new(passage: Passage, clock: Clock) -> Cue {
   require passage.last_bar <= clock.measures.size
+  claim result.passage == passage
 
   last = clock.measure(passage.last_bar)
   start = clock.measure(passage.first_bar).start_of(passage.first_beat)

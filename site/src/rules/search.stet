@@ -14,6 +14,9 @@ import ./problem { Entry, Problem }
 const first_width = 12
 const usual_budget = 120_000
 
+// Cues that are lost within this many of each other probably have the same cause.
+const close_together = 3
+
 // `is_best` says that no other choice among the options covers more.
 pub data Solution { plan: Plan, is_best: Bool }
 
@@ -31,7 +34,8 @@ data Way {
 // The cue and the option that each player had last.
 type Latest = List<(Size, Size)?>
 
-data Outcome { choices: List<Size?>, latest: Latest, loss: Int, is_best: Bool }
+// No way to share the scene loses less than `floor`.
+data Outcome { choices: List<Size?>, latest: Latest, loss: Int, floor: Int }
 
 data Search {
   problem: Problem,
@@ -53,7 +57,7 @@ pub fn solve(problem: Problem, budget: Int = usual_budget) -> Solution {
       proposal.push(choice.map(option => search.options[scene.from + i][option]))
     }
 
-    is_best = is_best and outcome.is_best
+    is_best = is_best and outcome.loss == outcome.floor
     latest = outcome.latest
   }
 
@@ -75,13 +79,40 @@ fn Search.new(problem: Problem) -> Search {
 fn Search.share_scene(self, scene: Scene, latest: Latest, budget: Int) -> Outcome {
   steps_for_each_way = @options[scene.from..scene.to].sum(choices => choices.size + 1)
   var best = @sweep(scene, latest, first_width), width = first_width * 4
-  while not best.is_best and width * steps_for_each_way <= budget {
+  while best.floor < best.loss and width * steps_for_each_way <= budget {
+    // The whole scene can't lose less than its pieces do, when each is played by itself.
+    pieces = split_between_losses(scene, best.choices)
+    if pieces.size > 1 {
+      best.floor = max(best.floor, pieces.sum(piece => @sweep(piece, latest, width).floor))
+      if best.floor == best.loss { break }
+    }
+
     wider = @sweep(scene, latest, width)
+    floor = max(best.floor, wider.floor)
     if wider.loss <= best.loss { best = wider }
+    best.floor = floor
     width *= 4
   }
 
   best
+}
+
+// Cuts a scene halfway between each two uncovered cues that aren't close together.
+fn split_between_losses(scene: Scene, choices: [Size?]) -> List<Scene> {
+  var pieces = List<Scene>(), from = scene.from
+  var previous: Int? = none
+  for cue in scene.from..scene.to {
+    if choices[cue - scene.from] is not none { continue }
+    if previous is some(lost) and cue - lost > close_together {
+      halfway = (lost + cue + 1) / 2
+      pieces.push(Scene { from, to: halfway })
+      from = halfway
+    }
+
+    previous = cue
+  }
+
+  pieces + [Scene { from, to: scene.to }]
 }
 
 fn Search.sweep(self, scene: Scene, start: Latest, width: Int) -> Outcome {
@@ -89,7 +120,7 @@ fn Search.sweep(self, scene: Scene, start: Latest, width: Int) -> Outcome {
   var latest: List<Latest> = [start]
   var least_dropped: Int? = none
   for cue in scene.from..scene.to {
-    var ways = @branch(layers[layers.size - 1], latest, cue)
+    var ways = @branch(layers[layers.size - 1], latest, cue, scene)
     if ways.get(width) is some(dropped) {
       least_dropped = min(dropped.least_loss, least_dropped else dropped.least_loss)
     }
@@ -104,13 +135,14 @@ fn Search.sweep(self, scene: Scene, start: Latest, width: Int) -> Outcome {
     choices: trace_back(layers),
     latest: latest[0],
     loss,
-    is_best: loss <= (least_dropped else loss),
+    floor: min(loss, least_dropped else loss),
   }
 }
 
 // Returns every different way to go on through one more cue, with the best first.
-fn Search.branch(self, ways: [Way], latest: [Latest], cue: Size) -> List<Way> {
+fn Search.branch(self, ways: [Way], latest: [Latest], cue: Size, scene: Scene) -> List<Way> {
   var found = Map<Blocked, Way>()
+  left_out = effort.to_leave_out(@problem.cues[cue])
   for parent, way in ways {
     for option, entry in @options[cue] {
       if is_blocked(way.blocked, option) { continue }
@@ -119,23 +151,25 @@ fn Search.branch(self, ways: [Way], latest: [Latest], cue: Size) -> List<Way> {
       keep_better(edit found, @extend(way, parent, cue, option, added))
     }
 
-    keep_better(
-      edit found,
-      @extend(way, parent, cue, none, effort.to_leave_out(@problem.cues[cue])),
-    )
+    keep_better(edit found, @extend(way, parent, cue, none, left_out))
   }
 
-  found.values().sorted_by(way => way.rank())
+  var next = found.values()
+  for edit way in next {
+    way.least_loss = way.loss + @conflicts.doomed(way.blocked, cue + 1, @weights[..scene.to])
+  }
+
+  next.sort_by(way => (way.least_loss, way.effort))
+  next
 }
 
 fn Search.extend(self, way: Way, parent: Size, cue: Size, choice: Size?, added_effort: Int) -> Way {
   blocked = @conflicts.after(way.blocked, cue, choice)
   loss = if choice is none { way.loss + @weights[cue] } else { way.loss }
-  least_loss = loss + @conflicts.doomed(blocked, cue + 1, @weights)
-  Way { parent, choice, blocked, loss, least_loss, effort: way.effort + added_effort }
+  Way { parent, choice, blocked, loss, effort: way.effort + added_effort }
 }
 
-fn Way.rank(self) -> (Int, Int) { (@least_loss, @effort) }
+fn Way.rank(self) -> (Int, Int) { (@loss, @effort) }
 
 fn keep_better(edit found: Map<Blocked, Way>, take way: Way) {
   if found.get(way.blocked) is some(rival) and rival.rank() <= way.rank() { return }

@@ -1,4 +1,4 @@
-import ./examples { Sketch, cue_on, place, problem_of, sketched }
+import ./examples { Sketch, crowded, cue_on, place, problem_of, sketched }
 import ./problem { Cue, clash }
 
 fn players_of(problem: Problem) -> List<Size?> {
@@ -85,4 +85,15 @@ test "the search loses no more than trying everything does" (
   var chosen = List<Entry>()
   expect (Int(pins), lost.size - pins) == fewest_lost(problem, options(problem), 0, edit chosen)
   expect solution.is_best
+}
+
+test "a long scene's floor is never above what a search that drops nothing loses" (seed: u8) {
+  set_time_limit(120s)
+  search = Search(crowded(seed, 18))
+  nobody: Latest = [none, none]
+  for scene in search.conflicts.scenes() {
+    exact = search.sweep(scene, nobody, 1_000_000).loss
+    found = search.share_scene(scene, nobody, usual_budget)
+    expect found.floor <= exact and found.loss == exact
+  }
 }

@@ -1,0 +1,56 @@
+// Everything that the stage manager enters: one piece, its players, and the halls on the tour.
+import json { Json }
+import ./clock { Clock }
+import ./hall { Hall }
+import ./problem { Cue, Limits, Problem }
+import ./score { Passage }
+import ./tempo { Bar, TempoMap }
+
+// Each player has a color, and more than this would be hard to tell apart.
+pub const max_players = 8
+
+// `tonight` is the position of the hall that's being planned.
+pub data Tour is Json {
+  title: Text,
+  tempo: TempoMap,
+  passages: List<Passage>,
+  players: List<Text>,
+  limits: Limits,
+  halls: List<Hall>,
+  tonight: Size = 0,
+} where 1 <= players.size <= max_players and tonight < halls.size
+
+pub fn Tour.blank() -> Tour {
+  Tour {
+    title: "Untitled piece",
+    tempo: TempoMap.steady(4, 100),
+    passages: [],
+    players: ["Player 1", "Player 2", "Player 3"],
+    limits: Limits {},
+    halls: [Hall { name: "Hall 1", width: 1200, depth: 500 }],
+  }
+}
+
+pub fn Tour.hall(self) -> read Hall { @halls[@tonight] }
+
+pub fn Tour.last_bar(self) -> Bar { @passages.map(passage => passage.last_bar).max() else 1 }
+
+pub fn Tour.clock(self) -> Clock { Clock(@tempo, @last_bar()) }
+
+pub fn Tour.problem(self) -> Problem {
+  claim is_permutation(result.cues.map(cue => cue.passage), @passages)
+  claim result.hall == @halls[@tonight] and result.players == @players.size
+  claim result.limits == @limits
+
+  cues = cues_in_order(@passages, @clock())
+  Problem { cues, hall: @hall(), players: @players.size, limits: @limits }
+}
+
+fn cues_in_order(passages: [Passage], clock: Clock) -> List<Cue> {
+  claim is_permutation(result.map(cue => cue.passage), passages)
+  claim every i in 1..result.size { result[i - 1].start <= result[i].start }
+
+  var cues = passages.map(passage => Cue(passage, clock))
+  cues.sort_by(cue => cue.start)
+  cues
+}
