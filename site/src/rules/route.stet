@@ -1,0 +1,137 @@
+// A player's part as it's acted out: when they change sticks, when they walk, and where they are.
+import ./floor { Pace, Spot, walk_time }
+import ./plan { Plan }
+import ./problem { Entry, Grip, Transition }
+import ./score { Sticks }
+
+pub data Span { start: Int, end: Int }
+
+pub fn Span.has(self, time: Int) -> Bool { @start <= time < @end }
+pub fn Span.length(self) -> Int { @end - @start }
+
+// An entry, and what leads up to it. `walk` takes no time if the player is already there.
+// `transition` is the one with the least time to spare, and is none for a first entry.
+pub data Step { entry: Entry, from: Spot, walk: Span, change: Span?, transition: Transition? }
+
+pub data Route { steps: List<Step> }
+
+pub fn Route.new(plan: Plan, player: Size) -> Route {
+  part = plan.part(player)
+  Route { steps: List.filled_by(part.size, i => step_to(part[i], part[..i], plan)) }
+}
+
+fn step_to(entry: Entry, earlier: [Entry], plan: Plan) -> Step {
+  limits = plan.problem.limits
+  previous = earlier.max_by(other => other.cue.end) else return Step {
+    entry,
+    from: entry.spot,
+    walk: Span { start: 0, end: 0 },
+    change: none,
+    transition: none,
+  }
+
+  var transition = Transition(previous, entry, limits)
+  var change: Span? = none
+  if last_with_other_sticks(entry, earlier) is some(other) {
+    // If the rest is too short, the hand that's free changes while the other is still playing.
+    fits_in_rest = transition.walk + limits.change_time() <= transition.gap
+    start = if fits_in_rest { previous.cue.end } else { other.cue.end }
+    change = Span { start, end: start + limits.change_time() }
+    transition = if fits_in_rest {
+      Transition { ..transition, change: limits.change_time() }
+    } else {
+      tighter(transition, Transition(other, entry, limits))
+    }
+  }
+
+  ready = max(previous.cue.end, max(change?.end else 0, vacated(plan, entry)))
+  walk = time_walk(previous.spot, entry, ready, limits.pace)
+  Step { entry, from: previous.spot, walk, change, transition }
+}
+
+fn tighter(walking: Transition, changing: Transition) -> Transition {
+  if walking.walk > 0 and walking.spare() < changing.spare() { walking } else { changing }
+}
+
+// Finds the last entry that leaves the wrong sticks in a hand that this one needs.
+fn last_with_other_sticks(entry: Entry, earlier: [Entry]) -> Entry? {
+  var found = List<Entry>()
+  for hand in [Grip.left, Grip.right] {
+    if not entry.grip.shares_a_hand(hand) { continue }
+    last = earlier.last_where(other => other.grip.shares_a_hand(hand)) else continue
+    if last.cue.passage.sticks != entry.cue.passage.sticks { found.push(last) }
+  }
+
+  found.max_by(other => other.cue.end)
+}
+
+// Returns when the entry's instrument and its spot were last in use.
+fn vacated(plan: Plan, entry: Entry) -> Int {
+  var latest = 0
+  for held in plan.entries {
+    other = held else continue
+    is_in_the_way = other.placement == entry.placement or other.spot == entry.spot
+    if is_in_the_way and other.cue.end <= entry.cue.start { latest = max(latest, other.cue.end) }
+  }
+
+  latest
+}
+
+// A player sets off when everything is ready, or sooner if that would make them late.
+fn time_walk(from: Spot, entry: Entry, ready: Int, pace: Pace) -> Span {
+  claim result.end <= entry.cue.start
+    and result.end - result.start == walk_time(from, entry.spot, pace)
+
+  length = walk_time(from, entry.spot, pace)
+  start = min(ready, entry.cue.start - length)
+  Span { start, end: start + length }
+}
+
+pub type Activity =
+  | playing(List<Entry>)
+  | walking(Step)
+  | changing(Entry)
+  | waiting(Entry)
+  | finished
+
+pub fn Route.activity_at(self, time: Int) -> Activity {
+  sounding = @sounding_at(time)
+  if not sounding.is_empty() { return :playing(sounding) }
+  if @steps.first_where(step => step.walk.has(time)) is some(step) { return :walking(step) }
+  if @change_at(time) is some(entry) { return :changing(entry) }
+  next = @steps.first_where(step => step.entry.cue.start > time) else return :finished
+  :waiting(next.entry)
+}
+
+pub fn Route.sounding_at(self, time: Int) -> List<Entry> {
+  @steps.filter(step => step.entry.cue.is_sounding(time)).map(step => step.entry)
+}
+
+// Returns the entry whose sticks are being picked up.
+pub fn Route.change_at(self, time: Int) -> Entry? {
+  @steps.first_where(step => step.change?.has(time) else false)?.entry
+}
+
+// Returns none for a player who has nothing to play.
+pub fn Route.position_at(self, time: Int) -> (F64, F64)? {
+  step = @steps.last_where(step => step.walk.length() > 0 and step.walk.start <= time) else {
+    first = try @steps.first()
+    return (F64(first.from.x), F64(first.from.y))
+  }
+
+  done = min(1.0, F64(time - step.walk.start) / F64(step.walk.length()))
+  (from, to) = (step.from, step.entry.spot)
+  (F64(from.x) + F64(to.x - from.x) * done, F64(from.y) + F64(to.y - from.y) * done)
+}
+
+// A hand begins the piece with the first sticks that it will need.
+pub fn Route.sticks_at(self, time: Int, hand: Grip) -> Sticks? {
+  var held: Sticks? = none
+  for step in @steps {
+    if not step.entry.grip.shares_a_hand(hand) { continue }
+    if held is not none and step.change is some(change) and time < change.end { break }
+    held = step.entry.cue.passage.sticks
+  }
+
+  held
+}

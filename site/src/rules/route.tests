@@ -1,0 +1,43 @@
+import ./clock { second }
+import ./examples { crowded, cue_on, problem_of }
+import ./search { solve }
+
+test "a player changes sticks, walks, and then waits" {
+  plan =
+    solve(problem_of(1, [cue_on("Gong", 0, 2, sticks: :brushes), cue_on("Block", 20, 22)])).plan
+  route = Route(plan, 0)
+  expect route.activity_at(1 * second) is :playing(_)
+  expect route.activity_at(3 * second) is :changing(_)
+  expect route.sticks_at(3 * second, :left) == Sticks.brushes
+  expect route.sticks_at(4 * second, :left) == Sticks.snare_sticks
+  expect route.activity_at(6 * second) is :walking(_)
+  expect route.position_at(6_200_000) == (480.0, 130.0)
+  expect route.activity_at(9 * second) is :waiting(_)
+  expect route.activity_at(22 * second) is :finished
+}
+
+test "a player waits for an instrument to be free before walking to it" {
+  problem = problem_of(2, [
+    cue_on("Gong", 0, 2, pin: 0),
+    cue_on("Block", 1, 12, pin: 1),
+    cue_on("Block", 20, 22, pin: 0),
+  ])
+  expect Route(solve(problem).plan, 0).steps[1].walk.start == 12 * second
+}
+
+test "a player is shown on the spot with the right sticks, and never above the pace" (seed: u8) {
+  set_time_limit(120s)
+  route = Route(solve(crowded(seed, 10), budget: 0).plan, seed % 2)
+  tick = second / 4
+  for time in 0..40 * second by tick {
+    (x, y) = route.position_at(time) else return
+    (next_x, next_y) = route.position_at(time + tick) else panic("the player has gone")
+    expect (next_x - x).hypot(next_y - y) <= 25.000001
+    for entry in route.sounding_at(time) {
+      expect (x, y) == (F64(entry.spot.x), F64(entry.spot.y))
+      for hand in [Grip.left, Grip.right].filter(hand => entry.grip.shares_a_hand(hand)) {
+        expect route.sticks_at(time, hand) == entry.cue.passage.sticks
+      }
+    }
+  }
+}
