@@ -65,3 +65,10 @@ pub fn TempoMap.remove(edit self, bar: Bar) {
   // allow(slow-guard): A score has few marks, and they change one at a time.
   if position > 0 and @marks[position].bar == bar { _ = @marks.remove(position) }
 }
+
+// Returns what a score would print at this mark, if the tempo moves gradually from there.
+pub fn TempoMap.drift(self, position: Size) -> Text? {
+  (mark, next) = (@marks[position], try @marks.get(position + 1))
+  if not mark.is_gradual or next.bpm == mark.bpm { return none }
+  if next.bpm > mark.bpm { "accel." } else { "rit." }
+}

@@ -1,0 +1,47 @@
+// A tour that's small enough to work out by hand.
+//
+// Bars 1 to 4 last 4 s each, and the rest 2 s. Players walk 1 m a second, and change sticks in 2 s.
+// The drum and the block are neighbors, and the spot between them is 5.21 m from the gong's.
+//
+//   Ana   drum 0–8 s and block 4–8 s, then gong 16–20 s
+//   Ben   bells 0–16 s
+//   The drum at 18–20 s is uncovered: Ana is playing, and Ben would have to walk 8.21 m in 2 s.
+import json
+import test_tabs { BrowserTab, open_blank_tab }
+import ./rules/examples { limits, place, small_hall }
+import ./rules/score { Passage }
+import ./rules/tempo { Mark, TempoMap }
+import ./rules/tour { Tour }
+
+pub fn small_tour() -> Tour {
+  var hall = small_hall()
+  hall.width = 1200
+  hall.placements.push(place("Bells", 1000))
+  Tour {
+    title: "Study",
+    tempo: TempoMap {
+      marks: [Mark { bar: 1, beats: 4, bpm: 60 }, Mark { bar: 5, beats: 4, bpm: 120 }],
+    },
+    passages: [
+      Passage { id: 1, first_bar: 1, last_bar: 2, instrument: "Drum", sticks: :brushes, hands: 1 },
+      Passage { id: 2, first_bar: 5, last_bar: 6, instrument: "Gong", sticks: :bow, hands: 2 },
+      Passage { id: 3, first_bar: 2, last_bar: 2, instrument: "Block", sticks: :hammers, hands: 1 },
+      Passage { id: 4, first_bar: 1, last_bar: 4, instrument: "Bells", sticks: :hammers, hands: 2 },
+      Passage { id: 5, first_bar: 6, last_bar: 6, instrument: "Drum", sticks: :hammers, hands: 1 },
+    ],
+    players: ["Ana", "Ben"],
+    limits,
+    halls: [hall],
+  }
+}
+
+pub fn open_tour(tour: Tour) -> BrowserTab {
+  tab = open_blank_tab()
+  tab.store(:local, "tour", json.encode(tour))
+  tab.visit("/")
+  tab
+}
+
+pub fn scrub_to(tab: BrowserTab, seconds: Int) {
+  tab.type("Position in the piece", "{seconds * 4}")
+}

@@ -1,0 +1,79 @@
+// The timeline's rows. A player's row has their right hand above their left.
+import icons { Icon }
+import ../rules/effort { is_tight }
+import ../rules/problem { Cue }
+import ../rules/route { Route, Span }
+import ../rules/words
+import ../state/playback
+import ../state/session
+
+pub fn percent(time: Int) -> F64 { F64(time) * 100.0 / F64(session.clock.length()) }
+
+pub view PlayerLane(player: Size, route: Route) {
+  <div
+    class="lane player-{player}"
+    role="group"
+    aria-label="{session.tour.players[player]}’s passages"
+  >
+    <div class="name"><span>{session.tour.players[player]}</span></div>
+    for step in route.steps key step.entry.cue.passage.id {
+      if step.walk.length() > 0 { <Stretch span={step.walk} class="walk-mark"/> }
+      if step.change is some(change) { <Stretch span={change} class="change-mark"/> }
+      <Block cue={step.entry.cue} class="grip-{step.entry.grip.name}"/>
+      if step.transition is some(transition) and is_tight(transition) {
+        <span class="tight-mark" style.left="{percent(step.entry.cue.start)}%">"!"</span>
+      }
+    }
+  </div>
+}
+
+view Stretch(span: Span, ...div) {
+  <div style.left="{percent(span.start)}%" style.width="{percent(span.length())}%" ...></div>
+}
+
+pub view UncoveredLane() {
+  live rows = stack(session.uncovered)
+
+  <div
+    class="lane uncovered"
+    role="group"
+    aria-label="Uncovered passages"
+    style.height="{F64(max(1, @rows.size)) * 1.5 + 0.6}rem"
+  >
+    <div class="name"><span>"Uncovered"</span></div>
+    for level, row in @rows key level {
+      for cue in row key cue.passage.id {
+        <Block cue={cue} style.top="{F64(level) * 1.5 + 0.35}rem"/>
+      }
+    }
+  </div>
+}
+
+// Puts each cue in the first row where it hides no other.
+fn stack(cues: [Cue]) -> List<List<Cue>> {
+  var rows = List<List<Cue>>()
+  for cue in cues {
+    match rows.find_where(row => not row.any(other => other.overlaps(cue))) {
+      some(level) => rows[level].push(cue)
+      none => rows.push([cue])
+    }
+  }
+
+  rows
+}
+
+view Block(cue: Cue, ...button) {
+  <button
+    class="plain block"
+    aria-label={words.title(cue.passage)}
+    data-tip="{words.title(cue.passage)}, {cue.passage.sticks.label}"
+    style.left="{percent(cue.start)}%"
+    style.width="{percent(cue.end - cue.start)}%"
+    on.pointerdown={event.stop_propagation()}
+    on.click={playback.seek(cue.start)}
+    ...
+  >
+    if cue.passage.pin is not none { <Icon name={icons.pin}/> }
+    <span>{cue.passage.instrument}</span>
+  </button>
+}
