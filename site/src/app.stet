@@ -1,13 +1,42 @@
+import widgets/shortcuts { Command }
 import widgets/tooltips
+import ./state/arranging
+import ./state/selection
 import ./state/session
+import ./views/findings { Findings }
+import ./views/masthead { Masthead }
 import ./views/stage { Stage }
 import ./views/timeline { Timeline }
 
+type Shortcut = undo | redo | cancel
+
+const commands = [
+  Command { id: Shortcut.undo, label: "Undo", keys: "mod+z" },
+  Command { id: Shortcut.redo, label: "Redo", keys: "mod+shift+z" },
+  Command { id: Shortcut.cancel, label: "Cancel", keys: "escape" },
+]
+
 view Page() {
-  <main>
-    <h1>{session.tour.title}</h1>
-    <div class="overview"><Stage/></div>
+  var listener = shortcuts.Listener()
+
+  <main on.keydown={if @listener.press(event, commands) is some(shortcut) { run(shortcut) }}>
+    <Masthead/>
+    <div class="overview">
+      <Stage/>
+      <Findings/>
+    </div>
     <Timeline/>
     <tooltips.Tooltips/>
   </main>
+}
+
+fn run(shortcut: Shortcut) {
+  match shortcut {
+    :undo => session.undo_change()
+    :redo => session.redo_change()
+    :cancel => {
+      arranging.cancel()
+      selection.clear()
+    }
+  }
 }

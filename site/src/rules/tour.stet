@@ -31,7 +31,7 @@ pub fn Tour.blank() -> Tour {
   }
 }
 
-pub fn Tour.hall(self) -> read Hall { @halls[@tonight] }
+pub fn Tour.hall(self) -> edit Hall { @halls[@tonight] }
 
 pub fn Tour.last_bar(self) -> Bar { @passages.map(passage => passage.last_bar).max() else 1 }
 
@@ -53,4 +53,10 @@ fn cues_in_order(passages: [Passage], clock: Clock) -> List<Cue> {
   var cues = passages.map(passage => Cue(passage, clock))
   cues.sort_by(cue => cue.start)
   cues
+}
+
+pub fn Tour.pin(edit self, id: Int, player: Size?) {
+  for edit passage in @passages {
+    if passage.id == id { passage.pin = player }
+  }
 }

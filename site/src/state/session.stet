@@ -1,10 +1,15 @@
 // The tour that's open, which is saved in the browser, and the plan that follows from it.
 import storage
+import extra/undo { History }
 import ../rules/route { Route }
 import ../rules/sample { sample_tour }
 import ../rules/search { solve }
+import ../rules/tour { Tour }
 
-live store = storage.slot("tour", sample_tour())
+var history = History<Tour>.new(max_steps: 200)
+
+// Undo mustn't take back what was done in another tab.
+live store = storage.slot("tour", sample_tour(), on.outside_change: @history.clear())
 
 pub live tour = @store.value
 pub live clock = @tour.clock()
@@ -13,3 +18,25 @@ pub live solution = solve(@problem)
 pub live plan = @solution.plan
 pub live routes = List.filled_by(@plan.problem.players, player => Route(@plan, player))
 pub live uncovered = @plan.uncovered().map(cue => @plan.problem.cues[cue])
+
+pub live can_undo = @history.can_undo()
+pub live can_redo = @history.can_redo()
+
+// Makes a change as one step that can be undone, and saves it.
+pub fn change(make_change: fn(edit Tour)) {
+  var next = copy @tour
+  make_change(edit next)
+  if next == @tour { return }
+  @history.record(@tour)
+  @store.set(next)
+}
+
+pub fn undo_change() {
+  var earlier = copy @tour
+  if @history.undo(edit earlier) { @store.set(earlier) }
+}
+
+pub fn redo_change() {
+  var later = copy @tour
+  if @history.redo(edit later) { @store.set(later) }
+}

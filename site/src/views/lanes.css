@@ -18,6 +18,7 @@
   border-radius: 4px; background: var(--player); box-shadow: 0 0 0 1px var(--card); color: var(--on-player);
   font-size: 0.7rem; font-weight: 600; text-indent: 4px; cursor: pointer;
 }
+.block[aria-pressed="true"] { z-index: 2; box-shadow: 0 0 0 2px var(--foreground); }
 .block:hover { filter: brightness(1.08); }
 .block :global(svg) { flex: none; width: 0.75rem; height: 0.75rem; margin-left: 2px; }
 .grip-left { top: 1.5rem; }

@@ -4,7 +4,7 @@ import ../rules/effort { is_tight }
 import ../rules/problem { Cue }
 import ../rules/route { Route, Span }
 import ../rules/words
-import ../state/playback
+import ../state/selection
 import ../state/session
 
 pub fn percent(time: Int) -> F64 { F64(time) * 100.0 / F64(session.clock.length()) }
@@ -70,7 +70,8 @@ view Block(cue: Cue, ...button) {
     style.left="{percent(cue.start)}%"
     style.width="{percent(cue.end - cue.start)}%"
     on.pointerdown={event.stop_propagation()}
-    on.click={playback.seek(cue.start)}
+    aria-pressed={selection.passage_id == cue.passage.id}
+    on.click={selection.select(cue)}
     ...
   >
     if cue.passage.pin is not none { <Icon name={icons.pin}/> }

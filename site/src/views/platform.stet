@@ -2,6 +2,7 @@
 import ../rules/catalog
 import ../rules/hall { Hall }
 import ../rules/options { neighbors }
+import ../state/arranging
 import ../state/playback
 import ../state/session
 import ./drawings { Drawing }
@@ -11,13 +12,16 @@ live sounding = session.routes.flat_map(route => route.sounding_at(playback.time
 live missed = session.uncovered.filter(cue => cue.is_sounding(playback.time))
 
 pub view Platform() {
-  hall = session.problem.hall
+  hall = arranging.hall
 
   <svg
     id="platform"
     viewBox="0 0 {hall.width} {hall.depth}"
     role="group"
     aria-label="The platform at {hall.name}"
+    on.pointermove={arranging.drag(event)}
+    on.pointerup={arranging.drop(event)}
+    on.pointercancel={arranging.cancel()}
   >
     <Floor hall={hall}/>
     for placement in 0..hall.placements.size { <Instrument hall={hall} placement={placement}/> }
@@ -44,7 +48,13 @@ view Instrument(hall: Hall, placement: Size) {
   <g
     class="instrument"
     transform="translate({placed.spot.x} {placed.spot.y})"
+    role="button"
+    tabindex="0"
     aria-label={hall.label(placement)}
+    aria-description="Drag it, or move it with the arrow keys."
+    on.pointerdown={arranging.grab(placement, event)}
+    on.pointermove={}
+    on.keydown={arranging.nudge(placement, event)}
   >
     <circle class="handle" r="58"/>
     if @sounding.first_where(entry => entry.placement == placement) is some(entry) {

@@ -3,3 +3,6 @@
 .doings li { display: flex; gap: 0.5rem; margin: 0; white-space: nowrap; overflow: hidden; }
 .doings strong { color: var(--player); }
 .doings span { overflow: hidden; text-overflow: ellipsis; }
+header { display: flex; align-items: center; justify-content: space-between; gap: 1rem; }
+header select { flex: none; width: auto; max-width: 50%; font-weight: 600; }
+header p { margin: 0; color: #b5a592; font-size: 0.78rem; text-align: end; }

@@ -9,6 +9,16 @@ import ./platform { Platform }
 
 pub view Stage() {
   <section class="stage dark" aria-label="Platform">
+    <header>
+      <select
+        aria-label="Tonight’s hall"
+        value={session.tour.tonight}
+        on.change={session.change(tour => tour.tonight = value)}
+      >
+        for i, hall in session.tour.halls key i { <option value="{i}">{hall.name}</option> }
+      </select>
+      <p>"Drag the instruments into place. A band joins two that one player can reach together."</p>
+    </header>
     <Platform/>
     <ul class="doings">
       for player, route in session.routes key player {

@@ -1,0 +1,51 @@
+import test_tabs { css }
+import ../fixtures { open_tour, small_tour }
+import ../rules/tour { Tour }
+
+with test_tabs
+
+test "an impossible moment says what stops each player" {
+  tab = open_tour(small_tour())
+  expect tab.texts(css(".verdict > *"))
+    == ["4 of 5 passages covered", "No other sharing does better with this setup."]
+  expect tab.texts(css(".reasons li")) == [
+    "Ana has too few hands free while playing Gong.",
+    "Ben has 2.0 s after Bells, but needs 8.3 s to walk.",
+  ]
+
+  tab.click("Go to Drum, bar 6")
+  expect tab.is_visible("Bar 6, beat 1") and tab.is_visible("This passage is uncovered.")
+}
+
+test "a pinned passage is covered at another's cost, until it's unpinned" {
+  tab = open_tour(small_tour())
+  tab.click("Go to Drum, bar 6")
+  tab.type("Pin to", "Ana")
+  expect tab.texts(css(".lane.player-0 .block")) == ["Drum", "Block", "Drum"]
+  expect tab.has_text(css(".inspector"), "Ana plays it for 2.0 s, with hammers")
+  tab.press("escape")
+  expect tab.texts(css(".reasons .player-1"))
+    == ["Ben has 0.0 s after Bells, but needs 3.0 s to walk and 2.0 s to change sticks."]
+  tab.click("Drum, bar 6")
+  tab.type("Pin to", "Whoever is free")
+  expect tab.texts(css(".uncovered .block")) == ["Drum"]
+}
+
+test "a pin that clashes with another is uncovered, and isn't given to someone else" {
+  var tour = Tour { ..small_tour(), players: ["Ana", "Ben", "Chi"] }
+  for id in [2, 5] { tour.pin(id, 0) }
+  expect open_tour(tour).texts(css(".reasons li"))
+    == ["Ana, who is pinned to it, has too few hands free while playing Gong."]
+}
+
+test "an instrument that isn't on the platform is said to be missing" {
+  var tour = small_tour()
+  tour.hall().placements.pop()
+  expect open_tour(tour).texts(css(".reasons li")) == ["It isn’t on this platform."]
+}
+
+test "the verdict for a piece that's covered, and for an empty one" {
+  expect open_tour(Tour { ..small_tour(), players: ["A", "B", "C"] })
+    .is_visible("Every passage is covered")
+  expect open_tour(Tour.blank()).is_visible("No passages yet")
+}

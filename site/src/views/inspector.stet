@@ -1,0 +1,43 @@
+// One passage: who has it, or why nobody does, and whom it's pinned to.
+import icons { Icon }
+import ../rules/words
+import ../state/selection
+import ../state/session
+import ./findings { Reasons }
+
+pub view Inspector(position: Size) {
+  cue = session.plan.problem.cues.get(position) else return
+  passage = cue.passage
+
+  <div class="inspector stack" style.gap="0.6rem">
+    <div class="row">
+      <strong>{words.title(passage)}</strong>
+      <button
+        class="ghost icon small end"
+        aria-label="Close the passage"
+        on.click={selection.clear()}
+      >
+        <Icon name={icons.x}/>
+      </button>
+    </div>
+    if session.plan.entries[position] is some(entry) {
+      <p>
+        "{session.tour.players[entry.player]} plays it for {words.available(cue.end - cue.start)}, with {passage.sticks.label} ({entry.grip.label})."
+      </p>
+    } else {
+      <p>"This passage is uncovered."</p>
+      <Reasons cue={cue}/>
+    }
+    <label>
+      "Pin to"
+      <select value={passage.pin} on.change={session.change(tour => tour.pin(passage.id, value))}>
+        <PinOptions/>
+      </select>
+    </label>
+  </div>
+}
+
+pub view PinOptions() {
+  <option value="">"Whoever is free"</option>
+  for player, name in session.tour.players key player { <option value="{player}">{name}</option> }
+}
