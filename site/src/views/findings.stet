@@ -6,6 +6,7 @@ import ../rules/words
 import ../state/selection
 import ../state/session
 import ./inspector { Inspector }
+import ./trials { Trials }
 
 pub view Findings() {
   <section class="findings" aria-label="Findings" tabindex="-1">
@@ -47,7 +48,10 @@ view Verdict() {
 }
 
 view Moments() {
-  if not session.uncovered.is_empty() { <h3>"Impossible moments"</h3> }
+  if not session.uncovered.is_empty() {
+    <Trials/>
+    <h3>"Impossible moments"</h3>
+  }
   for cue in session.uncovered key cue.passage.id {
     <div class="moment">
       <button

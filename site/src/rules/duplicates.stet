@@ -1,0 +1,47 @@
+// Which duplicates are worth trying, and where they might stand.
+import ./clock { second }
+import ./floor { Spot }
+import ./hall { Placement }
+import ./plan { Plan }
+import ./problem { Cue, Problem }
+import ./search { solve }
+
+// Passages this near to an uncovered one may be part of its trouble.
+const nearby = 8 * second
+
+// There are many trials, so each gets a shorter search. The full one never does worse.
+const trial_budget = 15_000
+
+pub data Candidate { instrument: Text, spots: List<Spot> }
+
+// Each instrument that's played near an impossible moment is tried beside each of the others.
+pub fn candidates(plan: Plan) -> List<Candidate> {
+  hall = plan.problem.hall
+  beside = hall.placements.map(placement => hall.free_spot_near(placement.spot))
+  var spots = Map<Text, List<Spot>>()
+  for lost in plan.uncovered() {
+    involved = instruments_near(plan.problem, plan.problem.cues[lost])
+    for instrument in involved.filter(name => hall.has(name)) {
+      edit found = spots.get_or_insert(instrument, [])
+      for i, placement in hall.placements {
+        spot = beside[i] else continue
+        if involved.has(placement.instrument) and not found.has(spot) { found.push(spot) }
+      }
+    }
+  }
+
+  spots.map((instrument, found) => Candidate { instrument, spots: found })
+}
+
+fn instruments_near(problem: Problem, lost: Cue) -> List<Text> {
+  problem.cues
+    .filter(cue => cue.start < lost.end + nearby and lost.start < cue.end + nearby)
+    .map(cue => cue.passage.instrument)
+}
+
+// Returns how many more passages are covered with this instrument added.
+pub fn gain(plan: Plan, duplicate: Placement) -> Int {
+  var problem = copy plan.problem
+  problem.hall.placements.push(duplicate)
+  plan.uncovered().size - solve(problem, budget: trial_budget).plan.uncovered().size
+}

@@ -1,0 +1,94 @@
+// Tests whether a duplicate of some instrument would help, and offers to bring it on.
+import ../rules/duplicates { Candidate, candidates, gain }
+import ../rules/floor { distance }
+import ../rules/hall { Placement }
+import ../rules/problem { Problem }
+import ../state/session
+
+data Advice { duplicate: Placement, gain: Int }
+
+data Report {
+  problem: Problem,
+  helpful: List<Advice> = [],
+  useless: List<Text> = [],
+  no_room: List<Text> = [],
+}
+
+var latest: Report? = none
+var trying = ""
+
+// A report is only true of the problem that it was made for.
+live report = if @latest?.problem == session.problem { @latest } else { none }
+
+action run_trials() {
+  restart if running
+
+  var found = Report { problem: session.problem }
+  for candidate in candidates(session.plan) {
+    @trying = candidate.instrument
+    match await best_advice(candidate, copy found.problem) {
+      some(advice) => found.helpful.push(advice)
+      none if candidate.spots.is_empty() => found.no_room.push(candidate.instrument)
+      none => found.useless.push(candidate.instrument)
+    }
+
+    if session.problem != found.problem { return }
+  }
+
+  found.helpful.sort_by(advice => -advice.gain)
+  @latest = found
+}
+
+fn best_advice(candidate: Candidate, problem: Problem) -> Advice? {
+  var best: Advice? = none
+  for spot in candidate.spots {
+    await sleep(1ms)  // This lets the page answer between trials.
+    if session.problem != problem { return none }
+    duplicate = Placement { instrument: candidate.instrument, spot }
+    gained = gain(session.plan, duplicate)
+    if gained > (best?.gain else 0) { best = Advice { duplicate, gain: gained } }
+  }
+
+  best
+}
+
+pub view Trials() {
+  <div class="trials" aria-live="polite" tabindex="-1">
+    if @report is some(report) {
+      for advice in report.helpful key advice.duplicate.instrument { <Offer advice={advice}/> }
+      if report.helpful.is_empty() { <strong>"No single duplicate was found to help."</strong> }
+      if not report.useless.is_empty() {
+        <p>"No help where tried: {report.useless.join(", ")}."</p>
+      }
+      if not report.no_room.is_empty() { <p>"No room to try: {report.no_room.join(", ")}."</p> }
+    } else {
+      <button disabled={run_trials.running} on.click={run_trials()}>
+        if run_trials.running {
+          "Trying another {@trying}…"
+        } else {
+          "Would a duplicate instrument help?"
+        }
+      </button>
+    }
+  </div>
+}
+
+view Offer(advice: Advice) {
+  name = advice.duplicate.instrument
+  placements = session.problem.hall.placements
+  neighbor = placements.min_by(other => distance(other.spot, advice.duplicate.spot)) else return
+
+  <div class="offer">
+    <span>
+      "Another " <b>{name}</b>
+      " beside {neighbor.instrument} covers {advice.gain.with_noun("more passage", "more passages")}."
+    </span>
+    <button
+      class="small"
+      aria-label="Add another {name}"
+      on.click={session.change(tour => tour.hall().placements.push(advice.duplicate))}
+    >
+      "Add it"
+    </button>
+  </div>
+}
