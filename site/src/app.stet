@@ -1,4 +1,5 @@
 import widgets/shortcuts { Command }
+import widgets/toasts
 import widgets/tooltips
 import ./state/arranging
 import ./state/selection
@@ -7,6 +8,8 @@ import ./views/findings { Findings }
 import ./views/masthead { Masthead }
 import ./views/stage { Stage }
 import ./views/timeline { Timeline }
+import ./views/passage_form { PassageDialog }
+import ./views/workbench { Workbench }
 
 type Shortcut = undo | redo | cancel
 
@@ -26,6 +29,9 @@ view Page() {
       <Findings/>
     </div>
     <Timeline/>
+    <Workbench/>
+    <PassageDialog/>
+    <toasts.ToastList/>
     <tooltips.Tooltips/>
   </main>
 }

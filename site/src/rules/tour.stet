@@ -1,5 +1,7 @@
 // Everything that the stage manager enters: one piece, its players, and the halls on the tour.
 import json { Json }
+import unicode
+import ./catalog
 import ./clock { Clock }
 import ./hall { Hall }
 import ./problem { Cue, Limits, Problem }
@@ -58,5 +60,61 @@ fn cues_in_order(passages: [Passage], clock: Clock) -> List<Cue> {
 pub fn Tour.pin(edit self, id: Int, player: Size?) {
   for edit passage in @passages {
     if passage.id == id { passage.pin = player }
+  }
+}
+
+// Returns the instruments that the tour uses, and then the rest of the catalog's.
+pub fn Tour.instrument_names(self) -> List<Text> {
+  all = @passages.map(passage => passage.instrument)
+    + @halls.flat_map(hall => hall.placements.map(placement => placement.instrument))
+    + catalog.instruments.map(known => known.name)
+
+  var names = List<Text>()
+  for name in all {
+    if not names.has(name) { names.push(name) }
+  }
+
+  names
+}
+
+// This keeps "snare drum" from becoming a second instrument beside "Snare drum".
+pub fn Tour.spelling_of(self, typed: Str) -> Text {
+  name = unicode.trim(typed)
+  known =
+    @instrument_names().first_where(other => unicode.name_key(other) == unicode.name_key(name))
+  known else name
+}
+
+pub fn Tour.unused_id(self) -> Int { (@passages.map(passage => passage.id).max() else 0) + 1 }
+
+// An instrument that's new to the piece is set out in every hall.
+pub fn Tour.save_passage(edit self, passage: Passage) {
+  if not @calls_for(passage.instrument) {
+    for edit hall in @halls {
+      if not hall.has(passage.instrument) { hall.set_out(passage.instrument) }
+    }
+  }
+
+  match @passages.find_where(other => other.id == passage.id) {
+    some(position) => @passages[position] = passage
+    none => @passages.push(passage)
+  }
+
+  @clear_unused_instruments()
+}
+
+pub fn Tour.delete_passage(edit self, id: Int) {
+  @passages.retain(passage => passage.id != id)
+  @clear_unused_instruments()
+}
+
+pub fn Tour.calls_for(self, instrument: Str) -> Bool {
+  @passages.any(passage => passage.instrument == instrument)
+}
+
+fn Tour.clear_unused_instruments(edit self) {
+  used: List<Text> = @passages.map(passage => copy passage.instrument)
+  for edit hall in @halls {
+    hall.placements.retain(placement => used.has(placement.instrument))
   }
 }

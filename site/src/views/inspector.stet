@@ -4,6 +4,7 @@ import ../rules/words
 import ../state/selection
 import ../state/session
 import ./findings { Reasons }
+import ./passage_form
 
 pub view Inspector(position: Size) {
   cue = session.plan.problem.cues.get(position) else return
@@ -34,6 +35,7 @@ pub view Inspector(position: Size) {
         <PinOptions/>
       </select>
     </label>
+    <button on.click={passage_form.open(passage)}>"Edit this passage"</button>
   </div>
 }
 

@@ -1,0 +1,92 @@
+// The table of passages.
+import fields
+import icons { Icon }
+import extra/data_table { DataTable, actions_column, column }
+import widgets/toasts
+import ../rules/score { Passage }
+import ../rules/words
+import ../state/session
+import ./passage_form
+
+pub data Row { id: Int, first_bar: Int, instrument: Text, sticks: Text, hands: Int, player: Text }
+pub Row is fields.Fields
+
+live rows = List.filled_by(session.plan.entries.size, position => row_at(position))
+
+fn row_at(position: Size) -> Row {
+  Passage { id, first_bar, instrument, sticks, hands, .. } =
+    session.plan.problem.cues[position].passage
+  player = session.plan.entries[position].map(entry => session.tour.players[entry.player])
+  Row { id, first_bar, instrument, sticks: sticks.label, hands, player: player else "Uncovered" }
+}
+
+pub view Passages() {
+  live columns = [
+    column("instrument", "Instrument", filter: true),
+    column("first_bar", "Bars"),
+    column("hands", "Hands"),
+    column("sticks", "Sticks"),
+    column("player", "Player", filter: true),
+    actions_column("Changes", width: 96),
+  ]
+  live table = data_table.table(@rows, row => "{row.id}", @columns)
+
+  <DataTable
+    table={@table}
+    label="The score’s passages"
+    empty="Add each stretch of bars that an instrument plays."
+  >
+    view buttons() {
+      <button on.click={passage_form.open_new()}><Icon name={icons.plus}/>"Add a passage"</button>
+    }
+    view cell(row, field) {
+      <Cell id={row.id} field={field} text={@table.cell_text(row, field)}/>
+    }
+  </DataTable>
+}
+
+view Cell(id: Int, field: Str, text: Str) {
+  passage = session.tour.passages.first_where(other => other.id == id) else return
+
+  match field {
+    "first_bar" => {
+      "{words.bar_range(passage)}"
+      if has_missing_beat(passage) {
+        <small class="warning">" (no such beat, so the bar’s last is used)"</small>
+      }
+    }
+    "player" => <span class.danger={session.uncovered.any(cue => cue.passage.id == id)}>
+      {text}
+      if passage.pin is not none { " (pinned)" }
+    </span>
+    "actions" => {
+      <button
+        class="ghost icon small"
+        aria-label="Edit {words.title(passage)}"
+        on.click={passage_form.open(passage)}
+      >
+        <Icon name={icons.pencil}/>
+      </button>
+      <button
+        class="ghost icon small"
+        aria-label="Delete {words.title(passage)}"
+        on.click={delete(passage)}
+      >
+        <Icon name={icons.trash}/>
+      </button>
+    }
+    else => "{text}"
+  }
+}
+
+// A change of meter can take away a beat that a passage names.
+fn has_missing_beat(passage: Passage) -> Bool {
+  tempo = session.tour.tempo
+  passage.first_beat > tempo.beats_in(passage.first_bar)
+    or (passage.last_beat else 1) > tempo.beats_in(passage.last_bar)
+}
+
+fn delete(passage: Passage) {
+  session.change(tour => tour.delete_passage(passage.id))
+  toasts.show("Deleted {words.title(passage)}. Undo brings it back.")
+}

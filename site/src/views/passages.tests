@@ -1,0 +1,70 @@
+import test_tabs { BrowserTab, css }
+import ../fixtures { open_tour, small_tour }
+
+with test_tabs
+
+fn enter(tab: BrowserTab, instrument: Str, from: Str, beat: Str = "", to: Str = "") {
+  tab.click("Add a passage")
+  tab.type("Instrument name", instrument)
+  tab.type("From bar", from)
+  tab.type("On beat", beat)
+  tab.type("To bar", to)
+  tab.click("Save passage")
+}
+
+fn cells(tab: BrowserTab, number: Int) -> List<Text> {
+  tab.texts(css("tbody tr > :nth-child({number})"))
+}
+
+test "the table lists every passage once, in order, with its player" {
+  tab = open_tour(small_tour())
+  expect cells(tab, 1) == ["Drum", "Bells", "Block", "Gong", "Drum"]
+  expect cells(tab, 2) == ["1–2", "1–4", "2", "5–6", "6"]
+  expect cells(tab, 5) == ["Ana", "Ben", "Ana", "Ana", "Uncovered"]
+}
+
+test "a new instrument comes onto the platform, and leaves with its last passage" {
+  tab = open_tour(small_tour())
+  enter(tab, "Anvil", "20", beat: "3", to: "21")
+  enter(tab, " gONG ", "30")
+  expect tab.count(css(".instrument")) == 5 and tab.is_visible("6 of 7 passages covered")
+  tab.click("Delete Anvil, bars 20:3–21")
+  expect tab.count(css(".instrument")) == 4 and tab.is_visible("Gong, bar 30")
+}
+
+test "mistakes are explained, and a canceled form leaves nothing behind" {
+  tab = open_tour(small_tour())
+  for (instrument, from, beat, to, message) in [
+    (" ", "3", "", "", "Name the instrument."),
+    ("Anvil", "", "", "", "Give the passage’s first bar."),
+    ("Anvil", "3", "5", "", "Bar 3 has only 4 beats."),
+    ("Anvil", "3", "", "2", "The passage can’t end before it begins."),
+  ] {
+    enter(tab, instrument, from, beat, to)
+    expect tab.is_visible(message)
+    tab.click("Cancel")
+  }
+
+  expect tab.is_disabled("Undo")
+  tab.click("Add a passage")
+  expect tab.value("From bar") == "" and tab.count(css("form .alert")) == 0
+}
+
+test "an edit replaces the passage" {
+  tab = open_tour(small_tour())
+  tab.click("Edit Bells, bars 1–4")
+  tab.type("To bar", "2")
+  tab.type("Needs", "One hand")
+  tab.type("Pinned to", "Ana")
+  tab.click("Save passage")
+  expect cells(tab, 3) == ["1", "1", "1", "2", "1"]
+  expect cells(tab, 5)[1] == "Ana (pinned)" and tab.is_visible("Every passage is covered")
+}
+
+test "picking an instrument suggests its sticks" {
+  tab = open_tour(small_tour())
+  tab.click("Add a passage")
+  tab.type("Instrument name", "tri")
+  tab.click("Triangle")
+  expect tab.value("Played with") == "triangle_beater" and tab.value("Needs") == "1"
+}

@@ -1,0 +1,28 @@
+// The part of the page where things are entered.
+import widgets/tabs
+import ./passages { Passages }
+
+table Topic | label: Str {
+  passages  | "Passages"
+}
+
+pub view Workbench() {
+  var topic = Topic.passages
+
+  <section class="workbench card stack">
+    <tabs.Tabs
+      id="topics"
+      aria-label="Topics"
+      items={Topic.all}
+      selected={@topic}
+      on.select={@topic = value}
+    >
+      view label(item) { {item.label} }
+    </tabs.Tabs>
+    <tabs.Panel id="topics">
+      match @topic {
+        :passages => <Passages/>
+      }
+    </tabs.Panel>
+  </section>
+}
