@@ -29,3 +29,11 @@ body { background: light-dark(#f6f2eb, #14110f); }
 
 .fields { display: grid; grid-template-columns: repeat(auto-fit, minmax(6rem, 1fr)); align-items: end; gap: 0.75rem; }
 .fields :is(input:not([type="checkbox"]), select) { width: 100%; min-width: 0; }
+
+.printout { display: none; }
+
+@media print {
+  body { background: none; }
+  main > :not(.printout) { display: none !important; }
+  main, .printout { display: block !important; }
+}

@@ -6,6 +6,7 @@ import ./state/selection
 import ./state/session
 import ./views/findings { Findings }
 import ./views/masthead { Masthead }
+import ./views/parts { Parts }
 import ./views/stage { Stage }
 import ./views/timeline { Timeline }
 import ./views/passage_form { PassageDialog }
@@ -30,6 +31,7 @@ view Page() {
     </div>
     <Timeline/>
     <Workbench/>
+    <div class="printout"><Parts/></div>
     <PassageDialog/>
     <toasts.ToastList/>
     <tooltips.Tooltips/>

@@ -25,5 +25,8 @@ pub view Masthead() {
     >
       <Icon name={icons.redo_2}/>
     </button>
+    <button class="primary" on.click={Window.print()}>
+      <Icon name={icons.printer}/>"Print parts"
+    </button>
   </header>
 }

@@ -1,9 +1,11 @@
 // The part of the page where things are entered.
 import widgets/tabs
+import ./parts { Parts }
 import ./passages { Passages }
 
 table Topic | label: Str {
   passages  | "Passages"
+  parts     | "Running parts"
 }
 
 pub view Workbench() {
@@ -22,6 +24,7 @@ pub view Workbench() {
     <tabs.Panel id="topics">
       match @topic {
         :passages => <Passages/>
+        :parts => <Parts/>
       }
     </tabs.Panel>
   </section>
