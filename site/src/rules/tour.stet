@@ -118,3 +118,29 @@ fn Tour.clear_unused_instruments(edit self) {
     hall.placements.retain(placement => used.has(placement.instrument))
   }
 }
+
+pub fn Tour.add_player(edit self) {
+  var number = @players.size + 1
+  while @players.has("Player {number}") { number += 1 }
+  @players.push("Player {number}")
+}
+
+// The player's pins are released, and everyone else's stay with the same person.
+pub fn Tour.remove_player(edit self, player: Size) {
+  _ = @players.remove(player)
+  for edit passage in @passages {
+    pinned = passage.pin else continue
+    if pinned == player { passage.pin = none } else if pinned > player { passage.pin = pinned - 1 }
+  }
+}
+
+// The new hall starts as a copy of tonight's, and takes its place on the screen.
+pub fn Tour.add_hall(edit self) {
+  @halls.push(Hall { ..@halls[@tonight], name: "Hall {@halls.size + 1}" })
+  @tonight = @halls.size - 1
+}
+
+pub fn Tour.remove_hall(edit self) {
+  removed = replace(edit @tonight, 0)
+  _ = @halls.remove(removed)
+}

@@ -2,9 +2,14 @@
 import widgets/tabs
 import ./parts { Parts }
 import ./passages { Passages }
+import ./setup { Halls, Players }
+import ./tempo_marks { TempoMarks }
 
 table Topic | label: Str {
   passages  | "Passages"
+  tempo     | "Tempo"
+  players   | "Piece and players"
+  halls     | "Halls"
   parts     | "Running parts"
 }
 
@@ -24,6 +29,9 @@ pub view Workbench() {
     <tabs.Panel id="topics">
       match @topic {
         :passages => <Passages/>
+        :tempo => <TempoMarks/>
+        :players => <Players/>
+        :halls => <Halls/>
         :parts => <Parts/>
       }
     </tabs.Panel>
