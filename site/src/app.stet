@@ -1,3 +1,4 @@
+import widgets/dialog
 import widgets/shortcuts { Command }
 import widgets/toasts
 import widgets/tooltips
@@ -33,6 +34,7 @@ view Page() {
     <Workbench/>
     <div class="printout"><Parts/></div>
     <PassageDialog/>
+    <dialog.ConfirmDialog/>
     <toasts.ToastList/>
     <tooltips.Tooltips/>
   </main>

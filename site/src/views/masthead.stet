@@ -1,5 +1,6 @@
 import icons { Icon }
 import ../state/session
+import ./files { FileButtons }
 
 pub view Masthead() {
   <header>
@@ -25,6 +26,7 @@ pub view Masthead() {
     >
       <Icon name={icons.redo_2}/>
     </button>
+    <FileButtons/>
     <button class="primary" on.click={Window.print()}>
       <Icon name={icons.printer}/>"Print parts"
     </button>

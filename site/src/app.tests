@@ -1,0 +1,27 @@
+import test_tabs { css, open_tab }
+import ./fixtures { open_tour, small_tour }
+
+with test_tabs
+
+test "a downloaded piece opens again, and any other file is turned away" {
+  tab = open_tour(small_tour())
+  tab.click("Download")
+  tab.add_file("study.json", "application/json", tab.downloads()[0].body)
+  tab.add_file("other.json", "application/json", "[1]".bytes)
+  for button in ["New", "An empty piece", "Replace"] { tab.click(button) }
+  tab.type(css("input[type=file]"), "other.json")
+  expect tab.is_visible("No passages yet") and tab.has_text(css(".toast"), "isn’t a piece")
+  tab.type(css("input[type=file]"), "study.json")
+  expect tab.is_visible("4 of 5 passages covered")
+}
+
+test "the page fits a phone" {
+  tab = open_tab("/")
+  tab.resize(390, 800)
+  expect not tab.overflows_horizontally(css("html"))
+}
+
+test "random use doesn't break the page" {
+  set_time_limit(120s)
+  open_tour(small_tour()).run_random_steps(120)
+}
