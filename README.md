@@ -20,7 +20,7 @@ The first visit shows an invented piece, with three players and three halls. **N
 
 - Every passage goes whole to one player, or is listed as uncovered. As many as possible are covered.
 - A passage needs one hand or both. A player can play two one-handed passages at once, from a spot that has both instruments in reach. Two players never use one instrument or one spot at once.
-- A player stands behind an instrument or between two neighbors, and stays there until the passage ends.
+- A player stands behind an instrument or between two neighbors, and stays there until the passage ends. "No other sharing does better" means from those spots, so a near miss may yield to a small move of an instrument.
 - Between two passages there has to be time for the walk, plus a stick change if a hand needs different sticks. A free hand can change while the other plays.
 - Walks are straight lines at the entered pace. They don't go round instruments, so enter a slower pace for a crowded platform.
 - Time follows the tempo marks. An accelerando or a ritardando moves evenly, a bar at a time. Repeats have to be written out.

@@ -27,7 +27,7 @@ body { background: light-dark(#f6f2eb, #14110f); }
 .change-mark { height: 12px; border-radius: 2px; background: repeating-linear-gradient(115deg, var(--player) 0 2px, transparent 2px 4.5px); }
 .tight-mark { width: 13px; height: 13px; border-radius: 50%; background: var(--foreground); color: var(--card); font: 700 10px/13px var(--font-sans); text-align: center; }
 
-.fields { display: grid; grid-template-columns: repeat(auto-fit, minmax(6rem, 1fr)); align-items: end; gap: 0.75rem; }
+.fields { display: grid; grid-template-columns: repeat(auto-fit, minmax(8rem, 1fr)); align-items: end; gap: 0.75rem; }
 .fields :is(input:not([type="checkbox"]), select) { width: 100%; min-width: 0; }
 
 .printout { display: none; }

@@ -39,9 +39,16 @@ fn instruments_near(problem: Problem, lost: Cue) -> List<Text> {
     .map(cue => cue.passage.instrument)
 }
 
-// Returns how many more passages are covered with this instrument added.
+// Returns how many more passages are covered with this instrument added. Anything that's put on the
+// platform makes new spots to stand on, so a duplicate has to do better than an empty stand would.
 pub fn gain(plan: Plan, duplicate: Placement) -> Int {
-  var problem = copy plan.problem
-  problem.hall.placements.push(duplicate)
-  plan.uncovered().size - solve(problem, budget: trial_budget).plan.uncovered().size
+  left = uncovered_with(plan.problem, duplicate)
+  if left >= plan.uncovered().size { return 0 }
+  empty_stand = Placement { instrument: "", spot: duplicate.spot }
+  if left < uncovered_with(plan.problem, empty_stand) { plan.uncovered().size - left } else { 0 }
+}
+
+fn uncovered_with(take problem: Problem, added: Placement) -> Size {
+  problem.hall.placements.push(added)
+  solve(problem, budget: trial_budget).plan.uncovered().size
 }

@@ -12,5 +12,5 @@ h3 { margin: 0; color: var(--muted-foreground); font: 700 0.68rem var(--font-san
 .hint { margin: 0; color: var(--muted-foreground); font-size: 0.8rem; }
 
 @media (max-width: 60rem) {
-  .findings { order: 1; }
+  .findings { grid-row: 4; }
 }

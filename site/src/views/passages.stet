@@ -59,7 +59,7 @@ view Cell(id: Int, field: Str, text: Str) {
       {text}
       if passage.pin is not none { " (pinned)" }
     </span>
-    "actions" => {
+    "actions" => <div class="row" style.flex-wrap="nowrap">
       <button
         class="ghost icon small"
         aria-label="Edit {words.title(passage)}"
@@ -74,7 +74,7 @@ view Cell(id: Int, field: Str, text: Str) {
       >
         <Icon name={icons.trash}/>
       </button>
-    }
+    </div>
     else => "{text}"
   }
 }
