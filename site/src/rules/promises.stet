@@ -59,8 +59,6 @@ proof fn time_is_enough(from: Spot, to: Spot, pace: Pace, time: Int) {
   require time >= walk_time(from, to, pace)
   claim squared_distance(from, to) * 1_000_000 * 1_000_000 <= (pace * time) * (pace * time)
 
-  prove walk_time(from, to, pace) * pace <= pace * time
-
   squares_keep_order(distance(from, to) * 1_000_000, pace * time)
 }
 
