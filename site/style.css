@@ -33,6 +33,7 @@ body { background: light-dark(#f6f2eb, #14110f); }
 .printout { display: none; }
 
 @media print {
+  :root { color-scheme: light; }
   body { background: none; }
   main > :not(.printout) { display: none !important; }
   main, .printout { display: block !important; }
