@@ -29,6 +29,17 @@ pub fn Measure.end_of(self, beat: Beat) -> Int {
   @start_of(beat) + beat_length(@bpm)
 }
 
+// The time from the first downbeat until this many beats of a bar have gone by, worked out from the
+// tempo marks alone. A bar can't give more beats than it has.
+pub spec fn time_at(tempo: TempoMap, bar: Bar, beats: Int) -> Int {
+  bar_line(tempo, bar) + min(beats, tempo.beats_in(bar)) * beat_length(tempo.bpm_in(bar))
+}
+
+spec fn bar_line(tempo: TempoMap, bar: Bar) -> Int {
+  if bar == 1 { return 0 }
+  bar_line(tempo, bar - 1) + tempo.beats_in(bar - 1) * beat_length(tempo.bpm_in(bar - 1))
+}
+
 pub type Clock { pub readonly tempo: TempoMap, pub readonly measures: List<Measure> }
   claim 1 <= @measures.size <= 9999 and @measures[0].start == 0
   // Each bar begins as the one before it ends, and has the meter and the tempo that are in force.
@@ -51,6 +62,7 @@ pub fn Clock.new(tempo: TempoMap, last_bar: Bar) -> Clock {
 
 pub fn Clock.measure(self, bar: Bar) -> Measure {
   require bar <= @measures.size
+  claim result.start == bar_line(@tempo, bar)
 
   @measures[bar - 1]
 }

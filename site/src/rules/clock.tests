@@ -47,3 +47,14 @@ test "a beat's time leads back to that beat" (marks: List<Mark>, bar: Bar, beat:
   expect clock.position_at(measure.start_of(beat)) == (bar, min(beat, measure.beats))
   expect clock.position_at(measure.end_of(beat) - 1) == (bar, min(beat, measure.beats))
 }
+
+test "a gradual change rounds each bar's tempo toward the earlier mark" {
+  marks: List<Mark> = [
+    Mark { bar: 1, beats: 4, bpm: 60, is_gradual: true },
+    Mark { bar: 4, beats: 4, bpm: 70, is_gradual: true },
+    Mark { bar: 7, beats: 4, bpm: 60, is_gradual: true },
+  ]
+
+  expect Clock(TempoMap { marks }, 8).measures.map(measure => Int(measure.bpm))
+    == [60, 63, 66, 70, 67, 64, 60, 60]
+}

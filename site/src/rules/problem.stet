@@ -1,9 +1,10 @@
 // What has to be shared out on one night, and the rules that say what players can do.
 import json { Json }
-import ./clock { Clock }
+import ./clock { Clock, time_at }
 import ./floor { Pace, Spot, squared_distance, walk_time }
 import ./hall { Hall }
 import ./score { Passage }
+import ./tempo { TempoMap }
 
 pub type Reach = Int where 30 <= it <= 200
 pub type Milliseconds = Int where 0 <= it <= 60_000
@@ -16,9 +17,17 @@ pub fn Limits.change_time(self) -> Int { @change_ms * 1000 }
 // A cue is a passage with its times worked out.
 pub data Cue { passage: Passage, start: Int, end: Int } where 0 <= start < end
 
+// A cue begins once the beats before its first have gone by, and ends once its last has, or at the
+// bar line. A first beat that the bar doesn't have counts as its last.
+pub spec fn Cue.follows(self, tempo: TempoMap) -> Bool {
+  Passage { first_bar, first_beat, last_bar, last_beat, .. } = @passage
+  @start == time_at(tempo, first_bar, min(first_beat, tempo.beats_in(first_bar)) - 1)
+    and @end == time_at(tempo, last_bar, last_beat else tempo.beats_in(last_bar))
+}
+
 pub fn Cue.new(passage: Passage, clock: Clock) -> Cue {
   require passage.last_bar <= clock.measures.size
-  claim result.passage == passage
+  claim result.passage == passage and result.follows(clock.tempo)
 
   last = clock.measure(passage.last_bar)
   start = clock.measure(passage.first_bar).start_of(passage.first_beat)

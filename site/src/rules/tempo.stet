@@ -29,9 +29,40 @@ fn TempoMap.in_force(self, bar: Bar) -> Size {
   @marks.find_last_where(mark => mark.bar <= bar) else panic("bar 1 always has a mark")
 }
 
-pub fn TempoMap.beats_in(self, bar: Bar) -> Beat { @marks[@in_force(bar)].beats }
+// A mark governs the bars from its own up to the next mark's.
+pub spec fn TempoMap.governs(self, position: Size, bar: Bar) -> Bool {
+  position < @marks.size
+    and @marks[position].bar <= bar
+    and (position + 1 == @marks.size or bar < @marks[position + 1].bar)
+}
+
+// A gradual change is a straight line from one mark to the next. A bar's tempo is the last whole
+// number that the line has reached.
+spec fn is_on_the_way(bpm: Bpm, bar: Bar, from: Mark, to: Mark) -> Bool {
+  moved = if from.bpm <= to.bpm { bpm - from.bpm } else { from.bpm - bpm }
+  bars = to.bar - from.bar
+  moved * bars <= (to.bpm - from.bpm).abs() * (bar - from.bar) < (moved + 1) * bars
+}
+
+pub fn TempoMap.beats_in(self, bar: Bar) -> Beat {
+  claim every i, mark in @marks {
+    if @governs(i, bar) { result == mark.beats }
+  }
+
+  @marks[@in_force(bar)].beats
+}
 
 pub fn TempoMap.bpm_in(self, bar: Bar) -> Bpm {
+  claim every i, mark in @marks {
+    if @governs(i, bar) {
+      if mark.is_gradual and i + 1 < @marks.size {
+        is_on_the_way(result, bar, mark, @marks[i + 1])
+      } else {
+        result == mark.bpm
+      }
+    }
+  }
+
   spec written = @marks[@in_force(bar)]
   spec target = @marks.get(@in_force(bar) + 1) else written
   claim if not written.is_gradual or written.bar == bar { result == written.bpm }
@@ -47,6 +78,9 @@ pub fn TempoMap.bpm_in(self, bar: Bar) -> Bpm {
 // Adds a mark, in place of any that its bar had.
 pub fn TempoMap.set(edit self, mark: Mark) {
   claim @marks.has(mark)
+  claim every other: Mark {
+    if other.bar != mark.bar { @marks.has(other) == (old @marks).has(other) }
+  }
 
   position = @in_force(mark.bar)
 
@@ -60,6 +94,10 @@ pub fn TempoMap.set(edit self, mark: Mark) {
 
 // The opening mark stays, since every bar needs a tempo.
 pub fn TempoMap.remove(edit self, bar: Bar) {
+  claim every mark: Mark {
+    @marks.has(mark) == ((old @marks).has(mark) and (mark.bar != bar or bar == 1))
+  }
+
   position = @in_force(bar)
 
   // allow(slow-guard): A score has few marks, and they change one at a time.

@@ -41,6 +41,7 @@ pub fn Tour.clock(self) -> Clock { Clock(@tempo, @last_bar()) }
 
 pub fn Tour.problem(self) -> Problem {
   claim is_permutation(result.cues.map(cue => cue.passage), @passages)
+  claim every cue in result.cues { cue.follows(@tempo) }
   claim result.hall == @halls[@tonight] and result.players == @players.size
   claim result.limits == @limits
 
@@ -50,6 +51,7 @@ pub fn Tour.problem(self) -> Problem {
 
 fn cues_in_order(passages: [Passage], clock: Clock) -> List<Cue> {
   claim is_permutation(result.map(cue => cue.passage), passages)
+  claim every cue in result { cue.follows(clock.tempo) }
   claim every i in 1..result.size { result[i - 1].start <= result[i].start }
 
   var cues = passages.map(passage => Cue(passage, clock))
