@@ -32,14 +32,14 @@ pub view Inspector(position: Size) {
     <label>
       "Pin to"
       <select value={passage.pin} on.change={session.change(tour => tour.pin(passage.id, value))}>
-        <PinOptions/>
+        <PinOptions players={session.tour.players}/>
       </select>
     </label>
     <button on.click={passage_form.open(passage)}>"Edit this passage"</button>
   </div>
 }
 
-pub view PinOptions() {
+pub view PinOptions(players: List<Text>) {
   <option value="">"Whoever is free"</option>
-  for player, name in session.tour.players key player { <option value="{player}">{name}</option> }
+  for player, name in players key player { <option value="{player}">{name}</option> }
 }

@@ -9,7 +9,8 @@ import ../rules/tour { Tour }
 import ../state/session
 import ./inspector { PinOptions }
 
-// A new passage has no id until it's saved.
+// A new passage has no id until it's saved. `pin` is a position in `players`, who are those that the
+// form opened with, since another tab may change the tour's meanwhile.
 data Draft {
   id: Int? = none,
   instrument: Text = "",
@@ -20,6 +21,7 @@ data Draft {
   sticks: Sticks = :snare_sticks,
   hands: Hands = 2,
   pin: Size? = none,
+  players: List<Text> = [],
 }
 
 data Mistake { message: Text }
@@ -28,13 +30,15 @@ var draft = Draft {}
 var is_open = false
 var mistake: Text? = none
 
-pub fn open_new() { (@draft, @is_open, @mistake) = (Draft {}, true, none) }
+pub fn open_new() {
+  (@draft, @is_open, @mistake) = (Draft { players: session.tour.players }, true, none)
+}
 
 pub fn open(passage: Passage) {
   Passage { id, instrument, first_bar, first_beat, last_bar, last_beat, sticks, hands, pin } =
     passage
   open_new()
-  @draft = Draft { id, instrument, first_bar, first_beat, last_bar, last_beat, sticks, hands, pin }
+  @draft = Draft { ..@draft, id, instrument, first_bar, first_beat, last_bar, last_beat, sticks, hands, pin }
 }
 
 fn Draft.passage(self, tour: Tour) -> Passage {
@@ -58,8 +62,15 @@ fn Draft.passage(self, tour: Tour) -> Passage {
     last_beat: @last_beat,
     sticks: @sticks,
     hands: @hands,
-    pin: @pin,
+    pin: @pin_among(tour.players),
   }
+}
+
+fn Draft.pin_among(self, players: [Text]) -> Size? {
+  pin = try @pin
+  name = @players[pin]
+  if players.get(pin) == name { return pin }
+  players.find(name) else fail Mistake { message: "{name} is no longer one of the players." }
 }
 
 fn check_beat(tour: Tour, bar: Bar, beat: Int) {
@@ -158,5 +169,5 @@ view PlayingFields() {
       </select>
     </label>
   </div>
-  <label>"Pinned to" <select value={edit @draft.pin}><PinOptions/></select></label>
+  <label>"Pinned to" <select value={edit @draft.pin}><PinOptions players={@draft.players}/></select></label>
 }

@@ -1,4 +1,4 @@
-import test_tabs { BrowserTab, css }
+import test_tabs { BrowserTab, css, open_tab }
 import ../fixtures { open_tour, small_tour }
 
 with test_tabs
@@ -67,4 +67,33 @@ test "picking an instrument suggests its sticks" {
   tab.type("Instrument name", "tri")
   tab.click("Triangle")
   expect tab.value("Played with") == "triangle_beater" and tab.value("Needs") == "1"
+}
+
+// Has the form open on a passage that's pinned to Ben, while another tab removes a player.
+fn edit_while_removing(name: Str) -> BrowserTab {
+  var tour = small_tour()
+  tour.pin(4, 1)
+  tour.add_player()
+  (tab, other) = (open_tour(tour), open_tab("/"))
+  tab.click("Edit Bells, bars 1–4")
+  other.click("Piece and players")
+  other.click("Remove {name}")
+  tab.click("Save passage")
+  tab
+}
+
+fn pinned_players(tab: BrowserTab) -> List<Text> {
+  cells(tab, 5).filter(cell => cell.ends_with("(pinned)"))
+}
+
+test "a pin in the open form stays with its player when another leaves" {
+  expect pinned_players(edit_while_removing(each("Ana", "Player 3"))) == ["Ben (pinned)"]
+}
+
+test "the form won't save a pin to a player who has left" {
+  tab = edit_while_removing("Ben")
+  expect tab.is_visible("Ben is no longer one of the players.")
+  tab.type("Pinned to", "Player 3")
+  tab.click("Save passage")
+  expect pinned_players(tab) == ["Player 3 (pinned)"]
 }
