@@ -25,3 +25,16 @@ test "random use doesn't break the page" {
   set_time_limit(120s)
   open_tour(small_tour()).run_random_steps(120)
 }
+
+test "a piece that the first version left in the browser still opens" {
+  tab = open_tour(small_tour())
+  saved = tab.stored(:local, "tour") else panic("it was stored")
+  expect saved.contains(`"stet_version":2,`)
+  tab.store(
+    :local,
+    "tour",
+    saved.replace(`"stet_version":2,`, "").replace(`"id":2`, `"id":2,"pin":7`),
+  )
+  tab.reload()
+  expect tab.is_visible("4 of 5 passages covered")
+}

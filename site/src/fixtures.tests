@@ -17,22 +17,19 @@ pub fn small_tour() -> Tour {
   var hall = small_hall()
   hall.width = 1200
   hall.placements.push(place("Bells", 1000))
-  Tour {
-    title: "Study",
-    tempo: TempoMap {
-      marks: [Mark { bar: 1, beats: 4, bpm: 60 }, Mark { bar: 5, beats: 4, bpm: 120 }],
-    },
-    passages: [
-      Passage { id: 1, first_bar: 1, last_bar: 2, instrument: "Drum", sticks: :brushes, hands: 1 },
-      Passage { id: 2, first_bar: 5, last_bar: 6, instrument: "Gong", sticks: :bow, hands: 2 },
-      Passage { id: 3, first_bar: 2, last_bar: 2, instrument: "Block", sticks: :hammers, hands: 1 },
-      Passage { id: 4, first_bar: 1, last_bar: 4, instrument: "Bells", sticks: :hammers, hands: 2 },
-      Passage { id: 5, first_bar: 6, last_bar: 6, instrument: "Drum", sticks: :hammers, hands: 1 },
-    ],
-    players: ["Ana", "Ben"],
-    limits,
-    halls: [hall],
+  tempo = TempoMap {
+    marks: [Mark { bar: 1, beats: 4, bpm: 60 }, Mark { bar: 5, beats: 4, bpm: 120 }],
   }
+
+  passages = [
+    Passage { id: 1, first_bar: 1, last_bar: 2, instrument: "Drum", sticks: :brushes, hands: 1 },
+    Passage { id: 2, first_bar: 5, last_bar: 6, instrument: "Gong", sticks: :bow, hands: 2 },
+    Passage { id: 3, first_bar: 2, last_bar: 2, instrument: "Block", sticks: :hammers, hands: 1 },
+    Passage { id: 4, first_bar: 1, last_bar: 4, instrument: "Bells", sticks: :hammers, hands: 2 },
+    Passage { id: 5, first_bar: 6, last_bar: 6, instrument: "Drum", sticks: :hammers, hands: 1 },
+  ]
+
+  Tour("Study", tempo, passages, ["Ana", "Ben"], limits, [hall])
 }
 
 pub fn open_tour(tour: Tour) -> BrowserTab {

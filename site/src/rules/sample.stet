@@ -7,14 +7,8 @@ import ./tempo { Bar, Mark, TempoMap }
 import ./tour { Tour }
 
 pub fn sample_tour() -> Tour {
-  Tour {
-    title: "Harbor Dances",
-    tempo: tempo_map(),
-    passages: passages(),
-    players: ["Ana", "Ben", "Chi"],
-    limits: Limits {},
-    halls: [corn_exchange(), playhouse(), cathedral()],
-  }
+  halls = [corn_exchange(), playhouse(), cathedral()]
+  Tour("Harbor Dances", tempo_map(), passages(), ["Ana", "Ben", "Chi"], Limits {}, halls)
 }
 
 fn tempo_map() -> TempoMap {

@@ -11,8 +11,43 @@ import ./tempo { Bar, TempoMap }
 // Each player has a color, and more than this would be hard to tell apart.
 pub const max_players = 8
 
-// `tonight` is the position of the hall that's being planned.
-pub data Tour is Json {
+// `tonight` is the position of the hall that's being planned. A pin is a position among the
+// players, so only this file may change those or the passages.
+pub type Tour {
+  pub title: Text,
+  pub tempo: TempoMap,
+  pub readonly passages: List<Passage>,
+  pub readonly players: List<Text>,
+  pub limits: Limits,
+  pub halls: List<Hall>,
+  pub tonight: Size = 0,
+} where 1 <= players.size <= max_players and tonight < halls.size
+  claim pins_name_players(@passages, @players.size) and have_their_own_ids(@passages)
+  // No edit touches a passage or a player, apart from these, which each say just what they change.
+  claim every method except [hall, pin, save_passage, delete_passage, remove_player] {
+    @passages == old @passages
+  }
+  claim every method except [hall, add_player, rename_player, remove_player] {
+    @players == old @players
+  }
+
+pub Tour is Json {
+  is_saved = true
+  version = 2
+
+  // A pin to a player who has left is released.
+  fn upgrade(take old: TourV1) -> Tour {
+    TourV1 { title, tempo, passages, players, limits, halls, tonight } = take old
+    kept = passages.map(passage => {
+      if (passage.pin else 0) < players.size { passage } else { Passage { ..passage, pin: none } }
+    })
+
+    Tour { title, tempo, passages: kept, players, limits, halls, tonight }
+  }
+}
+
+// The first version could save a pin to a player who didn't exist.
+data TourV1 {
   title: Text,
   tempo: TempoMap,
   passages: List<Passage>,
@@ -20,7 +55,32 @@ pub data Tour is Json {
   limits: Limits,
   halls: List<Hall>,
   tonight: Size = 0,
-} where 1 <= players.size <= max_players and tonight < halls.size
+} where 1 <= players.size <= max_players and tonight < halls.size and have_their_own_ids(passages)
+
+pub TourV1 is Json
+
+fn pins_name_players(passages: [Passage], players: Size) -> Bool {
+  passages.all(passage => (passage.pin else 0) < players)
+}
+
+fn have_their_own_ids(passages: [Passage]) -> Bool {
+  every later in 0..passages.size {
+    every earlier in 0..later { passages[earlier].id != passages[later].id }
+  }
+}
+
+pub fn Tour.new(
+  title: Str,
+  tempo: TempoMap,
+  passages: [Passage],
+  players: [Text],
+  limits: Limits,
+  halls: [Hall],
+) -> Tour {
+  require pins_name_players(passages, players.size) and have_their_own_ids(passages)
+
+  Tour { title, tempo, passages, players, limits, halls }
+}
 
 pub fn Tour.blank() -> Tour {
   Tour {
@@ -60,6 +120,11 @@ fn cues_in_order(passages: [Passage], clock: Clock) -> List<Cue> {
 }
 
 pub fn Tour.pin(edit self, id: Int, player: Size?) {
+  require (player else 0) < @players.size
+  claim @passages.size == old @passages.size and every i, was in old @passages {
+    @passages[i] == if was.id == id { Passage { ..was, pin: player } } else { was }
+  }
+
   for edit passage in @passages {
     if passage.id == id { passage.pin = player }
   }
@@ -87,10 +152,20 @@ pub fn Tour.spelling_of(self, typed: Str) -> Text {
   known else name
 }
 
-pub fn Tour.unused_id(self) -> Int { (@passages.map(passage => passage.id).max() else 0) + 1 }
+pub fn Tour.unused_id(self) -> Int {
+  claim every passage in @passages { passage.id != result }
+
+  (@passages.map(passage => passage.id).max() else 0) + 1
+}
 
 // An instrument that's new to the piece is set out in every hall.
 pub fn Tour.save_passage(edit self, passage: Passage) {
+  require (passage.pin else 0) < @players.size
+  claim every other: Passage {
+    @passages.has(other)
+      == if other.id == passage.id { other == passage } else { (old @passages).has(other) }
+  }
+
   if not @calls_for(passage.instrument) {
     for edit hall in @halls {
       if not hall.has(passage.instrument) { hall.set_out(passage.instrument) }
@@ -106,6 +181,8 @@ pub fn Tour.save_passage(edit self, passage: Passage) {
 }
 
 pub fn Tour.delete_passage(edit self, id: Int) {
+  claim @passages == (old @passages).filter(passage => passage.id != id)
+
   @passages.retain(passage => passage.id != id)
   @clear_unused_instruments()
 }
@@ -122,19 +199,40 @@ fn Tour.clear_unused_instruments(edit self) {
 }
 
 pub fn Tour.add_player(edit self) {
+  claim @players.size == old @players.size + 1 and @players[..@players.size - 1] == old @players
+
   var number = @players.size + 1
   while @players.has("Player {number}") { number += 1 }
   @players.push("Player {number}")
 }
 
+pub fn Tour.rename_player(edit self, player: Size, name: Str) {
+  claim @players.size == old @players.size
+  claim every i, was in old @players {
+    @players[i] == if i == player { name } else { was }
+  }
+
+  @players[player] = name
+}
+
 // The player's pins are released, and everyone else's stay with the same person.
 pub fn Tour.remove_player(edit self, player: Size) {
+  claim @players == (old @players)[..player] + (old @players)[player + 1..]
+  claim @passages.size == old @passages.size and every i, was in old @passages {
+    pin = @passages[i].pin
+    @passages[i] == Passage { ..was, pin }
+      and pinned_name(pin, @players)
+        == if was.pin == player { none } else { pinned_name(was.pin, old @players) }
+  }
+
   _ = @players.remove(player)
   for edit passage in @passages {
     pinned = passage.pin else continue
     if pinned == player { passage.pin = none } else if pinned > player { passage.pin = pinned - 1 }
   }
 }
+
+spec fn pinned_name(pin: Size?, players: [Text]) -> Text? { players.get(try pin) }
 
 // The new hall starts as a copy of tonight's, and takes its place on the screen.
 pub fn Tour.add_hall(edit self) {

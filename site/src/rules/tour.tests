@@ -1,7 +1,8 @@
+import json
 import ./tempo { Beat, Mark }
 
-fn gong(id: Int, bar: Bar = 1, pin: Size? = none) -> Passage {
-  Passage { id, first_bar: bar, last_bar: bar, instrument: "Gong", sticks: :bow, hands: 2, pin }
+fn gong(id: Int, pin: Size? = none) -> Passage {
+  Passage { id, first_bar: 1, last_bar: 1, instrument: "Gong", sticks: :bow, hands: 2, pin }
 }
 
 // Bars 1 and 2 have four beats of half a second, and the rest have three of a second.
@@ -26,4 +27,38 @@ test milliseconds_of {
   3, 2, 4, none    => (5000, 10_000)
   3, 4, 3, 4       => (6000, 7000)
   9999, 1, 9999, 2 => (29_992_000, 29_994_000)
+}
+
+fn three_pinned() -> Tour {
+  var tour = Tour.blank()
+  for player in 0..3 { tour.save_passage(gong(player + 1, pin: player)) }
+  tour
+}
+
+fn pins_without(player: Size) -> List<Text> {
+  var tour = three_pinned()
+  tour.remove_player(player)
+  tour.passages.map(passage => passage.pin.map(pin => tour.players[pin]) else "nobody")
+}
+
+test pins_without {
+  0 => ["nobody", "Player 2", "Player 3"]
+  1 => ["Player 1", "nobody", "Player 3"]
+  2 => ["Player 1", "Player 2", "nobody"]
+}
+
+fn read_back(from: Str, to: Str, is_first_version: Bool) -> Tour? {
+  text = json.encode(three_pinned()).replace(from, to)
+  json.try_decode<Tour>(if is_first_version { text.replace(`"stet_version":2,`, "") } else { text })
+}
+
+test "a piece that the first version saved still opens, without any pin to a missing player" {
+  expect read_back(`"pin":2`, `"pin":2`, true) == three_pinned()
+  expect read_back(`"pin":2`, `"pin":3`, true)?.passages.map(passage => passage.pin)
+    == [some(0), some(1), none]
+}
+
+test "a piece with a repeated id, or a new one with a pin to nobody, isn't read" {
+  expect read_back(`"id":2`, `"id":1`, each(true, false)) is none
+  expect read_back(`"pin":2`, `"pin":3`, false) is none
 }

@@ -55,14 +55,9 @@ action open_file(file: File) {
   queue if running
 
   text = (await Files.read_text(file)) else ""
-  if json.try_decode<Tour>(text) is some(tour) and is_consistent(tour) {
+  if json.try_decode<Tour>(text) is some(tour) {
     switch_to(tour)
   } else {
     toasts.show("That file isn’t a piece from this page.", kind: :error)
   }
-}
-
-fn is_consistent(tour: Tour) -> Bool {
-  Set<Int>.of(tour.passages.map(passage => passage.id)).size == tour.passages.size
-    and tour.passages.all(passage => (passage.pin else 0) < tour.players.size)
 }

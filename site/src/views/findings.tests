@@ -32,7 +32,8 @@ test "a pinned passage is covered at another's cost, until it's unpinned" {
 }
 
 test "a pin that clashes with another is uncovered, and isn't given to someone else" {
-  var tour = Tour { ..small_tour(), players: ["Ana", "Ben", "Chi"] }
+  var tour = small_tour()
+  tour.add_player()
   for id in [2, 5] { tour.pin(id, 0) }
   expect open_tour(tour).texts(css(".reasons li"))
     == ["Ana, who is pinned to it, has too few hands free while playing Gong."]
@@ -45,7 +46,8 @@ test "an instrument that isn't on the platform is said to be missing" {
 }
 
 test "the verdict for a piece that's covered, and for an empty one" {
-  expect open_tour(Tour { ..small_tour(), players: ["A", "B", "C"] })
-    .is_visible("Every passage is covered")
+  var tour = small_tour()
+  tour.add_player()
+  expect open_tour(tour).is_visible("Every passage is covered")
   expect open_tour(Tour.blank()).is_visible("No passages yet")
 }

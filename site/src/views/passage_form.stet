@@ -9,8 +9,8 @@ import ../rules/tour { Tour }
 import ../state/session
 import ./inspector { PinOptions }
 
-// A new passage has no id until it's saved. `pin` is a position in `players`, who are those that the
-// form opened with, since another tab may change the tour's meanwhile.
+// A new passage has no id until it's saved. `pin` is a position in `players`, who are those that
+// the form opened with, since another tab may change the tour's meanwhile.
 data Draft {
   id: Int? = none,
   instrument: Text = "",
@@ -38,7 +38,18 @@ pub fn open(passage: Passage) {
   Passage { id, instrument, first_bar, first_beat, last_bar, last_beat, sticks, hands, pin } =
     passage
   open_new()
-  @draft = Draft { ..@draft, id, instrument, first_bar, first_beat, last_bar, last_beat, sticks, hands, pin }
+  @draft = Draft {
+    ..@draft,
+    id,
+    instrument,
+    first_bar,
+    first_beat,
+    last_bar,
+    last_beat,
+    sticks,
+    hands,
+    pin,
+  }
 }
 
 fn Draft.passage(self, tour: Tour) -> Passage {
@@ -169,5 +180,7 @@ view PlayingFields() {
       </select>
     </label>
   </div>
-  <label>"Pinned to" <select value={edit @draft.pin}><PinOptions players={@draft.players}/></select></label>
+  <label>
+    "Pinned to" <select value={edit @draft.pin}><PinOptions players={@draft.players}/></select>
+  </label>
 }

@@ -20,7 +20,7 @@ pub view Players() {
           <NameField
             label="Name of player {i + 1}"
             name={name}
-            on.rename={session.change(tour => tour.players[i] = copy value)}
+            on.rename={session.change(tour => tour.rename_player(i, value))}
           />
           <button
             class="ghost icon"

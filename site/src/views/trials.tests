@@ -24,7 +24,9 @@ test "a duplicate that's offered does what was promised" {
 
 test "no duplicate makes up for too few hands" {
   var tour = small_tour()
-  tour.passages[3].last_bar = 6
+  var bells = copy tour.passages[3]
+  bells.last_bar = 6
+  tour.save_passage(bells)
   tab = open_tour(tour)
   ask(tab)
   expect tab.is_visible("No single duplicate was found to help.")
