@@ -1,7 +1,8 @@
 // What a stage manager can count on, in any plan at all. These are worded from the players' side,
-// and don't use the functions that enforce them.
+// and don't use the functions that enforce them, apart from `distance`.
 import ./floor { Pace, Spot, distance, squared_distance, walk_time }
 import ./plan { Plan }
+import ./problem { Entry, Grip, Limits, Problem, clash }
 
 // A passage is once in one player's part, or else once in the list of what's uncovered.
 pub proof fn listed_exactly_once(plan: Plan, cue: Size, player: Size) {
@@ -84,6 +85,113 @@ pub proof fn sticks_are_changed_in_time(
   claim if first.sticks != next.sticks and first.hands + next.hands > 2 {
     now - then >= plan.problem.limits.change_ms * 1000
   }
+}
+
+spec fn uses(entry: Entry, hand: Grip) -> Bool { entry.grip == hand or entry.grip == :both }
+
+// A passage gets as many hands as it needs, and no hand plays two at once.
+pub proof fn each_hand_has_one_job(plan: Plan, player: Size, time: Int, a: Size, b: Size) {
+  require is_playing(plan, player, a, time) and is_playing(plan, player, b, time)
+
+  claim if plan.entries[a] is some(one) and plan.entries[b] is some(other) {
+    (one.grip == :both) == (plan.problem.cues[a].passage.hands == 2)
+      and (a == b or not share_a_hand(one, other))
+  }
+}
+
+spec fn share_a_hand(a: Entry, b: Entry) -> Bool {
+  (uses(a, :left) and uses(b, :left)) or (uses(a, :right) and uses(b, :right))
+}
+
+// A hand that needs different sticks gets the changing time, on top of the time to walk straight
+// from the one passage to the other. That holds for one-handed passages too.
+pub proof fn each_hand_changes_in_time(
+  plan: Plan,
+  player: Size,
+  a: Size,
+  b: Size,
+  then: Int,
+  now: Int,
+) {
+  require then <= now and is_playing(plan, player, a, then) and is_playing(plan, player, b, now)
+
+  spec limits = plan.problem.limits
+  spec sticks_differ = plan.problem.cues[a].passage.sticks != plan.problem.cues[b].passage.sticks
+
+  claim if plan.entries[a] is some(from) and plan.entries[b] is some(to) {
+    if sticks_differ and share_a_hand(from, to) {
+      (now - then - limits.change_ms * 1000) * limits.pace
+        >= distance(from.spot, to.spot) * 1_000_000
+    }
+  }
+}
+
+// A passage is played on the instrument that it names, in tonight's hall and within reach.
+pub proof fn instruments_are_in_reach(plan: Plan, cue: Size) {
+  require cue < plan.problem.cues.size
+
+  claim if plan.entries[cue] is some(entry) {
+    plan.problem.hall.placements.get(entry.placement) is some(placed)
+      and placed.instrument == plan.problem.cues[cue].passage.instrument
+      and is_within(entry.spot, placed.spot, plan.problem.limits.reach)
+  }
+}
+
+spec fn is_within(a: Spot, b: Spot, reach: Int) -> Bool {
+  (a.x - b.x) * (a.x - b.x) + (a.y - b.y) * (a.y - b.y) <= reach * reach
+}
+
+// One player's two passages are played from one spot. Two players have an instrument and a spot
+// each.
+pub proof fn players_have_their_own_places(
+  plan: Plan,
+  one: Size,
+  other: Size,
+  time: Int,
+  a: Size,
+  b: Size,
+) {
+  require is_playing(plan, one, a, time) and is_playing(plan, other, b, time)
+
+  claim if plan.entries[a] is some(first) and plan.entries[b] is some(second) {
+    if one == other {
+      first.spot == second.spot
+    } else {
+      first.spot != second.spot and first.placement != second.placement
+    }
+  }
+}
+
+// Rules that refused everything would keep the promises above. These two say that they refuse
+// nothing else.
+pub proof fn what_is_in_reach_is_allowed(problem: Problem, entry: Entry) {
+  spec passage = entry.cue.passage
+
+  claim if problem.hall.placements.get(entry.placement) is some(placed)
+      and placed.instrument == passage.instrument
+      and is_within(entry.spot, placed.spot, problem.limits.reach)
+      and (entry.grip == :both) == (passage.hands == 2)
+      and entry.player < problem.players
+      and (passage.pin is none or passage.pin == some(entry.player)) {
+    problem.allows(entry)
+  }
+}
+
+pub proof fn nothing_clashes_without_cause(a: Entry, b: Entry, limits: Limits) {
+  require a.cue.start <= b.cue.start
+
+  spec rest = b.cue.start - a.cue.end
+  spec must_change = share_a_hand(a, b) and a.cue.passage.sticks != b.cue.passage.sticks
+  spec walking_time = if must_change { rest - limits.change_ms * 1000 } else { rest }
+  spec can_be_done = if a.player != b.player {
+    rest >= 0 or (a.placement != b.placement and a.spot != b.spot)
+  } else if rest < 0 {
+    a.spot == b.spot and not share_a_hand(a, b)
+  } else {
+    walking_time * limits.pace >= distance(a.spot, b.spot) * 1_000_000
+  }
+
+  claim if can_be_done { clash(a, b, limits) is none and clash(b, a, limits) is none }
 }
 
 pub proof fn pins_are_kept(plan: Plan, cue: Size) {
