@@ -1,5 +1,5 @@
 // Where players can stand, and so every way in which a cue could be played.
-import ./floor { Length, Spot, distance }
+import ./floor { Length, Spot, distance, squared_distance }
 import ./problem { Cue, Entry, Grip, Problem, Reach }
 
 // Players face the conductor, so they stand this far behind an instrument if they can.
@@ -9,6 +9,8 @@ const step_back = 70
 pub data Neighbors { first: Size, second: Size, spot: Spot }
 
 pub fn spot_behind(instrument: Spot, reach: Reach) -> Spot {
+  claim squared_distance(result, instrument) <= reach * reach
+
   Spot { x: instrument.x, y: max(0, instrument.y - min(reach, step_back)) }
 }
 
@@ -40,25 +42,66 @@ pub fn neighbors(instruments: [Spot], reach: Reach) -> List<Neighbors> {
   found
 }
 
-// Returns, for each cue, the entries that the problem allows. A player stands either behind an
-// instrument or between two neighbors.
-pub fn options(problem: Problem) -> List<List<Entry>> {
-  claim result.size == problem.cues.size
+// A player stands either behind an instrument or between two neighbors.
+pub fn standing_spots(problem: Problem) -> List<Spot> {
+  claim every placed in problem.hall.placements {
+    result.has(spot_behind(placed.spot, problem.limits.reach))
+  }
 
   instruments = problem.hall.placements.map(placement => placement.spot)
   reach = problem.limits.reach
-  spots = instruments.map(spot => spot_behind(spot, reach))
+  instruments.map(spot => spot_behind(spot, reach))
     + neighbors(instruments, reach).map(pair => pair.spot)
+}
 
+spec fn is_a_way(entry: Entry, problem: Problem, cue: Cue, spots: [Spot]) -> Bool {
+  entry.cue == cue and problem.allows(entry) and spots.has(entry.spot)
+}
+
+// These are all the ways to play the cue from these spots.
+pub spec fn are_all_ways(found: [Entry], problem: Problem, cue: Cue, spots: [Spot]) -> Bool {
+  every entry: Entry {
+    if is_a_way(entry, problem, cue, spots) { found.has(entry) }
+  }
+}
+
+// Returns, for each cue, the entries that the problem allows.
+pub fn options(problem: Problem) -> List<List<Entry>> {
+  claim result.size == problem.cues.size
+  claim every i, cue in problem.cues {
+    are_all_ways(result[i], problem, cue, standing_spots(problem))
+  }
+
+  spots = standing_spots(problem)
   problem.cues.map(cue => options_for(problem, cue, spots))
 }
 
 fn options_for(problem: Problem, cue: Cue, spots: [Spot]) -> List<Entry> {
+  claim are_all_ways(result, problem, cue, spots)
+
   var found = List<Entry>()
   for placement, placed in problem.hall.placements {
+    invariant every entry: Entry {
+      if is_a_way(entry, problem, cue, spots) and entry.placement < placement { found.has(entry) }
+    }
+
     if placed.instrument != cue.passage.instrument { continue }
-    for spot in spots {
+    for at, spot in spots {
+      invariant every entry: Entry {
+        if is_a_way(entry, problem, cue, spots) and entry.placement <= placement {
+          found.has(entry) or (entry.placement == placement and not spots[..at].has(entry.spot))
+        }
+      }
+
+      spec before = found
       for player in 0..problem.players {
+        invariant every entry: Entry {
+          is_done = entry.placement == placement and entry.spot == spot and entry.player < player
+          if before.has(entry) or (is_a_way(entry, problem, cue, spots) and is_done) {
+            found.has(entry)
+          }
+        }
+
         ways = Grip.all.map(grip => Entry { cue, player, placement, spot, grip })
         found.append(ways.filter(entry => problem.allows(entry)))
       }

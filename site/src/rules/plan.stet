@@ -61,6 +61,15 @@ spec fn Plan.pin_blocks(self, entry: Entry) -> Bool {
   }
 }
 
+// Something in the plan clashes with the entry. If the entry is pinned, so is that.
+pub spec fn Plan.blocks(self, entry: Entry) -> Bool {
+  any held in @entries {
+    held is some(other)
+      and clash(entry, other, @problem.limits) is not none
+      and (entry.cue.passage.pin is none or other.cue.passage.pin is not none)
+  }
+}
+
 spec fn Plan.is_settled(self, cue: Size, choices: [Entry]) -> Bool {
   @entries[cue] is not none or choices.all(entry => not @fits(cue, entry))
 }

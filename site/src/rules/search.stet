@@ -5,7 +5,7 @@
 // That merges so many that the search can usually tell that nothing it dropped could have won.
 import ./conflicts { Blocked, Conflicts, Scene, is_blocked }
 import ./effort
-import ./options { options }
+import ./options { options, standing_spots }
 import ./plan { Plan }
 import ./problem { Entry, Problem }
 
@@ -47,6 +47,19 @@ data Search {
 // The cues have to be in order of their starts.
 pub fn solve(problem: Problem, budget: Int = usual_budget) -> Solution {
   claim result.plan.problem == problem
+
+  // However soon the search stops, a cue is uncovered only if each way to play it is blocked, and a
+  // pinned one only if each is blocked by another pin.
+  claim every cue in 0..problem.cues.size {
+    every entry: Entry {
+      if result.plan.entries[cue] is none
+          and entry.cue == problem.cues[cue]
+          and problem.allows(entry)
+          and standing_spots(problem).has(entry.spot) {
+        result.plan.blocks(entry)
+      }
+    }
+  }
 
   search = Search(problem)
   var latest: Latest = List.filled(problem.players, none)
