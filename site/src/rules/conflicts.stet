@@ -14,7 +14,6 @@ pub type Conflicts {
   ruled_out: List<List<Blocked>>,
 }
 
-// The cues have to be in order of their starts.
 pub fn Conflicts.new(problem: Problem, options: [List<Entry>]) -> Conflicts {
   var conflicts = Conflicts { first_word: [0], every_option: [], ruled_out: [] }
   for choices in options {

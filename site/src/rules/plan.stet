@@ -1,6 +1,6 @@
 // A plan says who plays each cue. The search only proposes one. Nothing gets into a Plan without
 // passing the checks here, and promises.stet proves what follows from them.
-import ./problem { Entry, Problem, clash }
+import ./problem { Cue, Entry, Limits, Problem, clash }
 
 // There's one item in `entries` for each cue, which is none if that cue is uncovered.
 pub type Plan { pub readonly problem: Problem, pub readonly entries: List<Entry?> }
@@ -121,7 +121,10 @@ pub fn Plan.cues_of(self, player: Size?) -> List<Size> {
     result.count(listed => listed == cue) == if @entries[cue]?.player == player { 1 } else { 0 }
   }
 
-  claim every cue in result { cue < @entries.size }
+  claim every cue in result { cue < @entries.size and @entries[cue]?.player == player }
+  claim every j in 0..result.size {
+    every i in 0..j { result[i] < result[j] }
+  }
 
   var found = List<Size>()
   for cue, entry in @entries {
@@ -133,6 +136,28 @@ pub fn Plan.cues_of(self, player: Size?) -> List<Size> {
 
 pub fn Plan.uncovered(self) -> List<Size> { @cues_of(none) }
 
+pub fn Plan.uncovered_cues(self) -> List<Cue> {
+  claim result.size == @uncovered().size
+  claim every i, cue in @uncovered() { result[i] == @problem.cues[cue] }
+
+  @uncovered().map(cue => @problem.cues[cue])
+}
+
 pub fn Plan.part(self, player: Size) -> List<Entry> {
-  @cues_of(player).filter_map(cue => @entries[cue])
+  claim result.size == @cues_of(player).size
+  claim every i, cue in @cues_of(player) { @entries[cue] == some(result[i]) }
+  claim is_playable(result, @problem.limits)
+
+  @cues_of(player).map(cue => @entries[cue] else panic("a player's cue has an entry"))
+}
+
+// One player can play these entries, which are in order.
+pub spec fn is_playable(part: [Entry], limits: Limits) -> Bool {
+  every j in 0..part.size {
+    every i in 0..j {
+      part[i].player == part[j].player
+        and part[i].cue.start <= part[j].cue.start
+        and clash(part[i], part[j], limits) is none
+    }
+  }
 }

@@ -38,6 +38,7 @@ pub fn Cue.overlaps(self, other: Cue) -> Bool { @start < other.end and other.sta
 pub fn Cue.is_sounding(self, time: Int) -> Bool { @start <= time < @end }
 
 pub data Problem { cues: List<Cue>, hall: Hall, players: Size, limits: Limits }
+  where every i in 1..cues.size { cues[i - 1].start <= cues[i].start }
 
 pub table Grip | hands: Int | label: Str {
   right        | 1          | "right hand"

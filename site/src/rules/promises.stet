@@ -2,7 +2,10 @@
 // and don't use the functions that enforce them, apart from `distance`.
 import ./floor { Pace, Spot, distance, squared_distance, walk_time }
 import ./plan { Plan }
-import ./problem { Entry, Grip, Limits, Problem, clash }
+import ./problem { Cue, Entry, Grip, Limits, Problem, clash }
+import ./route { Route, routes }
+import ./score { Passage }
+import ./tour { Tour }
 
 // A passage is once in one player's part, or else once in the list of what's uncovered.
 pub proof fn listed_exactly_once(plan: Plan, cue: Size, player: Size) {
@@ -17,6 +20,71 @@ pub proof fn listed_exactly_once(plan: Plan, cue: Size, player: Size) {
       and in_part == if player == entry.player { 1 } else { 0 }
     none => in_uncovered == 1 and in_part == 0
   }
+}
+
+// What the timeline and the running parts are drawn from.
+pub data Shown { routes: List<Route>, uncovered: List<Cue> }
+
+spec fn Shown.is_of(self, plan: Plan) -> Bool {
+  routes(plan) returns _
+    and plan.uncovered_cues() returns _
+    and identical(@routes, routes(plan))
+    and identical(@uncovered, plan.uncovered_cues())
+}
+
+// The passage on one line of a player's route, or for none, of the list of what's uncovered.
+spec fn Shown.passage_at(self, player: Size?, line: Size) -> Passage? {
+  match player {
+    some(who) => (try @routes.get(who)).steps.get(line)?.entry.cue.passage
+    none => @uncovered.get(line)?.passage
+  }
+}
+
+proof fn lines_are_cues(plan: Plan, shown: Shown, player: Size?, line: Size) {
+  require shown.is_of(plan)
+  claim shown.passage_at(player, line)
+    == plan.cues_of(player).get(line).map(cue => plan.problem.cues[cue].passage)
+}
+
+// Each passage that was entered is on some line.
+pub proof fn every_passage_is_shown(tour: Tour, plan: Plan, shown: Shown, passage: Passage) {
+  require plan.problem == tour.problem() and shown.is_of(plan) and tour.passages.has(passage)
+  claim any player: Size? {
+    any line: Size { shown.passage_at(player, line) == passage }
+  }
+
+  prove plan.problem.cues.map(cue => cue.passage).has(passage)
+
+  if plan.problem.cues.find_where(cue => cue.passage == passage) is some(cue) {
+    player = plan.entries[cue]?.player
+    prove plan.cues_of(player).has(cue)
+    if plan.cues_of(player).find(cue) is some(line) {
+      lines_are_cues(plan, shown, player, line)
+      prove shown.passage_at(player, line) == passage
+    }
+  }
+}
+
+// Each line has a passage that was entered, and no other line has it.
+pub proof fn no_passage_is_shown_twice(
+  tour: Tour,
+  plan: Plan,
+  shown: Shown,
+  one: Size?,
+  line: Size,
+  other: Size?,
+  other_line: Size,
+) {
+  require plan.problem == tour.problem() and shown.is_of(plan)
+
+  claim if shown.passage_at(one, line) is some(passage) {
+    tour.passages.has(passage)
+      and (shown.passage_at(other, other_line)?.id != passage.id
+        or (one == other and line == other_line))
+  }
+
+  lines_are_cues(plan, shown, one, line)
+  lines_are_cues(plan, shown, other, other_line)
 }
 
 spec fn is_playing(plan: Plan, player: Size, cue: Size, time: Int) -> Bool {

@@ -1,6 +1,6 @@
 // A player's part as it's acted out: when they change sticks, when they walk, and where they are.
 import ./floor { Pace, Spot, walk_time }
-import ./plan { Plan }
+import ./plan { Plan, is_playable }
 import ./problem { Entry, Grip, Transition }
 import ./score { Sticks }
 
@@ -15,12 +15,53 @@ pub data Step { entry: Entry, from: Spot, walk: Span, change: Span?, transition:
 
 pub data Route { steps: List<Step> }
 
+// The timeline, the platform and the running parts are all drawn from these.
+pub fn routes(plan: Plan) -> List<Route> {
+  claim result.size == plan.problem.players
+  claim every player, route in result { route.steps.map(step => step.entry) == plan.part(player) }
+  claim every route in result {
+    route.is_in_order() and route.keeps_to(plan.problem.limits.pace)
+  }
+
+  List.filled_by(plan.problem.players, player => Route(plan, player))
+}
+
+spec fn Route.is_in_order(self) -> Bool {
+  every i in 1..@steps.size { @steps[i - 1].entry.cue.start <= @steps[i].entry.cue.start }
+}
+
+// Each walk leads from the last passage's spot to the next one's at the pace, and fits between the
+// passages before it and those after it.
+spec fn Route.keeps_to(self, pace: Pace) -> Bool {
+  every i, step in @steps {
+    step.from == @steps[max(0, i - 1)].entry.spot
+      and step.walk.end - step.walk.start == walk_time(step.from, step.entry.spot, pace)
+      and (step.from == step.entry.spot or every j, other in @steps {
+        if j < i {
+          other.entry.cue.end <= step.walk.start
+        } else {
+          step.walk.end <= other.entry.cue.start
+        }
+      })
+  }
+}
+
 pub fn Route.new(plan: Plan, player: Size) -> Route {
+  claim result.steps.map(step => step.entry) == plan.part(player)
+  claim result.keeps_to(plan.problem.limits.pace)
+
   part = plan.part(player)
   Route { steps: List.filled_by(part.size, i => step_to(part[i], part[..i], plan)) }
 }
 
 fn step_to(entry: Entry, earlier: [Entry], plan: Plan) -> Step {
+  spec pace = plan.problem.limits.pace
+  proved require is_playable(earlier + [entry], plan.problem.limits)
+  claim result.entry == entry and result.from == (earlier.last() else entry).spot
+  claim result.walk.end - result.walk.start == walk_time(result.from, entry.spot, pace)
+  claim result.walk.end <= entry.cue.start
+  claim result.from == entry.spot or every other in earlier { other.cue.end <= result.walk.start }
+
   limits = plan.problem.limits
   previous = earlier.max_by(other => other.cue.end) else return Step {
     entry,

@@ -44,7 +44,6 @@ data Search {
   weights: List<Int>,
 }
 
-// The cues have to be in order of their starts.
 pub fn solve(problem: Problem, budget: Int = usual_budget) -> Solution {
   claim result.plan.problem == problem
 

@@ -101,6 +101,7 @@ pub fn Tour.clock(self) -> Clock { Clock(@tempo, @last_bar()) }
 
 pub fn Tour.problem(self) -> Problem {
   claim is_permutation(result.cues.map(cue => cue.passage), @passages)
+  claim have_their_own_ids(result.cues.map(cue => cue.passage))
   claim every cue in result.cues { cue.follows(@tempo) }
   claim result.hall == @halls[@tonight] and result.players == @players.size
   claim result.limits == @limits

@@ -1,7 +1,7 @@
 // The tour that's open, which is saved in the browser, and the plan that follows from it.
 import storage
 import extra/undo { History }
-import ../rules/route { Route }
+import ../rules/route
 import ../rules/sample { sample_tour }
 import ../rules/search { solve }
 import ../rules/tour { Tour }
@@ -16,8 +16,8 @@ pub live clock = @tour.clock()
 pub live problem = @tour.problem()
 pub live solution = solve(@problem)
 pub live plan = @solution.plan
-pub live routes = List.filled_by(@plan.problem.players, player => Route(@plan, player))
-pub live uncovered = @plan.uncovered().map(cue => @plan.problem.cues[cue])
+pub live routes = route.routes(@plan)
+pub live uncovered = @plan.uncovered_cues()
 
 pub live can_undo = @history.can_undo()
 pub live can_redo = @history.can_redo()
