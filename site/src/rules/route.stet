@@ -1,7 +1,7 @@
 // A player's part as it's acted out: when they change sticks, when they walk, and where they are.
 import ./floor { Pace, Spot, walk_time }
 import ./plan { Plan, is_playable }
-import ./problem { Entry, Grip, Transition }
+import ./problem { Entry, Grip, Limits, Transition }
 import ./score { Sticks }
 
 pub data Span { start: Int, end: Int }
@@ -10,7 +10,8 @@ pub fn Span.has(self, time: Int) -> Bool { @start <= time < @end }
 pub fn Span.length(self) -> Int { @end - @start }
 
 // An entry, and what leads up to it. `walk` takes no time if the player is already there.
-// `transition` is the one with the least time to spare, and is none for a first entry.
+// `transition` is the one with the least time to spare, and is none for a first entry. It's short
+// of time only if a free hand has to change sticks while the player walks.
 pub data Step { entry: Entry, from: Spot, walk: Span, change: Span?, transition: Transition? }
 
 pub data Route { steps: List<Step> }
@@ -20,7 +21,9 @@ pub fn routes(plan: Plan) -> List<Route> {
   claim result.size == plan.problem.players
   claim every player, route in result { route.steps.map(step => step.entry) == plan.part(player) }
   claim every route in result {
-    route.is_in_order() and route.keeps_to(plan.problem.limits.pace)
+    route.is_in_order()
+      and route.keeps_to(plan.problem.limits.pace)
+      and route.changes_in_time(plan.problem.limits)
   }
 
   List.filled_by(plan.problem.players, player => Route(plan, player))
@@ -46,21 +49,55 @@ spec fn Route.keeps_to(self, pace: Pace) -> Bool {
   }
 }
 
-pub fn Route.new(plan: Plan, player: Size) -> Route {
-  claim result.steps.map(step => step.entry) == plan.part(player)
-  claim result.keeps_to(plan.problem.limits.pace)
-
-  part = plan.part(player)
-  Route { steps: List.filled_by(part.size, i => step_to(part[i], part[..i], plan)) }
+spec fn Route.changes_in_time(self, limits: Limits) -> Bool {
+  every i, step in @steps {
+    step.changes_after(@steps.map(each => each.entry)[..i], limits)
+  }
 }
 
-fn step_to(entry: Entry, earlier: [Entry], plan: Plan) -> Step {
-  spec pace = plan.problem.limits.pace
+// If a hand last played with other sticks, there's a whole change between then and this entry.
+spec fn Step.changes_after(self, earlier: [Entry], limits: Limits) -> Bool {
+  every hand in [Grip.left, Grip.right] {
+    if @entry.grip.shares_a_hand(hand)
+        and earlier.last_where(other => other.grip.shares_a_hand(hand)) is some(last)
+        and last.cue.passage.sticks != @entry.cue.passage.sticks {
+      @change is some(change)
+        and last.cue.end <= change.start
+        and change.end == change.start + limits.change_ms * 1000
+        and change.end <= @entry.cue.start
+    }
+  }
+}
+
+pub fn Route.new(plan: Plan, player: Size) -> Route {
+  claim result.steps.map(step => step.entry) == plan.part(player)
+  claim result.keeps_to(plan.problem.limits.pace) and result.changes_in_time(plan.problem.limits)
+
+  part = plan.part(player)
+  var steps = List<Step>()
+  for i, entry in part {
+    invariant steps.size == i
+    invariant every j in 0..i { steps[j].leads_to(part[j], part[..j], plan.problem.limits) }
+
+    steps.push(step_to(entry, part[..i], steps, plan))
+  }
+
+  Route { steps }
+}
+
+spec fn Step.leads_to(self, entry: Entry, earlier: [Entry], limits: Limits) -> Bool {
+  identical(@entry, entry)
+    and @from == (earlier.last() else entry).spot
+    and @walk.end - @walk.start == walk_time(@from, entry.spot, limits.pace)
+    and @walk.end <= entry.cue.start
+    and (@from == entry.spot or every other in earlier { other.cue.end <= @walk.start })
+    and @changes_after(earlier, limits)
+}
+
+// `taken` has the steps to the `earlier` entries.
+fn step_to(entry: Entry, earlier: [Entry], taken: [Step], plan: Plan) -> Step {
   proved require is_playable(earlier + [entry], plan.problem.limits)
-  claim result.entry == entry and result.from == (earlier.last() else entry).spot
-  claim result.walk.end - result.walk.start == walk_time(result.from, entry.spot, pace)
-  claim result.walk.end <= entry.cue.start
-  claim result.from == entry.spot or every other in earlier { other.cue.end <= result.walk.start }
+  claim result.leads_to(entry, earlier, plan.problem.limits)
 
   limits = plan.problem.limits
   previous = earlier.max_by(other => other.cue.end) else return Step {
@@ -74,20 +111,46 @@ fn step_to(entry: Entry, earlier: [Entry], plan: Plan) -> Step {
   var transition = Transition(previous, entry, limits)
   var change: Span? = none
   if last_with_other_sticks(entry, earlier) is some(other) {
-    // If the rest is too short, the hand that's free changes while the other is still playing.
-    fits_in_rest = transition.walk + limits.change_time() <= transition.gap
-    start = if fits_in_rest { previous.cue.end } else { other.cue.end }
-    change = Span { start, end: start + limits.change_time() }
-    transition = if fits_in_rest {
-      Transition { ..transition, change: limits.change_time() }
+    var stop = Stop { start: previous.cue.end, transition }
+    stop.transition.change = limits.change_time()
+    if stop.transition.spare() >= 0 {
+      transition = stop.transition
     } else {
-      tighter(transition, Transition(other, entry, limits))
+      // The rest is too short, so the hand that's free changes while the other is still playing.
+      stop = best_stop(other.cue.end, taken, entry.cue.start, stop.transition)
+      transition = tighter(transition, stop.transition)
     }
+
+    start = min(stop.start, entry.cue.start - limits.change_time())
+    change = Span { start, end: start + limits.change_time() }
   }
 
   ready = max(previous.cue.end, max(change?.end else 0, vacated(plan, entry)))
   walk = time_walk(previous.spot, entry, ready, limits.pace)
   Step { entry, from: previous.spot, walk, change, transition }
+}
+
+// A time in which the player stands still, and could change sticks.
+data Stop { start: Int, transition: Transition }
+
+// Finds the stop with the most time to spare. The last one also has to hold `rest`'s walk.
+fn best_stop(from: Int, taken: [Step], until: Int, rest: Transition) -> Stop {
+  claim result.start >= from
+
+  var stops = List<Stop>(), start = from
+  for step in taken {
+    if step.walk.length() > 0 and step.walk.start >= start {
+      stops.push(Stop {
+        start,
+        transition: Transition { ..rest, walk: 0, gap: step.walk.start - start },
+      })
+
+      start = step.walk.end
+    }
+  }
+
+  stops.push(Stop { start, transition: Transition { ..rest, gap: until - start } })
+  stops.max_by(stop => stop.transition.spare()) else panic("there's always the last")
 }
 
 fn tighter(walking: Transition, changing: Transition) -> Transition {

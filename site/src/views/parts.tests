@@ -1,5 +1,9 @@
 import test_tabs { css }
 import ../fixtures { open_tour, small_tour }
+import ../rules/examples { cue_on, limits, small_hall }
+import ../rules/score { Passage }
+import ../rules/tempo { TempoMap }
+import ../rules/tour { Tour }
 
 with test_tabs
 
@@ -24,4 +28,25 @@ test "a printout has the parts and nothing else, whichever tab is open" {
   expect not tab.is_visible(css(".part.player-1")) and tab.is_visible("Print parts")
   tab.set_printing(true)
   expect tab.is_visible(css(".part.player-1")) and not tab.is_visible("Print parts")
+}
+
+test "a part warns of a change that only fits during a walk" {
+  var tour = Tour.blank()
+  for _ in 0..2 { tour.remove_player(0) }
+  (tour.tempo, tour.limits) = (TempoMap.steady(1, 60), limits)
+  for id, cue in [
+    cue_on("Drum", 0, 2, hands: 1),
+    cue_on("Gong", 8, 9, hands: 1, sticks: :bow),
+    cue_on("Drum", 15, 17, hands: 1, sticks: :brushes),
+  ] {
+    tour.save_passage(Passage { ..cue.passage, id })
+  }
+
+  tour.halls = [small_hall()]
+  tab = open_tour(tour)
+  tab.click("Running parts")
+  expect tab.texts(css(".workbench .before.tight")) == [
+    "Walk 6.0 m (0.0 s to spare)",
+    "Change to brushes, walk 5.2 m (no time to stop, so change on the move)",
+  ]
 }
