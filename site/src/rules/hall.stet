@@ -57,9 +57,21 @@ pub fn Hall.set_out(edit self, instrument: Str) {
   @placements.push(Placement { instrument, spot: @free_spot_near(middle) else middle })
 }
 
-// A duplicate is numbered, as in "Triangle 2".
+// Names the instrument that's nearest a spot, leaving out the one at `except`.
+pub fn Hall.label_near(self, spot: Spot, except: Size? = none) -> Text? {
+  others = List.filled_by(@placements.size, i => i).filter(i => i != except)
+  @label(try others.min_by(i => distance(@placements[i].spot, spot)))
+}
+
+// A duplicate is numbered, as in "Triangle 2". It skips a number that's another instrument's name.
 pub fn Hall.label(self, placement: Size) -> Text {
   name = @placements[placement].instrument
   earlier = @placements[..placement].count(other => other.instrument == name)
-  if earlier == 0 { name } else { "{name} {earlier + 1}" }
+  var number = 1
+  for _ in 0..earlier {
+    number += 1
+    while @has("{name} {number}") { number += 1 }
+  }
+
+  if earlier == 0 { name } else { "{name} {number}" }
 }

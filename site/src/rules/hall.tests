@@ -15,3 +15,19 @@ test "a smaller platform brings its instruments in, and may have no room left" {
   hall.move(0, 150, 150)
   expect hall.free_spot_near(Spot { x: 0, y: 0 }) is none
 }
+
+fn labels_of(names: [Str]) -> List<Text> {
+  placements = names.map(name => Placement { instrument: name, spot: Spot { x: 100, y: 100 } })
+  hall = Hall { name: "Hall", width: 300, depth: 300, placements }
+  List.filled_by(names.size, i => hall.label(i))
+}
+
+expect labels_of(["Tom", "Tom", "Tom 2", "Tom"]) == ["Tom", "Tom 3", "Tom 2", "Tom 4"]
+
+test "no two instruments in a hall have the same label" {
+  names = ["Tom", "Tom 2", "Tom 3", "Tom 2 2"]
+  for code in 0..4.pow(5) {
+    labels = labels_of(List.filled_by(5, i => names[code / 4.pow(i) % 4]))
+    expect Set<Text>.of(labels).size == 5
+  }
+}

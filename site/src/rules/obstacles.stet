@@ -1,4 +1,5 @@
 // Says what keeps each player from a passage that the plan leaves uncovered.
+import ./hall { Hall }
 import ./options { options }
 import ./plan { Plan }
 import ./problem { Clash, Cue, Entry, Problem, Transition, clash }
@@ -19,7 +20,7 @@ pub fn reasons(plan: Plan, cue: Cue) -> List<Reason> {
   for player in 0..plan.problem.players {
     theirs = obstacles.filter(obstacle => obstacle.option.player == player)
     nearest = theirs.min_by(obstacle => obstacle.severity()) else continue
-    found.push(Reason { player, text: nearest.describe() })
+    found.push(Reason { player, text: nearest.describe(plan.problem.hall) })
   }
 
   found
@@ -44,8 +45,8 @@ fn Obstacle.severity(self) -> (Int, Int) {
   }
 }
 
-fn Obstacle.describe(self) -> Text {
-  other = @other.cue.passage.instrument
+fn Obstacle.describe(self, hall: Hall) -> Text {
+  other = hall.label(@other.placement)
   match @clash {
     :too_late(transition) => {
       side = if @other.cue.start < @option.cue.start { "after" } else { "before" }

@@ -1,5 +1,6 @@
 import test_tabs { css }
 import ../fixtures { open_tour, small_tour }
+import ../rules/examples { place }
 import ../rules/tour { Tour }
 
 with test_tabs
@@ -37,6 +38,14 @@ test "a pin that clashes with another is uncovered, and isn't given to someone e
   for id in [2, 5] { tour.pin(id, 0) }
   expect open_tour(tour).texts(css(".reasons li"))
     == ["Ana, who is pinned to it, has too few hands free while playing Gong."]
+}
+
+test "a reason says which of two like instruments is in the way" {
+  var tour = small_tour()
+  tour.hall().placements.insert(0, place("Gong", 1100))
+  tour.pin(2, 0)
+  expect open_tour(tour).texts(css(".reasons .player-0"))
+    == ["Ana has too few hands free while playing Gong 2."]
 }
 
 test "an instrument that isn't on the platform is said to be missing" {

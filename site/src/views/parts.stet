@@ -65,10 +65,8 @@ fn margin(spare: Int) -> Text {
 
 // Says where to stand, if that isn't simply behind the instrument.
 fn stance(entry: Entry) -> Text {
-  (placements, reach) = (session.problem.hall.placements, session.problem.limits.reach)
-  played = placements[entry.placement]
-  if entry.spot == spot_behind(played.spot, reach) { return "" }
-  others = placements.filter(other => other != played)
-  neighbor = others.min_by(other => distance(other.spot, entry.spot)) else return ""
-  ", standing toward {neighbor.instrument}"
+  (hall, reach) = (session.problem.hall, session.problem.limits.reach)
+  if entry.spot == spot_behind(hall.placements[entry.placement].spot, reach) { return "" }
+  neighbor = hall.label_near(entry.spot, except: entry.placement) else return ""
+  ", standing toward {neighbor}"
 }

@@ -1,6 +1,6 @@
 import test_tabs { css }
-import ../fixtures { open_tour, small_tour }
-import ../rules/examples { cue_on, limits, small_hall }
+import ../fixtures { open_tour, scrub_to, small_tour }
+import ../rules/examples { cue_on, limits, place, small_hall }
 import ../rules/score { Passage }
 import ../rules/tempo { TempoMap }
 import ../rules/tour { Tour }
@@ -49,4 +49,36 @@ test "a part warns of a change that only fits during a walk" {
     "Walk 6.0 m (0.0 s to spare)",
     "Change to brushes, walk 5.2 m (no time to stop, so change on the move)",
   ]
+}
+
+// Ana plays alone, and the first gong and the first block are at the far end from her drum.
+fn tour_with_duplicates() -> Tour {
+  var tour = small_tour()
+  for id in [4, 5] { tour.delete_passage(id) }
+  tour.remove_player(1)
+  tour.hall().placements = [
+    place("Gong", 1100), place("Block", 850), place("Drum", 100), place("Block", 260),
+    place("Gong", 500),
+  ]
+
+  tour
+}
+
+test "a part and the platform say which of two like instruments is meant" {
+  tab = open_tour(tour_with_duplicates())
+  tab.click("Running parts")
+  expect tab.texts(css(".workbench .part span")) == [
+    "Drum · brushes, right hand, standing toward Block 2",
+    "Block 2 · hammers, left hand, standing toward Drum",
+    "Gong 2 · bow, both hands",
+  ]
+
+  for (seconds, doing) in [
+    (5, "Playing Drum and Block 2"),
+    (11, "Walking 3.2 m to Gong 2"),
+    (15, "Next: Gong 2 at bar 5"),
+  ] {
+    scrub_to(tab, seconds)
+    expect tab.texts(css(".doings span")) == [doing]
+  }
 }

@@ -1,6 +1,5 @@
 // Tests whether a duplicate of some instrument would help, and offers to bring it on.
 import ../rules/duplicates { Candidate, candidates, gain }
-import ../rules/floor { distance }
 import ../rules/hall { Placement }
 import ../rules/problem { Problem }
 import ../state/session
@@ -75,13 +74,12 @@ pub view Trials() {
 
 view Offer(advice: Advice) {
   name = advice.duplicate.instrument
-  placements = session.problem.hall.placements
-  neighbor = placements.min_by(other => distance(other.spot, advice.duplicate.spot)) else return
+  neighbor = session.problem.hall.label_near(advice.duplicate.spot) else return
 
   <div class="offer">
     <span>
       "Another " <b>{name}</b>
-      " beside {neighbor.instrument} covers {advice.gain.with_noun("more passage", "more passages")}."
+      " beside {neighbor} covers {advice.gain.with_noun("more passage", "more passages")}."
     </span>
     <button
       class="small"

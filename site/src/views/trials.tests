@@ -1,5 +1,7 @@
 import test_tabs { BrowserTab, css, wait }
 import ../fixtures { open_tour, small_tour }
+import ../rules/floor { Spot }
+import ../rules/hall { Placement }
 
 with test_tabs
 
@@ -20,6 +22,15 @@ test "a duplicate that's offered does what was promised" {
   expect tab.is_visible("No help where tried: Gong.")
   tab.click("Add another Drum")
   expect tab.is_visible("Every passage is covered") and tab.count(css("[aria-label='Drum 2']")) == 1
+}
+
+// The first drum is in the corner, so the free spot nearest it is beside the second.
+test "an offer says which of two like instruments to stand beside" {
+  var tour = small_tour()
+  tour.hall().placements.insert(0, Placement { instrument: "Drum", spot: Spot { x: 100, y: 100 } })
+  tab = open_tour(tour)
+  ask(tab)
+  expect tab.texts(css(".offer span"))[0] == "Another Bells beside Drum 2 covers 1 more passage."
 }
 
 test "no duplicate makes up for too few hands" {
