@@ -78,3 +78,18 @@ pub fn crowded(seed: Int, count: Size) -> Problem {
 
   problem_of(2, cues)
 }
+
+// Three players have a cue every second or so, with a pin on one in four, and perhaps two blocks.
+pub fn busy(seed: Int, count: Size) -> Problem {
+  var rng = random.new(seed), cues = List<Cue>()
+  for i in 0..count {
+    name = ["Drum", "Block", "Gong"][rng.below(3)]
+    (start, pin) = (i + rng.below(4), if rng.below(4) == 0 { some(rng.below(3)) } else { none })
+    sticks = Sticks.all[rng.below(3)]
+    cues.push(cue_on(name, start, start + 1 + rng.below(3), 1 + rng.below(2), sticks, pin))
+  }
+
+  var problem = problem_of(3, cues)
+  if rng.below(2) == 0 { problem.hall.placements.push(place("Block", 850)) }
+  problem
+}
