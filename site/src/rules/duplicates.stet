@@ -9,7 +9,7 @@ import ./search { solve }
 // Passages this near to an uncovered one may be part of its trouble.
 const nearby = 8 * second
 
-// There are many trials, so each gets a shorter search. The full one never does worse.
+// There are many trials, so a shorter search picks out those that are worth the full one.
 const trial_budget = 15_000
 
 pub data Candidate { instrument: Text, spots: List<Spot> }
@@ -39,16 +39,45 @@ fn instruments_near(problem: Problem, lost: Cue) -> List<Text> {
     .map(cue => cue.passage.instrument)
 }
 
-// Returns how many more passages are covered with this instrument added. Anything that's put on the
-// platform makes new spots to stand on, so a duplicate has to do better than an empty stand would.
-pub fn gain(plan: Plan, duplicate: Placement) -> Int {
-  left = uncovered_with(plan.problem, duplicate)
-  if left >= plan.uncovered().size { return 0 }
-  empty_stand = Placement { instrument: "", spot: duplicate.spot }
-  if left < uncovered_with(plan.problem, empty_stand) { plan.uncovered().size - left } else { 0 }
+// Tonight's plan, and what the shorter search leaves uncovered there. On a long piece that's more,
+// so a trial that was compared with the plan itself would seem not to help.
+pub type Baseline { pub readonly plan: Plan, quickly_uncovered: Size }
+
+pub fn Baseline.new(plan: Plan) -> Baseline {
+  Baseline { plan, quickly_uncovered: uncovered_quickly(plan.problem) }
 }
 
-fn uncovered_with(take problem: Problem, added: Placement) -> Size {
+// Returns how many more passages are covered with this instrument added, if that beats `to_beat`.
+// Anything that's put on the platform makes new spots to stand on, so a duplicate also has to do
+// better than an empty stand would.
+pub fn Baseline.gain(self, duplicate: Placement, to_beat: Size = 0) -> Size? {
+  // The figure is what the page will show once the duplicate is added, and costs no pins.
+  claim if result is some(gained) {
+    added = solve(with_added(@plan.problem, duplicate)).plan
+    gained > to_beat
+      and added.uncovered().size == @plan.uncovered().size - gained
+      and pins_lost(added) <= pins_lost(@plan)
+  }
+
+  problem = with_added(@plan.problem, duplicate)
+  if @quickly_uncovered - uncovered_quickly(problem) <= to_beat { return none }
+  after = solve(problem).plan
+  left = after.uncovered().size
+  gained = @plan.uncovered().size - left
+  if gained <= to_beat or pins_lost(after) > pins_lost(@plan) { return none }
+  with_stand = with_added(@plan.problem, Placement { instrument: "", spot: duplicate.spot })
+  if left < solve(with_stand).plan.uncovered().size { gained } else { none }
+}
+
+fn with_added(take problem: Problem, added: Placement) -> Problem {
   problem.hall.placements.push(added)
+  problem
+}
+
+fn uncovered_quickly(problem: Problem) -> Size {
   solve(problem, budget: trial_budget).plan.uncovered().size
+}
+
+fn pins_lost(plan: Plan) -> Size {
+  plan.uncovered_cues().count(cue => cue.passage.pin is not none)
 }

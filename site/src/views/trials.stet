@@ -1,10 +1,10 @@
 // Tests whether a duplicate of some instrument would help, and offers to bring it on.
-import ../rules/duplicates { Candidate, candidates, gain }
+import ../rules/duplicates { Baseline, Candidate, candidates }
 import ../rules/hall { Placement }
 import ../rules/problem { Problem }
 import ../state/session
 
-data Advice { duplicate: Placement, gain: Int }
+data Advice { duplicate: Placement, gain: Size }
 
 data Report {
   problem: Problem,
@@ -23,9 +23,10 @@ action run_trials() {
   restart if running
 
   var found = Report { problem: session.problem }
-  for candidate in candidates(session.plan) {
+  baseline = Baseline(session.plan)
+  for candidate in candidates(baseline.plan) {
     @trying = candidate.instrument
-    match await best_advice(candidate, copy found.problem) {
+    match await best_advice(candidate, baseline) {
       some(advice) => found.helpful.push(advice)
       none if candidate.spots.is_empty() => found.no_room.push(candidate.instrument)
       none => found.useless.push(candidate.instrument)
@@ -38,14 +39,14 @@ action run_trials() {
   @latest = found
 }
 
-fn best_advice(candidate: Candidate, problem: Problem) -> Advice? {
+fn best_advice(candidate: Candidate, baseline: Baseline) -> Advice? {
   var best: Advice? = none
   for spot in candidate.spots {
     await sleep(1ms)  // This lets the page answer between trials.
-    if session.problem != problem { return none }
+    if session.problem != baseline.plan.problem { return none }
     duplicate = Placement { instrument: candidate.instrument, spot }
-    gained = gain(session.plan, duplicate)
-    if gained > (best?.gain else 0) { best = Advice { duplicate, gain: gained } }
+    gain = baseline.gain(duplicate, to_beat: best?.gain else 0) else continue
+    best = Advice { duplicate, gain }
   }
 
   best
