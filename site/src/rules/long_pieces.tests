@@ -6,6 +6,7 @@ import ./floor { Spot }
 import ./hall { Hall, Placement }
 import ./problem { Limits }
 import ./score { Passage }
+import ./search { solve }
 import ./tempo { Bar, Mark, TempoMap }
 import ./tour { Tour }
 
@@ -31,4 +32,37 @@ pub fn long_tour(seed: Int, bars: Bar) -> Tour {
 
   hall = Hall { name: "Hall", width: 1400, depth: 700, placements }
   Tour("Symphony", tempo, passages, ["Ana", "Ben", "Chi"], Limits {}, [hall])
+}
+
+// README.md gives these figures, so change it with them.
+const long_budget = 4_000_000
+
+fn cut_short_of_fifteen(bars: Bar) -> Int {
+  List
+    .filled_by(15, seed => solve(long_tour(seed, bars).problem()))
+    .count(found => not found.is_best)
+}
+
+test "the search is often cut short, and more often the longer the piece" {
+  set_time_limit(120s)
+  expect [cut_short_of_fifteen(50), cut_short_of_fifteen(100), cut_short_of_fifteen(400)]
+    == [5, 10, 15]
+}
+
+test "on 400 bars, a much longer search covers up to four more of the 180 passages" {
+  set_time_limit(120s)
+  (seed, usually, at_length) = each((0, 127, 128), (1, 120, 122), (10, 124, 128))
+  problem = long_tour(seed, 400).problem()
+  expect 180 - solve(problem).plan.uncovered().size == usually
+  expect 180 - solve(problem, budget: long_budget).plan.uncovered().size == at_length
+}
+
+test "a hurried search that calls its answer the best isn't beaten by a longer one" (seed: u8) {
+  set_time_limit(120s)
+  problem = long_tour(seed, 40).problem()
+  longer = solve(problem).plan.uncovered().size
+  for budget in [0, 15_000] {
+    hurried = solve(problem, budget: budget)
+    if hurried.is_best { expect hurried.plan.uncovered().size == longer }
+  }
 }

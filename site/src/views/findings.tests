@@ -1,6 +1,7 @@
 import test_tabs { css }
 import ../fixtures { open_tour, small_tour }
 import ../rules/examples { place }
+import ../rules/long_pieces { long_tour }
 import ../rules/tour { Tour }
 
 with test_tabs
@@ -16,6 +17,15 @@ test "an impossible moment says what stops each player" {
 
   tab.click("Go to Drum, bar 6")
   expect tab.is_visible("Bar 6, beat 1") and tab.is_visible("This passage is uncovered.")
+}
+
+test "on a piece of real length, the verdict says that the search was cut short" {
+  set_time_limit(120s)
+  tab = open_tour(long_tour(0, 400))
+  expect tab.texts(css(".verdict > *"))
+    == ["127 of 180 passages covered", "This is the best found before the search was cut short."]
+  expect tab.count(css(".lane .block")) == 180 and tab.count(css(".uncovered .block")) == 53
+  expect tab.count(css(".moment")) == 53 and tab.count(css(".reasons li")) == 3 * 53
 }
 
 test "a pinned passage is covered at another's cost, until it's unpinned" {
