@@ -86,13 +86,7 @@ fn options_for(problem: Problem, cue: Cue, spots: [Spot]) -> List<Entry> {
     }
 
     if placed.instrument != cue.passage.instrument { continue }
-    for at, spot in spots {
-      invariant every entry: Entry {
-        if is_a_way(entry, problem, cue, spots) and entry.placement <= placement {
-          found.has(entry) or (entry.placement == placement and not spots[..at].has(entry.spot))
-        }
-      }
-
+    for spot in spots {
       spec before = found
       for player in 0..problem.players {
         invariant every entry: Entry {

@@ -53,15 +53,10 @@ pub proof fn every_passage_is_shown(tour: Tour, plan: Plan, shown: Shown, passag
     any line: Size { shown.passage_at(player, line) == passage }
   }
 
-  prove plan.problem.cues.map(cue => cue.passage).has(passage)
-
   if plan.problem.cues.find_where(cue => cue.passage == passage) is some(cue) {
     player = plan.entries[cue]?.player
     prove plan.cues_of(player).has(cue)
-    if plan.cues_of(player).find(cue) is some(line) {
-      lines_are_cues(plan, shown, player, line)
-      prove shown.passage_at(player, line) == passage
-    }
+    if plan.cues_of(player).find(cue) is some(line) { lines_are_cues(plan, shown, player, line) }
   }
 }
 
