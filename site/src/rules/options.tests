@@ -16,3 +16,9 @@ test "two instruments are neighbors up to twice the reach apart" (x: u8, y: u8) 
 }
 
 expect spot_between(Spot { x: 0, y: 90 }, Spot { x: 200, y: 90 }, 100) == Spot { x: 100, y: 90 }
+
+test "every two neighbors are found, in whatever order they were set out" {
+  spots = [100, 900, 400, 250, 1000].map(x => Spot { x, y: 200 })
+  expect neighbors(spots, 100).map(pair => (Int(pair.first), Int(pair.second)))
+    == [(0, 3), (2, 3), (1, 4)]
+}

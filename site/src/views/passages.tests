@@ -97,3 +97,19 @@ test "the form won't save a pin to a player who has left" {
   tab.click("Save passage")
   expect pinned_players(tab) == ["Player 3 (pinned)"]
 }
+
+test "a passage's beats and its pin are saved, and an edit to something else keeps them" {
+  tab = open_tour(small_tour())
+  tab.click("Edit Gong, bars 5–6")
+  for (field, text) in [("On beat", "2"), ("Through beat", "3"), ("Pinned to", "Ana")] {
+    tab.type(field, text)
+  }
+
+  tab.click("Save passage")
+  tab.click("Edit Gong, bars 5:2–6:3")
+  tab.type("Played with", "brushes")
+  tab.click("Save passage")
+  tab.click("Gong, bars 5:2–6:3")
+  expect tab.has_text(css(".inspector"), "Ana plays it for 3.0 s, with brushes")
+  expect pinned_players(tab) == ["Ana (pinned)"]
+}

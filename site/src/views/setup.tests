@@ -50,3 +50,41 @@ test "a new hall has its own size and its own duplicates" {
   tab.click("Remove this hall")
   expect tab.count(css(".instrument")) == 4 and tab.is_disabled("Remove this hall")
 }
+
+test "a gradual mark speeds the bars up from 60 to 75, 90 and 105" {
+  tab = open_tour(small_tour())
+  tab.click("Tempo")
+  tab.type("At bar", "1")
+  tab.click("Move gradually to the next mark’s tempo")
+  set(tab, "Beats a minute", "60")
+  expect tab.texts(css(".marks li > div"))[0] == "Bar 1: 60 bpm in 4, accel. to the next mark"
+  tab.click("Block, bar 2")
+  expect tab.texts(css(".position small")) == ["0:04 of 0:16 · 75 bpm"]
+}
+
+test "the changing time and the reach that are entered are the ones that are used" {
+  tab = open_tour(small_tour())
+  tab.click("Piece and players")
+  set(tab, "Time to change sticks (s)", "1.25")
+  tab.click("Running parts")
+  expect tab.texts(css(".workbench .before")) == ["Change to bow, walk 5.2 m (1.5 s to spare)"]
+
+  // The drum and the block are 1.6 m apart.
+  tab.click("Piece and players")
+  for (reach, bands) in [("0.8", 1), ("0.79", 0)] {
+    set(tab, "Reach to an instrument’s center (m)", reach)
+    expect tab.count(css(".neighbors")) == bands
+  }
+}
+
+test "a renamed player keeps their pins, and has their own name on their part" {
+  var tour = small_tour()
+  tour.pin(4, 1)
+  tab = open_tour(tour)
+  tab.click("Piece and players")
+  set(tab, "Name of player 2", "Bo")
+  tab.click("Running parts")
+  expect tab.texts(css(".workbench .part h2")) == ["Ana Study · Hall", "Bo Study · Hall"]
+  tab.click("Passages")
+  expect tab.is_visible("Bo (pinned)")
+}

@@ -1,5 +1,6 @@
 import test_tabs { BrowserTab, css, wait }
 import ../fixtures { open_tour, scrub_to, small_tour }
+import ../rules/score { Passage }
 
 with test_tabs
 
@@ -25,6 +26,15 @@ test "passages, stick changes and walks are drawn at their times" {
   expect tenths_of(tab, ".uncovered .block") == (180.0, 200.0)
   expect tenths_of(tab, ".lane .change-mark") == (80.0, 100.0)
   expect tenths_of(tab, ".lane .walk-mark") == (100.0, 152.0)
+}
+
+test "uncovered passages that sound together don't hide each other" {
+  var tour = small_tour()
+  tour.save_passage(Passage { ..tour.passages[4], id: 6, instrument: "Gong", hands: 2 })
+  tab = open_tour(tour)
+  drum = tab.bounding_box(css(".uncovered .block", text: "Drum"))
+  gong = tab.bounding_box(css(".uncovered .block", text: "Gong"))
+  expect drum.x == gong.x and drum.y + drum.height <= gong.y
 }
 
 test "the slider and a click on a passage both move through the tempo change" {
