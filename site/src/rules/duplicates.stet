@@ -56,7 +56,7 @@ pub fn Baseline.gain(self, duplicate: Placement, to_beat: Size = 0) -> Size? {
     added = solve(with_added(@plan.problem, duplicate)).plan
     gained > to_beat
       and added.uncovered().size == @plan.uncovered().size - gained
-      and pins_lost(added) <= pins_lost(@plan)
+      and uncovered_pins(added) <= uncovered_pins(@plan)
   }
 
   problem = with_added(@plan.problem, duplicate)
@@ -70,6 +70,10 @@ pub fn Baseline.gain(self, duplicate: Placement, to_beat: Size = 0) -> Size? {
 }
 
 fn with_added(take problem: Problem, added: Placement) -> Problem {
+  claim result.hall.placements == problem.hall.placements + [added]
+  claim result.cues == problem.cues and result.players == problem.players
+  claim result.limits == problem.limits
+
   problem.hall.placements.push(added)
   problem
 }
@@ -79,5 +83,10 @@ fn uncovered_quickly(problem: Problem) -> Size {
 }
 
 fn pins_lost(plan: Plan) -> Size {
-  plan.uncovered_cues().count(cue => cue.passage.pin is not none)
+  plan.uncovered().count(cue => plan.problem.cues[cue].passage.pin is not none)
+}
+
+// The claim has its own count, so that a slip in the one above can't change both.
+spec fn uncovered_pins(plan: Plan) -> Int {
+  plan.uncovered().count(cue => plan.problem.cues[cue].passage.pin is not none)
 }
