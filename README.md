@@ -6,6 +6,10 @@ A web page that divides a score's percussion among the players on tour. It allow
     stet test           # runs the tests
     stet prove          # proves the claims
 
+## Open question
+
+**May a free hand change sticks while its player walks?** The sharing gives each hand the time for its change and for the straight walk between its own two passages. If the other hand has a short passage somewhere else in between, the player may never stand still for long enough. The passage then still counts as covered, but the timeline marks it, and the part says "no time to stop, so change on the move". To rule that out, the search would have to weigh three passages at a time, where it now weighs two.
+
 ## Using it
 
 The first visit shows an invented piece, with three players and three halls. **New** starts your own.
@@ -18,35 +22,82 @@ The first visit shows an invented piece, with three players and three halls. **N
 
 ## The rules
 
-- Every passage goes whole to one player, or is listed as uncovered. As many as possible are covered.
-- A passage needs one hand or both. A player can play two one-handed passages at once, from a spot that has both instruments in reach. Two players never use one instrument or one spot at once.
+- Every passage goes whole to one player, or is listed as uncovered. The search covers as many as it can find, and the page says whether any sharing could do better.
+- A passage needs one hand or both. A player can play two one-handed passages at once, from a spot that has both instruments in reach. Two players never play on one instrument or from one spot at once, though one who is resting may still be standing there. Spots count as different however close they are.
 - A player stands behind an instrument or between two neighbors, and stays there until the passage ends. "No other sharing does better" means from those spots, so a near miss may yield to a small move of an instrument.
 - Between two passages there has to be time for the walk, plus a stick change if a hand needs different sticks. A free hand can change while the other plays.
 - Walks are straight lines at the entered pace. They don't go round instruments, so enter a slower pace for a crowded platform.
-- Time follows the tempo marks. An accelerando or a ritardando moves evenly, a bar at a time. Repeats have to be written out.
-- A pinned passage never goes to anyone else, and comes before all that aren't pinned. If two pins clash, one is uncovered. Pins hold in every hall, and duplicates belong to one.
+- Time follows the tempo marks. An accelerando or a ritardando moves evenly, a bar at a time. Each bar gets a whole number of beats a minute, rounded toward the earlier mark, so three bars from 60 to 70 go at 60, 63 and 66. A beat that a bar doesn't have counts as its last. Repeats have to be written out.
+- A pinned passage never goes to anyone else, and comes before all that aren't pinned. If two pins clash, one is uncovered. Pins hold in every hall, and duplicates belong to one. Removing a player releases their pins.
+- A duplicate is numbered, as in "Triangle 2", and skips a number that's already another instrument's name.
+
+## How far the search goes
+
+The search has a fixed budget, so that the page stays quick, and **on a piece of real length it's usually cut short.** The plan still keeps every other rule, but a better one may exist, and the page says so. Even a chord of five passages can do that, if there are four players to share it.
+
+These are random pieces for three players and 20 instruments, from [long_pieces.tests](site/src/rules/long_pieces.tests), with 15 of each length:
+
+| Bars | Passages | Cut short |
+|-|-|-|
+| 50 | 22 | 5 of 15 |
+| 100 | 45 | 10 of 15 |
+| 400 | 180 | all 15 |
+
+A search with over 30 times the budget did no better at 50 or 100 bars. At 400 it covered more in four of the 15, by one to four passages. So when the search is cut short, an "impossible moment" may be possible, and its reasons only say what's in the way in this plan.
+
+A duplicate is tried at one free spot beside each instrument that's played near the trouble, so a better spot may exist. A still shorter search picks the trials that get the full one. On four pieces each of 100 and 400 bars, that missed about three in ten of the trials that would have helped, so "no help where tried" isn't certain on a long piece.
 
 ## What's proved
 
-The search only proposes a plan, and [plan.stet](site/src/rules/plan.stet) checks each entry as it goes in. For any plan, that file and [promises.stet](site/src/rules/promises.stet) prove that:
+**Time** (tempo.stet, clock.stet, problem.stet and tour.stet)
+
+- Each bar has the meter and the tempo of the latest mark, or in a gradual change, the rounded tempo that's described above. Setting or removing a mark leaves the others alone.
+- Each passage starts and ends when its bars, its beats and the tour's marks say. A beat's length is rounded up to a whole microsecond.
+
+**Pins and edits** ([tour.stet](site/src/rules/tour.stet))
+
+- Every pin names a player who exists, and no two passages have the same id.
+- Adding, renaming or removing a player leaves everyone else's pins with the same person. Pinning, saving or deleting a passage changes no other passage, and no other edit changes a passage or a player. Undo, New and Open replace the whole piece. That the forms pass on the right passage and player is only tested.
+
+**Any plan** ([promises.stet](site/src/rules/promises.stet)). The search only proposes one, and [plan.stet](site/src/rules/plan.stet) checks each entry as it goes in. It's proved that a plan which passes those checks keeps these promises:
 
 - Each passage is exactly once in one player's list, or else exactly once among the uncovered.
-- Nobody needs more than two hands at any moment.
+- Nobody needs more than two hands at any moment, and no hand plays two passages at once.
+- Each passage is played on the instrument that it names, from a spot within reach.
+- One player's two passages at once are played from one spot. Two players who are playing share neither an instrument nor a spot.
 - Between any two moments of playing, nobody has further to go than the pace allows.
-- If two of a player's passages need more than two hands between them, different sticks get their changing time.
+- A hand that needs different sticks has the changing time, on top of the straight walk between its two passages. That includes one-handed passages, but not a detour for the other hand, which is the open question.
 - A pinned passage is never given to another player.
-- A passage is uncovered only if none of the ways offered for it can be added. For a pinned one, only other pins can be in the way. Listing those ways is only tested.
+- The checks refuse nothing that those rules allow, with each distance rounded up to a centimeter.
 
-It's also proved that every entered passage reaches the planner once, that each bar begins as the last one ends, that a bar has the tempo of the latest mark (or, in a gradual change, one between that and the next), and that a beat's length is right to a microsecond.
+**The search** (search.stet and options.stet)
+
+- However soon it stops, a passage is uncovered only if something in the plan blocks every player, hand and standing spot for it. For a pinned passage, that's another pin. The spots include one within reach behind each instrument. Finding those between neighbors is only tested.
+
+**The routes** that the timeline, the platform and the parts are drawn from ([route.stet](site/src/rules/route.stet) and promises.stet)
+
+- The routes and the uncovered list hold each entered passage exactly once, and nothing else. A route has its own player's passages, in the order that they begin.
+- Each walk leads from the last passage's spot to the next, at the entered pace, while that player isn't playing.
+- A hand that needs different sticks has a whole change, between its last passage and its next.
+
+**Duplicates** (duplicates.stet)
+
+- An offer's figure is exactly how many more passages the search covers once the duplicate is added, and no more pins are uncovered than before. That holds because each offer is tried with the full search before it's made.
+
+The proofs stop at these values, and say nothing of what a view draws. They're about calls that return, so they don't rule out a panic.
+
+## What's checked as the page runs
+
+- A piece that's opened or read from the browser has to keep the rules on pins and ids, or it isn't read. One from the page's first version has any pin to a missing player released.
+- A pin to a missing player is refused as it's set, which ends that edit and changes nothing.
 
 ## What's only tested
 
-- Turning a passage's bars and beats into its start and end, and the steps of a gradual change.
-- That the search covers as much as can be covered. It's compared with trying everything on small generated pieces. On a very dense piece it may stop early, and then the page says so.
-- Reach, sharing an instrument, and stick changes between one-handed passages. These are checked for every entry.
-- That the moving figures keep to the pace and hold the right sticks.
-- The reasons for impossible moments, and the advice on duplicates. A duplicate is tried at one free spot beside each instrument that's played near the trouble, so a better spot may exist.
-- What the page draws and prints, the forms, dragging, undo and saving.
+- That the search covers as much as can be covered whenever it says so. On generated pieces of up to seven passages and one to four players, it's compared with a try-everything [model](site/src/rules/model.tests) that shares none of its code. On longer ones it's only compared with itself, given more time.
+- What the parts print. Every line's instrument, sticks, walk, change and spare time is [read back](site/src/views/parts_read_back.tests) for pieces of 120 and 180 passages. After a detour, the spare time is only checked not to be too much, apart from two cases that were worked out by hand.
+- That no needless stick change is shown, that a change is shown while the player stands still if there's time, and that the moving figures keep to the pace and hold the right sticks.
+- The reasons for impossible moments, which duplicates are tried, and that no two instruments have the same label.
+- The rest of what the page draws, the forms, dragging, undo, saving, and two tabs at once.
 
 ## The code
 
