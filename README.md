@@ -33,14 +33,14 @@ The first visit shows an invented piece, with three players and three halls. **N
 
 ## How far the search goes
 
-The search has a fixed budget, so that the page stays quick, and **on a piece of real length it's usually cut short.** The plan still keeps every other rule, but a better one may exist, and the page says so. Even a chord of five passages can do that, if there are four players to share it.
+The search has a fixed budget, so that the page stays quick, and **on a piece of real length it's usually cut short.** The plan still keeps every other rule, but a better one may exist, and the page says so.
 
 These are random pieces for three players and 20 instruments, from [long_pieces.tests](site/src/rules/long_pieces.tests), with 15 of each length:
 
 | Bars | Passages | Cut short |
 |-|-|-|
-| 50 | 22 | 5 of 15 |
-| 100 | 45 | 10 of 15 |
+| 50 | 22 | 2 of 15 |
+| 100 | 45 | 8 of 15 |
 | 400 | 180 | all 15 |
 
 A search with over 30 times the budget did no better at 50 or 100 bars. At 400 it covered more in four of the 15, by one to four passages. So when the search is cut short, an "impossible moment" may be possible, and its reasons only say what's in the way in this plan.

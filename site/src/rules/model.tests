@@ -89,11 +89,7 @@ fn compare_with_model(problem: Problem) {
   solution = solve(problem)
   var loss: Loss = (0, 0)
   for cue in solution.plan.uncovered_cues() { loss = with_lost(loss, cue) }
-  expect loss == least_loss(problem)
-
-  // Four players have so many ways to share a chord that the search can't always tell that it's
-  // done.
-  expect solution.is_best or problem.players == 4
+  expect loss == least_loss(problem) and solution.is_best
 }
 
 type Players = Int where 1 <= it <= 4

@@ -94,10 +94,9 @@ fn Search.share_scene(self, scene: Scene, latest: Latest, budget: Int) -> Outcom
   while best.floor < best.loss and width * steps_for_each_way <= budget {
     // The whole scene can't lose less than its pieces do, when each is played by itself.
     pieces = split_between_losses(scene, best.choices)
-    if pieces.size > 1 {
-      best.floor = max(best.floor, pieces.sum(piece => @sweep(piece, latest, width).floor))
-      if best.floor == best.loss { break }
-    }
+    nobody: Latest = List.filled(latest.size, none)
+    best.floor = max(best.floor, pieces.sum(piece => @sweep(piece, nobody, width).floor))
+    if best.floor == best.loss { break }
 
     wider = @sweep(scene, latest, width)
     floor = max(best.floor, wider.floor)
@@ -155,9 +154,10 @@ fn Search.sweep(self, scene: Scene, start: Latest, width: Int) -> Outcome {
 fn Search.branch(self, ways: [Way], latest: [Latest], cue: Size, scene: Scene) -> List<Way> {
   var found = Map<Blocked, Way>()
   left_out = effort.to_leave_out(@problem.cues[cue])
+  pins = @problem.cues[cue..scene.to].filter_map(later => later.passage.pin)
   for parent, way in ways {
     for option, entry in @options[cue] {
-      if is_blocked(way.blocked, option) { continue }
+      if is_blocked(way.blocked, option) or has_twin(entry, latest[parent], pins) { continue }
       previous = latest[parent][entry.player].map(((earlier, chosen)) => @options[earlier][chosen])
       added = effort.to_play(entry, previous, @problem)
       keep_better(edit found, @extend(way, parent, cue, option, added))
@@ -173,6 +173,15 @@ fn Search.branch(self, ways: [Way], latest: [Latest], cue: Size, scene: Scene) -
 
   next.sort_by(way => (way.least_loss, way.effort))
   next
+}
+
+// Until they first play, a player's hands are alike, and so are the players who have no pins to
+// come. So only the right hand of the first such player is tried.
+fn has_twin(entry: Entry, latest: Latest, pins: [Size]) -> Bool {
+  if latest[entry.player] is not none { return false }
+  if entry.grip == :left { return true }
+  not pins.has(entry.player)
+    and any other in 0..entry.player { latest[other] is none and not pins.has(other) }
 }
 
 fn Search.extend(self, way: Way, parent: Size, cue: Size, choice: Size?, added_effort: Int) -> Way {
