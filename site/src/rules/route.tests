@@ -1,6 +1,7 @@
 import ./clock { second }
 import ./examples { crowded, cue_on, problem_of }
 import ./options { options }
+import ./problem { Problem }
 import ./search { solve }
 import ./tempo { Bar }
 
@@ -69,4 +70,23 @@ test "a free hand changes sticks while the player stands still, and walks aren't
 
 test "a change that only fits during a walk has less than no time to spare" {
   expect there_and_back(9, 15).transition?.spare() == -1 * second
+}
+
+// The drum's brushes can only be picked up during a walk, since the gong lasts just a second.
+// Without the block, there's no spot nearer the gong to play the drum from.
+fn with_short_detour(players: Size) -> Problem {
+  var problem = problem_of(players, [
+    cue_on("Drum", 0, 2, hands: 1, pin: 0),
+    cue_on("Gong", 8, 9, hands: 1, sticks: :bow, pin: 0),
+    cue_on("Drum", 15, 17, hands: 1, sticks: :brushes),
+  ])
+
+  _ = problem.hall.placements.remove(1)
+  problem
+}
+
+test "a passage isn't covered by changing sticks during a walk" {
+  alone = solve(with_short_detour(1))
+  expect alone.plan.uncovered() == [2] and alone.is_best
+  expect solve(with_short_detour(2)).plan.cues_of(1) == [2]
 }
