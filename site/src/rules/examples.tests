@@ -93,3 +93,22 @@ pub fn busy(seed: Int, count: Size) -> Problem {
   if rng.below(2) == 0 { problem.hall.placements.push(place("Block", 850)) }
   problem
 }
+
+// Each player is sent to and from the gong for short passages, mostly of one hand, with little more
+// than the time to walk there. A few have a pin.
+pub fn detours(seed: Int, players: Size, count: Size) -> Problem {
+  var rng = random.new(seed), cues = List<Cue>(), latest = List.filled(players, (0, 0))
+  for i in 0..count {
+    (last, last_end) = latest[i % players]
+    next = if last == 2 or rng.below(4) == 0 { rng.below(5) / 2 } else { 2 }
+    walk = if (last == 2) == (next == 2) { 0 } else { 6 - min(last, next) }
+    start = last_end + walk + rng.below(5) / 4
+    (end, hands) = (start + 1 + rng.below(5) / 4, 1 + rng.below(8) / 7)
+    pin = if rng.below(5) == 0 { some(i % players) } else { none }
+    name = ["Drum", "Block", "Gong"][next]
+    cues.push(cue_on(name, start, end, hands, Sticks.all[rng.below(4)], pin))
+    latest[i % players] = (next, end)
+  }
+
+  problem_of(players, cues)
+}

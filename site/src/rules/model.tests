@@ -1,8 +1,8 @@
 // A slow version of the search, written from README.md's rules. It shares no code with the real
 // one: the spots are worked out by hand, and so are the hands, the walks and the stick changes.
-import ./examples { Sketch, busy, sketched }
+import ./examples { Sketch, busy, detours, sketched }
 import ./floor { Spot }
-import ./problem { Cue, Problem }
+import ./problem { Cue, Entry, Problem }
 import ./search { solve }
 
 // `placement` is a position in the hall. A passage for both hands has `left` and `right`.
@@ -40,18 +40,83 @@ fn choices_for(cue: Cue, problem: Problem) -> List<Choice> {
   found
 }
 
-// `next` begins no sooner than `first`. Players walk a meter a second, and change in two seconds.
+fn seconds(time: Int) -> F64 { F64(time) / 1_000_000.0 }
+
+// Players walk a meter a second.
+fn walk_between(from: Choice, to: Choice) -> F64 {
+  F64(to.spot.x - from.spot.x).hypot(F64(to.spot.y - from.spot.y)) / 100.0
+}
+
+// `next` begins no sooner than `first`. A change of sticks takes two seconds.
 fn can_follow(first: Choice, next: Choice) -> Bool {
-  rest = F64(next.cue.start - first.cue.end) / 1_000_000.0
+  rest = seconds(next.cue.start - first.cue.end)
   if first.player != next.player {
     return rest >= 0.0 or (first.placement != next.placement and first.spot != next.spot)
   }
 
   same_hand = (first.left and next.left) or (first.right and next.right)
   if rest < 0.0 { return first.spot == next.spot and not same_hand }
-  walk = F64(next.spot.x - first.spot.x).hypot(F64(next.spot.y - first.spot.y)) / 100.0
   change = if same_hand and first.cue.passage.sticks != next.cue.passage.sticks { 2.0 } else { 0.0 }
-  walk + change <= rest
+  walk_between(first, next) + change <= rest
+}
+
+// A hand is free from the end of one line of a part, and needs other sticks for a later one.
+data Change { after: Int, before: Int }
+
+fn changes_in(part: [Choice]) -> List<Change> {
+  var found = List<Change>()
+  for before, next in part {
+    for is_left in [true, false] {
+      if not (if is_left { next.left } else { next.right }) { continue }
+      after = part[..before].find_last_where(last => if is_left { last.left } else { last.right })
+        else continue
+
+      if part[after].cue.passage.sticks != next.cue.passage.sticks {
+        found.push(Change { after, before })
+      }
+    }
+  }
+
+  found
+}
+
+// Acts a part out with no dawdling. Each change is made on the spot of the line that `places` gives
+// for it.
+fn is_on_time(part: [Choice], changes: [Change], places: [Int]) -> Bool {
+  var arrival = 0.0, departure = 0.0
+  for line, choice in part {
+    if line > 0 and choice.spot != part[line - 1].spot {
+      arrival = departure + walk_between(part[line - 1], choice)
+    }
+
+    if arrival > seconds(choice.cue.start) { return false }
+    departure = max(departure, seconds(choice.cue.end))
+    for i, change in changes {
+      if places[i] != line { continue }
+      done = max(arrival, seconds(part[change.after].cue.end)) + 2.0
+      if done > seconds(part[change.before].cue.start) { return false }
+      departure = max(departure, done)
+    }
+  }
+
+  true
+}
+
+// Tries every place for each change that hasn't got one.
+fn can_place(part: [Choice], changes: [Change], places: [Int]) -> Bool {
+  change = changes.get(places.size) else return is_on_time(part, changes, places)
+  for line in change.after..=change.before {
+    if can_place(part, changes, places + [line]) { return true }
+  }
+
+  false
+}
+
+fn can_make_changes(part: [Choice]) -> Bool { can_place(part, changes_in(part), []) }
+
+fn as_choice(entry: Entry) -> Choice {
+  Entry { cue, player, placement, spot, grip } = entry
+  Choice { cue, player, placement, spot, left: grip != :right, right: grip != :left }
 }
 
 // The pins that are lost, and then the other passages.
@@ -72,7 +137,10 @@ fn try_all(all: [(Cue, List<Choice>)], edit chosen: List<Choice>, loss: Loss, ed
   for choice in choices {
     if not chosen.all(earlier => can_follow(earlier, choice)) { continue }
     chosen.push(choice)
-    try_all(all[1..], edit chosen, loss, edit best)
+    if can_make_changes(chosen.filter(other => other.player == choice.player)) {
+      try_all(all[1..], edit chosen, loss, edit best)
+    }
+
     chosen.pop()
   }
 
@@ -90,6 +158,9 @@ fn compare_with_model(problem: Problem) {
   var loss: Loss = (0, 0)
   for cue in solution.plan.uncovered_cues() { loss = with_lost(loss, cue) }
   expect loss == least_loss(problem) and solution.is_best
+  for player in 0..problem.players {
+    expect can_make_changes(solution.plan.part(player).map(as_choice))
+  }
 }
 
 type Players = Int where 1 <= it <= 4
@@ -110,4 +181,12 @@ test "the search loses what the model does, with one to four players" (
 test "the search loses what the model does, when three players are busy" (seed: u8) {
   set_time_limit(120s)
   compare_with_model(busy(seed, 7))
+}
+
+test "the search loses what the model does, when short passages leave little time to stop" (
+  seed: u8,
+) {
+  set_time_limit(120s)
+  compare_with_model(detours(seed, 1, 8))
+  compare_with_model(detours(seed, 2, 7))
 }

@@ -26,6 +26,8 @@ pub fn routes(plan: Plan) -> List<Route> {
       and route.changes_in_time(plan.problem.limits)
   }
 
+  claim every route in result { route.changes_standing_still() }
+
   List.filled_by(plan.problem.players, player => Route(plan, player))
 }
 
@@ -52,6 +54,19 @@ spec fn Route.keeps_to(self, pace: Pace) -> Bool {
 spec fn Route.changes_in_time(self, limits: Limits) -> Bool {
   every i, step in @steps {
     step.changes_after(@steps.map(each => each.entry)[..i], limits)
+  }
+}
+
+// Sticks lie on trays, so no change is made during any walk.
+spec fn Route.changes_standing_still(self) -> Bool {
+  every step in @steps {
+    if step.change is some(change) { is_standing(change, @steps) }
+  }
+}
+
+spec fn is_standing(during: Span, steps: [Step]) -> Bool {
+  every step in steps {
+    step.walk.length() == 0 or step.walk.end <= during.start or during.end <= step.walk.start
   }
 }
 
