@@ -6,10 +6,6 @@ A web page that divides a score's percussion among the players on tour. It allow
     stet test           # runs the tests
     stet prove          # proves the claims
 
-## Open question
-
-**May a free hand change sticks while its player walks?** The sharing gives each hand the time for its change and for the straight walk between its own two passages. If the other hand has a short passage somewhere else in between, the player may never stand still for long enough. The passage then still counts as covered, but the timeline marks it, and the part says "no time to stop, so change on the move". To rule that out, the search would have to weigh three passages at a time, where it now weighs two.
-
 ## Using it
 
 The first visit shows an invented piece, with three players and three halls. **New** starts your own.
@@ -25,7 +21,7 @@ The first visit shows an invented piece, with three players and three halls. **N
 - Every passage goes whole to one player, or is listed as uncovered. The search covers as many as it can find, and the page says whether any sharing could do better.
 - A passage needs one hand or both. A player can play two one-handed passages at once, from a spot that has both instruments in reach. Two players never play on one instrument or from one spot at once, though one who is resting may still be standing there. Spots count as different however close they are.
 - A player stands behind an instrument or between two neighbors, and stays there until the passage ends. "No other sharing does better" means from those spots, so a near miss may yield to a small move of an instrument.
-- Between two passages there has to be time for the walk, plus a stick change if a hand needs different sticks. A free hand can change while the other plays.
+- Between two passages there has to be time for the walk, plus a stick change if a hand needs different sticks. A free hand can change while the other plays, but nobody changes during a walk.
 - Walks are straight lines at the entered pace. They don't go round instruments, so enter a slower pace for a crowded platform.
 - Time follows the tempo marks. An accelerando or a ritardando moves evenly, a bar at a time. Each bar gets a whole number of beats a minute, rounded toward the earlier mark, so three bars from 60 to 70 go at 60, 63 and 66. A beat that a bar doesn't have counts as its last. Repeats have to be written out.
 - A pinned passage never goes to anyone else, and comes before all that aren't pinned. If two pins clash, one is uncovered. Pins hold in every hall, and duplicates belong to one. Removing a player releases their pins.
@@ -39,11 +35,11 @@ These are random pieces for three players and 20 instruments, from [long_pieces.
 
 | Bars | Passages | Cut short |
 |-|-|-|
-| 50 | 22 | 2 of 15 |
-| 100 | 45 | 8 of 15 |
+| 50 | 22 | 4 of 15 |
+| 100 | 45 | 10 of 15 |
 | 400 | 180 | all 15 |
 
-A search with over 30 times the budget did no better at 50 or 100 bars. At 400 it covered more in four of the 15, by one to four passages. So when the search is cut short, an "impossible moment" may be possible, and its reasons only say what's in the way in this plan.
+A search with over 30 times the budget did no better at 50 bars, and covered one more passage in one piece of 100. At 400 it covered more in seven of the 15, by one to three passages. So when the search is cut short, an "impossible moment" may be possible, and its reasons only say what's in the way in this plan.
 
 A duplicate is tried at one free spot beside each instrument that's played near the trouble, so a better spot may exist. A still shorter search picks the trials that get the full one. On four pieces each of 100 and 400 bars, that missed about three in ten of the trials that would have helped, so "no help where tried" isn't certain on a long piece.
 
@@ -66,9 +62,9 @@ A duplicate is tried at one free spot beside each instrument that's played near 
 - Each passage is played on the instrument that it names, from a spot within reach.
 - One player's two passages at once are played from one spot. Two players who are playing share neither an instrument nor a spot.
 - Between any two moments of playing, nobody has further to go than the pace allows.
-- A hand that needs different sticks has the changing time, on top of the straight walk between its two passages. That includes one-handed passages, but not a detour for the other hand, which is the open question.
+- A hand that needs different sticks has the changing time, on top of the straight walk between its two passages. That includes one-handed passages.
 - A pinned passage is never given to another player.
-- The checks refuse nothing that those rules allow, with each distance rounded up to a centimeter.
+- The checks on one or two passages refuse nothing that those rules allow, with each distance rounded up to a centimeter. One more check makes sure of a stop for each stick change, and that it refuses nothing else is only tested.
 
 **The search** (search.stet and options.stet)
 
@@ -78,7 +74,7 @@ A duplicate is tried at one free spot beside each instrument that's played near 
 
 - The routes and the uncovered list hold each entered passage exactly once, and nothing else. A route has its own player's passages, in the order that they begin.
 - Each walk leads from the last passage's spot to the next, at the entered pace, while that player isn't playing.
-- A hand that needs different sticks has a whole change, between its last passage and its next.
+- A hand that needs different sticks has a whole change, between its last passage and its next, and clear of all that player's walks.
 
 **Duplicates** (duplicates.stet)
 
@@ -93,9 +89,9 @@ The proofs stop at these values, and say nothing of what a view draws. They're a
 
 ## What's only tested
 
-- That the search covers as much as can be covered whenever it says so. On generated pieces of up to seven passages and one to four players, it's compared with a try-everything [model](site/src/rules/model.tests) that shares none of its code. On longer ones it's only compared with itself, given more time.
+- That the search covers as much as can be covered whenever it says so. On generated pieces of up to eight passages and one to four players, it's compared with a try-everything [model](site/src/rules/model.tests) that shares none of its code. On longer ones it's only compared with itself, given more time.
 - What the parts print. Every line's instrument, sticks, walk, change and spare time is [read back](site/src/views/parts_read_back.tests) for pieces of 120 and 180 passages. After a detour, the spare time is only checked not to be too much, apart from two cases that were worked out by hand.
-- That no needless stick change is shown, that a change is shown while the player stands still if there's time, and that the moving figures keep to the pace and hold the right sticks.
+- That no needless stick change is shown, and that the moving figures keep to the pace and hold the right sticks.
 - The reasons for impossible moments, which duplicates are tried, and that no two instruments have the same label.
 - The rest of what the page draws, the forms, dragging, undo, saving, and two tabs at once.
 

@@ -1,6 +1,6 @@
 // Which options of later cues each choice rules out, as sets of bits for the search.
 import ./floor { Spot, walk_time }
-import ./problem { Entry, Problem, clash }
+import ./problem { Entry, Limits, Problem, clash }
 
 const word_size = 30
 
@@ -12,10 +12,11 @@ pub type Conflicts {
   first_word: List<Int>,  // There's one for each cue, and one more for the end.
   every_option: List<u32>,
   ruled_out: List<List<Blocked>>,
+  last_pressed: List<List<Size>>,
 }
 
 pub fn Conflicts.new(problem: Problem, options: [List<Entry>]) -> Conflicts {
-  var conflicts = Conflicts { first_word: [0], every_option: [], ruled_out: [] }
+  var conflicts = Conflicts { first_word: [0], every_option: [], ruled_out: [], last_pressed: [] }
   for choices in options {
     add_words(edit conflicts.every_option, choices, _ => true)
     conflicts.first_word.push(conflicts.every_option.size)
@@ -26,6 +27,7 @@ pub fn Conflicts.new(problem: Problem, options: [List<Entry>]) -> Conflicts {
     horizon = problem.cues[i].end + longest
     near = options[i + 1..problem.cues.partition_point(cue => cue.start < horizon)]
     conflicts.ruled_out.push(choices.map(entry => blocked_by(entry, near, problem)))
+    conflicts.last_pressed.push(choices.map(entry => i + cues_pressed(entry, near, problem.limits)))
   }
 
   conflicts
@@ -53,6 +55,23 @@ fn blocked_by(entry: Entry, later: [List<Entry>], problem: Problem) -> Blocked {
   while words.last() == 0 { words.pop() }
   words
 }
+
+// A player may go on to the next entry, but without the time to change sticks as well as to walk.
+fn presses(entry: Entry, next: Entry, limits: Limits) -> Bool {
+  entry.player == next.player
+    and next.cue.start - entry.cue.end
+      < walk_time(entry.spot, next.spot, limits.pace) + limits.change_time()
+    and clash(entry, next, limits) is none
+}
+
+// Counts the later cues, up to the last that has an option which the entry presses.
+fn cues_pressed(entry: Entry, later: [List<Entry>], limits: Limits) -> Size {
+  last = later.find_last_where(choices => choices.any(next => presses(entry, next, limits)))
+  (last else -1) + 1
+}
+
+// Returns the last cue for which it matters when this choice leaves each hand free to change.
+pub fn Conflicts.matters_until(self, cue: Size, option: Size) -> Size { @last_pressed[cue][option] }
 
 fn add_words(edit words: List<u32>, choices: [Entry], is_set: fn(Entry) -> Bool) {
   for chunk in choices.chunks(word_size) {
@@ -97,15 +116,16 @@ pub fn Conflicts.doomed(self, blocked: [u32], next: Size, weights: [Int]) -> Int
   total
 }
 
-// A run of cues in which no choice can block anything that comes after the run.
+// A run of cues in which no choice can block or press anything that comes after the run.
 pub data Scene { from: Size, to: Size }
 
 pub fn Conflicts.scenes(self) -> List<Scene> {
-  var scenes = List<Scene>(), furthest = 0
+  var scenes = List<Scene>(), furthest = 0, pressed = 0
   for cue, sets in @ruled_out {
     next = @first_word[cue + 1]
     for words in sets { furthest = max(furthest, next + words.size) }
-    if furthest <= next {
+    for last in @last_pressed[cue] { pressed = max(pressed, last) }
+    if furthest <= next and pressed <= cue {
       scenes.push(Scene { from: scenes.last()?.to else 0, to: cue + 1 })
     }
   }

@@ -46,12 +46,12 @@ fn cut_short_of_fifteen(bars: Bar) -> Int {
 test "the search is often cut short, and more often the longer the piece" {
   set_time_limit(120s)
   expect [cut_short_of_fifteen(50), cut_short_of_fifteen(100), cut_short_of_fifteen(400)]
-    == [2, 8, 15]
+    == [4, 10, 15]
 }
 
-test "on 400 bars, a much longer search covers up to four more of the 180 passages" {
+test "on 400 bars, a much longer search covers up to three more of the 180 passages" {
   set_time_limit(120s)
-  (seed, usually, at_length) = each((0, 127, 128), (1, 120, 122), (10, 124, 128))
+  (seed, usually, at_length) = each((0, 127, 128), (1, 120, 122), (10, 125, 128))
   problem = long_tour(seed, 400).problem()
   expect 180 - solve(problem).plan.uncovered().size == usually
   expect 180 - solve(problem, budget: long_budget).plan.uncovered().size == at_length

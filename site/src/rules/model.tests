@@ -1,8 +1,11 @@
 // A slow version of the search, written from README.md's rules. It shares no code with the real
 // one: the spots are worked out by hand, and so are the hands, the walks and the stick changes.
+import random
 import ./examples { Sketch, busy, detours, sketched }
 import ./floor { Spot }
+import ./options { options }
 import ./problem { Cue, Entry, Problem }
+import ./readiness { has_time_to_change }
 import ./search { solve }
 
 // `placement` is a position in the hall. A passage for both hands has `left` and `right`.
@@ -189,4 +192,17 @@ test "the search loses what the model does, when short passages leave little tim
   set_time_limit(120s)
   compare_with_model(detours(seed, 1, 8))
   compare_with_model(detours(seed, 2, 7))
+}
+
+test "a part has time for its changes just when the model can place them" (seed: u16) {
+  var rng = random.new(seed), part = List<Entry>()
+  problem = detours(seed, 1, 12)
+  for choices in options(problem) {
+    next = choices[rng.below(choices.size)]
+    if not part.all(entry => can_follow(as_choice(entry), as_choice(next))) { continue }
+    part.push(next)
+    has_time = has_time_to_change(part, problem.limits)
+    expect has_time == can_make_changes(part.map(as_choice))
+    if not has_time { part.pop() }
+  }
 }

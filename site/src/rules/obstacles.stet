@@ -15,15 +15,24 @@ pub data Reason { key player: Size, text: Text }
 // none at all if the instrument isn't on the platform.
 pub fn reasons(plan: Plan, cue: Cue) -> List<Reason> {
   choices = options(Problem { ..plan.problem, cues: [cue] })[0]
-  obstacles = choices.filter_map(option => worst_obstacle(plan, option))
   var found = List<Reason>()
   for player in 0..plan.problem.players {
-    theirs = obstacles.filter(obstacle => obstacle.option.player == player)
-    nearest = theirs.min_by(obstacle => obstacle.severity()) else continue
-    found.push(Reason { player, text: nearest.describe(plan.problem.hall) })
+    theirs = choices.filter(option => option.player == player)
+    if not theirs.is_empty() {
+      found.push(Reason { player, text: nearest_miss(plan, theirs) })
+    }
   }
 
   found
+}
+
+// If the plan has left out an option that clashes with nothing, a hand had no time to change.
+fn nearest_miss(plan: Plan, choices: [Entry]) -> Text {
+  obstacles = choices.filter_map(option => worst_obstacle(plan, option))
+  match obstacles.min_by(obstacle => obstacle.severity()) {
+    some(nearest) if obstacles.size == choices.size => nearest.describe(plan.problem.hall)
+    else => "would never stand still for long enough to change sticks."
+  }
 }
 
 fn worst_obstacle(plan: Plan, option: Entry) -> Obstacle? {

@@ -1,6 +1,7 @@
 // A plan says who plays each cue. The search only proposes one. Nothing gets into a Plan without
 // passing the checks here, and promises.stet proves what follows from them.
 import ./problem { Cue, Entry, Limits, Problem, clash }
+import ./readiness { changes_fit, has_time_to_change }
 
 // There's one item in `entries` for each cue, which is none if that cue is uncovered.
 pub type Plan { pub readonly problem: Problem, pub readonly entries: List<Entry?> }
@@ -15,6 +16,9 @@ pub type Plan { pub readonly problem: Problem, pub readonly entries: List<Entry?
       }
     }
   }
+  claim every player in 0..@problem.players {
+    changes_fit(part_in(@entries, player), @problem.limits)
+  }
 
 // Takes as much of the proposal as keeps the rules, and fills any gaps from each cue's options.
 // Pinned cues go first, so that nothing else can crowd them out.
@@ -22,17 +26,9 @@ pub fn Plan.new(problem: Problem, options: [List<Entry>], proposal: [Entry?]) ->
   require options.size == problem.cues.size and proposal.size == problem.cues.size
   claim result.problem == problem
 
-  // A cue is uncovered only if none of its options can be added.
-  claim every cue in 0..options.size {
-    if result.entries[cue] is none { options[cue].all(entry => not result.fits(cue, entry)) }
-  }
-
-  // A pinned cue is uncovered only if other pins are in the way of all its options.
-  claim every cue in 0..options.size {
-    if result.entries[cue] is none and is_pinned(problem, cue) {
-      options[cue].all(entry => not result.suits(cue, entry) or result.pin_blocks(entry))
-    }
-  }
+  // A cue is uncovered only if something in the plan is in the way of each of its options. If it's
+  // pinned, that's other pins.
+  claim every cue in 0..options.size { result.is_settled(cue, options[cue]) }
 
   var plan = Plan { problem, entries: List.filled(problem.cues.size, none) }
   plan.settle(options, proposal, pinned: true)
@@ -51,27 +47,44 @@ fn Plan.fits(self, cue: Size, entry: Entry) -> Bool {
     and not @entries.any(
       held => held is some(other) and clash(entry, other, @problem.limits) is not none
     )
+    and can_change_with(@entries, cue, entry, @problem)
 }
 
-spec fn Plan.pin_blocks(self, entry: Entry) -> Bool {
-  any i in 0..@entries.size {
-    is_pinned(@problem, i)
-      and @entries[i] is some(other)
-      and clash(entry, other, @problem.limits) is not none
+fn can_change_with(take entries: List<Entry?>, cue: Size, entry: Entry, problem: Problem) -> Bool {
+  entries[cue] = entry
+  all_can_change(entries, problem)
+}
+
+fn all_can_change(entries: [Entry?], problem: Problem) -> Bool {
+  claim result
+    == every player in 0..problem.players { changes_fit(part_in(entries, player), problem.limits) }
+
+  every player in 0..problem.players {
+    has_time_to_change(part_in(entries, player), problem.limits)
   }
 }
 
-// Something in the plan clashes with the entry. If the entry is pinned, so is that.
-pub spec fn Plan.blocks(self, entry: Entry) -> Bool {
-  any held in @entries {
-    held is some(other)
-      and clash(entry, other, @problem.limits) is not none
-      and (entry.cue.passage.pin is none or other.cue.passage.pin is not none)
+// Something in the plan clashes with the entry, or with it and some others a stick change wouldn't
+// fit. If the cue is pinned, so are those.
+pub spec fn Plan.blocks(self, cue: Size, entry: Entry) -> Bool {
+  any others: List<Entry?> {
+    @includes(others, is_pinned(@problem, cue)) and leave_no_room(others, cue, entry, @problem)
+  }
+}
+
+spec fn leave_no_room(others: [Entry?], cue: Size, entry: Entry, problem: Problem) -> Bool {
+  others.any(held => held is some(other) and clash(entry, other, problem.limits) is not none)
+    or not can_change_with(others, cue, entry, problem)
+}
+
+spec fn Plan.includes(self, others: [Entry?], only_pinned: Bool) -> Bool {
+  others.size == @entries.size and every i, other in others {
+    other is none or (identical(other, @entries[i]) and (is_pinned(@problem, i) or not only_pinned))
   }
 }
 
 spec fn Plan.is_settled(self, cue: Size, choices: [Entry]) -> Bool {
-  @entries[cue] is not none or choices.all(entry => not @fits(cue, entry))
+  @entries[cue] is not none or choices.all(entry => not @suits(cue, entry) or @blocks(cue, entry))
 }
 
 // The only change is that some more cues are covered, all of them pinned or else all unpinned.
@@ -85,6 +98,7 @@ spec fn Plan.extends(self, earlier: Plan, pinned: Bool) -> Bool {
 // Covers the cues that are pinned, or else those that aren't.
 fn Plan.settle(edit self, options: [List<Entry>], proposal: [Entry?], pinned: Bool) {
   require options.size == @entries.size and proposal.size == @entries.size
+  proved require @includes(@entries, pinned)
   claim @extends(old self, pinned)
   claim every cue in 0..options.size {
     if is_pinned(@problem, cue) == pinned { @is_settled(cue, options[cue]) }
@@ -109,6 +123,10 @@ fn Plan.settle(edit self, options: [List<Entry>], proposal: [Entry?], pinned: Bo
 // Gives an uncovered cue the first of these entries that fits.
 fn Plan.cover(edit self, cue: Size, choices: [Entry]) {
   require cue < @entries.size
+  claim identical(@problem, old @problem)
+  claim every i, was in old @entries { identical(@entries[i], was) or (i == cue and was is none) }
+  claim @entries[cue] is not none
+    or choices.all(entry => not @suits(cue, entry) or leave_no_room(@entries, cue, entry, @problem))
 
   if @entries[cue] is not none { return }
   chosen = choices.find_where(entry => @fits(cue, entry)) else return
@@ -116,18 +134,20 @@ fn Plan.cover(edit self, cue: Size, choices: [Entry]) {
 }
 
 // Returns the positions of the cues that this player has, or for none, those that nobody has.
-pub fn Plan.cues_of(self, player: Size?) -> List<Size> {
-  claim every cue in 0..@entries.size {
-    result.count(listed => listed == cue) == if @entries[cue]?.player == player { 1 } else { 0 }
+pub fn Plan.cues_of(self, player: Size?) -> List<Size> { cues_in(@entries, player) }
+
+fn cues_in(entries: [Entry?], player: Size?) -> List<Size> {
+  claim every cue in 0..entries.size {
+    result.count(listed => listed == cue) == if entries[cue]?.player == player { 1 } else { 0 }
   }
 
-  claim every cue in result { cue < @entries.size and @entries[cue]?.player == player }
+  claim every cue in result { cue < entries.size and entries[cue]?.player == player }
   claim every j in 0..result.size {
     every i in 0..j { result[i] < result[j] }
   }
 
   var found = List<Size>()
-  for cue, entry in @entries {
+  for cue, entry in entries {
     if entry?.player == player { found.push(cue) }
   }
 
@@ -147,8 +167,13 @@ pub fn Plan.part(self, player: Size) -> List<Entry> {
   claim result.size == @cues_of(player).size
   claim every i, cue in @cues_of(player) { @entries[cue] == some(result[i]) }
   claim is_playable(result, @problem.limits)
+  claim if player < @problem.players { changes_fit(result, @problem.limits) }
 
-  @cues_of(player).map(cue => @entries[cue] else panic("a player's cue has an entry"))
+  part_in(@entries, player)
+}
+
+fn part_in(entries: [Entry?], player: Size) -> List<Entry> {
+  cues_in(entries, player).map(cue => entries[cue] else panic("a player's cue has an entry"))
 }
 
 // One player can play these entries, which are in order.

@@ -2,6 +2,7 @@
 import ./floor { Pace, Spot, walk_time }
 import ./plan { Plan, is_playable }
 import ./problem { Entry, Grip, Limits, Transition }
+import ./readiness { Hand, Readiness, readiness_after, still_follows }
 import ./score { Sticks }
 
 pub data Span { start: Int, end: Int }
@@ -10,8 +11,7 @@ pub fn Span.has(self, time: Int) -> Bool { @start <= time < @end }
 pub fn Span.length(self) -> Int { @end - @start }
 
 // An entry, and what leads up to it. `walk` takes no time if the player is already there.
-// `transition` is the one with the least time to spare, and is none for a first entry. It's short
-// of time only if a free hand has to change sticks while the player walks.
+// `transition` is the one with the least time to spare, and is none for a first entry.
 pub data Step { entry: Entry, from: Spot, walk: Span, change: Span?, transition: Transition? }
 
 pub data Route { steps: List<Step> }
@@ -59,14 +59,16 @@ spec fn Route.changes_in_time(self, limits: Limits) -> Bool {
 
 // Sticks lie on trays, so no change is made during any walk.
 spec fn Route.changes_standing_still(self) -> Bool {
-  every step in @steps {
-    if step.change is some(change) { is_standing(change, @steps) }
-  }
+  @steps.all(step => step.changes_clear_of(@steps))
 }
 
-spec fn is_standing(during: Span, steps: [Step]) -> Bool {
+spec fn Step.changes_clear_of(self, steps: [Step]) -> Bool {
+  if @change is some(change) { is_standing(change.start, change.end, steps) }
+}
+
+spec fn is_standing(from: Int, to: Int, steps: [Step]) -> Bool {
   every step in steps {
-    step.walk.length() == 0 or step.walk.end <= during.start or during.end <= step.walk.start
+    step.walk.length() == 0 or step.walk.end <= from or to <= step.walk.start
   }
 }
 
@@ -85,16 +87,24 @@ spec fn Step.changes_after(self, earlier: [Entry], limits: Limits) -> Bool {
 }
 
 pub fn Route.new(plan: Plan, player: Size) -> Route {
+  require player < plan.problem.players
   claim result.steps.map(step => step.entry) == plan.part(player)
   claim result.keeps_to(plan.problem.limits.pace) and result.changes_in_time(plan.problem.limits)
+  claim result.changes_standing_still()
 
-  part = plan.part(player)
-  var steps = List<Step>()
+  (part, limits) = (plan.part(player), plan.problem.limits)
+  var steps = List<Step>(), readiness = Readiness {}
   for i, entry in part {
-    invariant steps.size == i
-    invariant every j in 0..i { steps[j].leads_to(part[j], part[..j], plan.problem.limits) }
+    invariant steps.size == i and readiness == readiness_after(part[..i], limits)
+    invariant every j in 0..i { steps[j].leads_to(part[j], part[..j], limits) }
+    invariant readiness.follows(part[..i], limits) and can_stand_still(readiness, steps, limits)
 
-    steps.push(step_to(entry, part[..i], steps, plan))
+    (step, next) =
+      (step_to(entry, part[..i], readiness, steps, plan), readiness.after(entry, limits))
+    proof still_follows(readiness, part[..i], entry, limits)
+    proof can_still_stand(readiness, steps, step, limits)
+    steps.push(step)
+    readiness = next
   }
 
   Route { steps }
@@ -109,13 +119,52 @@ spec fn Step.leads_to(self, entry: Entry, earlier: [Entry], limits: Limits) -> B
     and @changes_after(earlier, limits)
 }
 
-// `taken` has the steps to the `earlier` entries.
-fn step_to(entry: Entry, earlier: [Entry], taken: [Step], plan: Plan) -> Step {
-  proved require is_playable(earlier + [entry], plan.problem.limits)
-  claim result.leads_to(entry, earlier, plan.problem.limits)
+// The changes so far are clear of the walks, and so is each hand's first chance of another.
+spec fn can_stand_still(readiness: Readiness, steps: [Step], limits: Limits) -> Bool {
+  steps.all(step => step.walk.end <= readiness.playing_until)
+    and steps.all(step => (step.change?.end else 0) <= readiness.playing_until)
+    and steps.all(step => step.changes_clear_of(steps))
+    and has_a_chance(readiness.left, steps, limits)
+    and has_a_chance(readiness.right, steps, limits)
+}
+
+spec fn has_a_chance(held: Hand?, steps: [Step], limits: Limits) -> Bool {
+  if held is some(hand) {
+    is_standing(hand.changed_by - limits.change_ms * 1000, hand.changed_by, steps)
+  }
+}
+
+// The step's walk comes after all that went before, and is clear of the idle hand's chance.
+spec fn Step.keeps_clear(self, readiness: Readiness, taken: [Step], limits: Limits) -> Bool {
+  @walk.end <= @entry.cue.start
+    and (@change?.end else 0) <= @entry.cue.start
+    and @changes_clear_of(taken)
+    and (@walk.length() == 0 or max(readiness.playing_until, @change?.end else 0) <= @walk.start)
+    and has_a_chance(readiness.after(@entry, limits).idle_hand(@entry), taken + [self], limits)
+}
+
+proof fn can_still_stand(readiness: Readiness, taken: [Step], step: Step, limits: Limits) {
+  require can_stand_still(readiness, taken, limits) and step.keeps_clear(readiness, taken, limits)
+  require taken.all(other => other.walk.end <= step.entry.cue.start)
+  claim can_stand_still(readiness.after(step.entry, limits), taken + [step], limits)
+}
+
+// `taken` has the steps to the `earlier` entries, which have left the player with this `readiness`.
+fn step_to(
+  entry: Entry,
+  earlier: [Entry],
+  readiness: Readiness,
+  taken: [Step],
+  plan: Plan,
+) -> Step {
+  spec rules = plan.problem.limits
+  proved require is_playable(earlier + [entry], rules) and readiness.can_change_for(entry, rules)
+  proved require readiness.follows(earlier, rules) and can_stand_still(readiness, taken, rules)
+  claim result.leads_to(entry, earlier, rules)
+  claim result.keeps_clear(readiness, taken, rules)
 
   limits = plan.problem.limits
-  previous = earlier.max_by(other => other.cue.end) else return Step {
+  from = readiness.spot else return Step {
     entry,
     from: entry.spot,
     walk: Span { start: 0, end: 0 },
@@ -123,65 +172,54 @@ fn step_to(entry: Entry, earlier: [Entry], taken: [Step], plan: Plan) -> Step {
     transition: none,
   }
 
-  var transition = Transition(previous, entry, limits)
+  (rested, leave_by) = (readiness.playing_until, readiness.leave_by(entry, limits))
+  length = walk_time(from, entry.spot, limits.pace)
+  var transition = Transition { walk: length, change: 0, gap: entry.cue.start - rested }
   var change: Span? = none
-  if last_with_other_sticks(entry, earlier) is some(other) {
-    var stop = Stop { start: previous.cue.end, transition }
+  if readiness.changed_for(entry) is some(soonest) {
+    var stop = Stop { start: rested, transition }
     stop.transition.change = limits.change_time()
     if stop.transition.spare() >= 0 {
       transition = stop.transition
     } else {
-      // The rest is too short, so the hand that's free changes while the other is still playing.
-      stop = best_stop(other.cue.end, taken, entry.cue.start, stop.transition)
+      // The rest is too short, so the hand that's free changes while the other is still busy.
+      stop = best_stop(soonest - limits.change_time(), leave_by, taken, entry, stop.transition)
       transition = tighter(transition, stop.transition)
     }
 
-    start = min(stop.start, entry.cue.start - limits.change_time())
-    change = Span { start, end: start + limits.change_time() }
+    change = Span { start: stop.start, end: stop.start + limits.change_time() }
   }
 
-  ready = max(previous.cue.end, max(change?.end else 0, vacated(plan, entry)))
-  walk = time_walk(previous.spot, entry, ready, limits.pace)
-  Step { entry, from: previous.spot, walk, change, transition }
+  // A player sets off once either hand could have changed and the way is clear, if there's time.
+  hands_ready = max(change?.end else 0, readiness.idle_hand(entry)?.changed_by else 0)
+  start = min(max(rested, max(hands_ready, vacated(plan, entry))), leave_by)
+  Step { entry, from, walk: Span { start, end: start + length }, change, transition }
 }
 
 // A time in which the player stands still, and could change sticks.
 data Stop { start: Int, transition: Transition }
 
-// Finds the stop with the most time to spare. The last one also has to hold `rest`'s walk.
-fn best_stop(from: Int, taken: [Step], until: Int, rest: Transition) -> Stop {
-  claim result.start >= from
+// A free hand changes at its `first` chance, or on the player's latest spot if that leaves more
+// time to spare. `rest` has the change and the walk to the entry.
+fn best_stop(first: Int, leave_by: Int, taken: [Step], entry: Entry, rest: Transition) -> Stop {
+  claim result.start == first
+    or (first < result.start
+      and result.start + rest.change <= leave_by
+      and taken.all(step => step.walk.length() == 0 or step.walk.end <= result.start))
 
-  var stops = List<Stop>(), start = from
-  for step in taken {
-    if step.walk.length() > 0 and step.walk.start >= start {
-      stops.push(Stop {
-        start,
-        transition: Transition { ..rest, walk: 0, gap: step.walk.start - start },
-      })
+  walks = taken.filter(step => step.walk.length() != 0 and step.walk.end > first)
+  arrival = walks.map(step => step.walk.end).max() else first
+  here = Stop { start: arrival, transition: Transition { ..rest, gap: entry.cue.start - arrival } }
+  next = walks.first() else return here
+  before_it = Transition { ..rest, walk: next.walk.length(), gap: next.entry.cue.start - first }
+  is_better_here =
+    arrival + rest.change <= leave_by and here.transition.spare() >= before_it.spare()
 
-      start = step.walk.end
-    }
-  }
-
-  stops.push(Stop { start, transition: Transition { ..rest, gap: until - start } })
-  stops.max_by(stop => stop.transition.spare()) else panic("there's always the last")
+  if is_better_here { here } else { Stop { start: first, transition: before_it } }
 }
 
 fn tighter(walking: Transition, changing: Transition) -> Transition {
   if walking.walk > 0 and walking.spare() < changing.spare() { walking } else { changing }
-}
-
-// Finds the last entry that leaves the wrong sticks in a hand that this one needs.
-fn last_with_other_sticks(entry: Entry, earlier: [Entry]) -> Entry? {
-  var found = List<Entry>()
-  for hand in [Grip.left, Grip.right] {
-    if not entry.grip.shares_a_hand(hand) { continue }
-    last = earlier.last_where(other => other.grip.shares_a_hand(hand)) else continue
-    if last.cue.passage.sticks != entry.cue.passage.sticks { found.push(last) }
-  }
-
-  found.max_by(other => other.cue.end)
 }
 
 // Returns when the entry's instrument and its spot were last in use.
@@ -194,16 +232,6 @@ fn vacated(plan: Plan, entry: Entry) -> Int {
   }
 
   latest
-}
-
-// A player sets off when everything is ready, or sooner if that would make them late.
-fn time_walk(from: Spot, entry: Entry, ready: Int, pace: Pace) -> Span {
-  claim result.end <= entry.cue.start
-    and result.end - result.start == walk_time(from, entry.spot, pace)
-
-  length = walk_time(from, entry.spot, pace)
-  start = min(ready, entry.cue.start - length)
-  Span { start, end: start + length }
 }
 
 pub type Activity =

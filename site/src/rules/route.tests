@@ -47,7 +47,7 @@ test "a player is shown on the spot with the right sticks, and never above the p
 
 // The right hand plays the drum until 2 s, and needs brushes for it at `back`. In between, the left
 // plays the gong, six seconds' walk away, from 8 s until `gong_ends`.
-fn there_and_back(gong_ends: Bar, back: Int) -> Step {
+fn there_and_back(gong_ends: Bar, back: Int) -> Route {
   problem = problem_of(1, [
     cue_on("Drum", 0, 2, hands: 1),
     cue_on("Gong", 8, gong_ends, hands: 1, sticks: :bow),
@@ -59,17 +59,17 @@ fn there_and_back(gong_ends: Bar, back: Int) -> Step {
     all[i].first_where(entry => entry.grip == if i == 1 { Grip.left } else { Grip.right })
   })
 
-  Route(Plan(problem, all, proposal), 0).steps[2]
+  Route(Plan(problem, all, proposal), 0)
 }
 
 test "a free hand changes sticks while the player stands still, and walks aren't time to spare" {
-  step = there_and_back(11, 17)
+  step = there_and_back(11, 17).steps[2]
   expect step.change == Span { start: 8 * second, end: 10 * second }
   expect step.transition?.spare() == 0
 }
 
-test "a change that only fits during a walk has less than no time to spare" {
-  expect there_and_back(9, 15).transition?.spare() == -1 * second
+test "a plan turns down a proposal whose change only fits during a walk" {
+  expect there_and_back(9, 15).steps.size == 2
 }
 
 // The drum's brushes can only be picked up during a walk, since the gong lasts just a second.

@@ -1,13 +1,15 @@
 // Looks for the sharing that leaves the fewest cues uncovered.
 //
 // It goes through the cues in order, and keeps the most promising ways to have shared them so far.
-// Two ways that block the same later options have the same future, so only the better is kept.
-// That merges so many that the search can usually tell that nothing it dropped could have won.
+// Two ways that block the same later options, and leave the players as ready to change sticks, have
+// the same future, so only the better is kept. That merges so many that the search can usually tell
+// that nothing it dropped could have won.
 import ./conflicts { Blocked, Conflicts, Scene, is_blocked }
 import ./effort
 import ./options { options, standing_spots }
 import ./plan { Plan }
 import ./problem { Entry, Problem }
+import ./readiness { Readiness }
 
 // A scene is searched again, keeping more ways, until its answer is certain or would take more
 // steps than the budget.
@@ -26,10 +28,22 @@ data Way {
   parent: Size = 0,
   choice: Size? = none,
   blocked: Blocked = [],
+  pressed: List<Pressed> = [],
   loss: Int = 0,
   least_loss: Int = 0,
   effort: Int = 0,
 }
+
+// A player whose readiness matters until that cue is decided. Anyone else has time for any change
+// that isn't blocked.
+data Pressed { player: Size, readiness: Readiness, until: Size }
+
+fn Way.pressed_of(self, player: Size) -> Pressed {
+  @pressed.first_where(one => one.player == player)
+    else Pressed { player, readiness: Readiness {}, until: 0 }
+}
+
+type Future = (Blocked, List<Pressed>)
 
 // The cue and the option that each player had last.
 type Latest = List<(Size, Size)?>
@@ -55,7 +69,7 @@ pub fn solve(problem: Problem, budget: Int = usual_budget) -> Solution {
           and entry.cue == problem.cues[cue]
           and problem.allows(entry)
           and standing_spots(problem).has(entry.spot) {
-        result.plan.blocks(entry)
+        result.plan.blocks(cue, entry)
       }
     }
   }
@@ -152,12 +166,14 @@ fn Search.sweep(self, scene: Scene, start: Latest, width: Int) -> Outcome {
 
 // Returns every different way to go on through one more cue, with the best first.
 fn Search.branch(self, ways: [Way], latest: [Latest], cue: Size, scene: Scene) -> List<Way> {
-  var found = Map<Blocked, Way>()
+  var found = Map<Future, Way>()
   left_out = effort.to_leave_out(@problem.cues[cue])
   pins = @problem.cues[cue..scene.to].filter_map(later => later.passage.pin)
   for parent, way in ways {
     for option, entry in @options[cue] {
       if is_blocked(way.blocked, option) or has_twin(entry, latest[parent], pins) { continue }
+      readiness = way.pressed_of(entry.player).readiness
+      if not readiness.can_change_for(entry, @problem.limits) { continue }
       previous = latest[parent][entry.player].map(((earlier, chosen)) => @options[earlier][chosen])
       added = effort.to_play(entry, previous, @problem)
       keep_better(edit found, @extend(way, parent, cue, option, added))
@@ -187,14 +203,29 @@ fn has_twin(entry: Entry, latest: Latest, pins: [Size]) -> Bool {
 fn Search.extend(self, way: Way, parent: Size, cue: Size, choice: Size?, added_effort: Int) -> Way {
   blocked = @conflicts.after(way.blocked, cue, choice)
   loss = if choice is none { way.loss + @weights[cue] } else { way.loss }
-  Way { parent, choice, blocked, loss, effort: way.effort + added_effort }
+  pressed = @pressed_after(way, cue, choice)
+  Way { parent, choice, blocked, pressed, loss, effort: way.effort + added_effort }
+}
+
+// These are in the players' order, so that equal sets are equal lists.
+fn Search.pressed_after(self, way: Way, cue: Size, choice: Size?) -> List<Pressed> {
+  var pressed = way.pressed.filter(one => one.until > cue)
+  option = choice else return pressed
+  entry = @options[cue][option]
+  Pressed { player, readiness, until } = way.pressed_of(entry.player)
+  last = max(until, @conflicts.matters_until(cue, option))
+  if last <= cue { return pressed }
+  pressed.retain(one => one.player != player)
+  pressed.push(Pressed { player, readiness: readiness.after(entry, @problem.limits), until: last })
+  pressed.sorted_by(one => one.player)
 }
 
 fn Way.rank(self) -> (Int, Int) { (@loss, @effort) }
 
-fn keep_better(edit found: Map<Blocked, Way>, take way: Way) {
-  if found.get(way.blocked) is some(rival) and rival.rank() <= way.rank() { return }
-  found[copy way.blocked] = way
+fn keep_better(edit found: Map<Future, Way>, take way: Way) {
+  future: Future = (copy way.blocked, copy way.pressed)
+  if found.get(future) is some(rival) and rival.rank() <= way.rank() { return }
+  found[future] = way
 }
 
 fn Search.latest_after(self, take latest: Latest, cue: Size, choice: Size?) -> Latest {

@@ -3,6 +3,7 @@ import ../fixtures { open_tour, small_tour }
 import ../rules/examples { place }
 import ../rules/long_pieces { long_tour }
 import ../rules/tour { Tour }
+import ./parts { tour_with_detour }
 
 with test_tabs
 
@@ -56,6 +57,14 @@ test "a reason says which of two like instruments is in the way" {
   tour.pin(2, 0)
   expect open_tour(tour).texts(css(".reasons .player-0"))
     == ["Ana has too few hands free while playing Gong 2."]
+}
+
+test "a reason says when the walks leave no stop for a change" {
+  var tour = tour_with_detour()
+  _ = tour.hall().placements.remove(1)
+  for id in [0, 1] { tour.pin(id, 0) }
+  expect open_tour(tour).texts(css(".reasons li"))
+    == ["Player 3 would never stand still for long enough to change sticks."]
 }
 
 test "an instrument that isn't on the platform is said to be missing" {

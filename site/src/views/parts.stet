@@ -37,7 +37,7 @@ view Line(step: Step) {
   <li>
     if step.transition is some(transition) and (step.change is not none or step.walk.length() > 0) {
       <p class="before" class.tight={is_tight(transition)}>
-        "{preparation(step)} ({margin(transition.spare())})"
+        "{preparation(step)} ({words.available(transition.spare())} to spare)"
       </p>
     }
     <b>{words.bar_range(passage)}</b>
@@ -53,14 +53,6 @@ fn preparation(step: Step) -> Text {
   if step.change is none { return "Walk {walk}" }
   change = "Change to {step.entry.cue.passage.sticks.label}"
   if step.walk.length() == 0 { change } else { "{change}, walk {walk}" }
-}
-
-fn margin(spare: Int) -> Text {
-  if spare < 0 {
-    "no time to stop, so change on the move"
-  } else {
-    "{words.available(spare)} to spare"
-  }
 }
 
 // Says where to stand, if that isn't simply behind the instrument.

@@ -30,7 +30,9 @@ test "a printout has the parts and nothing else, whichever tab is open" {
   expect tab.is_visible(css(".part.player-1")) and not tab.is_visible("Print parts")
 }
 
-test "a part warns of a change that only fits during a walk" {
+// One player goes from the drum to the gong for a second, and is back with brushes six seconds
+// later.
+pub fn tour_with_detour() -> Tour {
   var tour = Tour.blank()
   for _ in 0..2 { tour.remove_player(0) }
   (tour.tempo, tour.limits) = (TempoMap.steady(1, 60), limits)
@@ -43,12 +45,15 @@ test "a part warns of a change that only fits during a walk" {
   }
 
   tour.halls = [small_hall()]
-  tab = open_tour(tour)
+  tour
+}
+
+// From beside the block, the walks leave a stop of 2.5 s at the gong.
+test "a part has a player hurry to a stop that's long enough for a change" {
+  tab = open_tour(tour_with_detour())
   tab.click("Running parts")
-  expect tab.texts(css(".workbench .before.tight")) == [
-    "Walk 6.0 m (0.0 s to spare)",
-    "Change to brushes, walk 5.2 m (no time to stop, so change on the move)",
-  ]
+  expect tab.texts(css(".workbench .before.tight"))
+    == ["Walk 5.2 m (0.7 s to spare)", "Change to brushes, walk 5.2 m (0.5 s to spare)"]
 }
 
 // Ana plays alone, and the first gong and the first block are at the far end from her drum.

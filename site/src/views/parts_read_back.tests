@@ -66,10 +66,8 @@ fn check_directions(printed: Str, part: [Entry], line: Size, problem: Problem) {
   tenths = margin?.strip_suffix(" s to spare)")?.replace(".", "").to_int()
   if is_exact {
     expect spare >= 0 and tenths == spare / 100_000
-  } else if tenths is some(printed_tenths) {
-    expect 0 <= printed_tenths * 100_000 <= spare
   } else {
-    expect margin == "no time to stop, so change on the move)"
+    expect tenths is some(printed_tenths) and 0 <= printed_tenths * 100_000 <= spare
   }
 }
 
