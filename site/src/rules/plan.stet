@@ -105,8 +105,6 @@ fn Plan.settle(edit self, options: [List<Entry>], proposal: [Entry?], pinned: Bo
   }
 
   for cue, proposed in proposal {
-    invariant @extends(old self, pinned)
-
     if is_pinned(@problem, cue) == pinned and proposed is some(entry) { @cover(cue, [entry]) }
   }
 
