@@ -48,12 +48,19 @@ pub fn tour_with_detour() -> Tour {
   tour
 }
 
-// From beside the block, the walks leave a stop of 2.5 s at the gong.
-test "a part has a player hurry to a stop that's long enough for a change" {
+// From beside the block, the walks leave a stop of 2.5 s at the gong. The change takes 2 s, so it
+// can't wait until the gong has been played.
+test "a part says when a free hand changes, if the rest before its passage is too short" {
   tab = open_tour(tour_with_detour())
   tab.click("Running parts")
-  expect tab.texts(css(".workbench .before.tight"))
-    == ["Walk 5.2 m (0.7 s to spare)", "Change to brushes, walk 5.2 m (0.5 s to spare)"]
+  expect tab.texts(css(".workbench .part :is(p, b)")) == [
+    "1–2",
+    "Walk 5.2 m (0.7 s to spare)",
+    "From bar 8, beat 1, change the right hand to brushes (0.5 s to spare)",
+    "9",
+    "Walk 5.2 m (0.5 s to spare)",
+    "16–17",
+  ]
 }
 
 // Ana plays alone, and the first gong and the first block are at the far end from her drum.
