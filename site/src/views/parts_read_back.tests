@@ -2,9 +2,10 @@
 // be printed is worked out here, without the routes or the page's own wording.
 import test_tabs { css }
 import ../fixtures { open_tour }
-import ../rules/examples { crowded, place }
+import ../rules/clock { Clock }
+import ../rules/examples { crowded, detours, place }
 import ../rules/long_pieces { long_tour }
-import ../rules/problem { Entry, Problem }
+import ../rules/problem { Entry, Grip, Problem }
 import ../rules/search { solve }
 import ../rules/tempo { TempoMap }
 import ../rules/tour { Tour }
@@ -36,39 +37,97 @@ fn wrong_sticks(part: [Entry], line: Size) -> Size? {
     .max_by(i => part[i].cue.end)
 }
 
-// Returns the time to spare. If the player walks elsewhere during a free hand's change, that's only
-// the most that there could be, and isn't exact.
-fn spare_before(part: [Entry], line: Size, problem: Problem) -> (Int, Bool) {
-  (start, change) = (part[line].cue.start, problem.limits.change_ms * 1000)
-  walk = walk_between(part[line - 1], part[line], problem)
-  rest = start - (part[..line].map(entry => entry.cue.end).max() else 0) - walk
-  freed = wrong_sticks(part, line) else return (rest, true)
-  if rest >= change { return (rest - change, true) }
-
-  var walks = 0
-  for i in freed..line { walks += walk_between(part[i], part[i + 1], problem) }
-  for_the_hand = start - part[freed].cue.end - walks - change
-  (if walk > 0 { min(rest, for_the_hand) } else { for_the_hand }, walks == walk)
+fn walks_between(part: [Entry], from: Size, to: Size, problem: Problem) -> Int {
+  var total = 0
+  for i in from..to { total += walk_between(part[i], part[i + 1], problem) }
+  total
 }
 
-fn check_directions(printed: Str, part: [Entry], line: Size, problem: Problem) {
-  length = centimeters(part[line - 1], part[line])
-  meters = "{(F64(length) / 100.0).to_fixed(1)} m"
-  change = "Change to {part[line].cue.passage.sticks.label}"
-  (doing, margin) = printed.cut_text(" (")
-  expect doing == match (wrong_sticks(part, line) is not none, length > 0) {
-    (true, true) => "{change}, walk {meters}"
-    (true, false) => change
-    (false, _) => "Walk {meters}"
-  }
+// The time between this line and all those before it, less the walk.
+fn rest_before(part: [Entry], line: Size, problem: Problem) -> Int {
+  rested = part[..line].map(entry => entry.cue.end).max() else 0
+  part[line].cue.start - rested - walk_between(part[line - 1], part[line], problem)
+}
 
-  (spare, is_exact) = spare_before(part, line, problem)
+// A change can be printed just before its line only if it fits in the rest there.
+fn must_change_early(part: [Entry], line: Size, problem: Problem) -> Bool {
+  wrong_sticks(part, line) is not none
+    and rest_before(part, line, problem) < problem.limits.change_ms * 1000
+}
+
+// Returns a free hand's time to spare. If the player walks elsewhere meanwhile, that's only the
+// most that there could be, and isn't exact.
+fn spare_for_hand(part: [Entry], line: Size, problem: Problem) -> (Int, Bool) {
+  freed = wrong_sticks(part, line) else panic("the hand has to change")
+  walks = walks_between(part, freed, line, problem)
+  spare = part[line].cue.start - part[freed].cue.end - walks - problem.limits.change_ms * 1000
+  (spare, walks == walk_between(part[line - 1], part[line], problem))
+}
+
+fn check_margin(margin: Str?, spare: Int, is_exact: Bool) {
   tenths = margin?.strip_suffix(" s to spare)")?.replace(".", "").to_int()
   if is_exact {
     expect spare >= 0 and tenths == spare / 100_000
   } else {
     expect tenths is some(printed_tenths) and 0 <= printed_tenths * 100_000 <= spare
   }
+}
+
+fn changes_in_rest(part: [Entry], line: Size, problem: Problem) -> Bool {
+  wrong_sticks(part, line) is not none and not must_change_early(part, line, problem)
+}
+
+fn check_directions(printed: Str, part: [Entry], line: Size, problem: Problem) {
+  length = centimeters(part[line - 1], part[line])
+  meters = "{(F64(length) / 100.0).to_fixed(1)} m"
+  change = "Change to {part[line].cue.passage.sticks.label}"
+  has_change = changes_in_rest(part, line, problem)
+  (doing, margin) = printed.cut_text(" (")
+  expect doing == match (has_change, length > 0) {
+    (true, true) => "{change}, walk {meters}"
+    (true, false) => change
+    (false, _) => "Walk {meters}"
+  }
+
+  rest = rest_before(part, line, problem)
+  if must_change_early(part, line, problem) {
+    (spare, is_exact) = spare_for_hand(part, line, problem)
+    check_margin(margin, min(rest, spare), is_exact)
+  } else {
+    check_margin(
+      margin,
+      if has_change { rest - problem.limits.change_ms * 1000 } else { rest },
+      true,
+    )
+  }
+}
+
+// A free hand's change, as it's printed before `line`, and after the walk to that if `has_walked`.
+data EarlyChange { text: Text, line: Size, has_walked: Bool }
+
+// Checks that it can be made where and when it says, and returns the line that it's for.
+fn EarlyChange.check_in(self, part: [Entry], problem: Problem, clock: Clock) -> Size {
+  (doing, margin) = @text.cut_text(" (")
+  ["From", "bar", bar, "beat", beat, "change", "the", side, ..] =
+    doing.replace(",", "").words().list() else panic("it should say when, and which hand")
+
+  other_hand = if side == "left" { Grip.right } else { Grip.left }
+  needed =
+    @line + (part[@line..].find_where(entry => entry.grip != other_hand) else panic("unused"))
+  freed = wrong_sticks(part, needed) else panic("the change is needless")
+  expect doing.ends_with(" hand to {part[needed].cue.passage.sticks.label}")
+  expect freed < @line and part[freed].grip != other_hand
+
+  measure = clock.measure(bar.to_int() else panic("a bar"))
+  number = beat.to_int() else panic("a beat")
+  walks = walks_between(part, if @has_walked { @line } else { @line - 1 }, needed, problem)
+  expect part[freed].cue.end < measure.end_of(number)
+  expect measure.start_of(number) + problem.limits.change_ms * 1000 + walks
+    <= part[needed].cue.start
+
+  (spare, is_exact) = spare_for_hand(part, needed, problem)
+  check_margin(margin, spare, is_exact)
+  needed
 }
 
 // No hall here has more than two of an instrument.
@@ -86,10 +145,19 @@ fn read_back(tour: Tour) {
   for player in 0..tour.players.size {
     part = plan.entries.filter_map(entry => entry).filter(entry => entry.player == player)
     printed = tab.texts(css(".printout .player-{player} li > *"))
-    var at = 0
+    var at = 0, early = List<EarlyChange>()
     for line, entry in part {
-      if line > 0 and (entry.spot != part[line - 1].spot or wrong_sticks(part, line) is not none) {
-        check_directions(printed[at], part, line, plan.problem)
+      var is_due = line > 0
+        and (entry.spot != part[line - 1].spot or changes_in_rest(part, line, plan.problem))
+
+      while is_due or printed[at].starts_with("From") {
+        if printed[at].starts_with("From") {
+          early.push(EarlyChange { text: printed[at], line, has_walked: not is_due })
+        } else {
+          check_directions(printed[at], part, line, plan.problem)
+          is_due = false
+        }
+
         at += 1
       }
 
@@ -100,6 +168,10 @@ fn read_back(tour: Tour) {
     }
 
     expect part.size > 5 and at == printed.size
+    lines = List.filled_by(part.size, line => line)
+    expect early.map(change => change.check_in(part, plan.problem, tour.clock())).sorted()
+      == lines.filter(line => must_change_early(part, line, plan.problem))
+
     left_out = tab.texts(css(".printout .player-{player} .left-out"))
     expect left_out[0].split(';').list().size == plan.entries.count(entry => entry is none)
   }
@@ -115,7 +187,8 @@ test "every line of a full-length piece's parts agrees with the plan" {
 
 test "so does every line of a piece with many changes by a free hand" {
   set_time_limit(120s)
-  Problem { cues, hall, limits, .. } = crowded(each(0..4), 120)
+  seed = each(0..4)
+  Problem { cues, hall, limits, .. } = each(crowded(seed, 120), detours(seed, 2, 120))
   passages = cues.map(cue => cue.passage)
   var tour = Tour("Study", TempoMap.steady(1, 60), passages, ["Ana", "Ben"], limits, [hall])
   tour.hall().placements.push(place("Block", 850))
