@@ -14,7 +14,7 @@ The first visit shows an invented piece, with three players and three halls. **N
 2. Drag the instruments into place on tonight's platform, or move them with the arrow keys. The passages are shared out again after each change.
 3. Press play, or drag along the timeline, to watch the players walk, change sticks and reach two neighbors together.
 4. Each **impossible moment** says what stops each player. Ask whether a **duplicate** would help, and add one that does.
-5. Click a passage to **pin** it to a player. **Print parts** starts each player's running part on a new sheet.
+5. Click a passage to **pin** it to a player. **Print parts** starts each player's running part on a new sheet. A change that can't wait for the rest before its passage is printed where it's made, with its bar and its hand.
 
 ## The rules
 
@@ -90,7 +90,7 @@ The proofs stop at these values, and say nothing of what a view draws. They're a
 ## What's only tested
 
 - That the search covers as much as can be covered whenever it says so. On generated pieces of up to eight passages and one to four players, it's compared with a try-everything [model](site/src/rules/model.tests) that shares none of its code. On longer ones it's only compared with itself, given more time.
-- What the parts print. Every line's instrument, sticks, walk, change and spare time is [read back](site/src/views/parts_read_back.tests) for pieces of 120 and 180 passages. After a detour, the spare time is only checked not to be too much, apart from two cases that were worked out by hand.
+- What the parts print. Every line's instrument, sticks, walk, change and spare time, and when a free hand changes, is [read back](site/src/views/parts_read_back.tests) for pieces of 120 and 180 passages. After a detour, the spare time is only checked not to be too much, apart from two cases that were worked out by hand.
 - That no needless stick change is shown, and that the moving figures keep to the pace and hold the right sticks.
 - The reasons for impossible moments, which duplicates are tried, and that no two instruments have the same label.
 - The rest of what the page draws, the forms, dragging, undo, saving, and two tabs at once.

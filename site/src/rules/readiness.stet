@@ -32,7 +32,7 @@ pub fn Readiness.changed_for(self, entry: Entry) -> Int? {
   if left is none { right } else { left }
 }
 
-fn Readiness.hand_changed_for(self, entry: Entry, side: Grip) -> Int? {
+pub fn Readiness.hand_changed_for(self, entry: Entry, side: Grip) -> Int? {
   hand = try @hand(side)
   is_wrong = entry.grip.shares_a_hand(side) and hand.sticks != entry.cue.passage.sticks
   if is_wrong { hand.changed_by } else { none }

@@ -11,8 +11,19 @@ pub fn Span.has(self, time: Int) -> Bool { @start <= time < @end }
 pub fn Span.length(self) -> Int { @end - @start }
 
 // An entry, and what leads up to it. `walk` takes no time if the player is already there.
-// `transition` is the one with the least time to spare, and is none for a first entry.
-pub data Step { entry: Entry, from: Spot, walk: Span, change: Span?, transition: Transition? }
+// `transition` is what's done in the rest just before it, and is none for a first entry. If the
+// change doesn't fit there, it's `early`.
+pub data Step {
+  entry: Entry,
+  from: Spot,
+  walk: Span,
+  change: Span? = none,
+  transition: Transition? = none,
+  early: EarlyChange? = none,
+}
+
+// A free hand's change, which is made while the other is still busy.
+pub data EarlyChange { side: Grip, start: Int, transition: Transition }
 
 pub data Route { steps: List<Step> }
 
@@ -164,36 +175,29 @@ fn step_to(
   claim result.keeps_clear(readiness, taken, rules)
 
   limits = plan.problem.limits
-  from = readiness.spot else return Step {
-    entry,
-    from: entry.spot,
-    walk: Span { start: 0, end: 0 },
-    change: none,
-    transition: none,
-  }
-
+  from = readiness.spot
+    else return Step { entry, from: entry.spot, walk: Span { start: 0, end: 0 } }
   (rested, leave_by) = (readiness.playing_until, readiness.leave_by(entry, limits))
   length = walk_time(from, entry.spot, limits.pace)
   var transition = Transition { walk: length, change: 0, gap: entry.cue.start - rested }
-  var change: Span? = none
+  var change: Span? = none, early: EarlyChange? = none
   if readiness.changed_for(entry) is some(soonest) {
-    var stop = Stop { start: rested, transition }
-    stop.transition.change = limits.change_time()
-    if stop.transition.spare() >= 0 {
-      transition = stop.transition
+    rest = Transition { ..transition, change: limits.change_time() }
+    if rest.spare() >= 0 {
+      (transition, change) = (rest, Span { start: rested, end: rested + rest.change })
     } else {
-      // The rest is too short, so the hand that's free changes while the other is still busy.
-      stop = best_stop(soonest - limits.change_time(), leave_by, taken, entry, stop.transition)
-      transition = tighter(transition, stop.transition)
+      stop = best_stop(soonest - rest.change, leave_by, taken, entry, rest)
+      side = if readiness.hand_changed_for(entry, :left) is none { Grip.right } else { Grip.left }
+      early = EarlyChange { side, start: stop.start, transition: stop.transition }
+      change = Span { start: stop.start, end: stop.start + rest.change }
+      transition.gap = entry.cue.start - max(rested, stop.start + rest.change)
     }
-
-    change = Span { start: stop.start, end: stop.start + limits.change_time() }
   }
 
   // A player sets off once either hand could have changed and the way is clear, if there's time.
   hands_ready = max(change?.end else 0, readiness.idle_hand(entry)?.changed_by else 0)
   start = min(max(rested, max(hands_ready, vacated(plan, entry))), leave_by)
-  Step { entry, from, walk: Span { start, end: start + length }, change, transition }
+  Step { entry, from, walk: Span { start, end: start + length }, change, transition, early }
 }
 
 // A time in which the player stands still, and could change sticks.
@@ -218,8 +222,16 @@ fn best_stop(first: Int, leave_by: Int, taken: [Step], entry: Entry, rest: Trans
   if is_better_here { here } else { Stop { start: first, transition: before_it } }
 }
 
-fn tighter(walking: Transition, changing: Transition) -> Transition {
-  if walking.walk > 0 and walking.spare() < changing.spare() { walking } else { changing }
+// Returns the steps whose early changes come between this line of the part and the one before,
+// either before the walk to it or after.
+pub fn Route.early_changes(self, line: Size, has_walked: Bool) -> List<Step> {
+  if line == 0 { return [] }
+  (previous, next) = (@steps[line - 1], @steps[line])
+  @steps[line..].filter(step => {
+    start = step.early?.start else return false
+    previous.entry.cue.start < start <= next.entry.cue.start
+      and has_walked == (next.walk.end <= start)
+  })
 }
 
 // Returns when the entry's instrument and its spot were last in use.

@@ -20,7 +20,9 @@ pub view PlayerLane(player: Size, route: Route) {
       if step.walk.length() > 0 { <Stretch span={step.walk} class="walk-mark"/> }
       if step.change is some(change) { <Stretch span={change} class="change-mark"/> }
       <Block cue={step.entry.cue} class="grip-{step.entry.grip.name}"/>
-      if step.transition is some(transition) and is_tight(transition) {
+      if [step.transition, step.early?.transition].any(
+        held => held is some(one) and is_tight(one)
+      ) {
         <span class="tight-mark" style.left="{percent(step.entry.cue.start)}%">"!"</span>
       }
     }

@@ -2,7 +2,7 @@
 import ../rules/effort { is_tight }
 import ../rules/floor { distance }
 import ../rules/options { spot_behind }
-import ../rules/problem { Entry }
+import ../rules/problem { Entry, Transition }
 import ../rules/route { Route, Step }
 import ../rules/words
 import ../state/session
@@ -21,7 +21,9 @@ view Part(player: Size, route: Route) {
     </h2>
     if route.steps.is_empty() { <p>"Tacet: there’s nothing to play."</p> }
     <ol>
-      for step in route.steps key step.entry.cue.passage.id { <Line step={step}/> }
+      for line, step in route.steps key step.entry.cue.passage.id {
+        <Line route={route} line={line}/>
+      }
     </ol>
     if not session.uncovered.is_empty() {
       <p class="left-out">
@@ -31,15 +33,16 @@ view Part(player: Size, route: Route) {
   </article>
 }
 
-view Line(step: Step) {
+view Line(route: Route, line: Size) {
+  step = route.steps.get(line) else return
   passage = step.entry.cue.passage
 
   <li>
-    if step.transition is some(transition) and (step.change is not none or step.walk.length() > 0) {
-      <p class="before" class.tight={is_tight(transition)}>
-        "{preparation(step)} ({words.available(transition.spare())} to spare)"
-      </p>
+    <EarlyChanges steps={route.early_changes(line, false)}/>
+    if step.transition is some(transition) and preparation(step) is some(text) {
+      <Direction text={text} transition={transition}/>
     }
+    <EarlyChanges steps={route.early_changes(line, true)}/>
     <b>{words.bar_range(passage)}</b>
     <span>
       <strong>{session.problem.hall.label(step.entry.placement)}</strong>
@@ -48,11 +51,34 @@ view Line(step: Step) {
   </li>
 }
 
-fn preparation(step: Step) -> Text {
+view EarlyChanges(steps: List<Step>) {
+  for step in steps key step.entry.cue.passage.id {
+    early = step.early else continue
+    (bar, beat) = session.clock.position_at(early.start)
+    sticks = step.entry.cue.passage.sticks
+    <Direction
+      text="From bar {bar}, beat {beat}, change the {early.side.label} to {sticks.label}"
+      transition={early.transition}
+    />
+  }
+}
+
+view Direction(text: Str, transition: Transition) {
+  <p class="before" class.tight={is_tight(transition)}>
+    "{text} ({words.available(transition.spare())} to spare)"
+  </p>
+}
+
+// Says what to do in the rest just before the step, if there's anything.
+fn preparation(step: Step) -> Text? {
   walk = words.meters(distance(step.from, step.entry.spot))
-  if step.change is none { return "Walk {walk}" }
   change = "Change to {step.entry.cue.passage.sticks.label}"
-  if step.walk.length() == 0 { change } else { "{change}, walk {walk}" }
+  match (step.change is not none and step.early is none, step.walk.length() > 0) {
+    (true, true) => "{change}, walk {walk}"
+    (true, false) => change
+    (false, true) => "Walk {walk}"
+    (false, false) => none
+  }
 }
 
 // Says where to stand, if that isn't simply behind the instrument.
