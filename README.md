@@ -35,8 +35,8 @@ These are random pieces for three players and 20 instruments, from [long_pieces.
 
 | Bars | Passages | Cut short |
 |-|-|-|
-| 50 | 22 | 4 of 15 |
-| 100 | 45 | 10 of 15 |
+| 50 | 22 | 3 of 15 |
+| 100 | 45 | 9 of 15 |
 | 400 | 180 | all 15 |
 
 A search with over 30 times the budget did no better at 50 bars, and covered one more passage in one piece of 100. At 400 it covered more in seven of the 15, by one to three passages. So when the search is cut short, an "impossible moment" may be possible, and its reasons only say what's in the way in this plan.

@@ -1,7 +1,7 @@
 // A slow version of the search, written from README.md's rules. It shares no code with the real
 // one: the spots are worked out by hand, and so are the hands, the walks and the stick changes.
 import random
-import ./examples { Sketch, busy, detours, sketched }
+import ./examples { Sketch, busy, cue_on, detours, place, problem_of, sketched }
 import ./floor { Spot }
 import ./options { options }
 import ./problem { Cue, Entry, Problem }
@@ -176,6 +176,13 @@ test "the search loses what the model does, with one to four players" (
   set_time_limit(120s)
   var problem = sketched(sketches[..min(6, sketches.size)], has_duplicate)
   problem.players = players
+  compare_with_model(problem)
+}
+
+test "the search is sure of itself when three players share many short passages on two blocks" {
+  times = [(0, 1, 1), (0, 1, 1), (1, 2, 1), (8, 10, 1), (8, 10, 2), (9, 10, 2)]
+  var problem = problem_of(3, times.map(((from, to, hands)) => cue_on("Block", from, to, hands)))
+  problem.hall.placements.push(place("Block", 850))
   compare_with_model(problem)
 }
 

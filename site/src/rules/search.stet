@@ -23,8 +23,10 @@ const close_together = 3
 pub data Solution { plan: Plan, is_best: Bool }
 
 // One way to share a scene's cues so far. `least_loss` adds to its `loss` the later cues that it
-// has made impossible.
+// has made impossible. A loose way doesn't look for a stop for each stick change, so it's only good
+// for a floor.
 data Way {
+  is_loose: Bool = false,
   parent: Size = 0,
   choice: Size? = none,
   blocked: Blocked = [],
@@ -106,10 +108,12 @@ fn Search.share_scene(self, scene: Scene, latest: Latest, budget: Int) -> Outcom
   steps_for_each_way = @options[scene.from..scene.to].sum(choices => choices.size + 1)
   var best = @sweep(scene, latest, first_width), width = first_width * 4
   while best.floor < best.loss and width * steps_for_each_way <= budget {
-    // The whole scene can't lose less than its pieces do, when each is played by itself.
+    // The whole scene can't lose less than its pieces do, when each is played by itself. Loose
+    // ways merge more often, so fewer are dropped.
     pieces = split_between_losses(scene, best.choices)
     nobody: Latest = List.filled(latest.size, none)
-    best.floor = max(best.floor, pieces.sum(piece => @sweep(piece, nobody, width).floor))
+    best.floor =
+      max(best.floor, pieces.sum(piece => @sweep(piece, nobody, width, is_loose: true).floor))
     if best.floor == best.loss { break }
 
     wider = @sweep(scene, latest, width)
@@ -140,8 +144,8 @@ fn split_between_losses(scene: Scene, choices: [Size?]) -> List<Scene> {
   pieces + [Scene { from, to: scene.to }]
 }
 
-fn Search.sweep(self, scene: Scene, start: Latest, width: Int) -> Outcome {
-  var layers: List<List<Way>> = [[Way {}]]
+fn Search.sweep(self, scene: Scene, start: Latest, width: Int, is_loose: Bool = false) -> Outcome {
+  var layers: List<List<Way>> = [[Way { is_loose }]]
   var latest: List<Latest> = [start]
   var least_dropped: Int? = none
   for cue in scene.from..scene.to {
@@ -203,8 +207,16 @@ fn has_twin(entry: Entry, latest: Latest, pins: [Size]) -> Bool {
 fn Search.extend(self, way: Way, parent: Size, cue: Size, choice: Size?, added_effort: Int) -> Way {
   blocked = @conflicts.after(way.blocked, cue, choice)
   loss = if choice is none { way.loss + @weights[cue] } else { way.loss }
-  pressed = @pressed_after(way, cue, choice)
-  Way { parent, choice, blocked, pressed, loss, effort: way.effort + added_effort }
+  pressed: List<Pressed> = if way.is_loose { [] } else { @pressed_after(way, cue, choice) }
+  Way {
+    is_loose: way.is_loose,
+    parent,
+    choice,
+    blocked,
+    pressed,
+    loss,
+    effort: way.effort + added_effort,
+  }
 }
 
 // These are in the players' order, so that equal sets are equal lists.
