@@ -1,0 +1,37 @@
+// Pins that can all be kept, on pieces that are too busy for the search to finish.
+import ./long_pieces { long_tour }
+import ./score { Passage }
+import ./search { solve }
+import ./tempo { Bar }
+import ./tour { Tour }
+
+// A long tour's passages in a third of the bars, mostly for one hand, and with ten duplicates.
+fn dense_tour(seed: Int, bars: Bar, players: Size) -> Tour {
+  var tour = long_tour(seed, bars * 3)
+  while tour.players.size < players { tour.add_player() }
+  for passage in copy tour.passages {
+    first_bar = passage.first_bar / 3 + 1
+    last_bar = first_bar + (passage.last_bar - passage.first_bar) / 2
+    hands = if passage.id % 3 > 0 { 1 } else { passage.hands }
+    tour.save_passage(Passage { ..passage, first_bar, last_bar, hands })
+  }
+
+  for placed in copy tour.hall().placements[..10] { tour.hall().set_out(placed.instrument) }
+  tour
+}
+
+// Pins one in every `stride` passages to the player who has it, and returns those that are then
+// lost.
+fn lost_by_pinning(take tour: Tour, stride: Size) -> List<Passage> {
+  for i, held in solve(tour.problem()).plan.entries {
+    if held is some(entry) and i % stride == 0 { tour.pin(entry.cue.passage.id, entry.player) }
+  }
+
+  lost = solve(tour.problem()).plan.uncovered_cues().map(cue => cue.passage)
+  lost.filter(passage => passage.pin is not none)
+}
+
+test "a passage stays covered when it's pinned to the player who has it" {
+  set_time_limit(120s)
+  expect lost_by_pinning(dense_tour(91, 20, 5), 2) == []
+}
