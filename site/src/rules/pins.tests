@@ -35,3 +35,10 @@ test "a passage stays covered when it's pinned to the player who has it" {
   set_time_limit(120s)
   expect lost_by_pinning(dense_tour(91, 20, 5), 2) == []
 }
+
+// The first plan shows that all these pins can be kept.
+test "any share of a plan can be pinned, and no pin is lost" {
+  set_time_limit(120s)
+  (players, stride) = each((3, 1), (4, 2))
+  expect lost_by_pinning(dense_tour(each(0..12), 100, players), stride) == []
+}
