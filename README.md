@@ -41,6 +41,8 @@ These are random pieces for three players and 20 instruments, from [long_pieces.
 
 A search with over 30 times the budget did no better at 50 bars, and covered one more passage in one piece of 100. At 400 it covered more in seven of the 15, by one to three passages. So when the search is cut short, an "impossible moment" may be possible, and its reasons only say what's in the way in this plan.
 
+If a search that's cut short loses a pin, the pins are shared by themselves, with 16 times the budget, and the other passages are fitted round them. That search can be cut short too, though it has lost no pin that could be kept on the [busy pieces](site/src/rules/pins.tests) that were tried.
+
 A duplicate is tried at one free spot beside each instrument that's played near the trouble, so a better spot may exist. A still shorter search picks the trials that get the full one. On four pieces each of 100 and 400 bars, that missed about three in ten of the trials that would have helped, so "no help where tried" isn't certain on a long piece.
 
 ## What's proved
@@ -90,6 +92,7 @@ The proofs stop at these values, and say nothing of what a view draws. They're a
 ## What's only tested
 
 - That the search covers as much as can be covered whenever it says so. On generated pieces of up to eight passages and one to four players, it's compared with a try-everything [model](site/src/rules/model.tests) that shares none of its code. On longer ones it's only compared with itself, given more time.
+- That no pin is lost when all of them could be kept. The proof only says that another pin is in the way, from the spot and the hand that the search gave it.
 - What the parts print. Every line's instrument, sticks, walk, change and spare time, and when a free hand changes, is [read back](site/src/views/parts_read_back.tests) for pieces of 120 and 180 passages. After a detour, the spare time is only checked not to be too much, apart from two cases that were worked out by hand.
 - That no needless stick change is shown, and that the moving figures keep to the pace and hold the right sticks.
 - The reasons for impossible moments, which duplicates are tried, and that no two instruments have the same label.

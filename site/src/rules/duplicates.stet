@@ -64,7 +64,7 @@ pub fn Baseline.gain(self, duplicate: Placement, to_beat: Size = 0) -> Size? {
   after = solve(problem).plan
   left = after.uncovered().size
   gained = @plan.uncovered().size - left
-  if gained <= to_beat or pins_lost(after) > pins_lost(@plan) { return none }
+  if gained <= to_beat or after.pins_lost() > @plan.pins_lost() { return none }
   with_stand = with_added(@plan.problem, Placement { instrument: "", spot: duplicate.spot })
   if left < solve(with_stand).plan.uncovered().size { gained } else { none }
 }
@@ -82,11 +82,7 @@ fn uncovered_quickly(problem: Problem) -> Size {
   solve(problem, budget: trial_budget).plan.uncovered().size
 }
 
-fn pins_lost(plan: Plan) -> Size {
-  plan.uncovered().count(cue => plan.problem.cues[cue].passage.pin is not none)
-}
-
-// The claim has its own count, so that a slip in the one above can't change both.
+// The claim has its own count, so that a slip in the plan's can't change both.
 spec fn uncovered_pins(plan: Plan) -> Int {
   plan.uncovered().count(cue => plan.problem.cues[cue].passage.pin is not none)
 }

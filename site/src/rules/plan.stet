@@ -154,6 +154,8 @@ fn cues_in(entries: [Entry?], player: Size?) -> List<Size> {
 
 pub fn Plan.uncovered(self) -> List<Size> { @cues_of(none) }
 
+pub fn Plan.pins_lost(self) -> Size { @uncovered().count(cue => is_pinned(@problem, cue)) }
+
 pub fn Plan.uncovered_cues(self) -> List<Cue> {
   claim result.size == @uncovered().size
   claim every i, cue in @uncovered() { result[i] == @problem.cues[cue] }

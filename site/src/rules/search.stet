@@ -16,6 +16,9 @@ import ./readiness { Readiness }
 const first_width = 12
 const usual_budget = 120_000
 
+// The pins alone get this many times the budget, if one of them is in doubt.
+const pin_effort = 16
+
 // Cues that are lost within this many of each other probably have the same cause.
 const close_together = 3
 
@@ -53,6 +56,8 @@ type Latest = List<(Size, Size)?>
 // No way to share the scene loses less than `floor`.
 data Outcome { choices: List<Size?>, latest: Latest, loss: Int, floor: Int }
 
+data Proposal { entries: List<Entry?>, is_best: Bool }
+
 data Search {
   problem: Problem,
   options: List<List<Entry>>,
@@ -76,25 +81,50 @@ pub fn solve(problem: Problem, budget: Int = usual_budget) -> Solution {
     }
   }
 
-  search = Search(problem)
-  var latest: Latest = List.filled(problem.players, none)
-  var proposal = List<Entry?>(), is_best = true
-  for scene in search.conflicts.scenes() {
-    outcome = search.share_scene(scene, latest, budget)
+  all = options(problem)
+  found = Search(problem, all).run(budget)
+  plan = Plan(problem, all, found.entries)
+  if found.is_best or plan.pins_lost() == 0 { return Solution { plan, is_best: found.is_best } }
+
+  // The other cues may have crowded out the only way that keeps a pin.
+  pinned = all.map(choices => choices.filter(is_pinned))
+  pins = Search(problem, pinned).run(budget * pin_effort).entries
+  if Plan(problem, all, pins).pins_lost() >= plan.pins_lost() {
+    return Solution { plan, is_best: false }
+  }
+
+  Solution { plan: Plan(problem, all, share_around(pins, problem, all, budget)), is_best: false }
+}
+
+fn is_pinned(entry: Entry) -> Bool { entry.cue.passage.pin is not none }
+
+// Shares the other cues, and leaves the pinned ones just as they are in `pins`.
+fn share_around(pins: [Entry?], problem: Problem, all: [List<Entry>], budget: Int) -> List<Entry?> {
+  narrowed = List.filled_by(all.size, cue => {
+    all[cue].filter(entry => not is_pinned(entry) or pins[cue] == entry)
+  })
+
+  others = Search(problem, narrowed).run(budget).entries
+  List.filled_by(all.size, cue => if pins[cue] is none { others[cue] } else { pins[cue] })
+}
+
+fn Search.run(self, budget: Int) -> Proposal {
+  var latest: Latest = List.filled(@problem.players, none)
+  var entries = List<Entry?>(), is_best = true
+  for scene in @conflicts.scenes() {
+    outcome = @share_scene(scene, latest, budget)
     for i, choice in outcome.choices {
-      proposal.push(choice.map(option => search.options[scene.from + i][option]))
+      entries.push(choice.map(option => @options[scene.from + i][option]))
     }
 
     is_best = is_best and outcome.loss == outcome.floor
     latest = outcome.latest
   }
 
-  Solution { plan: Plan(problem, search.options, proposal), is_best }
+  Proposal { entries, is_best }
 }
 
-fn Search.new(problem: Problem) -> Search {
-  all = options(problem)
-
+fn Search.new(problem: Problem, all: [List<Entry>]) -> Search {
   // One pin outweighs all the other cues, and a cue with no options is lost in any case.
   weights = List.filled_by(all.size, cue => {
     if all[cue].is_empty() { return 0 }
@@ -195,13 +225,12 @@ fn Search.branch(self, ways: [Way], latest: [Latest], cue: Size, scene: Scene) -
   next
 }
 
-// Until they first play, a player's hands are alike, and so are the players who have no pins to
-// come. So only the right hand of the first such player is tried.
+// Players who haven't played yet and have no pins to come are alike, and so are their hands. So
+// only the right hand of the first such player is tried.
 fn has_twin(entry: Entry, latest: Latest, pins: [Size]) -> Bool {
-  if latest[entry.player] is not none { return false }
-  if entry.grip == :left { return true }
-  not pins.has(entry.player)
-    and any other in 0..entry.player { latest[other] is none and not pins.has(other) }
+  if latest[entry.player] is not none or pins.has(entry.player) { return false }
+  entry.grip == :left
+    or any other in 0..entry.player { latest[other] is none and not pins.has(other) }
 }
 
 fn Search.extend(self, way: Way, parent: Size, cue: Size, choice: Size?, added_effort: Int) -> Way {

@@ -89,7 +89,8 @@ test "the search loses no more than trying everything does" (
 
 test "a long scene's floor is never above what a search that drops nothing loses" (seed: u8) {
   set_time_limit(120s)
-  search = Search(crowded(seed, 18))
+  problem = crowded(seed, 18)
+  search = Search(problem, options(problem))
   nobody: Latest = [none, none]
   for scene in search.conflicts.scenes() {
     exact = search.sweep(scene, nobody, 1_000_000).loss
