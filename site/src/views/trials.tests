@@ -2,6 +2,7 @@ import test_tabs { BrowserTab, css, wait }
 import ../fixtures { open_tour, small_tour }
 import ../rules/floor { Spot }
 import ../rules/hall { Placement }
+import ../rules/long_pieces { long_tour }
 
 with test_tabs
 
@@ -50,4 +51,11 @@ test "advice is withdrawn when the platform changes, even partway through the tr
   tab.press_in(css("[aria-label=Gong]"), "left")
   wait(1s)
   expect tab.count(css(".offer")) == 0 and tab.is_enabled(question)
+}
+
+test "a duplicate that helps on a piece of a hundred bars is offered" {
+  set_time_limit(120s)
+  tab = open_tour(long_tour(0, 100))
+  ask(tab)
+  expect tab.is_visible("Add another Temple blocks")
 }
