@@ -51,13 +51,17 @@ pub fn Baseline.new(plan: Plan) -> Baseline {
 // Anything that's put on the platform makes new spots to stand on, so a duplicate also has to do
 // better than an empty stand would.
 pub fn Baseline.gain(self, duplicate: Placement, to_beat: Size = 0) -> Size? {
-  // The figure is what the page will show once the duplicate is added, and costs no pins.
-  claim if result is some(gained) {
-    added = solve(with_added(@plan.problem, duplicate)).plan
-    gained > to_beat
-      and added.uncovered().size == @plan.uncovered().size - gained
+  spec added = solve(with_added(@plan.problem, duplicate)).plan
+  spec stand = solve(with_added(@plan.problem, Placement { ..duplicate, instrument: "" })).plan
+  spec more = @plan.uncovered().size - added.uncovered().size
+
+  // The figure is what the page will show once the duplicate is added, and costs no pins. No
+  // duplicate that does that well is turned down.
+  claim (result is not none)
+    == (more > to_beat
       and uncovered_pins(added) <= uncovered_pins(@plan)
-  }
+      and added.uncovered().size < stand.uncovered().size)
+  claim if result is some(gained) { gained == more }
 
   problem = with_added(@plan.problem, duplicate)
   if @quickly_uncovered - uncovered_quickly(problem) <= to_beat { return none }
