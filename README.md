@@ -43,7 +43,7 @@ A search with over 30 times the budget did no better at 50 bars, and covered one
 
 If a search that's cut short loses a pin, the pins are shared by themselves, with 16 times the budget, and the other passages are fitted round them. That search can be cut short too, though it has lost no pin that could be kept on the [busy pieces](site/src/rules/pins.tests) that were tried.
 
-A duplicate is tried at one free spot beside each instrument that's played near the trouble, so a better spot may exist. A still shorter search picks the trials that get the full one. On four pieces each of 100 and 400 bars, that missed about three in ten of the trials that would have helped, so "no help where tried" isn't certain on a long piece.
+A duplicate is tried at one free spot beside each instrument that's played near the trouble, so a better spot may exist. It has to do better than an empty stand there, which would also give the players new spots to stand on. Each trial is a full search, so on 400 bars they took 6 to 15 seconds in Chromium, and the page is slow meanwhile.
 
 ## What's proved
 
@@ -80,7 +80,7 @@ A duplicate is tried at one free spot beside each instrument that's played near 
 
 **Duplicates** (duplicates.stet)
 
-- An offer's figure is exactly how many more passages the search covers once the duplicate is added, and no more pins are uncovered than before. That holds because each offer is tried with the full search before it's made.
+- A trial succeeds just when the search covers more with the duplicate than without it, and than with an empty stand, and no more pins are uncovered than before. Its figure is exactly how many more. That holds because each trial runs the full search.
 
 The proofs stop at these values, and say nothing of what a view draws. They're about calls that return, so they don't rule out a panic.
 

@@ -9,9 +9,6 @@ import ./search { solve }
 // Passages this near to an uncovered one may be part of its trouble.
 const nearby = 8 * second
 
-// There are many trials, so a shorter search picks out those that are worth the full one.
-const trial_budget = 15_000
-
 pub data Candidate { instrument: Text, spots: List<Spot> }
 
 // Each instrument that's played near an impossible moment is tried beside each of the others.
@@ -39,37 +36,27 @@ fn instruments_near(problem: Problem, lost: Cue) -> List<Text> {
     .map(cue => cue.passage.instrument)
 }
 
-// Tonight's plan, and what the shorter search leaves uncovered there. On a long piece that's more,
-// so a trial that was compared with the plan itself would seem not to help.
-pub type Baseline { pub readonly plan: Plan, quickly_uncovered: Size }
-
-pub fn Baseline.new(plan: Plan) -> Baseline {
-  Baseline { plan, quickly_uncovered: uncovered_quickly(plan.problem) }
-}
-
 // Returns how many more passages are covered with this instrument added, if that beats `to_beat`.
 // Anything that's put on the platform makes new spots to stand on, so a duplicate also has to do
 // better than an empty stand would.
-pub fn Baseline.gain(self, duplicate: Placement, to_beat: Size = 0) -> Size? {
-  spec added = solve(with_added(@plan.problem, duplicate)).plan
-  spec stand = solve(with_added(@plan.problem, Placement { ..duplicate, instrument: "" })).plan
-  spec more = @plan.uncovered().size - added.uncovered().size
+pub fn gain(plan: Plan, duplicate: Placement, to_beat: Size = 0) -> Size? {
+  spec added = solve(with_added(plan.problem, duplicate)).plan
+  spec stand = solve(with_added(plan.problem, Placement { ..duplicate, instrument: "" })).plan
+  spec more = plan.uncovered().size - added.uncovered().size
 
   // The figure is what the page will show once the duplicate is added, and costs no pins. No
   // duplicate that does that well is turned down.
   claim (result is not none)
     == (more > to_beat
-      and uncovered_pins(added) <= uncovered_pins(@plan)
+      and uncovered_pins(added) <= uncovered_pins(plan)
       and added.uncovered().size < stand.uncovered().size)
   claim if result is some(gained) { gained == more }
 
-  problem = with_added(@plan.problem, duplicate)
-  if @quickly_uncovered - uncovered_quickly(problem) <= to_beat { return none }
-  after = solve(problem).plan
+  after = solve(with_added(plan.problem, duplicate)).plan
   left = after.uncovered().size
-  gained = @plan.uncovered().size - left
-  if gained <= to_beat or after.pins_lost() > @plan.pins_lost() { return none }
-  with_stand = with_added(@plan.problem, Placement { instrument: "", spot: duplicate.spot })
+  gained = plan.uncovered().size - left
+  if gained <= to_beat or after.pins_lost() > plan.pins_lost() { return none }
+  with_stand = with_added(plan.problem, Placement { instrument: "", spot: duplicate.spot })
   if left < solve(with_stand).plan.uncovered().size { gained } else { none }
 }
 
@@ -80,10 +67,6 @@ fn with_added(take problem: Problem, added: Placement) -> Problem {
 
   problem.hall.placements.push(added)
   problem
-}
-
-fn uncovered_quickly(problem: Problem) -> Size {
-  solve(problem, budget: trial_budget).plan.uncovered().size
 }
 
 // The claim has its own count, so that a slip in the plan's can't change both.

@@ -3,9 +3,9 @@ import ./long_pieces { long_tour }
 
 test "a duplicate gets no credit just for being something to stand beside" {
   plan = solve(problem_of(1, [cue_on("Block", 0, 2), cue_on("Gong", 6, 8)])).plan
-  expect uncovered_quickly(with_added(plan.problem, place("Drum", 550))) == 0
-  expect Baseline(plan).gain(place("Drum", 550)) is none
-  expect Baseline(plan).gain(place("Gong", 100)) == 1
+  expect solve(with_added(plan.problem, place("Drum", 550))).plan.uncovered().is_empty()
+  expect gain(plan, place("Drum", 550)) is none
+  expect gain(plan, place("Gong", 100)) == 1
 }
 
 // Sets the instrument out as the stage manager would, and counts how many more are covered.
@@ -16,21 +16,17 @@ fn really_gained(plan: Plan, instrument: Str, spot: Spot) -> Int {
     - solve(problem).plan.entries.count(entry => entry is none)
 }
 
-fn expect_right_advice(baseline: Baseline, instrument: Str, spot: Spot) {
-  gained = really_gained(baseline.plan, instrument, spot)
-  helps = gained > 0 and gained > really_gained(baseline.plan, "Empty stand", spot)
-  expect baseline.gain(Placement { instrument, spot }) == if helps { Size.of(gained) } else { none }
+fn expect_right_advice(plan: Plan, instrument: Str, spot: Spot) {
+  gained = really_gained(plan, instrument, spot)
+  helps = gained > 0 and gained > really_gained(plan, "Empty stand", spot)
+  expect gain(plan, Placement { instrument, spot }) == if helps { Size.of(gained) } else { none }
 }
 
 test "on a short piece with pins, a duplicate is offered just when it helps" (seed: u8) {
   set_time_limit(120s)
-  baseline = Baseline(solve(busy(seed, 6)).plan)
-  for candidate in candidates(baseline.plan) {
-    expect_right_advice(
-      baseline,
-      candidate.instrument,
-      candidate.spots[seed % candidate.spots.size],
-    )
+  plan = solve(busy(seed, 6)).plan
+  for candidate in candidates(plan) {
+    expect_right_advice(plan, candidate.instrument, candidate.spots[seed % candidate.spots.size])
   }
 }
 
@@ -39,13 +35,12 @@ test "on a long piece with pins, whose search is cut short, each offer does what
   var tour = long_tour(7, 400)
   for id in 0..180 by 5 { tour.pin(id, id % 3) }
   solution = solve(tour.problem())
-  baseline = Baseline(solution.plan)
-  expect not solution.is_best and baseline.quickly_uncovered > solution.plan.uncovered().size
+  expect not solution.is_best
 
   var offers = 0
   for candidate in candidates(solution.plan)[..10] {
     (instrument, spot) = (candidate.instrument, candidate.spots[0])
-    gained = baseline.gain(Placement { instrument, spot }) else continue
+    gained = gain(solution.plan, Placement { instrument, spot }) else continue
     expect gained == really_gained(solution.plan, instrument, spot)
     offers += 1
   }

@@ -1,6 +1,7 @@
 // Tests whether a duplicate of some instrument would help, and offers to bring it on.
-import ../rules/duplicates { Baseline, Candidate, candidates }
+import ../rules/duplicates { Candidate, candidates, gain }
 import ../rules/hall { Placement }
+import ../rules/plan { Plan }
 import ../rules/problem { Problem }
 import ../state/session
 
@@ -23,10 +24,10 @@ action run_trials() {
   restart if running
 
   var found = Report { problem: session.problem }
-  baseline = Baseline(session.plan)
-  for candidate in candidates(baseline.plan) {
+  plan = session.plan
+  for candidate in candidates(plan) {
     @trying = candidate.instrument
-    match await best_advice(candidate, baseline) {
+    match await best_advice(candidate, plan) {
       some(advice) => found.helpful.push(advice)
       none if candidate.spots.is_empty() => found.no_room.push(candidate.instrument)
       none => found.useless.push(candidate.instrument)
@@ -39,14 +40,14 @@ action run_trials() {
   @latest = found
 }
 
-fn best_advice(candidate: Candidate, baseline: Baseline) -> Advice? {
+fn best_advice(candidate: Candidate, plan: Plan) -> Advice? {
   var best: Advice? = none
   for spot in candidate.spots {
     await sleep(1ms)  // This lets the page answer between trials.
-    if session.problem != baseline.plan.problem { return none }
+    if session.problem != plan.problem { return none }
     duplicate = Placement { instrument: candidate.instrument, spot }
-    gain = baseline.gain(duplicate, to_beat: best?.gain else 0) else continue
-    best = Advice { duplicate, gain }
+    gained = gain(plan, duplicate, to_beat: best?.gain else 0) else continue
+    best = Advice { duplicate, gain: gained }
   }
 
   best
