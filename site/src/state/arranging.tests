@@ -1,3 +1,4 @@
+import json
 import test_tabs { BrowserTab, css, open_tab }
 import ../fixtures { open_tour, small_tour }
 
@@ -59,4 +60,14 @@ test "two tabs build on each other's changes, and neither can undo the other's" 
   first.press_in(css("[aria-label=Gong]"), "left")
   second.press_in(css("[aria-label=Gong]"), "down")
   expect gong_spot(first) == "translate(690 210)" and first.is_disabled("Undo")
+}
+
+test "a move doesn't erase what another tab has saved, if the news of that is late" {
+  tab = open_tour(small_tour())
+  var newer = small_tour()
+  newer.title = "Second thoughts"
+  tab.store(:local, "tour", json.encode(newer), is_heard: false)
+  tab.press_in(css("[aria-label=Gong]"), "left")
+  tab.reload()
+  expect tab.texts(css("h1")) == ["Second thoughts"] and gong_spot(tab) == "translate(690 200)"
 }

@@ -113,3 +113,12 @@ test "a passage's beats and its pin are saved, and an edit to something else kee
   expect tab.has_text(css(".inspector"), "Ana plays it for 3.0 s, with brushes")
   expect pinned_players(tab) == ["Ana (pinned)"]
 }
+
+test "an open form doesn't overwrite a passage that another tab has added under the same id" {
+  (tab, other) = (open_tour(small_tour()), open_tab("/"))
+  tab.click("Edit Drum, bar 6")
+  other.click("Delete Drum, bar 6")
+  enter(other, "Anvil", "30")
+  tab.click("Save passage")
+  expect other.is_visible("Anvil, bar 30")
+}
