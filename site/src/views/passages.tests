@@ -1,5 +1,8 @@
+import json
 import test_tabs { BrowserTab, css, open_tab }
 import ../fixtures { open_tour, small_tour }
+import ../rules/score { Passage }
+import ../rules/tour { Tour }
 
 with test_tabs
 
@@ -121,4 +124,45 @@ test "an open form doesn't overwrite a passage that another tab has added under 
   enter(other, "Anvil", "30")
   tab.click("Save passage")
   expect other.is_visible("Anvil, bar 30")
+}
+
+type OtherEdit = pin | lengthen | delete_and_add | add | change_another
+
+fn edited_elsewhere(other: OtherEdit) -> Tour {
+  var tour = small_tour()
+  (gong, drum) = (copy tour.passages[1], copy tour.passages[4])
+  if other == :delete_and_add { tour.delete_passage(drum.id) }
+  match other {
+    :pin => tour.pin(drum.id, 1)
+    :lengthen => tour.save_passage(Passage { ..drum, last_bar: 7 })
+    :delete_and_add | :add => tour.save_passage(Passage { ..gong, id: tour.unused_id() })
+    :change_another => tour.save_passage(Passage { ..gong, hands: 1 })
+  }
+
+  tour
+}
+
+fn saved_passages(tab: BrowserTab) -> List<Passage> {
+  json.decode<Tour>(tab.stored(:local, "tour") else panic("it was stored")).passages
+}
+
+test "no step here loses a passage as another tab saved it, however late the news comes" {
+  set_time_limit(120s)
+  tab = open_tour(small_tour())
+  enter(tab, "Gong", "20")
+  tab.click("Delete Gong, bar 20")
+  step = each("Edit Drum, bar 6", "Add a passage", "Undo", "Duplicate Gong")
+  if step == "Duplicate Gong" { tab.click("Halls") }
+  has_form = step == "Edit Drum, bar 6" or step == "Add a passage"
+  if has_form {
+    tab.click(step)
+    for (field, text) in [("Instrument name", "Bells"), ("From bar", "2")] { tab.type(field, text) }
+  }
+
+  theirs = edited_elsewhere(each(OtherEdit.all))
+  tab.store(:local, "tour", json.encode(theirs), is_heard: has_form and each(true, false))
+  tab.click(if has_form { "Save passage" } else { step })
+  for passage in theirs.passages.filter(passage => not small_tour().passages.has(passage)) {
+    expect saved_passages(tab).has(passage)
+  }
 }
