@@ -22,8 +22,12 @@ pub live uncovered = @plan.uncovered_cues()
 pub live can_undo = @history.can_undo()
 pub live can_redo = @history.can_redo()
 
+// Takes in what another tab has saved, in case the news of it is still on its way.
+pub fn catch_up() { @store.read_again() }
+
 // Makes a change as one step that can be undone, and saves it.
 pub fn change(make_change: fn(edit Tour)) {
+  catch_up()
   var next = copy @tour
   make_change(edit next)
   if next == @tour { return }
@@ -32,11 +36,13 @@ pub fn change(make_change: fn(edit Tour)) {
 }
 
 pub fn undo_change() {
+  catch_up()
   var earlier = copy @tour
   if @history.undo(edit earlier) { @store.set(earlier) }
 }
 
 pub fn redo_change() {
+  catch_up()
   var later = copy @tour
   if @history.redo(edit later) { @store.set(later) }
 }

@@ -6,6 +6,7 @@ import ../rules/catalog
 import ../rules/score { Hands, Passage, Sticks }
 import ../rules/tempo { Bar, Beat }
 import ../rules/tour { Tour }
+import ../rules/words
 import ../state/session
 import ./inspector { PinOptions }
 
@@ -22,6 +23,16 @@ data Draft {
   hands: Hands = 2,
   pin: Size? = none,
   players: List<Text> = [],
+  replaces: Seen? = none,
+}
+
+// A passage as it was in the tour. Its pin is a name, since positions shift when a player leaves.
+data Seen { passage: Passage, pinned_to: Text? }
+
+fn seen_in(tour: Tour, id: Int?) -> Seen? {
+  passage = try tour.passages.first_where(other => other.id == id)
+  pinned_to = passage.pin.map(pin => tour.players[pin])
+  Seen { passage: Passage { ..passage, pin: none }, pinned_to }
 }
 
 data Mistake { message: Text }
@@ -49,6 +60,7 @@ pub fn open(passage: Passage) {
     sticks,
     hands,
     pin,
+    replaces: seen_in(session.tour, id),
   }
 }
 
@@ -91,9 +103,25 @@ fn check_beat(tour: Tour, bar: Bar, beat: Int) {
   }
 }
 
+// Returns what saving would replace, if that's not what the form expects.
+fn Draft.surprise_in(self, tour: Tour) -> Seen? {
+  found = try seen_in(tour, @id)
+  var expected = @replaces else return found
+  if expected.pinned_to is some(name) and not tour.players.has(name) { expected.pinned_to = none }
+  if found == expected { none } else { found }
+}
+
 fn save() {
+  session.catch_up()
   passage = @draft.passage(session.tour) catch refusal {
     @mistake = refusal.message
+    return
+  }
+
+  if @draft.surprise_in(session.tour) is some(found) {
+    pin = found.pinned_to.map(name => ", pinned to {name}") else ""
+    @mistake = "Another tab has saved this as {words.title(found.passage)}{pin}. Save again to replace it."
+    @draft.replaces = found
     return
   }
 

@@ -124,6 +124,9 @@ test "an open form doesn't overwrite a passage that another tab has added under 
   enter(other, "Anvil", "30")
   tab.click("Save passage")
   expect other.is_visible("Anvil, bar 30")
+  expect tab.is_visible("Another tab has saved this as Anvil, bar 30. Save again to replace it.")
+  tab.click("Save passage")
+  expect other.is_visible("Drum, bar 6") and not other.is_visible("Anvil, bar 30")
 }
 
 type OtherEdit = pin | lengthen | delete_and_add | add | change_another
@@ -149,8 +152,7 @@ fn saved_passages(tab: BrowserTab) -> List<Passage> {
 test "no step here loses a passage as another tab saved it, however late the news comes" {
   set_time_limit(120s)
   tab = open_tour(small_tour())
-  enter(tab, "Gong", "20")
-  tab.click("Delete Gong, bar 20")
+  tab.press_in(css("[aria-label=Gong]"), "left")  // This leaves something to undo.
   step = each("Edit Drum, bar 6", "Add a passage", "Undo", "Duplicate Gong")
   if step == "Duplicate Gong" { tab.click("Halls") }
   has_form = step == "Edit Drum, bar 6" or step == "Add a passage"
