@@ -168,3 +168,11 @@ test "no step here loses a passage as another tab saved it, however late the new
     expect saved_passages(tab).has(passage)
   }
 }
+
+test "an instrument stays where it was put when its name is corrected" {
+  tab = open_tour(small_tour())
+  tab.click("Edit Bells, bars 1–4")
+  tab.type("Instrument name", "Big bells")
+  tab.click("Save passage")
+  expect tab.attribute(css("[aria-label='Big bells']"), "transform") == "translate(1000 200)"
+}
