@@ -1,4 +1,5 @@
 import json
+import ./floor { Spot }
 import ./tempo { Beat, Mark }
 
 fn gong(id: Int, pin: Size? = none) -> Passage {
@@ -61,4 +62,41 @@ test "a piece that the first version saved still opens, without any pin to a mis
 test "a piece with a repeated id, or a new one with a pin to nobody, isn't read" {
   expect read_back(`"id":2`, `"id":1`, each(true, false)) is none
   expect read_back(`"pin":2`, `"pin":3`, false) is none
+}
+
+type Name = gong | bell | tom
+type Slot = Int where 0 <= it <= 3
+type Edit = save(Slot, Name) | delete(Slot) | duplicate(Slot) | nudge(Slot, u8) | add_hall
+
+fn Tour.apply(edit self, change: Edit) {
+  count = @hall().placements.size
+  match change {
+    :save(id, name) => @save_passage(Passage { ..gong(id), instrument: name.name })
+    :delete(id) => @delete_passage(id)
+    :duplicate(i) => if i < count { @hall().set_out(copy @hall().placements[i].instrument) }
+    :nudge(i, x) => if i < count { @hall().move(i, 100 + Int(x) * 4, 100) }
+    :add_hall => @add_hall()
+  }
+}
+
+fn layouts(tour: Tour) -> List<List<Spot>> {
+  tour.halls.map(hall => hall.placements.map(placed => placed.spot))
+}
+
+test "each hall has just the piece's instruments, and loses a spot only when there's one fewer" (
+  edits: List<Edit>,
+) {
+  var tour = Tour.blank()
+  for change in edits[..min(20, edits.size)] {
+    before = copy tour
+    tour.apply(change)
+    used = Set<Text>.of(tour.passages.map(passage => passage.instrument))
+    for hall in tour.halls {
+      expect Set<Text>.of(hall.placements.map(placed => placed.instrument)) == used
+    }
+
+    had = Set<Text>.of(before.passages.map(passage => passage.instrument))
+    if change is :nudge(_, _) or used.size < had.size { continue }
+    for i, spots in layouts(before) { expect layouts(tour)[i][..spots.size] == spots }
+  }
 }
