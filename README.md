@@ -26,6 +26,7 @@ The first visit shows an invented piece, with three players and three halls. **N
 - Time follows the tempo marks. An accelerando or a ritardando moves evenly, a bar at a time. Each bar gets a whole number of beats a minute, rounded toward the earlier mark, so three bars from 60 to 70 go at 60, 63 and 66. A beat that a bar doesn't have counts as its last. Repeats have to be written out.
 - A pinned passage never goes to anyone else, and comes before all that aren't pinned. If two pins clash, one is uncovered. Pins hold in every hall, and duplicates belong to one. Removing a player releases their pins.
 - Two tabs share one piece. If the other has changed a passage since its form was opened here, the form says so, and replaces it only at a second save.
+- An instrument leaves every hall with its last passage. If that passage is given a new instrument instead, as when a name is corrected, the new one takes its places.
 - A duplicate is numbered, as in "Triangle 2", and skips a number that's already another instrument's name.
 
 ## How far the search goes

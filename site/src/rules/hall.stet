@@ -30,6 +30,12 @@ pub fn Hall.move(edit self, placement: Size, x: Int, y: Int) {
   @placements[placement].spot = @spot_near(x, y)
 }
 
+pub fn Hall.rename(edit self, from: Str, to: Str) {
+  for edit placement in @placements {
+    if placement.instrument == from { placement.instrument = to }
+  }
+}
+
 // Instruments that a smaller platform would leave out are brought in to its edge.
 pub fn Hall.resize(edit self, width: Extent, depth: Extent) {
   (@width, @depth) = (width, depth)

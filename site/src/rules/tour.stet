@@ -159,7 +159,8 @@ pub fn Tour.unused_id(self) -> Int {
   (@passages.map(passage => passage.id).max() else 0) + 1
 }
 
-// An instrument that's new to the piece is set out in every hall.
+// An instrument that's new to the piece is set out in every hall. If the passage was all that
+// another had to play, as when a name is corrected, it takes that one's places.
 pub fn Tour.save_passage(edit self, passage: Passage) {
   require (passage.pin else 0) < @players.size
   claim every other: Passage {
@@ -168,7 +169,9 @@ pub fn Tour.save_passage(edit self, passage: Passage) {
   }
 
   if not @calls_for(passage.instrument) {
+    replaced = @needed_only_by(passage.id)
     for edit hall in @halls {
+      if replaced is some(name) { hall.rename(name, passage.instrument) }
       if not hall.has(passage.instrument) { hall.set_out(passage.instrument) }
     }
   }
@@ -179,6 +182,12 @@ pub fn Tour.save_passage(edit self, passage: Passage) {
   }
 
   @clear_unused_instruments()
+}
+
+// Returns the passage's instrument, if no other passage has it.
+fn Tour.needed_only_by(self, id: Int) -> Text? {
+  instrument = (try @passages.first_where(passage => passage.id == id)).instrument
+  if @passages.count(passage => passage.instrument == instrument) == 1 { instrument } else { none }
 }
 
 pub fn Tour.delete_passage(edit self, id: Int) {
