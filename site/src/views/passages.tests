@@ -176,3 +176,15 @@ test "an instrument stays where it was put when its name is corrected" {
   tab.click("Save passage")
   expect tab.attribute(css("[aria-label='Big bells']"), "transform") == "translate(1000 200)"
 }
+
+test "a stray click beside the form doesn't throw away what was typed, but Escape does" {
+  tab = open_tour(small_tour())
+  tab.click("Add a passage")
+  tab.type("From bar", "30")
+  tab.point_at(css("dialog[open]"), -50, 20)
+  tab.pointer_down()
+  tab.pointer_up()
+  expect tab.value("From bar") == "30"
+  tab.press("escape")
+  expect not tab.is_visible("New passage")
+}
