@@ -1,7 +1,7 @@
 // The dialog in which a passage is entered or changed.
 import text_search
 import widgets/combobox { Combobox }
-import widgets/dialog { Dialog }
+import widgets/dialog { AlertDialog }
 import ../rules/catalog
 import ../rules/score { Hands, Passage, Sticks }
 import ../rules/tempo { Bar, Beat }
@@ -139,9 +139,10 @@ fn pick(instrument: Str) {
   }
 }
 
+// A click outside an AlertDialog does nothing, so a stray one loses no typing.
 pub view PassageDialog() {
   if @is_open {
-    <Dialog aria-label="Passage" on.close={@is_open = false}>
+    <AlertDialog aria-label="Passage" on.close={@is_open = false}>
       <form on.submit={save()}>
         <h2>
           if @draft.id is none { "New passage" } else { "Edit passage" }
@@ -155,7 +156,7 @@ pub view PassageDialog() {
           <button class="primary">"Save passage"</button>
         </footer>
       </form>
-    </Dialog>
+    </AlertDialog>
   }
 }
 
