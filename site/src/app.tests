@@ -38,3 +38,15 @@ test "a piece that the first version left in the browser still opens" {
   tab.reload()
   expect tab.is_visible("4 of 5 passages covered")
 }
+
+test "a saved piece that can't be read is owned up to, and can still be downloaded" {
+  tab = open_tour(small_tour())
+  expect tab.count(css(".unreadable")) == 0
+  saved = tab.stored(:local, "tour") else panic("it was stored")
+  unreadable = each(saved.replace(`"stet_version":2`, `"stet_version":3`), saved.first_bytes(200))
+  tab.store(:local, "tour", unreadable)
+  tab.reload()
+  expect tab.has_text(css(".unreadable"), "couldn’t be read, so this is the sample")
+  tab.click("Download what was saved")
+  expect tab.downloads()[0].text() == unreadable
+}
