@@ -88,7 +88,7 @@ The proofs stop at these values, and say nothing of what a view draws. They're a
 
 ## What's checked as the page runs
 
-- A piece that's opened or read from the browser has to keep the rules on pins and ids, or it isn't read. One from the page's first version has any pin to a missing player released.
+- A piece that's opened or read from the browser has to keep the rules on pins and ids, or it isn't read. If that's the browser's copy, the page says so and offers it as a download. One from the page's first version has any pin to a missing player released.
 - A pin to a missing player is refused as it's set, which ends that edit and changes nothing.
 
 ## What's only tested

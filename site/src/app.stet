@@ -5,6 +5,7 @@ import widgets/tooltips
 import ./state/arranging
 import ./state/selection
 import ./state/session
+import ./views/files { UnreadableNotice }
 import ./views/findings { Findings }
 import ./views/masthead { Masthead }
 import ./views/parts { Parts }
@@ -26,6 +27,7 @@ view Page() {
 
   <main on.keydown={if @listener.press(event, commands) is some(shortcut) { run(shortcut) }}>
     <Masthead/>
+    <UnreadableNotice/>
     <div class="overview">
       <Stage/>
       <Findings/>

@@ -1,4 +1,5 @@
 // The tour that's open, which is saved in the browser, and the plan that follows from it.
+import page { Storage }
 import storage
 import extra/undo { History }
 import ../rules/route
@@ -6,10 +7,12 @@ import ../rules/sample { sample_tour }
 import ../rules/search { solve }
 import ../rules/tour { Tour }
 
+const storage_key = "tour"
+
 var history = History<Tour>.new(max_steps: 200)
 
 // Undo mustn't take back what was done in another tab.
-live store = storage.slot("tour", sample_tour(), on.outside_change: @history.clear())
+live store = storage.slot(storage_key, sample_tour(), on.outside_change: @history.clear())
 
 pub live tour = @store.value
 pub live clock = @tour.clock()
@@ -21,6 +24,11 @@ pub live uncovered = @plan.uncovered_cues()
 
 pub live can_undo = @history.can_undo()
 pub live can_redo = @history.can_redo()
+
+// The sample stands in for a piece that can't be read, such as one from a later version of the page.
+pub live is_unreadable = @store.is_unreadable
+
+pub fn saved_text() -> Text? { Storage.get(:local, storage_key) }
 
 // Takes in what another tab has saved, in case the news of it is still on its way.
 pub fn catch_up() { @store.read_again() }

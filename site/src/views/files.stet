@@ -32,6 +32,19 @@ fn download() {
   Files.download(File([json.encode(session.tour)], "{session.tour.title}.json"))
 }
 
+pub view UnreadableNotice() {
+  if session.is_unreadable {
+    <div class="unreadable alert warning row" role="alert">
+      "The piece that’s saved in this browser couldn’t be read, so this is the sample. Download yours before you change anything."
+      <button class="small" on.click={download_unreadable()}>"Download what was saved"</button>
+    </div>
+  }
+}
+
+fn download_unreadable() {
+  if session.saved_text() is some(text) { Files.download(File([text], "Unreadable piece.json")) }
+}
+
 action switch_to(next: Tour) {
   skip if running
 
