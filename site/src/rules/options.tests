@@ -1,4 +1,4 @@
-import ./examples { cue_on, problem_of }
+import ./examples { cue_on, place, problem_of }
 
 test "a player stands behind an instrument, or between it and its neighbor" {
   found =
@@ -21,4 +21,11 @@ test "every two neighbors are found, in whatever order they were set out" {
   spots = [100, 900, 400, 250, 1000].map(x => Spot { x, y: 200 })
   expect neighbors(spots, 100).map(pair => (Int(pair.first), Int(pair.second)))
     == [(0, 3), (2, 3), (1, 4)]
+}
+
+test "instruments that a small platform has pushed together give no more ways to play" {
+  var problem = problem_of(1, [cue_on("Drum", 0, 1)])
+  problem.hall.placements = [place("Drum", 100)] + List.filled(19, place("Gong", 100))
+  expect options(problem)[0].map(entry => entry.spot)
+    == [Spot { x: 100, y: 130 }, Spot { x: 100, y: 200 }]
 }
