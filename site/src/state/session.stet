@@ -25,7 +25,8 @@ pub live uncovered = @plan.uncovered_cues()
 pub live can_undo = @history.can_undo()
 pub live can_redo = @history.can_redo()
 
-// The sample stands in for a piece that can't be read, such as one from a later version of the page.
+// The sample stands in for a piece that can't be read, such as one from a later version of the
+// page.
 pub live is_unreadable = @store.is_unreadable
 
 pub fn saved_text() -> Text? { Storage.get(:local, storage_key) }
