@@ -48,6 +48,11 @@ pub fn standing_spots(problem: Problem) -> List<Spot> {
     result.has(spot_behind(placed.spot, problem.limits.reach))
   }
 
+  // The search's work grows with the square of their number.
+  claim every j in 0..result.size {
+    every i in 0..j { result[i] != result[j] }
+  }
+
   instruments = problem.hall.placements.map(placement => placement.spot)
   reach = problem.limits.reach
   instruments.map(spot => spot_behind(spot, reach))
