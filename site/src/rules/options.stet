@@ -55,8 +55,15 @@ pub fn standing_spots(problem: Problem) -> List<Spot> {
 
   instruments = problem.hall.placements.map(placement => placement.spot)
   reach = problem.limits.reach
-  instruments.map(spot => spot_behind(spot, reach))
+  all = instruments.map(spot => spot_behind(spot, reach))
     + neighbors(instruments, reach).map(pair => pair.spot)
+
+  var spots = List<Spot>()
+  for spot in all {
+    if not spots.has(spot) { spots.push(spot) }
+  }
+
+  spots
 }
 
 spec fn is_a_way(entry: Entry, problem: Problem, cue: Cue, spots: [Spot]) -> Bool {
