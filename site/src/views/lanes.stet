@@ -2,7 +2,7 @@
 import icons { Icon }
 import ../rules/effort { is_tight }
 import ../rules/problem { Cue }
-import ../rules/route { Route, Span }
+import ../rules/route { Route, Span, Step }
 import ../rules/words
 import ../state/selection
 import ../state/session
@@ -20,13 +20,16 @@ pub view PlayerLane(player: Size, route: Route) {
       if step.walk.length() > 0 { <Stretch span={step.walk} class="walk-mark"/> }
       if step.change is some(change) { <Stretch span={change} class="change-mark"/> }
       <Block cue={step.entry.cue} class="grip-{step.entry.grip.name}"/>
-      if [step.transition, step.early?.transition].any(
-        held => held is some(one) and is_tight(one)
-      ) {
+      if is_rushed(step) {
         <span class="tight-mark" style.left="{percent(step.entry.cue.start)}%">"!"</span>
       }
     }
   </div>
+}
+
+fn is_rushed(step: Step) -> Bool {
+  (step.transition is some(rest) and is_tight(rest))
+    or (step.early is some(early) and is_tight(early.transition))
 }
 
 view Stretch(span: Span, ...div) {
