@@ -1,10 +1,18 @@
 # Sharing Out the Percussion
 
-A web page that divides a score's percussion among the players on tour. It allows for walks between instruments, stick changes and each hall's layout. It has no server, and keeps your piece in the browser. It's written in Stet, whose pages are experimental.
+A web page that divides a score's percussion among the players on tour. It allows for walks between instruments, stick changes and each hall's layout. It has no server, and keeps your piece in the browser. A browser that crashes can lose the last minute's edits, and **Download** keeps a copy of your own. It's written in Stet, whose pages are experimental.
 
     stet run --watch    # serves the page
     stet test           # runs the tests
     stet prove          # proves the claims
+
+## Open questions
+
+- **May a free hand change sticks while its player walks?** The page says no, since sticks lie on trays. Players who carry a stick bag could cover a little more.
+- **Should a gradual change of tempo move within a bar?** Each bar keeps the tempo of its downbeat, which gives an accelerando too much time. Four bars of 4 from 60 to 120 take 12.2 s here, and 11.1 s if the tempo rises smoothly. One that lasts a single bar does nothing.
+- **May a player stand anywhere within reach?** Only the spots behind and between instruments are tried. With a reach of 1 m, two instruments 4.4 m apart count as a walk of 4.4 m, where 2.4 m would do at full stretch.
+- **How much room do two players need?** Any two spots count as different, and an instrument can change hands in no time. In 15 long pieces, the closest that two stood while playing was 73 cm.
+- **Does a duplicate help if it saves a pin, but covers no more in all?** It isn't offered.
 
 ## Using it
 
@@ -72,7 +80,7 @@ A duplicate is tried at one free spot beside each instrument that's played near 
 
 **The search** (search.stet and options.stet)
 
-- However soon it stops, a passage is uncovered only if something in the plan blocks every player, hand and standing spot for it. For a pinned passage, that's another pin. The spots include one within reach behind each instrument. Finding those between neighbors is only tested.
+- However soon it stops, a passage is uncovered only if passages in the plan block every player, hand and standing spot for it, by a clash or by failing the check for a stop. For a pinned passage, those are other pins. The spots include one within reach behind each instrument. None is listed twice. Finding those between neighbors is only tested.
 
 **The routes** that the timeline, the platform and the parts are drawn from ([route.stet](site/src/rules/route.stet) and promises.stet)
 
@@ -97,6 +105,8 @@ The proofs stop at these values, and say nothing of what a view draws. They're a
 - That no pin is lost when all of them could be kept. The proof only says that another pin is in the way, from the spot and the hand that the search gave it.
 - What the parts print. Every line's instrument, sticks, walk, change and spare time, and when a free hand changes, is [read back](site/src/views/parts_read_back.tests) for pieces of 120 and 180 passages. After a detour, the spare time is only checked not to be too much, apart from two cases that were worked out by hand.
 - That no needless stick change is shown, and that the moving figures keep to the pace and hold the right sticks.
+- That the check for a stop passes a part just when the model can place its changes.
+- That each hall has just the piece's instruments, and keeps its layout through edits to the passages.
 - The reasons for impossible moments, which duplicates are tried, and that no two instruments have the same label.
 - The rest of what the page draws, the forms, dragging, undo, saving, and two tabs at once.
 
