@@ -8,10 +8,7 @@ A web page that divides a score's percussion among the players on tour. It allow
 
 ## Open questions
 
-- **May a free hand change sticks while its player walks?** The page says no, since sticks lie on trays. Players who carry a stick bag could cover a little more.
 - **Should a gradual change of tempo move within a bar?** Each bar keeps the tempo of its downbeat, which gives an accelerando too much time. Four bars of 4 from 60 to 120 take 12.2 s here, and 11.1 s if the tempo rises smoothly. One that lasts a single bar does nothing.
-- **May a player stand anywhere within reach?** Only the spots behind and between instruments are tried. With a reach of 1 m, two instruments 4.4 m apart count as a walk of 4.4 m, where 2.4 m would do at full stretch.
-- **How much room do two players need?** Any two spots count as different, and an instrument can change hands in no time. In 15 long pieces, the closest that two stood while playing was 73 cm.
 - **Does a duplicate help if it saves a pin, but covers no more in all?** It isn't offered.
 
 ## Using it
@@ -27,9 +24,9 @@ The first visit shows an invented piece, with three players and three halls. **N
 ## The rules
 
 - Every passage goes whole to one player, or is listed as uncovered. The search covers as many as it can find, and the page says whether any sharing could do better.
-- A passage needs one hand or both. A player can play two one-handed passages at once, from a spot that has both instruments in reach. Two players never play on one instrument or from one spot at once, though one who is resting may still be standing there. Spots count as different however close they are.
-- A player stands behind an instrument or between two neighbors, and stays there until the passage ends. "No other sharing does better" means from those spots, so a near miss may yield to a small move of an instrument.
-- Between two passages there has to be time for the walk, plus a stick change if a hand needs different sticks. A free hand can change while the other plays, but nobody changes during a walk.
+- A passage needs one hand or both. A player can play two one-handed passages at once, from a spot that has both instruments in reach. Two players never play on one instrument or from one spot at once, though one who is resting may still be standing there. Any two spots count as different, however close they are, and an instrument changes hands in no time.
+- A player stands only behind an instrument or between two neighbors, and stays there until the passage ends. So with a reach of 1 m, two instruments 4.4 m apart are a walk of 4.4 m, though 2.4 m would do at full stretch. "No other sharing does better" means from those spots, and a near miss may yield to a small move of an instrument.
+- Between two passages there has to be time for the walk, plus a stick change if a hand needs different sticks. A free hand can change while the other plays, but nobody changes sticks while walking, since they lie on trays.
 - Walks are straight lines at the entered pace. They don't go round instruments, so enter a slower pace for a crowded platform.
 - Time follows the tempo marks. An accelerando or a ritardando moves evenly, a bar at a time. Each bar gets a whole number of beats a minute, rounded toward the earlier mark, so three bars from 60 to 70 go at 60, 63 and 66. A beat that a bar doesn't have counts as its last. Repeats have to be written out.
 - A pinned passage never goes to anyone else, and comes before all that aren't pinned. If two pins clash, one is uncovered. Pins hold in every hall, and duplicates belong to one. Removing a player releases their pins.
