@@ -9,8 +9,11 @@
 import json
 import test_tabs { BrowserTab, open_blank_tab }
 import ./rules/examples { limits, place, small_hall }
-import ./rules/score { Passage }
-import ./rules/tempo { Mark, TempoMap }
+import ./rules/floor { Length, Spot }
+import ./rules/hall { Extent, Hall, Placement }
+import ./rules/problem { Limits }
+import ./rules/score { Hands, Passage, Sticks }
+import ./rules/tempo { Bar, Mark, TempoMap }
 import ./rules/tour { Tour }
 
 pub fn small_tour() -> Tour {
@@ -30,6 +33,30 @@ pub fn small_tour() -> Tour {
   ]
 
   Tour("Study", tempo, passages, ["Ana", "Ben"], limits, [hall])
+}
+
+// A tour at 120 in 4 with the usual limits, in one hall that's 6 m deep.
+pub fn tour_of(
+  players: [Text],
+  width: Extent,
+  places: [(Str, Length, Length)],
+  take passages: List<Passage>,
+) -> Tour {
+  for id, edit passage in passages { passage.id = id }
+  placements = places.map(((instrument, x, y)) => Placement { instrument, spot: Spot { x, y } })
+  hall = Hall { name: "Hall", width, depth: 600, placements }
+  Tour("Study", TempoMap.steady(4, 120), passages, players, Limits {}, [hall])
+}
+
+pub fn passage_on(
+  instrument: Str,
+  first_bar: Bar,
+  last_bar: Bar,
+  sticks: Sticks = :snare_sticks,
+  hands: Hands = 2,
+  pin: Size? = none,
+) -> Passage {
+  Passage { id: 0, first_bar, last_bar, instrument, sticks, hands, pin }
 }
 
 pub fn open_tour(tour: Tour) -> BrowserTab {

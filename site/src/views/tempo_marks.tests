@@ -1,0 +1,48 @@
+import test_tabs { css }
+import ../fixtures { open_tour, passage_on, scrub_to, tour_of }
+import ../rules/floor { Length }
+import ../rules/tempo { Bar, Bpm, Mark }
+import ../rules/tour { Tour }
+
+with test_tabs
+
+// Ana has bar 1 on a snare drum, and then walks to a woodblock while the tempo moves.
+fn walk_during_change(from: Bpm, to: Bpm, woodblock_bar: Bar, woodblock_x: Length) -> Tour {
+  var tour = tour_of(
+    ["Ana"],
+    1600,
+    [("Snare drum", 100, 300), ("Woodblock", woodblock_x, 300)],
+    [passage_on("Snare drum", 1, 1), passage_on("Woodblock", woodblock_bar, woodblock_bar)],
+  )
+
+  tour.tempo.set(Mark { bar: 1, beats: 4, bpm: from })
+  tour.tempo.set(Mark { bar: 2, beats: 4, bpm: from, is_gradual: true })
+  tour.tempo.set(Mark { bar: woodblock_bar, beats: 4, bpm: to })
+  tour
+}
+
+test "four bars from 60 to 120 take 11.16 s, which is too little for a walk of 11.67 s" {
+  tab = open_tour(walk_during_change(60, 120, 6, 1500))
+  expect tab.is_visible("1 of 2 passages covered")
+  expect tab.texts(css(".reasons li"))
+    == ["Ana has 11.1 s before Woodblock, but needs 11.7 s to walk."]
+}
+
+test "a ritardando of one bar leaves time for a walk, and shows each beat's tempo" {
+  tab = open_tour(walk_during_change(120, 60, 3, 400))
+  expect tab.is_visible("Every passage is covered")
+  tab.click("Running parts")
+  expect tab.texts(css(".workbench .before")) == ["Walk 3.0 m (0.2 s to spare)"]
+
+  // Bar 2's beats begin at 2.0, 2.53, 3.14 and 3.87 s, and it ends at 4.75 s.
+  for (quarter_seconds, beat, tempo) in [
+    (10, "Bar 2, beat 1", "0:02 of 0:08 · 113 bpm"),
+    (12, "Bar 2, beat 2", "0:03 of 0:08 · 98 bpm"),
+    (15, "Bar 2, beat 3", "0:03 of 0:08 · 83 bpm"),
+    (16, "Bar 2, beat 4", "0:04 of 0:08 · 68 bpm"),
+    (19, "Bar 3, beat 1", "0:04 of 0:08 · 60 bpm"),
+  ] {
+    tab.type("Position in the piece", "{quarter_seconds}")
+    expect tab.texts(css(".position > *")) == [beat, tempo]
+  }
+}
