@@ -58,3 +58,44 @@ test "a gradual change rounds each bar's tempo toward the earlier mark" {
   expect Clock(TempoMap { marks }, 8).measures.map(measure => Int(measure.bpm))
     == [60, 63, 66, 70, 67, 64, 60, 60]
 }
+
+// Counts through a score's first bars, and gives each beat's tempo by README.md's rule. It creeps
+// from the earlier mark's tempo for as long as that doesn't cross the line.
+fn counted_tempos(marks: [Mark], last_bar: Bar) -> List<Int> {
+  var tempos = List<Int>()
+  for i, mark in marks {
+    until: Int = marks.get(i + 1)?.bar else last_bar + 1
+    goal = if mark.is_gradual { marks.get(i + 1)?.bpm else mark.bpm } else { mark.bpm }
+    beats = (until - mark.bar) * mark.beats
+    for beat in 0..beats {
+      line = F64(mark.bpm) + F64(goal - mark.bpm) * (F64(beat) + 0.5) / F64(beats)
+      var bpm: Int = mark.bpm
+      while F64(bpm + 1) <= line { bpm += 1 }
+      while F64(bpm - 1) >= line { bpm -= 1 }
+      tempos.push(bpm)
+    }
+  }
+
+  tempos
+}
+
+type EarlyBar = Int where 1 <= it <= 12
+
+test "every beat begins, ends and is found when counting through the score says" (
+  written: List<(EarlyBar, Beat, Bpm, Bool)>,
+) {
+  var tempo = TempoMap.steady(4, 100)
+  for (bar, beats, bpm, is_gradual) in written { tempo.set(Mark { bar, beats, bpm, is_gradual }) }
+  (clock, tempos) = (Clock(tempo, 13), counted_tempos(tempo.marks, 13))
+  var time = 0, counted = 0
+  for bar in 1..=13 {
+    for beat in 1..=tempo.beats_in(bar) {
+      expect clock.measure(bar).start_of(beat) == time and clock.position_at(time) == (bar, beat)
+      time += 60_000_000.ceil_div(tempos[counted])
+      counted += 1
+      expect clock.measure(bar).end_of(beat) == time and clock.position_at(time - 1) == (bar, beat)
+    }
+  }
+
+  expect clock.length() == time and counted == tempos.size
+}

@@ -36,12 +36,13 @@ pub spec fn TempoMap.governs(self, position: Size, bar: Bar) -> Bool {
     and (position + 1 == @marks.size or bar < @marks[position + 1].bar)
 }
 
-// A gradual change is a straight line from one mark to the next. A bar's tempo is the last whole
-// number that the line has reached.
-spec fn is_on_the_way(bpm: Bpm, bar: Bar, from: Mark, to: Mark) -> Bool {
+// A gradual change is a straight line over the beats from one mark's downbeat to the next's. A
+// beat's tempo is the last whole number that the line has reached by the middle of that beat.
+spec fn is_on_the_way(bpm: Bpm, bar: Bar, beat: Int, from: Mark, to: Mark) -> Bool {
   moved = if from.bpm <= to.bpm { bpm - from.bpm } else { from.bpm - bpm }
-  bars = to.bar - from.bar
-  moved * bars <= (to.bpm - from.bpm).abs() * (bar - from.bar) < (moved + 1) * bars
+  half_beats = 2 * (to.bar - from.bar) * from.beats
+  middle = 2 * ((bar - from.bar) * from.beats + beat) - 1
+  moved * half_beats <= (to.bpm - from.bpm).abs() * middle < (moved + 1) * half_beats
 }
 
 pub fn TempoMap.beats_in(self, bar: Bar) -> Beat {
@@ -56,7 +57,7 @@ pub fn TempoMap.bpm_in(self, bar: Bar) -> Bpm {
   claim every i, mark in @marks {
     if @governs(i, bar) {
       if mark.is_gradual and i + 1 < @marks.size {
-        is_on_the_way(result, bar, mark, @marks[i + 1])
+        every beat in 1..=mark.beats { is_on_the_way(result, bar, beat, mark, @marks[i + 1]) }
       } else {
         result == mark.bpm
       }
