@@ -8,7 +8,6 @@ A web page that divides a score's percussion among the players on tour. It allow
 
 ## Open questions
 
-- **Should a gradual change of tempo move within a bar?** Each bar keeps the tempo of its downbeat, which gives an accelerando too much time. Four bars of 4 from 60 to 120 take 12.2 s here, and 11.1 s if the tempo rises smoothly. One that lasts a single bar does nothing.
 - **Does a duplicate help if it saves a pin, but covers no more in all?** It isn't offered.
 
 ## Using it
@@ -28,7 +27,7 @@ The first visit shows an invented piece, with three players and three halls. **N
 - A player stands only behind an instrument or between two neighbors, and stays there until the passage ends. So with a reach of 1 m, two instruments 4.4 m apart are a walk of 4.4 m, though 2.4 m would do at full stretch. "No other sharing does better" means from those spots, and a near miss may yield to a small move of an instrument.
 - Between two passages there has to be time for the walk, plus a stick change if a hand needs different sticks. A free hand can change while the other plays, but nobody changes sticks while walking, since they lie on trays.
 - Walks are straight lines at the entered pace. They don't go round instruments, so enter a slower pace for a crowded platform.
-- Time follows the tempo marks. An accelerando or a ritardando moves evenly, a bar at a time. Each bar gets a whole number of beats a minute, rounded toward the earlier mark, so three bars from 60 to 70 go at 60, 63 and 66. A beat that a bar doesn't have counts as its last. Repeats have to be written out.
+- Time follows the tempo marks. An accelerando or a ritardando moves beat by beat, along a straight line from its mark's downbeat to the next mark's. Each beat goes at the line's tempo at the middle of that beat, rounded toward the earlier mark to whole beats a minute, so one bar of 4 from 120 to 60 goes at 113, 98, 83 and 68. The tempo on show is the sounding beat's. A beat that a bar doesn't have counts as its last. Repeats have to be written out.
 - A pinned passage never goes to anyone else, and comes before all that aren't pinned. If two pins clash, one is uncovered. Pins hold in every hall, and duplicates belong to one. Removing a player releases their pins.
 - Two tabs share one piece. If the other has changed a passage since its form was opened here, the form says so, and replaces it only at a second save.
 - An instrument leaves every hall with its last passage. If that passage is given a new instrument instead, as when a name is corrected, the new one takes its places.
@@ -44,7 +43,7 @@ These are random pieces for three players and 20 instruments, from [long_pieces.
 |-|-|-|
 | 50 | 22 | 3 of 15 |
 | 100 | 45 | 9 of 15 |
-| 400 | 180 | all 15 |
+| 400 | 180 | 14 of 15 |
 
 A search with over 30 times the budget did no better at 50 bars, and covered one more passage in one piece of 100. At 400 it covered more in seven of the 15, by one to three passages. So when the search is cut short, an "impossible moment" may be possible, and its reasons only say what's in the way in this plan.
 
@@ -56,8 +55,9 @@ A duplicate is tried at one free spot beside each instrument that's played near 
 
 **Time** (tempo.stet, clock.stet, problem.stet and tour.stet)
 
-- Each bar has the meter and the tempo of the latest mark, or in a gradual change, the rounded tempo that's described above. Setting or removing a mark leaves the others alone.
+- Each bar has the meter of the latest mark. Each beat has that mark's tempo, or in a gradual change, the rounded tempo that's described above. Setting or removing a mark leaves the others alone.
 - Each passage starts and ends when its bars, its beats and the tour's marks say. A beat's length is rounded up to a whole microsecond.
+- The bar and the beat that are found for a moment of the piece are those that are sounding then.
 
 **Pins and edits** ([tour.stet](site/src/rules/tour.stet))
 

@@ -14,10 +14,23 @@ test "bars follow a change of tempo and meter" {
   expect clock.length() == 12 * second
 }
 
-test "a ritardando slows each bar until the next mark" {
+fn tempos_of(clock: Clock) -> List<List<Bpm>> { clock.measures.map(measure => measure.tempos) }
+
+test "a ritardando slows each beat until the next mark" {
   clock = Clock(fast_then_slow(true), 5)
-  expect clock.measures.map(measure => Int(measure.bpm)) == [120, 100, 80, 60, 60]
-  expect clock.measure(4).start == 7_400_000
+  expect tempos_of(clock)
+    == [[118, 113, 108, 103], [98, 93, 88, 83], [78, 73, 68, 63], [60, 60, 60], [60, 60, 60]]
+  expect clock.measure(4).start == 8265531
+}
+
+test "four bars of 4 from 60 to 120 take 11.16 s" {
+  var tempo = TempoMap.steady(4, 60)
+  tempo.set(Mark { bar: 2, beats: 4, bpm: 60, is_gradual: true })
+  tempo.set(Mark { bar: 6, beats: 4, bpm: 120 })
+  clock = Clock(tempo, 6)
+  expect tempos_of(clock)[1..5]
+    == [[61, 65, 69, 73], [76, 80, 84, 88], [91, 95, 99, 103], [106, 110, 114, 118]]
+  expect (clock.measure(6).start - clock.measure(2).start + 5000) / 10_000 == 1116
 }
 
 test "a beat that the bar doesn't have counts as its last" {
@@ -44,19 +57,21 @@ test "a beat's time leads back to that beat" (marks: List<Mark>, bar: Bar, beat:
   for mark in marks { tempo.set(mark) }
   clock = Clock(tempo, bar)
   measure = clock.measure(bar)
-  expect clock.position_at(measure.start_of(beat)) == (bar, min(beat, measure.beats))
-  expect clock.position_at(measure.end_of(beat) - 1) == (bar, min(beat, measure.beats))
+  expect clock.position_at(measure.start_of(beat)) == (bar, min(beat, measure.beats()))
+  expect clock.position_at(measure.end_of(beat) - 1) == (bar, min(beat, measure.beats()))
 }
 
-test "a gradual change rounds each bar's tempo toward the earlier mark" {
+test "a gradual change rounds each beat's tempo toward the earlier mark" {
   marks: List<Mark> = [
     Mark { bar: 1, beats: 4, bpm: 60, is_gradual: true },
     Mark { bar: 4, beats: 4, bpm: 70, is_gradual: true },
     Mark { bar: 7, beats: 4, bpm: 60, is_gradual: true },
   ]
 
-  expect Clock(TempoMap { marks }, 8).measures.map(measure => Int(measure.bpm))
-    == [60, 63, 66, 70, 67, 64, 60, 60]
+  expect tempos_of(Clock(TempoMap { marks }, 8)) == [
+    [60, 61, 62, 62], [63, 64, 65, 66], [67, 67, 68, 69], [70, 69, 68, 68], [67, 66, 65, 64],
+    [63, 63, 62, 61], [60, 60, 60, 60], [60, 60, 60, 60],
+  ]
 }
 
 // Counts through a score's first bars, and gives each beat's tempo by README.md's rule. It creeps

@@ -46,7 +46,7 @@ fn cut_short_of_fifteen(bars: Bar) -> Int {
 test "the search is often cut short, and more often the longer the piece" {
   set_time_limit(120s)
   expect [cut_short_of_fifteen(50), cut_short_of_fifteen(100), cut_short_of_fifteen(400)]
-    == [3, 9, 15]
+    == [3, 9, 14]
 }
 
 test "on 400 bars, a much longer search covers up to three more of the 180 passages" {

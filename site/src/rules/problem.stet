@@ -31,7 +31,7 @@ pub fn Cue.new(passage: Passage, clock: Clock) -> Cue {
 
   last = clock.measure(passage.last_bar)
   start = clock.measure(passage.first_bar).start_of(passage.first_beat)
-  Cue { passage, start, end: last.end_of(passage.last_beat else last.beats) }
+  Cue { passage, start, end: last.end_of(passage.last_beat else last.beats()) }
 }
 
 pub fn Cue.overlaps(self, other: Cue) -> Bool { @start < other.end and other.start < @end }

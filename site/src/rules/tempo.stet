@@ -1,11 +1,12 @@
-// A score's tempo marks, and the meter and the speed that they give each bar.
+// A score's tempo marks, and the meter that they give each bar and the speed of each beat.
 import json { Json }
 
 pub type Bar = Int where 1 <= it <= 9999, "Bars are numbered from 1 to 9999."
 pub type Beat = Int where 1 <= it <= 32, "A bar has from 1 to 32 beats."
 pub type Bpm = Int where 10 <= it <= 600, "A tempo is from 10 to 600 beats a minute."
 
-// A gradual mark is an accelerando or a ritardando, which moves evenly to the next mark's tempo.
+// A gradual mark is an accelerando or a ritardando, which moves beat by beat to the next mark's
+// tempo.
 pub data Mark is Json { bar: Bar, beats: Beat, bpm: Bpm, is_gradual: Bool = false }
 
 pub data TempoMap is Json { marks: List<Mark> }
@@ -26,7 +27,7 @@ fn TempoMap.in_force(self, bar: Bar) -> Size {
   claim result < @marks.size and @marks[result].bar <= bar
   claim every mark in @marks { mark.bar <= @marks[result].bar or mark.bar > bar }
 
-  @marks.find_last_where(mark => mark.bar <= bar) else panic("bar 1 always has a mark")
+  @marks.partition_point(mark => mark.bar <= bar) - 1
 }
 
 // A mark governs the bars from its own up to the next mark's.
@@ -38,7 +39,7 @@ pub spec fn TempoMap.governs(self, position: Size, bar: Bar) -> Bool {
 
 // A gradual change is a straight line over the beats from one mark's downbeat to the next's. A
 // beat's tempo is the last whole number that the line has reached by the middle of that beat.
-spec fn is_on_the_way(bpm: Bpm, bar: Bar, beat: Int, from: Mark, to: Mark) -> Bool {
+spec fn is_on_the_way(bpm: Bpm, bar: Bar, beat: Beat, from: Mark, to: Mark) -> Bool {
   moved = if from.bpm <= to.bpm { bpm - from.bpm } else { from.bpm - bpm }
   half_beats = 2 * (to.bar - from.bar) * from.beats
   middle = 2 * ((bar - from.bar) * from.beats + beat) - 1
@@ -53,11 +54,12 @@ pub fn TempoMap.beats_in(self, bar: Bar) -> Beat {
   @marks[@in_force(bar)].beats
 }
 
-pub fn TempoMap.bpm_in(self, bar: Bar) -> Bpm {
+pub fn TempoMap.bpm_at(self, bar: Bar, beat: Beat) -> Bpm {
+  require beat <= @beats_in(bar)
   claim every i, mark in @marks {
     if @governs(i, bar) {
       if mark.is_gradual and i + 1 < @marks.size {
-        every beat in 1..=mark.beats { is_on_the_way(result, bar, beat, mark, @marks[i + 1]) }
+        is_on_the_way(result, bar, beat, mark, @marks[i + 1])
       } else {
         result == mark.bpm
       }
@@ -66,14 +68,15 @@ pub fn TempoMap.bpm_in(self, bar: Bar) -> Bpm {
 
   spec written = @marks[@in_force(bar)]
   spec target = @marks.get(@in_force(bar) + 1) else written
-  claim if not written.is_gradual or written.bar == bar { result == written.bpm }
+  claim if not written.is_gradual { result == written.bpm }
   claim min(written.bpm, target.bpm) <= result <= max(written.bpm, target.bpm)
 
   position = @in_force(bar)
   mark = @marks[position]
   next = @marks.get(position + 1) else return mark.bpm
   if not mark.is_gradual { return mark.bpm }
-  mark.bpm + (next.bpm - mark.bpm) * (bar - mark.bar) / (next.bar - mark.bar)
+  (gone, beats) = ((bar - mark.bar) * mark.beats + beat - 1, (next.bar - mark.bar) * mark.beats)
+  mark.bpm + (next.bpm - mark.bpm) * (2 * gone + 1) / (2 * beats)
 }
 
 // Adds a mark, in place of any that its bar had.

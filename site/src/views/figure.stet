@@ -1,6 +1,6 @@
 // A player on the platform, at the moment that the playhead is on.
 import math { pi }
-import ../rules/clock { beat_length, second }
+import ../rules/clock { second }
 import ../rules/problem { Grip }
 import ../rules/route { Route }
 import ../state/playback
@@ -101,7 +101,8 @@ fn instrument_under(route: Route, hand: Grip) -> (F64, F64)? {
 
 // Sticks come down on each beat.
 fn rebound() -> F64 {
-  measure = session.clock.measure(playback.position.0)
-  beats = F64(playback.time - measure.start) / F64(beat_length(measure.bpm))
-  10.0 * (beats * pi).sin().abs()
+  (bar, beat) = playback.position
+  measure = session.clock.measure(bar)
+  (start, end) = (measure.start_of(beat), measure.end_of(beat))
+  10.0 * (F64(playback.time - start) / F64(end - start) * pi).sin()
 }

@@ -51,7 +51,7 @@ test "a new hall has its own size and its own duplicates" {
   expect tab.count(css(".instrument")) == 4 and tab.is_disabled("Remove this hall")
 }
 
-test "a gradual mark speeds the bars up from 60 to 75, 90 and 105" {
+test "a gradual mark from 60 to 120 has reached 76 by the fifth of its 16 beats" {
   tab = open_tour(small_tour())
   tab.click("Tempo")
   tab.type("At bar", "1")
@@ -59,7 +59,7 @@ test "a gradual mark speeds the bars up from 60 to 75, 90 and 105" {
   set(tab, "Beats a minute", "60")
   expect tab.texts(css(".marks li > div"))[0] == "Bar 1: 60 bpm in 4, accel. to the next mark"
   tab.click("Block, bar 2")
-  expect tab.texts(css(".position small")) == ["0:04 of 0:16 · 75 bpm"]
+  expect tab.texts(css(".position small")) == ["0:03 of 0:15 · 76 bpm"]
 }
 
 test "the changing time and the reach that are entered are the ones that are used" {

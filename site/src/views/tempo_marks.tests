@@ -25,7 +25,19 @@ test "four bars from 60 to 120 take 11.16 s, which is too little for a walk of 1
   tab = open_tour(walk_during_change(60, 120, 6, 1500))
   expect tab.is_visible("1 of 2 passages covered")
   expect tab.texts(css(".reasons li"))
-    == ["Ana has 11.1 s before Woodblock, but needs 11.7 s to walk."]
+    == ["Ana has 11.1 s after Snare drum, but needs 11.7 s to walk."]
+}
+
+// Bar 2's second beat lasts from 2.53 to 3.14 s, and a stick is 10 cm up halfway through a beat.
+test "sticks come down on each beat of a gradual change" {
+  var tour = walk_during_change(120, 60, 3, 400)
+  tour.save_passage(passage_on("Snare drum", 1, 2))
+  tour.pin(0, 0)
+  tab = open_tour(tour)
+  for (quarter_seconds, tip) in [(8, "70"), (11, "61"), (14, "60"), (19, "44")] {
+    tab.type("Position in the piece", "{quarter_seconds}")
+    expect tab.attribute(css(".player-0 .arm:first-of-type .tip"), "cy") == tip
+  }
 }
 
 test "a ritardando of one bar leaves time for a walk, and shows each beat's tempo" {

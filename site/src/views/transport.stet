@@ -9,6 +9,7 @@ const notch = second / 4
 pub view Transport(children: view()) {
   (bar, beat) = playback.position
   length = session.clock.length()
+  bpm = session.clock.tempo.bpm_at(bar, beat)
 
   <div class="transport">
     <button
@@ -20,9 +21,7 @@ pub view Transport(children: view()) {
     </button>
     <p class="position">
       <strong>"Bar {bar}, beat {beat}"</strong>
-      <small>
-        "{words.stopwatch(playback.time)} of {words.stopwatch(length)} · {session.clock.measure(bar).bpm} bpm"
-      </small>
+      <small>"{words.stopwatch(playback.time)} of {words.stopwatch(length)} · {bpm} bpm"</small>
     </p>
     <input
       type="range"
