@@ -44,10 +44,11 @@ pub fn gain(plan: Plan, duplicate: Placement, to_beat: Size = 0) -> Size? {
   spec stand = solve(with_added(plan.problem, Placement { ..duplicate, instrument: "" })).plan
   spec more = plan.uncovered().size - added.uncovered().size
 
-  // The figure is what the page will show once the duplicate is added, and costs no pins. No
-  // duplicate that does that well is turned down.
+  // The figure is what the page will show once the duplicate is added and played, and costs no
+  // pins. No duplicate that does that well is turned down.
   claim (result is not none)
     == (more > to_beat
+      and is_in_a_part(added, plan.problem.hall.placements.size)
       and uncovered_pins(added) <= uncovered_pins(plan)
       and added.uncovered().size < stand.uncovered().size)
   claim if result is some(gained) { gained == more }
@@ -72,4 +73,10 @@ fn with_added(take problem: Problem, added: Placement) -> Problem {
 // The claim has its own count, so that a slip in the plan's can't change both.
 spec fn uncovered_pins(plan: Plan) -> Int {
   plan.uncovered().count(cue => plan.problem.cues[cue].passage.pin is not none)
+}
+
+spec fn is_in_a_part(plan: Plan, placement: Size) -> Bool {
+  any player in 0..plan.problem.players {
+    plan.part(player).any(entry => entry.placement == placement)
+  }
 }
