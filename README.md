@@ -87,7 +87,7 @@ A duplicate is tried at one free spot beside each instrument that's played near 
 
 **Duplicates** (duplicates.stet)
 
-- A trial succeeds just when the search covers more with the duplicate than without it, and than with an empty stand, and no more pins are uncovered than before. Its figure is exactly how many more. That holds because each trial runs the full search.
+- A trial succeeds just when some part has the duplicate, the search covers more with it than without it and than with an empty stand, and no more pins are uncovered than before. Its figure is exactly how many more. That holds because each trial runs the full search.
 
 The proofs stop at these values, and say nothing of what a view draws. They're about calls that return, so they don't rule out a panic.
 

@@ -38,7 +38,8 @@ fn instruments_near(problem: Problem, lost: Cue) -> List<Text> {
 
 // Returns how many more passages are covered with this instrument added, if that beats `to_beat`.
 // Anything that's put on the platform makes new spots to stand on, so a duplicate also has to do
-// better than an empty stand would.
+// better than an empty stand would. And it has to be played, since it may just have steered a
+// search that's cut short to a luckier plan.
 pub fn gain(plan: Plan, duplicate: Placement, to_beat: Size = 0) -> Size? {
   spec added = solve(with_added(plan.problem, duplicate)).plan
   spec stand = solve(with_added(plan.problem, Placement { ..duplicate, instrument: "" })).plan
@@ -48,7 +49,7 @@ pub fn gain(plan: Plan, duplicate: Placement, to_beat: Size = 0) -> Size? {
   // pins. No duplicate that does that well is turned down.
   claim (result is not none)
     == (more > to_beat
-      and is_in_a_part(added, plan.problem.hall.placements.size)
+      and added.plays_on(plan.problem.hall.placements.size)
       and uncovered_pins(added) <= uncovered_pins(plan)
       and added.uncovered().size < stand.uncovered().size)
   claim if result is some(gained) { gained == more }
@@ -57,6 +58,7 @@ pub fn gain(plan: Plan, duplicate: Placement, to_beat: Size = 0) -> Size? {
   left = after.uncovered().size
   gained = plan.uncovered().size - left
   if gained <= to_beat or after.pins_lost() > plan.pins_lost() { return none }
+  if not after.plays_on(plan.problem.hall.placements.size) { return none }
   with_stand = with_added(plan.problem, Placement { instrument: "", spot: duplicate.spot })
   if left < solve(with_stand).plan.uncovered().size { gained } else { none }
 }
@@ -73,10 +75,4 @@ fn with_added(take problem: Problem, added: Placement) -> Problem {
 // The claim has its own count, so that a slip in the plan's can't change both.
 spec fn uncovered_pins(plan: Plan) -> Int {
   plan.uncovered().count(cue => plan.problem.cues[cue].passage.pin is not none)
-}
-
-spec fn is_in_a_part(plan: Plan, placement: Size) -> Bool {
-  any player in 0..plan.problem.players {
-    plan.part(player).any(entry => entry.placement == placement)
-  }
 }

@@ -156,6 +156,18 @@ pub fn Plan.uncovered(self) -> List<Size> { @cues_of(none) }
 
 pub fn Plan.pins_lost(self) -> Size { @uncovered().count(cue => is_pinned(@problem, cue)) }
 
+pub fn Plan.plays_on(self, placement: Size) -> Bool {
+  claim result == any player in 0..@problem.players {
+    @part(player).any(entry => entry.placement == placement)
+  }
+
+  cue = @entries.find_where(held => held?.placement == placement) else return false
+  spec player = @entries[cue]?.player else 0
+  prove @cues_of(player).has(cue)
+  prove @part(player).any(entry => entry.placement == placement)
+  true
+}
+
 pub fn Plan.uncovered_cues(self) -> List<Cue> {
   claim result.size == @uncovered().size
   claim every i, cue in @uncovered() { result[i] == @problem.cues[cue] }

@@ -97,6 +97,7 @@ test "whichever offer is taken, some part plays the duplicate" {
   tab.click("Running parts")
   ask(tab)
   offered = tab.texts(css(".offer b"))
+  expect offered == ["Gong", "Glockenspiel", "Temple blocks"]
   name = offered[each(0..offered.size)]
   tab.click("Add another {name}")
   expect tab.texts(css(".workbench .part strong")).has("{name} 2")
