@@ -3,6 +3,7 @@ import ../fixtures { open_tour, passage_on, small_tour, tour_of }
 import ../rules/floor { Spot }
 import ../rules/hall { Placement }
 import ../rules/long_pieces { long_tour }
+import ../rules/score { Passage }
 import ../rules/tempo { TempoMap }
 import ../rules/tour { Tour }
 
@@ -101,4 +102,34 @@ test "whichever offer is taken, some part plays the duplicate" {
   name = offered[each(0..offered.size)]
   tab.click("Add another {name}")
   expect tab.texts(css(".workbench .part strong")).has("{name} 2")
+}
+
+// Ana and Ben are both pinned to the one triangle for bars 1 and 2.
+fn two_pins_on_a_triangle(others: [Passage]) -> Tour {
+  pinned = [0, 1].map(player => passage_on("Triangle", 1, 2, :triangle_beater, 1, player))
+  tour_of(["Ana", "Ben"], 1400, [("Triangle", 200, 300), ("Xylophone", 800, 300)], pinned + others)
+}
+
+test "a duplicate that saves a pin is offered, though it covers no more in all" {
+  tab = open_tour(two_pins_on_a_triangle([passage_on("Xylophone", 1, 2, :hard_mallets)]))
+  ask(tab)
+  expect tab.texts(css(".offer span"))
+    == ["Another Triangle beside Triangle keeps 1 more pin, and covers no more passages in all."]
+  tab.click("Add another Triangle")
+  expect tab.texts(css(".uncovered .block")) == ["Xylophone"]
+  for player in 0..2 {
+    expect tab.texts(css(".lane.player-{player} .block")) == ["Triangle"]
+  }
+}
+
+test "an offer that saves a pin also says how many more or fewer passages are covered" {
+  (bars, figures) = each(
+    (0, "keeps 1 more pin, and covers 1 more passage in all"),
+    (2, "keeps 1 more pin, but covers 1 fewer passage in all"),
+  )
+
+  others = List.filled_by(bars, i => passage_on("Xylophone", i + 1, i + 1, :hard_mallets))
+  tab = open_tour(two_pins_on_a_triangle(others))
+  ask(tab)
+  expect tab.texts(css(".offer span")) == ["Another Triangle beside Triangle {figures}."]
 }
