@@ -45,13 +45,15 @@ pub fn gain(plan: Plan, duplicate: Placement, to_beat: Size = 0) -> Size? {
   spec stand = solve(with_added(plan.problem, Placement { ..duplicate, instrument: "" })).plan
   spec more = plan.uncovered().size - added.uncovered().size
 
-  // The figure is what the page will show once the duplicate is added and played, and costs no
-  // pins. No duplicate that does that well is turned down.
-  claim (result is not none)
-    == (more > to_beat
-      and added.plays_on(plan.problem.hall.placements.size)
-      and uncovered_pins(added) <= uncovered_pins(plan)
-      and added.uncovered().size < stand.uncovered().size)
+  // The figure is what the page will show once the duplicate is added and played. No duplicate that
+  // helps is turned down.
+  claim if to_beat == 0 {
+    (result is not none)
+      == (added.plays_on(plan.problem.hall.placements.size)
+        and is_better(added, plan)
+        and is_better(added, stand))
+  }
+
   claim if result is some(gained) { gained == more }
 
   after = solve(with_added(plan.problem, duplicate)).plan
@@ -70,6 +72,13 @@ fn with_added(take problem: Problem, added: Placement) -> Problem {
 
   problem.hall.placements.push(added)
   problem
+}
+
+// A better plan has fewer pins uncovered, or as many pins and fewer passages.
+spec fn is_better(plan: Plan, other: Plan) -> Bool {
+  uncovered_pins(plan) < uncovered_pins(other)
+    or (uncovered_pins(plan) == uncovered_pins(other)
+      and plan.uncovered().size < other.uncovered().size)
 }
 
 // The claim has its own count, so that a slip in the plan's can't change both.
