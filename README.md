@@ -6,10 +6,6 @@ A web page that divides a score's percussion among the players on tour. It allow
     stet test           # runs the tests
     stet prove          # proves the claims
 
-## Open questions
-
-- **Does a duplicate help if it saves a pin, but covers no more in all?** It isn't offered.
-
 ## Using it
 
 The first visit shows an invented piece, with three players and three halls. **New** starts your own.
@@ -31,6 +27,7 @@ The first visit shows an invented piece, with three players and three halls. **N
 - A pinned passage never goes to anyone else, and comes before all that aren't pinned. If two pins clash, one is uncovered. Pins hold in every hall, and duplicates belong to one. Removing a player releases their pins.
 - Two tabs share one piece. If the other has changed a passage since its form was opened here, the form says so, and replaces it only at a second save.
 - An instrument leaves every hall with its last passage. If that passage is given a new instrument instead, as when a name is corrected, the new one takes its places.
+- A duplicate helps just when somebody plays it once it's added, and the plan is better than without it and than with an empty stand in its place, which would also give the players new spots to stand on. Better means fewer pins uncovered, or as many pins and fewer passages uncovered. Each instrument's spot is chosen, and the offers are ordered, the same way. An offer that saves pins gives both figures, since it may cover fewer passages in all.
 - A duplicate is numbered, as in "Triangle 2", and skips a number that's already another instrument's name.
 
 ## How far the search goes
@@ -49,7 +46,7 @@ A search with over 30 times the budget did no better at 50 bars, and covered one
 
 If a search that's cut short loses a pin, the pins are shared by themselves, with 16 times the budget, and the other passages are fitted round them. That search can be cut short too, though it has lost no pin that could be kept on the [busy pieces](site/src/rules/pins.tests) that were tried.
 
-A duplicate is tried at one free spot beside each instrument that's played near the trouble, so a better spot may exist. It has to do better than an empty stand there, which would also give the players new spots to stand on. Each trial is a full search, so on 400 bars they took 6 to 15 seconds in Chromium, and the page is slow meanwhile.
+A duplicate is tried at one free spot beside each instrument that's played near the trouble, so a better spot may exist. Each trial is a full search, so on 400 bars they took 6 to 15 seconds in Chromium, and the page is slow meanwhile.
 
 ## What's proved
 
@@ -87,7 +84,7 @@ A duplicate is tried at one free spot beside each instrument that's played near 
 
 **Duplicates** (duplicates.stet)
 
-- A trial succeeds just when some part has the duplicate, the search covers more with it than without it and than with an empty stand, and no more pins are uncovered than before. Its figure is exactly how many more. That holds because each trial runs the full search.
+- A trial succeeds just when some part has the duplicate, and the search's plan is better with it than without it and than with an empty stand. Its figures are exactly how many more pins are kept and passages covered. That holds because each trial runs the full search.
 
 The proofs stop at these values, and say nothing of what a view draws. They're about calls that return, so they don't rule out a panic.
 

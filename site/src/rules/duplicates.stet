@@ -36,33 +36,45 @@ fn instruments_near(problem: Problem, lost: Cue) -> List<Text> {
     .map(cue => cue.passage.instrument)
 }
 
-// Returns how many more passages are covered with this instrument added, if that beats `to_beat`.
-// Anything that's put on the platform makes new spots to stand on, so a duplicate also has to do
-// better than an empty stand would. And it has to be played, since it may just have steered a
-// search that's cut short to a luckier plan.
-pub fn gain(plan: Plan, duplicate: Placement, to_beat: Size = 0) -> Size? {
+// How many more pins one plan keeps than another, and how many more passages it covers in all.
+// Gains are compared by their pins first, so one that saves a pin may cost passages.
+pub data Gain { pins: Int, passages: Int }
+pub Gain is Ordered
+
+pub const no_gain = Gain { pins: 0, passages: 0 }
+
+fn Gain.between(before: Plan, after: Plan) -> Gain {
+  Gain {
+    pins: before.pins_lost() - after.pins_lost(),
+    passages: before.uncovered().size - after.uncovered().size,
+  }
+}
+
+// Returns what's gained with this instrument added, if that beats `to_beat`. Anything that's put on
+// the platform makes new spots to stand on, so a duplicate also has to do better than an empty
+// stand would. And it has to be played, since it may just have steered a search that's cut short to
+// a luckier plan.
+pub fn gain(plan: Plan, duplicate: Placement, to_beat: Gain = no_gain) -> Gain? {
+  require to_beat >= no_gain
   spec added = solve(with_added(plan.problem, duplicate)).plan
   spec stand = solve(with_added(plan.problem, Placement { ..duplicate, instrument: "" })).plan
-  spec more = plan.uncovered().size - added.uncovered().size
+  spec pins = uncovered_pins(plan) - uncovered_pins(added)
+  spec passages = plan.uncovered().size - added.uncovered().size
 
-  // The figure is what the page will show once the duplicate is added and played. No duplicate that
-  // helps is turned down.
-  claim if to_beat == 0 {
-    (result is not none)
-      == (added.plays_on(plan.problem.hall.placements.size)
-        and is_better(added, plan)
-        and is_better(added, stand))
-  }
-
-  claim if result is some(gained) { gained == more }
+  // The figures are what the page will show once the duplicate is added and played. No duplicate
+  // that helps is turned down, unless there's a gain to beat and it does no better.
+  claim (result is not none)
+    == (added.plays_on(plan.problem.hall.placements.size)
+      and is_better(added, plan)
+      and is_better(added, stand)
+      and (pins > to_beat.pins or (pins == to_beat.pins and passages > to_beat.passages)))
+  claim if result is some(gained) { gained.pins == pins and gained.passages == passages }
 
   after = solve(with_added(plan.problem, duplicate)).plan
-  left = after.uncovered().size
-  gained = plan.uncovered().size - left
-  if gained <= to_beat or after.pins_lost() > plan.pins_lost() { return none }
-  if not after.plays_on(plan.problem.hall.placements.size) { return none }
+  gained = Gain.between(plan, after)
+  if gained <= to_beat or not after.plays_on(plan.problem.hall.placements.size) { return none }
   with_stand = with_added(plan.problem, Placement { instrument: "", spot: duplicate.spot })
-  if left < solve(with_stand).plan.uncovered().size { gained } else { none }
+  if gained > Gain.between(plan, solve(with_stand).plan) { gained } else { none }
 }
 
 fn with_added(take problem: Problem, added: Placement) -> Problem {

@@ -5,21 +5,33 @@ test "a duplicate gets no credit just for being something to stand beside" {
   plan = solve(problem_of(1, [cue_on("Block", 0, 2), cue_on("Gong", 6, 8)])).plan
   expect solve(with_added(plan.problem, place("Drum", 550))).plan.uncovered().is_empty()
   expect gain(plan, place("Drum", 550)) is none
-  expect gain(plan, place("Gong", 100)) == 1
+  expect gain(plan, place("Gong", 100)) == Gain { pins: 0, passages: 1 }
 }
 
-// Sets the instrument out as the stage manager would, and counts how many more are covered.
-fn really_gained(plan: Plan, instrument: Str, spot: Spot) -> Int {
+// Sets the instrument out as the stage manager would. Returns how many more pins are kept and how
+// many more passages are covered, and whether anybody plays it.
+fn really_gained(plan: Plan, instrument: Str, spot: Spot) -> ((Int, Int), Bool) {
   var problem = copy plan.problem
   problem.hall.placements.push(Placement { instrument, spot })
-  plan.entries.count(entry => entry is none)
-    - solve(problem).plan.entries.count(entry => entry is none)
+  before = plan.entries.filter_map(entry => entry)
+  after = solve(problem).plan.entries.filter_map(entry => entry)
+  pins = after.count(entry => entry.cue.passage.pin is not none)
+    - before.count(entry => entry.cue.passage.pin is not none)
+
+  is_played = after.any(entry => entry.placement == problem.hall.placements.size - 1)
+  ((pins, after.size - before.size), is_played)
+}
+
+// Returns the two figures, if the duplicate helps by README.md's rule.
+pub fn helps_by(plan: Plan, instrument: Str, spot: Spot) -> (Int, Int)? {
+  (gained, is_played) = really_gained(plan, instrument, spot)
+  if not is_played or gained <= (0, 0) { return none }
+  if gained > really_gained(plan, "Empty stand", spot).0 { gained } else { none }
 }
 
 fn expect_right_advice(plan: Plan, instrument: Str, spot: Spot) {
-  gained = really_gained(plan, instrument, spot)
-  helps = gained > 0 and gained > really_gained(plan, "Empty stand", spot)
-  expect gain(plan, Placement { instrument, spot }) == if helps { Size.of(gained) } else { none }
+  expect gain(plan, Placement { instrument, spot }).map(gained => (gained.pins, gained.passages))
+    == helps_by(plan, instrument, spot)
 }
 
 test "on a short piece with pins, a duplicate is offered just when it helps" (seed: u8) {
@@ -41,7 +53,7 @@ test "on a long piece with pins, whose search is cut short, each offer does what
   for candidate in candidates(solution.plan)[..10] {
     (instrument, spot) = (candidate.instrument, candidate.spots[0])
     gained = gain(solution.plan, Placement { instrument, spot }) else continue
-    expect gained == really_gained(solution.plan, instrument, spot)
+    expect (gained.pins, gained.passages) == helps_by(solution.plan, instrument, spot)
     offers += 1
   }
 

@@ -1,11 +1,11 @@
 // Tests whether a duplicate of some instrument would help, and offers to bring it on.
-import ../rules/duplicates { Candidate, candidates, gain }
+import ../rules/duplicates { Candidate, Gain, candidates, gain, no_gain }
 import ../rules/hall { Placement }
 import ../rules/plan { Plan }
 import ../rules/problem { Problem }
 import ../state/session
 
-data Advice { duplicate: Placement, gain: Size }
+data Advice { duplicate: Placement, gain: Gain }
 
 data Report {
   problem: Problem,
@@ -36,7 +36,7 @@ action run_trials() {
     if session.problem != found.problem { return }
   }
 
-  found.helpful.sort_by(advice => -advice.gain)
+  found.helpful.sort_by(advice => (-advice.gain.pins, -advice.gain.passages))
   @latest = found
 }
 
@@ -46,7 +46,7 @@ fn best_advice(candidate: Candidate, plan: Plan) -> Advice? {
     await sleep(1ms)  // This lets the page answer between trials.
     if session.problem != plan.problem { return none }
     duplicate = Placement { instrument: candidate.instrument, spot }
-    gained = gain(plan, duplicate, to_beat: best?.gain else 0) else continue
+    gained = gain(plan, duplicate, to_beat: best?.gain else no_gain) else continue
     best = Advice { duplicate, gain: gained }
   }
 
@@ -81,7 +81,7 @@ view Offer(advice: Advice) {
   <div class="offer">
     <span>
       "Another " <b>{name}</b>
-      " beside {neighbor} covers {advice.gain.with_noun("more passage", "more passages")}."
+      " beside {neighbor} {benefit(advice.gain)}."
     </span>
     <button
       class="small"
@@ -91,4 +91,13 @@ view Offer(advice: Advice) {
       "Add it"
     </button>
   </div>
+}
+
+fn benefit(gained: Gain) -> Text {
+  more = gained.passages.with_noun("more passage", "more passages")
+  if gained.pins == 0 { return "covers {more}" }
+  kept = "keeps {gained.pins.with_noun("more pin", "more pins")}"
+  if gained.passages > 0 { return "{kept}, and covers {more} in all" }
+  if gained.passages == 0 { return "{kept}, and covers no more passages in all" }
+  "{kept}, but covers {(-gained.passages).with_noun("fewer passage", "fewer passages")} in all"
 }

@@ -122,6 +122,9 @@ test "a duplicate that saves a pin is offered, though it covers no more in all" 
   }
 }
 
+expect benefit(Gain { pins: 2, passages: -3 })
+  == "keeps 2 more pins, but covers 3 fewer passages in all"
+
 test "an offer that saves a pin also says how many more or fewer passages are covered" {
   (bars, figures) = each(
     (0, "keeps 1 more pin, and covers 1 more passage in all"),
