@@ -1,9 +1,12 @@
 import test_tabs { BrowserTab, css, wait }
 import ../fixtures { open_tour, passage_on, small_tour, tour_of }
+import ../rules/duplicates { helps_by }
+import ../rules/examples { busy }
 import ../rules/floor { Spot }
 import ../rules/hall { Placement }
 import ../rules/long_pieces { long_tour }
 import ../rules/score { Passage }
+import ../rules/search { solve }
 import ../rules/tempo { TempoMap }
 import ../rules/tour { Tour }
 
@@ -135,4 +138,68 @@ test "an offer that saves a pin also says how many more or fewer passages are co
   tab = open_tour(two_pins_on_a_triangle(others))
   ask(tab)
   expect tab.texts(css(".offer span")) == ["Another Triangle beside Triangle {figures}."]
+}
+
+// Ana has no time to walk to the woodblock, twice from the snare drum and once from the cowbell.
+fn woodblock_between_two(last_pin: Size?) -> Tour {
+  tour_of(
+    ["Ana"],
+    1400,
+    [("Snare drum", 200, 300), ("Woodblock", 700, 300), ("Cowbell", 1200, 300)],
+    [1, 3].map(bar => passage_on("Snare drum", bar, bar))
+      + [2, 4].map(bar => passage_on("Woodblock", bar, bar))
+      + [
+        passage_on("Cowbell", 12, 12, pin: last_pin),
+        passage_on("Woodblock", 13, 13, pin: last_pin),
+      ],
+  )
+}
+
+test "an offer names the spot that covers most, and not the last that helps" {
+  tab = open_tour(woodblock_between_two(none))
+  ask(tab)
+  expect tab.texts(css(".offer span")) == [
+    "Another Snare drum beside Woodblock covers 2 more passages.",
+    "Another Woodblock beside Snare drum covers 2 more passages.",
+    "Another Cowbell beside Woodblock covers 1 more passage.",
+  ]
+}
+
+test "one pin counts for more than two passages, in an offer's spot and in the order" {
+  tab = open_tour(woodblock_between_two(0))
+  ask(tab)
+  expect tab.texts(css(".offer span")) == [
+    "Another Woodblock beside Cowbell keeps 1 more pin, and covers 1 more passage in all.",
+    "Another Cowbell beside Woodblock keeps 1 more pin, and covers 1 more passage in all.",
+    "Another Snare drum beside Woodblock covers 2 more passages.",
+  ]
+}
+
+// Tries every spot for every instrument, with nothing to beat. Of equals, the first comes first.
+fn best_offers(plan: Plan) -> List<Text> {
+  var all = List<((Int, Int), Text, Spot)>()
+  for candidate in candidates(plan) {
+    var found = List<((Int, Int), Text, Spot)>()
+    for spot in candidate.spots {
+      (pins, passages) = helps_by(plan, candidate.instrument, spot) else continue
+      found.push(((-pins, -passages), candidate.instrument, spot))
+    }
+
+    if found.min_by(offer => offer.0) is some(best) { all.push(best) }
+  }
+
+  all.sorted_by(offer => offer.0).map((((pins, passages), name, spot)) => {
+    neighbor = plan.problem.hall.label_near(spot) else panic("the hall has instruments")
+    "Another {name} beside {neighbor} {benefit(Gain { pins: -pins, passages: -passages })}."
+  })
+}
+
+test "on busy pieces with pins, each offer has the best spot that was tried, and the best is first" {
+  set_time_limit(120s)
+  Problem { cues, hall, limits, .. } = busy(each(0..10), 12)
+  passages = cues.map(cue => cue.passage)
+  tour = Tour("Study", TempoMap.steady(1, 60), passages, ["Ana", "Ben", "Chi"], limits, [hall])
+  tab = open_tour(tour)
+  ask(tab)
+  expect tab.texts(css(".offer span")) == best_offers(solve(tour.problem()).plan)
 }
