@@ -2,6 +2,7 @@ import test_tabs { css }
 import ../fixtures { open_tour, small_tour }
 import ../rules/examples { place }
 import ../rules/long_pieces { long_tour }
+import ../rules/pins { dense_tour, pinned_as_planned }
 import ../rules/tour { Tour }
 import ./parts { tour_with_detour }
 
@@ -27,6 +28,15 @@ test "on a piece of real length, the verdict says that the search was cut short"
     == ["127 of 180 passages covered", "This is the best found before the search was cut short."]
   expect tab.count(css(".lane .block")) == 180 and tab.count(css(".uncovered .block")) == 53
   expect tab.count(css(".moment")) == 53 and tab.count(css(".reasons li")) == 3 * 53
+}
+
+// The search loses a pin here, and then shares the pins by themselves.
+test "the verdict says that the search was cut short, when a known sharing with pins does better" {
+  set_time_limit(120s)
+  (tour, first_uncovered) = pinned_as_planned(dense_tour(91, 20, 5), 2)
+  expect first_uncovered == 2
+  expect open_tour(tour).texts(css(".verdict > *"))
+    == ["22 of 27 passages covered", "This is the best found before the search was cut short."]
 }
 
 test "a pinned passage is covered at another's cost, until it's unpinned" {
