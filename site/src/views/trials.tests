@@ -1,3 +1,4 @@
+import json
 import test_tabs { BrowserTab, css, wait }
 import ../fixtures { open_tour, passage_on, small_tour, tour_of }
 import ../rules/duplicates { helps_by }
@@ -57,6 +58,16 @@ test "advice is withdrawn when the platform changes, even partway through the tr
   tab.press_in(css("[aria-label=Gong]"), "left")
   wait(1s)
   expect tab.count(css(".offer")) == 0 and tab.is_enabled(question)
+}
+
+test "an offer isn't taken if another tab has changed the piece, and the news is late" {
+  tab = open_tour(small_tour())
+  ask(tab)
+  var newer = small_tour()
+  newer.add_player()
+  tab.store(:local, "tour", json.encode(newer), is_heard: false)
+  tab.click("Add another Drum")
+  expect tab.is_visible("Every passage is covered") and tab.count(css(".instrument")) == 4
 }
 
 test "a duplicate that helps on a piece of a hundred bars is offered" {
