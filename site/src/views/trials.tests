@@ -70,6 +70,30 @@ test "an offer isn't taken if another tab has changed the piece, and the news is
   expect tab.is_visible("Every passage is covered") and tab.count(css(".instrument")) == 4
 }
 
+type LateEdit = title | other_hall | passage | pin | tempo | pace | move | tonight
+
+test "after any edit in another tab, an offer is taken just if it's still about the same night" {
+  set_time_limit(120s)
+  tab = open_tour(small_tour())
+  ask(tab)
+  var newer = small_tour()
+  late = each(LateEdit.all)
+  match late {
+    :title => newer.title = "Second thoughts"
+    :other_hall => newer.halls.push(copy newer.hall())
+    :passage => newer.delete_passage(5)
+    :pin => newer.pin(5, 0)
+    :tempo => newer.tempo = TempoMap.steady(4, 20)
+    :pace => newer.limits.pace = 500
+    :move => newer.hall().move(3, 300, 400)
+    :tonight => newer.add_hall()
+  }
+
+  tab.store(:local, "tour", json.encode(newer), is_heard: false)
+  tab.click("Add another Drum")
+  expect tab.count(css("[aria-label='Drum 2']")) == if late is :title | :other_hall { 1 } else { 0 }
+}
+
 test "a duplicate that helps on a piece of a hundred bars is offered" {
   set_time_limit(120s)
   tab = open_tour(long_tour(0, 100))
