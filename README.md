@@ -27,7 +27,7 @@ The first visit shows an invented piece, with three players and three halls. **N
 - A pinned passage never goes to anyone else, and comes before all that aren't pinned. If two pins clash, one is uncovered. Pins hold in every hall, and duplicates belong to one. Removing a player releases their pins.
 - Two tabs share one piece. If the other has changed a passage since its form was opened here, the form says so, and replaces it only at a second save.
 - An instrument leaves every hall with its last passage. If that passage is given a new instrument instead, as when a name is corrected, the new one takes its places.
-- A duplicate helps just when somebody plays it once it's added, and the plan is better than without it and than with an empty stand in its place, which would also give the players new spots to stand on. Better means fewer pins uncovered, or as many pins and fewer passages uncovered. Each instrument's spot is chosen, and the offers are ordered, the same way. An offer that saves pins gives both figures, since it may cover fewer passages in all.
+- A duplicate helps just when somebody plays it once it's added, and the plan is better than without it and than with an empty stand in its place, which would also give the players new spots to stand on. Better means fewer pins uncovered, or as many pins and fewer passages uncovered. Each instrument's spot is chosen, and the offers are ordered, the same way. An offer that saves pins gives both figures, since it may cover fewer passages in all. Offers are withdrawn when tonight's setup changes, in any tab.
 - A duplicate is numbered, as in "Triangle 2", and skips a number that's already another instrument's name.
 
 ## How far the search goes

@@ -53,6 +53,14 @@ fn best_advice(candidate: Candidate, plan: Plan) -> Advice? {
   best
 }
 
+// Late news from another tab may withdraw the offer.
+fn bring_on(duplicate: Placement) {
+  session.catch_up()
+  if @report is not none {
+    session.change(tour => tour.hall().placements.push(duplicate))
+  }
+}
+
 pub view Trials() {
   <div class="trials" aria-live="polite" tabindex="-1">
     if @report is some(report) {
@@ -83,11 +91,7 @@ view Offer(advice: Advice) {
       "Another " <b>{name}</b>
       " beside {neighbor} {benefit(advice.gain)}."
     </span>
-    <button
-      class="small"
-      aria-label="Add another {name}"
-      on.click={session.change(tour => tour.hall().placements.push(advice.duplicate))}
-    >
+    <button class="small" aria-label="Add another {name}" on.click={bring_on(advice.duplicate)}>
       "Add it"
     </button>
   </div>
