@@ -1,6 +1,6 @@
 import json
 import test_tabs { BrowserTab, css, open_tab }
-import ../fixtures { open_tour, small_tour }
+import ../fixtures { open_tour, passage_on, small_tour, tour_of }
 import ../rules/score { Passage }
 import ../rules/tour { Tour }
 
@@ -145,8 +145,8 @@ fn edited_elsewhere(other: OtherEdit) -> Tour {
   tour
 }
 
-fn saved_passages(tab: BrowserTab) -> List<Passage> {
-  json.decode<Tour>(tab.stored(:local, "tour") else panic("it was stored")).passages
+fn saved_tour(tab: BrowserTab) -> Tour {
+  json.decode<Tour>(tab.stored(:local, "tour") else panic("it was stored"))
 }
 
 test "no step here loses a passage as another tab saved it, however late the news comes" {
@@ -165,7 +165,7 @@ test "no step here loses a passage as another tab saved it, however late the new
   tab.store(:local, "tour", json.encode(theirs), is_heard: has_form and each(true, false))
   tab.click(if has_form { "Save passage" } else { step })
   for passage in theirs.passages.filter(passage => not small_tour().passages.has(passage)) {
-    expect saved_passages(tab).has(passage)
+    expect saved_tour(tab).passages.has(passage)
   }
 }
 
@@ -175,6 +175,30 @@ test "an instrument stays where it was put when its name is corrected" {
   tab.type("Instrument name", "Big bells")
   tab.click("Save passage")
   expect tab.attribute(css("[aria-label='Big bells']"), "transform") == "translate(1000 200)"
+}
+
+// The second hall has a duplicate.
+fn tour_with_brake_drum(name: Str) -> Tour {
+  passages = [passage_on(name, 1, 1), passage_on(name, 5, 5, pin: 1)]
+  var tour = tour_of(["Ana", "Ben"], 1400, [(name, 200, 300)], passages)
+  tour.add_hall()
+  tour.hall().set_out(name)
+  tour
+}
+
+test "an instrument's capitals are corrected in every passage and hall, as one step to undo" {
+  tab = open_tour(tour_with_brake_drum("brake Drum"))
+  tab.click("Edit brake Drum, bar 1")
+  tab.type("Instrument name", "Brake drum")
+  tab.click("Save passage")
+  expect cells(tab, 1) == ["Brake drum", "Brake drum"]
+  expect saved_tour(tab) == tour_with_brake_drum("Brake drum")
+  expect tab.count(css(".instrument[aria-label='Brake drum 2']")) == 1
+
+  enter(tab, "BRAKE DRUM", "9")
+  expect cells(tab, 1) == ["Brake drum", "Brake drum", "Brake drum"]
+  for _ in 0..2 { tab.click("Undo") }
+  expect saved_tour(tab) == tour_with_brake_drum("brake Drum") and tab.is_disabled("Undo")
 }
 
 test "a stray click beside the form doesn't throw away what was typed, but Escape does" {
