@@ -1,6 +1,7 @@
 import json
 import test_tabs { BrowserTab, css, open_tab }
 import ../fixtures { open_tour, passage_on, small_tour, tour_of }
+import ../rules/examples { place }
 import ../rules/score { Passage }
 import ../rules/tour { Tour }
 
@@ -199,6 +200,46 @@ test "an instrument's capitals are corrected in every passage and hall, as one s
   expect cells(tab, 1) == ["Brake drum", "Brake drum", "Brake drum"]
   for _ in 0..2 { tab.click("Undo") }
   expect saved_tour(tab) == tour_with_brake_drum("brake Drum") and tab.is_disabled("Undo")
+}
+
+// Each hall also has a cowbell that nobody plays, as a piece from a file may. Without the spots
+// beside it, Ana would have no time for her first walk.
+fn tour_with_names(names: [Str]) -> Tour {
+  var tour = tour_of(
+    ["Ana"],
+    1400,
+    [(names[0], 200, 300), ("Cowbell", 380, 300), (names[1], 500, 300), (names[2], 1200, 300)],
+    [
+      passage_on(names[0], 1, 1),
+      passage_on(names[1], 3, 3, pin: 0),
+      passage_on(names[2], 9, 9),
+      passage_on(names[0], 20, 20),
+    ],
+  )
+
+  tour.add_hall()
+  tour.hall().placements.insert(0, place(names[0], 900))
+  tour
+}
+
+test "other capitals for a passage's own instrument change its name and nothing else" {
+  set_time_limit(120s)
+  names = ["brake Drum", "Snare drum", "éCLAIR tin"]
+  (edited, typed, saved) = each(
+    (0, "Brake drum", "Brake drum"),
+    (0, " BRAKE DRUM ", "BRAKE DRUM"),
+    (0, "brake Drum", "brake Drum"),
+    (1, "snare DRUM", "Snare drum"),
+    (2, "Éclair tin", "Éclair tin"),
+  )
+
+  tab = open_tour(tour_with_names(names))
+  tab.click("Edit {names[edited]}, bar {[1, 3, 9][edited]}")
+  tab.type("Instrument name", typed)
+  tab.click("Save passage")
+  corrected = names.map(name => if name == names[edited] { saved } else { name })
+  expect saved_tour(tab) == tour_with_names(corrected)
+  expect cells(tab, 5) == ["Ana", "Ana (pinned)", "Ana", "Ana"]
 }
 
 test "a stray click beside the form doesn't throw away what was typed, but Escape does" {
