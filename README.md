@@ -27,6 +27,8 @@ The first visit shows an invented piece, with three players and three halls. **N
 - A pinned passage never goes to anyone else, and comes before all that aren't pinned. If two pins clash, one is uncovered. Pins hold in every hall, and duplicates belong to one. Removing a player releases their pins.
 - Two tabs share one piece. If the other has changed a passage since its form was opened here, the form says so, and replaces it only at a second save.
 - An instrument leaves every hall with its last passage. If that passage is given a new instrument instead, as when a name is corrected, the new one takes its places.
+- Saving a passage with its own instrument in other capitals respells that instrument in every passage and hall, as one step to undo, and changes no bar, pin, place or assignment. A new passage, or one that's moved to another instrument, takes the known spelling, and the catalog's names keep theirs.
+- A piece from a file may have instruments that nobody plays. They leave when a passage is added, deleted, or changed in more than its capitals.
 - A duplicate helps just when somebody plays it once it's added, and the plan is better than without it and than with an empty stand in its place, which would also give the players new spots to stand on. Better means fewer pins uncovered, or as many pins and fewer passages uncovered. Each instrument's spot is chosen, and the offers are ordered, the same way. An offer that saves pins gives both figures, since it may cover fewer passages in all. Offers are withdrawn when tonight's setup changes, in any tab.
 - A duplicate is numbered, as in "Triangle 2", and skips a number that's already another instrument's name.
 
@@ -59,7 +61,8 @@ A duplicate is tried at one free spot beside each instrument that's played near 
 **Pins and edits** ([tour.stet](site/src/rules/tour.stet))
 
 - Every pin names a player who exists, and no two passages have the same id.
-- Adding, renaming or removing a player leaves everyone else's pins with the same person. Pinning, saving or deleting a passage changes no other passage, and no other edit changes a passage or a player. Undo, New and Open replace the whole piece. That the forms pass on the right passage and player is only tested.
+- Adding, renaming or removing a player leaves everyone else's pins with the same person. Pinning, saving or deleting a passage changes no other passage, apart from respelling its instrument, and no other edit changes a passage or a player. Undo, New and Open replace the whole piece. That the forms pass on the right passage and player is only tested.
+- A save that only corrects capitals gives that instrument its new spelling in every passage and hall, and changes no bar, pin or place. Which saves count as corrections, which spelling they get, and that the sharing stays the same are only tested.
 
 **Any plan** ([promises.stet](site/src/rules/promises.stet)). The search only proposes one, and [plan.stet](site/src/rules/plan.stet) checks each entry as it goes in. It's proved that a plan which passes those checks keeps these promises:
 
@@ -95,13 +98,14 @@ The proofs stop at these values, and say nothing of what a view draws. They're a
 
 ## What's only tested
 
-- That the search covers as much as can be covered whenever it says so. On generated pieces of up to eight passages and one to four players, it's compared with a try-everything [model](site/src/rules/model.tests) that shares none of its code. On longer ones it's only compared with itself, given more time.
+- That the search covers as much as can be covered whenever it says so. On generated pieces of up to eight passages and one to four players, it's compared with a try-everything [model](site/src/rules/model.tests) that shares none of its code. On longer ones it's only compared with itself: given more time, or before part of its plan was pinned.
 - That no pin is lost when all of them could be kept. The proof only says that another pin is in the way, from the spot and the hand that the search gave it.
 - What the parts print. Every line's instrument, sticks, walk, change and spare time, and when a free hand changes, is [read back](site/src/views/parts_read_back.tests) for pieces of 120 and 180 passages. After a detour, the spare time is only checked not to be too much, apart from two cases that were worked out by hand.
 - That no needless stick change is shown, and that the moving figures keep to the pace and hold the right sticks.
 - That the check for a stop passes a part just when the model can place its changes.
 - That each hall has just the piece's instruments, and keeps its layout through edits to the passages.
-- The reasons for impossible moments, which duplicates are tried, and that no two instruments have the same label.
+- Which duplicates are tried, that each offer has the best spot that was tried, and the offers' order and wording.
+- The reasons for impossible moments, and that no two instruments have the same label.
 - The rest of what the page draws, the forms, dragging, undo, saving, and two tabs at once.
 
 ## The code

@@ -30,7 +30,18 @@ pub fn Hall.move(edit self, placement: Size, x: Int, y: Int) {
   @placements[placement].spot = @spot_near(x, y)
 }
 
+pub spec fn Hall.is_renamed(self, before: Hall, from: Str, to: Str) -> Bool {
+  (@name, @width, @depth) == (before.name, before.width, before.depth)
+    and @placements.size == before.placements.size
+    and every i, was in before.placements {
+      @placements[i]
+        == if was.instrument == from { Placement { ..was, instrument: to } } else { was }
+    }
+}
+
 pub fn Hall.rename(edit self, from: Str, to: Str) {
+  claim @is_renamed(old self, from, to)
+
   for edit placement in @placements {
     if placement.instrument == from { placement.instrument = to }
   }

@@ -24,9 +24,15 @@ pub type Tour {
 } where 1 <= players.size <= max_players and tonight < halls.size
   claim pins_name_players(@passages, @players.size) and have_their_own_ids(@passages)
   // No edit touches a passage or a player, apart from these, which each say just what they change.
-  claim every method except [hall, pin, save_passage, delete_passage, remove_player] {
-    @passages == old @passages
-  }
+  claim every method except [
+    hall,
+    pin,
+    enter_passage,
+    respell,
+    save_passage,
+    delete_passage,
+    remove_player,
+  ] { @passages == old @passages }
   claim every method except [hall, add_player, rename_player, remove_player] {
     @players == old @players
   }
@@ -145,12 +151,74 @@ pub fn Tour.instrument_names(self) -> List<Text> {
   names
 }
 
-// This keeps "snare drum" from becoming a second instrument beside "Snare drum".
-pub fn Tour.spelling_of(self, typed: Str) -> Text {
-  name = unicode.trim(typed)
-  known =
-    @instrument_names().first_where(other => unicode.name_key(other) == unicode.name_key(name))
-  known else name
+fn is_same_name(a: Str, b: Str) -> Bool { unicode.name_key(a) == unicode.name_key(b) }
+
+// Returns the instrument that this passage has now, if what was typed is that in any capitals.
+fn Tour.own_instrument(self, typed: Passage) -> Text? {
+  instrument = (try @passages.first_where(passage => passage.id == typed.id)).instrument
+  if is_same_name(instrument, typed.instrument) { instrument } else { none }
+}
+
+// This keeps "snare drum" from becoming a second instrument beside "Snare drum". A passage's own
+// instrument can be given other capitals, unless it's in the catalog.
+fn Tour.spelling_for(self, typed: Passage) -> Text {
+  own = @own_instrument(typed)
+  if own == typed.instrument { return typed.instrument }
+  names = if own is none {
+    @instrument_names()
+  } else {
+    catalog.instruments.map(known => known.name)
+  }
+
+  names.first_where(name => is_same_name(name, typed.instrument)) else typed.instrument
+}
+
+// Saves a passage whose instrument is spelled as it was typed.
+pub fn Tour.enter_passage(edit self, typed: Passage) {
+  require (typed.pin else 0) < @players.size
+  spec own = old @own_instrument(typed)
+  spec spelling = old @spelling_for(typed)
+  spec is_correction = own is not none and not old @calls_for(spelling)
+  claim @passages.has(Passage { ..typed, instrument: spelling })
+  claim every was in old @passages {
+    instrument = if is_correction and was.instrument == own { spelling } else { was.instrument }
+    was.id == typed.id or @passages.has(Passage { ..was, instrument })
+  }
+
+  // If only the capitals were changed, then only they change.
+  claim if is_correction
+      and own is some(name)
+      and (old @passages).has(Passage { ..typed, instrument: name }) {
+    @is_respelled(old self, name, spelling)
+  }
+
+  passage = Passage { ..typed, instrument: @spelling_for(typed) }
+  if @own_instrument(typed) is some(name) and not @calls_for(passage.instrument) {
+    @respell(name, passage.instrument)
+  }
+
+  // Saving would also clear the halls of any instruments that a file left there unplayed.
+  if not @passages.has(passage) { @save_passage(passage) }
+}
+
+fn Tour.respell(edit self, from: Str, to: Str) {
+  claim @is_respelled(old self, from, to)
+
+  for edit passage in @passages {
+    if passage.instrument == from { passage.instrument = to }
+  }
+
+  for edit hall in @halls { hall.rename(from, to) }
+}
+
+// One instrument has a new name in every passage and hall, and all else is as it was.
+spec fn Tour.is_respelled(self, before: Tour, from: Str, to: Str) -> Bool {
+  (@tempo, @limits, @tonight) == (before.tempo, before.limits, before.tonight)
+    and (@passages.size, @halls.size) == (before.passages.size, before.halls.size)
+    and (every i, was in before.passages {
+      @passages[i] == if was.instrument == from { Passage { ..was, instrument: to } } else { was }
+    })
+    and every i, was in before.halls { @halls[i].is_renamed(was, from, to) }
 }
 
 pub fn Tour.unused_id(self) -> Int {

@@ -64,6 +64,32 @@ test "a piece with a repeated id, or a new one with a pin to nobody, isn't read"
   expect read_back(`"pin":2`, `"pin":3`, false) is none
 }
 
+// The piece's passages are on these instruments, and one is saved with this name. A position past
+// the last is a new passage.
+fn names_after(names: [Str], edited: Int, typed: Str) -> List<Text> {
+  var tour = Tour.blank()
+  for id, instrument in names { tour.save_passage(Passage { ..gong(id), instrument }) }
+  tour.enter_passage(Passage { ..gong(edited), last_bar: 2, instrument: typed })
+  used = tour.passages.map(passage => passage.instrument)
+  expect tour.passages[edited].last_bar == 2
+  expect Set<Text>.of(tour.hall().placements.map(placed => placed.instrument)) == Set<Text>.of(used)
+  used
+}
+
+test names_after {
+  ["anvil", "saw", "anvil"], 0, "Anvil" => ["Anvil", "saw", "Anvil"]
+  ["anvil", "saw"], 2, "Anvil"          => ["anvil", "saw", "anvil"]
+  ["anvil", "saw"], 1, "Anvil"          => ["anvil", "anvil"]
+  ["anvil", "anvil"], 0, "Anvils"       => ["Anvils", "anvil"]
+  ["anvil", "saw"], 1, "GONG"           => ["anvil", "Gong"]
+  ["Gong", "Gong"], 0, "GONG"           => ["Gong", "Gong"]
+
+  // Only a file can have a catalog's name in other capitals, or two spellings of one name.
+  ["gong", "gong"], 0, "gong"           => ["gong", "gong"]
+  ["gong", "gong"], 0, "GONG"           => ["Gong", "Gong"]
+  ["saw", "saw", "Saw"], 0, "Saw"       => ["Saw", "saw", "Saw"]
+}
+
 type Name = gong | bell | tom
 type Slot = Int where 0 <= it <= 3
 type Edit = save(Slot, Name) | delete(Slot) | duplicate(Slot) | nudge(Slot, u8) | add_hall

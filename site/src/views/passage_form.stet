@@ -1,5 +1,6 @@
 // The dialog in which a passage is entered or changed.
 import text_search
+import unicode
 import widgets/combobox { Combobox }
 import widgets/dialog { AlertDialog }
 import ../rules/catalog
@@ -65,7 +66,7 @@ pub fn open(passage: Passage) {
 }
 
 fn Draft.passage(self, tour: Tour) -> Passage {
-  instrument = tour.spelling_of(@instrument)
+  instrument = unicode.trim(@instrument)
   if instrument.is_empty() { fail Mistake { message: "Name the instrument." } }
   first_bar = @first_bar else fail Mistake { message: "Give the passage’s first bar." }
   (first_beat, last_bar) = (@first_beat else 1, @last_bar else first_bar)
@@ -126,7 +127,7 @@ fn save() {
     return
   }
 
-  session.change(tour => tour.save_passage(passage))
+  session.change(tour => tour.enter_passage(passage))
   @is_open = false
 }
 
