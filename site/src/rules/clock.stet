@@ -83,11 +83,6 @@ pub fn Clock.measure(self, bar: Bar) -> Measure {
   }
 
   proof starts_on_time(self, bar)
-  prove every beats in 0..=@measures[bar - 1].beats() {
-    @measures[bar - 1].tempos[..beats].sum(beat_length) == time_into(@tempo, bar, beats)
-  } by {
-    adds_up(@measures[bar - 1], @tempo, bar, beats)
-  }
 
   @measures[bar - 1]
 }
@@ -96,17 +91,7 @@ proof fn starts_on_time(clock: Clock, bar: Bar) {
   require bar <= clock.measures.size
   claim clock.measures[bar - 1].start == bar_line(clock.tempo, bar)
 
-  if bar > 1 {
-    starts_on_time(clock, bar - 1)
-    adds_up(clock.measures[bar - 2], clock.tempo, bar - 1, clock.tempo.beats_in(bar - 1))
-  }
-}
-
-proof fn adds_up(measure: Measure, tempo: TempoMap, bar: Bar, beats: Size) {
-  require measure.follows(tempo, bar) and beats <= measure.beats()
-  claim measure.tempos[..beats].sum(beat_length) == time_into(tempo, bar, beats)
-
-  if beats > 0 { adds_up(measure, tempo, bar, beats - 1) }
+  if bar > 1 { starts_on_time(clock, bar - 1) }
 }
 
 pub fn Clock.length(self) -> Int { @measures[@measures.size - 1].end() }

@@ -55,7 +55,6 @@ pub proof fn every_passage_is_shown(tour: Tour, plan: Plan, shown: Shown, passag
 
   if plan.problem.cues.find_where(cue => cue.passage == passage) is some(cue) {
     player = plan.entries[cue]?.player
-    prove plan.cues_of(player).has(cue)
     if plan.cues_of(player).find(cue) is some(line) { lines_are_cues(plan, shown, player, line) }
   }
 }
