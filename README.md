@@ -28,7 +28,7 @@ The first visit shows an invented piece, with three players and three halls. **N
 - Two tabs share one piece. If the other has changed a passage since its form was opened here, the form says so, and replaces it only at a second save.
 - An instrument leaves every hall with its last passage. If that passage is given a new instrument instead, as when a name is corrected, the new one takes its places.
 - Saving a passage with its own instrument in other capitals respells that instrument in every passage and hall, as one step to undo, and changes no bar, pin, place or assignment. A new passage, or one that's moved to another instrument, takes the known spelling, and the catalog's names keep theirs.
-- A piece from a file may have instruments that nobody plays. They leave when a passage is added, deleted, or changed in more than its capitals.
+- A piece from a file may have instruments that nobody plays. They leave when a passage is added, deleted, or changed in more than its capitals. If a file has one name in two spellings, those are two instruments, and typing the other's moves just that passage.
 - A duplicate helps just when somebody plays it once it's added, and the plan is better than without it and than with an empty stand in its place, which would also give the players new spots to stand on. Better means fewer pins uncovered, or as many pins and fewer passages uncovered. Each instrument's spot is chosen, and the offers are ordered, the same way. An offer that saves pins gives both figures, since it may cover fewer passages in all. Offers are withdrawn when tonight's setup changes, in any tab.
 - A duplicate is numbered, as in "Triangle 2", and skips a number that's already another instrument's name.
 

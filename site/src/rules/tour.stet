@@ -180,6 +180,10 @@ pub fn Tour.enter_passage(edit self, typed: Passage) {
   spec spelling = old @spelling_for(typed)
   spec is_correction = own is not none and not old @calls_for(spelling)
   claim @passages.has(Passage { ..typed, instrument: spelling })
+  claim every now in @passages {
+    now.id == typed.id or (old @passages).any(was => was.id == now.id)
+  }
+
   claim every was in old @passages {
     instrument = if is_correction and was.instrument == own { spelling } else { was.instrument }
     was.id == typed.id or @passages.has(Passage { ..was, instrument })
