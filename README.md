@@ -32,6 +32,17 @@ The first visit shows an invented piece, with three players and three halls. **N
 - A duplicate helps just when somebody plays it once it's added, and the plan is better than without it and than with an empty stand in its place, which would also give the players new spots to stand on. Better means fewer pins uncovered, or as many pins and fewer passages uncovered. Each instrument's spot is chosen, and the offers are ordered, the same way. An offer that saves pins gives both figures, since it may cover fewer passages in all. Offers are withdrawn when tonight's setup changes, in any tab.
 - A duplicate is numbered, as in "Triangle 2", and skips a number that's already another instrument's name.
 
+## Learned parts
+
+- **Keep these parts** records who plays each passage tonight, in place of any earlier record, and moves and drops nothing in that hall. An uncovered passage is learned by nobody. **Forget the learned parts** clears the record. Each is one step to undo. The record holds in every hall, and is saved and downloaded with the piece.
+- With a record, the search prefers fewer pins uncovered, then fewer learned passages uncovered, then fewer given to another player, then fewer uncovered in all, and then what it prefers without one. "No other sharing does better with these learned parts" means that the first four are certain.
+- Nobody loses a learned passage unless a pin, another learned passage or a missing instrument is in their way.
+- A change is a passage whose player differs from the record, counting nobody as a player. Another hand, spot or duplicate isn't one. The changes are listed in playing order and marked on the timeline, and one that's moved or dropped says what stops its learner.
+- A printed part marks a line that its player didn't learn as "New tonight", and has "Not tonight" in the place of one that they learned and don't play.
+- A passage keeps its learner through any edit or pin. A new one is learned by nobody, and a deleted one leaves the record. Removing a player leaves their passages learned by nobody.
+- Trials keep to the learned parts, and a duplicate helps by the same test. Of an instrument's spots that gain as much, the one with the fewest changes is offered.
+- The **Tour** tab gives each hall's passages covered, and whether its search was cut short. With a record, it adds the changes, and how many passages sharing afresh would cover.
+
 ## How far the search goes
 
 The search has a fixed budget, so that the page stays quick, and **on a piece of real length it's usually cut short.** The plan still keeps every other rule, but a better one may exist, and the page says so.
