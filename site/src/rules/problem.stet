@@ -37,14 +37,31 @@ pub fn Cue.new(passage: Passage, clock: Clock) -> Cue {
 pub fn Cue.overlaps(self, other: Cue) -> Bool { @start < other.end and other.start < @end }
 pub fn Cue.is_sounding(self, time: Int) -> Bool { @start <= time < @end }
 
-pub data Problem { cues: List<Cue>, hall: Hall, players: Size, limits: Limits }
-  where every i in 1..cues.size { cues[i - 1].start <= cues[i].start }
+// Who learned a passage. The rest says how it was played when the parts were kept. That binds
+// nobody, but a search that's cut short might not find it again.
+pub data Lesson is Json { player: Size, placement: Size, spot: Spot, grip: Grip }
+
+// The learned parts, by each passage's id.
+pub type Learned = Map<Int, Lesson>
+
+pub data Problem {
+  cues: List<Cue>,
+  hall: Hall,
+  players: Size,
+  limits: Limits,
+  learned: Learned? = none,
+} where every i in 1..cues.size { cues[i - 1].start <= cues[i].start }
+
+pub fn Problem.lesson(self, cue: Size) -> Lesson? { (try @learned).get(@cues[cue].passage.id) }
+pub fn Problem.learner(self, cue: Size) -> Size? { @lesson(cue)?.player }
 
 pub table Grip | hands: Int | label: Str {
   right        | 1          | "right hand"
   left         | 1          | "left hand"
   both         | 2          | "both hands"
 }
+
+pub Grip is Json
 
 pub fn Grip.shares_a_hand(self, other: Grip) -> Bool {
   self == other or self == :both or other == :both

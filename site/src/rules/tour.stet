@@ -4,15 +4,16 @@ import unicode
 import ./catalog
 import ./clock { Clock }
 import ./hall { Hall }
-import ./problem { Cue, Limits, Problem }
+import ./plan { Plan }
+import ./problem { Cue, Entry, Learned, Lesson, Limits, Problem }
 import ./score { Passage }
 import ./tempo { Bar, TempoMap }
 
 // Each player has a color, and more than this would be hard to tell apart.
 pub const max_players = 8
 
-// `tonight` is the position of the hall that's being planned. A pin is a position among the
-// players, so only this file may change those or the passages.
+// `tonight` is the position of the hall that's being planned. A pin or a learner is a position
+// among the players, so only this file may change those, the passages or the learned parts.
 pub type Tour {
   pub title: Text,
   pub tempo: TempoMap,
@@ -21,8 +22,10 @@ pub type Tour {
   pub limits: Limits,
   pub halls: List<Hall>,
   pub tonight: Size = 0,
+  pub readonly learned: Learned? = none,
 } where 1 <= players.size <= max_players and tonight < halls.size
   claim pins_name_players(@passages, @players.size) and have_their_own_ids(@passages)
+  claim is_about(@learned, @passages, @players.size)
   // No edit touches a passage or a player, apart from these, which each say just what they change.
   claim every method except [
     hall,
@@ -35,6 +38,10 @@ pub type Tour {
   ] { @passages == old @passages }
   claim every method except [hall, add_player, rename_player, remove_player] {
     @players == old @players
+  }
+  // A passage keeps its learner through any other edit, and a new one has none.
+  claim every method except [hall, keep_parts, forget_parts, delete_passage, remove_player] {
+    @learned == old @learned
   }
 
 pub Tour is Json {
@@ -75,6 +82,12 @@ fn have_their_own_ids(passages: [Passage]) -> Bool {
   }
 }
 
+// The record names only these passages and players, so a new passage can't inherit a learner.
+fn is_about(learned: Learned?, passages: [Passage], players: Size) -> Bool {
+  lessons = learned else return true
+  lessons.all((id, lesson) => lesson.player < players and passages.any(passage => passage.id == id))
+}
+
 pub fn Tour.new(
   title: Str,
   tempo: TempoMap,
@@ -110,10 +123,10 @@ pub fn Tour.problem(self) -> Problem {
   claim have_their_own_ids(result.cues.map(cue => cue.passage))
   claim every cue in result.cues { cue.follows(@tempo) }
   claim result.hall == @halls[@tonight] and result.players == @players.size
-  claim result.limits == @limits
+  claim result.limits == @limits and result.learned == @learned
 
   cues = cues_in_order(@passages, @clock())
-  Problem { cues, hall: @hall(), players: @players.size, limits: @limits }
+  Problem { cues, hall: @hall(), players: @players.size, limits: @limits, learned: @learned }
 }
 
 fn cues_in_order(passages: [Passage], clock: Clock) -> List<Cue> {
@@ -135,6 +148,29 @@ pub fn Tour.pin(edit self, id: Int, player: Size?) {
   for edit passage in @passages {
     if passage.id == id { passage.pin = player }
   }
+}
+
+pub spec fn Tour.learner(self, id: Int) -> Size? { (try @learned).get(id)?.player }
+
+// Records who plays each passage in tonight's plan, in place of any earlier record.
+pub fn Tour.keep_parts(edit self, plan: Plan) {
+  require plan.problem == @problem()
+  claim @learned is not none
+  claim every i, cue in plan.problem.cues { @learner(cue.passage.id) == plan.entries[i]?.player }
+
+  var lessons = Learned()
+  for held in plan.entries {
+    Entry { cue, player, placement, spot, grip } = held else continue
+    lessons[cue.passage.id] = Lesson { player, placement, spot, grip }
+  }
+
+  @learned = lessons
+}
+
+pub fn Tour.forget_parts(edit self) {
+  claim @learned is none
+
+  @learned = none
 }
 
 // Returns the instruments that the tour uses, and then the rest of the catalog's.
@@ -264,8 +300,13 @@ fn Tour.needed_only_by(self, id: Int) -> Text? {
 
 pub fn Tour.delete_passage(edit self, id: Int) {
   claim @passages == (old @passages).filter(passage => passage.id != id)
+  claim (@learned is none) == (old @learned is none)
+  claim every other: Int {
+    @learner(other) == if other == id { none } else { old @learner(other) }
+  }
 
   @passages.retain(passage => passage.id != id)
+  if edit @learned is some(lessons) { lessons.swap_remove(id) }
   @clear_unused_instruments()
 }
 
@@ -297,14 +338,21 @@ pub fn Tour.rename_player(edit self, player: Size, name: Str) {
   @players[player] = name
 }
 
-// The player's pins are released, and everyone else's stay with the same person.
+// The player's pins are released, and their passages are learned by nobody. Everyone else's stay
+// with the same person.
 pub fn Tour.remove_player(edit self, player: Size) {
   claim @players == (old @players)[..player] + (old @players)[player + 1..]
   claim @passages.size == old @passages.size and every i, was in old @passages {
     pin = @passages[i].pin
     @passages[i] == Passage { ..was, pin }
-      and pinned_name(pin, @players)
-        == if was.pin == player { none } else { pinned_name(was.pin, old @players) }
+      and name_of(pin, @players)
+        == if was.pin == player { none } else { name_of(was.pin, old @players) }
+  }
+
+  claim (@learned is none) == (old @learned is none)
+  claim every id: Int {
+    was = old @learner(id)
+    name_of(@learner(id), @players) == if was == player { none } else { name_of(was, old @players) }
   }
 
   _ = @players.remove(player)
@@ -312,9 +360,16 @@ pub fn Tour.remove_player(edit self, player: Size) {
     pinned = passage.pin else continue
     if pinned == player { passage.pin = none } else if pinned > player { passage.pin = pinned - 1 }
   }
+
+  if edit @learned is some(lessons) {
+    lessons.retain((_, lesson) => lesson.player != player)
+    for _, edit lesson in lessons {
+      if lesson.player > player { lesson.player -= 1 }
+    }
+  }
 }
 
-spec fn pinned_name(pin: Size?, players: [Text]) -> Text? { players.get(try pin) }
+spec fn name_of(player: Size?, players: [Text]) -> Text? { players.get(try player) }
 
 // The new hall starts as a copy of tonight's, and takes its place on the screen.
 pub fn Tour.add_hall(edit self) {

@@ -1,5 +1,6 @@
 import json
 import ./floor { Spot }
+import ./search { solve }
 import ./tempo { Beat, Mark }
 
 fn gong(id: Int, pin: Size? = none) -> Passage {
@@ -125,4 +126,62 @@ test "each hall has just the piece's instruments, and loses a spot only when the
     if change is :nudge(_, _) or used.size < had.size { continue }
     for i, spots in layouts(before) { expect layouts(tour)[i][..spots.size] == spots }
   }
+}
+
+// Each of three players learned one passage, and nobody could play the fourth.
+fn three_learned() -> Tour {
+  var tour = Tour.blank()
+  for player in 0..3 {
+    bar = 1 + 4 * player
+    tour.save_passage(Passage { ..gong(player + 1, pin: player), first_bar: bar, last_bar: bar })
+  }
+
+  tour.save_passage(gong(4))
+  tour.keep_parts(solve(tour.problem()).plan)
+  for id in 1..=3 { tour.pin(id, none) }
+  tour
+}
+
+fn learners(tour: Tour) -> List<Text> {
+  tour.passages.map(passage => {
+    (tour.learned else panic("there's a record")).get(passage.id)
+        .map(lesson => tour.players[lesson.player])
+      else "nobody"
+  })
+}
+
+test "a passage keeps its learner through an edit and a pin, but not if it's entered again" {
+  var tour = three_learned()
+  tour.enter_passage(Passage { ..gong(2, pin: 0), instrument: "Saw", last_bar: 7 })
+  expect learners(tour) == ["Player 1", "Player 2", "Player 3", "nobody"]
+  for id in [3, 4] { tour.delete_passage(id) }
+  expect tour.unused_id() == 3
+  tour.enter_passage(gong(3))
+  expect learners(tour) == ["Player 1", "Player 2", "nobody"]
+}
+
+fn learners_without(player: Size) -> List<Text> {
+  var tour = three_learned()
+  tour.remove_player(player)
+  learners(tour)
+}
+
+test learners_without {
+  0 => ["nobody", "Player 2", "Player 3", "nobody"]
+  1 => ["Player 1", "nobody", "Player 3", "nobody"]
+  2 => ["Player 1", "Player 2", "nobody", "nobody"]
+}
+
+test "the record is saved with the piece, and isn't read if it names a missing player or passage" {
+  text = json.encode(three_learned())
+  expect json.try_decode<Tour>(text) == three_learned()
+  expect json.try_decode<Tour>(text.replace(`"player":2`, `"player":3`)) is none
+  expect json.try_decode<Tour>(text.replace(`"id":3`, `"id":5`)) is none
+}
+
+test "a piece whose parts are forgotten is saved just as an older one was" {
+  var tour = three_learned()
+  tour.forget_parts()
+  expect not json.encode(tour).contains("learned")
+  expect json.decode<Tour>(json.encode(tour)).learned is none
 }
