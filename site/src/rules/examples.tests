@@ -3,7 +3,7 @@ import random
 import ./clock { Clock }
 import ./floor { Length, Spot }
 import ./hall { Hall, Placement }
-import ./problem { Cue, Limits, Problem }
+import ./problem { Cue, Learned, Lesson, Limits, Problem }
 import ./score { Hands, Passage, Sticks }
 import ./tempo { Bar, TempoMap }
 
@@ -35,6 +35,26 @@ pub fn cue_on(
 pub fn problem_of(players: Size, take cues: List<Cue>) -> Problem {
   for id, edit cue in cues { cue.passage.id = id }
   Problem { cues: cues.sorted_by(cue => cue.start), hall: small_hall(), players, limits }
+}
+
+// Each cue in turn gets one of these learners. The parts were kept in some other hall.
+pub fn with_learners(take problem: Problem, learners: [Size?]) -> Problem {
+  var lessons = Learned()
+  for i, cue in problem.cues {
+    some(some(player)) = learners.get(i) else continue
+    lessons[cue.passage.id] = Lesson { player, placement: 0, spot: Spot { x: 0, y: 0 }, grip: :both }
+  }
+
+  problem.learned = lessons
+  problem
+}
+
+// Three cues in four are learned, by anyone at all.
+pub fn with_random_learners(take problem: Problem, seed: Int) -> Problem {
+  var rng = random.new(seed)
+  learners: List<Size?> =
+    problem.cues.map(_ => if rng.below(4) == 0 { none } else { rng.below(problem.players) })
+  with_learners(problem, learners)
 }
 
 type Instrument = drum | block | gong

@@ -21,19 +21,35 @@ pub type Plan { pub readonly problem: Problem, pub readonly entries: List<Entry?
   }
 
 // Takes as much of the proposal as keeps the rules, and fills any gaps from each cue's options.
-// Pinned cues go first, so that nothing else can crowd them out.
+// Pinned cues go first, and then learned ones, so that nothing else can crowd them out.
 pub fn Plan.new(problem: Problem, options: [List<Entry>], proposal: [Entry?]) -> Plan {
   require options.size == problem.cues.size and proposal.size == problem.cues.size
   claim result.problem == problem
 
-  // A cue is uncovered only if something in the plan is in the way of each of its options. If it's
-  // pinned, that's other pins.
+  // A cue is uncovered only if something in the plan is in the way of each of its options, and
+  // it's taken from its learner only if something is in the way of each of theirs.
   claim every cue in 0..options.size { result.is_settled(cue, options[cue]) }
+  claim every cue in 0..options.size { result.is_with_learner_if_free(cue, options[cue]) }
 
   var plan = Plan { problem, entries: List.filled(problem.cues.size, none) }
-  plan.settle(options, proposal, pinned: true)
-  plan.settle(options, proposal, pinned: false)
+  plan.take_up(proposal, :pinned)
+  plan.fill(options, :pinned)
+  plan.take_up(proposal, :learned)
+
+  // One that goes back to its learner may make room for another.
+  while plan.give_back(options) {}
+  plan.fill(options, :learned)
+  plan.take_up(proposal, :other)
+  plan.fill(options, :other)
   plan
+}
+
+// A cue gives way only to those of its own standing or an earlier one.
+pub type Standing = pinned | learned | other
+
+pub fn standing(problem: Problem, cue: Size) -> Standing {
+  if is_pinned(problem, cue) { return :pinned }
+  if problem.learner(cue) is none { :other } else { :learned }
 }
 
 fn is_pinned(problem: Problem, cue: Size) -> Bool { problem.cues[cue].passage.pin is not none }
@@ -42,12 +58,17 @@ fn Plan.suits(self, cue: Size, entry: Entry) -> Bool {
   entry.cue == @problem.cues[cue] and @problem.allows(entry)
 }
 
+// The entry could take the place of whatever the cue has now.
 fn Plan.fits(self, cue: Size, entry: Entry) -> Bool {
   @suits(cue, entry)
-    and not @entries.any(
-      held => held is some(other) and clash(entry, other, @problem.limits) is not none
-    )
+    and not clashes_with_another(@entries, cue, entry, @problem.limits)
     and can_change_with(@entries, cue, entry, @problem)
+}
+
+fn clashes_with_another(entries: [Entry?], cue: Size, entry: Entry, limits: Limits) -> Bool {
+  any i, held in entries {
+    i != cue and held is some(other) and clash(entry, other, limits) is not none
+  }
 }
 
 fn can_change_with(take entries: List<Entry?>, cue: Size, entry: Entry, problem: Problem) -> Bool {
@@ -64,22 +85,22 @@ fn all_can_change(entries: [Entry?], problem: Problem) -> Bool {
   }
 }
 
-// Something in the plan clashes with the entry, or with it and some others a stick change wouldn't
-// fit. If the cue is pinned, so are those.
+// Another cue in the plan clashes with the entry, or with it and some others a stick change
+// wouldn't fit. If the cue is pinned, so are those. If it's learned, they're pinned or learned.
 pub spec fn Plan.blocks(self, cue: Size, entry: Entry) -> Bool {
   any others: List<Entry?> {
-    @includes(others, is_pinned(@problem, cue)) and leave_no_room(others, cue, entry, @problem)
+    @includes(others, standing(@problem, cue)) and leave_no_room(others, cue, entry, @problem)
   }
 }
 
 spec fn leave_no_room(others: [Entry?], cue: Size, entry: Entry, problem: Problem) -> Bool {
-  others.any(held => held is some(other) and clash(entry, other, problem.limits) is not none)
+  clashes_with_another(others, cue, entry, problem.limits)
     or not can_change_with(others, cue, entry, problem)
 }
 
-spec fn Plan.includes(self, others: [Entry?], only_pinned: Bool) -> Bool {
+spec fn Plan.includes(self, others: [Entry?], up_to: Standing) -> Bool {
   others.size == @entries.size and every i, other in others {
-    other is none or (identical(other, @entries[i]) and (is_pinned(@problem, i) or not only_pinned))
+    other is none or (identical(other, @entries[i]) and Int(standing(@problem, i)) <= Int(up_to))
   }
 }
 
@@ -87,35 +108,64 @@ spec fn Plan.is_settled(self, cue: Size, choices: [Entry]) -> Bool {
   @entries[cue] is not none or choices.all(entry => not @suits(cue, entry) or @blocks(cue, entry))
 }
 
-// The only change is that some more cues are covered, all of them pinned or else all unpinned.
-spec fn Plan.extends(self, earlier: Plan, pinned: Bool) -> Bool {
+spec fn Plan.is_with_learner_if_free(self, cue: Size, choices: [Entry]) -> Bool {
+  learner = @problem.learner(cue)
+  @entries[cue]?.player == learner
+    or choices.all(
+      entry => entry.player != learner or not @suits(cue, entry) or @blocks(cue, entry)
+    )
+}
+
+// The only change is that some more cues of this standing are covered.
+spec fn Plan.extends(self, earlier: Plan, turn: Standing) -> Bool {
   identical(@problem, earlier.problem) and every i in 0..@entries.size {
     identical(@entries[i], earlier.entries[i])
-      or (earlier.entries[i] is none and is_pinned(@problem, i) == pinned)
+      or (earlier.entries[i] is none and standing(@problem, i) == turn)
   }
 }
 
-// Covers the cues that are pinned, or else those that aren't.
-fn Plan.settle(edit self, options: [List<Entry>], proposal: [Entry?], pinned: Bool) {
-  require options.size == @entries.size and proposal.size == @entries.size
-  proved require @includes(@entries, pinned)
-  claim @extends(old self, pinned)
-  claim every cue in 0..options.size {
-    if is_pinned(@problem, cue) == pinned { @is_settled(cue, options[cue]) }
-  }
+fn Plan.take_up(edit self, proposal: [Entry?], turn: Standing) {
+  require proposal.size == @entries.size
+  claim @extends(old self, turn)
 
   for cue, proposed in proposal {
-    if is_pinned(@problem, cue) == pinned and proposed is some(entry) { @cover(cue, [entry]) }
+    if standing(@problem, cue) == turn and proposed is some(entry) { @cover(cue, [entry]) }
+  }
+}
+
+fn Plan.fill(edit self, options: [List<Entry>], turn: Standing) {
+  require options.size == @entries.size
+  proved require @includes(@entries, turn)
+  claim @extends(old self, turn)
+  claim every cue in 0..options.size {
+    if standing(@problem, cue) == turn { @is_settled(cue, options[cue]) }
   }
 
   for cue, choices in options {
-    invariant @extends(old self, pinned)
+    invariant @extends(old self, turn)
     invariant every done in 0..cue {
-      if is_pinned(@problem, done) == pinned { @is_settled(done, options[done]) }
+      if standing(@problem, done) == turn { @is_settled(done, options[done]) }
     }
 
-    if is_pinned(@problem, cue) == pinned { @cover(cue, choices) }
+    if standing(@problem, cue) == turn { @cover(cue, choices) }
   }
+}
+
+// Gives learned cues to their learners where they fit. Returns whether there were any.
+fn Plan.give_back(edit self, options: [List<Entry>]) -> Bool {
+  require options.size == @entries.size
+
+  var has_changed = false
+  for cue, choices in options {
+    learner = @problem.learner(cue)
+    if standing(@problem, cue) != :learned or @entries[cue]?.player == learner { continue }
+    chosen =
+      choices.find_where(entry => entry.player == learner and @fits(cue, entry)) else continue
+    @entries[cue] = choices[chosen]
+    has_changed = true
+  }
+
+  has_changed
 }
 
 // Gives an uncovered cue the first of these entries that fits.

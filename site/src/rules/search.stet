@@ -69,10 +69,12 @@ pub fn solve(problem: Problem, budget: Int = usual_budget) -> Solution {
   claim result.plan.problem == problem
 
   // However soon the search stops, a cue is uncovered only if each way to play it is blocked, and a
-  // pinned one only if each is blocked by another pin.
+  // learner loses one only if each of their ways is. A pinned cue is only blocked by other pins,
+  // and a learned one by pins and other learned cues.
   claim every cue in 0..problem.cues.size {
     every entry: Entry {
-      if result.plan.entries[cue] is none
+      player = result.plan.entries[cue]?.player
+      if (player is none or (entry.player == problem.learner(cue) and entry.player != player))
           and entry.cue == problem.cues[cue]
           and problem.allows(entry)
           and standing_spots(problem).has(entry.spot) {
