@@ -1,6 +1,7 @@
 // Which options of later cues each choice rules out, as sets of bits for the search.
 import ./floor { Spot, walk_time }
 import ./problem { Entry, Limits, Problem, clash }
+import ./stakes { Stake }
 
 const word_size = 30
 
@@ -11,14 +12,17 @@ pub type Blocked = List<u32>
 pub type Conflicts {
   first_word: List<Int>,  // There's one for each cue, and one more for the end.
   every_option: List<u32>,
+  learners_options: List<u32>,
   ruled_out: List<List<Blocked>>,
   last_pressed: List<List<Size>>,
 }
 
 pub fn Conflicts.new(problem: Problem, options: [List<Entry>]) -> Conflicts {
-  var conflicts = Conflicts { first_word: [0], every_option: [], ruled_out: [], last_pressed: [] }
-  for choices in options {
+  var conflicts = Conflicts { first_word: [0], every_option: [], learners_options: [], ruled_out: [], last_pressed: [] }
+  for cue, choices in options {
+    learner = problem.learner(cue)
     add_words(edit conflicts.every_option, choices, _ => true)
+    add_words(edit conflicts.learners_options, choices, entry => entry.player == learner)
     conflicts.first_word.push(conflicts.every_option.size)
   }
 
@@ -101,15 +105,19 @@ pub fn Conflicts.after(self, blocked: [u32], cue: Size, choice: Size?) -> Blocke
   words
 }
 
-// Adds up the weights of the cues from `next` on that have had all their options blocked.
-pub fn Conflicts.doomed(self, blocked: [u32], next: Size, weights: [Int]) -> Int {
+// Adds up what's lost by the cues from `next` on that have had all their options blocked, or all
+// their learner's.
+pub fn Conflicts.doomed(self, blocked: [u32], next: Size, stakes: [Stake]) -> Int {
   base = @first_word[next]
   var total = 0
-  for cue in next..weights.size {
+  for cue in next..stakes.size {
     (from, to) = (@first_word[cue], @first_word[cue + 1])
     if to - base > blocked.size { break }
     if every word in from..to { blocked[word - base] == @every_option[word] } {
-      total += weights[cue]
+      total += stakes[cue].uncovered
+    } else if stakes[cue].moved > 0
+        and every word in from..to { (@learners_options[word] & ~blocked[word - base]) == 0 } {
+      total += stakes[cue].moved
     }
   }
 

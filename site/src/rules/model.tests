@@ -1,9 +1,12 @@
 // A slow version of the search, written from README.md's rules. It shares no code with the real
 // one: the spots are worked out by hand, and so are the hands, the walks and the stick changes.
 import random
-import ./examples { Sketch, busy, cue_on, detours, place, problem_of, sketched }
+import ./examples {
+  Sketch, busy, cue_on, detours, place, problem_of, sketched, with_random_learners,
+}
 import ./floor { Spot }
 import ./options { options }
+import ./plan { Plan }
 import ./problem { Cue, Entry, Problem }
 import ./readiness { has_time_to_change }
 import ./search { solve }
@@ -122,15 +125,26 @@ fn as_choice(entry: Entry) -> Choice {
   Choice { cue, player, placement, spot, left: grip != :right, right: grip != :left }
 }
 
-// The pins that are lost, and then the other passages.
-type Loss = (Int, Int)
+// Pins uncovered, learned passages uncovered, those given to another player, and all uncovered.
+pub type Loss = (Int, Int, Int, Int)
 
-fn with_lost(loss: Loss, cue: Cue) -> Loss {
-  if cue.passage.pin is none { (loss.0, loss.1 + 1) } else { (loss.0 + 1, loss.1) }
+fn with_given(take loss: Loss, cue: Cue, player: Int?, problem: Problem) -> Loss {
+  learner = (problem.learned else Map()).get(cue.passage.id).map(lesson => Int(lesson.player))
+  if player is none and cue.passage.pin is not none { loss.0 += 1 }
+  if player is none and learner is not none { loss.1 += 1 }
+  if player is not none and learner is not none and player != learner { loss.2 += 1 }
+  if player is none { loss.3 += 1 }
+  loss
 }
 
 // Tries everything that could still beat `best`.
-fn try_all(all: [(Cue, List<Choice>)], edit chosen: List<Choice>, loss: Loss, edit best: Loss) {
+fn try_all(
+  problem: Problem,
+  all: [(Cue, List<Choice>)],
+  edit chosen: List<Choice>,
+  loss: Loss,
+  edit best: Loss,
+) {
   if loss >= best { return }
   (cue, choices) = all.first() else {
     best = loss
@@ -141,26 +155,40 @@ fn try_all(all: [(Cue, List<Choice>)], edit chosen: List<Choice>, loss: Loss, ed
     if not chosen.all(earlier => can_follow(earlier, choice)) { continue }
     chosen.push(choice)
     if can_make_changes(chosen.filter(other => other.player == choice.player)) {
-      try_all(all[1..], edit chosen, loss, edit best)
+      try_all(
+        problem,
+        all[1..],
+        edit chosen,
+        with_given(loss, cue, choice.player, problem),
+        edit best,
+      )
     }
 
     chosen.pop()
   }
 
-  try_all(all[1..], edit chosen, with_lost(loss, cue), edit best)
+  try_all(problem, all[1..], edit chosen, with_given(loss, cue, none, problem), edit best)
 }
 
 fn least_loss(problem: Problem) -> Loss {
-  var chosen = List<Choice>(), best: Loss = (99, 99)
-  try_all(problem.cues.map(cue => (cue, choices_for(cue, problem))), edit chosen, (0, 0), edit best)
+  var chosen = List<Choice>(), best: Loss = (99, 99, 99, 99)
+  all = problem.cues.map(cue => (cue, choices_for(cue, problem)))
+  try_all(problem, all, edit chosen, (0, 0, 0, 0), edit best)
   best
+}
+
+pub fn loss_of(plan: Plan) -> Loss {
+  var loss: Loss = (0, 0, 0, 0)
+  for i, cue in plan.problem.cues {
+    loss = with_given(loss, cue, plan.entries[i].map(entry => Int(entry.player)), plan.problem)
+  }
+
+  loss
 }
 
 fn compare_with_model(problem: Problem) {
   solution = solve(problem)
-  var loss: Loss = (0, 0)
-  for cue in solution.plan.uncovered_cues() { loss = with_lost(loss, cue) }
-  expect loss == least_loss(problem) and solution.is_best
+  expect loss_of(solution.plan) == least_loss(problem) and solution.is_best
   for player in 0..problem.players {
     expect can_make_changes(solution.plan.part(player).map(as_choice))
   }
@@ -199,6 +227,24 @@ test "the search loses what the model does, when short passages leave little tim
   set_time_limit(120s)
   compare_with_model(detours(seed, 1, 8))
   compare_with_model(detours(seed, 2, 7))
+}
+
+test "with learned parts, the search loses what the model does, with one to four players" (
+  sketches: List<Sketch>,
+  has_duplicate: Bool,
+  players: Players,
+  seed: u8,
+) {
+  set_time_limit(120s)
+  var problem = sketched(sketches[..min(6, sketches.size)], has_duplicate)
+  problem.players = players
+  compare_with_model(with_random_learners(problem, seed))
+}
+
+test "with learned parts, the search loses what the model does, when players are busy" (seed: u8) {
+  set_time_limit(120s)
+  compare_with_model(with_random_learners(busy(seed, 7), seed))
+  compare_with_model(with_random_learners(detours(seed, 2, 7), seed))
 }
 
 test "a part has time for its changes just when the model can place them" (seed: u16) {

@@ -1,4 +1,4 @@
-// Looks for the sharing that leaves the fewest cues uncovered.
+// Looks for the sharing that loses least, by the order of preferences in stakes.stet.
 //
 // It goes through the cues in order, and keeps the most promising ways to have shared them so far.
 // Two ways that block the same later options, and leave the players as ready to change sticks, have
@@ -10,6 +10,7 @@ import ./options { options, standing_spots }
 import ./plan { Plan }
 import ./problem { Entry, Problem }
 import ./readiness { Readiness }
+import ./stakes { Stake, stakes }
 
 // A scene is searched again, keeping more ways, until its answer is certain or would take more
 // steps than the budget.
@@ -22,11 +23,11 @@ const pin_effort = 16
 // Cues that are lost within this many of each other probably have the same cause.
 const close_together = 3
 
-// `is_best` says that no other choice among the options covers more.
+// `is_best` says that no other choice among the options loses less.
 pub data Solution { plan: Plan, is_best: Bool }
 
 // One way to share a scene's cues so far. `least_loss` adds to its `loss` the later cues that it
-// has made impossible. A loose way doesn't look for a stop for each stick change, so it's only good
+// has made impossible, for everyone or for their learners. A loose way doesn't look for a stop for each stick change, so it's only good
 // for a floor.
 data Way {
   is_loose: Bool = false,
@@ -62,7 +63,7 @@ data Search {
   problem: Problem,
   options: List<List<Entry>>,
   conflicts: Conflicts,
-  weights: List<Int>,
+  stakes: List<Stake>,
 }
 
 pub fn solve(problem: Problem, budget: Int = usual_budget) -> Solution {
@@ -127,13 +128,7 @@ fn Search.run(self, budget: Int) -> Proposal {
 }
 
 fn Search.new(problem: Problem, all: [List<Entry>]) -> Search {
-  // One pin outweighs all the other cues, and a cue with no options is lost in any case.
-  weights = List.filled_by(all.size, cue => {
-    if all[cue].is_empty() { return 0 }
-    if problem.cues[cue].passage.pin is none { 1 } else { all.size }
-  })
-
-  Search { problem, conflicts: Conflicts(problem, all), options: all, weights }
+  Search { problem, conflicts: Conflicts(problem, all), options: all, stakes: stakes(problem, all) }
 }
 
 fn Search.share_scene(self, scene: Scene, latest: Latest, budget: Int) -> Outcome {
@@ -142,7 +137,7 @@ fn Search.share_scene(self, scene: Scene, latest: Latest, budget: Int) -> Outcom
   while best.floor < best.loss and width * steps_for_each_way <= budget {
     // The whole scene can't lose less than its pieces do, when each is played by itself. Loose
     // ways merge more often, so fewer are dropped.
-    pieces = split_between_losses(scene, best.choices)
+    pieces = @split_between_losses(scene, best.choices)
     nobody: Latest = List.filled(latest.size, none)
     best.floor =
       max(best.floor, pieces.sum(piece => @sweep(piece, nobody, width, is_loose: true).floor))
@@ -158,12 +153,17 @@ fn Search.share_scene(self, scene: Scene, latest: Latest, budget: Int) -> Outcom
   best
 }
 
-// Cuts a scene halfway between each two uncovered cues that aren't close together.
-fn split_between_losses(scene: Scene, choices: [Size?]) -> List<Scene> {
+fn Search.loss_of(self, cue: Size, choice: Size?) -> Int {
+  @stakes[cue].loss(choice.map(option => @options[cue][option].player))
+}
+
+// Cuts a scene halfway between each two uncovered or moved cues that aren't close together.
+fn Search.split_between_losses(self, scene: Scene, choices: [Size?]) -> List<Scene> {
   var pieces = List<Scene>(), from = scene.from
   var previous: Int? = none
   for cue in scene.from..scene.to {
-    if choices[cue - scene.from] is not none { continue }
+    choice = choices[cue - scene.from]
+    if choice is not none and @loss_of(cue, choice) == 0 { continue }
     if previous is some(lost) and cue - lost > close_together {
       halfway = (lost + cue + 1) / 2
       pieces.push(Scene { from, to: halfway })
@@ -204,10 +204,12 @@ fn Search.sweep(self, scene: Scene, start: Latest, width: Int, is_loose: Bool = 
 fn Search.branch(self, ways: [Way], latest: [Latest], cue: Size, scene: Scene) -> List<Way> {
   var found = Map<Future, Way>()
   left_out = effort.to_leave_out(@problem.cues[cue])
-  pins = @problem.cues[cue..scene.to].filter_map(later => later.passage.pin)
+  named = @problem.cues[cue..scene.to].filter_map(later => later.passage.pin)
+    + @stakes[cue..scene.to].filter_map(later => later.learner)
+
   for parent, way in ways {
     for option, entry in @options[cue] {
-      if is_blocked(way.blocked, option) or has_twin(entry, latest[parent], pins) { continue }
+      if is_blocked(way.blocked, option) or has_twin(entry, latest[parent], named) { continue }
       readiness = way.pressed_of(entry.player).readiness
       if not readiness.can_change_for(entry, @problem.limits) { continue }
       previous = latest[parent][entry.player].map(((earlier, chosen)) => @options[earlier][chosen])
@@ -220,24 +222,24 @@ fn Search.branch(self, ways: [Way], latest: [Latest], cue: Size, scene: Scene) -
 
   var next = found.values()
   for edit way in next {
-    way.least_loss = way.loss + @conflicts.doomed(way.blocked, cue + 1, @weights[..scene.to])
+    way.least_loss = way.loss + @conflicts.doomed(way.blocked, cue + 1, @stakes[..scene.to])
   }
 
   next.sort_by(way => (way.least_loss, way.effort))
   next
 }
 
-// Players who haven't played yet and have no pins to come are alike, and so are their hands. So
-// only the right hand of the first such player is tried.
-fn has_twin(entry: Entry, latest: Latest, pins: [Size]) -> Bool {
-  if latest[entry.player] is not none or pins.has(entry.player) { return false }
+// Players who haven't played yet and have no pinned or learned cues to come are alike, and so are
+// their hands. So only the right hand of the first such player is tried.
+fn has_twin(entry: Entry, latest: Latest, named: [Size]) -> Bool {
+  if latest[entry.player] is not none or named.has(entry.player) { return false }
   entry.grip == :left
-    or any other in 0..entry.player { latest[other] is none and not pins.has(other) }
+    or any other in 0..entry.player { latest[other] is none and not named.has(other) }
 }
 
 fn Search.extend(self, way: Way, parent: Size, cue: Size, choice: Size?, added_effort: Int) -> Way {
   blocked = @conflicts.after(way.blocked, cue, choice)
-  loss = if choice is none { way.loss + @weights[cue] } else { way.loss }
+  loss = way.loss + @loss_of(cue, choice)
   pressed: List<Pressed> = if way.is_loose { [] } else { @pressed_after(way, cue, choice) }
   Way {
     is_loose: way.is_loose,
