@@ -206,6 +206,11 @@ pub fn Plan.uncovered(self) -> List<Size> { @cues_of(none) }
 
 pub fn Plan.pins_lost(self) -> Size { @uncovered().count(cue => is_pinned(@problem, cue)) }
 
+// Everyone has every passage that they learned.
+pub fn Plan.is_as_learned(self) -> Bool {
+  every cue, held in @entries { @problem.learner(cue) is none or held?.player == @problem.learner(cue) }
+}
+
 pub fn Plan.plays_on(self, placement: Size) -> Bool {
   claim result == any player in 0..@problem.players {
     @part(player).any(entry => entry.placement == placement)

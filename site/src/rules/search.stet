@@ -8,7 +8,7 @@ import ./conflicts { Blocked, Conflicts, Scene, is_blocked }
 import ./effort
 import ./options { options, standing_spots }
 import ./plan { Plan }
-import ./problem { Entry, Problem }
+import ./problem { Entry, Lesson, Problem }
 import ./readiness { Readiness }
 import ./stakes { Stake, stakes }
 
@@ -17,7 +17,7 @@ import ./stakes { Stake, stakes }
 const first_width = 12
 const usual_budget = 120_000
 
-// The pins alone get this many times the budget, if one of them is in doubt.
+// The pins alone get this many times the budget, if one of them is in doubt. So do learned parts.
 const pin_effort = 16
 
 // Cues that are lost within this many of each other probably have the same cause.
@@ -28,9 +28,10 @@ pub data Solution { plan: Plan, is_best: Bool }
 
 // One way to share a scene's cues so far. `least_loss` adds to its `loss` the later cues that it
 // has made impossible, for everyone or for their learners. A loose way doesn't look for a stop for each stick change, so it's only good
-// for a floor.
+// for a floor. A guided way has the same future as the search's guide, and is never dropped.
 data Way {
   is_loose: Bool = false,
+  is_guided: Bool = false,
   parent: Size = 0,
   choice: Size? = none,
   blocked: Blocked = [],
@@ -59,11 +60,13 @@ data Outcome { choices: List<Size?>, latest: Latest, loss: Int, floor: Int }
 
 data Proposal { entries: List<Entry?>, is_best: Bool }
 
+// `guide` is empty, or has the choices of a known sharing, and then the answer is never worse.
 data Search {
   problem: Problem,
   options: List<List<Entry>>,
   conflicts: Conflicts,
   stakes: List<Stake>,
+  guide: List<Size?>,
 }
 
 pub fn solve(problem: Problem, budget: Int = usual_budget) -> Solution {
@@ -85,6 +88,14 @@ pub fn solve(problem: Problem, budget: Int = usual_budget) -> Solution {
   }
 
   all = options(problem)
+  if problem.learned is some(lessons) and not lessons.is_empty() {
+    share_as_learned(problem, all, budget)
+  } else {
+    share_afresh(problem, all, budget)
+  }
+}
+
+fn share_afresh(problem: Problem, all: [List<Entry>], budget: Int) -> Solution {
   found = Search(problem, all).run(budget)
   plan = Plan(problem, all, found.entries)
   if found.is_best or plan.pins_lost() == 0 { return Solution { plan, is_best: found.is_best } }
@@ -111,6 +122,46 @@ fn share_around(pins: [Entry?], problem: Problem, all: [List<Entry>], budget: In
   List.filled_by(all.size, cue => if pins[cue] is none { others[cue] } else { pins[cue] })
 }
 
+// Starting from the plan that was kept means that keeping it can't lose any of it.
+fn share_as_learned(problem: Problem, all: [List<Entry>], budget: Int) -> Solution {
+  kept = Plan(problem, all, as_kept(problem, all))
+  found = improve(kept, all, budget)
+  trades_for_a_pin = kept.is_as_learned() and not found.plan.is_as_learned()
+  if not trades_for_a_pin and (found.is_best or found.plan.pins_lost() == 0) { return found }
+
+  // Learned parts cost no pin that's kept without them. But nor are they upset for a pin that only
+  // this search was lucky enough to save, or keeping them would move passages.
+  afresh = share_afresh(Problem { ..problem, learned: none }, all, budget).plan
+  if trades_for_a_pin and kept.pins_lost() <= afresh.pins_lost() {
+    return Solution { plan: kept, is_best: false }
+  }
+
+  if found.plan.pins_lost() <= afresh.pins_lost() { return found }
+  improve(Plan(problem, all, afresh.entries), all, budget)
+}
+
+// Returns how each cue was played when the parts were kept, if that's still one of its options.
+fn as_kept(problem: Problem, all: [List<Entry>]) -> List<Entry?> {
+  List.filled_by(all.size, cue => {
+    Lesson { player, placement, spot, grip } = try problem.lesson(cue)
+    entry = Entry { cue: problem.cues[cue], player, placement, spot, grip }
+    if all[cue].has(entry) { entry } else { none }
+  })
+}
+
+// The pins and the learners' own cues are shared by themselves first, so that nothing else can
+// crowd out the best way for them.
+fn improve(plan: Plan, all: [List<Entry>], budget: Int) -> Solution {
+  problem = plan.problem
+  own = List.filled_by(all.size, cue => {
+    all[cue].filter(entry => is_pinned(entry) or entry.player == problem.learner(cue))
+  })
+
+  first = Search(problem, own, guide: plan.entries).run(budget * pin_effort).entries
+  found = Search(problem, all, guide: first).run(budget)
+  Solution { plan: Plan(problem, all, found.entries), is_best: found.is_best }
+}
+
 fn Search.run(self, budget: Int) -> Proposal {
   var latest: Latest = List.filled(@problem.players, none)
   var entries = List<Entry?>(), is_best = true
@@ -127,8 +178,15 @@ fn Search.run(self, budget: Int) -> Proposal {
   Proposal { entries, is_best }
 }
 
-fn Search.new(problem: Problem, all: [List<Entry>]) -> Search {
-  Search { problem, conflicts: Conflicts(problem, all), options: all, stakes: stakes(problem, all) }
+fn Search.new(problem: Problem, all: [List<Entry>], guide: [Entry?] = []) -> Search {
+  choices: List<Size?> = List.filled_by(guide.size, cue => all[cue].find(try guide[cue]))
+  Search {
+    problem,
+    conflicts: Conflicts(problem, all),
+    options: all,
+    stakes: stakes(problem, all),
+    guide: choices,
+  }
 }
 
 fn Search.share_scene(self, scene: Scene, latest: Latest, budget: Int) -> Outcome {
@@ -177,7 +235,7 @@ fn Search.split_between_losses(self, scene: Scene, choices: [Size?]) -> List<Sce
 }
 
 fn Search.sweep(self, scene: Scene, start: Latest, width: Int, is_loose: Bool = false) -> Outcome {
-  var layers: List<List<Way>> = [[Way { is_loose }]]
+  var layers: List<List<Way>> = [[Way { is_loose, is_guided: not @guide.is_empty() }]]
   var latest: List<Latest> = [start]
   var least_dropped: Int? = none
   for cue in scene.from..scene.to {
@@ -186,7 +244,9 @@ fn Search.sweep(self, scene: Scene, start: Latest, width: Int, is_loose: Bool = 
       least_dropped = min(dropped.least_loss, least_dropped else dropped.least_loss)
     }
 
-    ways.truncate(width)
+    guided = ways.find_where(way => way.is_guided) else 0
+    if guided > width { ways.swap(guided, width) }
+    ways.truncate(if guided >= width { width + 1 } else { width })
     latest = ways.map(way => @latest_after(latest[way.parent], cue, way.choice))
     layers.push(ways)
   }
@@ -209,7 +269,8 @@ fn Search.branch(self, ways: [Way], latest: [Latest], cue: Size, scene: Scene) -
 
   for parent, way in ways {
     for option, entry in @options[cue] {
-      if is_blocked(way.blocked, option) or has_twin(entry, latest[parent], named) { continue }
+      if is_blocked(way.blocked, option) { continue }
+      if has_twin(entry, latest[parent], named) and not @follows_guide(way, cue, option) { continue }
       readiness = way.pressed_of(entry.player).readiness
       if not readiness.can_change_for(entry, @problem.limits) { continue }
       previous = latest[parent][entry.player].map(((earlier, chosen)) => @options[earlier][chosen])
@@ -237,12 +298,17 @@ fn has_twin(entry: Entry, latest: Latest, named: [Size]) -> Bool {
     or any other in 0..entry.player { latest[other] is none and not named.has(other) }
 }
 
+fn Search.follows_guide(self, way: Way, cue: Size, choice: Size?) -> Bool {
+  way.is_guided and @guide[cue] == choice
+}
+
 fn Search.extend(self, way: Way, parent: Size, cue: Size, choice: Size?, added_effort: Int) -> Way {
   blocked = @conflicts.after(way.blocked, cue, choice)
   loss = way.loss + @loss_of(cue, choice)
   pressed: List<Pressed> = if way.is_loose { [] } else { @pressed_after(way, cue, choice) }
   Way {
     is_loose: way.is_loose,
+    is_guided: @follows_guide(way, cue, choice),
     parent,
     choice,
     blocked,
@@ -269,7 +335,12 @@ fn Way.rank(self) -> (Int, Int) { (@loss, @effort) }
 
 fn keep_better(edit found: Map<Future, Way>, take way: Way) {
   future: Future = (copy way.blocked, copy way.pressed)
-  if found.get(future) is some(rival) and rival.rank() <= way.rank() { return }
+  if edit found.get(future) is some(rival) {
+    is_guided = rival.is_guided or way.is_guided
+    (rival.is_guided, way.is_guided) = (is_guided, is_guided)
+    if rival.rank() <= way.rank() { return }
+  }
+
   found[future] = way
 }
 

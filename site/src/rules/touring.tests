@@ -1,0 +1,126 @@
+// Learned parts, on pieces that are too long or too busy for the search to finish.
+import random
+import ./examples { with_random_learners }
+import ./floor { Spot }
+import ./long_pieces { long_tour }
+import ./model { loss_of }
+import ./pins { dense_tour }
+import ./plan { Plan }
+import ./search { solve }
+import ./tour { Tour }
+
+pub fn kept(take tour: Tour) -> Tour {
+  tour.keep_parts(solve(tour.problem()).plan)
+  tour
+}
+
+pub type Shift = nudged | wider | closer
+
+// Moves one instrument 10 cm, or spaces them all an eighth wider or closer.
+pub fn shifted(take tour: Tour, shift: Shift, nudged: Size = 0) -> Tour {
+  tour.hall().resize(1700, 800)
+  eighths = [8, 9, 7][Int(shift)]
+  for edit placed in tour.hall().placements {
+    placed.spot = Spot { x: placed.spot.x * eighths / 8, y: placed.spot.y * eighths / 8 }
+  }
+
+  if shift == :nudged { tour.hall().placements[nudged].spot.x += 10 }
+  tour
+}
+
+// Counts the tour's learned passages that the plan drops, and then those that it moves.
+fn upset_by(plan: Plan, tour: Tour) -> (Int, Int) {
+  var dropped = 0, moved = 0
+  for i, cue in plan.problem.cues {
+    lesson = (tour.learned else panic("there's a record")).get(cue.passage.id) else continue
+    player = plan.entries[i]?.player
+    if player is none { dropped += 1 } else if player != lesson.player { moved += 1 }
+  }
+
+  (dropped, moved)
+}
+
+fn upset(tour: Tour) -> (Int, Int) { upset_by(solve(tour.problem()).plan, tour) }
+
+fn upset_without_record(tour: Tour, pins_learners: Bool) -> (Int, Int) {
+  var afresh = copy tour
+  afresh.forget_parts()
+  if pins_learners {
+    for id, lesson in tour.learned else Map() { afresh.pin(id, lesson.player) }
+  }
+
+  upset_by(solve(afresh.problem()).plan, tour)
+}
+
+test "on 400 bars, keeping upsets nothing, and a new layout no more than it would upset pins" {
+  set_time_limit(120s)
+  seed = each(0..15)
+  tour = kept(long_tour(seed, 400))
+  expect upset(tour) == (0, 0)
+  for shift in Shift.all {
+    moved = shifted(tour, shift, nudged: seed)
+    expect upset(moved) <= upset_without_record(moved, true)
+  }
+}
+
+test "on a busy piece too, a new layout upsets no more than it would upset pins" {
+  set_time_limit(120s)
+  (seed, players, shift) = each((1, 3, Shift.closer), (8, 3, Shift.wider), (4, 5, Shift.wider))
+  tour = shifted(kept(dense_tour(seed, 60, players)), shift)
+  expect upset(tour) <= upset_without_record(tour, true)
+}
+
+fn in_all(upsets: [(Int, Int)]) -> (Int, Int) {
+  (upsets.sum(one => one.0), upsets.sum(one => one.1))
+}
+
+// README.md gives these figures, so change it with them.
+test "over the 15 pieces of 400 bars, learned parts save most of the moves" {
+  set_time_limit(120s)
+  (shift, with_record, without) = each(
+    (Shift.nudged, (4, 0), (14, 303)),
+    (Shift.wider, (102, 48), (206, 951)),
+    (Shift.closer, (0, 0), (199, 1051)),
+  )
+
+  tours = List.filled_by(15, seed => shifted(kept(long_tour(seed, 400)), shift, nudged: seed))
+  expect tours.sum(tour => tour.learned?.size else 0) == 1877
+  expect in_all(tours.map(upset)) == with_record
+  expect in_all(tours.map(tour => upset_without_record(tour, false))) == without
+}
+
+// One passage in `stride` is pinned to anyone at all, so some pins clash.
+fn with_random_pins(take tour: Tour, seed: Int, stride: Size) -> Tour {
+  var rng = random.new(seed)
+  for id in 0..tour.passages.size by stride { tour.pin(id, rng.below(tour.players.size)) }
+  tour
+}
+
+test "however soon the search stops, keeping moves and drops nothing, in one hall after another" (
+  seed: u8,
+) {
+  set_time_limit(120s)
+  var tour = with_random_pins(dense_tour(seed, 20, 3 + seed % 3), seed, 1 + seed % 4)
+  for shift in [Shift.wider, Shift.closer] {
+    tour.keep_parts(solve(tour.problem(), budget: 0).plan)
+    expect upset_by(solve(tour.problem(), budget: 0).plan, tour) == (0, 0)
+    tour = shifted(tour, shift)
+  }
+}
+
+test "however soon the search stops, learned parts cost no pin" (seed: u8) {
+  set_time_limit(120s)
+  problem = with_random_pins(dense_tour(seed, 20, 3 + seed % 3), seed, 1 + seed % 4).problem()
+  learned = solve(with_random_learners(problem, seed), budget: 0)
+  expect loss_of(learned.plan).0 <= loss_of(solve(problem, budget: 0).plan).0
+}
+
+test "with learned parts, a hurried search that calls its answer the best isn't beaten" (seed: u8) {
+  set_time_limit(120s)
+  problem = with_random_learners(with_random_pins(long_tour(seed, 40), seed, 6).problem(), seed)
+  longer = loss_of(solve(problem).plan)
+  for budget in [0, 15_000] {
+    hurried = solve(problem, budget: budget)
+    if hurried.is_best { expect loss_of(hurried.plan) == longer }
+  }
+}
