@@ -13,6 +13,7 @@ import ./rules/floor { Length, Spot }
 import ./rules/hall { Extent, Hall, Placement }
 import ./rules/problem { Limits }
 import ./rules/score { Hands, Passage, Sticks }
+import ./rules/search { solve }
 import ./rules/tempo { Bar, Mark, TempoMap }
 import ./rules/tour { Tour }
 
@@ -57,6 +58,39 @@ pub fn passage_on(
   pin: Size? = none,
 ) -> Passage {
   Passage { id: 0, first_bar, last_bar, instrument, sticks, hands, pin }
+}
+
+// Tonight's hall is Home. The woodblock is further from the snare drum in Middle, and still further
+// in Wide.
+pub fn three_halls(players: [Text], passages: [Passage]) -> Tour {
+  var tour = tour_of(players, 1400, [("Cowbell", 1020, 300), ("Snare drum", 200, 300)], passages)
+  bare = copy tour.hall()
+  var halls = List<Hall>()
+  for (name, x) in [("Home", 420), ("Wide", 800), ("Middle", 600)] {
+    block = Placement { instrument: "Woodblock", spot: Spot { x, y: 300 } }
+    halls.push(Hall { ..bare, name, placements: bare.placements + [block] })
+  }
+
+  tour.halls = halls
+  tour
+}
+
+// Keeps the parts as they're pinned, and releases the pins.
+pub fn learned_as_pinned(take tour: Tour) -> Tour {
+  tour.keep_parts(solve(tour.problem()).plan)
+  for passage in copy tour.passages { tour.pin(passage.id, none) }
+  tour
+}
+
+// Ana learned the snare drum and then the woodblock at this bar, and Ben learned the cowbell.
+pub fn learned_tour(woodblock_bar: Bar = 4) -> Tour {
+  passages = [
+    passage_on("Snare drum", 1, 2, pin: 0),
+    passage_on("Woodblock", woodblock_bar, woodblock_bar, pin: 0),
+    passage_on("Cowbell", 1, 2, pin: 1),
+  ]
+
+  learned_as_pinned(three_halls(["Ana", "Ben"], passages))
 }
 
 pub fn open_tour(tour: Tour) -> BrowserTab {

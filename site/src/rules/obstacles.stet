@@ -1,8 +1,8 @@
-// Says what keeps each player from a passage that the plan leaves uncovered.
+// Says what keeps each player from a passage that the plan leaves uncovered, or a learner from theirs.
 import ./hall { Hall }
 import ./options { options }
-import ./plan { Plan }
-import ./problem { Clash, Cue, Entry, Problem, Transition, clash }
+import ./plan { Plan, standing }
+import ./problem { Clash, Cue, Entry, Limits, Problem, Transition, clash }
 import ./words
 
 // Taking the cue by `option` would clash with `other`, which is in the plan.
@@ -14,12 +14,29 @@ pub data Reason { key player: Size, text: Text }
 // Gives each player's nearest miss. There's none for a player whom a pin rules out, and there are
 // none at all if the instrument isn't on the platform.
 pub fn reasons(plan: Plan, cue: Cue) -> List<Reason> {
-  choices = options(Problem { ..plan.problem, cues: [cue] })[0]
+  reasons_among(plan.entries, cue, plan.problem)
+}
+
+// Gives just the learner's. It names nothing that would have given way to this cue, though such a
+// passage may since have filled the gap.
+pub fn learners_reason(plan: Plan, cue: Size) -> List<Reason> {
+  problem = plan.problem
+  others: List<Entry?> = List.filled_by(plan.entries.size, other => {
+    gives_way = Int(standing(problem, other)) > Int(standing(problem, cue))
+    if other == cue or gives_way { none } else { plan.entries[other] }
+  })
+
+  reasons_among(others, problem.cues[cue], problem)
+    .filter(reason => reason.player == problem.learner(cue))
+}
+
+fn reasons_among(entries: [Entry?], cue: Cue, problem: Problem) -> List<Reason> {
+  choices = options(Problem { ..problem, cues: [cue] })[0]
   var found = List<Reason>()
-  for player in 0..plan.problem.players {
+  for player in 0..problem.players {
     theirs = choices.filter(option => option.player == player)
     if not theirs.is_empty() {
-      found.push(Reason { player, text: nearest_miss(plan, theirs) })
+      found.push(Reason { player, text: nearest_miss(entries, theirs, problem) })
     }
   }
 
@@ -27,18 +44,18 @@ pub fn reasons(plan: Plan, cue: Cue) -> List<Reason> {
 }
 
 // If the plan has left out an option that clashes with nothing, a hand had no time to change.
-fn nearest_miss(plan: Plan, choices: [Entry]) -> Text {
-  obstacles = choices.filter_map(option => worst_obstacle(plan, option))
+fn nearest_miss(entries: [Entry?], choices: [Entry], problem: Problem) -> Text {
+  obstacles = choices.filter_map(option => worst_obstacle(entries, option, problem.limits))
   match obstacles.min_by(obstacle => obstacle.severity()) {
-    some(nearest) if obstacles.size == choices.size => nearest.describe(plan.problem.hall)
+    some(nearest) if obstacles.size == choices.size => nearest.describe(problem.hall)
     else => "would never stand still for long enough to change sticks."
   }
 }
 
-fn worst_obstacle(plan: Plan, option: Entry) -> Obstacle? {
-  obstacles = plan.entries.filter_map(held => {
+fn worst_obstacle(entries: [Entry?], option: Entry, limits: Limits) -> Obstacle? {
+  obstacles = entries.filter_map(held => {
     other = try held
-    some(Obstacle { option, other, clash: try clash(option, other, plan.problem.limits) })
+    some(Obstacle { option, other, clash: try clash(option, other, limits) })
   })
 
   obstacles.max_by(obstacle => obstacle.severity())

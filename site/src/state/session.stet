@@ -2,6 +2,7 @@
 import page { Storage }
 import storage
 import extra/undo { History }
+import ../rules/changes { changes_in }
 import ../rules/route
 import ../rules/sample { sample_tour }
 import ../rules/search { solve }
@@ -21,6 +22,8 @@ pub live solution = solve(@problem)
 pub live plan = @solution.plan
 pub live routes = route.routes(@plan)
 pub live uncovered = @plan.uncovered_cues()
+pub live has_record = @problem.learned is not none
+pub live changes = changes_in(@plan)
 
 pub live can_undo = @history.can_undo()
 pub live can_redo = @history.can_redo()

@@ -1,12 +1,16 @@
 // Whether the piece can be played tonight, and if it can't, where and why.
 import icons { Icon }
-import ../rules/obstacles { reasons }
+import ../rules/obstacles { Reason, reasons }
 import ../rules/problem { Cue }
+import ../rules/score { Passage }
 import ../rules/words
 import ../state/selection
 import ../state/session
+import ./changes { Changes, KeepButtons }
 import ./inspector { Inspector }
 import ./trials { Trials }
+
+const best_as_learned = "No other sharing does better with these learned parts."
 
 pub view Findings() {
   <section class="findings" aria-label="Findings" tabindex="-1">
@@ -18,6 +22,7 @@ pub view Findings() {
         <Moments/>
       }
     </div>
+    <KeepButtons/>
   </section>
 }
 
@@ -33,10 +38,17 @@ view Verdict() {
       } else if lost == 0 {
         <h2>"Every passage is covered"</h2>
         <p>"{session.tour.players.size.with_noun("player", "players")} can play it here."</p>
+        if session.has_record and session.solution.is_best {
+          <p>{best_as_learned}</p>
+        } else if session.has_record {
+          <p>"The search was cut short, so there might be a sharing with fewer changes."</p>
+        }
       } else {
         <h2>"{total - lost} of {total} passages covered"</h2>
         <p>
-          if session.solution.is_best {
+          if session.solution.is_best and session.has_record {
+            {best_as_learned}
+          } else if session.solution.is_best {
             "No other sharing does better with this setup."
           } else {
             "This is the best found before the search was cut short."
@@ -48,6 +60,10 @@ view Verdict() {
 }
 
 view Moments() {
+  if session.has_record {
+    <h3>"Changes tonight"</h3>
+    <Changes/>
+  }
   if not session.uncovered.is_empty() {
     <Trials/>
     <h3>"Impossible moments"</h3>
@@ -70,14 +86,22 @@ view Moments() {
 }
 
 pub view Reasons(cue: Cue) {
+  <ReasonList passage={cue.passage} reasons={reasons(session.plan, cue)}/>
+}
+
+// `pinned_away` is a player whom the passage is pinned to, if that's what stops the one in question.
+pub view ReasonList(passage: Passage, reasons: List<Reason>, pinned_away: Size? = none) {
   <ul class="reasons">
-    if not session.problem.hall.has(cue.passage.instrument) {
+    if pinned_away is some(player) {
+      <li class="player-{player}">"It’s pinned to " <b>{session.tour.players[player]}</b> "."</li>
+    }
+    if not session.problem.hall.has(passage.instrument) {
       <li>"It isn’t on this platform."</li>
     }
-    for reason in reasons(session.plan, cue) {
+    for reason in reasons {
       <li class="player-{reason.player}">
         <b>{session.tour.players[reason.player]}</b>
-        if cue.passage.pin is not none { ", who is pinned to it," }
+        if passage.pin is not none { ", who is pinned to it," }
         " {reason.text}"
       </li>
     }

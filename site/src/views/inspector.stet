@@ -3,6 +3,7 @@ import icons { Icon }
 import ../rules/words
 import ../state/selection
 import ../state/session
+import ./changes { Cause, describe }
 import ./findings { Reasons }
 import ./passage_form
 
@@ -28,6 +29,12 @@ pub view Inspector(position: Size) {
     } else {
       <p>"This passage is uncovered."</p>
       <Reasons cue={cue}/>
+    }
+    if session.changes.first_where(change => change.cue == position) is some(change) {
+      <div class="changed">
+        <p>"It’s a change tonight: {describe(change)}."</p>
+        if change.to is not none { <Cause change={change}/> }
+      </div>
     }
     <label>
       "Pin to"
