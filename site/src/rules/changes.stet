@@ -34,6 +34,21 @@ pub fn changes_in(plan: Plan) -> List<Change> {
   found
 }
 
+// One line of a printed part, for the cue at this position. `step` is its place among those that the
+// player has tonight, and is none if they only learned it.
+pub data PartLine { key cue: Size, step: Size? }
+
+pub fn part_lines(plan: Plan, player: Size) -> List<PartLine> {
+  played = plan.cues_of(player)
+  var lines = List<PartLine>()
+  for cue in 0..plan.entries.size {
+    step: Size? = played.find(cue)
+    if step is not none or plan.problem.learner(cue) == player { lines.push(PartLine { cue, step }) }
+  }
+
+  lines
+}
+
 // A player's part is what they learned, less what the list takes from them, and with what it gives.
 pub proof fn parts_are_as_learned_with_the_changes(plan: Plan, player: Size, cue: Size) {
   require plan.problem.learned is not none and cue < plan.entries.size

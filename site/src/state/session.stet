@@ -2,7 +2,7 @@
 import page { Storage }
 import storage
 import extra/undo { History }
-import ../rules/changes { changes_in }
+import ../rules/changes { Change, changes_in }
 import ../rules/route
 import ../rules/sample { sample_tour }
 import ../rules/search { solve }
@@ -24,6 +24,7 @@ pub live routes = route.routes(@plan)
 pub live uncovered = @plan.uncovered_cues()
 pub live has_record = @problem.learned is not none
 pub live changes = changes_in(@plan)
+live changes_by_id = Map.of(@changes, change => (@plan.problem.cues[change.cue].passage.id, change))
 
 pub live can_undo = @history.can_undo()
 pub live can_redo = @history.can_redo()
@@ -31,6 +32,8 @@ pub live can_redo = @history.can_redo()
 // The sample stands in for a piece that can't be read, such as one from a later version of the
 // page.
 pub live is_unreadable = @store.is_unreadable
+
+pub fn change_to(passage_id: Int) -> Change? { @changes_by_id.get(passage_id) }
 
 pub fn saved_text() -> Text? { Storage.get(:local, storage_key) }
 

@@ -30,7 +30,7 @@ pub view Inspector(position: Size) {
       <p>"This passage is uncovered."</p>
       <Reasons cue={cue}/>
     }
-    if session.changes.first_where(change => change.cue == position) is some(change) {
+    if session.change_to(passage.id) is some(change) {
       <div class="changed">
         <p>"It’s a change tonight: {describe(change)}."</p>
         if change.to is not none { <Cause change={change}/> }

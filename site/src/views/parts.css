@@ -6,6 +6,8 @@ li { display: grid; grid-template-columns: 5.5rem 1fr; margin: 0; padding: 0.4re
 li b { grid-column: 1; }
 .before { grid-column: 2; margin: 0; color: var(--muted-foreground); font-size: 0.85em; font-style: italic; }
 .tight { color: var(--trouble); font-weight: 700; }
+mark { padding: 0 0.35em; border: 1.5px solid; border-radius: 4px; background: none; color: inherit; font-size: 0.8em; font-weight: 700; white-space: nowrap; }
+.not-tonight { display: block; padding-left: 5.5rem; font-style: italic; }
 .left-out { margin-top: 0.6rem; color: var(--muted-foreground); font-size: 0.85em; }
 
 @media print {

@@ -1,4 +1,5 @@
 // Each player's running part, for the music stand.
+import ../rules/changes { part_lines }
 import ../rules/effort { is_tight }
 import ../rules/floor { distance }
 import ../rules/options { spot_behind }
@@ -21,8 +22,11 @@ view Part(player: Size, route: Route) {
     </h2>
     if route.steps.is_empty() { <p>"Tacet: there’s nothing to play."</p> }
     <ol>
-      for line, step in route.steps key step.entry.cue.passage.id {
-        <Line route={route} line={line}/>
+      for line in part_lines(session.plan, player) {
+        match line.step {
+          some(step) => <Line route={route} line={step}/>
+          none => <NotTonight cue={line.cue}/>
+        }
       }
     </ol>
     if not session.uncovered.is_empty() {
@@ -47,7 +51,17 @@ view Line(route: Route, line: Size) {
     <span>
       <strong>{session.problem.hall.label(step.entry.placement)}</strong>
       " · {passage.sticks.label}, {step.entry.grip.label}{stance(step.entry)}"
+      if session.change_to(passage.id) is not none { " " <mark>"New tonight"</mark> }
     </span>
+  </li>
+}
+
+view NotTonight(cue: Size) {
+  passage = (session.plan.problem.cues.get(cue) else return).passage
+  player = session.plan.entries[cue].map(entry => session.tour.players[entry.player])
+
+  <li class="not-tonight">
+    "Not tonight: {words.title(passage)} ({player else "nobody"} plays it)"
   </li>
 }
 

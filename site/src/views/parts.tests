@@ -1,5 +1,5 @@
 import test_tabs { css }
-import ../fixtures { open_tour, scrub_to, small_tour }
+import ../fixtures { learned_tour, open_tour, passage_on, scrub_to, small_tour }
 import ../rules/examples { cue_on, limits, place, small_hall }
 import ../rules/score { Passage }
 import ../rules/tempo { TempoMap }
@@ -93,4 +93,35 @@ test "a part and the platform say which of two like instruments is meant" {
     scrub_to(tab, seconds)
     expect tab.texts(css(".doings span")) == [doing]
   }
+}
+
+test "a part marks what's new, and keeps the place of what its player learned and doesn't play" {
+  var tour = learned_tour()
+  tour.save_passage(Passage { ..passage_on("Snare drum", 6, 6, pin: 0), id: 3 })
+  tab = open_tour(tour)
+  tab.type("Tonight’s hall", "Wide")
+  tab.set_printing(true)
+  lines = ":is(.not-tonight, .before, span)"
+  expect tab.texts(css(".printout .player-0 {lines}")) == [
+    "Snare drum · snare sticks, both hands",
+    "Not tonight: Woodblock, bar 4 (Ben plays it)",
+    "Snare drum · snare sticks, both hands New tonight",
+  ]
+
+  expect tab.texts(css(".printout .player-1 {lines}")) == [
+    "Cowbell · snare sticks, both hands",
+    "Walk 2.2 m (0.1 s to spare)",
+    "Woodblock · snare sticks, both hands New tonight",
+  ]
+}
+
+test "a part says when nobody plays what was learned, and marks nothing once that's forgotten" {
+  tab = open_tour(learned_tour())
+  tab.click("Running parts")
+  marks = css(".workbench :is(mark, .not-tonight)")
+  expect tab.count(marks) == 0
+  tab.type("Tonight’s hall", "Middle")
+  expect tab.texts(marks) == ["Not tonight: Woodblock, bar 4 (nobody plays it)"]
+  tab.click("Forget the learned parts")
+  expect tab.count(marks) == 0
 }
