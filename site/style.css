@@ -26,6 +26,8 @@ body { background: light-dark(#f6f2eb, #14110f); }
 .walk-mark { height: 5px; background: radial-gradient(circle, var(--player) 1.7px, transparent 2.3px) 0 50% / 6px 5px; }
 .change-mark { height: 12px; border-radius: 2px; background: repeating-linear-gradient(115deg, var(--player) 0 2px, transparent 2px 4.5px); }
 .tight-mark { width: 13px; height: 13px; border-radius: 50%; background: var(--foreground); color: var(--card); font: 700 10px/13px var(--font-sans); text-align: center; }
+.changed-mark { display: grid; place-items: center; width: 13px; height: 13px; border-radius: 2px; background: var(--foreground); color: var(--card); }
+.changed-mark svg { width: 11px; height: 11px; stroke-width: 3; }
 
 .fields { display: grid; grid-template-columns: repeat(auto-fit, minmax(8rem, 1fr)); align-items: end; gap: 0.75rem; }
 .fields :is(input:not([type="checkbox"]), select) { width: 100%; min-width: 0; }

@@ -6,6 +6,7 @@ import ../rules/route { Route, Span, Step }
 import ../rules/words
 import ../state/selection
 import ../state/session
+import ./changes { describe }
 
 pub fn percent(time: Int) -> F64 { F64(time) * 100.0 / F64(session.clock.length()) }
 
@@ -20,6 +21,7 @@ pub view PlayerLane(player: Size, route: Route) {
       if step.walk.length() > 0 { <Stretch span={step.walk} class="walk-mark"/> }
       if step.change is some(change) { <Stretch span={change} class="change-mark"/> }
       <Block cue={step.entry.cue} class="grip-{step.entry.grip.name}"/>
+      <ChangedMark cue={step.entry.cue} class.below={step.entry.grip == :left}/>
       if is_rushed(step) {
         <span class="tight-mark" style.left="{percent(step.entry.cue.start)}%">"!"</span>
       }
@@ -39,16 +41,21 @@ view Stretch(span: Span, ...div) {
 pub view UncoveredLane() {
   live rows = stack(session.uncovered)
 
+  // Each row has room above it for the marks, if any passage is dropped.
+  live headroom = if session.changes.any(change => change.to is none) { 0.9 } else { 0.0 }
+  live pitch = 1.5 + @headroom
+
   <div
     class="lane uncovered"
     role="group"
     aria-label="Uncovered passages"
-    style.height="{F64(max(1, @rows.size)) * 1.5 + 0.6}rem"
+    style.height="{F64(max(1, @rows.size)) * @pitch + 0.6}rem"
   >
     <div class="name"><span>"Uncovered"</span></div>
     for level, row in @rows key level {
       for cue in row key cue.passage.id {
-        <Block cue={cue} style.top="{F64(level) * 1.5 + 0.35}rem"/>
+        <Block cue={cue} style.top="{F64(level) * @pitch + @headroom + 0.35}rem"/>
+        <ChangedMark cue={cue} style.top="{F64(level) * @pitch + 0.3}rem"/>
       }
     }
   </div>
@@ -65,6 +72,22 @@ fn stack(cues: [Cue]) -> List<List<Cue>> {
   }
 
   rows
+}
+
+// This stands outside its passage's block, so that it takes no room from the name.
+view ChangedMark(cue: Cue, ...span) {
+  change = session.change_to(cue.passage.id) else return
+
+  <span
+    class="changed-mark"
+    role="img"
+    aria-label="Changed tonight: {describe(change)}"
+    data-tip="{words.title(cue.passage)}: {describe(change)}"
+    style.left="{percent(cue.start)}%"
+    ...
+  >
+    <Icon name={icons.arrow_left_right}/>
+  </span>
 }
 
 view Block(cue: Cue, ...button) {

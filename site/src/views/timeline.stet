@@ -28,6 +28,11 @@ pub view Timeline() {
         <li><span class="walk-mark"></span>"Walk"</li>
         <li><span class="change-mark"></span>"Stick change"</li>
         <li><span class="tight-mark">"!"</span>"Under 1 s to spare"</li>
+        if session.has_record {
+          <li>
+            <span class="changed-mark"><Icon name={icons.arrow_left_right}/></span>"Changed tonight"
+          </li>
+        }
       </ul>
       <button
         class="ghost icon"

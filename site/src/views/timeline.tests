@@ -1,5 +1,5 @@
-import test_tabs { BrowserTab, css, wait }
-import ../fixtures { open_tour, scrub_to, small_tour }
+import test_tabs { BrowserTab, css, open_tab, wait }
+import ../fixtures { learned_tour, open_tour, scrub_to, small_tour }
 import ../rules/score { Passage }
 
 with test_tabs
@@ -75,4 +75,46 @@ test "a zoomed timeline scrolls to the playhead" {
   wait(100ms)
   frame = tab.bounding_box(css("#scroller"))
   expect frame.x < tab.bounding_box(css("#playhead")).x < frame.x + frame.width
+}
+
+test "each change is marked where its passage begins, in the lane that has it tonight" {
+  tab = open_tour(learned_tour())
+  expect tab.count(css(".lane .changed-mark")) == 0
+  (hall, lane, label) = each(
+    ("Wide", ".player-1", "from Ana to Ben"),
+    ("Middle", ".uncovered", "dropped from Ana's part"),
+  )
+  tab.type("Tonight’s hall", hall)
+  mark = css(".lane{lane} .changed-mark")
+  expect tab.count(css(".lane .changed-mark")) == 1
+  expect tab.attribute(mark, "aria-label") == "Changed tonight: {label}"
+  expect tab.bounding_box(mark).x == tab.bounding_box(css(".block", text: "Woodblock")).x
+}
+
+fn boxes(tab: BrowserTab, kind: Str) -> List<(F64, F64, F64, F64)> {
+  var found = List<(F64, F64, F64, F64)>()
+  for lane in [".player-0", ".player-1", ".player-2", ".uncovered"] {
+    for i in 1..=tab.count(css(".lane{lane} > {kind}")) {
+      box = tab.bounding_box(css(".lane{lane} > :nth-child({i} of {kind})"))
+      found.push((box.x, box.y, box.x + box.width, box.y + box.height))
+    }
+  }
+
+  found
+}
+
+test "no mark hides any part of a passage in the sample, in any hall" {
+  set_time_limit(120s)
+  tab = open_tab("/")
+  tab.click("Keep these parts")
+  (hall, changes) = each(("Corn Exchange", 0), ("Playhouse", 1), ("Cathedral", 6))
+  tab.type("Tonight’s hall", hall)
+  (blocks, tight, changed) =
+    (boxes(tab, ".block"), boxes(tab, ".tight-mark"), boxes(tab, ".changed-mark"))
+  expect blocks.size == 27 and changed.size == changes and not tight.is_empty()
+  for (left, top, right, bottom) in tight + changed {
+    expect blocks.all(
+      block => right <= block.0 or block.2 <= left or bottom <= block.1 or block.3 <= top
+    )
+  }
 }
