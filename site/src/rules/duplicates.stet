@@ -1,4 +1,5 @@
 // Which duplicates are worth trying, and where they might stand.
+import ./changes { changes_in }
 import ./clock { second }
 import ./floor { Spot }
 import ./hall { Placement }
@@ -41,7 +42,7 @@ fn instruments_near(problem: Problem, lost: Cue) -> List<Text> {
 pub data Gain { pins: Int, passages: Int }
 pub Gain is Ordered
 
-pub const no_gain = Gain { pins: 0, passages: 0 }
+const no_gain = Gain { pins: 0, passages: 0 }
 
 fn Gain.between(before: Plan, after: Plan) -> Gain {
   Gain {
@@ -50,16 +51,23 @@ fn Gain.between(before: Plan, after: Plan) -> Gain {
   }
 }
 
+// `changes` is how many the plan has with the duplicate, which only decides between equal gains.
+pub data Benefit { gain: Gain, changes: Size }
+
+fn Benefit.beats(self, other: Benefit) -> Bool {
+  @gain > other.gain or (@gain == other.gain and @changes < other.changes)
+}
+
 // Returns what's gained with this instrument added, if that beats `to_beat`. Anything that's put on
 // the platform makes new spots to stand on, so a duplicate also has to do better than an empty
 // stand would. And it has to be played, since it may just have steered a search that's cut short to
 // a luckier plan.
-pub fn gain(plan: Plan, duplicate: Placement, to_beat: Gain = no_gain) -> Gain? {
-  require to_beat >= no_gain
+pub fn gain(plan: Plan, duplicate: Placement, to_beat: Benefit? = none) -> Benefit? {
   spec added = solve(with_added(plan.problem, duplicate)).plan
   spec stand = solve(with_added(plan.problem, Placement { ..duplicate, instrument: "" })).plan
   spec pins = uncovered_pins(plan) - uncovered_pins(added)
   spec passages = plan.uncovered().size - added.uncovered().size
+  spec changes = changes_in(added).size
 
   // The figures are what the page will show once the duplicate is added and played. No duplicate
   // that helps is turned down, unless there's a gain to beat and it does no better.
@@ -67,20 +75,28 @@ pub fn gain(plan: Plan, duplicate: Placement, to_beat: Gain = no_gain) -> Gain? 
     == (added.plays_on(plan.problem.hall.placements.size)
       and is_better(added, plan)
       and is_better(added, stand)
-      and (pins > to_beat.pins or (pins == to_beat.pins and passages > to_beat.passages)))
-  claim if result is some(gained) { gained.pins == pins and gained.passages == passages }
+      and if to_beat is some(rival) {
+        pins > rival.gain.pins
+          or (pins == rival.gain.pins and passages > rival.gain.passages)
+          or (pins == rival.gain.pins and passages == rival.gain.passages and changes < rival.changes)
+      })
+  claim if result is some(found) {
+    found.gain.pins == pins and found.gain.passages == passages and found.changes == changes
+  }
 
   after = solve(with_added(plan.problem, duplicate)).plan
   gained = Gain.between(plan, after)
-  if gained <= to_beat or not after.plays_on(plan.problem.hall.placements.size) { return none }
+  if gained <= no_gain or not after.plays_on(plan.problem.hall.placements.size) { return none }
+  found = Benefit { gain: gained, changes: changes_in(after).size }
+  if to_beat is some(rival) and not found.beats(rival) { return none }
   with_stand = with_added(plan.problem, Placement { instrument: "", spot: duplicate.spot })
-  if gained > Gain.between(plan, solve(with_stand).plan) { gained } else { none }
+  if gained > Gain.between(plan, solve(with_stand).plan) { found } else { none }
 }
 
 fn with_added(take problem: Problem, added: Placement) -> Problem {
   claim result.hall.placements == problem.hall.placements + [added]
   claim result.cues == problem.cues and result.players == problem.players
-  claim result.limits == problem.limits
+  claim result.limits == problem.limits and result.learned == problem.learned
 
   problem.hall.placements.push(added)
   problem

@@ -1,11 +1,11 @@
-import ./examples { busy, cue_on, place, problem_of }
+import ./examples { busy, cue_on, place, problem_of, with_random_learners }
 import ./long_pieces { long_tour }
 
 test "a duplicate gets no credit just for being something to stand beside" {
   plan = solve(problem_of(1, [cue_on("Block", 0, 2), cue_on("Gong", 6, 8)])).plan
   expect solve(with_added(plan.problem, place("Drum", 550))).plan.uncovered().is_empty()
   expect gain(plan, place("Drum", 550)) is none
-  expect gain(plan, place("Gong", 100)) == Gain { pins: 0, passages: 1 }
+  expect gain(plan, place("Gong", 100))?.gain == Gain { pins: 0, passages: 1 }
 }
 
 // Sets the instrument out as the stage manager would. Returns how many more pins are kept and how
@@ -30,13 +30,21 @@ pub fn helps_by(plan: Plan, instrument: Str, spot: Spot) -> (Int, Int)? {
 }
 
 fn expect_right_advice(plan: Plan, instrument: Str, spot: Spot) {
-  expect gain(plan, Placement { instrument, spot }).map(gained => (gained.pins, gained.passages))
+  expect gain(plan, Placement { instrument, spot }).map(found => (found.gain.pins, found.gain.passages))
     == helps_by(plan, instrument, spot)
 }
 
 test "on a short piece with pins, a duplicate is offered just when it helps" (seed: u8) {
   set_time_limit(120s)
   plan = solve(busy(seed, 6)).plan
+  for candidate in candidates(plan) {
+    expect_right_advice(plan, candidate.instrument, candidate.spots[seed % candidate.spots.size])
+  }
+}
+
+test "with learned parts, a duplicate is offered by the same test" (seed: u8) {
+  set_time_limit(120s)
+  plan = solve(with_random_learners(busy(seed, 6), seed)).plan
   for candidate in candidates(plan) {
     expect_right_advice(plan, candidate.instrument, candidate.spots[seed % candidate.spots.size])
   }
@@ -52,7 +60,7 @@ test "on a long piece with pins, whose search is cut short, each offer does what
   var offers = 0
   for candidate in candidates(solution.plan)[..10] {
     (instrument, spot) = (candidate.instrument, candidate.spots[0])
-    gained = gain(solution.plan, Placement { instrument, spot }) else continue
+    gained = gain(solution.plan, Placement { instrument, spot })?.gain else continue
     expect (gained.pins, gained.passages) == helps_by(solution.plan, instrument, spot)
     offers += 1
   }

@@ -1,11 +1,11 @@
 // Tests whether a duplicate of some instrument would help, and offers to bring it on.
-import ../rules/duplicates { Candidate, Gain, candidates, gain, no_gain }
+import ../rules/duplicates { Benefit, Candidate, Gain, candidates, gain }
 import ../rules/hall { Placement }
 import ../rules/plan { Plan }
 import ../rules/problem { Problem }
 import ../state/session
 
-data Advice { duplicate: Placement, gain: Gain }
+data Advice { duplicate: Placement, benefit: Benefit }
 
 data Report {
   problem: Problem,
@@ -36,7 +36,7 @@ action run_trials() {
     if session.problem != found.problem { return }
   }
 
-  found.helpful.sort_by(advice => (-advice.gain.pins, -advice.gain.passages))
+  found.helpful.sort_by(advice => (-advice.benefit.gain.pins, -advice.benefit.gain.passages))
   @latest = found
 }
 
@@ -46,8 +46,8 @@ fn best_advice(candidate: Candidate, plan: Plan) -> Advice? {
     await sleep(1ms)  // This lets the page answer between trials.
     if session.problem != plan.problem { return none }
     duplicate = Placement { instrument: candidate.instrument, spot }
-    gained = gain(plan, duplicate, to_beat: best?.gain else no_gain) else continue
-    best = Advice { duplicate, gain: gained }
+    found = gain(plan, duplicate, to_beat: best?.benefit) else continue
+    best = Advice { duplicate, benefit: found }
   }
 
   best
@@ -89,7 +89,7 @@ view Offer(advice: Advice) {
   <div class="offer">
     <span>
       "Another " <b>{name}</b>
-      " beside {neighbor} {benefit(advice.gain)}."
+      " beside {neighbor} {benefit(advice.benefit.gain)}."
     </span>
     <button class="small" aria-label="Add another {name}" on.click={bring_on(advice.duplicate)}>
       "Add it"

@@ -1,6 +1,6 @@
 import json
 import test_tabs { BrowserTab, css, wait }
-import ../fixtures { open_tour, passage_on, small_tour, tour_of }
+import ../fixtures { learned_tour, open_tour, passage_on, small_tour, tour_of }
 import ../rules/duplicates { helps_by }
 import ../rules/examples { busy }
 import ../rules/floor { Spot }
@@ -208,6 +208,27 @@ test "one pin counts for more than two passages, in an offer's spot and in the o
     "Another Cowbell beside Woodblock keeps 1 more pin, and covers 1 more passage in all.",
     "Another Snare drum beside Woodblock covers 2 more passages.",
   ]
+}
+
+// Beside the cowbell it covers as much, but Ben would have to play it.
+test "of the spots that gain as much, the one with the fewest changes is offered" {
+  tab = open_tour(learned_tour())
+  tab.type("Tonight’s hall", "Middle")
+  ask(tab)
+  expect tab.is_visible("Another Woodblock beside Snare drum covers 1 more passage.")
+  tab.click("Add another Woodblock")
+  expect tab.is_visible("Every passage is covered")
+  expect tab.is_visible("Everyone plays what they learned")
+}
+
+test "forgetting the parts withdraws the offers, and then the first spot is as good as any" {
+  tab = open_tour(learned_tour())
+  tab.type("Tonight’s hall", "Middle")
+  ask(tab)
+  tab.click("Forget the learned parts")
+  expect tab.count(css(".offer")) == 0
+  ask(tab)
+  expect tab.is_visible("Another Woodblock beside Cowbell covers 1 more passage.")
 }
 
 // Tries every spot for every instrument, with nothing to beat. Of equals, the first comes first.
