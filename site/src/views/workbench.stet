@@ -1,5 +1,6 @@
 // The part of the page where things are entered.
 import widgets/tabs
+import ./itinerary { Itinerary }
 import ./parts { Parts }
 import ./passages { Passages }
 import ./setup { Halls, Players }
@@ -10,6 +11,7 @@ table Topic | label: Str {
   tempo     | "Tempo"
   players   | "Piece and players"
   halls     | "Halls"
+  tour      | "Tour"
   parts     | "Running parts"
 }
 
@@ -32,6 +34,7 @@ pub view Workbench() {
         :tempo => <TempoMarks/>
         :players => <Players/>
         :halls => <Halls/>
+        :tour => <Itinerary/>
         :parts => <Parts/>
       }
     </tabs.Panel>

@@ -1,0 +1,18 @@
+// One hall's figures, for the table of the whole tour.
+import ./changes { changes_in }
+import ./problem { Problem }
+import ./search { solve }
+
+// `afresh` is how many passages would be covered without the learned parts, if there are any.
+pub data Summary { covered: Int, is_best: Bool, changes: Size, afresh: Int? }
+
+pub fn summarize(problem: Problem) -> Summary {
+  solution = solve(problem)
+  afresh = problem.learned.map(_ => solve(Problem { ..problem, learned: none }).plan)
+  Summary {
+    covered: problem.cues.size - solution.plan.uncovered().size,
+    is_best: solution.is_best,
+    changes: changes_in(solution.plan).size,
+    afresh: afresh.map(plan => problem.cues.size - plan.uncovered().size),
+  }
+}
