@@ -18,7 +18,14 @@ pub type Conflicts {
 }
 
 pub fn Conflicts.new(problem: Problem, options: [List<Entry>]) -> Conflicts {
-  var conflicts = Conflicts { first_word: [0], every_option: [], learners_options: [], ruled_out: [], last_pressed: [] }
+  var conflicts = Conflicts {
+    first_word: [0],
+    every_option: [],
+    learners_options: [],
+    ruled_out: [],
+    last_pressed: [],
+  }
+
   for cue, choices in options {
     learner = problem.learner(cue)
     add_words(edit conflicts.every_option, choices, _ => true)

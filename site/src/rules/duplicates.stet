@@ -78,8 +78,11 @@ pub fn gain(plan: Plan, duplicate: Placement, to_beat: Benefit? = none) -> Benef
       and if to_beat is some(rival) {
         pins > rival.gain.pins
           or (pins == rival.gain.pins and passages > rival.gain.passages)
-          or (pins == rival.gain.pins and passages == rival.gain.passages and changes < rival.changes)
+          or (pins == rival.gain.pins
+            and passages == rival.gain.passages
+            and changes < rival.changes)
       })
+
   claim if result is some(found) {
     found.gain.pins == pins and found.gain.passages == passages and found.changes == changes
   }

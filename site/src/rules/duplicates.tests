@@ -30,7 +30,8 @@ pub fn helps_by(plan: Plan, instrument: Str, spot: Spot) -> (Int, Int)? {
 }
 
 fn expect_right_advice(plan: Plan, instrument: Str, spot: Spot) {
-  expect gain(plan, Placement { instrument, spot }).map(found => (found.gain.pins, found.gain.passages))
+  expect gain(plan, Placement { instrument, spot })
+      .map(found => (found.gain.pins, found.gain.passages))
     == helps_by(plan, instrument, spot)
 }
 

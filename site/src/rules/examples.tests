@@ -42,7 +42,12 @@ pub fn with_learners(take problem: Problem, learners: [Size?]) -> Problem {
   var lessons = Learned()
   for i, cue in problem.cues {
     some(some(player)) = learners.get(i) else continue
-    lessons[cue.passage.id] = Lesson { player, placement: 0, spot: Spot { x: 0, y: 0 }, grip: :both }
+    lessons[cue.passage.id] = Lesson {
+      player,
+      placement: 0,
+      spot: Spot { x: 0, y: 0 },
+      grip: :both,
+    }
   }
 
   problem.learned = lessons

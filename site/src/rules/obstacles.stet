@@ -1,4 +1,5 @@
-// Says what keeps each player from a passage that the plan leaves uncovered, or a learner from theirs.
+// Says what keeps each player from a passage that the plan leaves uncovered, or a learner from
+// theirs.
 import ./hall { Hall }
 import ./options { options }
 import ./plan { Plan, standing }

@@ -34,13 +34,29 @@ pub fn Plan.new(problem: Problem, options: [List<Entry>], proposal: [Entry?]) ->
   var plan = Plan { problem, entries: List.filled(problem.cues.size, none) }
   plan.take_up(proposal, :pinned)
   plan.fill(options, :pinned)
+  spec pins = plan
   plan.take_up(proposal, :learned)
 
   // One that goes back to its learner may make room for another.
-  while plan.give_back(options) {}
+  while plan.give_back(options) {
+    invariant plan.differs_only_in(pins, :learned)
+  }
+
+  spec given_back = plan
   plan.fill(options, :learned)
+  spec filled = plan
   plan.take_up(proposal, :other)
   plan.fill(options, :other)
+  prove every cue in 0..options.size {
+    plan.is_settled(cue, options[cue]) and plan.is_with_learner_if_free(cue, options[cue])
+  } by {
+    if standing(problem, cue) == :pinned { stays_settled(pins, plan, cue, options[cue]) }
+    if standing(problem, cue) == :learned {
+      stays_settled(given_back, plan, cue, options[cue])
+      stays_settled(filled, plan, cue, options[cue])
+    }
+  }
+
   plan
 }
 
@@ -124,6 +140,31 @@ spec fn Plan.extends(self, earlier: Plan, turn: Standing) -> Bool {
   }
 }
 
+spec fn Plan.differs_only_in(self, earlier: Plan, turn: Standing) -> Bool {
+  identical(@problem, earlier.problem) and every i in 0..@entries.size {
+    identical(@entries[i], earlier.entries[i]) or standing(@problem, i) == turn
+  }
+}
+
+// What was in a cue's way still is, so long as nothing that it gives way to has been taken out.
+proof fn stays_settled(earlier: Plan, later: Plan, cue: Size, choices: [Entry]) {
+  require identical(later.problem, earlier.problem) and cue < earlier.entries.size
+  require every i, was in earlier.entries {
+    was is none
+      or identical(later.entries[i], was)
+      or Int(standing(earlier.problem, i)) > Int(standing(earlier.problem, cue))
+  }
+
+  claim if earlier.is_settled(cue, choices) { later.is_settled(cue, choices) }
+  claim if earlier.is_with_learner_if_free(cue, choices) {
+    later.is_with_learner_if_free(cue, choices)
+  }
+
+  prove every entry in choices {
+    if earlier.blocks(cue, entry) { later.blocks(cue, entry) }
+  }
+}
+
 fn Plan.take_up(edit self, proposal: [Entry?], turn: Standing) {
   require proposal.size == @entries.size
   claim @extends(old self, turn)
@@ -154,9 +195,19 @@ fn Plan.fill(edit self, options: [List<Entry>], turn: Standing) {
 // Gives learned cues to their learners where they fit. Returns whether there were any.
 fn Plan.give_back(edit self, options: [List<Entry>]) -> Bool {
   require options.size == @entries.size
+  proved require @includes(@entries, :learned)
+  claim @differs_only_in(old self, :learned)
+  claim result or every cue in 0..options.size {
+    if standing(@problem, cue) == :learned { @is_with_learner_if_free(cue, options[cue]) }
+  }
 
   var has_changed = false
   for cue, choices in options {
+    invariant @differs_only_in(old self, :learned)
+    invariant has_changed or every done in 0..cue {
+      if standing(@problem, done) == :learned { @is_with_learner_if_free(done, options[done]) }
+    }
+
     learner = @problem.learner(cue)
     if standing(@problem, cue) != :learned or @entries[cue]?.player == learner { continue }
     chosen =
@@ -208,7 +259,9 @@ pub fn Plan.pins_lost(self) -> Size { @uncovered().count(cue => is_pinned(@probl
 
 // Everyone has every passage that they learned.
 pub fn Plan.is_as_learned(self) -> Bool {
-  every cue, held in @entries { @problem.learner(cue) is none or held?.player == @problem.learner(cue) }
+  every cue, held in @entries {
+    @problem.learner(cue) is none or held?.player == @problem.learner(cue)
+  }
 }
 
 pub fn Plan.plays_on(self, placement: Size) -> Bool {

@@ -27,8 +27,9 @@ const close_together = 3
 pub data Solution { plan: Plan, is_best: Bool }
 
 // One way to share a scene's cues so far. `least_loss` adds to its `loss` the later cues that it
-// has made impossible, for everyone or for their learners. A loose way doesn't look for a stop for each stick change, so it's only good
-// for a floor. A guided way has the same future as the search's guide, and is never dropped.
+// has made impossible, for everyone or for their learners. A loose way doesn't look for a stop for
+// each stick change, so it's only good for a floor. A guided way has the same future as the
+// search's guide, and is never dropped.
 data Way {
   is_loose: Bool = false,
   is_guided: Bool = false,
@@ -270,7 +271,10 @@ fn Search.branch(self, ways: [Way], latest: [Latest], cue: Size, scene: Scene) -
   for parent, way in ways {
     for option, entry in @options[cue] {
       if is_blocked(way.blocked, option) { continue }
-      if has_twin(entry, latest[parent], named) and not @follows_guide(way, cue, option) { continue }
+      if has_twin(entry, latest[parent], named) and not @follows_guide(way, cue, option) {
+        continue
+      }
+
       readiness = way.pressed_of(entry.player).readiness
       if not readiness.can_change_for(entry, @problem.limits) { continue }
       previous = latest[parent][entry.player].map(((earlier, chosen)) => @options[earlier][chosen])

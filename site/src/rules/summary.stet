@@ -8,7 +8,12 @@ pub data Summary { covered: Int, is_best: Bool, changes: Size, afresh: Int? }
 
 pub fn summarize(problem: Problem) -> Summary {
   solution = solve(problem)
-  afresh = problem.learned.map(_ => solve(Problem { ..problem, learned: none }).plan)
+  afresh = if problem.learned is none {
+    none
+  } else {
+    solve(Problem { ..problem, learned: none }).plan
+  }
+
   Summary {
     covered: problem.cues.size - solution.plan.uncovered().size,
     is_best: solution.is_best,

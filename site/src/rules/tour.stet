@@ -124,6 +124,7 @@ pub fn Tour.problem(self) -> Problem {
   claim every cue in result.cues { cue.follows(@tempo) }
   claim result.hall == @halls[@tonight] and result.players == @players.size
   claim result.limits == @limits and result.learned == @learned
+  claim every i, cue in result.cues { result.learner(i) == @learner(cue.passage.id) }
 
   cues = cues_in_order(@passages, @clock())
   Problem { cues, hall: @hall(), players: @players.size, limits: @limits, learned: @learned }
@@ -159,7 +160,12 @@ pub fn Tour.keep_parts(edit self, plan: Plan) {
   claim every i, cue in plan.problem.cues { @learner(cue.passage.id) == plan.entries[i]?.player }
 
   var lessons = Learned()
-  for held in plan.entries {
+  for at, held in plan.entries {
+    invariant is_about(lessons, @passages, @players.size)
+    invariant every i, cue in plan.problem.cues {
+      lessons.get(cue.passage.id)?.player == if i < at { plan.entries[i]?.player } else { none }
+    }
+
     Entry { cue, player, placement, spot, grip } = held else continue
     lessons[cue.passage.id] = Lesson { player, placement, spot, grip }
   }
@@ -361,12 +367,29 @@ pub fn Tour.remove_player(edit self, player: Size) {
     if pinned == player { passage.pin = none } else if pinned > player { passage.pin = pinned - 1 }
   }
 
-  if edit @learned is some(lessons) {
-    lessons.retain((_, lesson) => lesson.player != player)
-    for _, edit lesson in lessons {
-      if lesson.player > player { lesson.player -= 1 }
+  if @learned is some(lessons) { @learned = without_player(lessons, player) }
+}
+
+fn without_player(lessons: Learned, player: Size) -> Learned {
+  claim every id: Int { result.get(id) == after_leaving(lessons.get(id), player) }
+
+  var left = Learned()
+  for id, lesson in lessons {
+    invariant every other: Int {
+      left.get(other)
+        == if _rest.has(other) { none } else { after_leaving(lessons.get(other), player) }
     }
+
+    if after_leaving(lesson, player) is some(kept) { left[id] = kept }
   }
+
+  left
+}
+
+fn after_leaving(held: Lesson?, player: Size) -> Lesson? {
+  lesson = try held
+  if lesson.player == player { return none }
+  if lesson.player < player { lesson } else { Lesson { ..lesson, player: lesson.player - 1 } }
 }
 
 spec fn name_of(player: Size?, players: [Text]) -> Text? { players.get(try player) }

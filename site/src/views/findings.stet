@@ -89,7 +89,8 @@ pub view Reasons(cue: Cue) {
   <ReasonList passage={cue.passage} reasons={reasons(session.plan, cue)}/>
 }
 
-// `pinned_away` is a player whom the passage is pinned to, if that's what stops the one in question.
+// `pinned_away` is a player whom the passage is pinned to, if that's what stops the one in
+// question.
 pub view ReasonList(passage: Passage, reasons: List<Reason>, pinned_away: Size? = none) {
   <ul class="reasons">
     if pinned_away is some(player) {
