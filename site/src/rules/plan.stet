@@ -159,10 +159,6 @@ proof fn stays_settled(earlier: Plan, later: Plan, cue: Size, choices: [Entry]) 
   claim if earlier.is_with_learner_if_free(cue, choices) {
     later.is_with_learner_if_free(cue, choices)
   }
-
-  prove every entry in choices {
-    if earlier.blocks(cue, entry) { later.blocks(cue, entry) }
-  }
 }
 
 fn Plan.take_up(edit self, proposal: [Entry?], turn: Standing) {

@@ -375,11 +375,6 @@ fn without_player(lessons: Learned, player: Size) -> Learned {
 
   var left = Learned()
   for id, lesson in lessons {
-    invariant every other: Int {
-      left.get(other)
-        == if _rest.has(other) { none } else { after_leaving(lessons.get(other), player) }
-    }
-
     if after_leaving(lesson, player) is some(kept) { left[id] = kept }
   }
 
