@@ -160,7 +160,9 @@ fn improve(plan: Plan, all: [List<Entry>], budget: Int) -> Solution {
 
   first = Search(problem, own, guide: plan.entries).run(budget * pin_effort).entries
   found = Search(problem, all, guide: first).run(budget)
-  Solution { plan: Plan(problem, all, found.entries), is_best: found.is_best }
+  best = Plan(problem, all, found.entries)
+  loses_nothing = best.uncovered().is_empty() and best.is_as_learned()
+  Solution { plan: best, is_best: found.is_best or loses_nothing }
 }
 
 fn Search.run(self, budget: Int) -> Proposal {
