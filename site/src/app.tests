@@ -1,5 +1,5 @@
 import test_tabs { css, open_tab }
-import ./fixtures { open_tour, small_tour }
+import ./fixtures { learned_tour, open_tour, small_tour }
 
 with test_tabs
 
@@ -24,6 +24,15 @@ test "the page fits a phone" {
 test "random use doesn't break the page" {
   set_time_limit(120s)
   open_tour(small_tour()).run_random_steps(120)
+}
+
+test "random use doesn't break the page, with learned parts and a change on show" {
+  set_time_limit(120s)
+  var tour = learned_tour()
+  tour.tonight = 1
+  tab = open_tour(tour)
+  tab.click("Tour")
+  tab.run_random_steps(120)
 }
 
 test "a piece that the first version left in the browser still opens" {

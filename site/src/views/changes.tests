@@ -71,6 +71,14 @@ test "a learner keeps a passage though another player is nearer, unless it's pin
   expect [lane(tab, 0), lane(tab, 1)].has(["Cowbell", "Woodblock"])
 }
 
+test "removing a player while a change is listed leaves the others' names right" {
+  var tour = learned_tour()
+  tour.tonight = 1
+  tab = open_tour(tour)
+  for button in ["Piece and players", "Remove Ana"] { tab.click(button) }
+  expect listed(tab) == ["Woodblock, bar 4: added to Ben's part"] and causes(tab) == []
+}
+
 test "a dropped passage is a change, and an impossible moment too" {
   tab = open_tour(learned_tour())
   tab.type("Tonight’s hall", "Middle")

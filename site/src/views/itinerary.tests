@@ -56,6 +56,16 @@ test "with learned parts a row has its changes, and a duplicate alters only its 
   ]
 }
 
+test "a click anywhere on a row chooses its hall" {
+  tab = open_itinerary(learned_tour())
+  _ = settled_rows(tab)
+  tab.resize(1280, 1500)
+  tab.point_at(css(".itinerary tbody tr:nth-child(2)"), 900, 10)
+  tab.pointer_down()
+  tab.pointer_up()
+  expect tab.is_visible("Woodblock, bar 4: from Ana to Ben")
+}
+
 test "a row shows what the learned parts cost" {
   expect settled_rows(open_itinerary(tour_with_new_woodblock()))[0]
     == "Home Tonight | 2 of 3 | Complete | 0 | 3"

@@ -1,4 +1,4 @@
-import test_tabs { css }
+import test_tabs { css, open_tab }
 import ../fixtures { learned_tour, open_tour, passage_on, scrub_to, small_tour }
 import ../rules/examples { cue_on, limits, place, small_hall }
 import ../rules/score { Passage }
@@ -124,4 +124,23 @@ test "a part says when nobody plays what was learned, and marks nothing once tha
   expect tab.texts(marks) == ["Not tonight: Woodblock, bar 4 (nobody plays it)"]
   tab.click("Forget the learned parts")
   expect tab.count(marks) == 0
+}
+
+// Ben and Chi trade four passages at the Cathedral, and each loses one.
+test "each printed part is what its player learned, with the listed changes made" {
+  tab = open_tab("/")
+  tab.click("Keep these parts")
+  tab.set_printing(true)
+  learned = List.filled_by(3, player => tab.texts(css(".printout .player-{player} li > b")))
+  tab.set_printing(false)
+  tab.type("Tonight’s hall", "Cathedral")
+  tab.set_printing(true)
+  (player, taken, given) =
+    each((0, "", ""), (1, "1–5 8–12", "1–2 5–8 6–8"), (2, "1–2 5–8 6–8 34–39", "1–5"))
+
+  lines = ".printout .player-{player} li"
+  expect tab.texts(css("{lines}:has(mark) > b")).join(" ") == given
+  expect tab.texts(css("{lines}:not(:has(mark)) > b"))
+    == learned[player].filter(bars => not taken.words().list().has(bars))
+  expect tab.count(css("{lines}.not-tonight")) == taken.words().list().size
 }
