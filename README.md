@@ -15,10 +15,11 @@ The first visit shows an invented piece, with three players and three halls. **N
 3. Press play, or drag along the timeline, to watch the players walk, change sticks and reach two neighbors together.
 4. Each **impossible moment** says what stops each player. Ask whether a **duplicate** would help, and add one that does.
 5. Click a passage to **pin** it to a player. **Print parts** starts each player's running part on a new sheet. A change that can't wait for the rest before its passage is printed where it's made, with its bar and its hand.
+6. Once the players know their parts, **Keep these parts**. Every hall is then shared as near to them as it allows, and the **Tour** tab shows how each one fares.
 
 ## The rules
 
-- Every passage goes whole to one player, or is listed as uncovered. The search covers as many as it can find, and the page says whether any sharing could do better.
+- Every passage goes whole to one player, or is listed as uncovered. Without learned parts, the search covers as many as it can find, and the page says whether any sharing could do better.
 - A passage needs one hand or both. A player can play two one-handed passages at once, from a spot that has both instruments in reach. Two players never play on one instrument or from one spot at once, though one who is resting may still be standing there. Any two spots count as different, however close they are, and an instrument changes hands in no time.
 - A player stands only behind an instrument or between two neighbors, and stays there until the passage ends. So with a reach of 1 m, two instruments 4.4 m apart are a walk of 4.4 m, though 2.4 m would do at full stretch. "No other sharing does better" means from those spots, and a near miss may yield to a small move of an instrument.
 - Between two passages there has to be time for the walk, plus a stick change if a hand needs different sticks. A free hand can change while the other plays, but nobody changes sticks while walking, since they lie on trays.
@@ -34,14 +35,16 @@ The first visit shows an invented piece, with three players and three halls. **N
 
 ## Learned parts
 
-- **Keep these parts** records who plays each passage tonight, in place of any earlier record, and moves and drops nothing in that hall. An uncovered passage is learned by nobody. **Forget the learned parts** clears the record. Each is one step to undo. The record holds in every hall, and is saved and downloaded with the piece.
+- **Keep these parts** records who plays each passage tonight, in place of any earlier record, and moves and drops nothing in that hall. An uncovered passage is learned by nobody. **Forget the learned parts** clears the record. Each is one step to undo. The record holds in every hall, and is saved and downloaded with the piece. If another tab has just changed tonight's setup, nothing is kept, and the page says so.
+- The record also notes each passage's spot and hand. They bind nobody, and only give the search a plan to start from.
 - With a record, the search prefers fewer pins uncovered, then fewer learned passages uncovered, then fewer given to another player, then fewer uncovered in all, and then what it prefers without one. "No other sharing does better with these learned parts" means that the first four are certain.
+- Learned parts never cost a pin that sharing afresh would keep. If the parts can be played just as they were kept, and lose no more pins than sharing afresh, they stand, even where the search then finds a way to save another pin by upsetting them. Otherwise keeping could move passages. That only arises when the search afresh is cut short, and the verdict then says "cut short".
 - Nobody loses a learned passage unless a pin, another learned passage or a missing instrument is in their way.
-- A change is a passage whose player differs from the record, counting nobody as a player. Another hand, spot or duplicate isn't one. The changes are listed in playing order and marked on the timeline, and one that's moved or dropped says what stops its learner.
+- A change is a passage whose player differs from the record, counting nobody as a player. Another hand, spot or duplicate isn't one. The changes are listed in playing order and marked on the timeline, and one that's moved or dropped says what stops its learner. That reason names only a pinned or a learned passage, so it can differ from the same passage's reason as an impossible moment.
 - A printed part marks a line that its player didn't learn as "New tonight", and has "Not tonight" in the place of one that they learned and don't play.
-- A passage keeps its learner through any edit or pin. A new one is learned by nobody, and a deleted one leaves the record. Removing a player leaves their passages learned by nobody.
+- A passage keeps its learner through any edit or pin. A new one is learned by nobody, and a deleted one leaves the record. Removing a player leaves their passages learned by nobody. A record that has lost all its passages is still a record, so everything that's played counts as added.
 - Trials keep to the learned parts, and a duplicate helps by the same test. Of an instrument's spots that gain as much, the one with the fewest changes is offered.
-- The **Tour** tab gives each hall's passages covered, and whether its search was cut short. With a record, it adds the changes, and how many passages sharing afresh would cover.
+- The **Tour** tab gives each hall's passages covered, and whether its search was cut short. With a record, it adds the changes, and how many passages sharing afresh would cover, with the same pins. Choosing a row makes that hall tonight's. The rows are worked out in the background while the tab is open, and one that's out of date says "Working…".
 
 ## How far the search goes
 
@@ -59,6 +62,16 @@ A search with over 30 times the budget did no better at 50 bars, and covered one
 
 If a search that's cut short loses a pin, the pins are shared by themselves, with 16 times the budget, and the other passages are fitted round them. That search can be cut short too, though it has lost no pin that could be kept on the [busy pieces](site/src/rules/pins.tests) that were tried.
 
+With learned parts, the search starts from the plan that was kept. It shares the pins and each learner's own passages by themselves, with 16 times the budget, and then shares everything, never doing worse than that. An edit takes about as long as without them, though a pin that stays uncovered can add a search afresh.
+
+Each of the 15 pieces of 400 bars had its parts kept, and then its layout changed ([touring.tests](site/src/rules/touring.tests)). These are the totals, of 1877 learned passages:
+
+| Layout | Moved, with learned parts | Moved, without | Dropped, with | Dropped, without |
+|-|-|-|-|-|
+| One instrument moved 10 cm | 0 | 303 | 4 | 14 |
+| All an eighth wider | 48 | 951 | 102 | 206 |
+| All an eighth closer | 0 | 1051 | 0 | 199 |
+
 A duplicate is tried at one free spot beside each instrument that's played near the trouble, so a better spot may exist. Each trial is a full search, so on 400 bars they took 6 to 15 seconds in Chromium, and the page is slow meanwhile.
 
 ## What's proved
@@ -75,6 +88,13 @@ A duplicate is tried at one free spot beside each instrument that's played near 
 - Adding, renaming or removing a player leaves everyone else's pins with the same person. Pinning, saving or deleting a passage changes no other passage, apart from respelling its instrument, and no other edit changes a passage or a player. Undo, New and Open replace the whole piece. That the forms pass on the right passage and player is only tested.
 - A save that only corrects capitals gives that instrument its new spelling in every passage and hall, and changes no bar, pin or place. Which saves count as corrections, which spelling they get, and that the sharing stays the same are only tested.
 
+**Learned parts** (tour.stet and [changes.stet](site/src/rules/changes.stet))
+
+- Keeping gives each passage the learner that the plan has for it, or none, and forgetting clears the record. The record names only passages and players that exist.
+- Deleting a passage takes just that one out of the record. Removing a player takes out just theirs, and leaves everyone else's with the same person. No other edit changes the record.
+- The changes are just the passages whose player differs from the record, once each and in playing order. Each player's part is what they learned, with those changes made.
+- The lines that a printed part is drawn from are the passages that its player has or learned, once each and in playing order.
+
 **Any plan** ([promises.stet](site/src/rules/promises.stet)). The search only proposes one, and [plan.stet](site/src/rules/plan.stet) checks each entry as it goes in. It's proved that a plan which passes those checks keeps these promises:
 
 - Each passage is exactly once in one player's list, or else exactly once among the uncovered.
@@ -88,7 +108,7 @@ A duplicate is tried at one free spot beside each instrument that's played near 
 
 **The search** (search.stet and options.stet)
 
-- However soon it stops, a passage is uncovered only if passages in the plan block every player, hand and standing spot for it, by a clash or by failing the check for a stop. For a pinned passage, those are other pins. The spots include one within reach behind each instrument. None is listed twice. Finding those between neighbors is only tested.
+- However soon it stops, a passage is uncovered only if passages in the plan block every player, hand and standing spot for it, by a clash or by failing the check for a stop. For a pinned passage, those are other pins, and for a learned one, pins or other learned passages. A learner loses a passage only if it's pinned to someone else, its instrument is missing, or such passages block each of the learner's hands and spots for it. The spots include one within reach behind each instrument. None is listed twice. Finding those between neighbors is only tested.
 
 **The routes** that the timeline, the platform and the parts are drawn from ([route.stet](site/src/rules/route.stet) and promises.stet)
 
@@ -98,19 +118,22 @@ A duplicate is tried at one free spot beside each instrument that's played near 
 
 **Duplicates** (duplicates.stet)
 
-- A trial succeeds just when some part has the duplicate, and the search's plan is better with it than without it and than with an empty stand. Its figures are exactly how many more pins are kept and passages covered. That holds because each trial runs the full search.
+- A trial succeeds just when some part has the duplicate, and the search's plan is better with it than without it and than with an empty stand. Its figures are exactly how many more pins are kept and passages covered, and it displaces an earlier spot just when it gains more, or as much with fewer changes. That holds because each trial runs the full search.
 
 The proofs stop at these values, and say nothing of what a view draws. They're about calls that return, so they don't rule out a panic.
 
 ## What's checked as the page runs
 
-- A piece that's opened or read from the browser has to keep the rules on pins and ids, or it isn't read. If that's the browser's copy, the page says so and offers it as a download. One from the page's first version has any pin to a missing player released.
+- A piece that's opened or read from the browser has to keep the rules on pins, ids and learners, or it isn't read. If that's the browser's copy, the page says so and offers it as a download. One from the page's first version has any pin to a missing player released.
 - A pin to a missing player is refused as it's set, which ends that edit and changes nothing.
 
 ## What's only tested
 
-- That the search covers as much as can be covered whenever it says so. On generated pieces of up to eight passages and one to four players, it's compared with a try-everything [model](site/src/rules/model.tests) that shares none of its code. On longer ones it's only compared with itself: given more time, or before part of its plan was pinned.
+- That no sharing does better whenever the search says so, with or without learned parts. On generated pieces of up to eight passages and one to four players, it's compared with a try-everything [model](site/src/rules/model.tests) that shares none of its code. On longer ones it's only compared with itself: given more time, or before part of its plan was pinned.
 - That no pin is lost when all of them could be kept. The proof only says that another pin is in the way, from the spot and the hand that the search gave it.
+- That keeping moves and drops nothing, and that learned parts cost no pin. Both are tried on busy pieces with clashing pins and a hurried search.
+- That after a change of layout, the 400-bar pieces drop no more learned passages than they would if each were pinned to its learner, and move none unless they drop fewer.
+- The wording of the changes and their reasons, the marks on the timeline and in the parts, and the Tour tab's figures.
 - What the parts print. Every line's instrument, sticks, walk, change and spare time, and when a free hand changes, is [read back](site/src/views/parts_read_back.tests) for pieces of 120 and 180 passages. After a detour, the spare time is only checked not to be too much, apart from two cases that were worked out by hand.
 - That no needless stick change is shown, and that the moving figures keep to the pace and hold the right sticks.
 - That the check for a stop passes a part just when the model can place its changes.
