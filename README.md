@@ -14,7 +14,7 @@ The first visit shows an invented piece, with three players and three halls. **N
 2. Drag the instruments into place on tonight's platform, or move them with the arrow keys. The passages are shared out again after each change.
 3. Press play, or drag along the timeline, to watch the players walk, change sticks and reach two neighbors together.
 4. Each **impossible moment** says what stops each player. Ask whether a **duplicate** would help, and add one that does.
-5. Click a passage to **pin** it to a player. **Print parts** starts each player's running part on a new sheet. A change that can't wait for the rest before its passage is printed where it's made, with its bar and its hand.
+5. Click a passage to **pin** it to a player, or to **split** it at a bar line. **Print parts** starts each player's running part on a new sheet. A change that can't wait for the rest before its passage is printed where it's made, with its bar and its hand.
 6. Once the players know their parts, **Keep these parts**. Every hall is then shared as near to them as it allows, and the **Tour** tab shows how each one fares.
 
 ## The rules
@@ -29,9 +29,17 @@ The first visit shows an invented piece, with three players and three halls. **N
 - Two tabs share one piece. If the other has changed a passage since its form was opened here, the form says so, and replaces it only at a second save.
 - An instrument leaves every hall with its last passage. If that passage is given a new instrument instead, as when a name is corrected, the new one takes its places.
 - Saving a passage with its own instrument in other capitals respells that instrument in every passage and hall, as one step to undo, and changes no bar, pin, place or assignment. A new passage, or one that's moved to another instrument, takes the known spelling, and the catalog's names keep theirs.
-- A piece from a file may have instruments that nobody plays. They leave when a passage is added, deleted, or changed in more than its capitals. If a file has one name in two spellings, those are two instruments, and typing the other's moves just that passage.
+- A piece from a file may have instruments that nobody plays. They leave when a passage is added, deleted, or changed in more than its capitals, but not when one is split. If a file has one name in two spellings, those are two instruments, and typing the other's moves just that passage.
 - A duplicate helps just when somebody plays it once it's added, and the plan is better than without it and than with an empty stand in its place, which would also give the players new spots to stand on. Better means fewer pins uncovered, or as many pins and fewer passages uncovered. Each instrument's spot is chosen, and the offers are ordered, the same way. An offer that saves pins gives both figures, since it may cover fewer passages in all. Offers are withdrawn when tonight's setup changes, in any tab.
 - A duplicate is numbered, as in "Triangle 2", and skips a number that's already another instrument's name.
+
+## Splitting a passage
+
+- **Split at bar** takes the first bar of the second half, which may be any from the passage's second bar to its last, and starts as the second. Anything else is refused, with "Choose a bar from 34 to 37." or "Choose bar 2.", and leaves nothing to undo. A passage within one bar can't be split.
+- The first half runs from where the passage began to that bar line, and the second from there to where it ended. Both have its instrument, sticks and number of hands. No other passage changes, and no instrument moves in any hall.
+- The halves are two passages from then on, in every hall, and the first is left selected. The piece is shared out again, so one player may hand over to another at the bar line, or one half may be uncovered. A split is one step to undo.
+- Both halves keep the passage's pin and its learner, since the same person was promised those bars, or has learned them. So for a hand-over, release a half's pin or pin it to someone else. If nobody learned the passage, nobody has learned either half.
+- If another tab has changed or deleted the passage since it was clicked or its number was typed, nothing is split, and the page says so.
 
 ## Learned parts
 
@@ -42,7 +50,7 @@ The first visit shows an invented piece, with three players and three halls. **N
 - Nobody loses a learned passage unless a pin, another learned passage or a missing instrument is in their way.
 - A change is a passage whose player differs from the record, counting nobody as a player. Another hand, spot or duplicate isn't one. The changes are listed in playing order and marked on the timeline, and one that's moved or dropped says what stops its learner. That reason names only a pinned or a learned passage, so it can differ from the same passage's reason as an impossible moment.
 - A printed part marks a line that its player didn't learn as "New tonight", and has "Not tonight" in the place of one that they learned and don't play.
-- A passage keeps its learner through any edit or pin. A new one is learned by nobody, and a deleted one leaves the record. Removing a player leaves their passages learned by nobody. A record that has lost all its passages is still a record, so everything that's played counts as added.
+- A passage keeps its learner through any edit or pin, and so do both halves of a split. A new one is learned by nobody, and a deleted one leaves the record. Removing a player leaves their passages learned by nobody. A record that has lost all its passages is still a record, so everything that's played counts as added.
 - Trials keep to the learned parts, and a duplicate helps by the same test. Of an instrument's spots that gain as much, the one with the fewest changes is offered.
 - The **Tour** tab gives each hall's passages covered, and whether its search was cut short. With a record, it adds the changes, and how many passages sharing afresh would cover, with the same pins. Choosing a row makes that hall tonight's. The rows are worked out in the background while the tab is open, and one that's out of date says "Working…".
 
