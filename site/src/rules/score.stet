@@ -34,3 +34,14 @@ pub data Passage is Json {
   hands: Hands,
   pin: Size? = none,
 } where first_bar < last_bar or (first_bar == last_bar and first_beat <= (last_beat else 32))
+
+// The second half of a split may begin at any of the passage's bars but its first.
+pub fn Passage.can_split_at(self, bar: Int) -> Bool { @first_bar < bar <= @last_bar }
+
+// The first half keeps the passage's id. Both keep its pin, which was for all of its bars.
+pub fn Passage.halves(self, bar: Bar, second_id: Int) -> (Passage, Passage) {
+  require @can_split_at(bar)
+
+  first = Passage { ..self, last_bar: bar - 1, last_beat: none }
+  (first, Passage { ..self, id: second_id, first_bar: bar, first_beat: 1 })
+}

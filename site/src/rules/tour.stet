@@ -33,6 +33,7 @@ pub type Tour {
     enter_passage,
     respell,
     save_passage,
+    split_passage,
     delete_passage,
     remove_player,
   ] { @passages == old @passages }
@@ -40,9 +41,14 @@ pub type Tour {
     @players == old @players
   }
   // A passage keeps its learner through any other edit, and a new one has none.
-  claim every method except [hall, keep_parts, forget_parts, delete_passage, remove_player] {
-    @learned == old @learned
-  }
+  claim every method except [
+    hall,
+    keep_parts,
+    forget_parts,
+    split_passage,
+    delete_passage,
+    remove_player,
+  ] { @learned == old @learned }
 
 pub Tour is Json {
   is_saved = true
@@ -302,6 +308,34 @@ pub fn Tour.save_passage(edit self, passage: Passage) {
 fn Tour.needed_only_by(self, id: Int) -> Text? {
   instrument = (try @passages.first_where(passage => passage.id == id)).instrument
   if @passages.count(passage => passage.instrument == instrument) == 1 { instrument } else { none }
+}
+
+// Puts a passage's halves in its place. Whoever learned it has learned both.
+pub fn Tour.split_passage(edit self, position: Size, bar: Bar) {
+  require position < @passages.size and @passages[position].can_split_at(bar)
+  spec whole = old @passages[position]
+  spec id = old @unused_id()
+  claim @passages
+    == (old @passages)[..position]
+      + [
+        Passage { ..whole, last_bar: bar - 1, last_beat: none },
+        Passage { ..whole, id, first_bar: bar, first_beat: 1 },
+      ]
+      + (old @passages)[position + 1..]
+
+  claim identical(self, Tour { ..old self, passages: @passages, learned: @learned })
+  claim (@learned is none) == (old @learned is none)
+  claim every other: Int {
+    @learner(other) == old @learner(if other == id { whole.id } else { other })
+  }
+
+  (first, second) = @passages[position].halves(bar, @unused_id())
+  if edit @learned is some(lessons) and lessons.get(first.id) is some(lesson) {
+    lessons[second.id] = lesson
+  }
+
+  @passages[position] = first
+  @passages.insert(position + 1, second)
 }
 
 pub fn Tour.delete_passage(edit self, id: Int) {

@@ -1,0 +1,110 @@
+// What a split does to the piece, and to how it's shared out.
+import random
+import ../fixtures { learned_tour, passage_on, tour_of }
+import ./floor { Length }
+import ./long_pieces { long_tour }
+import ./pins { dense_tour }
+import ./score { Passage }
+import ./search { solve }
+import ./tempo { Bar, Beat, Mark }
+import ./tour { Tour }
+import ./touring { kept }
+import ./words
+
+// At 120 in 4, it's from 1 s to 7 s.
+pub fn tour_with_offbeat_drum() -> Tour {
+  drum = Passage { ..passage_on("Snare drum", 1, 4), first_beat: 3, last_beat: 2 }
+  tour_of(["Ana"], 1400, [("Snare drum", 200, 300)], [drum])
+}
+
+fn times_of(tour: Tour) -> List<(Int, Int)> {
+  tour.problem().cues.map(cue => (cue.start / 1000, cue.end / 1000))
+}
+
+fn milliseconds_when_split_at(bar: Bar) -> List<(Int, Int)> {
+  var tour = tour_with_offbeat_drum()
+  tour.split_passage(0, bar)
+  times_of(tour)
+}
+
+test milliseconds_when_split_at {
+  2 => [(1000, 2000), (2000, 7000)]
+  3 => [(1000, 4000), (4000, 7000)]
+  4 => [(1000, 6000), (6000, 7000)]
+}
+
+test "the halves fill the passage's time, in a ritardando and with beats that its bars don't have" (
+  first_beat: Beat,
+  last_beat: Beat?,
+) {
+  drum = Passage { ..passage_on("Snare drum", 2, 5), first_beat, last_beat }
+  var tour = tour_of(["Ana"], 1400, [("Snare drum", 200, 300)], [drum])
+  tour.tempo.set(Mark { bar: 2, beats: 7, bpm: 133, is_gradual: true })
+  tour.tempo.set(Mark { bar: 5, beats: 3, bpm: 47 })
+  (whole, bar) = (tour.problem().cues[0], each(3..=5))
+  line = tour.clock().measure(bar).start
+  tour.split_passage(0, bar)
+  expect tour.problem().cues.map(cue => (cue.start, cue.end))
+    == [(whole.start, line), (line, whole.end)]
+}
+
+test "both halves keep the pin, and nothing else changes, even an instrument that nobody plays" {
+  (gong, bell) =
+    (passage_on("Gong", 3, 9, sticks: :bow, hands: 1, pin: 1), passage_on("Bell", 1, 9))
+  places: List<(Str, Length, Length)> = [
+    ("Gong", 200, 300), ("Cowbell", 400, 300), ("Bell", 900, 300),
+  ]
+  var tour = tour_of(["Ana", "Ben"], 1400, places, [gong, bell])
+  tour.add_hall()
+  halls = copy tour.halls
+  tour.split_passage(0, 5)
+  expect tour.halls == halls and tour.learned is none
+  expect tour.passages == [
+    Passage { ..gong, last_bar: 4 },
+    Passage { ..gong, id: 2, first_bar: 5 },
+    Passage { ..bell, id: 1 },
+  ]
+}
+
+test "whoever learned a passage has learned both halves, and otherwise nobody has" {
+  var tour = learned_tour()
+  tour.save_passage(Passage { ..passage_on("Cowbell", 20, 21), id: tour.unused_id() })
+  for (position, bar) in [(3, 21), (2, 2)] { tour.split_passage(position, bar) }
+  lessons = tour.learned else panic("there's a record")
+  expect tour.passages.map(passage => (words.title(passage), lessons.get(passage.id)?.player)) == [
+    ("Snare drum, bars 1–2", some(0)),
+    ("Woodblock, bar 4", some(0)),
+    ("Cowbell, bar 1", some(1)),
+    ("Cowbell, bar 2", some(1)),
+    ("Cowbell, bar 20", none),
+    ("Cowbell, bar 21", none),
+  ]
+}
+
+// Splits every other passage or so, at any bar that it allows.
+pub fn split_at_random(take tour: Tour, seed: Int) -> Tour {
+  var rng = random.new(seed)
+  for position in reverse 0..tour.passages.size {
+    (first, last) = (tour.passages[position].first_bar, tour.passages[position].last_bar)
+    if first < last and rng.below(2) == 0 {
+      tour.split_passage(position, first + 1 + rng.below(last - first))
+    }
+  }
+
+  tour
+}
+
+test "however soon the search stops, splitting takes nothing from the parts as they were kept" (
+  seed: u8,
+) {
+  set_time_limit(120s)
+  tour = split_at_random(kept(dense_tour(seed, 20, 3 + seed % 3)), seed)
+  expect solve(tour.problem(), budget: 0).plan.is_as_learned()
+}
+
+test "nor does it on 400 bars" {
+  set_time_limit(120s)
+  seed = each(0..3)
+  tour = split_at_random(kept(long_tour(seed, 400)), seed)
+  expect tour.passages.size > 230 and solve(tour.problem()).plan.is_as_learned()
+}
