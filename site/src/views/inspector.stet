@@ -1,4 +1,4 @@
-// One passage: who has it, or why nobody does, and whom it's pinned to.
+// One passage: who has it, or why nobody does, whom it's pinned to, and where to split it.
 import icons { Icon }
 import ../rules/words
 import ../state/selection
@@ -6,6 +6,7 @@ import ../state/session
 import ./changes { Cause, describe }
 import ./findings { Reasons }
 import ./passage_form
+import ./split_form { SplitForm }
 
 pub view Inspector(position: Size) {
   cue = session.plan.problem.cues.get(position) else return
@@ -36,12 +37,13 @@ pub view Inspector(position: Size) {
         if change.to is not none { <Cause change={change}/> }
       </div>
     }
-    <label>
+    <label class="row">
       "Pin to"
       <select value={passage.pin} on.change={session.change(tour => tour.pin(passage.id, value))}>
         <PinOptions players={session.tour.players}/>
       </select>
     </label>
+    <SplitForm passage={passage}/>
     <button on.click={passage_form.open(passage)}>"Edit this passage"</button>
   </div>
 }

@@ -13,7 +13,7 @@ fn shown_rows(tab: BrowserTab) -> List<Text> {
   cells.chunks(tab.count(css(".itinerary th"))).map(row => row.join(" | "))
 }
 
-fn settled_rows(tab: BrowserTab) -> List<Text> {
+pub fn settled_rows(tab: BrowserTab) -> List<Text> {
   expect becomes_true(60s, () => not tab.has_text(css(".itinerary"), "Working…"))
   shown_rows(tab)
 }
