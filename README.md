@@ -39,7 +39,7 @@ The first visit shows an invented piece, with three players and three halls. **N
 - The first half runs from where the passage began to that bar line, and the second from there to where it ended. Both have its instrument, sticks and number of hands. No other passage changes, and no instrument moves in any hall.
 - The halves are two passages from then on, in every hall, and the first is left selected. The piece is shared out again, so one player may hand over to another at the bar line, or one half may be uncovered. A split is one step to undo.
 - Both halves keep the passage's pin and its learner, since the same person was promised those bars, or has learned them. So for a hand-over, release a half's pin or pin it to someone else. If nobody learned the passage, nobody has learned either half.
-- If another tab has changed or deleted the passage since it was clicked or its number was typed, nothing is split, and the page says so.
+- If another tab has changed or deleted the passage since it was selected, edited here or had its number typed, nothing is split, and the page says so.
 
 ## Learned parts
 

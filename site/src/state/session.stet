@@ -12,8 +12,10 @@ const storage_key = "tour"
 
 var history = History<Tour>.new(max_steps: 200)
 
-// Undo mustn't take back what was done in another tab.
-live store = storage.slot(storage_key, sample_tour(), on.outside_change: @history.clear())
+// The latest change was made in another tab.
+pub var is_from_elsewhere = false
+
+live store = storage.slot(storage_key, sample_tour(), on.outside_change: hear_from_elsewhere())
 
 pub live tour = @store.value
 pub live clock = @tour.clock()
@@ -40,6 +42,12 @@ pub fn saved_text() -> Text? { Storage.get(:local, storage_key) }
 // Takes in what another tab has saved, in case the news of it is still on its way.
 pub fn catch_up() { @store.read_again() }
 
+// Undo mustn't take back what was done in another tab.
+fn hear_from_elsewhere() {
+  @history.clear()
+  @is_from_elsewhere = true
+}
+
 // Makes a change as one step that can be undone, and saves it.
 pub fn change(make_change: fn(edit Tour)) {
   catch_up()
@@ -47,6 +55,7 @@ pub fn change(make_change: fn(edit Tour)) {
   make_change(edit next)
   if next == @tour { return }
   @history.record(@tour)
+  @is_from_elsewhere = false
   @store.set(next)
 }
 

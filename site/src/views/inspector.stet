@@ -43,7 +43,7 @@ pub view Inspector(position: Size) {
         <PinOptions players={session.tour.players}/>
       </select>
     </label>
-    <SplitForm passage={passage}/>
+    <SplitForm key={passage.id} passage={passage}/>
     <button on.click={passage_form.open(passage)}>"Edit this passage"</button>
   </div>
 }

@@ -28,9 +28,9 @@ data Draft {
 }
 
 // A passage as it was in the tour. Its pin is a name, since positions shift when a player leaves.
-data Seen { passage: Passage, pinned_to: Text? }
+pub data Seen { passage: Passage, pinned_to: Text? }
 
-fn seen_in(tour: Tour, id: Int?) -> Seen? {
+pub fn seen_in(tour: Tour, id: Int?) -> Seen? {
   passage = try tour.passages.first_where(other => other.id == id)
   pinned_to = passage.pin.map(pin => tour.players[pin])
   Seen { passage: Passage { ..passage, pin: none }, pinned_to }

@@ -146,7 +146,7 @@ fn edited_elsewhere(other: OtherEdit) -> Tour {
   tour
 }
 
-fn saved_tour(tab: BrowserTab) -> Tour {
+pub fn saved_tour(tab: BrowserTab) -> Tour {
   json.decode<Tour>(tab.stored(:local, "tour") else panic("it was stored"))
 }
 

@@ -1,7 +1,11 @@
+import json
 import test_tabs { BrowserTab, css, open_tab }
-import ../fixtures { open_tour, passage_on, tour_of }
+import ../fixtures { open_tour, passage_on, small_tour, tour_of }
+import ../rules/score { Passage }
 import ../rules/splitting { tour_with_offbeat_drum }
+import ../rules/tour { Tour }
 import ./itinerary { settled_rows }
+import ./passages { saved_tour }
 
 with test_tabs
 
@@ -209,4 +213,84 @@ test "splitting a learned passage is no change, and a half that nobody learned i
   tab.click("Close the passage")
   expect tab.texts(css(".change button")) == ["Tom-toms, bars 33–36: added to Ben's part"]
   expect part(tab, 1).count(line => line.contains("New tonight")) == 1
+}
+
+const bells = "Bells, bars 1–4"
+
+// The bells are pinned to Ben.
+fn pinned_tour() -> Tour {
+  var tour = small_tour()
+  tour.pin(4, 1)
+  tour
+}
+
+fn about_to_split_bells() -> BrowserTab {
+  tab = open_tour(pinned_tour())
+  tab.click(bells)
+  tab.type("Split at bar", "3")
+  tab
+}
+
+type OtherEdit = lengthen | shorten | change_sticks | unpin | split | replace
+
+fn edited_elsewhere(other: OtherEdit) -> Tour {
+  var tour = pinned_tour()
+  passage = copy tour.passages[3]
+  match other {
+    :lengthen => tour.save_passage(Passage { ..passage, last_bar: 8 })
+    :shorten => tour.save_passage(Passage { ..passage, first_bar: 3 })
+    :change_sticks => tour.save_passage(Passage { ..passage, sticks: :bow })
+    :unpin => tour.pin(passage.id, none)
+    :split => tour.split_passage(3, 4)
+    :replace => tour.save_passage(Passage { ..passage, instrument: "Anvil" })
+  }
+
+  tour
+}
+
+test "nothing is split if another tab has changed the passage, however late the news comes" {
+  set_time_limit(120s)
+  (tab, theirs) = (about_to_split_bells(), edited_elsewhere(each(OtherEdit.all)))
+  tab.store(:local, "tour", json.encode(theirs), is_heard: each(true, false))
+  tab.click("Split")
+  expect tab.has_text(css(".toast"), "Another tab has changed this passage, so nothing was split.")
+  expect saved_tour(tab) == theirs and tab.is_disabled("Undo")
+
+  tab.click("Split")
+  expect saved_tour(tab).passages.size == theirs.passages.size + 1
+}
+
+test "the page still says so when the passage is gone, or is down to one bar" {
+  tab = about_to_split_bells()
+  var theirs = pinned_tour()
+  done = each("deleted", "changed")
+  if done == "deleted" { theirs.delete_passage(4) } else { theirs.split_passage(3, 2) }
+  tab.store(:local, "tour", json.encode(theirs), is_heard: false)
+  tab.click("Split")
+  expect tab.has_text(css(".toast"), "Another tab has {done} this passage, so nothing was split.")
+  expect saved_tour(tab) == theirs and not tab.is_visible("Split")
+}
+
+test "another tab's other edits don't stop a split, and aren't lost by it" {
+  tab = about_to_split_bells()
+  var theirs = pinned_tour()
+  theirs.remove_player(0)
+  theirs.delete_passage(1)
+  theirs.save_passage(Passage { ..passage_on("Gong", 20, 21), id: theirs.unused_id() })
+  tab.store(:local, "tour", json.encode(theirs), is_heard: each(true, false))
+  tab.click("Split")
+  theirs.split_passage(2, 3)
+  expect saved_tour(tab) == theirs and selected(tab) == "Bells, bars 1–2"
+}
+
+test "a passage can be split at once when it's been typed for or edited since another tab's edit" {
+  (tab, other) = (about_to_split_bells(), open_tab("/"))
+  split(other, bells, "4")
+  expect selected(tab) == "Bells, bars 1–3" and tab.value("Split at bar") == "2"
+  (field, text) = each(("Split at bar", "2"), ("Pin to", "Ana"))
+  tab.type(field, text)
+  tab.click("Split")
+  expect other.texts(css("tbody tr > :nth-child(2)")) == ["1–2", "1", "2", "2–3", "4", "5–6", "6"]
+  for button in ["Undo", "Split"] { tab.click(button) }
+  expect selected(tab) == "Bells, bar 1" and tab.count(css(".toast")) == 0
 }
