@@ -329,6 +329,10 @@ pub fn Tour.split_passage(edit self, position: Size, bar: Bar) {
     @learner(other) == old @learner(if other == id { whole.id } else { other })
   }
 
+  claim every tempo: TempoMap {
+    sound_as_one(@passages[position], @passages[position + 1], whole, tempo)
+  }
+
   (first, second) = @passages[position].halves(bar, @unused_id())
   if edit @learned is some(lessons) and lessons.get(first.id) is some(lesson) {
     lessons[second.id] = lesson
@@ -336,6 +340,19 @@ pub fn Tour.split_passage(edit self, position: Size, bar: Bar) {
 
   @passages[position] = first
   @passages.insert(position + 1, second)
+}
+
+// The two halves sound for just the whole passage's time, with no gap and no overlap.
+spec fn sound_as_one(first: Passage, second: Passage, whole: Passage, tempo: TempoMap) -> Bool {
+  every cues: (Cue, Cue, Cue) {
+    (a, b, both) = cues
+    if (a.passage, b.passage, both.passage) == (first, second, whole)
+        and a.follows(tempo)
+        and b.follows(tempo)
+        and both.follows(tempo) {
+      a.start == both.start and a.end == b.start and b.end == both.end
+    }
+  }
 }
 
 pub fn Tour.delete_passage(edit self, id: Int) {
