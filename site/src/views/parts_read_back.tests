@@ -7,6 +7,7 @@ import ../rules/examples { crowded, detours, place }
 import ../rules/long_pieces { long_tour }
 import ../rules/problem { Entry, Grip, Problem }
 import ../rules/search { solve }
+import ../rules/splitting { split_at_random }
 import ../rules/tempo { TempoMap }
 import ../rules/tour { Tour }
 
@@ -193,4 +194,13 @@ test "so does every line of a piece with many changes by a free hand" {
   var tour = Tour("Study", TempoMap.steady(1, 60), passages, ["Ana", "Ben"], limits, [hall])
   tour.hall().placements.push(place("Block", 850))
   read_back(tour)
+}
+
+test "and of a piece where many passages have been split" {
+  set_time_limit(120s)
+  seed = each(0..2)
+  Problem { cues, hall, limits, .. } = crowded(seed, 80)
+  passages = cues.map(cue => cue.passage)
+  study = Tour("Study", TempoMap.steady(1, 60), passages, ["Ana", "Ben"], limits, [hall])
+  read_back(split_at_random(each(study, long_tour(seed, 200)), seed))
 }
