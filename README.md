@@ -37,9 +37,9 @@ The first visit shows an invented piece, with three players and three halls. **N
 
 - **Split at bar** takes the first bar of the second half, which may be any from the passage's second bar to its last, and starts as the second. Anything else is refused, with "Choose a bar from 34 to 37." or "Choose bar 2.", and leaves nothing to undo. A passage within one bar can't be split.
 - The first half runs from where the passage began to that bar line, and the second from there to where it ended. Both have its instrument, sticks and number of hands. No other passage changes, and no instrument moves in any hall.
-- The halves are two passages from then on, in every hall, and the first is left selected. The piece is shared out again, so one player may hand over to another at the bar line, or one half may be uncovered. A split is one step to undo.
+- The halves are two passages from then on, in every hall, and the first is left selected. The piece is shared out again, so one player may hand over to another at the bar line, or one half may be uncovered. A player who has both halves of a one-handed passage may change hands between them, as between any two. A split is one step to undo.
 - Both halves keep the passage's pin and its learner, since the same person was promised those bars, or has learned them. So for a hand-over, release a half's pin or pin it to someone else. If nobody learned the passage, nobody has learned either half.
-- If another tab has changed or deleted the passage since it was selected, edited here or had its number typed, nothing is split, and the page says so.
+- If another tab has just changed or deleted the passage, nothing is split, and the page says so. That means since you last selected it, edited it or typed its number. A second try splits it as it's then shown.
 
 ## Learned parts
 
@@ -93,13 +93,14 @@ A duplicate is tried at one free spot beside each instrument that's played near 
 **Pins and edits** ([tour.stet](site/src/rules/tour.stet))
 
 - Every pin names a player who exists, and no two passages have the same id.
-- Adding, renaming or removing a player leaves everyone else's pins with the same person. Pinning, saving or deleting a passage changes no other passage, apart from respelling its instrument, and no other edit changes a passage or a player. Undo, New and Open replace the whole piece. That the forms pass on the right passage and player is only tested.
+- Adding, renaming or removing a player leaves everyone else's pins with the same person. Pinning, saving, splitting or deleting a passage changes no other passage, apart from respelling its instrument, and no other edit changes a passage or a player. Undo, New and Open replace the whole piece. That the forms pass on the right passage and player is only tested.
+- A split puts two halves in the passage's place, with its instrument, sticks, hands and pin. Whatever the tempo marks are, the first starts when it started, the second ends when it ended, and the one ends just as the other starts. No hall changes.
 - A save that only corrects capitals gives that instrument its new spelling in every passage and hall, and changes no bar, pin or place. Which saves count as corrections, which spelling they get, and that the sharing stays the same are only tested.
 
 **Learned parts** (tour.stet and [changes.stet](site/src/rules/changes.stet))
 
 - Keeping gives each passage the learner that the plan has for it, or none, and forgetting clears the record. The record names only passages and players that exist.
-- Deleting a passage takes just that one out of the record. Removing a player takes out just theirs, and leaves everyone else's with the same person. No other edit changes the record.
+- A split gives both halves the passage's learner, or none, and changes no other passage's. Deleting a passage takes just that one out of the record. Removing a player takes out just theirs, and leaves everyone else's with the same person. No other edit changes the record.
 - The changes are just the passages whose player differs from the record, once each and in playing order. Each player's part is what they learned, with those changes made.
 - The lines that a printed part is drawn from are the passages that its player has or learned, once each and in playing order.
 
@@ -140,9 +141,10 @@ The proofs stop at these values, and say nothing of what a view draws. They're a
 - That no sharing does better whenever the search says so, with or without learned parts. On generated pieces of up to eight passages and one to four players, it's compared with a try-everything [model](site/src/rules/model.tests) that shares none of its code. On longer ones it's only compared with itself: given more time, or before part of its plan was pinned.
 - That no pin is lost when all of them could be kept. The proof only says that another pin is in the way, from the spot and the hand that the search gave it.
 - That keeping moves and drops nothing, and that learned parts cost no pin. Both are tried on busy pieces with clashing pins and a hurried search.
+- That splitting takes no passage from its learner in the hall where the parts were kept, on busy pieces and on 400 bars. Which numbers the form refuses and its wording are only tested too.
 - That after a change of layout, the 400-bar pieces drop no more learned passages than they would if each were pinned to its learner, and move none unless they drop fewer.
 - The wording of the changes and their reasons, the marks on the timeline and in the parts, and the Tour tab's figures.
-- What the parts print. Every line's instrument, sticks, walk, change and spare time, and when a free hand changes, is [read back](site/src/views/parts_read_back.tests) for pieces of 120 and 180 passages. After a detour, the spare time is only checked not to be too much, apart from two cases that were worked out by hand.
+- What the parts print. Every line's instrument, sticks, walk, change and spare time, and when a free hand changes, is [read back](site/src/views/parts_read_back.tests) for pieces of 120 and 180 passages, and for some with many splits. After a detour, the spare time is only checked not to be too much, apart from two cases that were worked out by hand.
 - That no needless stick change is shown, and that the moving figures keep to the pace and hold the right sticks.
 - That the check for a stop passes a part just when the model can place its changes.
 - That each hall has just the piece's instruments, and keeps its layout through edits to the passages.
