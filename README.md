@@ -84,6 +84,8 @@ A duplicate is tried at one free spot beside each instrument that's played near 
 
 ## What's proved
 
+These are about the values that the page works out. That the forms pass on the right passage, bar and player, and that the page draws and prints the results rightly, is only tested. Undo, Redo, New and Open replace the whole piece, so the rules on edits don't cover them. The proofs don't rule out a panic.
+
 **Time** (tempo.stet, clock.stet, problem.stet and tour.stet)
 
 - Each bar has the meter of the latest mark. Each beat has that mark's tempo, or in a gradual change, the rounded tempo that's described above. Setting or removing a mark leaves the others alone.
@@ -93,9 +95,12 @@ A duplicate is tried at one free spot beside each instrument that's played near 
 **Pins and edits** ([tour.stet](site/src/rules/tour.stet))
 
 - Every pin names a player who exists, and no two passages have the same id.
-- Adding, renaming or removing a player leaves everyone else's pins with the same person. Pinning, saving, splitting or deleting a passage changes no other passage, apart from respelling its instrument, and no other edit changes a passage or a player. Undo, New and Open replace the whole piece. That the forms pass on the right passage and player is only tested.
-- A split puts two halves in the passage's place, with its instrument, sticks, hands and pin. Whatever the tempo marks are, the first starts when it started, the second ends when it ended, and the one ends just as the other starts. No hall changes.
+- Adding, renaming or removing a player leaves everyone else's pins with the same person.
+- Pinning, saving, splitting or deleting a passage changes no other passage, apart from respelling its instrument. No other edit changes a passage or a player.
+- A split gives two halves that meet at the chosen bar line, each with the passage's instrument, sticks, hands and pin. Under any tempo marks, they sound for just the passage's time, with no gap or overlap. No hall changes.
 - A save that only corrects capitals gives that instrument its new spelling in every passage and hall, and changes no bar, pin or place. Which saves count as corrections, which spelling they get, and that the sharing stays the same are only tested.
+
+These are about what's entered. Any edit, even a split, can change who plays the other passages, and which are covered.
 
 **Learned parts** (tour.stet and [changes.stet](site/src/rules/changes.stet))
 
@@ -112,12 +117,17 @@ A duplicate is tried at one free spot beside each instrument that's played near 
 - One player's two passages at once are played from one spot. Two players who are playing share neither an instrument nor a spot.
 - Between any two moments of playing, nobody has further to go than the pace allows.
 - A hand that needs different sticks has the changing time, on top of the straight walk between its two passages. That includes one-handed passages.
-- A pinned passage is never given to another player.
-- The checks on one or two passages refuse nothing that those rules allow, with each distance rounded up to a centimeter. One more check makes sure of a stop for each stick change, and that it refuses nothing else is only tested.
+- A pinned passage is never given to another player, though it may be left uncovered.
+- The checks refuse no passage, and no pair of passages, that those rules allow, with each distance rounded up to a centimeter. One more check makes sure that a player can stand still for each stick change. That it refuses nothing playable is only tested.
 
 **The search** (search.stet and options.stet)
 
-- However soon it stops, a passage is uncovered only if passages in the plan block every player, hand and standing spot for it, by a clash or by failing the check for a stop. For a pinned passage, those are other pins, and for a learned one, pins or other learned passages. A learner loses a passage only if it's pinned to someone else, its instrument is missing, or such passages block each of the learner's hands and spots for it. The spots include one within reach behind each instrument. None is listed twice. Finding those between neighbors is only tested.
+- However soon it stops, a passage is uncovered only if it can't be added to the plan as it stands, for any player, hand or standing spot.
+- Only other pins can be in the way of a pinned passage, and only pins or other learned passages in the way of a learned one.
+- A learner loses a passage only if it's pinned to someone else, its instrument is missing, or such passages are in the way of each of their hands and spots for it.
+- The spots that are tried include one within reach of each instrument, and none twice. Finding those between neighbors is only tested.
+
+None of that rules out a different plan that covers more, or keeps a pin or a learned passage that this one loses. "No other sharing does better" is only tested.
 
 **The routes** that the timeline, the platform and the parts are drawn from ([route.stet](site/src/rules/route.stet) and promises.stet)
 
@@ -127,9 +137,11 @@ A duplicate is tried at one free spot beside each instrument that's played near 
 
 **Duplicates** (duplicates.stet)
 
-- A trial succeeds just when some part has the duplicate, and the search's plan is better with it than without it and than with an empty stand. Its figures are exactly how many more pins are kept and passages covered, and it displaces an earlier spot just when it gains more, or as much with fewer changes. That holds because each trial runs the full search.
+- A trial succeeds just when somebody plays the duplicate, and the search finds a better plan with it than without it, and than with an empty stand in its place.
+- Its figures are exactly how many more pins that plan keeps, and how many more passages it covers.
+- Of two spots that help, the later wins just when it gains more, or as much with fewer changes.
 
-The proofs stop at these values, and say nothing of what a view draws. They're about calls that return, so they don't rule out a panic.
+Each trial runs the page's usual search, which may be cut short. So a trial that fails doesn't prove that the duplicate couldn't help.
 
 ## What's checked as the page runs
 
