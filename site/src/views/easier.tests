@@ -1,0 +1,48 @@
+// Edits that only make a piece easier, and so mustn't cost it a passage.
+import test_tabs { BrowserTab, css, open_tab }
+import ../fixtures { open_tour, passage_on, tour_of }
+import ../rules/tour { Tour }
+
+with test_tabs
+
+const covered = "Every passage is covered"
+const unchanged = "Everyone plays what they learned"
+
+// Ana only has time for her first walk from the spots on either side of the cowbell.
+fn cowbell_between_two(pin: Size? = none) -> Tour {
+  tour_of(
+    ["Ana"],
+    1400,
+    [("Snare drum", 200, 300), ("Cowbell", 350, 300), ("Woodblock", 500, 300)],
+    [
+      passage_on("Snare drum", 1, 2, pin: pin),
+      passage_on("Woodblock", 4, 4, pin: pin),
+      passage_on("Cowbell", 20, 20),
+    ],
+  )
+}
+
+fn plays_both(tab: BrowserTab) -> Bool {
+  tab.is_visible(covered) and tab.texts(css(".lane.player-0 .block")) == ["Snare drum", "Woodblock"]
+}
+
+test "a cut leaves the rest covered, after a reload, from a file and in a copy of the hall" {
+  set_time_limit(120s)
+  (pin, is_kept) = each<(Size?, Bool)>((none, false), (0, false), (none, true))
+  tab = open_tour(cowbell_between_two(pin))
+  if is_kept { tab.click("Keep these parts") }
+  for button in ["Halls", "Add a hall like this one", "Passages"] { tab.click(button) }
+  tab.click("Delete Cowbell, bar 20")
+  for hall in ["Hall 2", "Hall"] {
+    tab.type("Tonight’s hall", hall)
+    expect plays_both(tab) and tab.is_visible(unchanged) == is_kept
+  }
+
+  tab.reload()
+  expect plays_both(tab) and tab.is_visible(unchanged) == is_kept
+  tab.click("Download")
+  elsewhere = open_tab("/", browser: "laptop")
+  elsewhere.add_file("piece.json", "application/json", tab.downloads()[0].body)
+  elsewhere.type(css("input[type=file]"), "piece.json")
+  expect plays_both(elsewhere) and elsewhere.is_visible(unchanged) == is_kept
+}
