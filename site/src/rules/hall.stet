@@ -30,6 +30,12 @@ pub fn Hall.move(edit self, placement: Size, x: Int, y: Int) {
   @placements[placement].spot = @spot_near(x, y)
 }
 
+// Wherever the earlier hall had an instrument, this one has too.
+pub spec fn Hall.has_spots_of(self, before: Hall) -> Bool {
+  @placements.size >= before.placements.size
+    and every i, was in before.placements { @placements[i].spot == was.spot }
+}
+
 pub spec fn Hall.is_renamed(self, before: Hall, from: Str, to: Str) -> Bool {
   (@name, @width, @depth) == (before.name, before.width, before.depth)
     and @placements.size == before.placements.size

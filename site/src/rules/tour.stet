@@ -228,6 +228,7 @@ pub fn Tour.enter_passage(edit self, typed: Passage) {
   spec spelling = old @spelling_for(typed)
   spec is_correction = own is not none and not old @calls_for(spelling)
   claim @passages.has(Passage { ..typed, instrument: spelling })
+  claim keeps_every_spot(old @halls, @halls)
   claim every now in @passages {
     now.id == typed.id or (old @passages).any(was => was.id == now.id)
   }
@@ -288,6 +289,8 @@ pub fn Tour.save_passage(edit self, passage: Passage) {
       == if other.id == passage.id { other == passage } else { (old @passages).has(other) }
   }
 
+  claim keeps_every_spot(old @halls, @halls)
+
   if not @calls_for(passage.instrument) {
     replaced = @needed_only_by(passage.id)
     for edit hall in @halls {
@@ -302,6 +305,12 @@ pub fn Tour.save_passage(edit self, passage: Passage) {
   }
 
   @clear_unused_instruments()
+}
+
+// Players stand beside any instrument, even one that they don't play. So an edit that moved one or
+// took it off could make some other passage impossible.
+spec fn keeps_every_spot(before: [Hall], after: [Hall]) -> Bool {
+  after.size == before.size and every i, was in before { after[i].has_spots_of(was) }
 }
 
 // Returns the passage's instrument, if no other passage has it.
@@ -357,6 +366,7 @@ spec fn sound_as_one(first: Passage, second: Passage, whole: Passage, tempo: Tem
 
 pub fn Tour.delete_passage(edit self, id: Int) {
   claim @passages == (old @passages).filter(passage => passage.id != id)
+  claim identical(self, Tour { ..old self, passages: @passages, learned: @learned })
   claim (@learned is none) == (old @learned is none)
   claim every other: Int {
     @learner(other) == if other == id { none } else { old @learner(other) }

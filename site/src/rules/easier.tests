@@ -1,0 +1,43 @@
+// What could be played before an edit that only makes a piece easier can be played after it.
+import ./long_pieces { long_tour }
+import ./options { options }
+import ./pins { dense_tour }
+import ./plan { Plan }
+import ./problem { Entry, Problem }
+import ./search { solve }
+import ./touring { kept }
+
+// Whatever is left of the plan can be played by the same people, from the same spots.
+fn can_be_played_in(problem: Problem, plan: Plan) -> Bool {
+  (played, all) = (plan.entries.filter_map(entry => entry), options(problem))
+  same: List<Entry?> = List.filled_by(all.size, cue => {
+    was = try played.first_where(entry => entry.cue == problem.cues[cue])
+    all[cue].first_where(entry => entry == Entry { ..was, placement: entry.placement })
+  })
+
+  taken = Plan(problem, all.map(_ => List<Entry>()), same).entries
+  every cue, entry in taken {
+    entry is not none or not played.any(was => was.cue == problem.cues[cue])
+  }
+}
+
+test "whichever passage is deleted, the rest can be played as they were" (seed: u8) {
+  set_time_limit(120s)
+  for tour in [long_tour(seed, 40), dense_tour(seed, 14, 3)] {
+    plan = solve(tour.problem(), budget: 0).plan
+    for passage in tour.passages {
+      var cut = copy tour
+      cut.delete_passage(passage.id)
+      expect can_be_played_in(cut.problem(), plan)
+    }
+  }
+}
+
+test "as one passage after another is cut, everyone plays what's left of their part" {
+  set_time_limit(120s)
+  var tour = kept(long_tour(each(20..23), 100))
+  for passage in copy tour.passages {
+    tour.delete_passage(passage.id)
+    expect solve(tour.problem(), budget: 0).plan.is_as_learned()
+  }
+}
