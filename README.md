@@ -27,9 +27,9 @@ The first visit shows an invented piece, with three players and three halls. **N
 - Time follows the tempo marks. An accelerando or a ritardando moves beat by beat, along a straight line from its mark's downbeat to the next mark's. Each beat goes at the line's tempo at the middle of that beat, rounded toward the earlier mark to whole beats a minute, so one bar of 4 from 120 to 60 goes at 113, 98, 83 and 68. The tempo on show is the sounding beat's. A beat that a bar doesn't have counts as its last. Repeats have to be written out.
 - A pinned passage never goes to anyone else, and comes before all that aren't pinned. If two pins clash, one is uncovered. Pins hold in every hall, and duplicates belong to one. Removing a player releases their pins.
 - Two tabs share one piece. If the other has changed a passage since its form was opened here, the form says so, and replaces it only at a second save.
-- An instrument leaves every hall with its last passage. If that passage is given a new instrument instead, as when a name is corrected, the new one takes its places.
+- No edit to a passage takes an instrument off a platform, since players may be standing beside it to play others. So whatever could be played before a cut can be played after it. An instrument with nothing to play stays until you **take it off** under Halls, one hall at a time, and its standing spots go with it. If an instrument's only passage is given a new one, as when a name is corrected, the new one takes its places in each hall that lacks it.
 - Saving a passage with its own instrument in other capitals respells that instrument in every passage and hall, as one step to undo, and changes no bar, pin, place or assignment. A new passage, or one that's moved to another instrument, takes the known spelling, and the catalog's names keep theirs.
-- A piece from a file may have instruments that nobody plays. They leave when a passage is added, deleted, or changed in more than its capitals, but not when one is split. If a file has one name in two spellings, those are two instruments, and typing the other's moves just that passage.
+- If a file has one name in two spellings, those are two instruments, and typing the other's moves just that passage.
 - A duplicate helps just when somebody plays it once it's added, and the plan is better than without it and than with an empty stand in its place, which would also give the players new spots to stand on. Better means fewer pins uncovered, or as many pins and fewer passages uncovered. Each instrument's spot is chosen, and the offers are ordered, the same way. An offer that saves pins gives both figures, since it may cover fewer passages in all. Offers are withdrawn when tonight's setup changes, in any tab.
 - A duplicate is numbered, as in "Triangle 2", and skips a number that's already another instrument's name.
 
@@ -97,6 +97,7 @@ These are about the values that the page works out. That the forms pass on the r
 - Every pin names a player who exists, and no two passages have the same id.
 - Adding, renaming or removing a player leaves everyone else's pins with the same person.
 - Pinning, saving, splitting or deleting a passage changes no other passage, apart from respelling its instrument. No other edit changes a passage or a player.
+- Deleting a passage changes no hall, tempo, player or limit. Saving one leaves an instrument on every spot that had one.
 - A split gives two halves that meet at the chosen bar line, each with the passage's instrument, sticks, hands and pin. Under any tempo marks, they sound for just the passage's time, with no gap or overlap. No hall changes.
 - A save that only corrects capitals gives that instrument its new spelling in every passage and hall, and changes no bar, pin or place. Which saves count as corrections, which spelling they get, and that the sharing stays the same are only tested.
 
@@ -159,7 +160,7 @@ Each trial runs the page's usual search, which may be cut short. So a trial that
 - What the parts print. Every line's instrument, sticks, walk, change and spare time, and when a free hand changes, is [read back](site/src/views/parts_read_back.tests) for pieces of 120 and 180 passages, and for some with many splits. After a detour, the spare time is only checked not to be too much, apart from two cases that were worked out by hand.
 - That no needless stick change is shown, and that the moving figures keep to the pace and hold the right sticks.
 - That the check for a stop passes a part just when the model can place its changes.
-- That each hall has just the piece's instruments, and keeps its layout through edits to the passages.
+- That each hall has all the piece's instruments, and that after any cut the rest of the plan can be played as it was.
 - Which duplicates are tried, that each offer has the best spot that was tried, and the offers' order and wording.
 - The reasons for impossible moments, and that no two instruments have the same label.
 - The rest of what the page draws, the forms, dragging, undo, saving, and two tabs at once.

@@ -1,4 +1,5 @@
 // What could be played before an edit that only makes a piece easier can be played after it.
+import ./examples { place }
 import ./long_pieces { long_tour }
 import ./options { options }
 import ./pins { dense_tour }
@@ -40,4 +41,16 @@ test "as one passage after another is cut, everyone plays what's left of their p
     tour.delete_passage(passage.id)
     expect solve(tour.problem(), budget: 0).plan.is_as_learned()
   }
+}
+
+test "taking off an instrument that nobody stands by upsets no part, however hurried the search" (
+  seed: u8,
+) {
+  set_time_limit(120s)
+  var tour = dense_tour(seed, 40, 4)
+  tour.hall().resize(4000, 700)
+  tour.hall().placements.insert(0, place("Anvil", 3900))
+  tour = kept(tour)
+  _ = tour.hall().placements.remove(0)
+  expect solve(tour.problem(), budget: 0).plan.is_as_learned()
 }

@@ -142,11 +142,13 @@ fn share_as_learned(problem: Problem, all: [List<Entry>], budget: Int) -> Soluti
 }
 
 // Returns how each cue was played when the parts were kept, if that's still one of its options.
+// Taking an instrument off renumbers the later ones, so the placement only settles a tie.
 fn as_kept(problem: Problem, all: [List<Entry>]) -> List<Entry?> {
   List.filled_by(all.size, cue => {
     Lesson { player, placement, spot, grip } = try problem.lesson(cue)
-    entry = Entry { cue: problem.cues[cue], player, placement, spot, grip }
-    if all[cue].has(entry) { entry } else { none }
+    all[cue]
+      .filter(entry => (entry.player, entry.spot, entry.grip) == (player, spot, grip))
+      .min_by(entry => entry.placement != placement)
   })
 }
 

@@ -250,7 +250,6 @@ pub fn Tour.enter_passage(edit self, typed: Passage) {
     @respell(name, passage.instrument)
   }
 
-  // Saving would also clear the halls of any instruments that a file left there unplayed.
   if not @passages.has(passage) { @save_passage(passage) }
 }
 
@@ -280,8 +279,8 @@ pub fn Tour.unused_id(self) -> Int {
   (@passages.map(passage => passage.id).max() else 0) + 1
 }
 
-// An instrument that's new to the piece is set out in every hall. If the passage was all that
-// another had to play, as when a name is corrected, it takes that one's places.
+// An instrument that's new to the piece is set out in every hall that lacks it. If the passage was
+// all that another had to play, as when a name is corrected, it takes that one's places.
 pub fn Tour.save_passage(edit self, passage: Passage) {
   require (passage.pin else 0) < @players.size
   claim every other: Passage {
@@ -294,6 +293,7 @@ pub fn Tour.save_passage(edit self, passage: Passage) {
   if not @calls_for(passage.instrument) {
     replaced = @needed_only_by(passage.id)
     for edit hall in @halls {
+      if hall.has(passage.instrument) { continue }
       if replaced is some(name) { hall.rename(name, passage.instrument) }
       if not hall.has(passage.instrument) { hall.set_out(passage.instrument) }
     }
@@ -303,8 +303,6 @@ pub fn Tour.save_passage(edit self, passage: Passage) {
     some(position) => @passages[position] = passage
     none => @passages.push(passage)
   }
-
-  @clear_unused_instruments()
 }
 
 // Players stand beside any instrument, even one that they don't play. So an edit that moved one or
@@ -364,6 +362,7 @@ spec fn sound_as_one(first: Passage, second: Passage, whole: Passage, tempo: Tem
   }
 }
 
+// Its instrument stays on each platform, even if it has nothing left to play.
 pub fn Tour.delete_passage(edit self, id: Int) {
   claim @passages == (old @passages).filter(passage => passage.id != id)
   claim identical(self, Tour { ..old self, passages: @passages, learned: @learned })
@@ -374,18 +373,17 @@ pub fn Tour.delete_passage(edit self, id: Int) {
 
   @passages.retain(passage => passage.id != id)
   if edit @learned is some(lessons) { lessons.swap_remove(id) }
-  @clear_unused_instruments()
 }
 
 pub fn Tour.calls_for(self, instrument: Str) -> Bool {
   @passages.any(passage => passage.instrument == instrument)
 }
 
-fn Tour.clear_unused_instruments(edit self) {
-  used: List<Text> = @passages.map(passage => copy passage.instrument)
-  for edit hall in @halls {
-    hall.placements.retain(placement => used.has(placement.instrument))
-  }
+// A duplicate can be taken off tonight's platform, and so can an instrument with nothing to play.
+pub fn Tour.can_take_off(self, placement: Size) -> Bool {
+  placements = @hall().placements
+  name = (placements.get(placement) else return false).instrument
+  placements.count(other => other.instrument == name) > 1 or not @calls_for(name)
 }
 
 pub fn Tour.add_player(edit self) {

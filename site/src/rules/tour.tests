@@ -73,7 +73,11 @@ fn names_after(names: [Str], edited: Int, typed: Str) -> List<Text> {
   tour.enter_passage(Passage { ..gong(edited), last_bar: 2, instrument: typed })
   used = tour.passages.map(passage => passage.instrument)
   expect tour.passages[edited].last_bar == 2
-  expect Set<Text>.of(tour.hall().placements.map(placed => placed.instrument)) == Set<Text>.of(used)
+
+  // If the passage goes to an instrument that's there already, its old one stays.
+  var wanted = Set<Text>.of(used)
+  if names.has(used[edited]) and names.get(edited) is some(left) { wanted.add(left) }
+  expect Set<Text>.of(tour.hall().placements.map(placed => placed.instrument)) == wanted
   used
 }
 
@@ -93,7 +97,14 @@ test names_after {
 
 type Name = gong | bell | tom
 type Slot = Int where 0 <= it <= 3
-type Edit = save(Slot, Name) | delete(Slot) | duplicate(Slot) | nudge(Slot, u8) | add_hall
+
+type Edit =
+  | save(Slot, Name)
+  | delete(Slot)
+  | duplicate(Slot)
+  | take_off(Slot)
+  | nudge(Slot, u8)
+  | add_hall
 
 fn Tour.apply(edit self, change: Edit) {
   count = @hall().placements.size
@@ -101,6 +112,7 @@ fn Tour.apply(edit self, change: Edit) {
     :save(id, name) => @save_passage(Passage { ..gong(id), instrument: name.name })
     :delete(id) => @delete_passage(id)
     :duplicate(i) => if i < count { @hall().set_out(copy @hall().placements[i].instrument) }
+    :take_off(i) => if @can_take_off(i) { _ = @hall().placements.remove(i) }
     :nudge(i, x) => if i < count { @hall().move(i, 100 + Int(x) * 4, 100) }
     :add_hall => @add_hall()
   }
@@ -110,22 +122,37 @@ fn layouts(tour: Tour) -> List<List<Spot>> {
   tour.halls.map(hall => hall.placements.map(placed => placed.spot))
 }
 
-test "each hall has just the piece's instruments, and loses a spot only when there's one fewer" (
+test "each hall has all the piece's instruments, and loses a spot only when one is taken off" (
   edits: List<Edit>,
 ) {
   var tour = Tour.blank()
   for change in edits[..min(20, edits.size)] {
     before = copy tour
     tour.apply(change)
-    used = Set<Text>.of(tour.passages.map(passage => passage.instrument))
     for hall in tour.halls {
-      expect Set<Text>.of(hall.placements.map(placed => placed.instrument)) == used
+      expect tour.passages.all(passage => hall.has(passage.instrument))
     }
 
-    had = Set<Text>.of(before.passages.map(passage => passage.instrument))
-    if change is :nudge(_, _) or used.size < had.size { continue }
-    for i, spots in layouts(before) { expect layouts(tour)[i][..spots.size] == spots }
+    if change is :nudge(_, _) | :take_off(_) { continue }
+    for i, spots in layouts(before) {
+      expect layouts(tour)[i][..spots.size] == spots
+
+      // Nothing is set out but an instrument that's missing, or a duplicate that was asked for.
+      for placed in tour.halls[i].placements[spots.size..] {
+        expect change is :duplicate(_)
+          or (tour.calls_for(placed.instrument) and not before.halls[i].has(placed.instrument))
+      }
+    }
   }
+}
+
+test "an instrument that was left on the platform is played where it stands, and isn't doubled" {
+  var tour = Tour.blank()
+  for id, instrument in ["Gong", "Saw"] { tour.save_passage(Passage { ..gong(id), instrument }) }
+  halls = copy tour.halls
+  tour.delete_passage(0)
+  tour.save_passage(gong(each(1, 2)))
+  expect tour.halls == halls
 }
 
 // Each of three players learned one passage, and nobody could play the fourth.

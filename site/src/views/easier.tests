@@ -1,4 +1,5 @@
 // Edits that only make a piece easier, and so mustn't cost it a passage.
+import json
 import test_tabs { BrowserTab, css, open_tab }
 import ../fixtures { open_tour, passage_on, tour_of }
 import ../rules/tour { Tour }
@@ -45,4 +46,40 @@ test "a cut leaves the rest covered, after a reload, from a file and in a copy o
   elsewhere.add_file("piece.json", "application/json", tab.downloads()[0].body)
   elsewhere.type(css("input[type=file]"), "piece.json")
   expect plays_both(elsewhere) and elsewhere.is_visible(unchanged) == is_kept
+}
+
+test "a later edit doesn't take the cowbell away, and nor does giving its passage to another" {
+  tab = open_tour(cowbell_between_two())
+  if each(true, false) {
+    for button in ["Delete Cowbell, bar 20", "Add a passage"] { tab.click(button) }
+    tab.type("From bar", "20")
+  } else {
+    tab.click("Edit Cowbell, bar 20")
+  }
+
+  tab.type("Instrument name", "Woodblock")
+  tab.click("Save passage")
+  expect tab.is_visible(covered) and tab.is_visible("Edit Woodblock, bar 20")
+}
+
+test "an instrument with nothing to play can be taken off, one hall at a time" {
+  tab = open_tour(cowbell_between_two())
+  for button in ["Halls", "Add a hall like this one"] { tab.click(button) }
+  expect not tab.is_visible("Take off Cowbell")
+  for button in ["Passages", "Delete Cowbell, bar 20", "Halls"] { tab.click(button) }
+  expect not tab.is_visible("Take off Woodblock")
+  tab.click("Take off Cowbell")
+  expect tab.count(css(".instrument")) == 2 and tab.is_visible("1 of 2 passages covered")
+  tab.type("Tonight’s hall", "Hall")
+  expect tab.count(css(".instrument")) == 3 and plays_both(tab)
+}
+
+test "it isn't taken off if another tab has given it a passage, and the news is late" {
+  var tour = cowbell_between_two()
+  tour.delete_passage(2)
+  tab = open_tour(tour)
+  tab.click("Halls")
+  tab.store(:local, "tour", json.encode(cowbell_between_two()), is_heard: false)
+  tab.click("Take off Cowbell")
+  expect tab.count(css(".instrument")) == 3 and tab.is_visible(covered)
 }

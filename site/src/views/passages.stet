@@ -89,4 +89,7 @@ fn has_missing_beat(passage: Passage) -> Bool {
 fn delete(passage: Passage) {
   session.change(tour => tour.delete_passage(passage.id))
   toasts.show("Deleted {words.title(passage)}. Undo brings it back.")
+  if not session.tour.calls_for(passage.instrument) {
+    toasts.show("{passage.instrument} stays on the platform until you take it off, under Halls.")
+  }
 }

@@ -27,13 +27,17 @@ test "the table lists every passage once, in order, with its player" {
   expect cells(tab, 5) == ["Ana", "Ben", "Ana", "Ana", "Uncovered"]
 }
 
-test "a new instrument comes onto the platform, and leaves with its last passage" {
+test "a new instrument comes onto the platform, and stays after its last passage" {
   tab = open_tour(small_tour())
   enter(tab, "Anvil", "20", beat: "3", to: "21")
   enter(tab, " gONG ", "30")
   expect tab.count(css(".instrument")) == 5 and tab.is_visible("6 of 7 passages covered")
   tab.click("Delete Anvil, bars 20:3–21")
-  expect tab.count(css(".instrument")) == 4 and tab.is_visible("Gong, bar 30")
+  expect tab.count(css(".instrument")) == 5 and tab.is_visible("Gong, bar 30")
+  expect tab.has_text(
+    css("main"),
+    "Anvil stays on the platform until you take it off, under Halls.",
+  )
 }
 
 test "mistakes are explained, and a canceled form leaves nothing behind" {

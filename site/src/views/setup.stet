@@ -110,11 +110,11 @@ pub view Halls() {
       for i, placed in hall.placements key i {
         <li>
           <div>{hall.label(i)}</div>
-          if hall.placements.count(other => other.instrument == placed.instrument) > 1 {
+          if session.tour.can_take_off(i) {
             <button
               class="ghost small"
               aria-label="Take off {hall.label(i)}"
-              on.click={session.change(tour => { _ = tour.hall().placements.remove(i) })}
+              on.click={take_off(i)}
             >
               "Take off"
             </button>
@@ -130,6 +130,13 @@ pub view Halls() {
       }
     </ul>
   </div>
+}
+
+// Late news from another tab may have given the instrument something to play.
+fn take_off(placement: Size) {
+  session.change(tour => if tour.can_take_off(placement) {
+    _ = tour.hall().placements.remove(placement)
+  })
 }
 
 fn resize(width: Extent, depth: Extent) { session.change(tour => tour.hall().resize(width, depth)) }
