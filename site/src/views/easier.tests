@@ -83,3 +83,34 @@ test "it isn't taken off if another tab has given it a passage, and the news is 
   tab.click("Take off Cowbell")
   expect tab.count(css(".instrument")) == 3 and tab.is_visible(covered)
 }
+
+// Ana plays the first two together, and a longer reach would put her further from the snare drum.
+fn two_and_then_a_walk() -> Tour {
+  tour_of(
+    ["Ana"],
+    1400,
+    [("Cowbell", 200, 200), ("Woodblock", 380, 200), ("Snare drum", 290, 460)],
+    [
+      passage_on("Cowbell", 1, 2, hands: 1),
+      passage_on("Woodblock", 1, 2, hands: 1),
+      passage_on("Snare drum", 4, 4),
+    ],
+  )
+}
+
+fn set_reach(tab: BrowserTab, meters: Str) {
+  tab.click("Piece and players")
+  tab.type("Reach to an instrument’s center (m)", meters)
+  tab.press("enter")
+}
+
+test "kept parts are played with any longer reach, even if they're kept again on the way" {
+  tab = open_tour(two_and_then_a_walk())
+  tab.click("Keep these parts")
+  keeps_again = each(false, true)
+  for meters in ["1.05", "1.1", "1.2", "2"] {
+    set_reach(tab, meters)
+    if keeps_again { tab.click("Keep these parts") }
+    expect tab.is_visible(covered) and tab.is_visible(unchanged)
+  }
+}
