@@ -4,9 +4,10 @@ import ./long_pieces { long_tour }
 import ./options { options }
 import ./pins { dense_tour }
 import ./plan { Plan }
-import ./problem { Entry, Problem }
+import ./problem { Entry, Problem, Reach }
 import ./search { solve }
-import ./touring { kept }
+import ./tour { Tour }
+import ./touring { Shift, kept, shifted, upset }
 
 // Whatever is left of the plan can be played by the same people, from the same spots.
 fn can_be_played_in(problem: Problem, plan: Plan) -> Bool {
@@ -53,4 +54,37 @@ test "taking off an instrument that nobody stands by upsets no part, however hur
   tour = kept(tour)
   _ = tour.hall().placements.remove(0)
   expect solve(tour.problem(), budget: 0).plan.is_as_learned()
+}
+
+fn with_reach(take tour: Tour, reach: Reach) -> Tour {
+  tour.limits.reach = reach
+  tour
+}
+
+test "as the reach grows, the kept parts can be played just as they were" (
+  seed: u8,
+  reaches: (Reach, Reach, Reach),
+) {
+  set_time_limit(120s)
+  var tour = dense_tour(seed, 14, 3)
+  var plan: Plan? = none
+  for reach in [reaches.0, reaches.1, reaches.2].sorted() {
+    tour = with_reach(tour, reach)
+    longer = solve(tour.problem(), budget: 0).plan
+    if plan is some(before) {
+      expect can_be_played_in(tour.problem(), before) and longer.is_as_learned()
+    }
+
+    tour.keep_parts(longer)
+    plan = longer
+  }
+}
+
+test "in any other hall too, a longer reach upsets no more than the one they were kept with" {
+  set_time_limit(120s)
+  seed = each(20..26)
+  home = kept(each(long_tour(seed, 100), dense_tour(seed, 40, 3)))
+  tour = shifted(home, each(Shift.all), nudged: seed % 20)
+  before = upset(tour)
+  for reach in [110, 150] { expect upset(with_reach(tour, reach)) <= before }
 }

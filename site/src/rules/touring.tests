@@ -40,7 +40,7 @@ fn upset_by(plan: Plan, tour: Tour) -> (Int, Int) {
   (dropped, moved)
 }
 
-fn upset(tour: Tour) -> (Int, Int) { upset_by(solve(tour.problem()).plan, tour) }
+pub fn upset(tour: Tour) -> (Int, Int) { upset_by(solve(tour.problem()).plan, tour) }
 
 fn upset_without_record(tour: Tour, pins_learners: Bool) -> (Int, Int) {
   var afresh = copy tour
