@@ -22,6 +22,7 @@ The first visit shows an invented piece, with three players and three halls. **N
 - Every passage goes whole to one player, or is listed as uncovered. Without learned parts, the search covers as many as it can find, and the page says whether any sharing could do better.
 - A passage needs one hand or both. A player can play two one-handed passages at once, from a spot that has both instruments in reach. Two players never play on one instrument or from one spot at once, though one who is resting may still be standing there. Any two spots count as different, however close they are, and an instrument changes hands in no time.
 - A player stands only behind an instrument or between two neighbors, and stays there until the passage ends. So with a reach of 1 m, two instruments 4.4 m apart are a walk of 4.4 m, though 2.4 m would do at full stretch. "No other sharing does better" means from those spots, and a near miss may yield to a small move of an instrument.
+- A player stands as far back as the reach allows, up to 70 cm. So **without learned parts, a longer reach can lengthen a walk** and make a passage impossible. Keep the parts before you raise it.
 - Between two passages there has to be time for the walk, plus a stick change if a hand needs different sticks. A free hand can change while the other plays, but nobody changes sticks while walking, since they lie on trays.
 - Walks are straight lines at the entered pace. They don't go round instruments, so enter a slower pace for a crowded platform.
 - Time follows the tempo marks. An accelerando or a ritardando moves beat by beat, along a straight line from its mark's downbeat to the next mark's. Each beat goes at the line's tempo at the middle of that beat, rounded toward the earlier mark to whole beats a minute, so one bar of 4 from 120 to 60 goes at 113, 98, 83 and 68. The tempo on show is the sounding beat's. A beat that a bar doesn't have counts as its last. Repeats have to be written out.
@@ -44,7 +45,8 @@ The first visit shows an invented piece, with three players and three halls. **N
 ## Learned parts
 
 - **Keep these parts** records who plays each passage tonight, in place of any earlier record, and moves and drops nothing in that hall. An uncovered passage is learned by nobody. **Forget the learned parts** clears the record. Each is one step to undo. The record holds in every hall, and is saved and downloaded with the piece. If another tab has just changed tonight's setup, nothing is kept, and the page says so.
-- The record also notes each passage's spot and hand. They bind nobody, and only give the search a plan to start from.
+- The record also notes each passage's spot and hand, and the reach. They bind nobody, and give the search a plan to start from.
+- Kept parts stay playable with any longer reach, in every hall where they could be played with the reach that they were kept with. A learned passage may also be played from that reach's spots, and from its own kept spot, so long as some shorter reach would put a player there. In another hall, a search that's cut short may miss that. An older record has no reach, so it has only its own spots.
 - With a record, the search prefers fewer pins uncovered, then fewer learned passages uncovered, then fewer given to another player, then fewer uncovered in all, and then what it prefers without one. "No other sharing does better with these learned parts" means that the first four are certain.
 - Learned parts never cost a pin that sharing afresh would keep. If the parts can be played just as they were kept, and lose no more pins than sharing afresh, they stand, even where the search then finds a way to save another pin by upsetting them. Otherwise keeping could move passages. That only arises when the search afresh is cut short, and the verdict then says "cut short".
 - Nobody loses a learned passage unless a pin, another learned passage or a missing instrument is in their way.
@@ -154,6 +156,7 @@ Each trial runs the page's usual search, which may be cut short. So a trial that
 - That no sharing does better whenever the search says so, with or without learned parts. On generated pieces of up to eight passages and one to four players, it's compared with a try-everything [model](site/src/rules/model.tests) that shares none of its code. On longer ones it's only compared with itself: given more time, or before part of its plan was pinned.
 - That no pin is lost when all of them could be kept. The proof only says that another pin is in the way, from the spot and the hand that the search gave it.
 - That keeping moves and drops nothing, and that learned parts cost no pin. Both are tried on busy pieces with clashing pins and a hurried search.
+- That kept parts can be played as they were with any longer reach, and that in other layouts it upsets no more of them.
 - That splitting takes no passage from its learner in the hall where the parts were kept, on busy pieces and on 400 bars. Which numbers the form refuses and its wording are only tested too.
 - That after a change of layout, the 400-bar pieces drop no more learned passages than they would if each were pinned to its learner, and move none unless they drop fewer.
 - The wording of the changes and their reasons, the marks on the timeline and in the parts, and the Tour tab's figures.

@@ -14,7 +14,7 @@ fn can_be_played_in(problem: Problem, plan: Plan) -> Bool {
   (played, all) = (plan.entries.filter_map(entry => entry), options(problem))
   same: List<Entry?> = List.filled_by(all.size, cue => {
     was = try played.first_where(entry => entry.cue == problem.cues[cue])
-    all[cue].first_where(entry => entry == Entry { ..was, placement: entry.placement })
+    if all[cue].has(was) { was } else { none }
   })
 
   taken = Plan(problem, all.map(_ => List<Entry>()), same).entries

@@ -1,6 +1,6 @@
 // Where players can stand, and so every way in which a cue could be played.
 import ./floor { Length, Spot, distance, squared_distance }
-import ./problem { Cue, Entry, Grip, Problem, Reach }
+import ./problem { Cue, Entry, Grip, Problem, Reach, least_reach }
 
 // Players face the conductor, so they stand this far behind an instrument if they can.
 const step_back = 70
@@ -12,6 +12,11 @@ pub fn spot_behind(instrument: Spot, reach: Reach) -> Spot {
   claim squared_distance(result, instrument) <= reach * reach
 
   Spot { x: instrument.x, y: max(0, instrument.y - min(reach, step_back)) }
+}
+
+// Says whether a player with some reach would stand here to be behind the instrument.
+pub fn is_behind(spot: Spot, instrument: Spot) -> Bool {
+  spot == spot_behind(instrument, distance(spot, instrument).clamp(least_reach, step_back))
 }
 
 // Returns a spot that's as near to one instrument as to the other, if it has both in reach.
@@ -53,8 +58,10 @@ pub fn standing_spots(problem: Problem) -> List<Spot> {
     every i in 0..j { result[i] != result[j] }
   }
 
-  instruments = problem.hall.placements.map(placement => placement.spot)
-  reach = problem.limits.reach
+  spots_around(problem.hall.placements.map(placement => placement.spot), problem.limits.reach)
+}
+
+fn spots_around(instruments: [Spot], reach: Reach) -> List<Spot> {
   all = instruments.map(spot => spot_behind(spot, reach))
     + neighbors(instruments, reach).map(pair => pair.spot)
 
@@ -64,6 +71,33 @@ pub fn standing_spots(problem: Problem) -> List<Spot> {
   }
 
   spots
+}
+
+// A longer reach puts players further back, which can lengthen a walk. So a learned cue also has
+// the spots of the reach that it was learned with, and its own, if any shorter reach gives that.
+fn learned_spots(problem: Problem, cue: Cue, usual: [Spot]) -> List<Spot> {
+  lesson = (problem.learned else return []).get(cue.passage.id) else return []
+  (instruments, reach) =
+    (problem.hall.placements.map(placement => placement.spot), problem.limits.reach)
+  var spots = List<Spot>()
+  if lesson.reach is some(shorter) and shorter < reach {
+    spots = spots_around(instruments, shorter).filter(spot => not usual.has(spot))
+  }
+
+  is_listed = usual.has(lesson.spot) or spots.has(lesson.spot)
+  if not is_listed and is_standing_spot(lesson.spot, instruments, reach) { spots.push(lesson.spot) }
+  spots
+}
+
+// Says whether any reach up to this one gives the spot. If one does, so does the reach that only
+// just gets from there to its instruments.
+fn is_standing_spot(spot: Spot, instruments: [Spot], reach: Reach) -> Bool {
+  instruments.any(farthest => {
+    needed = max(least_reach, distance(spot, farthest))
+    needed <= reach
+      and spots_around(instruments.filter(other => distance(spot, other) <= needed), needed)
+        .has(spot)
+  })
 }
 
 spec fn is_a_way(entry: Entry, problem: Problem, cue: Cue, spots: [Spot]) -> Bool {
@@ -85,7 +119,9 @@ pub fn options(problem: Problem) -> List<List<Entry>> {
   }
 
   spots = standing_spots(problem)
-  problem.cues.map(cue => options_for(problem, cue, spots))
+  problem.cues.map(cue => {
+    options_for(problem, cue, spots) + options_for(problem, cue, learned_spots(problem, cue, spots))
+  })
 }
 
 fn options_for(problem: Problem, cue: Cue, spots: [Spot]) -> List<Entry> {

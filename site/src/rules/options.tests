@@ -1,4 +1,5 @@
 import ./examples { cue_on, place, problem_of }
+import ./problem { Lesson }
 
 test "a player stands behind an instrument, or between it and its neighbor" {
   found =
@@ -28,4 +29,29 @@ test "instruments that a small platform has pushed together give no more ways to
   problem.hall.placements = [place("Drum", 100)] + List.filled(19, place("Gong", 100))
   expect options(problem)[0].map(entry => entry.spot)
     == [Spot { x: 100, y: 130 }, Spot { x: 100, y: 200 }]
+}
+
+// The drum was learned with this reach, and from the spot that's this far back from the middle.
+fn spots_for_learned_drum(reach: Reach?, back: Int) -> List<(Int, Int)> {
+  var problem = problem_of(1, [cue_on("Drum", 0, 1)])
+  lesson = Lesson {
+    player: 0,
+    placement: 0,
+    spot: Spot { x: 180, y: 200 - back },
+    grip: :both,
+    reach,
+  }
+
+  problem.learned = Map.of([lesson], one => (0, one))
+  options(problem)[0].map(entry => (Int(entry.spot.x), Int(entry.spot.y)))
+}
+
+test spots_for_learned_drum {
+  100, 60  => [(100, 130), (180, 140)]
+  90, 41   => [(100, 130), (180, 140), (180, 159)]
+  none, 41 => [(100, 130), (180, 140), (180, 159)]
+  50, 41   => [(100, 130), (180, 140), (100, 150), (180, 159)]
+
+  // No reach would put a player in front, so that spot is from some other layout.
+  100, -20 => [(100, 130), (180, 140)]
 }

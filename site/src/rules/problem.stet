@@ -6,7 +6,9 @@ import ./hall { Hall }
 import ./score { Passage }
 import ./tempo { TempoMap }
 
-pub type Reach = Int where 30 <= it <= 200
+pub const least_reach = 30
+
+pub type Reach = Int where least_reach <= it <= 200
 pub type Milliseconds = Int where 0 <= it <= 60_000
 
 // `reach` is how far a player can stand from the center of an instrument and still play it.
@@ -38,8 +40,9 @@ pub fn Cue.overlaps(self, other: Cue) -> Bool { @start < other.end and other.sta
 pub fn Cue.is_sounding(self, time: Int) -> Bool { @start <= time < @end }
 
 // Who learned a passage. The rest says how it was played when the parts were kept. That binds
-// nobody, but a search that's cut short might not find it again.
-pub data Lesson is Json { player: Size, placement: Size, spot: Spot, grip: Grip }
+// nobody, but a search that's cut short might not find it again, and a longer reach has other
+// standing spots. Older records don't have the reach.
+pub data Lesson is Json { player: Size, placement: Size, spot: Spot, grip: Grip, reach: Reach? = none }
 
 // The learned parts, by each passage's id.
 pub type Learned = Map<Int, Lesson>

@@ -145,7 +145,7 @@ fn share_as_learned(problem: Problem, all: [List<Entry>], budget: Int) -> Soluti
 // Taking an instrument off renumbers the later ones, so the placement only settles a tie.
 fn as_kept(problem: Problem, all: [List<Entry>]) -> List<Entry?> {
   List.filled_by(all.size, cue => {
-    Lesson { player, placement, spot, grip } = try problem.lesson(cue)
+    Lesson { player, placement, spot, grip, .. } = try problem.lesson(cue)
     all[cue]
       .filter(entry => (entry.player, entry.spot, entry.grip) == (player, spot, grip))
       .min_by(entry => entry.placement != placement)

@@ -173,7 +173,7 @@ pub fn Tour.keep_parts(edit self, plan: Plan) {
     }
 
     Entry { cue, player, placement, spot, grip } = held else continue
-    lessons[cue.passage.id] = Lesson { player, placement, spot, grip }
+    lessons[cue.passage.id] = Lesson { player, placement, spot, grip, reach: @limits.reach }
   }
 
   @learned = lessons

@@ -3,6 +3,7 @@ import json
 import test_tabs { BrowserTab, css, open_tab }
 import ../fixtures { open_tour, passage_on, tour_of }
 import ../rules/tour { Tour }
+import ../rules/touring { kept }
 
 with test_tabs
 
@@ -113,4 +114,33 @@ test "kept parts are played with any longer reach, even if they're kept again on
     if keeps_again { tab.click("Keep these parts") }
     expect tab.is_visible(covered) and tab.is_visible(unchanged)
   }
+}
+
+test "so are parts from an older record, which doesn't say what the reach was" {
+  var tour = kept(two_and_then_a_walk())
+  tour.limits.reach = 110
+  saved = json.encode(tour)
+  expect saved.contains(`,"reach":100`)
+  tab = open_tour(json.decode<Tour>(saved.replace(`,"reach":100`, "")))
+  expect tab.is_visible(covered) and tab.is_visible(unchanged)
+}
+
+test "and in another hall, where they were never kept" {
+  var tour = kept(two_and_then_a_walk())
+  tour.add_hall()
+  for edit placed in tour.hall().placements { placed.spot.x += 500 }
+  tab = open_tour(tour)
+  set_reach(tab, "1.1")
+  expect tab.is_visible(covered) and tab.is_visible(unchanged)
+}
+
+test "a part doesn't send its player toward a neighbor for standing closer behind an instrument" {
+  var tour = cowbell_between_two()
+  tour.delete_passage(0)
+  tour.limits.reach = 50
+  tab = open_tour(kept(tour))
+  set_reach(tab, "0.7")
+  tab.click("Running parts")
+  expect tab.texts(css(".workbench .part span"))
+    == ["Woodblock · snare sticks, both hands", "Cowbell · snare sticks, both hands"]
 }

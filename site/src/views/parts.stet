@@ -2,7 +2,7 @@
 import ../rules/changes { part_lines }
 import ../rules/effort { is_tight }
 import ../rules/floor { distance }
-import ../rules/options { spot_behind }
+import ../rules/options { is_behind }
 import ../rules/problem { Entry, Transition }
 import ../rules/route { Route, Step }
 import ../rules/words
@@ -97,8 +97,8 @@ fn preparation(step: Step) -> Text? {
 
 // Says where to stand, if that isn't simply behind the instrument.
 fn stance(entry: Entry) -> Text {
-  (hall, reach) = (session.problem.hall, session.problem.limits.reach)
-  if entry.spot == spot_behind(hall.placements[entry.placement].spot, reach) { return "" }
+  hall = session.problem.hall
+  if is_behind(entry.spot, hall.placements[entry.placement].spot) { return "" }
   neighbor = hall.label_near(entry.spot, except: entry.placement) else return ""
   ", standing toward {neighbor}"
 }
