@@ -11,13 +11,13 @@ with test_tabs
 
 const toms = "Tom-toms, bars 33–37"
 
-fn split(tab: BrowserTab, title: Str, bar: Str) {
+pub fn split(tab: BrowserTab, title: Str, bar: Str) {
   tab.click(title)
   tab.type("Split at bar", bar)
   tab.click("Split")
 }
 
-fn verdict(tab: BrowserTab) -> Text { tab.texts(css(".verdict h2"))[0] }
+pub fn verdict(tab: BrowserTab) -> Text { tab.texts(css(".verdict h2"))[0] }
 
 fn selected(tab: BrowserTab) -> Text? {
   tab.attribute(css(".block[aria-pressed=true]"), "aria-label")
