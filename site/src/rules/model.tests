@@ -2,14 +2,17 @@
 // one: the spots are worked out by hand, and so are the hands, the walks and the stick changes.
 import random
 import ./examples {
-  Sketch, busy, cue_on, detours, place, problem_of, sketched, with_random_learners,
+  Sketch, busy, crowded, cue_on, detours, place, problem_of, sketched, with_random_learners,
 }
 import ./floor { Spot }
 import ./options { options }
 import ./plan { Plan }
 import ./problem { Cue, Entry, Problem }
 import ./readiness { has_time_to_change }
+import ./score { Passage }
 import ./search { solve }
+import ./tempo { TempoMap }
+import ./tour { Tour }
 
 // `placement` is a position in the hall. A passage for both hands has `left` and `right`.
 data Choice { cue: Cue, player: Int, placement: Int, spot: Spot, left: Bool, right: Bool }
@@ -128,67 +131,82 @@ fn as_choice(entry: Entry) -> Choice {
 // Pins uncovered, learned passages uncovered, those given to another player, and all uncovered.
 pub type Loss = (Int, Int, Int, Int)
 
-fn with_given(take loss: Loss, cue: Cue, player: Int?, problem: Problem) -> Loss {
-  learner = (problem.learned else Map()).get(cue.passage.id).map(lesson => Int(lesson.player))
-  if player is none and cue.passage.pin is not none { loss.0 += 1 }
-  if player is none and learner is not none { loss.1 += 1 }
-  if player is not none and learner is not none and player != learner { loss.2 += 1 }
-  if player is none { loss.3 += 1 }
-  loss
+const impossible: Loss = (99, 99, 99, 99)
+
+// For each half that a split has made, the id of the passage as it was entered.
+pub type Origins = Map<Int, Int>
+
+// One cue, and the ways that a sharing may treat it. `whole` is the same for halves of one passage.
+data Task { cue: Cue, whole: Int, learner: Int?, choices: List<Choice>, may_be_left: Bool = true }
+
+fn tasks_for(problem: Problem, origins: Origins) -> List<Task> {
+  problem.cues.map(cue => {
+    id = cue.passage.id
+    learner = (problem.learned else Map()).get(id).map(lesson => Int(lesson.player))
+    Task { cue, whole: origins.get(id) else id, learner, choices: choices_for(cue, problem) }
+  })
+}
+
+// `given` has the players of the first few tasks. A passage is lost if any of it is, and one that's
+// lost isn't counted as moved too.
+fn loss_when(given: [Int?], tasks: [Task]) -> Loss {
+  var pins = Set<Int>(), dropped = Set<Int>(), moved = Set<Int>(), uncovered = Set<Int>()
+  for i, player in given {
+    Task { cue, whole, learner, .. } = tasks[i]
+    if player is none and cue.passage.pin is not none { pins.add(whole) }
+    if player is none and learner is not none { dropped.add(whole) }
+    if player is not none and learner is not none and player != learner { moved.add(whole) }
+    if player is none { uncovered.add(whole) }
+  }
+
+  for whole in dropped { moved.swap_remove(whole) }
+  (pins.size, dropped.size, moved.size, uncovered.size)
 }
 
 // Tries everything that could still beat `best`.
-fn try_all(
-  problem: Problem,
-  all: [(Cue, List<Choice>)],
-  edit chosen: List<Choice>,
-  loss: Loss,
-  edit best: Loss,
-) {
+fn try_all(tasks: [Task], edit given: List<Int?>, edit chosen: List<Choice>, edit best: Loss) {
+  loss = loss_when(given, tasks)
   if loss >= best { return }
-  (cue, choices) = all.first() else {
+  next = tasks.get(given.size) else {
     best = loss
     return
   }
 
-  for choice in choices {
+  for choice in next.choices {
     if not chosen.all(earlier => can_follow(earlier, choice)) { continue }
     chosen.push(choice)
+    given.push(choice.player)
     if can_make_changes(chosen.filter(other => other.player == choice.player)) {
-      try_all(
-        problem,
-        all[1..],
-        edit chosen,
-        with_given(loss, cue, choice.player, problem),
-        edit best,
-      )
+      try_all(tasks, edit given, edit chosen, edit best)
     }
 
+    given.pop()
     chosen.pop()
   }
 
-  try_all(problem, all[1..], edit chosen, with_given(loss, cue, none, problem), edit best)
+  if not next.may_be_left { return }
+  given.push(none)
+  try_all(tasks, edit given, edit chosen, edit best)
+  given.pop()
 }
 
-fn least_loss(problem: Problem) -> Loss {
-  var chosen = List<Choice>(), best: Loss = (99, 99, 99, 99)
-  all = problem.cues.map(cue => (cue, choices_for(cue, problem)))
-  try_all(problem, all, edit chosen, (0, 0, 0, 0), edit best)
+fn least_loss(tasks: [Task]) -> Loss {
+  var given = List<Int?>(), chosen = List<Choice>(), best = impossible
+  try_all(tasks, edit given, edit chosen, edit best)
   best
 }
 
-pub fn loss_of(plan: Plan) -> Loss {
-  var loss: Loss = (0, 0, 0, 0)
-  for i, cue in plan.problem.cues {
-    loss = with_given(loss, cue, plan.entries[i].map(entry => Int(entry.player)), plan.problem)
-  }
+fn players_in(plan: Plan) -> List<Int?> {
+  plan.entries.map(held => held.map(entry => Int(entry.player)))
+}
 
-  loss
+pub fn loss_of(plan: Plan, origins: Origins = Map()) -> Loss {
+  loss_when(players_in(plan), tasks_for(plan.problem, origins))
 }
 
 fn compare_with_model(problem: Problem) {
   solution = solve(problem)
-  expect loss_of(solution.plan) == least_loss(problem) and solution.is_best
+  expect loss_of(solution.plan) == least_loss(tasks_for(problem, Map())) and solution.is_best
   for player in 0..problem.players {
     expect can_make_changes(solution.plan.part(player).map(as_choice))
   }
@@ -258,4 +276,89 @@ test "a part has time for its changes just when the model can place them" (seed:
     expect has_time == can_make_changes(part.map(as_choice))
     if not has_time { part.pop() }
   }
+}
+
+// Splits up to three times. Now and then a half is then given its own pin, or none.
+fn with_splits(problem: Problem, seed: Int) -> (Problem, Origins) {
+  var rng = random.new(seed), origins = Origins()
+  players: List<Text> = List.filled(problem.players, "Player")
+  passages = problem.cues.map(cue => cue.passage)
+  var tour = Tour("", TempoMap.steady(1, 60), passages, players, problem.limits, [problem.hall])
+  for _ in 0..3 {
+    position = rng.below(tour.passages.size)
+    Passage { id, first_bar, last_bar, .. } = copy tour.passages[position]
+    if first_bar == last_bar { continue }
+    (half, whole) = (tour.unused_id(), origins.get(id) else id)
+    tour.split_passage(position, first_bar + 1 + rng.below(last_bar - first_bar))
+    (origins[id], origins[half]) = (whole, whole)
+    if rng.below(6) == 0 {
+      tour.pin(half, if rng.below(2) == 0 { some(0) } else { none })
+    }
+  }
+
+  (tour.problem(), origins)
+}
+
+// Pinned cues come first, and then learned ones.
+fn Task.rank(self) -> Int {
+  if @cue.passage.pin is not none { 0 } else if @learner is not none { 1 } else { 2 }
+}
+
+// If this player has the cue, it has to be played, and if they learned it, by them.
+fn Task.served_as_well(take self, player: Int?) -> Task {
+  if player is none { return self }
+  if player == @learner { @choices.retain(choice => choice.player == player) }
+  Task { ..self, may_be_left: false }
+}
+
+fn compare_halves_with_model(problem: Problem, origins: Origins) {
+  solution = solve(problem)
+  (tasks, given) = (tasks_for(problem, origins), players_in(solution.plan))
+  (loss, least) = (loss_when(given, tasks), least_loss(tasks))
+  ranks = tasks.map(one => if origins.has(one.cue.passage.id) { one.rank() } else { 2 })
+
+  // A pinned or a learned half can only cost passages that come after it.
+  expect solution.is_best and loss.0 == least.0
+  if not ranks.has(0) { expect (loss.1, loss.2) == (least.1, least.2) }
+  with_those_halves = List.filled_by(tasks.size, i => {
+    if ranks[i] < 2 { tasks[i].served_as_well(given[i]) } else { tasks[i] }
+  })
+
+  expect loss == least_loss(with_those_halves)
+
+  // No cue is uncovered that could be fitted in beside all that come before it, or with it.
+  for lost in solution.plan.uncovered() {
+    with_it = List.filled_by(tasks.size, i => {
+      if i == lost { return Task { ..tasks[i], may_be_left: false } }
+      if given[i] is not none and tasks[i].rank() <= tasks[lost].rank() {
+        tasks[i].served_as_well(given[i])
+      } else {
+        Task { ..tasks[i], choices: [] }
+      }
+    })
+
+    expect least_loss(with_it) == impossible
+  }
+}
+
+test "all that was split from a passage counts as one, and each half is played if it can be" (
+  seed: u16,
+) {
+  set_time_limit(120s)
+  for whole in [busy(seed, 5), crowded(seed, 5), pinned_at_random(busy(seed, 5), seed)] {
+    (problem, origins) = with_splits(whole, seed)
+    compare_halves_with_model(problem, origins)
+    compare_halves_with_model(with_random_learners(problem, seed), origins)
+  }
+}
+
+// One player has half of the cues pinned to them, so that many pins clash.
+fn pinned_at_random(take problem: Problem, seed: Int) -> Problem {
+  var rng = random.new(seed)
+  problem.players = 1
+  for edit cue in problem.cues {
+    cue.passage.pin = if rng.below(2) == 0 { some(0) } else { none }
+  }
+
+  problem
 }
