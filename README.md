@@ -38,8 +38,12 @@ The first visit shows an invented piece, with three players and three halls. **N
 
 - **Split at bar** takes the first bar of the second half, which may be any from the passage's second bar to its last, and starts as the second. Anything else is refused, with "Choose a bar from 34 to 37." or "Choose bar 2.", and leaves nothing to undo. A passage within one bar can't be split.
 - The first half runs from where the passage began to that bar line, and the second from there to where it ended. Both have its instrument, sticks and number of hands. No other passage changes, and no instrument moves in any hall.
-- The halves are two passages from then on, in every hall, and the first is left selected. The piece is shared out again, so one player may hand over to another at the bar line, or one half may be uncovered. A player who has both halves of a one-handed passage may change hands between them, as between any two. A split is one step to undo.
+- The halves are two lines of the score from then on, in every hall, and the first is left selected. The piece is shared out again, so one player may hand over to another at the bar line, or one half may be uncovered. A player who has both halves of a one-handed passage may change hands between them, as between any two. A split is one step to undo.
 - Both halves keep the passage's pin and its learner, since the same person was promised those bars, or has learned them. So for a hand-over, release a half's pin or pin it to someone else. If nobody learned the passage, nobody has learned either half.
+- When sharings are compared, all that was split from one passage counts as one passage, one pin and one learned passage. It's uncovered if any half is, a lost pin if any pinned half is uncovered, and dropped if any learned half is. Otherwise it's moved if any half is. Of two sharings that tie, the search prefers less time unplayed, and counts a second of that as 10 m of walking. Passages that were entered separately count separately.
+- A half that can be fitted in is still played, though its passage counts as lost. A pinned half comes before all that's unpinned, and a learned half before all that's neither pinned nor learned. "No other sharing does better" leaves out any that would do worse by a pinned or a learned half.
+- The figures on show count each half, and so does the test of whether a duplicate helps.
+- **A half stays a half through any edit or pin,** even of its bars or its instrument. To make it count by itself, delete it and enter it again. Halves that an older version of the page split count separately, since it didn't note what they came from.
 - If another tab has just changed or deleted the passage, nothing is split, and the page says so. That means since you last selected it, edited it or typed its number. A second try splits it as it's then shown.
 
 ## Learned parts
@@ -100,7 +104,7 @@ These are about the values that the page works out. That the forms pass on the r
 - Adding, renaming or removing a player leaves everyone else's pins with the same person.
 - Pinning, saving, splitting or deleting a passage changes no other passage, apart from respelling its instrument. No other edit changes a passage or a player.
 - Deleting a passage changes no hall, tempo, player or limit. Saving one leaves an instrument on every spot that had one.
-- A split gives two halves that meet at the chosen bar line, each with the passage's instrument, sticks, hands and pin. Under any tempo marks, they sound for just the passage's time, with no gap or overlap. No hall changes.
+- A split gives two halves that meet at the chosen bar line, each with the passage's instrument, sticks, hands and pin, and marked as coming from the same passage. Under any tempo marks, they sound for just the passage's time, with no gap or overlap. No hall changes.
 - A save that only corrects capitals gives that instrument its new spelling in every passage and hall, and changes no bar, pin or place. Which saves count as corrections, which spelling they get, and that the sharing stays the same are only tested.
 
 These are about what's entered. Any edit, even a split, can change who plays the other passages, and which are covered.
@@ -154,10 +158,11 @@ Each trial runs the page's usual search, which may be cut short. So a trial that
 ## What's only tested
 
 - That no sharing does better whenever the search says so, with or without learned parts. On generated pieces of up to eight passages and one to four players, it's compared with a try-everything [model](site/src/rules/model.tests) that shares none of its code. On longer ones it's only compared with itself: given more time, or before part of its plan was pinned.
+- That all that was split from a passage counts as one, and that a half is played if anything could make room for it. That's compared with the model too, with up to three splits. That the form keeps a half with its passage is only tested as well.
 - That no pin is lost when all of them could be kept. The proof only says that another pin is in the way, from the spot and the hand that the search gave it.
 - That keeping moves and drops nothing, and that learned parts cost no pin. Both are tried on busy pieces with clashing pins and a hurried search.
 - That kept parts can be played as they were with any longer reach, and that in other layouts it upsets no more of them.
-- That splitting takes no passage from its learner in the hall where the parts were kept, on busy pieces and on 400 bars. Which numbers the form refuses and its wording are only tested too.
+- That splitting takes no passage from its learner in the hall where the parts were kept, on busy pieces and on 400 bars. A pinned half that now fits can still do so. Which numbers the form refuses and its wording are only tested too.
 - That after a change of layout, the 400-bar pieces drop no more learned passages than they would if each were pinned to its learner, and move none unless they drop fewer.
 - The wording of the changes and their reasons, the marks on the timeline and in the parts, and the Tour tab's figures.
 - What the parts print. Every line's instrument, sticks, walk, change and spare time, and when a free hand changes, is [read back](site/src/views/parts_read_back.tests) for pieces of 120 and 180 passages, and for some with many splits. After a detour, the spare time is only checked not to be too much, apart from two cases that were worked out by hand.

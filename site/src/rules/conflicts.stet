@@ -1,7 +1,7 @@
 // Which options of later cues each choice rules out, as sets of bits for the search.
 import ./floor { Spot, walk_time }
 import ./problem { Entry, Limits, Problem, clash }
-import ./stakes { Stake }
+import ./stakes { Counted, Stake, parts_halves }
 
 const word_size = 30
 
@@ -114,33 +114,40 @@ pub fn Conflicts.after(self, blocked: [u32], cue: Size, choice: Size?) -> Blocke
 
 // Adds up what's lost by the cues from `next` on that have had all their options blocked, or all
 // their learner's.
-pub fn Conflicts.doomed(self, blocked: [u32], next: Size, stakes: [Stake]) -> Int {
+pub fn Conflicts.doomed(
+  self,
+  blocked: [u32],
+  next: Size,
+  stakes: [Stake],
+  take counted: Counted,
+) -> Int {
   base = @first_word[next]
   var total = 0
   for cue in next..stakes.size {
     (from, to) = (@first_word[cue], @first_word[cue + 1])
     if to - base > blocked.size { break }
     if every word in from..to { blocked[word - base] == @every_option[word] } {
-      total += stakes[cue].uncovered
-    } else if stakes[cue].moved > 0
+      total += stakes[cue].count(:uncovered, edit counted)
+    } else if stakes[cue].learner is not none
         and every word in from..to { (@learners_options[word] & ~blocked[word - base]) == 0 } {
-      total += stakes[cue].moved
+      total += stakes[cue].count(:moved, edit counted)
     }
   }
 
   total
 }
 
-// A run of cues in which no choice can block or press anything that comes after the run.
+// A run of cues in which no choice can block or press anything that comes after the run, and
+// that has all the halves of any passage that it has one of.
 pub data Scene { from: Size, to: Size }
 
-pub fn Conflicts.scenes(self) -> List<Scene> {
+pub fn Conflicts.scenes(self, stakes: [Stake]) -> List<Scene> {
   var scenes = List<Scene>(), furthest = 0, pressed = 0
   for cue, sets in @ruled_out {
     next = @first_word[cue + 1]
     for words in sets { furthest = max(furthest, next + words.size) }
     for last in @last_pressed[cue] { pressed = max(pressed, last) }
-    if furthest <= next and pressed <= cue {
+    if furthest <= next and pressed <= cue and not parts_halves(stakes, cue + 1) {
       scenes.push(Scene { from: scenes.last()?.to else 0, to: cue + 1 })
     }
   }

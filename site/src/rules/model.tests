@@ -311,8 +311,9 @@ fn Task.served_as_well(take self, player: Int?) -> Task {
   Task { ..self, may_be_left: false }
 }
 
+// The usual budget can run out on eight busy cues, and then the answer needn't be the model's.
 fn compare_halves_with_model(problem: Problem, origins: Origins) {
-  solution = solve(problem)
+  solution = solve(problem, budget: 4_000_000)
   (tasks, given) = (tasks_for(problem, origins), players_in(solution.plan))
   (loss, least) = (loss_when(given, tasks), least_loss(tasks))
   ranks = tasks.map(one => if origins.has(one.cue.passage.id) { one.rank() } else { 2 })
@@ -350,6 +351,12 @@ test "all that was split from a passage counts as one, and each half is played i
     compare_halves_with_model(problem, origins)
     compare_halves_with_model(with_random_learners(problem, seed), origins)
   }
+}
+
+// The learned parts can only be played if a pinned half isn't, which costs no more whole pins.
+test "a pinned half comes before the learned parts, though sharing afresh loses other pins" {
+  (problem, origins) = with_splits(pinned_at_random(busy(10241, 5), 10241), 10241)
+  compare_halves_with_model(with_random_learners(problem, 10241), origins)
 }
 
 // One player has half of the cues pinned to them, so that many pins clash.

@@ -2,6 +2,7 @@
 // passing the checks here, and promises.stet proves what follows from them.
 import ./problem { Cue, Entry, Limits, Problem, clash }
 import ./readiness { changes_fit, has_time_to_change }
+import ./score { Passage }
 
 // There's one item in `entries` for each cue, which is none if that cue is uncovered.
 pub type Plan { pub readonly problem: Problem, pub readonly entries: List<Entry?> }
@@ -252,6 +253,19 @@ fn cues_in(entries: [Entry?], player: Size?) -> List<Size> {
 pub fn Plan.uncovered(self) -> List<Size> { @cues_of(none) }
 
 pub fn Plan.pins_lost(self) -> Size { @uncovered().count(cue => is_pinned(@problem, cue)) }
+
+// A pinned passage that was split is one pin, which is lost if any of it is. But it's still better
+// to play more of it, if that costs no other pin anything.
+pub fn Plan.keeps_more_pins_than(self, other: Plan) -> Bool {
+  (mine, theirs) = (@lost_pins(), other.lost_pins())
+  Set<Int>.of(mine.map(lost => lost.origin())).size
+      < Set<Int>.of(theirs.map(lost => lost.origin())).size
+    or (mine.size < theirs.size and mine.all(lost => theirs.has(lost)))
+}
+
+fn Plan.lost_pins(self) -> List<Passage> {
+  @uncovered_cues().map(cue => cue.passage).filter(passage => passage.pin is not none)
+}
 
 // Everyone has every passage that they learned.
 pub fn Plan.is_as_learned(self) -> Bool {

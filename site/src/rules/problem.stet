@@ -42,7 +42,13 @@ pub fn Cue.is_sounding(self, time: Int) -> Bool { @start <= time < @end }
 // Who learned a passage. The rest says how it was played when the parts were kept. That binds
 // nobody, but a search that's cut short might not find it again, and a longer reach has other
 // standing spots. Older records don't have the reach.
-pub data Lesson is Json { player: Size, placement: Size, spot: Spot, grip: Grip, reach: Reach? = none }
+pub data Lesson is Json {
+  player: Size,
+  placement: Size,
+  spot: Spot,
+  grip: Grip,
+  reach: Reach? = none,
+}
 
 // The learned parts, by each passage's id.
 pub type Learned = Map<Int, Lesson>
@@ -57,6 +63,13 @@ pub data Problem {
 
 pub fn Problem.lesson(self, cue: Size) -> Lesson? { (try @learned).get(@cues[cue].passage.id) }
 pub fn Problem.learner(self, cue: Size) -> Size? { @lesson(cue)?.player }
+
+// Returns the positions of each passage's cues. It has several if it has been split.
+pub fn Problem.passages(self) -> List<List<Size>> {
+  var found = Map<Int, List<Size>>()
+  for position, cue in @cues { found.get_or_insert(cue.passage.origin(), []).push(position) }
+  found.values()
+}
 
 pub table Grip | hands: Int | label: Str {
   right        | 1          | "right hand"

@@ -23,6 +23,7 @@ pub Sticks is Json
 
 // A passage lasts from the start of its first beat to the end of its last. With no `last_beat`, it
 // runs to the bar line. `pin` is the position of the only player who may be given it.
+// `split_from` is the id of the passage that was entered, if this one was split off it.
 pub data Passage is Json {
   key id: Int,
   first_bar: Bar,
@@ -33,7 +34,11 @@ pub data Passage is Json {
   sticks: Sticks,
   hands: Hands,
   pin: Size? = none,
+  split_from: Int? = none,
 } where first_bar < last_bar or (first_bar == last_bar and first_beat <= (last_beat else 32))
+
+// This is the same for all that was split from one passage.
+pub fn Passage.origin(self) -> Int { @split_from else @id }
 
 // The second half of a split may begin at any of the passage's bars but its first.
 pub fn Passage.can_split_at(self, bar: Int) -> Bool { @first_bar < bar <= @last_bar }
@@ -43,5 +48,5 @@ pub fn Passage.halves(self, bar: Bar, second_id: Int) -> (Passage, Passage) {
   require @can_split_at(bar)
 
   first = Passage { ..self, last_bar: bar - 1, last_beat: none }
-  (first, Passage { ..self, id: second_id, first_bar: bar, first_beat: 1 })
+  (first, Passage { ..self, id: second_id, first_bar: bar, first_beat: 1, split_from: @origin() })
 }

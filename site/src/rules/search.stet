@@ -1,16 +1,17 @@
 // Looks for the sharing that loses least, by the order of preferences in stakes.stet.
 //
 // It goes through the cues in order, and keeps the most promising ways to have shared them so far.
-// Two ways that block the same later options, and leave the players as ready to change sticks, have
-// the same future, so only the better is kept. That merges so many that the search can usually tell
-// that nothing it dropped could have won.
+// Two ways that block the same later options, leave the players as ready to change sticks and have
+// done the same harm to any passage with halves to come, have the same future, so only the better
+// is kept. That merges so many that the search can usually tell that nothing it dropped could have
+// won.
 import ./conflicts { Blocked, Conflicts, Scene, is_blocked }
 import ./effort
 import ./options { options, standing_spots }
-import ./plan { Plan }
+import ./plan { Plan, Standing, standing }
 import ./problem { Entry, Lesson, Problem }
 import ./readiness { Readiness }
-import ./stakes { Stake, stakes }
+import ./stakes { Counted, Fate, Stake, fate_of, parts_halves, stakes }
 
 // A scene is searched again, keeping more ways, until its answer is certain or would take more
 // steps than the budget.
@@ -23,7 +24,8 @@ const pin_effort = 16
 // Cues that are lost within this many of each other probably have the same cause.
 const close_together = 3
 
-// `is_best` says that no other choice among the options loses less.
+// `is_best` says that no other choice among the options loses less, unless it does worse by a
+// pinned or a learned half.
 pub data Solution { plan: Plan, is_best: Bool }
 
 // One way to share a scene's cues so far. `least_loss` adds to its `loss` the later cues that it
@@ -37,6 +39,7 @@ data Way {
   choice: Size? = none,
   blocked: Blocked = [],
   pressed: List<Pressed> = [],
+  counted: Counted = [],
   loss: Int = 0,
   least_loss: Int = 0,
   effort: Int = 0,
@@ -51,7 +54,7 @@ fn Way.pressed_of(self, player: Size) -> Pressed {
     else Pressed { player, readiness: Readiness {}, until: 0 }
 }
 
-type Future = (Blocked, List<Pressed>)
+type Future = (Blocked, List<Pressed>, Counted)
 
 // The cue and the option that each player had last.
 type Latest = List<(Size, Size)?>
@@ -97,17 +100,13 @@ pub fn solve(problem: Problem, budget: Int = usual_budget) -> Solution {
 }
 
 fn share_afresh(problem: Problem, all: [List<Entry>], budget: Int) -> Solution {
-  found = Search(problem, all).run(budget)
-  plan = Plan(problem, all, found.entries)
-  if found.is_best or plan.pins_lost() == 0 { return Solution { plan, is_best: found.is_best } }
+  found = share(problem, all, budget)
+  if found.is_best or found.plan.pins_lost() == 0 { return found }
 
   // The other cues may have crowded out the only way that keeps a pin.
   pinned = all.map(choices => choices.filter(is_pinned))
   pins = Search(problem, pinned).run(budget * pin_effort).entries
-  if Plan(problem, all, pins).pins_lost() >= plan.pins_lost() {
-    return Solution { plan, is_best: false }
-  }
-
+  if not Plan(problem, all, pins).keeps_more_pins_than(found.plan) { return found }
   Solution { plan: Plan(problem, all, share_around(pins, problem, all, budget)), is_best: false }
 }
 
@@ -119,8 +118,7 @@ fn share_around(pins: [Entry?], problem: Problem, all: [List<Entry>], budget: In
     all[cue].filter(entry => not is_pinned(entry) or pins[cue] == entry)
   })
 
-  others = Search(problem, narrowed).run(budget).entries
-  List.filled_by(all.size, cue => if pins[cue] is none { others[cue] } else { pins[cue] })
+  filled_from(Search(problem, narrowed).run(budget).entries, pins)
 }
 
 // Starting from the plan that was kept means that keeping it can't lose any of it.
@@ -132,13 +130,14 @@ fn share_as_learned(problem: Problem, all: [List<Entry>], budget: Int) -> Soluti
 
   // Learned parts cost no pin that's kept without them. But nor are they upset for a pin that only
   // this search was lucky enough to save, or keeping them would move passages.
-  afresh = share_afresh(Problem { ..problem, learned: none }, all, budget).plan
-  if trades_for_a_pin and kept.pins_lost() <= afresh.pins_lost() {
+  afresh = share_afresh(Problem { ..problem, learned: none }, all, budget)
+  if found.is_best and afresh.is_best { return found }
+  if trades_for_a_pin and not afresh.plan.keeps_more_pins_than(kept) {
     return Solution { plan: kept, is_best: false }
   }
 
-  if found.plan.pins_lost() <= afresh.pins_lost() { return found }
-  improve(Plan(problem, all, afresh.entries), all, budget)
+  if not afresh.plan.keeps_more_pins_than(found.plan) { return found }
+  improve(Plan(problem, all, afresh.plan.entries), all, budget)
 }
 
 // Returns how each cue was played when the parts were kept, if that's still one of its options.
@@ -161,16 +160,83 @@ fn improve(plan: Plan, all: [List<Entry>], budget: Int) -> Solution {
   })
 
   first = Search(problem, own, guide: plan.entries).run(budget * pin_effort).entries
-  found = Search(problem, all, guide: first).run(budget)
-  best = Plan(problem, all, found.entries)
-  loses_nothing = best.uncovered().is_empty() and best.is_as_learned()
-  Solution { plan: best, is_best: found.is_best or loses_nothing }
+  found = share(problem, all, budget, guide: first)
+  loses_nothing = found.plan.uncovered().is_empty() and found.plan.is_as_learned()
+  Solution { ..found, is_best: found.is_best or loses_nothing }
+}
+
+// Once one half is lost, the search gains nothing by playing another. But that's still played if it
+// can be, and if it's pinned or learned, it comes before the cues that aren't. So such halves are
+// put in afterwards, and everything is shared again round them.
+fn share(problem: Problem, all: [List<Entry>], budget: Int, guide: [Entry?] = []) -> Solution {
+  halves = problem.passages().filter(cues => cues.size > 1).flat_map(cues => cues)
+  var promised = List.filled(all.size, Fate.uncovered), start: List<Entry?> = guide
+  loop {
+    found = Search(problem, all, guide: start, promised: promised).run(budget)
+    var plan = Plan(problem, all, found.entries)
+    for turn in [Standing.pinned, :learned] { plan = with_more_of(halves, turn, plan, all, budget) }
+
+    var is_settled = true
+    for cue in halves.filter(half => standing(problem, half) != :other) {
+      learner = problem.learner(cue)
+      fate = fate_of(plan.entries[cue]?.player, learner)
+      if fate.is_better_than(promised[cue])
+          and fate.is_better_than(fate_of(found.entries[cue]?.player, learner)) {
+        (promised[cue], is_settled) = (fate, false)
+      }
+    }
+
+    if is_settled {
+      return Solution { plan: with_more_of(halves, :other, plan, all, budget), is_best: found.is_best }
+    }
+
+    start = plan.entries
+  }
+}
+
+// Makes room for as much as it can of the uncovered halves of this standing. No cue of that or an
+// earlier one is uncovered for them, or taken from its learner.
+fn with_more_of(
+  halves: [Size],
+  turn: Standing,
+  take plan: Plan,
+  all: [List<Entry>],
+  budget: Int,
+) -> Plan {
+  problem = plan.problem
+  wanted = halves.filter(cue => plan.entries[cue] is none and standing(problem, cue) == turn)
+  if wanted.is_empty() { return plan }
+
+  lengths = problem.cues.map(cue => cue.end - cue.start)
+  dearer = wanted.sum(cue => lengths[cue]) + 1
+  var narrowed = List.filled(all.size, List<Entry>()), weights = List.filled(all.size, Stake {})
+  for cue in wanted {
+    (narrowed[cue], weights[cue].uncovered) = (all[cue], lengths[cue])
+  }
+
+  for cue, held in plan.entries {
+    player = held?.player else continue
+    if Int(standing(problem, cue)) > Int(turn) { continue }
+    learner = problem.learner(cue)
+    narrowed[cue] = all[cue].filter(entry => player != learner or entry.player == player)
+    weights[cue] = Stake { uncovered: dearer, learner }
+  }
+
+  search = Search { ..Search(problem, narrowed, guide: plan.entries), stakes: weights }
+  found = search.run(budget).entries
+  if wanted.all(cue => found[cue] is none) { return plan }
+  Plan(problem, all, filled_from(plan.entries, found))
+}
+
+// Returns the chosen entries, and one of the others for each cue that has none.
+fn filled_from(others: [Entry?], chosen: [Entry?]) -> List<Entry?> {
+  List.filled_by(chosen.size, cue => if chosen[cue] is none { others[cue] } else { chosen[cue] })
 }
 
 fn Search.run(self, budget: Int) -> Proposal {
   var latest: Latest = List.filled(@problem.players, none)
   var entries = List<Entry?>(), is_best = true
-  for scene in @conflicts.scenes() {
+  for scene in @conflicts.scenes(@stakes) {
     outcome = @share_scene(scene, latest, budget)
     for i, choice in outcome.choices {
       entries.push(choice.map(option => @options[scene.from + i][option]))
@@ -183,13 +249,18 @@ fn Search.run(self, budget: Int) -> Proposal {
   Proposal { entries, is_best }
 }
 
-fn Search.new(problem: Problem, all: [List<Entry>], guide: [Entry?] = []) -> Search {
+fn Search.new(
+  problem: Problem,
+  all: [List<Entry>],
+  guide: [Entry?] = [],
+  promised: [Fate] = [],
+) -> Search {
   choices: List<Size?> = List.filled_by(guide.size, cue => all[cue].find(try guide[cue]))
   Search {
     problem,
     conflicts: Conflicts(problem, all),
     options: all,
-    stakes: stakes(problem, all),
+    stakes: stakes(problem, all, promised),
     guide: choices,
   }
 }
@@ -216,21 +287,24 @@ fn Search.share_scene(self, scene: Scene, latest: Latest, budget: Int) -> Outcom
   best
 }
 
-fn Search.loss_of(self, cue: Size, choice: Size?) -> Int {
-  @stakes[cue].loss(choice.map(option => @options[cue][option].player))
+fn Search.fate(self, cue: Size, choice: Size?) -> Fate {
+  fate_of(choice.map(option => @options[cue][option].player), @stakes[cue].learner)
 }
 
-// Cuts a scene halfway between each two uncovered or moved cues that aren't close together.
+// Cuts a scene halfway between each two uncovered or moved cues that aren't close together. It
+// keeps a passage's halves in one piece, or their loss could be counted in two.
 fn Search.split_between_losses(self, scene: Scene, choices: [Size?]) -> List<Scene> {
   var pieces = List<Scene>(), from = scene.from
   var previous: Int? = none
   for cue in scene.from..scene.to {
-    choice = choices[cue - scene.from]
-    if choice is not none and @loss_of(cue, choice) == 0 { continue }
+    if @fate(cue, choices[cue - scene.from]) == :played { continue }
     if previous is some(lost) and cue - lost > close_together {
-      halfway = (lost + cue + 1) / 2
-      pieces.push(Scene { from, to: halfway })
-      from = halfway
+      var halfway = (lost + cue + 1) / 2
+      while halfway <= cue and parts_halves(@stakes, halfway) { halfway += 1 }
+      if halfway <= cue {
+        pieces.push(Scene { from, to: halfway })
+        from = halfway
+      }
     }
 
     previous = cue
@@ -291,7 +365,8 @@ fn Search.branch(self, ways: [Way], latest: [Latest], cue: Size, scene: Scene) -
 
   var next = found.values()
   for edit way in next {
-    way.least_loss = way.loss + @conflicts.doomed(way.blocked, cue + 1, @stakes[..scene.to])
+    way.least_loss =
+      way.loss + @conflicts.doomed(way.blocked, cue + 1, @stakes[..scene.to], way.counted)
   }
 
   next.sort_by(way => (way.least_loss, way.effort))
@@ -312,7 +387,9 @@ fn Search.follows_guide(self, way: Way, cue: Size, choice: Size?) -> Bool {
 
 fn Search.extend(self, way: Way, parent: Size, cue: Size, choice: Size?, added_effort: Int) -> Way {
   blocked = @conflicts.after(way.blocked, cue, choice)
-  loss = way.loss + @loss_of(cue, choice)
+  var counted = way.counted
+  loss = way.loss + @stakes[cue].count(@fate(cue, choice), edit counted)
+  counted.retain(one => one.0 > cue)
   pressed: List<Pressed> = if way.is_loose { [] } else { @pressed_after(way, cue, choice) }
   Way {
     is_loose: way.is_loose,
@@ -321,6 +398,7 @@ fn Search.extend(self, way: Way, parent: Size, cue: Size, choice: Size?, added_e
     choice,
     blocked,
     pressed,
+    counted,
     loss,
     effort: way.effort + added_effort,
   }
@@ -342,7 +420,7 @@ fn Search.pressed_after(self, way: Way, cue: Size, choice: Size?) -> List<Presse
 fn Way.rank(self) -> (Int, Int) { (@loss, @effort) }
 
 fn keep_better(edit found: Map<Future, Way>, take way: Way) {
-  future: Future = (copy way.blocked, copy way.pressed)
+  future: Future = (copy way.blocked, copy way.pressed, copy way.counted)
   if edit found.get(future) is some(rival) {
     is_guided = rival.is_guided or way.is_guided
     (rival.is_guided, way.is_guided) = (is_guided, is_guided)

@@ -1,14 +1,16 @@
 // What a split does to the piece, and to how it's shared out.
 import random
 import ../fixtures { learned_tour, passage_on, tour_of }
+import ./examples { with_random_learners }
 import ./floor { Length }
 import ./long_pieces { long_tour }
+import ./model { Origins, loss_of }
 import ./pins { dense_tour }
 import ./score { Passage }
 import ./search { solve }
 import ./tempo { Bar, Beat, Mark }
 import ./tour { Tour }
-import ./touring { kept }
+import ./touring { kept, with_random_pins }
 import ./words
 
 // At 120 in 4, it's from 1 s to 7 s.
@@ -61,7 +63,7 @@ test "both halves keep the pin, and nothing else changes, even an instrument tha
   expect tour.halls == halls and tour.learned is none
   expect tour.passages == [
     Passage { ..gong, last_bar: 4 },
-    Passage { ..gong, id: 2, first_bar: 5 },
+    Passage { ..gong, id: 2, first_bar: 5, split_from: 0 },
     Passage { ..bell, id: 1 },
   ]
 }
@@ -107,4 +109,97 @@ test "nor does it on 400 bars" {
   seed = each(0..3)
   tour = split_at_random(kept(long_tour(seed, 400)), seed)
   expect tour.passages.size > 230 and solve(tour.problem()).plan.is_as_learned()
+}
+
+// Ana plays alone. Her walks from the gong are too long for any rest here.
+fn alone_with(passages: [Passage]) -> Tour {
+  places: List<(Str, Length, Length)> = [
+    ("Drum", 200, 300), ("Block", 380, 300), ("Gong", 1300, 300),
+  ]
+  tour_of(["Ana"], 1400, places, passages)
+}
+
+fn played_in(tour: Tour) -> List<Text> {
+  solution = solve(tour.problem())
+  expect solution.is_best
+  solution.plan.part(0).map(entry => words.title(entry.cue.passage))
+}
+
+test "two halves count as one, but two passages that were entered count as two" {
+  gong = passage_on("Gong", 1, 5)
+  var tour = alone_with([gong, passage_on("Drum", 1, 4)])
+  tour.split_passage(1, 3)
+  expect played_in(tour) == ["Gong, bars 1–5"]
+
+  // The half keeps its place, and the passage that's entered doesn't take its id.
+  tour.delete_passage(1)
+  tour.save_passage(Passage { ..passage_on("Drum", 1, 2), id: tour.unused_id() })
+  expect played_in(tour) == ["Drum, bars 1–2", "Drum, bars 3–4"]
+}
+
+test "of two sharings that lose as much, the one with less time unplayed is chosen" {
+  var tour = alone_with([passage_on("Drum", 1, 8), passage_on("Block", 6, 8)])
+  tour.split_passage(0, 7)
+  expect played_in(tour) == ["Drum, bars 1–6", "Drum, bars 7–8"]
+  tour.split_passage(0, 6)
+  tour.save_passage(Passage { ..tour.passages[3], last_bar: 9 })
+  expect played_in(tour) == ["Drum, bars 1–5", "Block, bars 6–9"]
+}
+
+// The drum's first half gives way to a longer pin, so the drum counts as lost in any case.
+fn with_lost_drum(others: [Passage]) -> Tour {
+  var tour = alone_with(
+    [passage_on("Drum", 5, 8, hands: 1, pin: 0), passage_on("Block", 1, 5, pin: 0)] + others
+  )
+  tour.split_passage(0, 7)
+  tour
+}
+
+test "a pinned half comes before any number of passages that aren't pinned" {
+  tour = with_lost_drum([passage_on("Block", 7, 7), passage_on("Block", 8, 8)])
+  expect played_in(tour) == ["Block, bars 1–5", "Drum, bars 7–8"]
+}
+
+// She'd only get to the gong in time from just behind the block, where the drum is out of reach.
+test "even if another pin has to be played from a different spot" {
+  var tour =
+    with_lost_drum([passage_on("Block", 7, 8, hands: 1, pin: 0), passage_on("Gong", 13, 13)])
+  expect played_in(tour) == ["Block, bars 1–5", "Drum, bars 7–8", "Block, bars 7–8"]
+  tour.pin(4, none)
+  expect played_in(tour) == ["Block, bars 1–5", "Block, bars 7–8", "Gong, bar 13"]
+}
+
+test "a learned half isn't taken from its learner for a passage that nobody learned" {
+  var tour = kept(alone_with([passage_on("Drum", 1, 4)]))
+  tour.save_passage(Passage { ..passage_on("Block", 1, 1, pin: 0), id: 1 })
+  tour.save_passage(Passage { ..passage_on("Block", 4, 4), id: 2 })
+  expect played_in(tour) == ["Block, bar 1", "Block, bar 4"]
+  tour.split_passage(0, 3)
+  expect played_in(tour) == ["Block, bar 1", "Drum, bars 3–4"]
+}
+
+fn origins_in(tour: Tour) -> Origins {
+  Map.of(tour.passages, passage => (passage.id, passage.origin()))
+}
+
+test "with halves, a hurried search that calls its answer the best isn't beaten" (seed: u8) {
+  set_time_limit(120s)
+  tour = split_at_random(long_tour(seed, 40), seed)
+  longer = loss_of(solve(tour.problem()).plan, origins_in(tour))
+  for budget in [0, 15_000] {
+    hurried = solve(tour.problem(), budget: budget)
+    if hurried.is_best { expect loss_of(hurried.plan, origins_in(tour)) == longer }
+  }
+}
+
+test "with halves and clashing pins, keeping upsets nothing and learned parts cost no pin" (
+  seed: u8,
+) {
+  set_time_limit(120s)
+  var tour = split_at_random(with_random_pins(dense_tour(seed, 14, 3), seed, 1 + seed % 4), seed)
+  afresh = solve(tour.problem(), budget: 0).plan
+  learned = solve(with_random_learners(tour.problem(), seed), budget: 0).plan
+  expect loss_of(learned, origins_in(tour)).0 <= loss_of(afresh, origins_in(tour)).0
+  tour.keep_parts(afresh)
+  expect solve(tour.problem(), budget: 0).plan.is_as_learned()
 }

@@ -274,9 +274,9 @@ spec fn Tour.is_respelled(self, before: Tour, from: Str, to: Str) -> Bool {
 }
 
 pub fn Tour.unused_id(self) -> Int {
-  claim every passage in @passages { passage.id != result }
+  claim every passage in @passages { passage.id != result and passage.origin() != result }
 
-  (@passages.map(passage => passage.id).max() else 0) + 1
+  (@passages.map(passage => max(passage.id, passage.origin())).max() else 0) + 1
 }
 
 // An instrument that's new to the piece is set out in every hall that lacks it. If the passage was
@@ -326,7 +326,7 @@ pub fn Tour.split_passage(edit self, position: Size, bar: Bar) {
     == (old @passages)[..position]
       + [
         Passage { ..whole, last_bar: bar - 1, last_beat: none },
-        Passage { ..whole, id, first_bar: bar, first_beat: 1 },
+        Passage { ..whole, id, first_bar: bar, first_beat: 1, split_from: whole.origin() },
       ]
       + (old @passages)[position + 1..]
 

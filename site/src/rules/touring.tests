@@ -90,7 +90,7 @@ test "over the 15 pieces of 400 bars, learned parts save most of the moves" {
 }
 
 // One passage in `stride` is pinned to anyone at all, so some pins clash.
-fn with_random_pins(take tour: Tour, seed: Int, stride: Size) -> Tour {
+pub fn with_random_pins(take tour: Tour, seed: Int, stride: Size) -> Tour {
   var rng = random.new(seed)
   for id in 0..tour.passages.size by stride { tour.pin(id, rng.below(tour.players.size)) }
   tour

@@ -63,3 +63,13 @@ test "a pin that's split, however often, doesn't take a learned passage from its
     expect tab.is_visible("Everyone plays what they learned")
   }
 }
+
+test "a half that's edited still counts with the other" {
+  set_time_limit(120s)
+  tab = open_tab("/")
+  split(tab, triangle, "21")
+  tab.click(each("Edit Triangle, bars 19–20", "Edit Triangle, bars 21–22"))
+  tab.type("On beat", "2")
+  tab.click("Save passage")
+  expect verdict(tab) == "24 of 28 passages covered" and not uncovered(tab).has(snare_drum)
+}

@@ -47,7 +47,7 @@ pub fn open_new() {
 }
 
 pub fn open(passage: Passage) {
-  Passage { id, instrument, first_bar, first_beat, last_bar, last_beat, sticks, hands, pin } =
+  Passage { id, instrument, first_bar, first_beat, last_bar, last_beat, sticks, hands, pin, .. } =
     passage
   open_new()
   @draft = Draft {
@@ -87,6 +87,7 @@ fn Draft.passage(self, tour: Tour) -> Passage {
     sticks: @sticks,
     hands: @hands,
     pin: @pin_among(tour.players),
+    split_from: tour.passages.first_where(other => other.id == id)?.split_from,
   }
 }
 
