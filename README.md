@@ -27,6 +27,7 @@ The first visit shows an invented piece, with three players and three halls. **N
 - Walks are straight lines at the entered pace. They don't go round instruments, so enter a slower pace for a crowded platform.
 - Time follows the tempo marks. An accelerando or a ritardando moves beat by beat, along a straight line from its mark's downbeat to the next mark's. Each beat goes at the line's tempo at the middle of that beat, rounded toward the earlier mark to whole beats a minute, so one bar of 4 from 120 to 60 goes at 113, 98, 83 and 68. The tempo on show is the sounding beat's. A beat that a bar doesn't have counts as its last. Repeats have to be written out.
 - A pinned passage never goes to anyone else, and comes before all that aren't pinned. If two pins clash, one is uncovered. Pins hold in every hall, and duplicates belong to one. Removing a player releases their pins.
+- A double click on a button that removes, takes off, deletes or splits acts once. Every click on Undo or Redo counts.
 - Two tabs share one piece. If the other has changed a passage since its form was opened here, the form says so, and replaces it only at a second save.
 - No edit to a passage takes an instrument off a platform, since players may be standing beside it to play others. So whatever could be played before a cut can be played after it. An instrument with nothing to play stays until you **take it off** under Halls, one hall at a time, and its standing spots go with it. If an instrument's only passage is given a new one, as when a name is corrected, the new one takes its places in each hall that lacks it.
 - Saving a passage with its own instrument in other capitals respells that instrument in every passage and hall, as one step to undo, and changes no bar, pin, place or assignment. A new passage, or one that's moved to another instrument, takes the known spelling, and the catalog's names keep theirs.
@@ -171,7 +172,7 @@ Each trial runs the page's usual search, which may be cut short. So a trial that
 - That each hall has all the piece's instruments, and that after any cut the rest of the plan can be played as it was.
 - Which duplicates are tried, that each offer has the best spot that was tried, and the offers' order and wording.
 - The reasons for impossible moments, and that no two instruments have the same label.
-- The rest of what the page draws, the forms, dragging, undo, saving, and two tabs at once.
+- The rest of what the page draws, the forms, dragging, double clicks, undo, saving, and two tabs at once.
 
 ## The code
 

@@ -187,7 +187,10 @@ fn share(problem: Problem, all: [List<Entry>], budget: Int, guide: [Entry?] = []
     }
 
     if is_settled {
-      return Solution { plan: with_more_of(halves, :other, plan, all, budget), is_best: found.is_best }
+      return Solution {
+        plan: with_more_of(halves, :other, plan, all, budget),
+        is_best: found.is_best,
+      }
     }
 
     start = plan.entries

@@ -6,6 +6,7 @@ import widgets/toasts
 import ../rules/score { Passage }
 import ../rules/words
 import ../state/session
+import ./once_button { OnceButton }
 import ./passage_form
 
 pub data Row { id: Int, first_bar: Int, instrument: Text, sticks: Text, hands: Int, player: Text }
@@ -67,13 +68,13 @@ view Cell(id: Int, field: Str, text: Str) {
       >
         <Icon name={icons.pencil}/>
       </button>
-      <button
+      <OnceButton
         class="ghost icon small"
         aria-label="Delete {words.title(passage)}"
-        on.click={delete(passage)}
+        on.press={delete(passage)}
       >
         <Icon name={icons.trash}/>
-      </button>
+      </OnceButton>
     </div>
     else => "{text}"
   }

@@ -4,6 +4,7 @@ import widgets/toasts
 import ../rules/hall { Extent }
 import ../rules/tour { max_players }
 import ../state/session
+import ./once_button { OnceButton }
 
 pub view Players() {
   limits = session.tour.limits
@@ -22,14 +23,14 @@ pub view Players() {
             name={name}
             on.rename={session.change(tour => tour.rename_player(i, value))}
           />
-          <button
+          <OnceButton
             class="ghost icon"
             aria-label="Remove {name}"
             disabled={session.tour.players.size == 1}
-            on.click={session.change(tour => tour.remove_player(i))}
+            on.press={session.change(tour => tour.remove_player(i))}
           >
             <Icon name={icons.x}/>
-          </button>
+          </OnceButton>
         </div>
       }
       <div class="row">
@@ -97,13 +98,13 @@ pub view Halls() {
         <button on.click={session.change(tour => tour.add_hall())}>
           "Add a hall like this one"
         </button>
-        <button
+        <OnceButton
           class="ghost"
           disabled={session.tour.halls.size == 1}
-          on.click={session.change(tour => tour.remove_hall())}
+          on.press={session.change(tour => tour.remove_hall())}
         >
           "Remove this hall"
-        </button>
+        </OnceButton>
       </div>
     </div>
     <ul class="list" aria-label="Instruments in this hall" tabindex="-1">
@@ -111,13 +112,13 @@ pub view Halls() {
         <li>
           <div>{hall.label(i)}</div>
           if session.tour.can_take_off(i) {
-            <button
+            <OnceButton
               class="ghost small"
               aria-label="Take off {hall.label(i)}"
-              on.click={take_off(i)}
+              on.press={take_off(i)}
             >
               "Take off"
-            </button>
+            </OnceButton>
           }
           <button
             class="small"

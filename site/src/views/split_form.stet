@@ -3,6 +3,7 @@ import unicode
 import widgets/toasts
 import ../rules/score { Passage }
 import ../state/session
+import ./once_button { OnceButton }
 import ./passage_form { seen_in }
 
 pub view SplitForm(passage: Passage) {
@@ -53,7 +54,7 @@ pub view SplitForm(passage: Passage) {
           on.input={(@seen, @is_refused) = (@current, false)}
         />
       </label>
-      <button>"Split"</button>
+      <OnceButton>"Split"</OnceButton>
       if @is_refused {
         <p role="alert">{choices(passage)}</p>
       }

@@ -2,6 +2,7 @@
 import icons { Icon }
 import ../rules/tempo { Bar, Beat, Bpm, Mark }
 import ../state/session
+import ./once_button { OnceButton }
 
 pub view TempoMarks() {
   <div class="columns">
@@ -13,13 +14,13 @@ pub view TempoMarks() {
             if session.tour.tempo.drift(i) is some(drift) { ", {drift} to the next mark" }
           </div>
           if mark.bar > 1 {
-            <button
+            <OnceButton
               class="ghost icon small"
               aria-label="Remove the mark at bar {mark.bar}"
-              on.click={session.change(tour => tour.tempo.remove(mark.bar))}
+              on.press={session.change(tour => tour.tempo.remove(mark.bar))}
             >
               <Icon name={icons.x}/>
-            </button>
+            </OnceButton>
           }
         </li>
       }
