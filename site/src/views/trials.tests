@@ -259,3 +259,28 @@ test "on busy pieces with pins, each offer has the best spot that was tried, and
   ask(tab)
   expect tab.texts(css(".offer span")) == best_offers(solve(tour.problem()).plan)
 }
+
+test "a duplicate at either end of a long walk is offered, however long the rest" {
+  (bar, pace) = each((7, 120), (13, 60))
+  var tour = tour_of(
+    ["Ana"],
+    1600,
+    [("Tam-tam", 130, 160), ("Tubular bells", 1460, 160)],
+    [
+      passage_on("Tam-tam", 1, 2, :large_beater, 1),
+      passage_on("Tubular bells", bar, bar + 1, :hammers),
+    ],
+  )
+
+  tour.limits.pace = pace
+  tab = open_tour(tour)
+  expect tab.is_visible("1 of 2 passages covered")
+  ask(tab)
+  expect tab.texts(css(".offer span")).sorted() == [
+    "Another Tam-tam beside Tubular bells covers 1 more passage.",
+    "Another Tubular bells beside Tam-tam covers 1 more passage.",
+  ]
+
+  tab.click("Add another {each("Tam-tam", "Tubular bells")}")
+  expect tab.is_visible("Every passage is covered")
+}
