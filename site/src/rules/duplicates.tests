@@ -1,5 +1,8 @@
 import ./examples { busy, cue_on, place, problem_of, with_random_learners }
+import ./floor { Pace }
 import ./long_pieces { long_tour }
+import ./options { options }
+import ./problem { Milliseconds, clash }
 
 test "a duplicate gets no credit just for being something to stand beside" {
   plan = solve(problem_of(1, [cue_on("Block", 0, 2), cue_on("Gong", 6, 8)])).plan
@@ -67,4 +70,47 @@ test "on a long piece with pins, whose search is cut short, each offer does what
   }
 
   expect offers >= 3
+}
+
+fn is_tried(all: [Candidate], moved: Size, beside: Size, problem: Problem) -> Bool {
+  placements = problem.hall.placements
+  spot = problem.hall.free_spot_near(placements[beside].spot) else panic("there's room")
+  all.any(one => one.instrument == placements[moved].instrument and one.spots.has(spot))
+}
+
+test "wherever a walk is in a passage's way, each end of it is tried beside the other" (
+  seed: u8,
+  pace: Pace,
+  change_ms: Milliseconds,
+) {
+  set_time_limit(120s)
+  var problem = long_tour(seed, 30).problem()
+  (problem.limits.pace, problem.limits.change_ms) = (pace, change_ms)
+  plan = solve(problem, budget: 0).plan
+  (tried, ways) = (candidates(plan), options(problem))
+  for lost in plan.uncovered() {
+    for way in ways[lost] {
+      for other in plan.entries.filter_map(entry => entry) {
+        if clash(way, other, problem.limits) is some(:too_late(between)) and between.walk > 0 {
+          expect is_tried(tried, way.placement, other.placement, problem)
+          expect is_tried(tried, other.placement, way.placement, problem)
+        }
+      }
+    }
+  }
+}
+
+// One hand plays the drum, and the walks leave the other no time to change for the second gong.
+test "so is a walk that leaves no stop for a change of sticks" {
+  cues: List<Cue> = [
+    cue_on("Gong", 0, 1, hands: 1, pin: 0),
+    cue_on("Drum", 22, 23, hands: 1, sticks: :bow, pin: 0),
+    cue_on("Gong", 44, 45, sticks: :bow),
+  ]
+
+  var problem = problem_of(1, cues)
+  problem.limits.pace = 25
+  plan = solve(problem).plan
+  expect plan.uncovered() == [2]
+  expect is_tried(candidates(plan), 0, 2, problem) and is_tried(candidates(plan), 2, 0, problem)
 }
