@@ -87,7 +87,7 @@ Each of the 15 pieces of 400 bars had its parts kept, and then its layout change
 | All an eighth wider | 48 | 951 | 102 | 206 |
 | All an eighth closer | 0 | 1051 | 0 | 199 |
 
-A duplicate is tried at one free spot beside each instrument that's played near the trouble, so a better spot may exist. Each trial is a full search, so on 400 bars they took 6 to 15 seconds in Chromium, and the page is slow meanwhile.
+A duplicate is tried at one free spot beside each instrument that's played within 8 s of the trouble. Where a walk is in a player's way, the instrument at each end of it is also tried beside the other, however long the rest is. A better spot may exist. Each trial is a full search, so on 400 bars they took 6 to 15 seconds in Chromium, and the page is slow meanwhile.
 
 ## What's proved
 

@@ -3,6 +3,8 @@ import ./changes { changes_in }
 import ./clock { second }
 import ./floor { Spot }
 import ./hall { Placement }
+import ./obstacles { walks_in_the_way }
+import ./options { options }
 import ./plan { Plan }
 import ./problem { Cue, Problem }
 import ./search { solve }
@@ -12,7 +14,8 @@ const nearby = 8 * second
 
 pub data Candidate { instrument: Text, spots: List<Spot> }
 
-// Each instrument that's played near an impossible moment is tried beside each of the others.
+// Each instrument that's played near an impossible moment is tried beside each of the others. So
+// is the one at each end of a walk that's in the way, however long before or after it's played.
 pub fn candidates(plan: Plan) -> List<Candidate> {
   hall = plan.problem.hall
   beside = hall.placements.map(placement => hall.free_spot_near(placement.spot))
@@ -24,6 +27,16 @@ pub fn candidates(plan: Plan) -> List<Candidate> {
       for i, placement in hall.placements {
         spot = beside[i] else continue
         if involved.has(placement.instrument) and not found.has(spot) { found.push(spot) }
+      }
+    }
+  }
+
+  ways = options(plan.problem)
+  for lost in plan.uncovered() {
+    for (from, to) in walks_in_the_way(plan, ways[lost]) {
+      for (moved, neighbor) in [(from, to), (to, from)] {
+        edit found = spots.get_or_insert(hall.placements[moved].instrument, [])
+        if beside[neighbor] is some(spot) and not found.has(spot) { found.push(spot) }
       }
     }
   }

@@ -31,6 +31,25 @@ pub fn learners_reason(plan: Plan, cue: Size) -> List<Reason> {
     .filter(reason => reason.player == problem.learner(cue))
 }
 
+// Returns the placements at the two ends of each walk that rules out one of these ways to play a
+// cue. If a way clashes with nothing, that's any walk that leaves no time to change sticks.
+pub fn walks_in_the_way(plan: Plan, ways: [Entry]) -> List<(Size, Size)> {
+  limits = plan.problem.limits
+  var found = List<(Size, Size)>()
+  for way in ways {
+    lacks_a_stop = worst_obstacle(plan.entries, way, limits) is none
+    for held in plan.entries {
+      other = held else continue
+      if other.player != way.player or other.cue.overlaps(way.cue) { continue }
+      between = Transition.in_either_order(way, other, limits)
+      change = if lacks_a_stop { limits.change_time() } else { between.change }
+      if between.walk > 0 and between.gap < between.walk + change { found.push((way.placement, other.placement)) }
+    }
+  }
+
+  found
+}
+
 fn reasons_among(entries: [Entry?], cue: Cue, problem: Problem) -> List<Reason> {
   choices = options(Problem { ..problem, cues: [cue] })[0]
   var found = List<Reason>()

@@ -112,6 +112,10 @@ pub fn Transition.new(first: Entry, next: Entry, limits: Limits) -> Transition {
   }
 }
 
+pub fn Transition.in_either_order(a: Entry, b: Entry, limits: Limits) -> Transition {
+  if a.cue.end <= b.cue.start { Transition(a, b, limits) } else { Transition(b, a, limits) }
+}
+
 // Sticks lie on trays, so the time to change them is added to the walk.
 pub fn Transition.spare(self) -> Int { @gap - @walk - @change }
 
@@ -121,12 +125,7 @@ pub type Clash = instrument_taken | spot_taken | hands_full | out_of_reach | too
 pub fn clash(a: Entry, b: Entry, limits: Limits) -> Clash? {
   if a.cue.overlaps(b.cue) { return clash_at_once(a, b) }
   if a.player != b.player { return none }
-  between = if a.cue.end <= b.cue.start {
-    Transition(a, b, limits)
-  } else {
-    Transition(b, a, limits)
-  }
-
+  between = Transition.in_either_order(a, b, limits)
   if between.spare() < 0 { :too_late(between) } else { none }
 }
 
