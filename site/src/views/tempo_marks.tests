@@ -1,4 +1,4 @@
-import test_tabs { css }
+import test_tabs { BrowserTab, css, open_tab }
 import ../fixtures { open_tour, passage_on, scrub_to, tour_of }
 import ../rules/floor { Length }
 import ../rules/tempo { Bar, Bpm, Mark }
@@ -57,4 +57,27 @@ test "a ritardando of one bar leaves time for a walk, and shows each beat's temp
     tab.type("Position in the piece", "{quarter_seconds}")
     expect tab.texts(css(".position > *")) == [beat, tempo]
   }
+}
+
+fn marks(tab: BrowserTab) -> List<Text> { tab.texts(css(".marks li > div")) }
+
+fn set_tempo(tab: BrowserTab, bar: Int, bpm: Int) {
+  tab.type("At bar", "{bar}")
+  tab.type("Beats a minute", "{bpm}")
+  tab.click("Set the tempo")
+}
+
+test "a new tempo keeps the meter in force, unless one has been typed since the last mark" {
+  set_time_limit(120s)
+  tab = open_tab("/")
+  tab.click("Tempo")
+  tab.type("At bar", "28")
+  expect tab.value("Beats in a bar") == "3"
+  set_tempo(tab, 28, 60)
+  expect marks(tab).has("Bar 28: 60 bpm in 3") and tab.has_text(css(".position"), "of 1:47")
+  tab.type("Beats in a bar", "5")
+  set_tempo(tab, 30, 60)
+  expect marks(tab).has("Bar 30: 60 bpm in 5")
+  set_tempo(tab, 24, 100)
+  expect marks(tab).has("Bar 24: 100 bpm in 4")
 }
