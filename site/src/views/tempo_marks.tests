@@ -1,8 +1,11 @@
+import json
+import random
 import test_tabs { BrowserTab, css, open_tab }
 import ../fixtures { open_tour, passage_on, scrub_to, tour_of }
 import ../rules/floor { Length }
 import ../rules/tempo { Bar, Bpm, Mark }
 import ../rules/tour { Tour }
+import ./passages { saved_tour }
 
 with test_tabs
 
@@ -80,4 +83,45 @@ test "a new tempo keeps the meter in force, unless one has been typed since the 
   expect marks(tab).has("Bar 30: 60 bpm in 5")
   set_tempo(tab, 24, 100)
   expect marks(tab).has("Bar 24: 100 bpm in 4")
+}
+
+fn meters_in(tour: Tour) -> List<Int> { List.filled_by(12, i => Int(tour.tempo.beats_in(i + 1))) }
+
+// What happens after the bar is typed, and before the mark is set.
+type Meanwhile = nothing | other_bar_first | meter_cleared_first | undo | news | late_news
+
+test "whatever happens meanwhile, a mark with no meter typed changes no bar's beats" {
+  set_time_limit(120s)
+  var rng = random.new(each(0..2)), tour = tour_of(["Ana"], 1400, [], [])
+  for bar in [1, 4, 7] {
+    tour.tempo.set(Mark { bar, beats: 1 + rng.below(12), bpm: 90 })
+  }
+
+  tab = open_tour(tour)
+  tab.click("Tempo")
+  for meanwhile in Meanwhile.all {
+    bar = 2 + rng.below(9)
+    tab.type("Beats in a bar", "{13 + rng.below(9)}")
+    set_tempo(tab, bar, 70)
+    tour = saved_tour(tab)
+    if meanwhile == :other_bar_first { tab.type("At bar", "1") }
+    if meanwhile == :meter_cleared_first { tab.type("Beats in a bar", "") }
+    tab.type("At bar", "{bar}")
+    if meanwhile == :undo {
+      tab.click("Undo")
+      tour = saved_tour(tab)
+    } else if meanwhile is :news | :late_news {
+      tour.tempo.set(Mark { bar, beats: 32, bpm: 90 })
+      tab.store(:local, "tour", json.encode(tour), is_heard: meanwhile == :news)
+    }
+
+    if meanwhile != :late_news {
+      expect tab.value("Beats in a bar") == "{tour.tempo.beats_in(bar)}"
+    }
+
+    tab.type("Beats a minute", "200")
+    tab.click("Set the tempo")
+    expect saved_tour(tab).tempo.bpm_at(bar, 1) == 200
+      and meters_in(saved_tour(tab)) == meters_in(tour)
+  }
 }
