@@ -26,6 +26,7 @@ The first visit shows an invented piece, with three players and three halls. **N
 - Between two passages there has to be time for the walk, plus a stick change if a hand needs different sticks. A free hand can change while the other plays, but nobody changes sticks while walking, since they lie on trays.
 - Walks are straight lines at the entered pace. They don't go round instruments, so enter a slower pace for a crowded platform.
 - Time follows the tempo marks. An accelerando or a ritardando moves beat by beat, along a straight line from its mark's downbeat to the next mark's. Each beat goes at the line's tempo at the middle of that beat, rounded toward the earlier mark to whole beats a minute, so one bar of 4 from 120 to 60 goes at 113, 98, 83 and 68. The tempo on show is the sounding beat's. A beat that a bar doesn't have counts as its last. Repeats have to be written out.
+- A new mark keeps the meter that's in force at its bar, and the form shows that, unless you've typed a meter since the last mark was set.
 - A pinned passage never goes to anyone else, and comes before all that aren't pinned. If two pins clash, one is uncovered. Pins hold in every hall, and duplicates belong to one. Removing a player releases their pins.
 - A double click on a button that removes, takes off, deletes or splits acts once. Every click on Undo or Redo counts.
 - Two tabs share one piece. If the other has changed a passage since its form was opened here, the form says so, and replaces it only at a second save.

@@ -31,25 +31,47 @@ pub view TempoMarks() {
 
 view MarkForm() {
   var bar: Bar? = none
-  var beats: Beat? = 4
+  var beats: Beat? = session.tour.tempo.beats_in(1)
+  var is_meter_typed = false
   var bpm: Bpm? = none
   var is_gradual = false
+
+  fn follow_meter() {
+    if not @is_meter_typed and @bar is some(bar) { @beats = session.tour.tempo.beats_in(bar) }
+  }
+
+  task keep_meter_in_step {
+    restart on @bar, session.tour.tempo
+
+    follow_meter()
+  }
 
   fn entered() -> Mark? {
     Mark { bar: try @bar, beats: try @beats, bpm: try @bpm, is_gradual: @is_gradual }
   }
 
+  // Late news from another tab may have changed the meter.
   fn submit() {
+    session.catch_up()
+    follow_meter()
     mark = entered() else return
     session.change(tour => tour.tempo.set(mark))
-    (@bar, @is_gradual) = (none, false)
+    (@bar, @is_meter_typed, @is_gradual) = (none, false, false)
   }
 
   <form on.submit={submit()}>
     <div class="fields">
       <label>"At bar" <input inputmode="numeric" required value={edit @bar}/></label>
       <label>"Beats a minute" <input inputmode="numeric" required value={edit @bpm}/></label>
-      <label>"Beats in a bar" <input inputmode="numeric" required value={edit @beats}/></label>
+      <label>
+        "Beats in a bar"
+        <input
+          inputmode="numeric"
+          required
+          value={edit @beats}
+          on.input={@is_meter_typed = @beats is not none}
+        />
+      </label>
     </div>
     <label>
       <input type="checkbox" checked={edit @is_gradual}/>"Move gradually to the next mark’s tempo"
