@@ -3,6 +3,7 @@ import random
 import test_tabs { BrowserTab, css, open_tab }
 import ../fixtures { open_tour, passage_on, scrub_to, tour_of }
 import ../rules/floor { Length }
+import ../rules/score { Passage }
 import ../rules/tempo { Bar, Bpm, Mark }
 import ../rules/tour { Tour }
 import ./passages { saved_tour }
@@ -124,4 +125,27 @@ test "whatever happens meanwhile, a mark with no meter typed changes no bar's be
     expect saved_tour(tab).tempo.bpm_at(bar, 1) == 200
       and meters_in(saved_tour(tab)) == meters_in(tour)
   }
+}
+
+fn is_named(tab: BrowserTab, bars: Str) -> Bool {
+  tab.click("Running parts")
+  printed = tab.texts(css(".workbench li > b"))
+  tab.click("Passages")
+  printed == [bars]
+    and tab.texts(css("tbody tr > :nth-child(2)"))[0].cut(' ').0 == bars
+    and tab.is_visible("Snare drum, bars {bars}")
+}
+
+test "a passage is named by the beats that it's played on, and gets its own back with its meter" {
+  drum = Passage { ..passage_on("Snare drum", 2, 3), first_beat: 4, last_beat: 4 }
+  tab = open_tour(tour_of(["Ana"], 1400, [("Snare drum", 200, 300)], [drum]))
+  expect is_named(tab, "2:4–3:4")
+  tab.click("Tempo")
+  tab.type("Beats in a bar", "3")
+  set_tempo(tab, 2, 120)
+  expect is_named(tab, "2:3–3:3")
+  tab.click("Snare drum, bars 2:3–3:3")
+  expect tab.is_visible("0:03 of 0:05 · 120 bpm") and tab.has_text(css(".inspector"), "for 2.0 s")
+  for button in ["Tempo", "Remove the mark at bar 2"] { tab.click(button) }
+  expect is_named(tab, "2:4–3:4")
 }
