@@ -4,8 +4,9 @@ import test_tabs { BrowserTab, css, open_tab }
 import ../fixtures { open_tour, passage_on, scrub_to, tour_of }
 import ../rules/floor { Length }
 import ../rules/score { Passage }
-import ../rules/tempo { Bar, Bpm, Mark }
+import ../rules/tempo { Bar, Beat, Bpm, Mark }
 import ../rules/tour { Tour }
+import ../rules/touring { kept }
 import ./passages { saved_tour }
 
 with test_tabs
@@ -148,4 +149,42 @@ test "a passage is named by the beats that it's played on, and gets its own back
   expect tab.is_visible("0:03 of 0:05 · 120 bpm") and tab.has_text(css(".inspector"), "for 2.0 s")
   for button in ["Tempo", "Remove the mark at bar 2"] { tab.click(button) }
   expect is_named(tab, "2:4–3:4")
+}
+
+// Ana learned the drum, and has lost it to a pinned gong that she didn't learn.
+fn drum_lost_to_gong(meters: (Beat, Beat), first_beat: Beat, last_beat: Beat) -> Tour {
+  drum = Passage { ..passage_on("Drum", 2, 4), first_beat, last_beat }
+  var tour = kept(tour_of(["Ana"], 1400, [("Drum", 200, 300)], [drum]))
+  tour.save_passage(Passage { ..drum, id: 1, instrument: "Gong", pin: 0 })
+  tour.tempo.set(Mark { bar: 2, beats: meters.0, bpm: 120 })
+  tour.tempo.set(Mark { bar: 4, beats: meters.1, bpm: 120 })
+  tour
+}
+
+test "on any tab, whatever names a passage gives the beats that sound as it begins and ends" {
+  set_time_limit(120s)
+  var rng = random.new(each(0..4))
+  (first_beat, last_beat) = (4 + rng.below(6), 4 + rng.below(6))
+  tour = drum_lost_to_gong((2 + rng.below(6), 1 + rng.below(6)), first_beat, last_beat)
+  cue = tour.problem().cues[0]
+  (from, to) = (tour.clock().position_at(cue.start), tour.clock().position_at(cue.end - 1))
+  right = "{from.0}:{from.1}–{to.0}:{to.1}"
+
+  tab = open_tour(tour)
+  for button in [
+    "Running parts",
+    "Go to Drum, bars {right}",
+    "Passages",
+    "Delete Gong, bars {right}",
+  ] {
+    tab.click(button)
+
+    // Only a passage's name has a dash here, whether it's text, a label or a tooltip.
+    screen = tab.screen()
+    expect screen.split_text(right).list().size == screen.split_text("–").list().size
+    for attribute in ["aria-label", "data-tip"] {
+      named = tab.count(css("[{attribute}*='–']"))
+      expect named > 0 and tab.count(css("[{attribute}*='{right}']")) == named
+    }
+  }
 }
