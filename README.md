@@ -25,7 +25,7 @@ The first visit shows an invented piece, with three players and three halls. **N
 - A player stands as far back as the reach allows, up to 70 cm. So **without learned parts, a longer reach can lengthen a walk** and make a passage impossible. Keep the parts before you raise it.
 - Between two passages there has to be time for the walk, plus a stick change if a hand needs different sticks. A free hand can change while the other plays, but nobody changes sticks while walking, since they lie on trays.
 - Walks are straight lines at the entered pace. They don't go round instruments, so enter a slower pace for a crowded platform.
-- Time follows the tempo marks. An accelerando or a ritardando moves beat by beat, along a straight line from its mark's downbeat to the next mark's. Each beat goes at the line's tempo at the middle of that beat, rounded toward the earlier mark to whole beats a minute, so one bar of 4 from 120 to 60 goes at 113, 98, 83 and 68. The tempo on show is the sounding beat's. A beat that a bar doesn't have counts as its last. Repeats have to be written out.
+- Time follows the tempo marks. An accelerando or a ritardando moves beat by beat, along a straight line from its mark's downbeat to the next mark's. Each beat goes at the line's tempo at the middle of that beat, rounded toward the earlier mark to whole beats a minute, so one bar of 4 from 120 to 60 goes at 113, 98, 83 and 68. The tempo on show is the sounding beat's. A beat that a bar doesn't have counts as its last, and the passage is named and printed with that one. What was entered is kept, and comes back with its meter. Repeats have to be written out.
 - A new mark keeps the meter that's in force at its bar, and the form shows that, unless you've typed a meter since the last mark was set.
 - A pinned passage never goes to anyone else, and comes before all that aren't pinned. If two pins clash, one is uncovered. Pins hold in every hall, and duplicates belong to one. Removing a player releases their pins.
 - A double click on a button that removes, takes off, deletes or splits acts once. Every click on Undo or Redo counts.
@@ -94,10 +94,11 @@ A duplicate is tried at one free spot beside each instrument that's played withi
 
 These are about the values that the page works out. That the forms pass on the right passage, bar and player, and that the page draws and prints the results rightly, is only tested. Undo, Redo, New and Open replace the whole piece, so the rules on edits don't cover them. The proofs don't rule out a panic.
 
-**Time** (tempo.stet, clock.stet, problem.stet and tour.stet)
+**Time** (tempo.stet, clock.stet, score.stet, problem.stet and tour.stet)
 
 - Each bar has the meter of the latest mark. Each beat has that mark's tempo, or in a gradual change, the rounded tempo that's described above. Setting or removing a mark leaves the others alone.
 - Each passage starts and ends when its bars, its beats and the tour's marks say. A beat's length is rounded up to a whole microsecond.
+- The beats that are worked out for a passage's name are in their bars, and give the same start and end. That every name on the page uses them is only tested.
 - The bar and the beat that are found for a moment of the piece are those that are sounding then.
 
 **Pins and edits** ([tour.stet](site/src/rules/tour.stet))

@@ -27,6 +27,12 @@ pub spec fn Cue.follows(self, tempo: TempoMap) -> Bool {
     and @end == time_at(tempo, last_bar, last_beat else tempo.beats_in(last_bar))
 }
 
+// The beats that a passage is named by are those that it sounds on.
+pub proof fn is_named_as_it_sounds(cue: Cue, tempo: TempoMap) {
+  require cue.follows(tempo)
+  claim Cue { ..cue, passage: cue.passage.as_played(tempo) }.follows(tempo)
+}
+
 pub fn Cue.new(passage: Passage, clock: Clock) -> Cue {
   require passage.last_bar <= clock.measures.size
   claim result.passage == passage and result.follows(clock.tempo)

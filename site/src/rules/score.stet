@@ -1,6 +1,6 @@
 // The passages that the stage manager enters.
 import json { Json }
-import ./tempo { Bar, Beat }
+import ./tempo { Bar, Beat, TempoMap }
 
 pub type Hands = Int where 1 <= it <= 2
 
@@ -36,6 +36,18 @@ pub data Passage is Json {
   pin: Size? = none,
   split_from: Int? = none,
 } where first_bar < last_bar or (first_bar == last_bar and first_beat <= (last_beat else 32))
+
+// A change of meter can take away a beat that a passage names, and then its bar's last is played.
+pub fn Passage.as_played(self, tempo: TempoMap) -> Passage {
+  claim result.first_beat <= tempo.beats_in(@first_bar)
+  claim (result.last_beat else 1) <= tempo.beats_in(@last_bar)
+
+  Passage {
+    ..self,
+    first_beat: min(@first_beat, tempo.beats_in(@first_bar)),
+    last_beat: @last_beat.map(beat => min(beat, tempo.beats_in(@last_bar))),
+  }
+}
 
 // This is the same for all that was split from one passage.
 pub fn Passage.origin(self) -> Int { @split_from else @id }

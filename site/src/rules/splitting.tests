@@ -73,14 +73,17 @@ test "whoever learned a passage has learned both halves, and otherwise nobody ha
   tour.save_passage(Passage { ..passage_on("Cowbell", 20, 21), id: tour.unused_id() })
   for (position, bar) in [(3, 21), (2, 2)] { tour.split_passage(position, bar) }
   lessons = tour.learned else panic("there's a record")
-  expect tour.passages.map(passage => (words.title(passage), lessons.get(passage.id)?.player)) == [
-    ("Snare drum, bars 1–2", some(0)),
-    ("Woodblock, bar 4", some(0)),
-    ("Cowbell, bar 1", some(1)),
-    ("Cowbell, bar 2", some(1)),
-    ("Cowbell, bar 20", none),
-    ("Cowbell, bar 21", none),
-  ]
+  expect tour.passages.map(
+    passage => (words.title(passage, tour.tempo), lessons.get(passage.id)?.player)
+  )
+    == [
+      ("Snare drum, bars 1–2", some(0)),
+      ("Woodblock, bar 4", some(0)),
+      ("Cowbell, bar 1", some(1)),
+      ("Cowbell, bar 2", some(1)),
+      ("Cowbell, bar 20", none),
+      ("Cowbell, bar 21", none),
+    ]
 }
 
 // Splits every other passage or so, at any bar that it allows.
@@ -122,7 +125,7 @@ fn alone_with(passages: [Passage]) -> Tour {
 fn played_in(tour: Tour) -> List<Text> {
   solution = solve(tour.problem())
   expect solution.is_best
-  solution.plan.part(0).map(entry => words.title(entry.cue.passage))
+  solution.plan.part(0).map(entry => words.title(entry.cue.passage, tour.tempo))
 }
 
 test "two halves count as one, but two passages that were entered count as two" {

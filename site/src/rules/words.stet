@@ -1,6 +1,7 @@
 // How times, distances and passages are written on the page.
 import ./clock { second }
 import ./score { Passage }
+import ./tempo { TempoMap }
 
 const tenth = second / 10
 
@@ -18,7 +19,8 @@ pub fn stopwatch(time: Int) -> Text {
 pub fn meters(centimeters: Int) -> Text { "{(F64(centimeters) / 100.0).to_fixed(1)} m" }
 
 // A beat follows its bar after a colon, and is left out where the passage meets a bar line.
-pub fn bar_range(passage: Passage) -> Text {
+pub fn bar_range(entered: Passage, tempo: TempoMap) -> Text {
+  passage = entered.as_played(tempo)
   from = if passage.first_beat == 1 {
     "{passage.first_bar}"
   } else {
@@ -34,9 +36,9 @@ pub fn bar_range(passage: Passage) -> Text {
   if from == to { from } else { "{from}–{to}" }
 }
 
-pub fn title(passage: Passage) -> Text {
+pub fn title(passage: Passage, tempo: TempoMap) -> Text {
   noun = if passage.first_bar == passage.last_bar { "bar" } else { "bars" }
-  "{passage.instrument}, {noun} {bar_range(passage)}"
+  "{passage.instrument}, {noun} {bar_range(passage, tempo)}"
 }
 
 expect needed(2_010_000) == "2.1 s" and available(2_090_000) == "2.0 s"
@@ -44,7 +46,9 @@ expect stopwatch(65 * second) == "1:05" and meters(436) == "4.4 m"
 
 test "a passage is named by its instrument and its bars" {
   whole = Passage { id: 1, first_bar: 3, last_bar: 3, instrument: "Gong", sticks: :bow, hands: 1 }
-  expect title(whole) == "Gong, bar 3"
-  expect title(Passage { ..whole, first_beat: 2, last_beat: 2 }) == "Gong, bar 3:2"
-  expect title(Passage { ..whole, first_beat: 4, last_bar: 5 }) == "Gong, bars 3:4–5"
+  tempo = TempoMap.steady(4, 100)
+  expect title(whole, tempo) == "Gong, bar 3"
+  expect title(Passage { ..whole, first_beat: 2, last_beat: 2 }, tempo) == "Gong, bar 3:2"
+  expect title(Passage { ..whole, first_beat: 4, last_bar: 5 }, tempo) == "Gong, bars 3:4–5"
+  expect title(Passage { ..whole, first_beat: 5, last_beat: 6 }, tempo) == "Gong, bar 3:4"
 }

@@ -5,8 +5,10 @@ import extra/undo { History }
 import ../rules/changes { Change, changes_in }
 import ../rules/route
 import ../rules/sample { sample_tour }
+import ../rules/score { Passage }
 import ../rules/search { solve }
 import ../rules/tour { Tour }
+import ../rules/words
 
 const storage_key = "tour"
 
@@ -36,6 +38,8 @@ pub live can_redo = @history.can_redo()
 pub live is_unreadable = @store.is_unreadable
 
 pub fn change_to(passage_id: Int) -> Change? { @changes_by_id.get(passage_id) }
+
+pub fn title_of(passage: Passage) -> Text { words.title(passage, @tour.tempo) }
 
 pub fn saved_text() -> Text? { Storage.get(:local, storage_key) }
 

@@ -2,7 +2,6 @@
 import widgets/toasts
 import ../rules/changes { Change }
 import ../rules/obstacles { learners_reason }
-import ../rules/words
 import ../state/selection
 import ../state/session
 import ./findings { ReasonList }
@@ -35,7 +34,7 @@ pub view Changes() {
     cue = session.plan.problem.cues.get(change.cue) else continue
     <div class="change">
       <button class="link" on.click={selection.select(cue)}>
-        "{words.title(cue.passage)}: {describe(change)}"
+        "{session.title_of(cue.passage)}: {describe(change)}"
       </button>
       <Cause change={change}/>
     </div>

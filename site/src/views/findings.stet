@@ -3,7 +3,6 @@ import icons { Icon }
 import ../rules/obstacles { Reason, reasons }
 import ../rules/problem { Cue }
 import ../rules/score { Passage }
-import ../rules/words
 import ../state/selection
 import ../state/session
 import ./changes { Changes, KeepButtons }
@@ -72,10 +71,10 @@ view Moments() {
     <div class="moment">
       <button
         class="link"
-        aria-label="Go to {words.title(cue.passage)}"
+        aria-label="Go to {session.title_of(cue.passage)}"
         on.click={selection.select(cue)}
       >
-        {words.title(cue.passage)}
+        {session.title_of(cue.passage)}
       </button>
       <Reasons cue={cue}/>
     </div>

@@ -14,7 +14,7 @@ pub view Inspector(position: Size) {
 
   <div class="inspector stack" style.gap="0.6rem">
     <div class="row">
-      <strong>{words.title(passage)}</strong>
+      <strong>{session.title_of(passage)}</strong>
       <button
         class="ghost icon small end"
         aria-label="Close the passage"

@@ -3,7 +3,6 @@ import icons { Icon }
 import ../rules/effort { is_tight }
 import ../rules/problem { Cue }
 import ../rules/route { Route, Span, Step }
-import ../rules/words
 import ../state/selection
 import ../state/session
 import ./changes { describe }
@@ -82,7 +81,7 @@ view ChangedMark(cue: Cue, ...span) {
     class="changed-mark"
     role="img"
     aria-label="Changed tonight: {describe(change)}"
-    data-tip="{words.title(cue.passage)}: {describe(change)}"
+    data-tip="{session.title_of(cue.passage)}: {describe(change)}"
     style.left="{percent(cue.start)}%"
     ...
   >
@@ -93,8 +92,8 @@ view ChangedMark(cue: Cue, ...span) {
 view Block(cue: Cue, ...button) {
   <button
     class="plain block"
-    aria-label={words.title(cue.passage)}
-    data-tip="{words.title(cue.passage)}, {cue.passage.sticks.label}"
+    aria-label={session.title_of(cue.passage)}
+    data-tip="{session.title_of(cue.passage)}, {cue.passage.sticks.label}"
     style.left="{percent(cue.start)}%"
     style.width="{percent(cue.end - cue.start)}%"
     on.pointerdown={event.stop_propagation()}

@@ -31,7 +31,7 @@ view Part(player: Size, route: Route) {
     </ol>
     if not session.uncovered.is_empty() {
       <p class="left-out">
-        "Nobody plays: {session.uncovered.map(cue => words.title(cue.passage)).join("; ")}."
+        "Nobody plays: {session.uncovered.map(cue => session.title_of(cue.passage)).join("; ")}."
       </p>
     }
   </article>
@@ -47,7 +47,7 @@ view Line(route: Route, line: Size) {
       <Direction text={text} transition={transition}/>
     }
     <EarlyChanges steps={route.early_changes(line, true)}/>
-    <b>{words.bar_range(passage)}</b>
+    <b>{words.bar_range(passage, session.tour.tempo)}</b>
     <span>
       <strong>{session.problem.hall.label(step.entry.placement)}</strong>
       " · {passage.sticks.label}, {step.entry.grip.label}{stance(step.entry)}"
@@ -61,7 +61,7 @@ view NotTonight(cue: Size) {
   player = session.plan.entries[cue].map(entry => session.tour.players[entry.player])
 
   <li class="not-tonight">
-    "Not tonight: {words.title(passage)} ({player else "nobody"} plays it)"
+    "Not tonight: {session.title_of(passage)} ({player else "nobody"} plays it)"
   </li>
 }
 

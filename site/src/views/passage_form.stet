@@ -7,7 +7,6 @@ import ../rules/catalog
 import ../rules/score { Hands, Passage, Sticks }
 import ../rules/tempo { Bar, Beat }
 import ../rules/tour { Tour }
-import ../rules/words
 import ../state/session
 import ./inspector { PinOptions }
 
@@ -123,7 +122,7 @@ fn save() {
   if @draft.surprise_in(session.tour) is some(found) {
     pin = found.pinned_to.map(name => ", pinned to {name}") else ""
     @mistake =
-      "Another tab has saved this as {words.title(found.passage)}{pin}. Save again to replace it."
+      "Another tab has saved this as {session.title_of(found.passage)}{pin}. Save again to replace it."
     @draft.replaces = found
     return
   }

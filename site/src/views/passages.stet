@@ -51,9 +51,9 @@ view Cell(id: Int, field: Str, text: Str) {
 
   match field {
     "first_bar" => {
-      "{words.bar_range(passage)}"
-      if has_missing_beat(passage) {
-        <small class="warning">" (no such beat, so the bar’s last is used)"</small>
+      "{words.bar_range(passage, session.tour.tempo)}"
+      if passage.as_played(session.tour.tempo) != passage {
+        <small class="warning">" (as entered there’s no such beat, so the bar’s last is used)"</small>
       }
     }
     "player" => <span class.danger={session.uncovered.any(cue => cue.passage.id == id)}>
@@ -63,14 +63,14 @@ view Cell(id: Int, field: Str, text: Str) {
     "actions" => <div class="row" style.flex-wrap="nowrap">
       <button
         class="ghost icon small"
-        aria-label="Edit {words.title(passage)}"
+        aria-label="Edit {session.title_of(passage)}"
         on.click={passage_form.open(passage)}
       >
         <Icon name={icons.pencil}/>
       </button>
       <OnceButton
         class="ghost icon small"
-        aria-label="Delete {words.title(passage)}"
+        aria-label="Delete {session.title_of(passage)}"
         on.press={delete(passage)}
       >
         <Icon name={icons.trash}/>
@@ -80,16 +80,9 @@ view Cell(id: Int, field: Str, text: Str) {
   }
 }
 
-// A change of meter can take away a beat that a passage names.
-fn has_missing_beat(passage: Passage) -> Bool {
-  tempo = session.tour.tempo
-  passage.first_beat > tempo.beats_in(passage.first_bar)
-    or (passage.last_beat else 1) > tempo.beats_in(passage.last_bar)
-}
-
 fn delete(passage: Passage) {
   session.change(tour => tour.delete_passage(passage.id))
-  toasts.show("Deleted {words.title(passage)}. Undo brings it back.")
+  toasts.show("Deleted {session.title_of(passage)}. Undo brings it back.")
   if not session.tour.calls_for(passage.instrument) {
     toasts.show("{passage.instrument} stays on the platform until you take it off, under Halls.")
   }

@@ -145,6 +145,7 @@ test "a passage is named by the beats that it's played on, and gets its own back
   tab.type("Beats in a bar", "3")
   set_tempo(tab, 2, 120)
   expect is_named(tab, "2:3–3:3")
+  expect tab.has_text(css("tbody"), "as entered there’s no such beat")
   tab.click("Snare drum, bars 2:3–3:3")
   expect tab.is_visible("0:03 of 0:05 · 120 bpm") and tab.has_text(css(".inspector"), "for 2.0 s")
   for button in ["Tempo", "Remove the mark at bar 2"] { tab.click(button) }
@@ -179,8 +180,8 @@ test "on any tab, whatever names a passage gives the beats that sound as it begi
   ] {
     tab.click(button)
 
-    // Only a passage's name has a dash here, whether it's text, a label or a tooltip.
-    screen = tab.screen()
+    // Apart from the table's count of its rows, only a passage's name has a dash here.
+    screen = tab.screen().replace("1–2 of 2", "").replace("1–1 of 1", "")
     expect screen.split_text(right).list().size == screen.split_text("–").list().size
     for attribute in ["aria-label", "data-tip"] {
       named = tab.count(css("[{attribute}*='–']"))
