@@ -43,7 +43,9 @@ pub fn walks_in_the_way(plan: Plan, ways: [Entry]) -> List<(Size, Size)> {
       if other.player != way.player or other.cue.overlaps(way.cue) { continue }
       between = Transition.in_either_order(way, other, limits)
       change = if lacks_a_stop { limits.change_time() } else { between.change }
-      if between.walk > 0 and between.gap < between.walk + change { found.push((way.placement, other.placement)) }
+      if between.walk > 0 and between.gap < between.walk + change {
+        found.push((way.placement, other.placement))
+      }
     }
   }
 

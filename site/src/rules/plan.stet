@@ -25,7 +25,7 @@ pub type Plan { pub readonly problem: Problem, pub readonly entries: List<Entry?
 // Pinned cues go first, and then learned ones, so that nothing else can crowd them out.
 pub fn Plan.new(problem: Problem, options: [List<Entry>], proposal: [Entry?]) -> Plan {
   require options.size == problem.cues.size and proposal.size == problem.cues.size
-  claim result.problem == problem
+  claim identical(result.problem, problem)
 
   // A cue is uncovered only if something in the plan is in the way of each of its options, and
   // it's taken from its learner only if something is in the way of each of theirs.
@@ -131,6 +131,13 @@ spec fn Plan.is_with_learner_if_free(self, cue: Size, choices: [Entry]) -> Bool 
     or choices.all(
       entry => entry.player != learner or not @suits(cue, entry) or @blocks(cue, entry)
     )
+}
+
+// It's a plan for this problem, and leaves out no option that it has room for.
+pub spec fn Plan.is_filled_from(self, problem: Problem, options: [List<Entry>]) -> Bool {
+  identical(@problem, problem) and options.size == @entries.size and every cue in 0..options.size {
+    @is_settled(cue, options[cue]) and @is_with_learner_if_free(cue, options[cue])
+  }
 }
 
 // The only change is that some more cues of this standing are covered.

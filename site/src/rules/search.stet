@@ -100,6 +100,8 @@ pub fn solve(problem: Problem, budget: Int = usual_budget) -> Solution {
 }
 
 fn share_afresh(problem: Problem, all: [List<Entry>], budget: Int) -> Solution {
+  claim result.plan.is_filled_from(problem, all)
+
   found = share(problem, all, budget)
   if found.is_best or found.plan.pins_lost() == 0 { return found }
 
@@ -123,6 +125,8 @@ fn share_around(pins: [Entry?], problem: Problem, all: [List<Entry>], budget: In
 
 // Starting from the plan that was kept means that keeping it can't lose any of it.
 fn share_as_learned(problem: Problem, all: [List<Entry>], budget: Int) -> Solution {
+  claim result.plan.is_filled_from(problem, all)
+
   kept = Plan(problem, all, as_kept(problem, all))
   found = improve(kept, all, budget)
   trades_for_a_pin = kept.is_as_learned() and not found.plan.is_as_learned()
@@ -154,6 +158,8 @@ fn as_kept(problem: Problem, all: [List<Entry>]) -> List<Entry?> {
 // The pins and the learners' own cues are shared by themselves first, so that nothing else can
 // crowd out the best way for them.
 fn improve(plan: Plan, all: [List<Entry>], budget: Int) -> Solution {
+  claim result.plan.is_filled_from(plan.problem, all)
+
   problem = plan.problem
   own = List.filled_by(all.size, cue => {
     all[cue].filter(entry => is_pinned(entry) or entry.player == problem.learner(cue))
@@ -169,12 +175,15 @@ fn improve(plan: Plan, all: [List<Entry>], budget: Int) -> Solution {
 // can be, and if it's pinned or learned, it comes before the cues that aren't. So such halves are
 // put in afterwards, and everything is shared again round them.
 fn share(problem: Problem, all: [List<Entry>], budget: Int, guide: [Entry?] = []) -> Solution {
+  claim result.plan.is_filled_from(problem, all)
+
   halves = problem.passages().filter(cues => cues.size > 1).flat_map(cues => cues)
   var promised = List.filled(all.size, Fate.uncovered), start: List<Entry?> = guide
   loop {
     found = Search(problem, all, guide: start, promised: promised).run(budget)
     var plan = Plan(problem, all, found.entries)
-    for turn in [Standing.pinned, :learned] { plan = with_more_of(halves, turn, plan, all, budget) }
+    plan = with_more_of(halves, :pinned, plan, all, budget)
+    plan = with_more_of(halves, :learned, plan, all, budget)
 
     var is_settled = true
     for cue in halves.filter(half => standing(problem, half) != :other) {
@@ -206,6 +215,9 @@ fn with_more_of(
   all: [List<Entry>],
   budget: Int,
 ) -> Plan {
+  proved require plan.is_filled_from(plan.problem, all)
+  claim result.is_filled_from(plan.problem, all)
+
   problem = plan.problem
   wanted = halves.filter(cue => plan.entries[cue] is none and standing(problem, cue) == turn)
   if wanted.is_empty() { return plan }

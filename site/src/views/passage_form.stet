@@ -121,8 +121,7 @@ fn save() {
 
   if @draft.surprise_in(session.tour) is some(found) {
     pin = found.pinned_to.map(name => ", pinned to {name}") else ""
-    @mistake =
-      "Another tab has saved this as {session.title_of(found.passage)}{pin}. Save again to replace it."
+    @mistake = "Another tab has saved this as {session.title_of(found.passage)}{pin}. Save again to replace it."
     @draft.replaces = found
     return
   }

@@ -53,7 +53,9 @@ view Cell(id: Int, field: Str, text: Str) {
     "first_bar" => {
       "{words.bar_range(passage, session.tour.tempo)}"
       if passage.as_played(session.tour.tempo) != passage {
-        <small class="warning">" (as entered there’s no such beat, so the bar’s last is used)"</small>
+        <small class="warning">
+          " (as entered there’s no such beat, so the bar’s last is used)"
+        </small>
       }
     }
     "player" => <span class.danger={session.uncovered.any(cue => cue.passage.id == id)}>
