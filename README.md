@@ -78,6 +78,8 @@ A search with over 30 times the budget did no better at 50 bars, and covered one
 
 If a search that's cut short loses a pin, the pins are shared by themselves, with 16 times the budget, and the other passages are fitted round them. That search can be cut short too, though it has lost no pin that could be kept on the [busy pieces](site/src/rules/pins.tests) that were tried.
 
+Without learned parts, each edit starts the search afresh. So where it's cut short, a cut or a split may lead it to a worse plan, though the earlier one could still be played. On pieces of 100 and 400 bars, 11 of 320 splits left more passages uncovered, and none of 320 cuts did. Keeping the parts first prevents that. An uncovered half adds a search, and with 75 splits in 400 bars an edit takes two to three times as long as it would if they were separate passages.
+
 With learned parts, the search starts from the plan that was kept. It shares the pins and each learner's own passages by themselves, with 16 times the budget, and then shares everything, never doing worse than that. An edit takes about as long as without them, though a pin that stays uncovered can add a search afresh.
 
 Each of the 15 pieces of 400 bars had its parts kept, and then its layout changed ([touring.tests](site/src/rules/touring.tests)). These are the totals, of 1877 learned passages:
@@ -135,7 +137,7 @@ These are about what's entered. Any edit, even a split, can change who plays the
 - However soon it stops, a passage is uncovered only if it can't be added to the plan as it stands, for any player, hand or standing spot.
 - Only other pins can be in the way of a pinned passage, and only pins or other learned passages in the way of a learned one.
 - A learner loses a passage only if it's pinned to someone else, its instrument is missing, or such passages are in the way of each of their hands and spots for it.
-- The spots that are tried include one within reach of each instrument, and none twice. Finding those between neighbors is only tested.
+- The standing spots include one within reach of each instrument, and none twice. Finding those between neighbors is only tested, and so is all that concerns a learned passage's spots from a shorter reach.
 
 None of that rules out a different plan that covers more, or keeps a pin or a learned passage that this one loses. "No other sharing does better" is only tested.
 

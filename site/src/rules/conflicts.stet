@@ -1,7 +1,7 @@
 // Which options of later cues each choice rules out, as sets of bits for the search.
 import ./floor { Spot, walk_time }
 import ./problem { Entry, Limits, Problem, clash }
-import ./stakes { Counted, Stake, parts_halves }
+import ./stakes { Counted, Stake, separates_halves }
 
 const word_size = 30
 
@@ -147,7 +147,7 @@ pub fn Conflicts.scenes(self, stakes: [Stake]) -> List<Scene> {
     next = @first_word[cue + 1]
     for words in sets { furthest = max(furthest, next + words.size) }
     for last in @last_pressed[cue] { pressed = max(pressed, last) }
-    if furthest <= next and pressed <= cue and not parts_halves(stakes, cue + 1) {
+    if furthest <= next and pressed <= cue and not separates_halves(stakes, cue + 1) {
       scenes.push(Scene { from: scenes.last()?.to else 0, to: cue + 1 })
     }
   }

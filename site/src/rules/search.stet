@@ -11,7 +11,7 @@ import ./options { options, standing_spots }
 import ./plan { Plan, Standing, standing }
 import ./problem { Entry, Lesson, Problem }
 import ./readiness { Readiness }
-import ./stakes { Counted, Fate, Stake, fate_of, parts_halves, stakes }
+import ./stakes { Counted, Fate, Stake, fate_of, separates_halves, stakes }
 
 // A scene is searched again, keeping more ways, until its answer is certain or would take more
 // steps than the budget.
@@ -315,7 +315,7 @@ fn Search.split_between_losses(self, scene: Scene, choices: [Size?]) -> List<Sce
     if @fate(cue, choices[cue - scene.from]) == :played { continue }
     if previous is some(lost) and cue - lost > close_together {
       var halfway = (lost + cue + 1) / 2
-      while halfway <= cue and parts_halves(@stakes, halfway) { halfway += 1 }
+      while halfway <= cue and separates_halves(@stakes, halfway) { halfway += 1 }
       if halfway <= cue {
         pieces.push(Scene { from, to: halfway })
         from = halfway

@@ -63,7 +63,7 @@ pub fn Stake.count(self, fate: Fate, edit counted: Counted) -> Int {
 }
 
 // Says whether some passage has halves both before this cue and from it on.
-pub fn parts_halves(stakes: [Stake], cue: Size) -> Bool {
+pub fn separates_halves(stakes: [Stake], cue: Size) -> Bool {
   stakes[..cue].any(stake => stake.half is some(half) and half.last >= cue)
 }
 

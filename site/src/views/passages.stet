@@ -84,8 +84,10 @@ view Cell(id: Int, field: Str, text: Str) {
 
 fn delete(passage: Passage) {
   session.change(tour => tour.delete_passage(passage.id))
-  toasts.show("Deleted {session.title_of(passage)}. Undo brings it back.")
+  var message = "Deleted {session.title_of(passage)}. Undo brings it back."
   if not session.tour.calls_for(passage.instrument) {
-    toasts.show("{passage.instrument} stays on the platform until you take it off, under Halls.")
+    message.add(" {passage.instrument} stays until you take it off, under Halls.")
   }
+
+  toasts.show(message)
 }

@@ -34,10 +34,7 @@ test "a new instrument comes onto the platform, and stays after its last passage
   expect tab.count(css(".instrument")) == 5 and tab.is_visible("6 of 7 passages covered")
   tab.click("Delete Anvil, bars 20:3–21")
   expect tab.count(css(".instrument")) == 5 and tab.is_visible("Gong, bar 30")
-  expect tab.has_text(
-    css("main"),
-    "Anvil stays on the platform until you take it off, under Halls.",
-  )
+  expect tab.has_text(css(".toast"), "Anvil stays until you take it off, under Halls.")
 }
 
 test "mistakes are explained, and a canceled form leaves nothing behind" {
