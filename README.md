@@ -40,7 +40,7 @@ The first visit shows an invented piece, with three players and three halls. **N
 
 - **Split at bar** takes the first bar of the second half, which may be any from the passage's second bar to its last, and starts as the second. Anything else is refused, with "Choose a bar from 34 to 37." or "Choose bar 2.", and leaves nothing to undo. A passage within one bar can't be split.
 - The first half runs from where the passage began to that bar line, and the second from there to where it ended. Both have its instrument, sticks and number of hands. No other passage changes, and no instrument moves in any hall.
-- The halves are two lines of the score from then on, in every hall, and the first is left selected. The piece is shared out again, so one player may hand over to another at the bar line, or one half may be uncovered. A player who has both halves of a one-handed passage may change hands between them, as between any two. A split is one step to undo.
+- The halves are two passages from then on, in every hall, and the first is left selected. The piece is shared out again, so one player may hand over to another at the bar line, or one half may be uncovered. A player who has both halves of a one-handed passage may change hands between them, as between any two. A split is one step to undo.
 - Both halves keep the passage's pin and its learner, since the same person was promised those bars, or has learned them. So for a hand-over, release a half's pin or pin it to someone else. If nobody learned the passage, nobody has learned either half.
 - When sharings are compared, all that was split from one passage counts as one passage, one pin and one learned passage. It's uncovered if any half is, a lost pin if any pinned half is uncovered, and dropped if any learned half is. Otherwise it's moved if any half is. Of two sharings that tie, the search prefers less time unplayed, and counts a second of that as 10 m of walking. Passages that were entered separately count separately.
 - A half that can be fitted in is still played, though its passage counts as lost. A pinned half comes before all that's unpinned, and a learned half before all that's neither pinned nor learned. "No other sharing does better" leaves out any that would do worse by a pinned or a learned half.
@@ -78,7 +78,7 @@ A search with over 30 times the budget did no better at 50 bars, and covered one
 
 If a search that's cut short loses a pin, the pins are shared by themselves, with 16 times the budget, and the other passages are fitted round them. That search can be cut short too, though it has lost no pin that could be kept on the [busy pieces](site/src/rules/pins.tests) that were tried.
 
-Without learned parts, each edit starts the search afresh. So where it's cut short, a cut or a split may lead it to a worse plan, though the earlier one could still be played. On pieces of 100 and 400 bars, 11 of 320 splits left more passages uncovered, and none of 320 cuts did. Keeping the parts first prevents that. An uncovered half adds a search, and with 75 splits in 400 bars an edit takes two to three times as long as it would if they were separate passages.
+Without learned parts, each edit starts the search afresh. So where it's cut short, a cut or a split may lead it to a worse plan, though the earlier one could still be played. On pieces of 100 and 400 bars, 11 of 320 splits left more passages uncovered, and none of 320 cuts did. Keeping the parts first protects them. An uncovered half adds a search, and with 75 splits in 400 bars an edit takes two to three times as long as it would if they were separate passages.
 
 With learned parts, the search starts from the plan that was kept. It shares the pins and each learner's own passages by themselves, with 16 times the budget, and then shares everything, never doing worse than that. An edit takes about as long as without them, though a pin that stays uncovered can add a search afresh.
 
@@ -163,7 +163,7 @@ Each trial runs the page's usual search, which may be cut short. So a trial that
 ## What's only tested
 
 - That no sharing does better whenever the search says so, with or without learned parts. On generated pieces of up to eight passages and one to four players, it's compared with a try-everything [model](site/src/rules/model.tests) that shares none of its code. On longer ones it's only compared with itself: given more time, or before part of its plan was pinned.
-- That all that was split from a passage counts as one, and that a half is played if anything could make room for it. That's compared with the model too, with up to three splits. That the form keeps a half with its passage is only tested as well.
+- That all that was split from a passage counts as one, and that a half is played if it can be fitted in beside all that comes before it. That's compared with the model too, with up to three splits. That the form keeps a half with its passage is only tested as well.
 - That no pin is lost when all of them could be kept. The proof only says that another pin is in the way, from the spot and the hand that the search gave it.
 - That keeping moves and drops nothing, and that learned parts cost no pin. Both are tried on busy pieces with clashing pins and a hurried search.
 - That kept parts can be played as they were with any longer reach, and that in other layouts it upsets no more of them.

@@ -5,7 +5,8 @@ import ./search { solve }
 import ./tempo { Bar }
 import ./tour { Tour }
 
-// A long tour's passages in a third of the bars, mostly for one hand, and with ten duplicates.
+// A long tour's passages in a third of the bars, mostly for one hand, and with up to ten
+// duplicates.
 pub fn dense_tour(seed: Int, bars: Bar, players: Size) -> Tour {
   var tour = long_tour(seed, bars * 3)
   while tour.players.size < players { tour.add_player() }
@@ -16,7 +17,9 @@ pub fn dense_tour(seed: Int, bars: Bar, players: Size) -> Tour {
     tour.save_passage(Passage { ..passage, first_bar, last_bar, hands })
   }
 
-  for placed in copy tour.hall().placements[..10] { tour.hall().set_out(placed.instrument) }
+  played = tour.hall().placements.filter(placed => tour.calls_for(placed.instrument))
+  tour.hall().placements = played
+  for placed in played[..min(10, played.size)] { tour.hall().set_out(placed.instrument) }
   tour
 }
 
