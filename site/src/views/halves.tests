@@ -7,7 +7,7 @@ with test_tabs
 const triangle = "Triangle, bars 19–22"
 const snare_drum = "Snare drum, bars 14–23"
 
-fn uncovered(tab: BrowserTab) -> List<Text> {
+pub fn uncovered(tab: BrowserTab) -> List<Text> {
   tab.press("escape")
   tab.texts(css(".moment button"))
 }
