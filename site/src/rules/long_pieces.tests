@@ -4,6 +4,8 @@ import random
 import ./catalog
 import ./floor { Spot }
 import ./hall { Hall, Placement }
+import ./model { loss_of }
+import ./plan { Plan }
 import ./problem { Limits }
 import ./score { Passage }
 import ./search { solve }
@@ -60,9 +62,28 @@ test "on 400 bars, a much longer search covers up to three more of the 180 passa
 test "a hurried search that calls its answer the best isn't beaten by a longer one" (seed: u8) {
   set_time_limit(120s)
   problem = long_tour(seed, 40).problem()
-  longer = solve(problem).plan.uncovered().size
+  longer = loss_of(solve(problem).plan)
   for budget in [0, 15_000] {
     hurried = solve(problem, budget: budget)
-    if hurried.is_best { expect hurried.plan.uncovered().size == longer }
+    if hurried.is_best { expect loss_of(hurried.plan) == longer }
+  }
+}
+
+fn count_and_time(plan: Plan) -> (Int, Int) {
+  (plan.uncovered().size, plan.uncovered_cues().sum(cue => cue.end - cue.start))
+}
+
+// A pin steers the search to another sharing, which could as well be played without the pin.
+test "on 50 bars, no pin leads to a sharing that beats one that was called the best" {
+  set_time_limit(120s)
+  tour = long_tour(each(0..20), 50)
+  found = solve(tour.problem())
+  if not found.is_best { return }
+  for lost in found.plan.uncovered_cues() {
+    for player in 0..tour.players.size {
+      var pinned = copy tour
+      pinned.pin(lost.passage.id, player)
+      expect count_and_time(found.plan) <= count_and_time(solve(pinned.problem()).plan)
+    }
   }
 }

@@ -128,10 +128,11 @@ fn as_choice(entry: Entry) -> Choice {
   Choice { cue, player, placement, spot, left: grip != :right, right: grip != :left }
 }
 
-// Pins uncovered, learned passages uncovered, those given to another player, and all uncovered.
-pub type Loss = (Int, Int, Int, Int)
+// Pins uncovered, learned passages uncovered, those given to another player, all uncovered, and the
+// time that's unplayed.
+pub type Loss = (Int, Int, Int, Int, Int)
 
-const impossible: Loss = (99, 99, 99, 99)
+const impossible: Loss = (99, 99, 99, 99, 0)
 
 // For each half that a split has made, the id of the passage as it was entered.
 pub type Origins = Map<Int, Int>
@@ -151,16 +152,18 @@ fn tasks_for(problem: Problem, origins: Origins) -> List<Task> {
 // lost isn't counted as moved too.
 fn loss_when(given: [Int?], tasks: [Task]) -> Loss {
   var pins = Set<Int>(), dropped = Set<Int>(), moved = Set<Int>(), uncovered = Set<Int>()
+  var unplayed = 0
   for i, player in given {
     Task { cue, whole, learner, .. } = tasks[i]
     if player is none and cue.passage.pin is not none { pins.add(whole) }
     if player is none and learner is not none { dropped.add(whole) }
     if player is not none and learner is not none and player != learner { moved.add(whole) }
     if player is none { uncovered.add(whole) }
+    if player is none { unplayed += cue.end - cue.start }
   }
 
   for whole in dropped { moved.swap_remove(whole) }
-  (pins.size, dropped.size, moved.size, uncovered.size)
+  (pins.size, dropped.size, moved.size, uncovered.size, unplayed)
 }
 
 // Tries everything that could still beat `best`.
@@ -263,6 +266,22 @@ test "with learned parts, the search loses what the model does, when players are
   set_time_limit(120s)
   compare_with_model(with_random_learners(busy(seed, 7), seed))
   compare_with_model(with_random_learners(detours(seed, 2, 7), seed))
+}
+
+// Ends each cue up to 9 microseconds early, which is too little to make anything else playable.
+fn with_ragged_ends(take problem: Problem, seed: Int) -> Problem {
+  var rng = random.new(seed)
+  for edit cue in problem.cues { cue.end -= rng.below(10) }
+  problem
+}
+
+test "the least difference in time outweighs any walk, with or without learned parts" (seed: u8) {
+  set_time_limit(120s)
+  for whole in [busy(seed, 6), crowded(seed, 7), detours(seed, 1, 8)] {
+    problem = with_ragged_ends(whole, seed)
+    compare_with_model(problem)
+    compare_with_model(with_random_learners(problem, seed))
+  }
 }
 
 test "a part has time for its changes just when the model can place them" (seed: u16) {
