@@ -20,6 +20,8 @@ The first visit shows an invented piece, with three players and three halls. **N
 ## The rules
 
 - Every passage goes whole to one player, or is listed as uncovered. Without learned parts, the search covers as many as it can find, and the page says whether any sharing could do better.
+- Of two sharings that tie on pins, learned passages and passages covered, the one with less time unplayed wins, to the microsecond and however much walking it takes. Only if that's equal too is the calmer preferred.
+- "No other sharing does better" is true of that time as well, and the Tour tab then says "Complete". If all the rest is certain, the page says "Only the time is in doubt", and the tab "Time in doubt". Otherwise the search was cut short. No verdict says that a sharing is the calmest.
 - A passage needs one hand or both. A player can play two one-handed passages at once, from a spot that has both instruments in reach. Two players never play on one instrument or from one spot at once, though one who is resting may still be standing there. Any two spots count as different, however close they are, and an instrument changes hands in no time.
 - A player stands only behind an instrument or between two neighbors, and stays there until the passage ends. So with a reach of 1 m, two instruments 4.4 m apart are a walk of 4.4 m, though 2.4 m would do at full stretch. "No other sharing does better" means from those spots, and a near miss may yield to a small move of an instrument.
 - A player stands as far back as the reach allows, up to 70 cm. So **without learned parts, a longer reach can lengthen a walk** and make a passage impossible. Keep the parts before you raise it.
@@ -42,8 +44,8 @@ The first visit shows an invented piece, with three players and three halls. **N
 - The first half runs from where the passage began to that bar line, and the second from there to where it ended. Both have its instrument, sticks and number of hands. No other passage changes, and no instrument moves in any hall.
 - The halves are two passages from then on, in every hall, and the first is left selected. The piece is shared out again, so one player may hand over to another at the bar line, or one half may be uncovered. A player who has both halves of a one-handed passage may change hands between them, as between any two. A split is one step to undo.
 - Both halves keep the passage's pin and its learner, since the same person was promised those bars, or has learned them. So for a hand-over, release a half's pin or pin it to someone else. If nobody learned the passage, nobody has learned either half.
-- When sharings are compared, all that was split from one passage counts as one passage, one pin and one learned passage. It's uncovered if any half is, a lost pin if any pinned half is uncovered, and dropped if any learned half is. Otherwise it's moved if any half is. Of two sharings that tie, the search prefers less time unplayed, and counts a second of that as 10 m of walking. Passages that were entered separately count separately.
-- A half that can be fitted in is still played, though its passage counts as lost. A pinned half comes before all that's unpinned, and a learned half before all that's neither pinned nor learned. "No other sharing does better" leaves out any that would do worse by a pinned or a learned half.
+- When sharings are compared, all that was split from one passage counts as one passage, one pin and one learned passage. It's uncovered if any half is, a lost pin if any pinned half is uncovered, and dropped if any learned half is. Otherwise it's moved if any half is. The time unplayed is that of the uncovered halves. Passages that were entered separately count separately.
+- A half that can be fitted in is still played, though its passage counts as lost. A pinned half comes before all that's unpinned, and a learned half before all that's neither pinned nor learned. The verdict leaves out any sharing that would save passages by doing worse by such a half. Where making room for one has cost passages or time, it says that the time is in doubt, even on a short piece, since a sharing that plays a different pinned or learned passage might tie and leave less.
 - The figures on show count each half, and so does the test of whether a duplicate helps.
 - **A half stays a half through any edit or pin,** even of its bars or its instrument. To make it count by itself, delete it and enter it again. Halves that an older version of the page split count separately, since it didn't note what they came from.
 - If another tab has just changed or deleted the passage, nothing is split, and the page says so. That means since you last selected it, edited it or typed its number. A second try splits it as it's then shown.
@@ -53,14 +55,14 @@ The first visit shows an invented piece, with three players and three halls. **N
 - **Keep these parts** records who plays each passage tonight, in place of any earlier record, and moves and drops nothing in that hall. An uncovered passage is learned by nobody. **Forget the learned parts** clears the record. Each is one step to undo. The record holds in every hall, and is saved and downloaded with the piece. If another tab has just changed tonight's setup, nothing is kept, and the page says so.
 - The record also notes each passage's spot and hand, and the reach. They bind nobody, and give the search a plan to start from.
 - Kept parts stay playable with any longer reach, in every hall where they could be played with the reach that they were kept with. A learned passage may also be played from that reach's spots, and from its own kept spot, so long as some shorter reach would put a player there. In another hall, a search that's cut short may miss that. An older record has no reach, so it has only its own spots.
-- With a record, the search prefers fewer pins uncovered, then fewer learned passages uncovered, then fewer given to another player, then fewer uncovered in all, and then what it prefers without one. "No other sharing does better with these learned parts" means that the first four are certain.
+- With a record, the search prefers fewer pins uncovered, then fewer learned passages uncovered, then fewer given to another player, then fewer uncovered in all, then less time unplayed, and then the calmer. "No other sharing does better with these learned parts" means that the first five are certain.
 - Learned parts never cost a pin that sharing afresh would keep. If the parts can be played just as they were kept, and lose no more pins than sharing afresh, they stand, even where the search then finds a way to save another pin by upsetting them. Otherwise keeping could move passages. That only arises when the search afresh is cut short, and the verdict then says "cut short".
 - Nobody loses a learned passage unless a pin, another learned passage or a missing instrument is in their way.
 - A change is a passage whose player differs from the record, counting nobody as a player. Another hand, spot or duplicate isn't one. The changes are listed in playing order and marked on the timeline, and one that's moved or dropped says what stops its learner. That reason names only a pinned or a learned passage, so it can differ from the same passage's reason as an impossible moment.
 - A printed part marks a line that its player didn't learn as "New tonight", and has "Not tonight" in the place of one that they learned and don't play.
 - A passage keeps its learner through any edit or pin, and so do both halves of a split. A new one is learned by nobody, and a deleted one leaves the record. Removing a player leaves their passages learned by nobody. A record that has lost all its passages is still a record, so everything that's played counts as added.
 - Trials keep to the learned parts, and a duplicate helps by the same test. Of an instrument's spots that gain as much, the one with the fewest changes is offered.
-- The **Tour** tab gives each hall's passages covered, and whether its search was cut short. With a record, it adds the changes, and how many passages sharing afresh would cover, with the same pins. Choosing a row makes that hall tonight's. The rows are worked out in the background while the tab is open, and one that's out of date says "Working…".
+- The **Tour** tab gives each hall's passages covered, and how certain that is. With a record, it adds the changes, and how many passages sharing afresh would cover, with the same pins. Choosing a row makes that hall tonight's. The rows are worked out in the background while the tab is open, and one that's out of date says "Working…".
 
 ## How far the search goes
 
@@ -68,27 +70,27 @@ The search has a fixed budget, so that the page stays quick, and **on a piece of
 
 These are random pieces for three players and 20 instruments, from [long_pieces.tests](site/src/rules/long_pieces.tests), with 15 of each length:
 
-| Bars | Passages | Cut short |
-|-|-|-|
-| 50 | 22 | 3 of 15 |
-| 100 | 45 | 9 of 15 |
-| 400 | 180 | 14 of 15 |
+| Bars | Passages | Cut short | Only the time in doubt |
+|-|-|-|-|
+| 50 | 22 | 2 of 15 | 2 of 15 |
+| 100 | 45 | 10 of 15 | 0 of 15 |
+| 400 | 180 | 15 of 15 | 0 of 15 |
 
-A search with over 30 times the budget did no better at 50 bars, and covered one more passage in one piece of 100. At 400 it covered more in seven of the 15, by one to three passages. So when the search is cut short, an "impossible moment" may be possible, and its reasons only say what's in the way in this plan.
+A search with over 30 times the budget covered no more at 50 bars, and one more passage in one piece of 100. At 400 it covered more in seven of the 15, by one to three passages. It covered as many and left less unplayed in one piece of 50 bars, three of 100 and seven of 400, by up to 19 s. So when the search is cut short, an "impossible moment" may be possible, and its reasons only say what's in the way in this plan.
 
 If a search that's cut short loses a pin, the pins are shared by themselves, with 16 times the budget, and the other passages are fitted round them. That search can be cut short too, though it has lost no pin that could be kept on the [busy pieces](site/src/rules/pins.tests) that were tried.
 
-Without learned parts, each edit starts the search afresh. So where it's cut short, a cut or a split may lead it to a worse plan, though the earlier one could still be played. On pieces of 100 and 400 bars, 11 of 320 splits left more passages uncovered, and none of 320 cuts did. Keeping the parts first protects them. An uncovered half adds a search, and with 75 splits in 400 bars an edit takes two to three times as long as it would if they were separate passages.
+Without learned parts, each edit starts the search afresh. So where it's cut short, a cut or a split may lead it to a worse plan, though the earlier one could still be played. On pieces of 100 and 400 bars, 6 of 320 splits left more passages uncovered, and so did 2 of 320 cuts. Keeping the parts first protects them. An uncovered half adds a search, and with 75 splits in 400 bars an edit takes two to three times as long as it would if they were separate passages.
 
 With learned parts, the search starts from the plan that was kept. It shares the pins and each learner's own passages by themselves, with 16 times the budget, and then shares everything, never doing worse than that. An edit takes about as long as without them, though a pin that stays uncovered can add a search afresh.
 
-Each of the 15 pieces of 400 bars had its parts kept, and then its layout changed ([touring.tests](site/src/rules/touring.tests)). These are the totals, of 1877 learned passages:
+Each of the 15 pieces of 400 bars had its parts kept, and then its layout changed ([touring.tests](site/src/rules/touring.tests)). These are the totals, of 1876 learned passages:
 
 | Layout | Moved, with learned parts | Moved, without | Dropped, with | Dropped, without |
 |-|-|-|-|-|
-| One instrument moved 10 cm | 0 | 303 | 4 | 14 |
-| All an eighth wider | 48 | 951 | 102 | 206 |
-| All an eighth closer | 0 | 1051 | 0 | 199 |
+| One instrument moved 10 cm | 0 | 486 | 5 | 22 |
+| All an eighth wider | 53 | 897 | 101 | 178 |
+| All an eighth closer | 0 | 1161 | 0 | 188 |
 
 A duplicate is tried at one free spot beside each instrument that's played within 8 s of the trouble. Where a walk is in a player's way, the instrument at each end of it is also tried beside the other, however long the rest is. A better spot may exist. Each trial is a full search, so on 400 bars they took 6 to 15 seconds in Chromium, and the page is slow meanwhile.
 
@@ -139,7 +141,7 @@ These are about what's entered. Any edit, even a split, can change who plays the
 - A learner loses a passage only if it's pinned to someone else, its instrument is missing, or such passages are in the way of each of their hands and spots for it.
 - The standing spots include one within reach of each instrument, and none twice. Finding those between neighbors is only tested, and so is all that concerns a learned passage's spots from a shorter reach.
 
-None of that rules out a different plan that covers more, or keeps a pin or a learned passage that this one loses. "No other sharing does better" is only tested.
+None of that rules out a different plan that covers more, leaves less time unplayed, or keeps a pin or a learned passage that this one loses. "No other sharing does better" is only tested.
 
 **The routes** that the timeline, the platform and the parts are drawn from ([route.stet](site/src/rules/route.stet) and promises.stet)
 
@@ -162,7 +164,7 @@ Each trial runs the page's usual search, which may be cut short. So a trial that
 
 ## What's only tested
 
-- That no sharing does better whenever the search says so, with or without learned parts. On generated pieces of up to eight passages and one to four players, it's compared with a try-everything [model](site/src/rules/model.tests) that shares none of its code. On longer ones it's only compared with itself: given more time, or before part of its plan was pinned.
+- That no sharing does better whenever the search says so, even in time unplayed, with or without learned parts, and that time never outweighs a pin or a passage. On generated pieces of up to eight passages and one to four players, it's compared with a try-everything [model](site/src/rules/model.tests) that shares none of its code. On longer ones it's only compared with itself: given more time, with an uncovered passage pinned, or before part of its plan was pinned.
 - That all that was split from a passage counts as one, and that a half is played if it can be fitted in beside all that comes before it. That's compared with the model too, with up to three splits. That the form keeps a half with its passage is only tested as well.
 - That no pin is lost when all of them could be kept. The proof only says that another pin is in the way, from the spot and the hand that the search gave it.
 - That keeping moves and drops nothing, and that learned parts cost no pin. Both are tried on busy pieces with clashing pins and a hurried search.

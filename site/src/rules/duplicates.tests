@@ -59,7 +59,7 @@ test "on a long piece with pins, whose search is cut short, each offer does what
   var tour = long_tour(7, 400)
   for id in 0..180 by 5 { tour.pin(id, id % 3) }
   solution = solve(tour.problem())
-  expect not solution.is_best
+  expect solution.certainty == :cut_short
 
   var offers = 0
   for candidate in candidates(solution.plan)[..10] {

@@ -1,13 +1,13 @@
-// Among plans that cover as much, the search prefers the calmer. Effort is counted in centimeters
-// of walking, and these say how far a player would walk to avoid each other nuisance.
+// Among plans that lose as much, even in time unplayed, the search prefers the calmer. Effort is
+// counted in centimeters of walking, and these say how far a player would walk to avoid each other
+// nuisance.
 import ./clock { second }
 import ./floor { distance }
-import ./problem { Cue, Entry, Problem, Transition }
+import ./problem { Entry, Problem, Transition }
 
 const stick_change = 100
 const hurry = 300
 const first_entry = 120
-const uncovered_second = 1000
 
 // A transition is tight if there's something to do, and less than a second to spare.
 pub fn is_tight(transition: Transition) -> Bool {
@@ -23,6 +23,3 @@ pub fn to_play(entry: Entry, previous: Entry?, problem: Problem) -> Int {
   if is_tight(between) { total += hurry }
   total
 }
-
-// If one of two passages has to go, it's better to lose the shorter.
-pub fn to_leave_out(cue: Cue) -> Int { (cue.end - cue.start) * uncovered_second / second }

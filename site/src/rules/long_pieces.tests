@@ -4,11 +4,11 @@ import random
 import ./catalog
 import ./floor { Spot }
 import ./hall { Hall, Placement }
-import ./model { loss_of }
+import ./model { expect_best_where_certain, loss_of }
 import ./plan { Plan }
 import ./problem { Limits }
 import ./score { Passage }
-import ./search { solve }
+import ./search { Certainty, solve }
 import ./tempo { Bar, Mark, TempoMap }
 import ./tour { Tour }
 
@@ -39,21 +39,18 @@ pub fn long_tour(seed: Int, bars: Bar) -> Tour {
 // README.md gives these figures, so change it with them.
 const long_budget = 4_000_000
 
-fn cut_short_of_fifteen(bars: Bar) -> Int {
-  List
-    .filled_by(15, seed => solve(long_tour(seed, bars).problem()))
-    .count(found => not found.is_best)
-}
-
 test "the search is often cut short, and more often the longer the piece" {
   set_time_limit(120s)
-  expect [cut_short_of_fifteen(50), cut_short_of_fifteen(100), cut_short_of_fifteen(400)]
-    == [3, 9, 14]
+  (bars, cut_short, time_in_doubt) = each<(Bar, Int, Int)>((50, 2, 2), (100, 10, 0), (400, 15, 0))
+  found: List<Certainty> =
+    List.filled_by(15, seed => solve(long_tour(seed, bars).problem()).certainty)
+  expect found.count(one => one == :cut_short) == cut_short
+  expect found.count(one => one == :time_in_doubt) == time_in_doubt
 }
 
 test "on 400 bars, a much longer search covers up to three more of the 180 passages" {
   set_time_limit(120s)
-  (seed, usually, at_length) = each((0, 127, 128), (1, 120, 122), (10, 125, 128))
+  (seed, usually, at_length) = each((0, 127, 128), (1, 119, 122), (10, 125, 128))
   problem = long_tour(seed, 400).problem()
   expect 180 - solve(problem).plan.uncovered().size == usually
   expect 180 - solve(problem, budget: long_budget).plan.uncovered().size == at_length
@@ -64,8 +61,7 @@ test "a hurried search that calls its answer the best isn't beaten by a longer o
   problem = long_tour(seed, 40).problem()
   longer = loss_of(solve(problem).plan)
   for budget in [0, 15_000] {
-    hurried = solve(problem, budget: budget)
-    if hurried.is_best { expect loss_of(hurried.plan) == longer }
+    expect_best_where_certain(solve(problem, budget: budget), longer)
   }
 }
 
@@ -78,7 +74,7 @@ test "on 50 bars, no pin leads to a sharing that beats one that was called the b
   set_time_limit(120s)
   tour = long_tour(each(0..20), 50)
   found = solve(tour.problem())
-  if not found.is_best { return }
+  if found.certainty != :complete { return }
   for lost in found.plan.uncovered_cues() {
     for player in 0..tour.players.size {
       var pinned = copy tour

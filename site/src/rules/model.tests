@@ -10,7 +10,7 @@ import ./plan { Plan }
 import ./problem { Cue, Entry, Problem }
 import ./readiness { has_time_to_change }
 import ./score { Passage }
-import ./search { solve }
+import ./search { Solution, solve }
 import ./tempo { TempoMap }
 import ./tour { Tour }
 
@@ -207,9 +207,20 @@ pub fn loss_of(plan: Plan, origins: Origins = Map()) -> Loss {
   loss_when(players_in(plan), tasks_for(plan.problem, origins))
 }
 
+// Whatever the solution is certain of is as it is in the best one.
+pub fn expect_best_where_certain(solution: Solution, best: Loss, origins: Origins = Map()) {
+  (pins, dropped, moved, uncovered, unplayed) = loss_of(solution.plan, origins)
+  match solution.certainty {
+    :complete => expect (pins, dropped, moved, uncovered, unplayed) == best
+    :time_in_doubt => expect (pins, dropped, moved, uncovered, best.4) == best
+    :cut_short => {}
+  }
+}
+
 fn compare_with_model(problem: Problem) {
   solution = solve(problem)
-  expect loss_of(solution.plan) == least_loss(tasks_for(problem, Map())) and solution.is_best
+  expect loss_of(solution.plan) == least_loss(tasks_for(problem, Map()))
+  expect solution.certainty == :complete
   for player in 0..problem.players {
     expect can_make_changes(solution.plan.part(player).map(as_choice))
   }
@@ -337,8 +348,14 @@ fn compare_halves_with_model(problem: Problem, origins: Origins) {
   (loss, least) = (loss_when(given, tasks), least_loss(tasks))
   ranks = tasks.map(one => if origins.has(one.cue.passage.id) { one.rank() } else { 2 })
 
+  match solution.certainty {
+    :complete => expect loss == least or loss.4 == 0
+    :time_in_doubt => expect ranks.any(rank => rank < 2) and loss.4 > 0
+    :cut_short => panic("the budget is enough for these")
+  }
+
   // A pinned or a learned half can only cost passages that come after it.
-  expect solution.is_best and loss.0 == least.0
+  expect loss.0 == least.0
   if not ranks.has(0) { expect (loss.1, loss.2) == (least.1, least.2) }
   with_those_halves = List.filled_by(tasks.size, i => {
     if ranks[i] < 2 { tasks[i].served_as_well(given[i]) } else { tasks[i] }
@@ -376,6 +393,12 @@ test "all that was split from a passage counts as one, and each half is played i
 test "a pinned half comes before the learned parts, though sharing afresh loses other pins" {
   (problem, origins) = with_splits(pinned_at_random(busy(10241, 5), 10241), 10241)
   compare_halves_with_model(with_random_learners(problem, 10241), origins)
+}
+
+// The pinned block's halves are played, and a longer pin could be instead, for as many passages.
+test "a sharing isn't called the best if one that does worse by a half ties with it in less time" {
+  (problem, origins) = with_splits(pinned_at_random(busy(6642, 5), 6642), 6642)
+  compare_halves_with_model(problem, origins)
 }
 
 // One player has half of the cues pinned to them, so that many pins clash.

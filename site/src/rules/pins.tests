@@ -56,5 +56,5 @@ test "a plan with pins isn't called the best if the one that they were taken fro
   (seed, bars, players) = each((91, 20, 5), (8, 100, 3), (each(0..12), 20, 4))
   (tour, first_uncovered) = pinned_as_planned(dense_tour(seed, bars, players), each(1, 2))
   solution = solve(tour.problem())
-  expect solution.plan.uncovered().size <= first_uncovered or not solution.is_best
+  expect solution.plan.uncovered().size <= first_uncovered or solution.certainty == :cut_short
 }

@@ -42,6 +42,7 @@ pub fn Cue.new(passage: Passage, clock: Clock) -> Cue {
   Cue { passage, start, end: last.end_of(passage.last_beat else last.beats()) }
 }
 
+pub fn Cue.length(self) -> Int { @end - @start }
 pub fn Cue.overlaps(self, other: Cue) -> Bool { @start < other.end and other.start < @end }
 pub fn Cue.is_sounding(self, time: Int) -> Bool { @start <= time < @end }
 

@@ -87,6 +87,6 @@ fn with_short_detour(players: Size) -> Problem {
 
 test "a passage isn't covered by changing sticks during a walk" {
   alone = solve(with_short_detour(1))
-  expect alone.plan.uncovered() == [2] and alone.is_best
+  expect alone.plan.uncovered() == [2] and alone.certainty == :complete
   expect solve(with_short_detour(2)).plan.cues_of(1) == [2]
 }

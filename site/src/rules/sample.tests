@@ -5,7 +5,7 @@ fn uncovered_in(hall: Size, players: Size = 3) -> List<Text> {
   tour.tonight = hall
   while tour.players.size < players { tour.add_player() }
   solution = solve(tour.problem())
-  expect solution.is_best
+  expect solution.certainty == :complete
   solution.plan.uncovered().map(cue => {
     passage = solution.plan.problem.cues[cue].passage
     "{passage.instrument} {passage.first_bar}"
@@ -15,7 +15,7 @@ fn uncovered_in(hall: Size, players: Size = 3) -> List<Text> {
 test "each hall leaves three players different passages that they can't cover" {
   expect uncovered_in(0) == ["Triangle 19", "Tubular bells 28", "Tom-toms 33"]
   expect uncovered_in(1) == ["Triangle 19", "Tubular bells 28"]
-  expect uncovered_in(2) == ["Tom-toms 8", "Triangle 19", "Tubular bells 28", "Snare drum 39"]
+  expect uncovered_in(2) == ["Xylophone 11", "Triangle 19", "Tubular bells 28", "Snare drum 39"]
 }
 
 test "five players cover the piece in every hall" {

@@ -11,7 +11,7 @@ import ./options { options, standing_spots }
 import ./plan { Plan, Standing, standing }
 import ./problem { Entry, Lesson, Problem }
 import ./readiness { Readiness }
-import ./stakes { Counted, Fate, Stake, fate_of, separates_halves, stakes }
+import ./stakes { Counted, Fate, Loss, Stake, fate_of, separates_halves, stakes }
 
 // A scene is searched again, keeping more ways, until its answer is certain or would take more
 // steps than the budget.
@@ -19,19 +19,24 @@ const first_width = 12
 const usual_budget = 120_000
 
 // The pins alone get this many times the budget, if one of them is in doubt. So do learned parts.
+// A doubt that's only about the time gets no more than usual.
 const pin_effort = 16
 
 // Cues that are lost within this many of each other probably have the same cause.
 const close_together = 3
 
-// `is_best` says that no other choice among the options loses less, unless it does worse by a
-// pinned or a learned half.
-pub data Solution { plan: Plan, is_best: Bool }
+// Unless the search was cut short, no other choice among the options loses fewer passages without
+// doing worse by a pinned or a learned half. If it's complete, none that ties leaves less time
+// unplayed either.
+pub type Certainty = cut_short | time_in_doubt | complete
+
+pub data Solution { plan: Plan, certainty: Certainty }
 
 // One way to share a scene's cues so far. `least_loss` adds to its `loss` the later cues that it
-// has made impossible, for everyone or for their learners. A loose way doesn't look for a stop for
-// each stick change, so it's only good for a floor. A guided way has the same future as the
-// search's guide, and is never dropped.
+// has made impossible, for everyone or for their learners. It leaves out their time, since ranking
+// ways by that was found to cover fewer passages. A loose way doesn't look for a stop for each
+// stick change, so it's only good for a floor. A guided way has the same future as the search's
+// guide, and is never dropped.
 data Way {
   is_loose: Bool = false,
   is_guided: Bool = false,
@@ -40,8 +45,8 @@ data Way {
   blocked: Blocked = [],
   pressed: List<Pressed> = [],
   counted: Counted = [],
-  loss: Int = 0,
-  least_loss: Int = 0,
+  loss: Loss = Loss {},
+  least_loss: Loss = Loss {},
   effort: Int = 0,
 }
 
@@ -60,9 +65,16 @@ type Future = (Blocked, List<Pressed>, Counted)
 type Latest = List<(Size, Size)?>
 
 // No way to share the scene loses less than `floor`.
-data Outcome { choices: List<Size?>, latest: Latest, loss: Int, floor: Int }
+data Outcome { choices: List<Size?>, latest: Latest, loss: Loss, effort: Int, floor: Loss }
 
-data Proposal { entries: List<Entry?>, is_best: Bool }
+data Proposal { entries: List<Entry?>, loss: Loss, floor: Loss }
+
+// `floor` may only hold for the sharings that keep some promises to halves. One that doesn't could
+// still tie, so the time is measured against a floor that holds for all.
+fn Proposal.certainty(self, floor_for_all: Loss) -> Certainty {
+  if @floor.passages < @loss.passages { return :cut_short }
+  if @loss == floor_for_all or @loss.time == 0 { :complete } else { :time_in_doubt }
+}
 
 // `guide` is empty, or has the choices of a known sharing, and then the answer is never worse.
 data Search {
@@ -103,14 +115,19 @@ fn share_afresh(problem: Problem, all: [List<Entry>], budget: Int) -> Solution {
   claim result.plan.is_filled_from(problem, all)
 
   found = share(problem, all, budget)
-  if found.is_best or found.plan.pins_lost() == 0 { return found }
+  if not found.doubts_a_pin() { return found }
 
   // The other cues may have crowded out the only way that keeps a pin.
   pinned = all.map(choices => choices.filter(is_pinned))
-  pins = Search(problem, pinned).run(budget * pin_effort).entries
+  pins = Search(problem, pinned).run(budget, times: pin_effort).entries
   if not Plan(problem, all, pins).keeps_more_pins_than(found.plan) { return found }
-  Solution { plan: Plan(problem, all, share_around(pins, problem, all, budget)), is_best: false }
+  Solution {
+    plan: Plan(problem, all, share_around(pins, problem, all, budget)),
+    certainty: :cut_short,
+  }
 }
+
+fn Solution.doubts_a_pin(self) -> Bool { @certainty == :cut_short and @plan.pins_lost() > 0 }
 
 fn is_pinned(entry: Entry) -> Bool { entry.cue.passage.pin is not none }
 
@@ -130,14 +147,14 @@ fn share_as_learned(problem: Problem, all: [List<Entry>], budget: Int) -> Soluti
   kept = Plan(problem, all, as_kept(problem, all))
   found = improve(kept, all, budget)
   trades_for_a_pin = kept.is_as_learned() and not found.plan.is_as_learned()
-  if not trades_for_a_pin and (found.is_best or found.plan.pins_lost() == 0) { return found }
+  if not trades_for_a_pin and not found.doubts_a_pin() { return found }
 
   // Learned parts cost no pin that's kept without them. But nor are they upset for a pin that only
   // this search was lucky enough to save, or keeping them would move passages.
   afresh = share_afresh(Problem { ..problem, learned: none }, all, budget)
-  if found.is_best and afresh.is_best { return found }
+  if found.certainty != :cut_short and afresh.certainty != :cut_short { return found }
   if trades_for_a_pin and not afresh.plan.keeps_more_pins_than(kept) {
-    return Solution { plan: kept, is_best: false }
+    return Solution { plan: kept, certainty: :cut_short }
   }
 
   if not afresh.plan.keeps_more_pins_than(found.plan) { return found }
@@ -165,22 +182,23 @@ fn improve(plan: Plan, all: [List<Entry>], budget: Int) -> Solution {
     all[cue].filter(entry => is_pinned(entry) or entry.player == problem.learner(cue))
   })
 
-  first = Search(problem, own, guide: plan.entries).run(budget * pin_effort).entries
+  first = Search(problem, own, guide: plan.entries).run(budget, times: pin_effort).entries
   found = share(problem, all, budget, guide: first)
   loses_nothing = found.plan.uncovered().is_empty() and found.plan.is_as_learned()
-  Solution { ..found, is_best: found.is_best or loses_nothing }
+  Solution { ..found, certainty: if loses_nothing { :complete } else { found.certainty } }
 }
 
-// Once one half is lost, the search gains nothing by playing another. But that's still played if it
-// can be, and if it's pinned or learned, it comes before the cues that aren't. So such halves are
-// put in afterwards, and everything is shared again round them.
+// Once one half is lost, the search gains only time by playing another. But that's still played if
+// it can be, and if it's pinned or learned, it comes before the cues that aren't. So such halves
+// are put in afterwards, and everything is shared again round them.
 fn share(problem: Problem, all: [List<Entry>], budget: Int, guide: [Entry?] = []) -> Solution {
   claim result.plan.is_filled_from(problem, all)
 
   halves = problem.passages().filter(cues => cues.size > 1).flat_map(cues => cues)
-  var promised = List.filled(all.size, Fate.uncovered), start: List<Entry?> = guide
+  var promised = List.filled(all.size, Fate.uncovered)
+  var found = Search(problem, all, guide: guide).run(budget)
+  floor_for_all = copy found.floor
   loop {
-    found = Search(problem, all, guide: start, promised: promised).run(budget)
     var plan = Plan(problem, all, found.entries)
     plan = with_more_of(halves, :pinned, plan, all, budget)
     plan = with_more_of(halves, :learned, plan, all, budget)
@@ -198,11 +216,11 @@ fn share(problem: Problem, all: [List<Entry>], budget: Int, guide: [Entry?] = []
     if is_settled {
       return Solution {
         plan: with_more_of(halves, :other, plan, all, budget),
-        is_best: found.is_best,
+        certainty: found.certainty(floor_for_all),
       }
     }
 
-    start = plan.entries
+    found = Search(problem, all, guide: plan.entries, promised: promised).run(budget)
   }
 }
 
@@ -222,11 +240,9 @@ fn with_more_of(
   wanted = halves.filter(cue => plan.entries[cue] is none and standing(problem, cue) == turn)
   if wanted.is_empty() { return plan }
 
-  lengths = problem.cues.map(cue => cue.end - cue.start)
-  dearer = wanted.sum(cue => lengths[cue]) + 1
   var narrowed = List.filled(all.size, List<Entry>()), weights = List.filled(all.size, Stake {})
   for cue in wanted {
-    (narrowed[cue], weights[cue].uncovered) = (all[cue], lengths[cue])
+    (narrowed[cue], weights[cue].time) = (all[cue], problem.cues[cue].length())
   }
 
   for cue, held in plan.entries {
@@ -234,7 +250,7 @@ fn with_more_of(
     if Int(standing(problem, cue)) > Int(turn) { continue }
     learner = problem.learner(cue)
     narrowed[cue] = all[cue].filter(entry => player != learner or entry.player == player)
-    weights[cue] = Stake { uncovered: dearer, learner }
+    weights[cue] = Stake { uncovered: 1, learner }
   }
 
   search = Search { ..Search(problem, narrowed, guide: plan.entries), stakes: weights }
@@ -248,20 +264,20 @@ fn filled_from(others: [Entry?], chosen: [Entry?]) -> List<Entry?> {
   List.filled_by(chosen.size, cue => if chosen[cue] is none { others[cue] } else { chosen[cue] })
 }
 
-fn Search.run(self, budget: Int) -> Proposal {
+fn Search.run(self, budget: Int, times: Int = 1) -> Proposal {
   var latest: Latest = List.filled(@problem.players, none)
-  var entries = List<Entry?>(), is_best = true
+  var entries = List<Entry?>(), loss = Loss {}, floor = Loss {}
   for scene in @conflicts.scenes(@stakes) {
-    outcome = @share_scene(scene, latest, budget)
+    outcome = @share_scene(scene, latest, budget, times)
     for i, choice in outcome.choices {
       entries.push(choice.map(option => @options[scene.from + i][option]))
     }
 
-    is_best = is_best and outcome.loss == outcome.floor
+    (loss, floor) = (loss.plus(outcome.loss), floor.plus(outcome.floor))
     latest = outcome.latest
   }
 
-  Proposal { entries, is_best }
+  Proposal { entries, loss, floor }
 }
 
 fn Search.new(
@@ -280,26 +296,38 @@ fn Search.new(
   }
 }
 
-fn Search.share_scene(self, scene: Scene, latest: Latest, budget: Int) -> Outcome {
+fn Search.share_scene(self, scene: Scene, latest: Latest, budget: Int, times: Int) -> Outcome {
   steps_for_each_way = @options[scene.from..scene.to].sum(choices => choices.size + 1)
   var best = @sweep(scene, latest, first_width), width = first_width * 4
-  while best.floor < best.loss and width * steps_for_each_way <= budget {
-    // The whole scene can't lose less than its pieces do, when each is played by itself. Loose
-    // ways merge more often, so fewer are dropped.
-    pieces = @split_between_losses(scene, best.choices)
-    nobody: Latest = List.filled(latest.size, none)
-    best.floor =
-      max(best.floor, pieces.sum(piece => @sweep(piece, nobody, width, is_loose: true).floor))
-    if best.floor == best.loss { break }
+  while best.floor < best.loss {
+    allowed = if best.floor.passages < best.loss.passages { budget * times } else { budget }
+    if width * steps_for_each_way > allowed { break }
+
+    best.floor = max(best.floor, @floor_of(@split_between_losses(scene, best.choices), width))
+
+    // The first sweep is so narrow that a second often finds a calmer way, even if none loses less.
+    if best.floor == best.loss and width > first_width * 4 { break }
 
     wider = @sweep(scene, latest, width)
     floor = max(best.floor, wider.floor)
-    if wider.loss <= best.loss { best = wider }
+    if (wider.loss, wider.effort) <= (best.loss, best.effort) { best = wider }
     best.floor = floor
     width *= 4
   }
 
   best
+}
+
+// A scene can't lose less than its pieces do, when each is played by itself. Loose ways merge more
+// often, so fewer are dropped.
+fn Search.floor_of(self, pieces: [Scene], width: Int) -> Loss {
+  nobody: Latest = List.filled(@problem.players, none)
+  var floor = Loss {}
+  for piece in pieces {
+    floor = floor.plus(@sweep(piece, nobody, width, is_loose: true).floor)
+  }
+
+  floor
 }
 
 fn Search.fate(self, cue: Size, choice: Size?) -> Fate {
@@ -331,7 +359,7 @@ fn Search.split_between_losses(self, scene: Scene, choices: [Size?]) -> List<Sce
 fn Search.sweep(self, scene: Scene, start: Latest, width: Int, is_loose: Bool = false) -> Outcome {
   var layers: List<List<Way>> = [[Way { is_loose, is_guided: not @guide.is_empty() }]]
   var latest: List<Latest> = [start]
-  var least_dropped: Int? = none
+  var least_dropped: Loss? = none
   for cue in scene.from..scene.to {
     var ways = @branch(layers[layers.size - 1], latest, cue, scene)
     if ways.get(width) is some(dropped) {
@@ -345,43 +373,43 @@ fn Search.sweep(self, scene: Scene, start: Latest, width: Int, is_loose: Bool = 
     layers.push(ways)
   }
 
-  loss = layers[layers.size - 1][0].loss
+  best = layers[layers.size - 1][0]
   Outcome {
     choices: trace_back(layers),
     latest: latest[0],
-    loss,
-    floor: min(loss, least_dropped else loss),
+    loss: best.loss,
+    effort: best.effort,
+    floor: min(best.loss, least_dropped else best.loss),
   }
 }
 
 // Returns every different way to go on through one more cue, with the best first.
 fn Search.branch(self, ways: [Way], latest: [Latest], cue: Size, scene: Scene) -> List<Way> {
   var found = Map<Future, Way>()
-  left_out = effort.to_leave_out(@problem.cues[cue])
   named = @problem.cues[cue..scene.to].filter_map(later => later.passage.pin)
     + @stakes[cue..scene.to].filter_map(later => later.learner)
 
   for parent, way in ways {
     for option, entry in @options[cue] {
       if is_blocked(way.blocked, option) { continue }
-      if has_twin(entry, latest[parent], named) and not @follows_guide(way, cue, option) {
+      previous = latest[parent][entry.player].map(((earlier, chosen)) => @options[earlier][chosen])
+      if has_twin(entry, previous, latest[parent], named) and not @follows_guide(way, cue, option) {
         continue
       }
 
       readiness = way.pressed_of(entry.player).readiness
       if not readiness.can_change_for(entry, @problem.limits) { continue }
-      previous = latest[parent][entry.player].map(((earlier, chosen)) => @options[earlier][chosen])
       added = effort.to_play(entry, previous, @problem)
       keep_better(edit found, @extend(way, parent, cue, option, added))
     }
 
-    keep_better(edit found, @extend(way, parent, cue, none, left_out))
+    keep_better(edit found, @extend(way, parent, cue, none, 0))
   }
 
   var next = found.values()
   for edit way in next {
-    way.least_loss =
-      way.loss + @conflicts.doomed(way.blocked, cue + 1, @stakes[..scene.to], way.counted)
+    doomed = @conflicts.doomed(way.blocked, cue + 1, @stakes[..scene.to], way.counted)
+    way.least_loss = way.loss.plus(Loss { passages: doomed })
   }
 
   next.sort_by(way => (way.least_loss, way.effort))
@@ -389,9 +417,11 @@ fn Search.branch(self, ways: [Way], latest: [Latest], cue: Size, scene: Scene) -
 }
 
 // Players who haven't played yet and have no pinned or learned cues to come are alike, and so are
-// their hands. So only the right hand of the first such player is tried.
-fn has_twin(entry: Entry, latest: Latest, named: [Size]) -> Bool {
-  if latest[entry.player] is not none or named.has(entry.player) { return false }
+// their hands. So only the right hand of the first such player is tried. Their hands are alike
+// again after each cue that takes both.
+fn has_twin(entry: Entry, previous: Entry?, latest: Latest, named: [Size]) -> Bool {
+  if named.has(entry.player) { return false }
+  if previous is some(last) { return entry.grip == :left and last.grip == :both }
   entry.grip == :left
     or any other in 0..entry.player { latest[other] is none and not named.has(other) }
 }
@@ -403,7 +433,8 @@ fn Search.follows_guide(self, way: Way, cue: Size, choice: Size?) -> Bool {
 fn Search.extend(self, way: Way, parent: Size, cue: Size, choice: Size?, added_effort: Int) -> Way {
   blocked = @conflicts.after(way.blocked, cue, choice)
   var counted = way.counted
-  loss = way.loss + @stakes[cue].count(@fate(cue, choice), edit counted)
+  passages = @stakes[cue].count(@fate(cue, choice), edit counted)
+  loss = way.loss.plus(Loss { passages, time: if choice is none { @stakes[cue].time } else { 0 } })
   counted.retain(one => one.0 > cue)
   pressed: List<Pressed> = if way.is_loose { [] } else { @pressed_after(way, cue, choice) }
   Way {
@@ -432,7 +463,7 @@ fn Search.pressed_after(self, way: Way, cue: Size, choice: Size?) -> List<Presse
   pressed.sorted_by(one => one.player)
 }
 
-fn Way.rank(self) -> (Int, Int) { (@loss, @effort) }
+fn Way.rank(self) -> (Loss, Int) { (@loss, @effort) }
 
 fn keep_better(edit found: Map<Future, Way>, take way: Way) {
   future: Future = (copy way.blocked, copy way.pressed, copy way.counted)

@@ -30,6 +30,12 @@ test "players stay by their instruments when nothing makes them move" {
   expect players_of(problem_of(2, cues)) == [some(0), some(1), some(1), some(0)]
 }
 
+test "of two passages that are just as long, the one with less walking is played" {
+  (near, far) = (cue_on("Drum", 20, 24), cue_on("Gong", 20, 24))
+  plan = solve(problem_of(1, [cue_on("Drum", 0, 2)] + each([near, far], [far, near]))).plan
+  expect plan.uncovered_cues().map(cue => cue.passage.instrument) == ["Gong"]
+}
+
 test "a duplicate saves a walk that there's no time for" {
   var problem = problem_of(1, [cue_on("Gong", 0, 4), cue_on("Drum", 6, 8)])
   expect solve(problem).plan.uncovered() == [1]
@@ -41,10 +47,10 @@ test "a search that was cut short doesn't call its answer the best" {
   var problem = problem_of(5, List.filled(6, cue_on("Gong", 0, 4)))
   problem.hall.placements = List.filled_by(6, i => place("Gong", 100 + 300 * i))
   hurried = solve(problem, budget: 0)
-  expect hurried.plan.uncovered().size == 1 and not hurried.is_best
+  expect hurried.plan.uncovered().size == 1 and hurried.certainty == :cut_short
 }
 
-expect solve(problem_of(3, [])).is_best
+expect solve(problem_of(3, [])).certainty == :complete
 
 // Tries every choice for every cue. Returns the fewest pins lost, and then the fewest others.
 fn fewest_lost(
@@ -84,7 +90,7 @@ test "the search loses no more than trying everything does" (
   pins = lost.count(cue => problem.cues[cue].passage.pin is not none)
   var chosen = List<Entry>()
   expect (Int(pins), lost.size - pins) == fewest_lost(problem, options(problem), 0, edit chosen)
-  expect solution.is_best
+  expect solution.certainty == :complete
 }
 
 test "a long scene's floor is never above what a search that drops nothing loses" (seed: u8) {
@@ -94,7 +100,7 @@ test "a long scene's floor is never above what a search that drops nothing loses
   nobody: Latest = [none, none]
   for scene in search.conflicts.scenes(search.stakes) {
     exact = search.sweep(scene, nobody, 1_000_000).loss
-    found = search.share_scene(scene, nobody, usual_budget)
+    found = search.share_scene(scene, nobody, usual_budget, 1)
     expect found.floor <= exact and found.loss == exact
   }
 }

@@ -4,10 +4,10 @@ import ../fixtures { learned_tour, passage_on, tour_of }
 import ./examples { with_random_learners }
 import ./floor { Length }
 import ./long_pieces { long_tour }
-import ./model { Origins, loss_of }
+import ./model { Origins, expect_best_where_certain, loss_of }
 import ./pins { dense_tour }
 import ./score { Passage }
-import ./search { solve }
+import ./search { Certainty, solve }
 import ./tempo { Bar, Beat, Mark }
 import ./tour { Tour }
 import ./touring { kept, with_random_pins }
@@ -122,9 +122,9 @@ fn alone_with(passages: [Passage]) -> Tour {
   tour_of(["Ana"], 1400, places, passages)
 }
 
-fn played_in(tour: Tour) -> List<Text> {
+fn played_in(tour: Tour, certainty: Certainty = :complete) -> List<Text> {
   solution = solve(tour.problem())
-  expect solution.is_best
+  expect solution.certainty == certainty
   solution.plan.part(0).map(entry => words.title(entry.cue.passage, tour.tempo))
 }
 
@@ -160,14 +160,15 @@ fn with_lost_drum(others: [Passage]) -> Tour {
 
 test "a pinned half comes before any number of passages that aren't pinned" {
   tour = with_lost_drum([passage_on("Block", 7, 7), passage_on("Block", 8, 8)])
-  expect played_in(tour) == ["Block, bars 1–5", "Drum, bars 7–8"]
+  expect played_in(tour, certainty: :time_in_doubt) == ["Block, bars 1–5", "Drum, bars 7–8"]
 }
 
 // She'd only get to the gong in time from just behind the block, where the drum is out of reach.
 test "even if another pin has to be played from a different spot" {
   var tour =
     with_lost_drum([passage_on("Block", 7, 8, hands: 1, pin: 0), passage_on("Gong", 13, 13)])
-  expect played_in(tour) == ["Block, bars 1–5", "Drum, bars 7–8", "Block, bars 7–8"]
+  expect played_in(tour, certainty: :time_in_doubt)
+    == ["Block, bars 1–5", "Drum, bars 7–8", "Block, bars 7–8"]
   tour.pin(4, none)
   expect played_in(tour) == ["Block, bars 1–5", "Block, bars 7–8", "Gong, bar 13"]
 }
@@ -178,7 +179,7 @@ test "a learned half isn't taken from its learner for a passage that nobody lear
   tour.save_passage(Passage { ..passage_on("Block", 4, 4), id: 2 })
   expect played_in(tour) == ["Block, bar 1", "Block, bar 4"]
   tour.split_passage(0, 3)
-  expect played_in(tour) == ["Block, bar 1", "Drum, bars 3–4"]
+  expect played_in(tour, certainty: :time_in_doubt) == ["Block, bar 1", "Drum, bars 3–4"]
 }
 
 fn origins_in(tour: Tour) -> Origins {
@@ -190,8 +191,7 @@ test "with halves, a hurried search that calls its answer the best isn't beaten"
   tour = split_at_random(long_tour(seed, 40), seed)
   longer = loss_of(solve(tour.problem()).plan, origins_in(tour))
   for budget in [0, 15_000] {
-    hurried = solve(tour.problem(), budget: budget)
-    if hurried.is_best { expect loss_of(hurried.plan, origins_in(tour)) == longer }
+    expect_best_where_certain(solve(tour.problem(), budget: budget), longer, origins_in(tour))
   }
 }
 

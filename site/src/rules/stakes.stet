@@ -1,6 +1,15 @@
-// The search's order of preferences, as one number that adds up over the cues. All that was split
-// from one passage counts as one, and as lost if any of it is.
+// The search's order of preferences, as a loss that adds up over the cues. All that was split from
+// one passage counts as one, and as lost if any of it is.
 import ./problem { Entry, Problem }
+
+// `passages` weighs those that are uncovered or moved, as `stakes` says. Losses are compared by
+// that first, so the time that's unplayed only settles a tie.
+pub data Loss { passages: Int = 0, time: Int = 0 }
+pub Loss is Ordered
+
+pub fn Loss.plus(self, other: Loss) -> Loss {
+  Loss { passages: @passages + other.passages, time: @time + other.time }
+}
 
 // What becomes of a cue, from worst to best. One that nobody learned can't be moved.
 pub type Fate = uncovered | moved | played
@@ -17,9 +26,16 @@ pub fn fate_of(player: Size?, learner: Size?) -> Fate {
   }
 }
 
-// What's lost if a cue is uncovered, and if it's given to anyone but its learner. Neither counts
-// what would be lost in any case. A half's share of its passage's loss is in `half`.
-pub data Stake { uncovered: Int = 0, moved: Int = 0, learner: Size? = none, half: Half? = none }
+// What's lost if a cue is uncovered, the time that then goes unplayed, and what's lost if it's
+// given to anyone but its learner. None counts what would be lost in any case. A half's share of
+// its passage's loss is in `half`.
+pub data Stake {
+  uncovered: Int = 0,
+  time: Int = 0,
+  moved: Int = 0,
+  learner: Size? = none,
+  half: Half? = none,
+}
 
 // `last` is the last cue that was split from the same passage.
 pub data Half { last: Size, uncovered: Harm, moved: Harm }
@@ -50,7 +66,7 @@ fn Harm.beyond(self, other: Harm) -> Harm {
 // that equal sets are equal lists.
 pub type Counted = List<(Size, Harm)>
 
-// Returns what this fate adds to the loss, and notes it if it's a half's.
+// Returns what this fate adds to a loss's `passages`, and notes it if it's a half's.
 pub fn Stake.count(self, fate: Fate, edit counted: Counted) -> Int {
   if fate == :played { return 0 }
   own = if fate == :moved { @moved } else { @uncovered }
@@ -99,9 +115,11 @@ pub fn stakes(problem: Problem, options: [List<Entry>], promised: [Fate]) -> Lis
         moved: moved.beyond(certain),
       }
 
+      time = if options[cue].is_empty() { 0 } else { problem.cues[cue].length() }
       all[cue] = if cues.size == 1 {
         Stake {
           uncovered: half.uncovered.total(),
+          time,
           moved: half.moved.total(),
           learner: learners[cue],
         }
@@ -109,6 +127,7 @@ pub fn stakes(problem: Problem, options: [List<Entry>], promised: [Fate]) -> Lis
         promise = promised.get(cue) else :uncovered
         Stake {
           uncovered: if promise != :uncovered { uncovered[cue].total() } else { 0 },
+          time,
           moved: if promise == :played { moved.total() } else { 0 },
           learner: learners[cue],
           half,

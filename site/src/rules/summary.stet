@@ -1,10 +1,10 @@
 // One hall's figures, for the table of the whole tour.
 import ./changes { changes_in }
 import ./problem { Problem }
-import ./search { solve }
+import ./search { Certainty, solve }
 
 // `afresh` is how many passages would be covered without the learned parts, if there are any.
-pub data Summary { covered: Int, is_best: Bool, changes: Size, afresh: Int? }
+pub data Summary { covered: Int, certainty: Certainty, changes: Size, afresh: Int? }
 
 pub fn summarize(problem: Problem) -> Summary {
   solution = solve(problem)
@@ -16,7 +16,7 @@ pub fn summarize(problem: Problem) -> Summary {
 
   Summary {
     covered: problem.cues.size - solution.plan.uncovered().size,
-    is_best: solution.is_best,
+    certainty: solution.certainty,
     changes: changes_in(solution.plan).size,
     afresh: afresh.map(plan => problem.cues.size - plan.uncovered().size),
   }

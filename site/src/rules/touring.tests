@@ -3,7 +3,7 @@ import random
 import ./examples { with_random_learners }
 import ./floor { Spot }
 import ./long_pieces { long_tour }
-import ./model { loss_of }
+import ./model { expect_best_where_certain, loss_of }
 import ./pins { dense_tour }
 import ./plan { Plan }
 import ./search { solve }
@@ -78,13 +78,13 @@ fn in_all(upsets: [(Int, Int)]) -> (Int, Int) {
 test "over the 15 pieces of 400 bars, learned parts save most of the moves" {
   set_time_limit(120s)
   (shift, with_record, without) = each(
-    (Shift.nudged, (4, 0), (14, 303)),
-    (Shift.wider, (102, 48), (206, 951)),
-    (Shift.closer, (0, 0), (199, 1051)),
+    (Shift.nudged, (5, 0), (22, 486)),
+    (Shift.wider, (101, 53), (178, 897)),
+    (Shift.closer, (0, 0), (188, 1161)),
   )
 
   tours = List.filled_by(15, seed => shifted(kept(long_tour(seed, 400)), shift, nudged: seed))
-  expect tours.sum(tour => tour.learned?.size else 0) == 1877
+  expect tours.sum(tour => tour.learned?.size else 0) == 1876
   expect in_all(tours.map(upset)) == with_record
   expect in_all(tours.map(tour => upset_without_record(tour, false))) == without
 }
@@ -120,7 +120,6 @@ test "with learned parts, a hurried search that calls its answer the best isn't 
   problem = with_random_learners(with_random_pins(long_tour(seed, 40), seed, 6).problem(), seed)
   longer = loss_of(solve(problem).plan)
   for budget in [0, 15_000] {
-    hurried = solve(problem, budget: budget)
-    if hurried.is_best { expect loss_of(hurried.plan) == longer }
+    expect_best_where_certain(solve(problem, budget: budget), longer)
   }
 }

@@ -204,7 +204,7 @@ test "with learned parts, the verdict says when the search was cut short" {
 
 test "if everything is covered, the verdict still says when there might be fewer changes" {
   set_time_limit(120s)
-  verdicts = verdict(open_tour(shifted(kept(dense_tour(5, 20, 6)), :wider)))
+  verdicts = verdict(open_tour(shifted(kept(dense_tour(1, 20, 6)), :wider)))
   expect verdicts == [
     "Every passage is covered",
     "6 players can play it here.",

@@ -11,6 +11,9 @@ import ./trials { Trials }
 
 const best_as_learned = "No other sharing does better with these learned parts."
 
+const time_in_doubt =
+  "Only the time is in doubt: another sharing might tie with this one and leave less unplayed."
+
 pub view Findings() {
   <section class="findings" aria-label="Findings" tabindex="-1">
     <Verdict/>
@@ -37,7 +40,7 @@ view Verdict() {
       } else if lost == 0 {
         <h2>"Every passage is covered"</h2>
         <p>"{session.tour.players.size.with_noun("player", "players")} can play it here."</p>
-        if session.has_record and session.solution.is_best {
+        if session.has_record and session.solution.certainty == :complete {
           <p>{best_as_learned}</p>
         } else if session.has_record {
           <p>"The search was cut short, so there might be a sharing with fewer changes."</p>
@@ -45,12 +48,11 @@ view Verdict() {
       } else {
         <h2>"{total - lost} of {total} passages covered"</h2>
         <p>
-          if session.solution.is_best and session.has_record {
-            {best_as_learned}
-          } else if session.solution.is_best {
-            "No other sharing does better with this setup."
-          } else {
-            "This is the best found before the search was cut short."
+          match session.solution.certainty {
+            :complete if session.has_record => "{best_as_learned}"
+            :complete => "No other sharing does better with this setup."
+            :time_in_doubt => "{time_in_doubt}"
+            :cut_short => "This is the best found before the search was cut short."
           }
         </p>
       }

@@ -3,6 +3,7 @@ import fields
 import worker
 import extra/data_table { Column, column }
 import ../rules/problem { Problem }
+import ../rules/search { Certainty }
 import ../rules/summary { Summary, summarize }
 import ../state/session
 
@@ -29,13 +30,19 @@ fn summary_at(position: Size) -> Summary? {
   if problem == @problems[position] { summary } else { none }
 }
 
+table label_for(certainty: Certainty) -> Str {
+  :complete      => "Complete"
+  :time_in_doubt => "Time in doubt"
+  :cut_short     => "Cut short"
+}
+
 fn row_at(position: Size) -> Row {
   summary = summary_at(position)
   Row {
     position,
     hall: @problems[position].hall.name,
     covered: summary?.covered,
-    search: summary.map(one => if one.is_best { "Complete" } else { "Cut short" }) else "Working…",
+    search: summary.map(one => label_for(one.certainty)) else "Working…",
     changes: summary.map(one => Int(one.changes)),
     afresh: summary?.afresh,
   }

@@ -2,9 +2,11 @@
 import test_tabs { BrowserTab, css, open_tab }
 import ../fixtures { open_tour, passage_on, tour_of }
 import ../rules/floor { Length }
+import ../rules/long_pieces { long_tour }
 import ../rules/score { Passage }
 import ../rules/tempo { Bar }
 import ../rules/tour { Tour }
+import ../rules/touring { kept, shifted }
 import ../rules/words
 import ./halves { uncovered }
 import ./itinerary { settled_rows }
@@ -14,6 +16,7 @@ import ./split_form { split, verdict }
 with test_tabs
 
 const certain = "No other sharing does better with this setup."
+const certain_as_learned = "No other sharing does better with these learned parts."
 const triangle = "Triangle, bars 19–22"
 const xylophone = "Xylophone, bars 18–24"
 const bells = "Tubular bells, bars 28–29"
@@ -41,6 +44,7 @@ test "wherever the xylophone is split, it's still played, with or without kept p
   split(tab, xylophone, "{bar}")
   expect verdict(tab) == "26 of 28 passages covered" and uncovered(tab) == [triangle, bells]
   expect tab.is_visible("Everyone plays what they learned") == is_kept
+  expect tab.is_visible(if is_kept { certain_as_learned } else { certain })
 }
 
 test "a cut doesn't lose the long snare drum in place of something shorter" {
@@ -82,6 +86,17 @@ test "the sample's sharing is the best in every hall" {
   expect settled_rows(tab).count(row => row.ends_with("Complete")) == 3
 }
 
+test "if only the time is in doubt, the verdict and the Tour tab say so, with or without parts" {
+  set_time_limit(120s)
+  tab = open_tour(each(long_tour(12, 50), shifted(kept(long_tour(131, 100)), :wider)))
+  expect tab.texts(css(".verdict p")) == [
+    "Only the time is in doubt: another sharing might tie with this one and leave less unplayed.",
+  ]
+
+  tab.click("Tour")
+  expect settled_rows(tab)[0].split_text(" | ").list()[2] == "Time in doubt"
+}
+
 fn drum_and_gong(gong_x: Length, passages: [Passage]) -> Tour {
   tour_of(["Ana"], 1400, [("Snare drum", 200, 300), ("Gong", gong_x, 300)], passages)
 }
@@ -115,5 +130,5 @@ test "if one of two learned passages has to be dropped, it's the shorter" {
 
   expect saved_tour(tab).problem().hall.placements[1].spot.x == 1300
   expect tab.texts(css(".change button")) == ["Snare drum, bars 12–13: dropped from Ana's part"]
-  expect tab.is_visible("No other sharing does better with these learned parts.")
+  expect tab.is_visible(certain_as_learned)
 }

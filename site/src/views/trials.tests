@@ -102,41 +102,13 @@ test "a duplicate that helps on a piece of a hundred bars is offered" {
 }
 
 // The search is cut short here, so a duplicate can change its answer without being played.
-pub fn tour_with_busy_ending() -> Tour {
-  var tour = tour_of(
-    ["Ana", "Ben", "Chi"],
-    1500,
-    [
-      ("Glockenspiel", 120, 300), ("Vibraphone", 240, 150), ("Bongos", 240, 300),
-      ("Bass drum", 360, 150), ("Tom-toms", 480, 150), ("Castanets", 480, 300),
-      ("Triangle", 600, 150), ("Tambourine", 600, 300), ("Tubular bells", 720, 150),
-      ("Temple blocks", 720, 300), ("Cowbell", 960, 150), ("Cymbal", 1080, 150),
-      ("Clash cymbals", 1080, 300), ("Crotales", 1200, 150), ("Gong", 1200, 300),
-    ],
-    [
-      passage_on("Vibraphone", 3, 6, :soft_mallets),
-      passage_on("Triangle", 39, 42, :triangle_beater, 1),
-      passage_on("Bongos", 40, 40, :bare_hands),
-      passage_on("Gong", 42, 43, :large_beater, 1),
-      passage_on("Glockenspiel", 43, 44, :brass_mallets),
-      passage_on("Bass drum", 43, 43, :large_beater, 1),
-      passage_on("Cowbell", 45, 45, :snare_sticks, 1),
-      passage_on("Clash cymbals", 45, 45, :bare_hands),
-      passage_on("Temple blocks", 46, 47, :hard_mallets),
-    ],
-  )
-
-  tour.tempo = TempoMap.steady(4, 88)
-  tour
-}
-
 test "whichever offer is taken, some part plays the duplicate" {
   set_time_limit(120s)
-  tab = open_tour(tour_with_busy_ending())
+  tab = open_tour(long_tour(929, 40))
   tab.click("Running parts")
   ask(tab)
   offered = tab.texts(css(".offer b"))
-  expect offered == ["Gong", "Glockenspiel", "Temple blocks"]
+  expect offered == ["Cymbal", "Clash cymbals", "Temple blocks"]
   name = offered[each(0..offered.size)]
   tab.click("Add another {name}")
   expect tab.texts(css(".workbench .part strong")).has("{name} 2")
