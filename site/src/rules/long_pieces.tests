@@ -41,7 +41,7 @@ const long_budget = 4_000_000
 
 test "the search is often cut short, and more often the longer the piece" {
   set_time_limit(120s)
-  (bars, cut_short, time_in_doubt) = each<(Bar, Int, Int)>((50, 2, 2), (100, 10, 0), (400, 15, 0))
+  (bars, cut_short, time_in_doubt) = each<(Bar, Int, Int)>((50, 2, 2), (100, 9, 0), (400, 14, 1))
   found: List<Certainty> =
     List.filled_by(15, seed => solve(long_tour(seed, bars).problem()).certainty)
   expect found.count(one => one == :cut_short) == cut_short

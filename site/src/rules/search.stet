@@ -322,9 +322,13 @@ fn Search.share_scene(self, scene: Scene, latest: Latest, budget: Int, times: In
 // often, so fewer are dropped.
 fn Search.floor_of(self, pieces: [Scene], width: Int) -> Loss {
   nobody: Latest = List.filled(@problem.players, none)
-  var floor = Loss {}
-  for piece in pieces {
-    floor = floor.plus(@sweep(piece, nobody, width, is_loose: true).floor)
+  var floor = Loss {}, from = pieces[0].from
+  for i, piece in pieces {
+    alone = @sweep(Scene { from, to: piece.to }, nobody, width, is_loose: true)
+
+    // One that loses nothing may have been cut off from the cause, so it's tried with the next.
+    if alone.loss == Loss {} and from == piece.from and i + 1 < pieces.size { continue }
+    (floor, from) = (floor.plus(alone.floor), piece.to)
   }
 
   floor
