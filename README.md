@@ -76,7 +76,7 @@ These are random pieces for three players and 20 instruments, from [long_pieces.
 | 100 | 45 | 9 of 15 | 0 of 15 |
 | 400 | 180 | 14 of 15 | 1 of 15 |
 
-A search with over 30 times the budget covered no more at 50 bars, and one more passage in one piece of 100. At 400 it covered more in seven of the 15, by one to three passages. It covered as many and left less unplayed in one piece of 50 bars, three of 100 and seven of 400, by up to 19 s. So when the search is cut short, an "impossible moment" may be possible, and its reasons only say what's in the way in this plan.
+A search with over 30 times the budget covered no more at 50 bars, and one more passage in one piece of 100. At 400 it covered more in seven of the 15, by one to three passages. It covered as many and left at least a second less unplayed in one piece of 50 bars, three of 100 and seven of 400, by up to 19 s. So when the search is cut short, an "impossible moment" may be possible, and its reasons only say what's in the way in this plan.
 
 If a search that's cut short loses a pin, the pins are shared by themselves, with 16 times the budget, and the other passages are fitted round them. That search can be cut short too, though it has lost no pin that could be kept on the [busy pieces](site/src/rules/pins.tests) that were tried.
 

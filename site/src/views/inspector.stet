@@ -25,7 +25,7 @@ pub view Inspector(position: Size) {
     </div>
     if session.plan.entries[position] is some(entry) {
       <p>
-        "{session.tour.players[entry.player]} plays it for {words.available(cue.end - cue.start)}, with {passage.sticks.label} ({entry.grip.label})."
+        "{session.tour.players[entry.player]} plays it for {words.available(cue.length())}, with {passage.sticks.label} ({entry.grip.label})."
       </p>
     } else {
       <p>"This passage is uncovered."</p>

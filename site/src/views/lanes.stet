@@ -95,7 +95,7 @@ view Block(cue: Cue, ...button) {
     aria-label={session.title_of(cue.passage)}
     data-tip="{session.title_of(cue.passage)}, {cue.passage.sticks.label}"
     style.left="{percent(cue.start)}%"
-    style.width="{percent(cue.end - cue.start)}%"
+    style.width="{percent(cue.length())}%"
     on.pointerdown={event.stop_propagation()}
     aria-pressed={selection.passage_id == cue.passage.id}
     on.click={selection.select(cue)}
