@@ -15,6 +15,32 @@ test "a downloaded piece opens again, and any other file is turned away" {
   expect tab.is_visible("4 of 5 passages covered")
 }
 
+test "the page asks before it replaces a piece, by its trimmed title, and Cancel keeps it" {
+  set_time_limit(120s)
+  tab = open_tab("/")
+  tab.click("Piece and players")
+  tab.type("Title of the piece", " Encore ")
+  for button in ["New", "An empty piece"] { tab.click(button) }
+  expect tab.is_visible("Replace Encore?")
+  tab.click("Cancel")
+  expect tab.texts(css("h1")) == ["Encore"] and tab.value("Title of the piece") == "Encore"
+  expect tab.is_visible("24 of 27 passages covered")
+}
+
+test "the keyboard undoes and redoes, and choosing a hall leaves nothing to redo" {
+  set_time_limit(120s)
+  tab = open_tab("/")
+  tab.click("Delete Tubular bells, bars 28–29")
+  for (keys, total) in [("ctrl+z", 27), ("ctrl+shift+z", 26), ("ctrl+z", 27)] {
+    tab.press(keys)
+    expect tab.is_visible("24 of {total} passages covered")
+  }
+
+  expect tab.is_enabled("Redo")
+  tab.type("Tonight’s hall", "Playhouse")
+  expect tab.is_disabled("Redo")
+}
+
 test "the page fits a phone" {
   tab = open_tab("/")
   tab.resize(390, 800)

@@ -1,5 +1,5 @@
 import test_tabs { css }
-import ../fixtures { open_tour, small_tour }
+import ../fixtures { open_tour, passage_on, small_tour, tour_of }
 import ../rules/examples { place }
 import ../rules/long_pieces { long_tour }
 import ../rules/pins { dense_tour, pinned_as_planned }
@@ -59,6 +59,24 @@ test "a pin that clashes with another is uncovered, and isn't given to someone e
   for id in [2, 5] { tour.pin(id, 0) }
   expect open_tour(tour).texts(css(".reasons li"))
     == ["Ana, who is pinned to it, has too few hands free while playing Gong."]
+}
+
+test "a reason says when the walk is to a later passage, or the instrument is out of reach" {
+  (passages, lost, reason) = each(
+    (
+      [passage_on("Snare drum", 1, 2), passage_on("Gong", 4, 8)],
+      "Snare drum, bars 1–2",
+      "Ana has 2.0 s before Gong, but needs 5.0 s to walk.",
+    ),
+    (
+      [passage_on("Snare drum", 1, 4, hands: 1), passage_on("Gong", 2, 3, hands: 1)],
+      "Gong, bars 2–3",
+      "Ana can’t reach it while playing Snare drum.",
+    ),
+  )
+
+  tab = open_tour(tour_of(["Ana"], 1400, [("Snare drum", 200, 300), ("Gong", 800, 300)], passages))
+  expect tab.texts(css(".moment button")) == [lost] and tab.texts(css(".reasons li")) == [reason]
 }
 
 test "a reason says which of two like instruments is in the way" {

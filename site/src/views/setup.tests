@@ -1,4 +1,4 @@
-import test_tabs { BrowserTab, css }
+import test_tabs { BrowserTab, css, open_tab }
 import ../fixtures { open_tour, small_tour }
 
 with test_tabs
@@ -87,4 +87,59 @@ test "a renamed player keeps their pins, and has their own name on their part" {
   expect tab.texts(css(".workbench .part h2")) == ["Ana Study · Hall", "Bo Study · Hall"]
   tab.click("Passages")
   expect tab.is_visible("Bo (pinned)")
+}
+
+test "a measurement that's out of range is refused, and leaves nothing to undo" {
+  set_time_limit(120s)
+  (topic, field, typed, message) = each(
+    (
+      "Piece and players",
+      "Walking pace (m/s)",
+      "5.01",
+      "Walking pace (m/s) has to be from 0.1 to 5.",
+    ),
+    ("Halls", "Depth (m)", "2.99", "Depth (m) has to be from 3.0 to 40."),
+  )
+
+  tab = open_tab("/")
+  tab.click(topic)
+  set(tab, field, typed)
+  expect tab.is_visible(message) and tab.is_disabled("Undo")
+}
+
+test "a name of only spaces goes back to what it was, and leaves nothing to undo" {
+  set_time_limit(120s)
+  tab = open_tab("/")
+  tab.click("Piece and players")
+  set(tab, "Name of player 1", "   ")
+  expect tab.value("Name of player 1") == "Ana" and tab.is_disabled("Undo")
+}
+
+test "players are added with numbers for names, until there are eight" {
+  set_time_limit(120s)
+  tab = open_tab("/")
+  tab.click("Piece and players")
+  for _ in 0..5 { tab.click("Add a player") }
+  expect tab.texts(css(".doings strong"))
+    == ["Ana", "Ben", "Chi", "Player 4", "Player 5", "Player 6", "Player 7", "Player 8"]
+  expect tab.is_visible("Every passage is covered") and tab.is_disabled("Add a player")
+}
+
+fn triangle_and_glockenspiel(tab: BrowserTab) -> List<Text?> {
+  ["Triangle", "Glockenspiel"].map(name => {
+    tab.attribute(css(".instrument[aria-label={name}]"), "transform")
+  })
+}
+
+test "a narrower hall can stack two instruments, which Undo parts and a wider hall doesn't" {
+  set_time_limit(120s)
+  tab = open_tab("/")
+  tab.click("Halls")
+  for meters in ["10", "20"] {
+    set(tab, "Width (m)", meters)
+    expect triangle_and_glockenspiel(tab) == ["translate(900 380)", "translate(900 380)"]
+  }
+
+  for _ in 0..2 { tab.click("Undo") }
+  expect triangle_and_glockenspiel(tab) == ["translate(1080 380)", "translate(930 380)"]
 }

@@ -87,6 +87,16 @@ test "a new tempo keeps the meter in force, unless one has been typed since the 
   expect marks(tab).has("Bar 24: 100 bpm in 4")
 }
 
+test "a gradual mark is listed as a steady one, until there's a later mark to move to" {
+  set_time_limit(120s)
+  tab = open_tab("/")
+  for button in ["Tempo", "Move gradually to the next mark’s tempo"] { tab.click(button) }
+  set_tempo(tab, 44, 150)
+  expect marks(tab).last() == "Bar 44: 150 bpm in 4"
+  set_tempo(tab, 48, 100)
+  expect marks(tab)[5..] == ["Bar 44: 150 bpm in 4, rit. to the next mark", "Bar 48: 100 bpm in 4"]
+}
+
 fn meters_in(tour: Tour) -> List<Int> { List.filled_by(12, i => Int(tour.tempo.beats_in(i + 1))) }
 
 // What happens after the bar is typed, and before the mark is set.

@@ -51,6 +51,19 @@ test "no duplicate makes up for too few hands" {
   expect tab.is_visible("No single duplicate was found to help.")
 }
 
+test "an instrument that's in use on a full platform has no room for a duplicate to be tried" {
+  passages = [passage_on("Snare drum", 1, 4, pin: 0), passage_on("Snare drum", 2, 3)]
+  var tour = tour_of(["Ana", "Ben"], 300, [("Snare drum", 150, 150)], passages)
+  tour.hall().depth = 300
+  tab = open_tour(tour)
+  expect tab.texts(css(".moment button")) == ["Snare drum, bars 2–3"]
+  expect tab.texts(css(".reasons .player-1"))
+    == ["Ben can’t use it while someone else is playing it."]
+  ask(tab)
+  expect tab.texts(css(".trials > *"))
+    == ["No single duplicate was found to help.", "No room to try: Snare drum."]
+}
+
 test "advice is withdrawn when the platform changes, even partway through the trials" {
   tab = open_tour(small_tour())
   tab.click(question)
