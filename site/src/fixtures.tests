@@ -13,7 +13,7 @@ import ./rules/floor { Length, Spot }
 import ./rules/hall { Extent, Hall, Placement }
 import ./rules/problem { Limits }
 import ./rules/score { Hands, Passage, Sticks }
-import ./rules/search { solve }
+import ./rules/sharing { solve }
 import ./rules/tempo { Bar, Mark, TempoMap }
 import ./rules/tour { Tour }
 

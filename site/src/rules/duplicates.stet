@@ -7,7 +7,7 @@ import ./obstacles { walks_in_the_way }
 import ./options { options }
 import ./plan { Plan }
 import ./problem { Cue, Problem }
-import ./search { solve }
+import ./sharing { solve }
 
 // Passages this near to an uncovered one may be part of its trouble.
 const nearby = 8 * second

@@ -5,7 +5,7 @@ import ./options { options }
 import ./pins { dense_tour }
 import ./plan { Plan }
 import ./problem { Entry, Problem, Reach }
-import ./search { solve }
+import ./sharing { solve }
 import ./tour { Tour }
 import ./touring { Shift, kept, shifted, upset }
 

@@ -1,6 +1,7 @@
 // Pieces of the size that an orchestra really tours: three players, twenty instruments, and nearly
 // one passage for every two bars.
 import random
+import ./attempt { Certainty }
 import ./catalog
 import ./floor { Spot }
 import ./hall { Hall, Placement }
@@ -8,7 +9,7 @@ import ./model { expect_best_where_certain, loss_of }
 import ./plan { Plan }
 import ./problem { Limits }
 import ./score { Passage }
-import ./search { Certainty, solve }
+import ./sharing { solve }
 import ./tempo { Bar, Mark, TempoMap }
 import ./tour { Tour }
 

@@ -10,7 +10,7 @@ import ./plan { Plan }
 import ./problem { Cue, Entry, Problem }
 import ./readiness { has_time_to_change }
 import ./score { Passage }
-import ./search { Solution, solve }
+import ./sharing { Solution, solve }
 import ./tempo { TempoMap }
 import ./tour { Tour }
 

@@ -1,7 +1,7 @@
 // Pins that can all be kept, on pieces that are too busy for the search to finish.
 import ./long_pieces { long_tour }
 import ./score { Passage }
-import ./search { solve }
+import ./sharing { solve }
 import ./tempo { Bar }
 import ./tour { Tour }
 

@@ -68,6 +68,9 @@ pub data Problem {
   learned: Learned? = none,
 } where every i in 1..cues.size { cues[i - 1].start <= cues[i].start }
 
+// A record that has lost all its passages has none.
+pub fn Problem.has_lessons(self) -> Bool { @learned is some(lessons) and not lessons.is_empty() }
+
 pub fn Problem.lesson(self, cue: Size) -> Lesson? { (try @learned).get(@cues[cue].passage.id) }
 pub fn Problem.learner(self, cue: Size) -> Size? { @lesson(cue)?.player }
 

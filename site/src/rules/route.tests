@@ -2,7 +2,7 @@ import ./clock { second }
 import ./examples { crowded, cue_on, problem_of }
 import ./options { options }
 import ./problem { Problem }
-import ./search { solve }
+import ./sharing { solve }
 import ./tempo { Bar }
 
 test "a player changes sticks, walks, and then waits" {

@@ -1,4 +1,4 @@
-import ./search { solve }
+import ./sharing { solve }
 
 fn uncovered_in(hall: Size, players: Size = 3) -> List<Text> {
   var tour = sample_tour()

@@ -1,4 +1,5 @@
-// Looks for the sharing that loses least, by the order of preferences in stakes.stet.
+// One search for the sharing that loses least, by the order of preferences in stakes.stet. Its
+// answer is only a proposal, and sharing.stet decides which searches to run.
 //
 // It goes through the cues in order, and keeps the most promising ways to have shared them so far.
 // Two ways that block the same later options, leave the players as ready to change sticks and have
@@ -7,30 +8,17 @@
 // won.
 import ./conflicts { Blocked, Conflicts, Scene, is_blocked }
 import ./effort
-import ./options { options, standing_spots }
-import ./plan { Plan, Standing, standing }
-import ./problem { Entry, Lesson, Problem }
+import ./problem { Entry, Problem }
 import ./readiness { Readiness }
 import ./stakes { Counted, Fate, Loss, Stake, fate_of, separates_halves, stakes }
 
-// A scene is searched again, keeping more ways, until its answer is certain or would take more
-// steps than the budget.
+// A scene is swept again, keeping `widening` times as many ways, until its answer is certain or
+// would take more steps than the budget.
 const first_width = 12
-const usual_budget = 120_000
-
-// The pins alone get this many times the budget, if one of them is in doubt. So do learned parts.
-// A doubt that's only about the time gets no more than usual.
-const pin_effort = 16
+const widening = 4
 
 // Cues that are lost within this many of each other probably have the same cause.
 const close_together = 3
-
-// Unless the search was cut short, no other choice among the options loses fewer passages without
-// doing worse by a pinned or a learned half. If it's complete, none that ties leaves less time
-// unplayed either.
-pub type Certainty = cut_short | time_in_doubt | complete
-
-pub data Solution { plan: Plan, certainty: Certainty }
 
 // One way to share a scene's cues so far. `least_loss` adds to its `loss` the later cues that it
 // has made impossible, for everyone or for their learners. It leaves out their time, since ranking
@@ -67,17 +55,15 @@ type Latest = List<(Size, Size)?>
 // No way to share the scene loses less than `floor`.
 data Outcome { choices: List<Size?>, latest: Latest, loss: Loss, effort: Int, floor: Loss }
 
-data Proposal { entries: List<Entry?>, loss: Loss, floor: Loss }
+pub data Proposal { entries: List<Entry?>, loss: Loss, floor: Loss }
 
-// `floor` may only hold for the sharings that keep some promises to halves. One that doesn't could
-// still tie, so the time is measured against a floor that holds for all.
-fn Proposal.certainty(self, floor_for_all: Loss) -> Certainty {
-  if @floor.passages < @loss.passages { return :cut_short }
-  if @loss == floor_for_all or @loss.time == 0 { :complete } else { :time_in_doubt }
+// Returns the chosen entries, and one of the others for each cue that has none.
+pub fn filled_from(others: [Entry?], chosen: [Entry?]) -> List<Entry?> {
+  List.filled_by(chosen.size, cue => if chosen[cue] is none { others[cue] } else { chosen[cue] })
 }
 
 // `guide` is empty, or has the choices of a known sharing, and then the answer is never worse.
-data Search {
+pub data Search {
   problem: Problem,
   options: List<List<Entry>>,
   conflicts: Conflicts,
@@ -85,202 +71,7 @@ data Search {
   guide: List<Size?>,
 }
 
-pub fn solve(problem: Problem, budget: Int = usual_budget) -> Solution {
-  claim result.plan.problem == problem
-
-  // However soon the search stops, a cue is uncovered only if each way to play it is blocked, and a
-  // learner loses one only if each of their ways is. A pinned cue is only blocked by other pins,
-  // and a learned one by pins and other learned cues.
-  claim every cue in 0..problem.cues.size {
-    every entry: Entry {
-      player = result.plan.entries[cue]?.player
-      if (player is none or (entry.player == problem.learner(cue) and entry.player != player))
-          and entry.cue == problem.cues[cue]
-          and problem.allows(entry)
-          and standing_spots(problem).has(entry.spot) {
-        result.plan.blocks(cue, entry)
-      }
-    }
-  }
-
-  all = options(problem)
-  if problem.learned is some(lessons) and not lessons.is_empty() {
-    share_as_learned(problem, all, budget)
-  } else {
-    share_afresh(problem, all, budget)
-  }
-}
-
-fn share_afresh(problem: Problem, all: [List<Entry>], budget: Int) -> Solution {
-  claim result.plan.is_filled_from(problem, all)
-
-  found = share(problem, all, budget)
-  if not found.doubts_a_pin() { return found }
-
-  // The other cues may have crowded out the only way that keeps a pin.
-  pinned = all.map(choices => choices.filter(is_pinned))
-  pins = Search(problem, pinned).run(budget, times: pin_effort).entries
-  if not Plan(problem, all, pins).keeps_more_pins_than(found.plan) { return found }
-  Solution {
-    plan: Plan(problem, all, share_around(pins, problem, all, budget)),
-    certainty: :cut_short,
-  }
-}
-
-fn Solution.doubts_a_pin(self) -> Bool { @certainty == :cut_short and @plan.pins_lost() > 0 }
-
-fn is_pinned(entry: Entry) -> Bool { entry.cue.passage.pin is not none }
-
-// Shares the other cues, and leaves the pinned ones just as they are in `pins`.
-fn share_around(pins: [Entry?], problem: Problem, all: [List<Entry>], budget: Int) -> List<Entry?> {
-  narrowed = List.filled_by(all.size, cue => {
-    all[cue].filter(entry => not is_pinned(entry) or pins[cue] == entry)
-  })
-
-  filled_from(Search(problem, narrowed).run(budget).entries, pins)
-}
-
-// Starting from the plan that was kept means that keeping it can't lose any of it.
-fn share_as_learned(problem: Problem, all: [List<Entry>], budget: Int) -> Solution {
-  claim result.plan.is_filled_from(problem, all)
-
-  kept = Plan(problem, all, as_kept(problem, all))
-  found = improve(kept, all, budget)
-  trades_for_a_pin = kept.is_as_learned() and not found.plan.is_as_learned()
-  if not trades_for_a_pin and not found.doubts_a_pin() { return found }
-
-  // Learned parts cost no pin that's kept without them. But nor are they upset for a pin that only
-  // this search was lucky enough to save, or keeping them would move passages.
-  afresh = share_afresh(Problem { ..problem, learned: none }, all, budget)
-  if found.certainty != :cut_short and afresh.certainty != :cut_short { return found }
-  if trades_for_a_pin and not afresh.plan.keeps_more_pins_than(kept) {
-    return Solution { plan: kept, certainty: :cut_short }
-  }
-
-  if not afresh.plan.keeps_more_pins_than(found.plan) { return found }
-  improve(Plan(problem, all, afresh.plan.entries), all, budget)
-}
-
-// Returns how each cue was played when the parts were kept, if that's still one of its options.
-// Taking an instrument off renumbers the later ones, so the placement only settles a tie.
-fn as_kept(problem: Problem, all: [List<Entry>]) -> List<Entry?> {
-  List.filled_by(all.size, cue => {
-    Lesson { player, placement, spot, grip, .. } = try problem.lesson(cue)
-    all[cue]
-      .filter(entry => (entry.player, entry.spot, entry.grip) == (player, spot, grip))
-      .min_by(entry => entry.placement != placement)
-  })
-}
-
-// The pins and the learners' own cues are shared by themselves first, so that nothing else can
-// crowd out the best way for them.
-fn improve(plan: Plan, all: [List<Entry>], budget: Int) -> Solution {
-  claim result.plan.is_filled_from(plan.problem, all)
-
-  problem = plan.problem
-  own = List.filled_by(all.size, cue => {
-    all[cue].filter(entry => is_pinned(entry) or entry.player == problem.learner(cue))
-  })
-
-  first = Search(problem, own, guide: plan.entries).run(budget, times: pin_effort).entries
-  found = share(problem, all, budget, guide: first)
-  loses_nothing = found.plan.uncovered().is_empty() and found.plan.is_as_learned()
-  Solution { ..found, certainty: if loses_nothing { :complete } else { found.certainty } }
-}
-
-// Once one half is lost, the search gains only time by playing another. But that's still played if
-// it can be, and if it's pinned or learned, it comes before the cues that aren't. So such halves
-// are put in afterwards, and everything is shared again round them.
-fn share(problem: Problem, all: [List<Entry>], budget: Int, guide: [Entry?] = []) -> Solution {
-  claim result.plan.is_filled_from(problem, all)
-
-  halves = problem.passages().filter(cues => cues.size > 1).flat_map(cues => cues)
-  var promised = List.filled(all.size, Fate.uncovered)
-  var found = Search(problem, all, guide: guide).run(budget)
-  floor_for_all = copy found.floor
-  loop {
-    var plan = Plan(problem, all, found.entries)
-    plan = with_more_of(halves, :pinned, plan, all, budget)
-    plan = with_more_of(halves, :learned, plan, all, budget)
-
-    var is_settled = true
-    for cue in halves.filter(half => standing(problem, half) != :other) {
-      learner = problem.learner(cue)
-      fate = fate_of(plan.entries[cue]?.player, learner)
-      if fate.is_better_than(promised[cue])
-          and fate.is_better_than(fate_of(found.entries[cue]?.player, learner)) {
-        (promised[cue], is_settled) = (fate, false)
-      }
-    }
-
-    if is_settled {
-      return Solution {
-        plan: with_more_of(halves, :other, plan, all, budget),
-        certainty: found.certainty(floor_for_all),
-      }
-    }
-
-    found = Search(problem, all, guide: plan.entries, promised: promised).run(budget)
-  }
-}
-
-// Makes room for as much as it can of the uncovered halves of this standing. No cue of that or an
-// earlier one is uncovered for them, or taken from its learner.
-fn with_more_of(
-  halves: [Size],
-  turn: Standing,
-  take plan: Plan,
-  all: [List<Entry>],
-  budget: Int,
-) -> Plan {
-  proved require plan.is_filled_from(plan.problem, all)
-  claim result.is_filled_from(plan.problem, all)
-
-  problem = plan.problem
-  wanted = halves.filter(cue => plan.entries[cue] is none and standing(problem, cue) == turn)
-  if wanted.is_empty() { return plan }
-
-  var narrowed = List.filled(all.size, List<Entry>()), weights = List.filled(all.size, Stake {})
-  for cue in wanted {
-    (narrowed[cue], weights[cue].time) = (all[cue], problem.cues[cue].length())
-  }
-
-  for cue, held in plan.entries {
-    player = held?.player else continue
-    if Int(standing(problem, cue)) > Int(turn) { continue }
-    learner = problem.learner(cue)
-    narrowed[cue] = all[cue].filter(entry => player != learner or entry.player == player)
-    weights[cue] = Stake { uncovered: 1, learner }
-  }
-
-  search = Search { ..Search(problem, narrowed, guide: plan.entries), stakes: weights }
-  found = search.run(budget).entries
-  if wanted.all(cue => found[cue] is none) { return plan }
-  Plan(problem, all, filled_from(plan.entries, found))
-}
-
-// Returns the chosen entries, and one of the others for each cue that has none.
-fn filled_from(others: [Entry?], chosen: [Entry?]) -> List<Entry?> {
-  List.filled_by(chosen.size, cue => if chosen[cue] is none { others[cue] } else { chosen[cue] })
-}
-
-fn Search.run(self, budget: Int, times: Int = 1) -> Proposal {
-  var latest: Latest = List.filled(@problem.players, none)
-  var entries = List<Entry?>(), loss = Loss {}, floor = Loss {}
-  for scene in @conflicts.scenes(@stakes) {
-    outcome = @share_scene(scene, latest, budget, times)
-    for i, choice in outcome.choices {
-      entries.push(choice.map(option => @options[scene.from + i][option]))
-    }
-
-    (loss, floor) = (loss.plus(outcome.loss), floor.plus(outcome.floor))
-    latest = outcome.latest
-  }
-
-  Proposal { entries, loss, floor }
-}
-
-fn Search.new(
+pub fn Search.new(
   problem: Problem,
   all: [List<Entry>],
   guide: [Entry?] = [],
@@ -296,9 +87,26 @@ fn Search.new(
   }
 }
 
+pub fn Search.run(self, budget: Int, times: Int = 1) -> Proposal {
+  var latest: Latest = List.filled(@problem.players, none)
+  var entries = List<Entry?>(), loss = Loss {}, floor = Loss {}
+  for scene in @conflicts.scenes(@stakes) {
+    outcome = @share_scene(scene, latest, budget, times)
+    for i, choice in outcome.choices {
+      entries.push(choice.map(option => @options[scene.from + i][option]))
+    }
+
+    (loss, floor) = (loss.plus(outcome.loss), floor.plus(outcome.floor))
+    latest = outcome.latest
+  }
+
+  Proposal { entries, loss, floor }
+}
+
 fn Search.share_scene(self, scene: Scene, latest: Latest, budget: Int, times: Int) -> Outcome {
   steps_for_each_way = @options[scene.from..scene.to].sum(choices => choices.size + 1)
-  var best = @sweep(scene, latest, first_width), width = first_width * 4
+  var best = @sweep(scene, latest, first_width), width = first_width * widening
+  var has_swept_again = false
   while best.floor < best.loss {
     allowed = if best.floor.passages < best.loss.passages { budget * times } else { budget }
     if width * steps_for_each_way > allowed { break }
@@ -306,13 +114,13 @@ fn Search.share_scene(self, scene: Scene, latest: Latest, budget: Int, times: In
     best.floor = max(best.floor, @floor_of(@split_between_losses(scene, best.choices), width))
 
     // The first sweep is so narrow that a second often finds a calmer way, even if none loses less.
-    if best.floor == best.loss and width > first_width * 4 { break }
+    if best.floor == best.loss and has_swept_again { break }
 
     wider = @sweep(scene, latest, width)
     floor = max(best.floor, wider.floor)
     if (wider.loss, wider.effort) <= (best.loss, best.effort) { best = wider }
     best.floor = floor
-    width *= 4
+    (width, has_swept_again) = (width * widening, true)
   }
 
   best

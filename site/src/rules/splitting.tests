@@ -1,13 +1,14 @@
 // What a split does to the piece, and to how it's shared out.
 import random
 import ../fixtures { learned_tour, passage_on, tour_of }
+import ./attempt { Certainty }
 import ./examples { with_random_learners }
 import ./floor { Length }
 import ./long_pieces { long_tour }
 import ./model { Origins, expect_best_where_certain, loss_of }
 import ./pins { dense_tour }
 import ./score { Passage }
-import ./search { Certainty, solve }
+import ./sharing { solve }
 import ./tempo { Bar, Beat, Mark }
 import ./tour { Tour }
 import ./touring { kept, with_random_pins }

@@ -1,7 +1,8 @@
 // One hall's figures, for the table of the whole tour.
+import ./attempt { Certainty }
 import ./changes { changes_in }
 import ./problem { Problem }
-import ./search { Certainty, solve }
+import ./sharing { solve }
 
 // `afresh` is how many passages would be covered without the learned parts, if there are any.
 pub data Summary { covered: Int, certainty: Certainty, changes: Size, afresh: Int? }

@@ -1,6 +1,6 @@
 import json
 import ./floor { Spot }
-import ./search { solve }
+import ./sharing { solve }
 import ./tempo { Beat, Mark }
 
 fn gong(id: Int, pin: Size? = none) -> Passage {

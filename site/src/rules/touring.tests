@@ -6,7 +6,7 @@ import ./long_pieces { long_tour }
 import ./model { expect_best_where_certain, loss_of }
 import ./pins { dense_tour }
 import ./plan { Plan }
-import ./search { solve }
+import ./sharing { solve }
 import ./tour { Tour }
 
 pub fn kept(take tour: Tour) -> Tour {

@@ -6,7 +6,7 @@ import ../rules/changes { Change, changes_in }
 import ../rules/route
 import ../rules/sample { sample_tour }
 import ../rules/score { Passage }
-import ../rules/search { solve }
+import ../rules/sharing { solve }
 import ../rules/tour { Tour }
 import ../rules/words
 

@@ -2,8 +2,8 @@
 import fields
 import worker
 import extra/data_table { Column, column }
+import ../rules/attempt { Certainty }
 import ../rules/problem { Problem }
-import ../rules/search { Certainty }
 import ../rules/summary { Summary, summarize }
 import ../state/session
 

@@ -6,7 +6,7 @@ import ../rules/clock { Clock }
 import ../rules/examples { crowded, detours, place }
 import ../rules/long_pieces { long_tour }
 import ../rules/problem { Entry, Grip, Problem }
-import ../rules/search { solve }
+import ../rules/sharing { solve }
 import ../rules/splitting { split_at_random }
 import ../rules/tempo { TempoMap }
 import ../rules/tour { Tour }

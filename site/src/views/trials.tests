@@ -7,7 +7,7 @@ import ../rules/floor { Spot }
 import ../rules/hall { Placement }
 import ../rules/long_pieces { long_tour }
 import ../rules/score { Passage }
-import ../rules/search { solve }
+import ../rules/sharing { solve }
 import ../rules/tempo { TempoMap }
 import ../rules/tour { Tour }
 
