@@ -21,7 +21,7 @@ pub fn Attempt.certainty(self) -> Certainty {
     return :complete
   }
 
-  if floor.passages < loss.passages { return :cut_short }
+  if floor.weight < loss.weight { return :cut_short }
   if loss == floor_for_all or loss.time == 0 { :complete } else { :time_in_doubt }
 }
 

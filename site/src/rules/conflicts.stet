@@ -1,7 +1,7 @@
 // Which options of later cues each choice rules out, as sets of bits for the search.
 import ./floor { Spot, walk_time }
 import ./problem { Entry, Limits, Problem, clash }
-import ./stakes { Counted, Stake, separates_halves }
+import ./stakes { Counted, Stake, Weight, separates_halves }
 
 const word_size = 30
 
@@ -120,17 +120,17 @@ pub fn Conflicts.doomed(
   next: Size,
   stakes: [Stake],
   take counted: Counted,
-) -> Int {
+) -> Weight {
   base = @first_word[next]
   var total = 0
   for cue in next..stakes.size {
     (from, to) = (@first_word[cue], @first_word[cue + 1])
     if to - base > blocked.size { break }
     if every word in from..to { blocked[word - base] == @every_option[word] } {
-      total += stakes[cue].count(:uncovered, edit counted)
+      total += stakes[cue].weigh(:uncovered, edit counted)
     } else if stakes[cue].learner is not none
         and every word in from..to { (@learners_options[word] & ~blocked[word - base]) == 0 } {
-      total += stakes[cue].count(:moved, edit counted)
+      total += stakes[cue].weigh(:moved, edit counted)
     }
   }
 

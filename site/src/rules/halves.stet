@@ -5,7 +5,7 @@ import ./attempt { Attempt, Bounds }
 import ./plan { Plan, Standing, standing }
 import ./problem { Entry, Problem }
 import ./search { Search, filled_from }
-import ./stakes { Fate, Stake, fate_of }
+import ./stakes { Fate, fate_of, stakes_for, stakes_for_room }
 
 // With no halves to make room for, this is a single search. Otherwise each pinned or learned half
 // that gains by the room is promised as much in the next, until none does.
@@ -32,7 +32,8 @@ pub fn share_protecting_halves(
       }
     }
 
-    found = Search(problem, all, guide: plan.entries, promised: promised).run(budget)
+    stakes = stakes_for(problem, all, promised: promised)
+    found = Search(problem, all, guide: plan.entries, stakes: stakes).run(budget)
   }
 }
 
@@ -73,21 +74,18 @@ fn with_room_for(
   wanted = halves.filter(cue => plan.entries[cue] is none and standing(problem, cue) == turn)
   if wanted.is_empty() { return plan }
 
-  var narrowed = List.filled(all.size, List<Entry>()), weights = List.filled(all.size, Stake {})
-  for cue in wanted {
-    (narrowed[cue], weights[cue].time) = (all[cue], problem.cues[cue].length())
-  }
-
-  for cue, held in plan.entries {
-    player = held?.player else continue
+  var narrowed = List.filled(all.size, List<Entry>()), held = List<Size>()
+  for cue in wanted { narrowed[cue] = all[cue] }
+  for cue, current in plan.entries {
+    player = current?.player else continue
     if Int(standing(problem, cue)) > Int(turn) { continue }
     learner = problem.learner(cue)
     narrowed[cue] = all[cue].filter(entry => player != learner or entry.player == player)
-    weights[cue] = Stake { uncovered: 1, learner }
+    held.push(cue)
   }
 
-  search = Search { ..Search(problem, narrowed, guide: plan.entries), stakes: weights }
-  found = search.run(budget).entries
+  stakes = stakes_for_room(problem, wanted, held)
+  found = Search(problem, narrowed, guide: plan.entries, stakes: stakes).run(budget).entries
   if wanted.all(cue => found[cue] is none) { return plan }
   Plan(problem, all, filled_from(plan.entries, found))
 }

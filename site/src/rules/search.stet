@@ -10,7 +10,7 @@ import ./conflicts { Blocked, Conflicts, Scene, is_blocked }
 import ./effort
 import ./problem { Entry, Problem }
 import ./readiness { Readiness }
-import ./stakes { Counted, Fate, Loss, Stake, fate_of, separates_halves, stakes }
+import ./stakes { Counted, Fate, Loss, Stake, fate_of, separates_halves, stakes_for }
 
 // A scene is swept again, keeping `widening` times as many ways, until its answer is certain or
 // would take more steps than the budget.
@@ -63,7 +63,7 @@ pub fn filled_from(others: [Entry?], chosen: [Entry?]) -> List<Entry?> {
 }
 
 // `guide` is empty, or has the choices of a known sharing, and then the answer is never worse.
-pub data Search {
+pub type Search {
   problem: Problem,
   options: List<List<Entry>>,
   conflicts: Conflicts,
@@ -71,18 +71,19 @@ pub data Search {
   guide: List<Size?>,
 }
 
+// It has the usual stakes, unless it's given others.
 pub fn Search.new(
   problem: Problem,
   all: [List<Entry>],
   guide: [Entry?] = [],
-  promised: [Fate] = [],
+  take stakes: List<Stake>? = none,
 ) -> Search {
   choices: List<Size?> = List.filled_by(guide.size, cue => all[cue].find(try guide[cue]))
   Search {
     problem,
     conflicts: Conflicts(problem, all),
     options: all,
-    stakes: stakes(problem, all, promised),
+    stakes: stakes else stakes_for(problem, all),
     guide: choices,
   }
 }
@@ -108,7 +109,7 @@ fn Search.share_scene(self, scene: Scene, latest: Latest, budget: Int, times: In
   var best = @sweep(scene, latest, first_width), width = first_width * widening
   var has_swept_again = false
   while best.floor < best.loss {
-    allowed = if best.floor.passages < best.loss.passages { budget * times } else { budget }
+    allowed = if best.floor.weight < best.loss.weight { budget * times } else { budget }
     if width * steps_for_each_way > allowed { break }
 
     best.floor = max(best.floor, @floor_of(@split_between_losses(scene, best.choices), width))
@@ -221,7 +222,7 @@ fn Search.branch(self, ways: [Way], latest: [Latest], cue: Size, scene: Scene) -
   var next = found.values()
   for edit way in next {
     doomed = @conflicts.doomed(way.blocked, cue + 1, @stakes[..scene.to], way.counted)
-    way.least_loss = way.loss.plus(Loss { passages: doomed })
+    way.least_loss = way.loss.plus(Loss { weight: doomed })
   }
 
   next.sort_by(way => (way.least_loss, way.effort))
@@ -245,8 +246,8 @@ fn Search.follows_guide(self, way: Way, cue: Size, choice: Size?) -> Bool {
 fn Search.extend(self, way: Way, parent: Size, cue: Size, choice: Size?, added_effort: Int) -> Way {
   blocked = @conflicts.after(way.blocked, cue, choice)
   var counted = way.counted
-  passages = @stakes[cue].count(@fate(cue, choice), edit counted)
-  loss = way.loss.plus(Loss { passages, time: if choice is none { @stakes[cue].time } else { 0 } })
+  weight = @stakes[cue].weigh(@fate(cue, choice), edit counted)
+  loss = way.loss.plus(Loss { weight, time: if choice is none { @stakes[cue].time } else { 0 } })
   counted.retain(one => one.0 > cue)
   pressed: List<Pressed> = if way.is_loose { [] } else { @pressed_after(way, cue, choice) }
   Way {

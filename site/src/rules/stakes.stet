@@ -2,13 +2,27 @@
 // one passage counts as one, and as lost if any of it is.
 import ./problem { Entry, Problem }
 
-// `passages` weighs those that are uncovered or moved, as `stakes` says. Losses are compared by
-// that first, so the time that's unplayed only settles a tie.
-pub data Loss { passages: Int = 0, time: Int = 0 }
+// Four preferences in one number, since the search adds and compares them at every step. It isn't
+// a count of anything.
+pub type Weight = Int
+
+// One of each of these outweighs all that come after it: an uncovered pin, an uncovered passage
+// that was learned, one that's moved from its learner, and any uncovered passage.
+data Weights { pin: Weight, dropped: Weight, moved: Weight, uncovered: Weight }
+
+fn Weights.new(problem: Problem) -> Weights {
+  learned = problem.learned?.size else 0
+  moved = problem.cues.size + 1
+  dropped = moved * (learned + 1)
+  Weights { pin: dropped * (learned + 1), dropped, moved, uncovered: 1 }
+}
+
+// Losses are compared by their weight first, so the time that's unplayed only settles a tie.
+pub data Loss { weight: Weight = 0, time: Int = 0 }
 pub Loss is Ordered
 
 pub fn Loss.plus(self, other: Loss) -> Loss {
-  Loss { passages: @passages + other.passages, time: @time + other.time }
+  Loss { weight: @weight + other.weight, time: @time + other.time }
 }
 
 // What becomes of a cue, from worst to best. One that nobody learned can't be moved.
@@ -26,24 +40,11 @@ pub fn fate_of(player: Size?, learner: Size?) -> Fate {
   }
 }
 
-// What's lost if a cue is uncovered, the time that then goes unplayed, and what's lost if it's
-// given to anyone but its learner. None counts what would be lost in any case. A half's share of
-// its passage's loss is in `half`.
-pub data Stake {
-  uncovered: Int = 0,
-  time: Int = 0,
-  moved: Int = 0,
-  learner: Size? = none,
-  half: Half? = none,
-}
+// What one passage loses for its pin, for its learner, and for being uncovered at all. They're kept
+// apart so that each is counted once, however many of its halves are lost.
+pub data Harm { pin: Weight = 0, learning: Weight = 0, cover: Weight = 0 }
 
-// `last` is the last cue that was split from the same passage.
-pub data Half { last: Size, uncovered: Harm, moved: Harm }
-
-// What one passage loses for its pin, for its learner, and for being uncovered at all.
-pub data Harm { pin: Int = 0, learning: Int = 0, cover: Int = 0 }
-
-fn Harm.total(self) -> Int { @pin + @learning + @cover }
+fn Harm.weight(self) -> Weight { @pin + @learning + @cover }
 
 fn Harm.with_worst_of(self, other: Harm) -> Harm {
   Harm {
@@ -62,40 +63,75 @@ fn Harm.beyond(self, other: Harm) -> Harm {
   }
 }
 
+// The harm that's done if a cue is uncovered, and if it's given to anyone but its learner.
+data Risk { uncovered: Harm = Harm {}, moved: Harm = Harm {} }
+
+fn Risk.new(problem: Problem, cue: Size, weights: Weights) -> Risk {
+  uncovered = Harm {
+    pin: if problem.cues[cue].passage.pin is none { 0 } else { weights.pin },
+    learning: if problem.learner(cue) is none { 0 } else { weights.dropped },
+    cover: weights.uncovered,
+  }
+
+  Risk { uncovered, moved: Harm { learning: weights.moved } }
+}
+
+fn Risk.beyond(self, certain: Harm) -> Risk {
+  Risk { uncovered: @uncovered.beyond(certain), moved: @moved.beyond(certain) }
+}
+
+// Leaves just the harm of the fates that are worse than this one.
+fn Risk.below(self, promised: Fate) -> Risk {
+  match promised {
+    :uncovered => Risk {}
+    :moved => Risk { uncovered: @uncovered }
+    :played => self
+  }
+}
+
+// What can be lost by one cue, whether it's a whole passage or a half. The harm `to_passage` is
+// shared with any other halves, of which `last_half` is the last. The harm `to_promise` counts by
+// itself. `time` goes unplayed if the cue is uncovered.
+pub type Stake {
+  to_passage: Risk = Risk {},
+  to_promise: Risk = Risk {},
+  last_half: Size? = none,
+  pub readonly time: Int = 0,
+  pub readonly learner: Size? = none,
+}
+
 // What has been counted so far for each split passage, by its last cue. They're in that order, so
 // that equal sets are equal lists.
 pub type Counted = List<(Size, Harm)>
 
-// Returns what this fate adds to a loss's `passages`, and notes it if it's a half's.
-pub fn Stake.count(self, fate: Fate, edit counted: Counted) -> Int {
-  if fate == :played { return 0 }
-  own = if fate == :moved { @moved } else { @uncovered }
-  half = @half else return own
-  at = counted.partition_point(one => one.0 < half.last)
-  if counted.get(at)?.0 != half.last { counted.insert(at, (half.last, Harm {})) }
+// Returns what this fate adds to a loss's weight, and notes it if it's a half's.
+pub fn Stake.weigh(self, fate: Fate, edit counted: Counted) -> Weight {
+  match fate {
+    :uncovered => @to_promise.uncovered.weight() + @count_once(@to_passage.uncovered, edit counted)
+    :moved => @to_promise.moved.weight() + @count_once(@to_passage.moved, edit counted)
+    :played => 0
+  }
+}
+
+fn Stake.count_once(self, harm: Harm, edit counted: Counted) -> Weight {
+  last = @last_half else return harm.weight()
+  at = counted.partition_point(one => one.0 < last)
+  if counted.get(at)?.0 != last { counted.insert(at, (last, Harm {})) }
   before = counted[at].1
-  counted[at].1 = before.with_worst_of(if fate == :moved { half.moved } else { half.uncovered })
-  own + counted[at].1.total() - before.total()
+  counted[at].1 = before.with_worst_of(harm)
+  counted[at].1.weight() - before.weight()
 }
 
 // Says whether some passage has halves both before this cue and from it on.
 pub fn separates_halves(stakes: [Stake], cue: Size) -> Bool {
-  stakes[..cue].any(stake => stake.half is some(half) and half.last >= cue)
+  stakes[..cue].any(stake => stake.last_half is some(last) and last >= cue)
 }
 
-// One of each of these outweighs all that come after it: an uncovered pin, an uncovered passage
-// that was learned, one that's moved from its learner, and any other uncovered passage. A half
-// that fares worse than it's been `promised` also counts by itself.
-pub fn stakes(problem: Problem, options: [List<Entry>], promised: [Fate]) -> List<Stake> {
-  learned = problem.learned?.size else 0
-  moved = Harm { learning: options.size + 1 }
-  dropped = moved.learning * (learned + 1)
-  uncovered = List.filled_by(options.size, cue => Harm {
-    pin: if problem.cues[cue].passage.pin is none { 0 } else { dropped * (learned + 1) },
-    learning: if problem.learner(cue) is none { 0 } else { dropped },
-    cover: 1,
-  })
-
+// None of these counts what would be lost in any case. A half that fares worse than it's been
+// `promised` also counts by itself.
+pub fn stakes_for(problem: Problem, options: [List<Entry>], promised: [Fate] = []) -> List<Stake> {
+  weights = Weights(problem)
+  risks = List.filled_by(options.size, cue => Risk(problem, cue, weights))
   learners: List<Size?> = List.filled_by(options.size, cue => {
     options[cue].first_where(entry => entry.player == problem.learner(cue))?.player
   })
@@ -104,35 +140,33 @@ pub fn stakes(problem: Problem, options: [List<Entry>], promised: [Fate]) -> Lis
   for cues in problem.passages() {
     var certain = Harm {}
     for cue in cues {
-      if options[cue].is_empty() { certain = certain.with_worst_of(uncovered[cue]) }
-      if learners[cue] != problem.learner(cue) { certain = certain.with_worst_of(moved) }
+      if options[cue].is_empty() { certain = certain.with_worst_of(risks[cue].uncovered) }
+      if learners[cue] != problem.learner(cue) { certain = certain.with_worst_of(risks[cue].moved) }
     }
 
     for cue in cues {
-      half = Half {
-        last: cues[cues.size - 1],
-        uncovered: uncovered[cue].beyond(certain),
-        moved: moved.beyond(certain),
+      all[cue] = Stake {
+        to_passage: risks[cue].beyond(certain),
+        to_promise: risks[cue].below(promised.get(cue) else :uncovered),
+        last_half: if cues.size > 1 { cues.last() } else { none },
+        time: if options[cue].is_empty() { 0 } else { problem.cues[cue].length() },
+        learner: learners[cue],
       }
+    }
+  }
 
-      time = if options[cue].is_empty() { 0 } else { problem.cues[cue].length() }
-      all[cue] = if cues.size == 1 {
-        Stake {
-          uncovered: half.uncovered.total(),
-          time,
-          moved: half.moved.total(),
-          learner: learners[cue],
-        }
-      } else {
-        promise = promised.get(cue) else :uncovered
-        Stake {
-          uncovered: if promise != :uncovered { uncovered[cue].total() } else { 0 },
-          time,
-          moved: if promise == :played { moved.total() } else { 0 },
-          learner: learners[cue],
-          half,
-        }
-      }
+  all
+}
+
+// To make room for the `wanted` cues, only their time is at stake. So losing any that's `held`
+// outweighs them all.
+pub fn stakes_for_room(problem: Problem, wanted: [Size], held: [Size]) -> List<Stake> {
+  var all = List.filled(problem.cues.size, Stake {})
+  for cue in wanted { all[cue].time = problem.cues[cue].length() }
+  for cue in held {
+    all[cue] = Stake {
+      to_passage: Risk { uncovered: Harm { cover: 1 } },
+      learner: problem.learner(cue),
     }
   }
 
