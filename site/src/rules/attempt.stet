@@ -27,4 +27,4 @@ pub fn Attempt.certainty(self) -> Certainty {
 
 pub fn Attempt.is_cut_short(self) -> Bool { @certainty() == :cut_short }
 
-pub fn Attempt.doubts_a_pin(self) -> Bool { @is_cut_short() and @plan.pins_lost() > 0 }
+pub fn Attempt.doubts_a_pin(self) -> Bool { @is_cut_short() and not @plan.lost_pins().is_empty() }

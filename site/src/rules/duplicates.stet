@@ -59,7 +59,7 @@ const no_gain = Gain { pins: 0, passages: 0 }
 
 fn Gain.between(before: Plan, after: Plan) -> Gain {
   Gain {
-    pins: before.pins_lost() - after.pins_lost(),
+    pins: before.lost_pins().size - after.lost_pins().size,
     passages: before.uncovered().size - after.uncovered().size,
   }
 }
@@ -75,7 +75,7 @@ fn Benefit.beats(self, other: Benefit) -> Bool {
 // the platform makes new spots to stand on, so a duplicate also has to do better than an empty
 // stand would. And it has to be played, since it may just have steered a search that's cut short to
 // a luckier plan.
-pub fn gain(plan: Plan, duplicate: Placement, to_beat: Benefit? = none) -> Benefit? {
+pub fn benefit_of(plan: Plan, duplicate: Placement, to_beat: Benefit? = none) -> Benefit? {
   spec added = solve(with_added(plan.problem, duplicate)).plan
   spec stand = solve(with_added(plan.problem, Placement { ..duplicate, instrument: "" })).plan
   spec pins = uncovered_pins(plan) - uncovered_pins(added)

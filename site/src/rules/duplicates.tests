@@ -7,8 +7,8 @@ import ./problem { Milliseconds, clash }
 test "a duplicate gets no credit just for being something to stand beside" {
   plan = solve(problem_of(1, [cue_on("Block", 0, 2), cue_on("Gong", 6, 8)])).plan
   expect solve(with_added(plan.problem, place("Drum", 550))).plan.uncovered().is_empty()
-  expect gain(plan, place("Drum", 550)) is none
-  expect gain(plan, place("Gong", 100))?.gain == Gain { pins: 0, passages: 1 }
+  expect benefit_of(plan, place("Drum", 550)) is none
+  expect benefit_of(plan, place("Gong", 100))?.gain == Gain { pins: 0, passages: 1 }
 }
 
 // Sets the instrument out as the stage manager would. Returns how many more pins are kept and how
@@ -33,7 +33,7 @@ pub fn helps_by(plan: Plan, instrument: Str, spot: Spot) -> (Int, Int)? {
 }
 
 fn expect_right_advice(plan: Plan, instrument: Str, spot: Spot) {
-  expect gain(plan, Placement { instrument, spot })
+  expect benefit_of(plan, Placement { instrument, spot })
       .map(found => (found.gain.pins, found.gain.passages))
     == helps_by(plan, instrument, spot)
 }
@@ -64,7 +64,7 @@ test "on a long piece with pins, whose search is cut short, each offer does what
   var offers = 0
   for candidate in candidates(solution.plan)[..10] {
     (instrument, spot) = (candidate.instrument, candidate.spots[0])
-    gained = gain(solution.plan, Placement { instrument, spot })?.gain else continue
+    gained = benefit_of(solution.plan, Placement { instrument, spot })?.gain else continue
     expect (gained.pins, gained.passages) == helps_by(solution.plan, instrument, spot)
     offers += 1
   }

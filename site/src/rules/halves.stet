@@ -2,8 +2,8 @@
 // that's still played if it can be, and if it's pinned or learned, it comes before the cues that
 // aren't. So room is made for such halves afterwards, and everything is shared again round them.
 import ./attempt { Attempt, Bounds }
-import ./plan { Plan, Standing, standing }
-import ./problem { Entry, Problem }
+import ./plan { Plan }
+import ./problem { Entry, Problem, Standing }
 import ./search { Search, filled_from }
 import ./stakes { Fate, fate_of, stakes_for, stakes_for_room }
 
@@ -17,7 +17,7 @@ pub fn share_protecting_halves(
 ) -> Attempt {
   claim result.plan.is_filled_from(problem, all)
 
-  halves = problem.passages().filter(cues => cues.size > 1).flat_map(cues => cues)
+  halves = problem.cues_by_passage().filter(cues => cues.size > 1).flat_map(cues => cues)
   var promised = List.filled(all.size, Fate.uncovered)
   var found = Search(problem, all, guide: guide).run(budget)
   floor_for_all = copy found.floor
@@ -46,7 +46,7 @@ fn promise_gains(
   plan: Plan,
 ) -> Bool {
   var has_changed = false
-  for cue in halves.filter(half => standing(plan.problem, half) != :other) {
+  for cue in halves.filter(half => plan.problem.standing(half) != :other) {
     learner = plan.problem.learner(cue)
     fate = fate_of(plan.entries[cue]?.player, learner)
     if fate.is_better_than(promised[cue])
@@ -71,14 +71,14 @@ fn with_room_for(
   claim result.is_filled_from(plan.problem, all)
 
   problem = plan.problem
-  wanted = halves.filter(cue => plan.entries[cue] is none and standing(problem, cue) == turn)
+  wanted = halves.filter(cue => plan.entries[cue] is none and problem.standing(cue) == turn)
   if wanted.is_empty() { return plan }
 
   var narrowed = List.filled(all.size, List<Entry>()), held = List<Size>()
   for cue in wanted { narrowed[cue] = all[cue] }
   for cue, current in plan.entries {
     player = current?.player else continue
-    if Int(standing(problem, cue)) > Int(turn) { continue }
+    if problem.standing(cue).comes_after(turn) { continue }
     learner = problem.learner(cue)
     narrowed[cue] = all[cue].filter(entry => player != learner or entry.player == player)
     held.push(cue)

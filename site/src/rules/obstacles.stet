@@ -2,7 +2,7 @@
 // theirs.
 import ./hall { Hall }
 import ./options { options }
-import ./plan { Plan, standing }
+import ./plan { Plan }
 import ./problem { Clash, Cue, Entry, Limits, Problem, Transition, clash }
 import ./words
 
@@ -23,7 +23,7 @@ pub fn reasons(plan: Plan, cue: Cue) -> List<Reason> {
 pub fn learners_reason(plan: Plan, cue: Size) -> List<Reason> {
   problem = plan.problem
   others: List<Entry?> = List.filled_by(plan.entries.size, other => {
-    gives_way = Int(standing(problem, other)) > Int(standing(problem, cue))
+    gives_way = problem.standing(other).comes_after(problem.standing(cue))
     if other == cue or gives_way { none } else { plan.entries[other] }
   })
 

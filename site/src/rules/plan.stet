@@ -1,8 +1,7 @@
 // A plan says who plays each cue. The search only proposes one. Nothing gets into a Plan without
 // passing the checks here, and promises.stet proves what follows from them.
-import ./problem { Cue, Entry, Limits, Problem, clash }
+import ./problem { Cue, Entry, Limits, Problem, Standing, clash }
 import ./readiness { changes_fit, has_time_to_change }
-import ./score { Passage }
 
 // There's one item in `entries` for each cue, which is none if that cue is uncovered.
 pub type Plan { pub readonly problem: Problem, pub readonly entries: List<Entry?> }
@@ -51,8 +50,8 @@ pub fn Plan.new(problem: Problem, options: [List<Entry>], proposal: [Entry?]) ->
   prove every cue in 0..options.size {
     plan.is_settled(cue, options[cue]) and plan.is_with_learner_if_free(cue, options[cue])
   } by {
-    if standing(problem, cue) == :pinned { stays_settled(pins, plan, cue, options[cue]) }
-    if standing(problem, cue) == :learned {
+    if problem.standing(cue) == :pinned { stays_settled(pins, plan, cue, options[cue]) }
+    if problem.standing(cue) == :learned {
       stays_settled(given_back, plan, cue, options[cue])
       stays_settled(filled, plan, cue, options[cue])
     }
@@ -60,16 +59,6 @@ pub fn Plan.new(problem: Problem, options: [List<Entry>], proposal: [Entry?]) ->
 
   plan
 }
-
-// A cue gives way only to those of its own standing or an earlier one.
-pub type Standing = pinned | learned | other
-
-pub fn standing(problem: Problem, cue: Size) -> Standing {
-  if is_pinned(problem, cue) { return :pinned }
-  if problem.learner(cue) is none { :other } else { :learned }
-}
-
-fn is_pinned(problem: Problem, cue: Size) -> Bool { problem.cues[cue].passage.pin is not none }
 
 fn Plan.suits(self, cue: Size, entry: Entry) -> Bool {
   entry.cue == @problem.cues[cue] and @problem.allows(entry)
@@ -106,7 +95,7 @@ fn all_can_change(entries: [Entry?], problem: Problem) -> Bool {
 // wouldn't fit. If the cue is pinned, so are those. If it's learned, they're pinned or learned.
 pub spec fn Plan.blocks(self, cue: Size, entry: Entry) -> Bool {
   any others: List<Entry?> {
-    @includes(others, standing(@problem, cue)) and leave_no_room(others, cue, entry, @problem)
+    @includes(others, @problem.standing(cue)) and leave_no_room(others, cue, entry, @problem)
   }
 }
 
@@ -117,7 +106,7 @@ spec fn leave_no_room(others: [Entry?], cue: Size, entry: Entry, problem: Proble
 
 spec fn Plan.includes(self, others: [Entry?], up_to: Standing) -> Bool {
   others.size == @entries.size and every i, other in others {
-    other is none or (identical(other, @entries[i]) and Int(standing(@problem, i)) <= Int(up_to))
+    other is none or (identical(other, @entries[i]) and not @problem.standing(i).comes_after(up_to))
   }
 }
 
@@ -144,13 +133,13 @@ pub spec fn Plan.is_filled_from(self, problem: Problem, options: [List<Entry>]) 
 spec fn Plan.extends(self, earlier: Plan, turn: Standing) -> Bool {
   identical(@problem, earlier.problem) and every i in 0..@entries.size {
     identical(@entries[i], earlier.entries[i])
-      or (earlier.entries[i] is none and standing(@problem, i) == turn)
+      or (earlier.entries[i] is none and @problem.standing(i) == turn)
   }
 }
 
 spec fn Plan.differs_only_in(self, earlier: Plan, turn: Standing) -> Bool {
   identical(@problem, earlier.problem) and every i in 0..@entries.size {
-    identical(@entries[i], earlier.entries[i]) or standing(@problem, i) == turn
+    identical(@entries[i], earlier.entries[i]) or @problem.standing(i) == turn
   }
 }
 
@@ -160,7 +149,7 @@ proof fn stays_settled(earlier: Plan, later: Plan, cue: Size, choices: [Entry]) 
   require every i, was in earlier.entries {
     was is none
       or identical(later.entries[i], was)
-      or Int(standing(earlier.problem, i)) > Int(standing(earlier.problem, cue))
+      or earlier.problem.standing(i).comes_after(earlier.problem.standing(cue))
   }
 
   claim if earlier.is_settled(cue, choices) { later.is_settled(cue, choices) }
@@ -174,7 +163,7 @@ fn Plan.take_up(edit self, proposal: [Entry?], turn: Standing) {
   claim @extends(old self, turn)
 
   for cue, proposed in proposal {
-    if standing(@problem, cue) == turn and proposed is some(entry) { @cover(cue, [entry]) }
+    if @problem.standing(cue) == turn and proposed is some(entry) { @cover(cue, [entry]) }
   }
 }
 
@@ -183,16 +172,16 @@ fn Plan.fill(edit self, options: [List<Entry>], turn: Standing) {
   proved require @includes(@entries, turn)
   claim @extends(old self, turn)
   claim every cue in 0..options.size {
-    if standing(@problem, cue) == turn { @is_settled(cue, options[cue]) }
+    if @problem.standing(cue) == turn { @is_settled(cue, options[cue]) }
   }
 
   for cue, choices in options {
     invariant @extends(old self, turn)
     invariant every done in 0..cue {
-      if standing(@problem, done) == turn { @is_settled(done, options[done]) }
+      if @problem.standing(done) == turn { @is_settled(done, options[done]) }
     }
 
-    if standing(@problem, cue) == turn { @cover(cue, choices) }
+    if @problem.standing(cue) == turn { @cover(cue, choices) }
   }
 }
 
@@ -202,18 +191,18 @@ fn Plan.give_back(edit self, options: [List<Entry>]) -> Bool {
   proved require @includes(@entries, :learned)
   claim @differs_only_in(old self, :learned)
   claim result or every cue in 0..options.size {
-    if standing(@problem, cue) == :learned { @is_with_learner_if_free(cue, options[cue]) }
+    if @problem.standing(cue) == :learned { @is_with_learner_if_free(cue, options[cue]) }
   }
 
   var has_changed = false
   for cue, choices in options {
     invariant @differs_only_in(old self, :learned)
     invariant has_changed or every done in 0..cue {
-      if standing(@problem, done) == :learned { @is_with_learner_if_free(done, options[done]) }
+      if @problem.standing(done) == :learned { @is_with_learner_if_free(done, options[done]) }
     }
 
     learner = @problem.learner(cue)
-    if standing(@problem, cue) != :learned or @entries[cue]?.player == learner { continue }
+    if @problem.standing(cue) != :learned or @entries[cue]?.player == learner { continue }
     chosen =
       choices.find_where(entry => entry.player == learner and @fits(cue, entry)) else continue
     @entries[cue] = choices[chosen]
@@ -259,19 +248,19 @@ fn cues_in(entries: [Entry?], player: Size?) -> List<Size> {
 
 pub fn Plan.uncovered(self) -> List<Size> { @cues_of(none) }
 
-pub fn Plan.pins_lost(self) -> Size { @uncovered().count(cue => is_pinned(@problem, cue)) }
+// Returns the positions of the pinned cues that are uncovered, with each half by itself.
+pub fn Plan.lost_pins(self) -> List<Size> {
+  claim result.size == @uncovered().count(cue => @problem.cues[cue].passage.pin is not none)
 
-// A pinned passage that was split is one pin, which is lost if any of it is. But it's still better
-// to play more of it, if that costs no other pin anything.
-pub fn Plan.keeps_more_pins_than(self, other: Plan) -> Bool {
-  (mine, theirs) = (@lost_pins(), other.lost_pins())
-  Set<Int>.of(mine.map(lost => lost.origin())).size
-      < Set<Int>.of(theirs.map(lost => lost.origin())).size
-    or (mine.size < theirs.size and mine.all(lost => theirs.has(lost)))
+  @uncovered().filter(cue => @problem.cues[cue].passage.is_pinned())
 }
 
-fn Plan.lost_pins(self) -> List<Passage> {
-  @uncovered_cues().map(cue => cue.passage).filter(passage => passage.pin is not none)
+// Both plans are for the same cues. A pinned passage that was split is one pin, which is lost if
+// any of it is. But it's still better to play more of it, if that costs no other pin anything.
+pub fn Plan.is_better_for_pins_than(self, other: Plan) -> Bool {
+  (mine, theirs) = (@lost_pins(), other.lost_pins())
+  @problem.passages_among(mine) < @problem.passages_among(theirs)
+    or (mine.size < theirs.size and mine.all(cue => theirs.has(cue)))
 }
 
 // Everyone has every passage that they learned.

@@ -74,11 +74,31 @@ pub fn Problem.has_lessons(self) -> Bool { @learned is some(lessons) and not les
 pub fn Problem.lesson(self, cue: Size) -> Lesson? { (try @learned).get(@cues[cue].passage.id) }
 pub fn Problem.learner(self, cue: Size) -> Size? { @lesson(cue)?.player }
 
+// A cue gives way only to those of its own standing or an earlier one.
+pub type Standing = pinned | learned | other
+
+pub fn Standing.comes_after(self, other: Standing) -> Bool {
+  // The plan's claims use this too, so it's spelled out.
+  claim result == ((self, other) is (:learned, :pinned) | (:other, :pinned) | (:other, :learned))
+
+  Int(self) > Int(other)
+}
+
+pub fn Problem.standing(self, cue: Size) -> Standing {
+  if @cues[cue].passage.is_pinned() { return :pinned }
+  if @learner(cue) is none { :other } else { :learned }
+}
+
 // Returns the positions of each passage's cues. It has several if it has been split.
-pub fn Problem.passages(self) -> List<List<Size>> {
+pub fn Problem.cues_by_passage(self) -> List<List<Size>> {
   var found = Map<Int, List<Size>>()
   for position, cue in @cues { found.get_or_insert(cue.passage.origin(), []).push(position) }
   found.values()
+}
+
+// Counts the passages that these cues are from, taking all that was split from one as one.
+pub fn Problem.passages_among(self, cues: [Size]) -> Size {
+  Set<Int>.of(cues.map(cue => @cues[cue].passage.origin())).size
 }
 
 pub table Grip | hands: Int | label: Str {

@@ -49,6 +49,8 @@ pub fn Passage.as_played(self, tempo: TempoMap) -> Passage {
   }
 }
 
+pub fn Passage.is_pinned(self) -> Bool { @pin is not none }
+
 // This is the same for all that was split from one passage.
 pub fn Passage.origin(self) -> Int { @split_from else @id }
 

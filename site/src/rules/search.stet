@@ -88,11 +88,12 @@ pub fn Search.new(
   }
 }
 
-pub fn Search.run(self, budget: Int, times: Int = 1) -> Proposal {
+// A scene gets a `multiple` of the budget, unless only its time is in doubt.
+pub fn Search.run(self, budget: Int, multiple: Int = 1) -> Proposal {
   var latest: Latest = List.filled(@problem.players, none)
   var entries = List<Entry?>(), loss = Loss {}, floor = Loss {}
   for scene in @conflicts.scenes(@stakes) {
-    outcome = @share_scene(scene, latest, budget, times)
+    outcome = @share_scene(scene, latest, budget, multiple)
     for i, choice in outcome.choices {
       entries.push(choice.map(option => @options[scene.from + i][option]))
     }
@@ -104,12 +105,12 @@ pub fn Search.run(self, budget: Int, times: Int = 1) -> Proposal {
   Proposal { entries, loss, floor }
 }
 
-fn Search.share_scene(self, scene: Scene, latest: Latest, budget: Int, times: Int) -> Outcome {
+fn Search.share_scene(self, scene: Scene, latest: Latest, budget: Int, multiple: Int) -> Outcome {
   steps_for_each_way = @options[scene.from..scene.to].sum(choices => choices.size + 1)
   var best = @sweep(scene, latest, first_width), width = first_width * widening
   var has_swept_again = false
   while best.floor < best.loss {
-    allowed = if best.floor.weight < best.loss.weight { budget * times } else { budget }
+    allowed = if best.floor.weight < best.loss.weight { budget * multiple } else { budget }
     if width * steps_for_each_way > allowed { break }
 
     best.floor = max(best.floor, @floor_of(@split_between_losses(scene, best.choices), width))

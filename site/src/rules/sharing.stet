@@ -22,8 +22,7 @@ import ./search { Search, filled_from }
 pub const usual_budget = 120_000
 
 // The pins alone get this many times the budget, if one of them is in doubt. So do learned parts.
-// A doubt that's only about the time gets no more than usual.
-const pin_effort = 16
+const budget_multiple = 16
 
 pub data Solution { plan: Plan, certainty: Certainty }
 
@@ -64,18 +63,16 @@ fn share_protecting_pins(problem: Problem, all: [List<Entry>], budget: Int) -> A
   found = share_protecting_halves(problem, all, budget)
   if not found.doubts_a_pin() { return found }
 
-  pinned = all.map(choices => choices.filter(is_pinned))
-  pins = Search(problem, pinned).run(budget, times: pin_effort).entries
-  if not Plan(problem, all, pins).keeps_more_pins_than(found.plan) { return found }
+  pinned = all.map(choices => choices.filter(entry => entry.cue.passage.is_pinned()))
+  pins = Search(problem, pinned).run(budget, multiple: budget_multiple).entries
+  if not Plan(problem, all, pins).is_better_for_pins_than(found.plan) { return found }
   Attempt { plan: Plan(problem, all, fit_around(pins, problem, all, budget)), bounds: none }
 }
-
-fn is_pinned(entry: Entry) -> Bool { entry.cue.passage.pin is not none }
 
 // Shares the other cues, and leaves the pinned ones just as they are in `pins`.
 fn fit_around(pins: [Entry?], problem: Problem, all: [List<Entry>], budget: Int) -> List<Entry?> {
   narrowed = List.filled_by(all.size, cue => {
-    all[cue].filter(entry => not is_pinned(entry) or pins[cue] == entry)
+    all[cue].filter(entry => not entry.cue.passage.is_pinned() or pins[cue] == entry)
   })
 
   filled_from(Search(problem, narrowed).run(budget).entries, pins)
@@ -125,9 +122,9 @@ fn weigh_against_afresh(
   afresh = share_protecting_pins(Problem { ..kept.problem, learned: none }, all, budget)
   if not found.is_cut_short() and not afresh.is_cut_short() { return found }
 
-  if trades_for_a_pin(kept, found.plan) and not afresh.plan.keeps_more_pins_than(kept) {
+  if trades_for_a_pin(kept, found.plan) and not afresh.plan.is_better_for_pins_than(kept) {
     Attempt { plan: kept, bounds: none }
-  } else if afresh.plan.keeps_more_pins_than(found.plan) {
+  } else if afresh.plan.is_better_for_pins_than(found.plan) {
     share_protecting_learners(Plan(kept.problem, all, afresh.plan.entries), all, budget)
   } else {
     found
@@ -141,9 +138,9 @@ fn share_protecting_learners(start: Plan, all: [List<Entry>], budget: Int) -> At
 
   problem = start.problem
   own = List.filled_by(all.size, cue => {
-    all[cue].filter(entry => is_pinned(entry) or entry.player == problem.learner(cue))
+    all[cue].filter(entry => entry.cue.passage.is_pinned() or entry.player == problem.learner(cue))
   })
 
-  first = Search(problem, own, guide: start.entries).run(budget, times: pin_effort).entries
+  first = Search(problem, own, guide: start.entries).run(budget, multiple: budget_multiple).entries
   share_protecting_halves(problem, all, budget, guide: first)
 }

@@ -68,7 +68,7 @@ data Risk { uncovered: Harm = Harm {}, moved: Harm = Harm {} }
 
 fn Risk.new(problem: Problem, cue: Size, weights: Weights) -> Risk {
   uncovered = Harm {
-    pin: if problem.cues[cue].passage.pin is none { 0 } else { weights.pin },
+    pin: if problem.cues[cue].passage.is_pinned() { weights.pin } else { 0 },
     learning: if problem.learner(cue) is none { 0 } else { weights.dropped },
     cover: weights.uncovered,
   }
@@ -137,7 +137,7 @@ pub fn stakes_for(problem: Problem, options: [List<Entry>], promised: [Fate] = [
   })
 
   var all = List.filled(options.size, Stake {})
-  for cues in problem.passages() {
+  for cues in problem.cues_by_passage() {
     var certain = Harm {}
     for cue in cues {
       if options[cue].is_empty() { certain = certain.with_worst_of(risks[cue].uncovered) }

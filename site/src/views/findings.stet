@@ -103,7 +103,7 @@ pub view ReasonList(passage: Passage, reasons: List<Reason>, pinned_away: Size? 
     for reason in reasons {
       <li class="player-{reason.player}">
         <b>{session.tour.players[reason.player]}</b>
-        if passage.pin is not none { ", who is pinned to it," }
+        if passage.is_pinned() { ", who is pinned to it," }
         " {reason.text}"
       </li>
     }

@@ -101,7 +101,7 @@ view Block(cue: Cue, ...button) {
     on.click={selection.select(cue)}
     ...
   >
-    if cue.passage.pin is not none { <Icon name={icons.pin}/> }
+    if cue.passage.is_pinned() { <Icon name={icons.pin}/> }
     <span>{cue.passage.instrument}</span>
   </button>
 }

@@ -60,7 +60,7 @@ view Cell(id: Int, field: Str, text: Str) {
     }
     "player" => <span class.danger={session.uncovered.any(cue => cue.passage.id == id)}>
       {text}
-      if passage.pin is not none { " (pinned)" }
+      if passage.is_pinned() { " (pinned)" }
     </span>
     "actions" => <div class="row" style.flex-wrap="nowrap">
       <button

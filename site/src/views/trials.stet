@@ -1,5 +1,5 @@
 // Tests whether a duplicate of some instrument would help, and offers to bring it on.
-import ../rules/duplicates { Benefit, Candidate, Gain, candidates, gain }
+import ../rules/duplicates { Benefit, Candidate, Gain, benefit_of, candidates }
 import ../rules/hall { Placement }
 import ../rules/plan { Plan }
 import ../rules/problem { Problem }
@@ -46,7 +46,7 @@ fn best_advice(candidate: Candidate, plan: Plan) -> Advice? {
     await sleep(1ms)  // This lets the page answer between trials.
     if session.problem != plan.problem { return none }
     duplicate = Placement { instrument: candidate.instrument, spot }
-    found = gain(plan, duplicate, to_beat: best?.benefit) else continue
+    found = benefit_of(plan, duplicate, to_beat: best?.benefit) else continue
     best = Advice { duplicate, benefit: found }
   }
 
@@ -89,7 +89,7 @@ view Offer(advice: Advice) {
   <div class="offer">
     <span>
       "Another " <b>{name}</b>
-      " beside {neighbor} {benefit(advice.benefit.gain)}."
+      " beside {neighbor} {describe(advice.benefit.gain)}."
     </span>
     <button class="small" aria-label="Add another {name}" on.click={bring_on(advice.duplicate)}>
       "Add it"
@@ -97,7 +97,7 @@ view Offer(advice: Advice) {
   </div>
 }
 
-fn benefit(gained: Gain) -> Text {
+fn describe(gained: Gain) -> Text {
   more = gained.passages.with_noun("more passage", "more passages")
   if gained.pins == 0 { return "covers {more}" }
   kept = "keeps {gained.pins.with_noun("more pin", "more pins")}"

@@ -145,7 +145,7 @@ test "a duplicate that saves a pin is offered, though it covers no more in all" 
   }
 }
 
-expect benefit(Gain { pins: 2, passages: -3 })
+expect describe(Gain { pins: 2, passages: -3 })
   == "keeps 2 more pins, but covers 3 fewer passages in all"
 
 test "an offer that saves a pin also says how many more or fewer passages are covered" {
@@ -231,7 +231,7 @@ fn best_offers(plan: Plan) -> List<Text> {
 
   all.sorted_by(offer => offer.0).map((((pins, passages), name, spot)) => {
     neighbor = plan.problem.hall.label_near(spot) else panic("the hall has instruments")
-    "Another {name} beside {neighbor} {benefit(Gain { pins: -pins, passages: -passages })}."
+    "Another {name} beside {neighbor} {describe(Gain { pins: -pins, passages: -passages })}."
   })
 }
 
