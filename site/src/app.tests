@@ -1,5 +1,6 @@
 import test_tabs { css, open_tab }
-import ./fixtures { learned_tour, open_tour, small_tour }
+import ./helpers/browsing { open_tour }
+import ./helpers/small_tours { learned_tour, small_tour }
 
 with test_tabs
 

@@ -1,6 +1,7 @@
-import ./examples { busy, cue_on, place, problem_of, with_random_learners }
+import ../helpers/long_tours { long_tour }
+import ../helpers/outcomes { helps_by }
+import ../helpers/problems { busy, cue_on, place, problem_of, with_random_learners }
 import ./floor { Pace }
-import ./long_pieces { long_tour }
 import ./options { options }
 import ./problem { Milliseconds, clash }
 
@@ -9,27 +10,6 @@ test "a duplicate gets no credit just for being something to stand beside" {
   expect solve(with_added(plan.problem, place("Drum", 550))).plan.uncovered().is_empty()
   expect benefit_of(plan, place("Drum", 550)) is none
   expect benefit_of(plan, place("Gong", 100))?.gain == Gain { pins: 0, passages: 1 }
-}
-
-// Sets the instrument out as the stage manager would. Returns how many more pins are kept and how
-// many more passages are covered, and whether anybody plays it.
-fn really_gained(plan: Plan, instrument: Str, spot: Spot) -> ((Int, Int), Bool) {
-  var problem = copy plan.problem
-  problem.hall.placements.push(Placement { instrument, spot })
-  before = plan.entries.filter_map(entry => entry)
-  after = solve(problem).plan.entries.filter_map(entry => entry)
-  pins = after.count(entry => entry.cue.passage.pin is not none)
-    - before.count(entry => entry.cue.passage.pin is not none)
-
-  is_played = after.any(entry => entry.placement == problem.hall.placements.size - 1)
-  ((pins, after.size - before.size), is_played)
-}
-
-// Returns the two figures, if the duplicate helps by README.md's rule.
-pub fn helps_by(plan: Plan, instrument: Str, spot: Spot) -> (Int, Int)? {
-  (gained, is_played) = really_gained(plan, instrument, spot)
-  if not is_played or gained <= (0, 0) { return none }
-  if gained > really_gained(plan, "Empty stand", spot).0 { gained } else { none }
 }
 
 fn expect_right_advice(plan: Plan, instrument: Str, spot: Spot) {

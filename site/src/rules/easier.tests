@@ -1,13 +1,13 @@
 // What could be played before an edit that only makes a piece easier can be played after it.
-import ./examples { place }
-import ./long_pieces { long_tour }
+import ../helpers/edits { Shift, kept, shifted }
+import ../helpers/long_tours { dense_tour, long_tour }
+import ../helpers/outcomes { upset }
+import ../helpers/problems { place }
 import ./options { options }
-import ./pins { dense_tour }
 import ./plan { Plan }
 import ./problem { Entry, Problem, Reach }
 import ./sharing { solve }
 import ./tour { Tour }
-import ./touring { Shift, kept, shifted, upset }
 
 // Whatever is left of the plan can be played by the same people, from the same spots.
 fn can_be_played_in(problem: Problem, plan: Plan) -> Bool {

@@ -1,41 +1,12 @@
-// Pieces of the size that an orchestra really tours: three players, twenty instruments, and nearly
-// one passage for every two bars.
+// How far the search goes on pieces of the size that an orchestra really tours.
 import random
+import ../helpers/long_tours { long_tour }
+import ../helpers/model { expect_best_where_certain, loss_of }
 import ./attempt { Certainty }
 import ./catalog
-import ./floor { Spot }
-import ./hall { Hall, Placement }
-import ./model { expect_best_where_certain, loss_of }
 import ./plan { Plan }
-import ./problem { Limits }
-import ./score { Passage }
 import ./sharing { solve }
-import ./tempo { Bar, Mark, TempoMap }
-import ./tour { Tour }
-
-pub fn long_tour(seed: Int, bars: Bar) -> Tour {
-  var rng = random.new(seed), tempo = TempoMap.steady(4, 100), passages = List<Passage>()
-  for bar in 25..bars by 25 {
-    is_gradual = rng.below(4) == 0
-    tempo.set(Mark { bar, beats: 3 + rng.below(2), bpm: 60 + rng.below(100), is_gradual })
-  }
-
-  used = catalog.instruments[..20]
-  for id in 0..bars * 9 / 20 {
-    catalog.Instrument { name, sticks, hands, .. } = used[rng.below(used.size)]
-    first_bar = 1 + rng.below(bars)
-    last_bar = min(bars, first_bar + rng.below(8))
-    passages.push(Passage { id, first_bar, last_bar, instrument: name, sticks, hands })
-  }
-
-  placements = List.filled_by(used.size, i => {
-    spot = Spot { x: 100 + i % 7 * 190 + rng.below(60), y: 140 + i / 7 * 220 }
-    Placement { instrument: used[i].name, spot }
-  })
-
-  hall = Hall { name: "Hall", width: 1400, depth: 700, placements }
-  Tour("Symphony", tempo, passages, ["Ana", "Ben", "Chi"], Limits {}, [hall])
-}
+import ./tempo { Bar }
 
 // README.md gives these figures, so change it with them.
 const long_budget = 4_000_000

@@ -1,4 +1,4 @@
-import ./examples { cue_on, place, problem_of }
+import ../helpers/problems { cue_on, place, problem_of }
 import ./problem { Lesson }
 
 test "a player stands behind an instrument, or between it and its neighbor" {

@@ -1,4 +1,4 @@
-import ./examples { cue_on, problem_of, with_learners }
+import ../helpers/problems { cue_on, problem_of, with_learners }
 import ./options { options }
 
 test "a proposal that breaks the rules is mended" {

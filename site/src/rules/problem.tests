@@ -1,4 +1,4 @@
-import ./examples { cue_on, limits, problem_of }
+import ../helpers/problems { cue_on, limits, problem_of }
 import ./floor { Length }
 
 fn entry_at(

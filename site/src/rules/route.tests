@@ -1,5 +1,5 @@
+import ../helpers/problems { crowded, cue_on, problem_of }
 import ./clock { second }
-import ./examples { crowded, cue_on, problem_of }
 import ./options { options }
 import ./problem { Problem }
 import ./sharing { solve }

@@ -1,4 +1,4 @@
-import ./examples { crowded }
+import ../helpers/problems { crowded }
 import ./options { options }
 import ./sharing { usual_budget }
 

@@ -1,4 +1,4 @@
-import ./examples { Sketch, cue_on, place, problem_of, sketched }
+import ../helpers/problems { Sketch, cue_on, place, problem_of, sketched }
 import ./problem { Cue, clash }
 
 fn players_of(problem: Problem) -> List<Size?> {

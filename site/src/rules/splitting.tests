@@ -1,24 +1,17 @@
 // What a split does to the piece, and to how it's shared out.
 import random
-import ../fixtures { learned_tour, passage_on, tour_of }
+import ../helpers/edits { kept, split_at_random, with_random_pins }
+import ../helpers/long_tours { dense_tour, long_tour }
+import ../helpers/model { Origins, expect_best_where_certain, loss_of }
+import ../helpers/problems { with_random_learners }
+import ../helpers/small_tours { learned_tour, passage_on, tour_of, tour_with_offbeat_drum }
 import ./attempt { Certainty }
-import ./examples { with_random_learners }
 import ./floor { Length }
-import ./long_pieces { long_tour }
-import ./model { Origins, expect_best_where_certain, loss_of }
-import ./pins { dense_tour }
 import ./score { Passage }
 import ./sharing { solve }
 import ./tempo { Bar, Beat, Mark }
 import ./tour { Tour }
-import ./touring { kept, with_random_pins }
 import ./words
-
-// At 120 in 4, it's from 1 s to 7 s.
-pub fn tour_with_offbeat_drum() -> Tour {
-  drum = Passage { ..passage_on("Snare drum", 1, 4), first_beat: 3, last_beat: 2 }
-  tour_of(["Ana"], 1400, [("Snare drum", 200, 300)], [drum])
-}
 
 fn times_of(tour: Tour) -> List<(Int, Int)> {
   tour.problem().cues.map(cue => (cue.start / 1000, cue.end / 1000))
@@ -85,19 +78,6 @@ test "whoever learned a passage has learned both halves, and otherwise nobody ha
       ("Cowbell, bar 20", none),
       ("Cowbell, bar 21", none),
     ]
-}
-
-// Splits every other passage or so, at any bar that it allows.
-pub fn split_at_random(take tour: Tour, seed: Int) -> Tour {
-  var rng = random.new(seed)
-  for position in reverse 0..tour.passages.size {
-    (first, last) = (tour.passages[position].first_bar, tour.passages[position].last_bar)
-    if first < last and rng.below(2) == 0 {
-      tour.split_passage(position, first + 1 + rng.below(last - first))
-    }
-  }
-
-  tour
 }
 
 test "however soon the search stops, splitting takes nothing from the parts as they were kept" (

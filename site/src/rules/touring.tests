@@ -1,46 +1,12 @@
 // Learned parts, on pieces that are too long or too busy for the search to finish.
 import random
-import ./examples { with_random_learners }
-import ./floor { Spot }
-import ./long_pieces { long_tour }
-import ./model { expect_best_where_certain, loss_of }
-import ./pins { dense_tour }
-import ./plan { Plan }
+import ../helpers/edits { Shift, kept, shifted, with_random_pins }
+import ../helpers/long_tours { dense_tour, long_tour }
+import ../helpers/model { expect_best_where_certain, loss_of }
+import ../helpers/outcomes { upset, upset_by }
+import ../helpers/problems { with_random_learners }
 import ./sharing { solve }
 import ./tour { Tour }
-
-pub fn kept(take tour: Tour) -> Tour {
-  tour.keep_parts(solve(tour.problem()).plan)
-  tour
-}
-
-pub type Shift = nudged | wider | closer
-
-// Moves one instrument 10 cm, or spaces them all an eighth wider or closer.
-pub fn shifted(take tour: Tour, shift: Shift, nudged: Size = 0) -> Tour {
-  tour.hall().resize(1700, 800)
-  eighths = [8, 9, 7][Int(shift)]
-  for edit placed in tour.hall().placements {
-    placed.spot = Spot { x: placed.spot.x * eighths / 8, y: placed.spot.y * eighths / 8 }
-  }
-
-  if shift == :nudged { tour.hall().placements[nudged].spot.x += 10 }
-  tour
-}
-
-// Counts the tour's learned passages that the plan drops, and then those that it moves.
-fn upset_by(plan: Plan, tour: Tour) -> (Int, Int) {
-  var dropped = 0, moved = 0
-  for i, cue in plan.problem.cues {
-    lesson = (tour.learned else panic("there's a record")).get(cue.passage.id) else continue
-    player = plan.entries[i]?.player
-    if player is none { dropped += 1 } else if player != lesson.player { moved += 1 }
-  }
-
-  (dropped, moved)
-}
-
-pub fn upset(tour: Tour) -> (Int, Int) { upset_by(solve(tour.problem()).plan, tour) }
 
 fn upset_without_record(tour: Tour, pins_learners: Bool) -> (Int, Int) {
   var afresh = copy tour
@@ -87,13 +53,6 @@ test "over the 15 pieces of 400 bars, learned parts save most of the moves" {
   expect tours.sum(tour => tour.learned?.size else 0) == 1876
   expect in_all(tours.map(upset)) == with_record
   expect in_all(tours.map(tour => upset_without_record(tour, false))) == without
-}
-
-// One passage in `stride` is pinned to anyone at all, so some pins clash.
-pub fn with_random_pins(take tour: Tour, seed: Int, stride: Size) -> Tour {
-  var rng = random.new(seed)
-  for id in 0..tour.passages.size by stride { tour.pin(id, rng.below(tour.players.size)) }
-  tour
 }
 
 test "however soon the search stops, keeping moves and drops nothing, in one hall after another" (

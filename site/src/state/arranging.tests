@@ -1,6 +1,7 @@
 import json
 import test_tabs { BrowserTab, css, open_tab }
-import ../fixtures { open_tour, small_tour }
+import ../helpers/browsing { open_tour }
+import ../helpers/small_tours { small_tour }
 
 with test_tabs
 

@@ -1,11 +1,12 @@
 import json
 import test_tabs { BrowserTab, css, open_tab }
-import ../fixtures { learned_as_pinned, learned_tour, open_tour, passage_on, three_halls }
-import ../rules/long_pieces { long_tour }
-import ../rules/pins { dense_tour }
+import ../helpers/browsing { open_tour, verdict }
+import ../helpers/edits { kept, learned_as_pinned, shifted }
+import ../helpers/long_tours { dense_tour, long_tour }
+import ../helpers/small_tours {
+  learned_tour, passage_on, three_halls, tour_with_new_woodblock, tour_with_two_new_woodblocks,
+}
 import ../rules/score { Passage }
-import ../rules/touring { kept, shifted }
-import ../rules/tour { Tour }
 
 with test_tabs
 
@@ -14,7 +15,6 @@ const certain = "No other sharing does better with these learned parts."
 
 fn listed(tab: BrowserTab) -> List<Text> { tab.texts(css(".change button, .unchanged")) }
 fn causes(tab: BrowserTab) -> List<Text> { tab.texts(css(".change li")) }
-fn verdict(tab: BrowserTab) -> List<Text> { tab.texts(css(".verdict > *")) }
 
 fn lane(tab: BrowserTab, player: Size) -> List<Text> {
   tab.texts(css(".lane.player-{player} .block"))
@@ -107,14 +107,6 @@ test "a change is blamed on what's really in the way, and not on what fills the 
   expect causes(tab) == ["Ana has 2.0 s after Snare drum, but needs 5.0 s to walk."]
 }
 
-// Nobody learned the woodblock, which overlaps both Ana's snare drum and Ben's cowbell.
-pub fn tour_with_new_woodblock() -> Tour {
-  passages = [passage_on("Snare drum", 1, 2, pin: 0), passage_on("Cowbell", 9, 10, pin: 1)]
-  var tour = learned_as_pinned(three_halls(["Ana", "Ben"], passages))
-  tour.save_passage(Passage { ..passage_on("Woodblock", 2, 9), id: 2 })
-  tour
-}
-
 test "a new passage moves nobody's, until it's pinned" {
   tab = open_tour(tour_with_new_woodblock())
   expect verdict(tab) == ["2 of 3 passages covered", certain] and listed(tab) == [unchanged]
@@ -123,16 +115,6 @@ test "a new passage moves nobody's, until it's pinned" {
   expect listed(tab)
     == ["Woodblock, bars 2–9: added to Ben's part", "Cowbell, bars 9–10: from Ben to Ana"]
   expect causes(tab) == ["Ben has too few hands free while playing Woodblock."]
-}
-
-// Ana plays alone, and learned the snare drum before two woodblocks were added.
-pub fn tour_with_two_new_woodblocks() -> Tour {
-  var tour = learned_as_pinned(three_halls(["Ana"], [passage_on("Snare drum", 1, 4)]))
-  for bar in [1, 3] {
-    tour.save_passage(Passage { ..passage_on("Woodblock", bar, bar), id: bar })
-  }
-
-  tour
 }
 
 test "a learned passage outweighs two new ones, but not a pin" {

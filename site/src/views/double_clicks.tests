@@ -1,10 +1,9 @@
 import json
 import test_tabs { BrowserTab, css, open_tab, wait }
-import ../fixtures { open_tour, passage_on, tour_of }
+import ../helpers/browsing { headline, open_tour, saved_tour }
+import ../helpers/small_tours { passage_on, tour_of }
 import ../rules/tempo { Mark }
 import ../rules/tour { Tour }
-import ./passages { saved_tour }
-import ./split_form { verdict }
 
 with test_tabs
 
@@ -41,11 +40,11 @@ test "a double click splits once, at the bar that was typed, and refuses nothing
   tab.click("Cymbal, bars 7–11")
   tab.type("Split at bar", bar)
   tab.double_click("Split")
-  expect verdict(tab) == "25 of 28 passages covered"
+  expect headline(tab) == "25 of 28 passages covered"
   expect halves.all(bars => tab.is_visible("Edit Cymbal, {bars}"))
   expect tab.count(css(".splitting [role=alert], .toast, dialog[open]")) == 0
   tab.click("Undo")
-  expect verdict(tab) == "24 of 27 passages covered" and tab.is_disabled("Undo")
+  expect headline(tab) == "24 of 27 passages covered" and tab.is_disabled("Undo")
 }
 
 test "every click on Undo or Redo counts, however quick" {

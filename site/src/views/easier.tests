@@ -1,9 +1,10 @@
 // Edits that only make a piece easier, and so mustn't cost it a passage.
 import json
 import test_tabs { BrowserTab, css, open_tab }
-import ../fixtures { open_tour, passage_on, tour_of }
+import ../helpers/browsing { open_tour }
+import ../helpers/edits { kept }
+import ../helpers/small_tours { passage_on, tour_of }
 import ../rules/tour { Tour }
-import ../rules/touring { kept }
 
 with test_tabs
 

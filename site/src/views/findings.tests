@@ -1,10 +1,10 @@
 import test_tabs { css }
-import ../fixtures { open_tour, passage_on, small_tour, tour_of }
-import ../rules/examples { place }
-import ../rules/long_pieces { long_tour }
-import ../rules/pins { dense_tour, pinned_as_planned }
+import ../helpers/browsing { open_tour }
+import ../helpers/edits { pinned_as_planned }
+import ../helpers/long_tours { dense_tour, long_tour }
+import ../helpers/problems { place }
+import ../helpers/small_tours { passage_on, small_tour, tour_of, tour_with_detour }
 import ../rules/tour { Tour }
-import ./parts { tour_with_detour }
 
 with test_tabs
 

@@ -1,22 +1,14 @@
 import json
-import test_tabs { BrowserTab, becomes_true, css, open_tab, wait }
-import ../fixtures { learned_tour, open_tour }
-import ../rules/long_pieces { long_tour }
+import test_tabs { BrowserTab, css, open_tab, wait }
+import ../helpers/browsing { open_tour, settled_rows, shown_rows }
+import ../helpers/edits { kept, shifted }
+import ../helpers/long_tours { long_tour }
+import ../helpers/small_tours {
+  learned_tour, tour_with_new_woodblock, tour_with_two_new_woodblocks,
+}
 import ../rules/tour { Tour }
-import ../rules/touring { kept, shifted }
-import ./changes { tour_with_new_woodblock, tour_with_two_new_woodblocks }
 
 with test_tabs
-
-fn shown_rows(tab: BrowserTab) -> List<Text> {
-  cells = tab.texts(css(".itinerary td"))
-  cells.chunks(tab.count(css(".itinerary th"))).map(row => row.join(" | "))
-}
-
-pub fn settled_rows(tab: BrowserTab) -> List<Text> {
-  expect becomes_true(60s, () => not tab.has_text(css(".itinerary"), "Working…"))
-  shown_rows(tab)
-}
 
 fn open_itinerary(tour: Tour) -> BrowserTab {
   tab = open_tour(tour)

@@ -1,8 +1,8 @@
 import test_tabs { css, open_tab }
-import ../fixtures { learned_tour, open_tour, passage_on, scrub_to, small_tour }
-import ../rules/examples { cue_on, limits, place, small_hall }
+import ../helpers/browsing { open_tour, scrub_to }
+import ../helpers/problems { place }
+import ../helpers/small_tours { learned_tour, passage_on, small_tour, tour_with_detour }
 import ../rules/score { Passage }
-import ../rules/tempo { TempoMap }
 import ../rules/tour { Tour }
 
 with test_tabs
@@ -28,24 +28,6 @@ test "a printout has the parts and nothing else, whichever tab is open" {
   expect not tab.is_visible(css(".part.player-1")) and tab.is_visible("Print parts")
   tab.set_printing(true)
   expect tab.is_visible(css(".part.player-1")) and not tab.is_visible("Print parts")
-}
-
-// One player goes from the drum to the gong for a second, and is back with brushes six seconds
-// later.
-pub fn tour_with_detour() -> Tour {
-  var tour = Tour.blank()
-  for _ in 0..2 { tour.remove_player(0) }
-  (tour.tempo, tour.limits) = (TempoMap.steady(1, 60), limits)
-  for id, cue in [
-    cue_on("Drum", 0, 2, hands: 1),
-    cue_on("Gong", 8, 9, hands: 1, sticks: :bow),
-    cue_on("Drum", 15, 17, hands: 1, sticks: :brushes),
-  ] {
-    tour.save_passage(Passage { ..cue.passage, id })
-  }
-
-  tour.halls = [small_hall()]
-  tour
 }
 
 // From beside the block, the walks leave a stop of 2.5 s at the gong. The change takes 2 s, so it

@@ -1,13 +1,13 @@
 // Reads whole running parts back from the page, and checks each line against the plan. What should
 // be printed is worked out here, without the routes or the page's own wording.
 import test_tabs { css }
-import ../fixtures { open_tour }
+import ../helpers/browsing { open_tour }
+import ../helpers/edits { split_at_random }
+import ../helpers/long_tours { long_tour }
+import ../helpers/problems { crowded, detours, place }
 import ../rules/clock { Clock }
-import ../rules/examples { crowded, detours, place }
-import ../rules/long_pieces { long_tour }
 import ../rules/problem { Entry, Grip, Problem }
 import ../rules/sharing { solve }
-import ../rules/splitting { split_at_random }
 import ../rules/tempo { TempoMap }
 import ../rules/tour { Tour }
 

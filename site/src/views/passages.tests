@@ -1,7 +1,8 @@
 import json
 import test_tabs { BrowserTab, css, open_tab }
-import ../fixtures { open_tour, passage_on, small_tour, tour_of }
-import ../rules/examples { place }
+import ../helpers/browsing { open_tour, saved_tour }
+import ../helpers/problems { place }
+import ../helpers/small_tours { passage_on, small_tour, tour_of }
 import ../rules/score { Passage }
 import ../rules/tour { Tour }
 
@@ -145,10 +146,6 @@ fn edited_elsewhere(other: OtherEdit) -> Tour {
   }
 
   tour
-}
-
-pub fn saved_tour(tab: BrowserTab) -> Tour {
-  json.decode<Tour>(tab.stored(:local, "tour") else panic("it was stored"))
 }
 
 test "no step here loses a passage as another tab saved it, however late the news comes" {

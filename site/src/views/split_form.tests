@@ -1,23 +1,13 @@
 import json
 import test_tabs { BrowserTab, css, open_tab }
-import ../fixtures { open_tour, passage_on, small_tour, tour_of }
+import ../helpers/browsing { headline, open_tour, saved_tour, settled_rows, split }
+import ../helpers/small_tours { passage_on, small_tour, tour_of, tour_with_offbeat_drum }
 import ../rules/score { Passage }
-import ../rules/splitting { tour_with_offbeat_drum }
 import ../rules/tour { Tour }
-import ./itinerary { settled_rows }
-import ./passages { saved_tour }
 
 with test_tabs
 
 const toms = "Tom-toms, bars 33–37"
-
-pub fn split(tab: BrowserTab, title: Str, bar: Str) {
-  tab.click(title)
-  tab.type("Split at bar", bar)
-  tab.click("Split")
-}
-
-pub fn verdict(tab: BrowserTab) -> Text { tab.texts(css(".verdict h2"))[0] }
 
 fn selected(tab: BrowserTab) -> Text? {
   tab.attribute(css(".block[aria-pressed=true]"), "aria-label")
@@ -39,16 +29,16 @@ test "a split saves all but the last bar of the tom-toms, as one step to undo" {
   tab.click(toms)
   expect tab.value("Split at bar") == "34"
   split(tab, toms, "37")
-  expect verdict(tab) == "25 of 28 passages covered" and selected(tab) == "Tom-toms, bars 33–36"
+  expect headline(tab) == "25 of 28 passages covered" and selected(tab) == "Tom-toms, bars 33–36"
   expect tab.has_text(css(".inspector"), "plays it for 6.4 s, with snare sticks (both hands).")
   expect tab.value("Split at bar") == "34"
   expect tab.is_visible("Edit Tom-toms, bars 33–36") and tab.is_visible("Edit Tom-toms, bar 37")
 
   tab.click("Undo")
-  expect verdict(tab) == "24 of 27 passages covered" and selected(tab) == toms
+  expect headline(tab) == "24 of 27 passages covered" and selected(tab) == toms
   expect tab.is_disabled("Undo")
   for button in ["Redo", "Close the passage"] { tab.click(button) }
-  expect verdict(tab) == "25 of 28 passages covered"
+  expect headline(tab) == "25 of 28 passages covered"
   expect tab.texts(css(".moment button"))
     == ["Triangle, bars 19–22", "Tubular bells, bars 28–29", "Tom-toms, bar 37"]
 }
@@ -94,10 +84,10 @@ test "each half can be split again, deleted or edited by itself, but one bar can
   tab.click(css(".uncovered [aria-label='Tom-toms, bar 37']"))
   expect not tab.is_visible("Split at bar") and not tab.is_visible("Split")
   split(tab, "Tom-toms, bars 33–36", "35")
-  expect verdict(tab) == "26 of 29 passages covered" and selected(tab) == "Tom-toms, bars 33–34"
+  expect headline(tab) == "26 of 29 passages covered" and selected(tab) == "Tom-toms, bars 33–34"
 
   for button in ["Undo", "Delete Tom-toms, bar 37"] { tab.click(button) }
-  expect verdict(tab) == "25 of 27 passages covered" and selected(tab) == "Tom-toms, bars 33–36"
+  expect headline(tab) == "25 of 27 passages covered" and selected(tab) == "Tom-toms, bars 33–36"
   for button in ["Undo", "Edit this passage"] { tab.click(button) }
   tab.type("From bar", "35")
   tab.click("Save passage")
@@ -117,7 +107,7 @@ test "anything but a bar from the second to the last is refused, and leaves noth
   expect tab.value("Split at bar") == "2" and tab.count(css(".splitting [role=alert]")) == 0
   split(tab, "Tubular bells, bars 1–2", "3")
   expect tab.texts(css(".splitting [role=alert]")) == ["Choose bar 2."]
-  expect verdict(tab) == "24 of 27 passages covered" and tab.is_disabled("Undo")
+  expect headline(tab) == "24 of 27 passages covered" and tab.is_disabled("Undo")
 
   tab.type("Split at bar", " 2 ")
   tab.press("enter")
@@ -144,7 +134,7 @@ test "a split in the accelerando follows the tempo, and its player just plays on
   set_time_limit(120s)
   tab = open_tab("/")
   split(tab, "Cymbal, bars 7–11", "10")
-  expect verdict(tab) == "25 of 28 passages covered"
+  expect headline(tab) == "25 of 28 passages covered"
   expect description(tab, "Cymbal, bars 7–9").starts_with("Ana plays it for 8.8 s")
   expect description(tab, "Cymbal, bars 10–11").starts_with("Ana plays it for 4.8 s")
   (lines, playing) = (part(tab, 0), "Cymbal · soft mallets, both hands")
@@ -179,10 +169,10 @@ test "one player hands over to another at the bar line" {
   )
 
   tab = open_tour(tour)
-  expect verdict(tab) == "4 of 5 passages covered"
+  expect headline(tab) == "4 of 5 passages covered"
   split(tab, "Cymbal, bars 1–8", "5")
   tab.click("Running parts")
-  expect verdict(tab) == "Every passage is covered"
+  expect headline(tab) == "Every passage is covered"
   expect [lines_of(tab, 0), lines_of(tab, 1)].sorted()
     == ["Cowbell 5–8, Cymbal 5–8, Snare drum 1–2", "Cymbal 1–4, Tom-toms 7–8, Woodblock 1–4"]
 }

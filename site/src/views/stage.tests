@@ -1,5 +1,6 @@
 import test_tabs { css }
-import ../fixtures { open_tour, scrub_to, small_tour }
+import ../helpers/browsing { open_tour, scrub_to }
+import ../helpers/small_tours { small_tour }
 
 with test_tabs
 

@@ -1,13 +1,13 @@
 import json
 import random
 import test_tabs { BrowserTab, css, open_tab }
-import ../fixtures { open_tour, passage_on, scrub_to, tour_of }
+import ../helpers/browsing { open_tour, saved_tour }
+import ../helpers/edits { kept }
+import ../helpers/small_tours { passage_on, tour_of }
 import ../rules/floor { Length }
 import ../rules/score { Passage }
 import ../rules/tempo { Bar, Beat, Bpm, Mark }
 import ../rules/tour { Tour }
-import ../rules/touring { kept }
-import ./passages { saved_tour }
 
 with test_tabs
 

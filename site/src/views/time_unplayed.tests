@@ -1,17 +1,14 @@
 // Of two sharings that tie on everything before it, the one with less time unplayed wins.
 import test_tabs { BrowserTab, css, open_tab }
-import ../fixtures { open_tour, passage_on, tour_of }
+import ../helpers/browsing { headline, open_tour, saved_tour, settled_rows, split, uncovered }
+import ../helpers/edits { kept, shifted }
+import ../helpers/long_tours { long_tour }
+import ../helpers/small_tours { passage_on, tour_of }
 import ../rules/floor { Length }
-import ../rules/long_pieces { long_tour }
 import ../rules/score { Passage }
 import ../rules/tempo { Bar }
 import ../rules/tour { Tour }
-import ../rules/touring { kept, shifted }
 import ../rules/words
-import ./halves { uncovered }
-import ./itinerary { settled_rows }
-import ./passages { saved_tour }
-import ./split_form { split, verdict }
 
 with test_tabs
 
@@ -42,7 +39,7 @@ test "wherever the xylophone is split, it's still played, with or without kept p
   tab = sample_at("Playhouse")
   if is_kept { tab.click("Keep these parts") }
   split(tab, xylophone, "{bar}")
-  expect verdict(tab) == "26 of 28 passages covered" and uncovered(tab) == [triangle, bells]
+  expect headline(tab) == "26 of 28 passages covered" and uncovered(tab) == [triangle, bells]
   expect tab.is_visible("Everyone plays what they learned") == is_kept
   expect tab.is_visible(if is_kept { certain_as_learned } else { certain })
 }
@@ -54,7 +51,7 @@ test "a cut doesn't lose the long snare drum in place of something shorter" {
 
   tab = sample_at("Corn Exchange")
   tab.click("Delete {cut}")
-  expect verdict(tab) == "{covered} of 26 passages covered"
+  expect headline(tab) == "{covered} of 26 passages covered"
   lost = uncovered(tab)
   expect not lost.has(snare_drum) and milliseconds_unplayed(tab) == seconds * 1000
   if covered == 24 {
@@ -66,10 +63,10 @@ test "at the Cathedral, a xylophone gives way to tom-toms that are 0.4 s longer"
   set_time_limit(120s)
   lost: List<Text> = ["Xylophone, bars 11–16", triangle, bells, snare_drum]
   tab = sample_at("Cathedral")
-  expect verdict(tab) == "23 of 27 passages covered" and uncovered(tab) == lost
+  expect headline(tab) == "23 of 27 passages covered" and uncovered(tab) == lost
   expect (milliseconds_unplayed(tab) + 50) / 100 == 424
   split(tab, xylophone, "20")
-  expect verdict(tab) == "24 of 28 passages covered" and uncovered(tab) == lost
+  expect headline(tab) == "24 of 28 passages covered" and uncovered(tab) == lost
 }
 
 test "the sample's sharing is the best in every hall" {
@@ -122,7 +119,7 @@ test "two short passages come before one that's four times as long as both" {
 
 test "if one of two learned passages has to be dropped, it's the shorter" {
   tab = open_tour(with_longer_gong(420, 15))
-  expect verdict(tab) == "Every passage is covered"
+  expect headline(tab) == "Every passage is covered"
   tab.click("Keep these parts")
   for key in List.filled(17, "shift+right") + List.filled(3, "right") {
     tab.press_in(css(".instrument[aria-label=Gong]"), key)

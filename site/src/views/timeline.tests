@@ -1,5 +1,6 @@
 import test_tabs { BrowserTab, css, open_tab, wait }
-import ../fixtures { learned_tour, open_tour, scrub_to, small_tour }
+import ../helpers/browsing { open_tour, scrub_to }
+import ../helpers/small_tours { learned_tour, small_tour }
 import ../rules/score { Passage }
 
 with test_tabs

@@ -1,11 +1,12 @@
 import json
 import test_tabs { BrowserTab, css, wait }
-import ../fixtures { learned_tour, open_tour, passage_on, small_tour, tour_of }
-import ../rules/duplicates { helps_by }
-import ../rules/examples { busy }
+import ../helpers/browsing { open_tour }
+import ../helpers/long_tours { long_tour }
+import ../helpers/outcomes { helps_by }
+import ../helpers/problems { busy }
+import ../helpers/small_tours { learned_tour, passage_on, small_tour, tour_of }
 import ../rules/floor { Spot }
 import ../rules/hall { Placement }
-import ../rules/long_pieces { long_tour }
 import ../rules/score { Passage }
 import ../rules/sharing { solve }
 import ../rules/tempo { TempoMap }

@@ -1,22 +1,19 @@
-// A tour that's small enough to work out by hand.
-//
+// Tours that are small enough to work out by hand.
+import ../rules/floor { Length, Spot }
+import ../rules/hall { Extent, Hall, Placement }
+import ../rules/problem { Limits }
+import ../rules/score { Hands, Passage, Sticks }
+import ../rules/tempo { Bar, Mark, TempoMap }
+import ../rules/tour { Tour }
+import ./edits { learned_as_pinned }
+import ./problems { cue_on, limits, place, small_hall }
+
 // Bars 1 to 4 last 4 s each, and the rest 2 s. Players walk 1 m a second, and change sticks in 2 s.
 // The drum and the block are neighbors, and the spot between them is 5.21 m from the gong's.
 //
 //   Ana   drum 0–8 s and block 4–8 s, then gong 16–20 s
 //   Ben   bells 0–16 s
 //   The drum at 18–20 s is uncovered: Ana is playing, and Ben would have to walk 8.21 m in 2 s.
-import json
-import test_tabs { BrowserTab, open_blank_tab }
-import ./rules/examples { limits, place, small_hall }
-import ./rules/floor { Length, Spot }
-import ./rules/hall { Extent, Hall, Placement }
-import ./rules/problem { Limits }
-import ./rules/score { Hands, Passage, Sticks }
-import ./rules/sharing { solve }
-import ./rules/tempo { Bar, Mark, TempoMap }
-import ./rules/tour { Tour }
-
 pub fn small_tour() -> Tour {
   var hall = small_hall()
   hall.width = 1200
@@ -75,13 +72,6 @@ pub fn three_halls(players: [Text], passages: [Passage]) -> Tour {
   tour
 }
 
-// Keeps the parts as they're pinned, and releases the pins.
-pub fn learned_as_pinned(take tour: Tour) -> Tour {
-  tour.keep_parts(solve(tour.problem()).plan)
-  for passage in copy tour.passages { tour.pin(passage.id, none) }
-  tour
-}
-
 // Ana learned the snare drum and then the woodblock at this bar, and Ben learned the cowbell.
 pub fn learned_tour(woodblock_bar: Bar = 4) -> Tour {
   passages = [
@@ -93,13 +83,44 @@ pub fn learned_tour(woodblock_bar: Bar = 4) -> Tour {
   learned_as_pinned(three_halls(["Ana", "Ben"], passages))
 }
 
-pub fn open_tour(tour: Tour) -> BrowserTab {
-  tab = open_blank_tab()
-  tab.store(:local, "tour", json.encode(tour))
-  tab.visit("/")
-  tab
+// Nobody learned the woodblock, which overlaps both Ana's snare drum and Ben's cowbell.
+pub fn tour_with_new_woodblock() -> Tour {
+  passages = [passage_on("Snare drum", 1, 2, pin: 0), passage_on("Cowbell", 9, 10, pin: 1)]
+  var tour = learned_as_pinned(three_halls(["Ana", "Ben"], passages))
+  tour.save_passage(Passage { ..passage_on("Woodblock", 2, 9), id: 2 })
+  tour
 }
 
-pub fn scrub_to(tab: BrowserTab, seconds: Int) {
-  tab.type("Position in the piece", "{seconds * 4}")
+// Ana plays alone, and learned the snare drum before two woodblocks were added.
+pub fn tour_with_two_new_woodblocks() -> Tour {
+  var tour = learned_as_pinned(three_halls(["Ana"], [passage_on("Snare drum", 1, 4)]))
+  for bar in [1, 3] {
+    tour.save_passage(Passage { ..passage_on("Woodblock", bar, bar), id: bar })
+  }
+
+  tour
+}
+
+// At 120 in 4, it's from 1 s to 7 s.
+pub fn tour_with_offbeat_drum() -> Tour {
+  drum = Passage { ..passage_on("Snare drum", 1, 4), first_beat: 3, last_beat: 2 }
+  tour_of(["Ana"], 1400, [("Snare drum", 200, 300)], [drum])
+}
+
+// One player goes from the drum to the gong for a second, and is back with brushes six seconds
+// later.
+pub fn tour_with_detour() -> Tour {
+  var tour = Tour.blank()
+  for _ in 0..2 { tour.remove_player(0) }
+  (tour.tempo, tour.limits) = (TempoMap.steady(1, 60), limits)
+  for id, cue in [
+    cue_on("Drum", 0, 2, hands: 1),
+    cue_on("Gong", 8, 9, hands: 1, sticks: :bow),
+    cue_on("Drum", 15, 17, hands: 1, sticks: :brushes),
+  ] {
+    tour.save_passage(Passage { ..cue.passage, id })
+  }
+
+  tour.halls = [small_hall()]
+  tour
 }

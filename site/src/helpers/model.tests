@@ -1,21 +1,13 @@
 // A slow version of the search, written from README.md's rules. It shares no code with the real
 // one: the spots are worked out by hand, and so are the hands, the walks and the stick changes.
-import random
-import ./examples {
-  Sketch, busy, crowded, cue_on, detours, place, problem_of, sketched, with_random_learners,
-}
-import ./floor { Spot }
-import ./options { options }
-import ./plan { Plan }
-import ./problem { Cue, Entry, Problem }
-import ./readiness { has_time_to_change }
-import ./score { Passage }
-import ./sharing { Solution, solve }
-import ./tempo { TempoMap }
-import ./tour { Tour }
+// rules/against_model.tests compares the two.
+import ../rules/floor { Spot }
+import ../rules/plan { Plan }
+import ../rules/problem { Cue, Entry, Problem }
+import ../rules/sharing { Solution, solve }
 
 // `placement` is a position in the hall. A passage for both hands has `left` and `right`.
-data Choice { cue: Cue, player: Int, placement: Int, spot: Spot, left: Bool, right: Bool }
+pub data Choice { cue: Cue, player: Int, placement: Int, spot: Spot, left: Bool, right: Bool }
 
 // For each of the small hall's placements, the spots that have it in reach.
 fn spots_for(placement: Int, has_duplicate: Bool) -> List<Spot> {
@@ -57,7 +49,7 @@ fn walk_between(from: Choice, to: Choice) -> F64 {
 }
 
 // `next` begins no sooner than `first`. A change of sticks takes two seconds.
-fn can_follow(first: Choice, next: Choice) -> Bool {
+pub fn can_follow(first: Choice, next: Choice) -> Bool {
   rest = seconds(next.cue.start - first.cue.end)
   if first.player != next.player {
     return rest >= 0.0 or (first.placement != next.placement and first.spot != next.spot)
@@ -121,9 +113,9 @@ fn can_place(part: [Choice], changes: [Change], places: [Int]) -> Bool {
   false
 }
 
-fn can_make_changes(part: [Choice]) -> Bool { can_place(part, changes_in(part), []) }
+pub fn can_make_changes(part: [Choice]) -> Bool { can_place(part, changes_in(part), []) }
 
-fn as_choice(entry: Entry) -> Choice {
+pub fn as_choice(entry: Entry) -> Choice {
   Entry { cue, player, placement, spot, grip } = entry
   Choice { cue, player, placement, spot, left: grip != :right, right: grip != :left }
 }
@@ -217,116 +209,13 @@ pub fn expect_best_where_certain(solution: Solution, best: Loss, origins: Origin
   }
 }
 
-fn compare_with_model(problem: Problem) {
+pub fn compare_with_model(problem: Problem) {
   solution = solve(problem)
   expect loss_of(solution.plan) == least_loss(tasks_for(problem, Map()))
   expect solution.certainty == :complete
   for player in 0..problem.players {
     expect can_make_changes(solution.plan.part(player).map(as_choice))
   }
-}
-
-type Players = Int where 1 <= it <= 4
-
-test "the search loses what the model does, with one to four players" (
-  sketches: List<Sketch>,
-  has_duplicate: Bool,
-  players: Players,
-) {
-  set_time_limit(120s)
-  var problem = sketched(sketches[..min(6, sketches.size)], has_duplicate)
-  problem.players = players
-  compare_with_model(problem)
-}
-
-test "the search is sure of itself when three players share many short passages on two blocks" {
-  times = [(0, 1, 1), (0, 1, 1), (1, 2, 1), (8, 10, 1), (8, 10, 2), (9, 10, 2)]
-  var problem = problem_of(3, times.map(((from, to, hands)) => cue_on("Block", from, to, hands)))
-  problem.hall.placements.push(place("Block", 850))
-  compare_with_model(problem)
-}
-
-// Generated lists are often short or easy, so these all have more than three players can keep up
-// with.
-test "the search loses what the model does, when three players are busy" (seed: u8) {
-  set_time_limit(120s)
-  compare_with_model(busy(seed, 7))
-}
-
-test "the search loses what the model does, when short passages leave little time to stop" (
-  seed: u8,
-) {
-  set_time_limit(120s)
-  compare_with_model(detours(seed, 1, 8))
-  compare_with_model(detours(seed, 2, 7))
-}
-
-test "with learned parts, the search loses what the model does, with one to four players" (
-  sketches: List<Sketch>,
-  has_duplicate: Bool,
-  players: Players,
-  seed: u8,
-) {
-  set_time_limit(120s)
-  var problem = sketched(sketches[..min(6, sketches.size)], has_duplicate)
-  problem.players = players
-  compare_with_model(with_random_learners(problem, seed))
-}
-
-test "with learned parts, the search loses what the model does, when players are busy" (seed: u8) {
-  set_time_limit(120s)
-  compare_with_model(with_random_learners(busy(seed, 7), seed))
-  compare_with_model(with_random_learners(detours(seed, 2, 7), seed))
-}
-
-// Ends each cue up to 9 microseconds early, which is too little to make anything else playable.
-fn with_ragged_ends(take problem: Problem, seed: Int) -> Problem {
-  var rng = random.new(seed)
-  for edit cue in problem.cues { cue.end -= rng.below(10) }
-  problem
-}
-
-test "the least difference in time outweighs any walk, with or without learned parts" (seed: u8) {
-  set_time_limit(120s)
-  for whole in [busy(seed, 6), crowded(seed, 7), detours(seed, 1, 8)] {
-    problem = with_ragged_ends(whole, seed)
-    compare_with_model(problem)
-    compare_with_model(with_random_learners(problem, seed))
-  }
-}
-
-test "a part has time for its changes just when the model can place them" (seed: u16) {
-  var rng = random.new(seed), part = List<Entry>()
-  problem = detours(seed, 1, 12)
-  for choices in options(problem) {
-    next = choices[rng.below(choices.size)]
-    if not part.all(entry => can_follow(as_choice(entry), as_choice(next))) { continue }
-    part.push(next)
-    has_time = has_time_to_change(part, problem.limits)
-    expect has_time == can_make_changes(part.map(as_choice))
-    if not has_time { part.pop() }
-  }
-}
-
-// Splits up to three times. Now and then a half is then given its own pin, or none.
-fn with_splits(problem: Problem, seed: Int) -> (Problem, Origins) {
-  var rng = random.new(seed), origins = Origins()
-  players: List<Text> = List.filled(problem.players, "Player")
-  passages = problem.cues.map(cue => cue.passage)
-  var tour = Tour("", TempoMap.steady(1, 60), passages, players, problem.limits, [problem.hall])
-  for _ in 0..3 {
-    position = rng.below(tour.passages.size)
-    Passage { id, first_bar, last_bar, .. } = copy tour.passages[position]
-    if first_bar == last_bar { continue }
-    (half, whole) = (tour.unused_id(), origins.get(id) else id)
-    tour.split_passage(position, first_bar + 1 + rng.below(last_bar - first_bar))
-    (origins[id], origins[half]) = (whole, whole)
-    if rng.below(6) == 0 {
-      tour.pin(half, if rng.below(2) == 0 { some(0) } else { none })
-    }
-  }
-
-  (tour.problem(), origins)
 }
 
 // Pinned cues come first, and then learned ones.
@@ -342,7 +231,7 @@ fn Task.served_as_well(take self, player: Int?) -> Task {
 }
 
 // The usual budget can run out on eight busy cues, and then the answer needn't be the model's.
-fn compare_halves_with_model(problem: Problem, origins: Origins) {
+pub fn compare_halves_with_model(problem: Problem, origins: Origins) {
   solution = solve(problem, budget: 4_000_000)
   (tasks, given) = (tasks_for(problem, origins), players_in(solution.plan))
   (loss, least) = (loss_when(given, tasks), least_loss(tasks))
@@ -376,38 +265,4 @@ fn compare_halves_with_model(problem: Problem, origins: Origins) {
 
     expect least_loss(with_it) == impossible
   }
-}
-
-test "all that was split from a passage counts as one, and each half is played if it can be" (
-  seed: u16,
-) {
-  set_time_limit(120s)
-  for whole in [busy(seed, 5), crowded(seed, 5), pinned_at_random(busy(seed, 5), seed)] {
-    (problem, origins) = with_splits(whole, seed)
-    compare_halves_with_model(problem, origins)
-    compare_halves_with_model(with_random_learners(problem, seed), origins)
-  }
-}
-
-// The learned parts can only be played if a pinned half isn't, which costs no more whole pins.
-test "a pinned half comes before the learned parts, though sharing afresh loses other pins" {
-  (problem, origins) = with_splits(pinned_at_random(busy(10241, 5), 10241), 10241)
-  compare_halves_with_model(with_random_learners(problem, 10241), origins)
-}
-
-// The pinned block's halves are played, and a longer pin could be instead, for as many passages.
-test "a sharing isn't called the best if one that does worse by a half ties with it in less time" {
-  (problem, origins) = with_splits(pinned_at_random(busy(6642, 5), 6642), 6642)
-  compare_halves_with_model(problem, origins)
-}
-
-// One player has half of the cues pinned to them, so that many pins clash.
-fn pinned_at_random(take problem: Problem, seed: Int) -> Problem {
-  var rng = random.new(seed)
-  problem.players = 1
-  for edit cue in problem.cues {
-    cue.passage.pin = if rng.below(2) == 0 { some(0) } else { none }
-  }
-
-  problem
 }

@@ -1,11 +1,11 @@
 // Small problems for tests. Players walk a meter a second, and change sticks in two seconds.
 import random
-import ./clock { Clock }
-import ./floor { Length, Spot }
-import ./hall { Hall, Placement }
-import ./problem { Cue, Learned, Lesson, Limits, Problem }
-import ./score { Hands, Passage, Sticks }
-import ./tempo { Bar, TempoMap }
+import ../rules/clock { Clock }
+import ../rules/floor { Length, Spot }
+import ../rules/hall { Hall, Placement }
+import ../rules/problem { Cue, Learned, Lesson, Limits, Problem }
+import ../rules/score { Hands, Passage, Sticks }
+import ../rules/tempo { Bar, TempoMap }
 
 pub const limits = Limits { pace: 100, change_ms: 2000, reach: 100 }
 
