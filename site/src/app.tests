@@ -1,18 +1,16 @@
 import test_tabs { css, open_tab }
-import ./helpers/browsing { open_tour }
+import ./helpers/browsing { download, open_file, open_tour }
 import ./helpers/small_tours { learned_tour, small_tour }
 
 with test_tabs
 
 test "a downloaded piece opens again, and any other file is turned away" {
   tab = open_tour(small_tour())
-  tab.click("Download")
-  tab.add_file("study.json", "application/json", tab.downloads()[0].body)
-  tab.add_file("other.json", "application/json", "[1]".bytes)
+  file = download(tab)
   for button in ["New", "An empty piece", "Replace"] { tab.click(button) }
-  tab.type(css("input[type=file]"), "other.json")
+  open_file(tab, "[1]".bytes)
   expect tab.is_visible("No passages yet") and tab.has_text(css(".toast"), "isn’t a piece")
-  tab.type(css("input[type=file]"), "study.json")
+  open_file(tab, file)
   expect tab.is_visible("4 of 5 passages covered")
 }
 

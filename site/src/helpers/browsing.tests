@@ -5,13 +5,29 @@ import ../rules/tour { Tour }
 
 pub fn open_tour(tour: Tour) -> BrowserTab {
   tab = open_blank_tab()
-  tab.store(:local, "tour", json.encode(tour))
+  save_elsewhere(tab, tour)
   tab.visit("/")
   tab
 }
 
 pub fn saved_tour(tab: BrowserTab) -> Tour {
   json.decode<Tour>(tab.stored(:local, "tour") else panic("it was stored"))
+}
+
+// Saves the tour as another tab would. If this one doesn't hear of it, the news is late.
+pub fn save_elsewhere(tab: BrowserTab, tour: Tour, is_heard: Bool = true) {
+  tab.store(:local, "tour", json.encode(tour), is_heard: is_heard)
+}
+
+// Presses Download, and returns what's in the file.
+pub fn download(tab: BrowserTab) -> List<u8> {
+  tab.click("Download")
+  (tab.downloads().last() else panic("a file was downloaded")).body
+}
+
+pub fn open_file(tab: BrowserTab, contents: [u8]) {
+  tab.add_file("piece.json", "application/json", contents)
+  tab.type(css("input[type=file]"), "piece.json")
 }
 
 pub fn scrub_to(tab: BrowserTab, seconds: Int) {

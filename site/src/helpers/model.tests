@@ -200,12 +200,21 @@ pub fn loss_of(plan: Plan, origins: Origins = Map()) -> Loss {
 }
 
 // Whatever the solution is certain of is as it is in the best one.
-pub fn expect_best_where_certain(solution: Solution, best: Loss, origins: Origins = Map()) {
+fn expect_best_where_certain(solution: Solution, best: Loss, origins: Origins) {
   (pins, dropped, moved, uncovered, unplayed) = loss_of(solution.plan, origins)
   match solution.certainty {
     :complete => expect (pins, dropped, moved, uncovered, unplayed) == best
     :time_in_doubt => expect (pins, dropped, moved, uncovered, best.4) == best
     :cut_short => {}
+  }
+}
+
+// A problem that's too large for the model is still scored by it, and a search with the usual
+// budget stands in for the best.
+pub fn compare_hurried_with_longer(problem: Problem, origins: Origins = Map()) {
+  longer = loss_of(solve(problem).plan, origins)
+  for budget in [0, 15_000] {
+    expect_best_where_certain(solve(problem, budget: budget), longer, origins)
   }
 }
 

@@ -6,6 +6,9 @@ import ../rules/hall { Hall, Placement }
 import ../rules/problem { Cue, Learned, Lesson, Limits, Problem }
 import ../rules/score { Hands, Passage, Sticks }
 import ../rules/tempo { Bar, TempoMap }
+import ../rules/tour { Tour }
+
+const names: List<Text> = ["Ana", "Ben", "Chi"]
 
 pub const limits = Limits { pace: 100, change_ms: 2000, reach: 100 }
 
@@ -136,4 +139,10 @@ pub fn detours(seed: Int, players: Size, count: Size) -> Problem {
   }
 
   problem_of(players, cues)
+}
+
+// Returns a tour that has this problem, since each of its bars is one beat at 60.
+pub fn as_tour(problem: Problem) -> Tour {
+  (passages, players) = (problem.cues.map(cue => cue.passage), names[..problem.players])
+  Tour("Study", TempoMap.steady(1, 60), passages, players, problem.limits, [problem.hall])
 }

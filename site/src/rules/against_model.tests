@@ -4,14 +4,13 @@ import ../helpers/model {
   Origins, as_choice, can_follow, can_make_changes, compare_halves_with_model, compare_with_model,
 }
 import ../helpers/problems {
-  Sketch, busy, crowded, cue_on, detours, place, problem_of, sketched, with_random_learners,
+  Sketch, as_tour, busy, crowded, cue_on, detours, place, problem_of, sketched,
+  with_random_learners,
 }
 import ./options { options }
 import ./problem { Entry, Problem }
 import ./readiness { has_time_to_change }
 import ./score { Passage }
-import ./tempo { TempoMap }
-import ./tour { Tour }
 
 type Players = Int where 1 <= it <= 4
 
@@ -97,10 +96,7 @@ test "a part has time for its changes just when the model can place them" (seed:
 
 // Splits up to three times. Now and then a half is then given its own pin, or none.
 fn with_splits(problem: Problem, seed: Int) -> (Problem, Origins) {
-  var rng = random.new(seed), origins = Origins()
-  players: List<Text> = List.filled(problem.players, "Player")
-  passages = problem.cues.map(cue => cue.passage)
-  var tour = Tour("", TempoMap.steady(1, 60), passages, players, problem.limits, [problem.hall])
+  var rng = random.new(seed), origins = Origins(), tour = as_tour(problem)
   for _ in 0..3 {
     position = rng.below(tour.passages.size)
     Passage { id, first_bar, last_bar, .. } = copy tour.passages[position]

@@ -1,7 +1,7 @@
 // How far the search goes on pieces of the size that an orchestra really tours.
 import random
 import ../helpers/long_tours { long_tour }
-import ../helpers/model { expect_best_where_certain, loss_of }
+import ../helpers/model { compare_hurried_with_longer }
 import ./attempt { Certainty }
 import ./catalog
 import ./plan { Plan }
@@ -30,11 +30,7 @@ test "on 400 bars, a much longer search covers up to three more of the 180 passa
 
 test "a hurried search that calls its answer the best isn't beaten by a longer one" (seed: u8) {
   set_time_limit(120s)
-  problem = long_tour(seed, 40).problem()
-  longer = loss_of(solve(problem).plan)
-  for budget in [0, 15_000] {
-    expect_best_where_certain(solve(problem, budget: budget), longer)
-  }
+  compare_hurried_with_longer(long_tour(seed, 40).problem())
 }
 
 fn count_and_time(plan: Plan) -> (Int, Int) {

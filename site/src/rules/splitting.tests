@@ -2,7 +2,7 @@
 import random
 import ../helpers/edits { kept, split_at_random, with_random_pins }
 import ../helpers/long_tours { dense_tour, long_tour }
-import ../helpers/model { Origins, expect_best_where_certain, loss_of }
+import ../helpers/model { Origins, compare_hurried_with_longer, loss_of }
 import ../helpers/problems { with_random_learners }
 import ../helpers/small_tours { learned_tour, passage_on, tour_of, tour_with_offbeat_drum }
 import ./attempt { Certainty }
@@ -170,10 +170,7 @@ fn origins_in(tour: Tour) -> Origins {
 test "with halves, a hurried search that calls its answer the best isn't beaten" (seed: u8) {
   set_time_limit(120s)
   tour = split_at_random(long_tour(seed, 40), seed)
-  longer = loss_of(solve(tour.problem()).plan, origins_in(tour))
-  for budget in [0, 15_000] {
-    expect_best_where_certain(solve(tour.problem(), budget: budget), longer, origins_in(tour))
-  }
+  compare_hurried_with_longer(tour.problem(), origins_in(tour))
 }
 
 test "with halves and clashing pins, keeping upsets nothing and learned parts cost no pin" (

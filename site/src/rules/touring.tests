@@ -2,7 +2,7 @@
 import random
 import ../helpers/edits { Shift, kept, shifted, with_random_pins }
 import ../helpers/long_tours { dense_tour, long_tour }
-import ../helpers/model { expect_best_where_certain, loss_of }
+import ../helpers/model { compare_hurried_with_longer, loss_of }
 import ../helpers/outcomes { upset, upset_by }
 import ../helpers/problems { with_random_learners }
 import ./sharing { solve }
@@ -77,8 +77,5 @@ test "however soon the search stops, learned parts cost no pin" (seed: u8) {
 test "with learned parts, a hurried search that calls its answer the best isn't beaten" (seed: u8) {
   set_time_limit(120s)
   problem = with_random_learners(with_random_pins(long_tour(seed, 40), seed, 6).problem(), seed)
-  longer = loss_of(solve(problem).plan)
-  for budget in [0, 15_000] {
-    expect_best_where_certain(solve(problem, budget: budget), longer)
-  }
+  compare_hurried_with_longer(problem)
 }

@@ -1,6 +1,5 @@
-import json
 import test_tabs { BrowserTab, css, open_tab }
-import ../helpers/browsing { open_tour }
+import ../helpers/browsing { open_tour, save_elsewhere }
 import ../helpers/small_tours { small_tour }
 
 with test_tabs
@@ -67,7 +66,7 @@ test "a move doesn't erase what another tab has saved, if the news of that is la
   tab = open_tour(small_tour())
   var newer = small_tour()
   newer.title = "Second thoughts"
-  tab.store(:local, "tour", json.encode(newer), is_heard: false)
+  save_elsewhere(tab, newer, is_heard: false)
   tab.press_in(css("[aria-label=Gong]"), "left")
   tab.reload()
   expect tab.texts(css("h1")) == ["Second thoughts"] and gong_spot(tab) == "translate(690 200)"

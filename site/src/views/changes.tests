@@ -1,6 +1,5 @@
-import json
 import test_tabs { BrowserTab, css, open_tab }
-import ../helpers/browsing { open_tour, verdict }
+import ../helpers/browsing { download, open_file, open_tour, save_elsewhere, verdict }
 import ../helpers/edits { kept, learned_as_pinned, shifted }
 import ../helpers/long_tours { dense_tour, long_tour }
 import ../helpers/small_tours {
@@ -156,11 +155,10 @@ test "the record follows edits, and is the same after a reload, in a second tab 
   tab.reload()
   expect listed(tab) == added and listed(open_tab("/")) == added
 
-  tab.click("Download")
-  tab.add_file("study.json", "application/json", tab.downloads()[0].body)
+  file = download(tab)
   for button in ["New", "The sample piece", "Replace"] { tab.click(button) }
   expect listed(tab) == []
-  tab.type(css("input[type=file]"), "study.json")
+  open_file(tab, file)
   expect tab.is_visible("Every passage is covered") and listed(tab) == added
 }
 
@@ -198,7 +196,7 @@ test "parts aren't kept unseen, if another tab has changed the piece and the new
   tab = open_tour(learned_tour())
   var newer = learned_tour()
   newer.tonight = 1
-  tab.store(:local, "tour", json.encode(newer), is_heard: false)
+  save_elsewhere(tab, newer, is_heard: false)
   tab.click("Keep these parts")
   expect tab.has_text(css(".toast"), "Another tab has changed the piece")
   expect listed(tab) == ["Woodblock, bar 4: from Ana to Ben"]

@@ -1,6 +1,6 @@
 import json
 import test_tabs { BrowserTab, css, open_tab, wait }
-import ../helpers/browsing { headline, open_tour, saved_tour }
+import ../helpers/browsing { headline, open_tour, save_elsewhere, saved_tour }
 import ../helpers/small_tours { passage_on, tour_of }
 import ../rules/tempo { Mark }
 import ../rules/tour { Tour }
@@ -120,7 +120,7 @@ test "no double click, on any button where things are entered, removes or splits
     after = saved_tour(tab)
     expect after.passages.size <= before.passages.size + 1
     expect every i, count in things_in(after) { count >= things_in(before)[i] - 1 }
-    tab.store(:local, "tour", json.encode(before))
+    save_elsewhere(tab, before)
     tab.reload()
     tab.click(opener)
   }

@@ -1,7 +1,7 @@
 // Edits that only make a piece easier, and so mustn't cost it a passage.
 import json
 import test_tabs { BrowserTab, css, open_tab }
-import ../helpers/browsing { open_tour }
+import ../helpers/browsing { download, open_file, open_tour, save_elsewhere }
 import ../helpers/edits { kept }
 import ../helpers/small_tours { passage_on, tour_of }
 import ../rules/tour { Tour }
@@ -43,10 +43,8 @@ test "a cut leaves the rest covered, after a reload, from a file and in a copy o
 
   tab.reload()
   expect plays_both(tab) and tab.is_visible(unchanged) == is_kept
-  tab.click("Download")
   elsewhere = open_tab("/", browser: "laptop")
-  elsewhere.add_file("piece.json", "application/json", tab.downloads()[0].body)
-  elsewhere.type(css("input[type=file]"), "piece.json")
+  open_file(elsewhere, download(tab))
   expect plays_both(elsewhere) and elsewhere.is_visible(unchanged) == is_kept
 }
 
@@ -81,7 +79,7 @@ test "it isn't taken off if another tab has given it a passage, and the news is 
   tour.delete_passage(2)
   tab = open_tour(tour)
   tab.click("Halls")
-  tab.store(:local, "tour", json.encode(cowbell_between_two()), is_heard: false)
+  save_elsewhere(tab, cowbell_between_two(), is_heard: false)
   tab.click("Take off Cowbell")
   expect tab.count(css(".instrument")) == 3 and tab.is_visible(covered)
 }

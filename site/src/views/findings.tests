@@ -1,5 +1,5 @@
 import test_tabs { css }
-import ../helpers/browsing { open_tour }
+import ../helpers/browsing { open_tour, verdict }
 import ../helpers/edits { pinned_as_planned }
 import ../helpers/long_tours { dense_tour, long_tour }
 import ../helpers/problems { place }
@@ -10,7 +10,7 @@ with test_tabs
 
 test "an impossible moment says what stops each player" {
   tab = open_tour(small_tour())
-  expect tab.texts(css(".verdict > *"))
+  expect verdict(tab)
     == ["4 of 5 passages covered", "No other sharing does better with this setup."]
   expect tab.texts(css(".reasons li")) == [
     "Ana has too few hands free while playing Gong.",
@@ -24,7 +24,7 @@ test "an impossible moment says what stops each player" {
 test "on a piece of real length, the verdict says that the search was cut short" {
   set_time_limit(120s)
   tab = open_tour(long_tour(0, 400))
-  expect tab.texts(css(".verdict > *"))
+  expect verdict(tab)
     == ["127 of 180 passages covered", "This is the best found before the search was cut short."]
   expect tab.count(css(".lane .block")) == 180 and tab.count(css(".uncovered .block")) == 53
   expect tab.count(css(".moment")) == 53 and tab.count(css(".reasons li")) == 3 * 53
@@ -35,7 +35,7 @@ test "the verdict says that the search was cut short, when a known sharing with 
   set_time_limit(120s)
   (tour, first_uncovered) = pinned_as_planned(dense_tour(91, 20, 5), 2)
   expect first_uncovered == 2
-  expect open_tour(tour).texts(css(".verdict > *"))
+  expect verdict(open_tour(tour))
     == ["22 of 27 passages covered", "This is the best found before the search was cut short."]
 }
 

@@ -1,6 +1,6 @@
 // The halves of a split passage count as one against the others, and as two in the figures.
 import test_tabs { css, open_tab }
-import ../helpers/browsing { headline, split, uncovered }
+import ../helpers/browsing { download, headline, open_file, split, uncovered }
 
 with test_tabs
 
@@ -25,10 +25,8 @@ test "the halves of the uncovered triangle push out nothing, in any hall, tab or
 
   tab.reload()
   expect uncovered(tab) == lost and tab.is_visible("No other sharing does better with this setup.")
-  tab.click("Download")
   elsewhere = open_tab("/", browser: "laptop")
-  elsewhere.add_file("piece.json", "application/json", tab.downloads()[0].body)
-  elsewhere.type(css("input[type=file]"), "piece.json")
+  open_file(elsewhere, download(tab))
   expect uncovered(elsewhere) == lost
 }
 

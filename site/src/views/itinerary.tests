@@ -1,6 +1,5 @@
-import json
 import test_tabs { BrowserTab, css, open_tab, wait }
-import ../helpers/browsing { open_tour, settled_rows, shown_rows }
+import ../helpers/browsing { open_tour, save_elsewhere, settled_rows, shown_rows, verdict }
 import ../helpers/edits { kept, shifted }
 import ../helpers/long_tours { long_tour }
 import ../helpers/small_tours {
@@ -82,7 +81,7 @@ test "on a long piece, a row that's cut short has the figures that the page then
   tab = open_itinerary(tour)
   expect settled_rows(tab)[1] == "Hall 2 | 122 of 180 | Cut short | 10 | 124"
   tab.click(css(".itinerary button", text: "Hall 2"))
-  expect tab.texts(css(".verdict > *"))
+  expect verdict(tab)
     == ["122 of 180 passages covered", "This is the best found before the search was cut short."]
   expect tab.count(css(".change")) == 10
   tab.click("Forget the learned parts")
@@ -95,7 +94,7 @@ test "a row chooses nothing if another tab has removed its hall, and the news is
   newer.tonight = each(1, 2)
   hall = copy newer.hall().name
   newer.remove_hall()
-  tab.store(:local, "tour", json.encode(newer), is_heard: false)
+  save_elsewhere(tab, newer, is_heard: false)
   tab.click(css(".itinerary button", text: hall))
   left = settled_rows(tab)
   expect left.size == 2 and left[0].starts_with("Home Tonight")

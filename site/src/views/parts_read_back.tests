@@ -4,11 +4,10 @@ import test_tabs { css }
 import ../helpers/browsing { open_tour }
 import ../helpers/edits { split_at_random }
 import ../helpers/long_tours { long_tour }
-import ../helpers/problems { crowded, detours, place }
+import ../helpers/problems { as_tour, crowded, detours, place }
 import ../rules/clock { Clock }
 import ../rules/problem { Entry, Grip, Problem }
 import ../rules/sharing { solve }
-import ../rules/tempo { TempoMap }
 import ../rules/tour { Tour }
 
 with test_tabs
@@ -189,9 +188,7 @@ test "every line of a full-length piece's parts agrees with the plan" {
 test "so does every line of a piece with many changes by a free hand" {
   set_time_limit(120s)
   seed = each(0..4)
-  Problem { cues, hall, limits, .. } = each(crowded(seed, 120), detours(seed, 2, 120))
-  passages = cues.map(cue => cue.passage)
-  var tour = Tour("Study", TempoMap.steady(1, 60), passages, ["Ana", "Ben"], limits, [hall])
+  var tour = as_tour(each(crowded(seed, 120), detours(seed, 2, 120)))
   tour.hall().placements.push(place("Block", 850))
   read_back(tour)
 }
@@ -199,8 +196,5 @@ test "so does every line of a piece with many changes by a free hand" {
 test "and of a piece where many passages have been split" {
   set_time_limit(120s)
   seed = each(0..2)
-  Problem { cues, hall, limits, .. } = crowded(seed, 80)
-  passages = cues.map(cue => cue.passage)
-  study = Tour("Study", TempoMap.steady(1, 60), passages, ["Ana", "Ben"], limits, [hall])
-  read_back(split_at_random(each(study, long_tour(seed, 200)), seed))
+  read_back(split_at_random(each(as_tour(crowded(seed, 80)), long_tour(seed, 200)), seed))
 }

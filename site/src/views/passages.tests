@@ -1,6 +1,5 @@
-import json
 import test_tabs { BrowserTab, css, open_tab }
-import ../helpers/browsing { open_tour, saved_tour }
+import ../helpers/browsing { open_tour, save_elsewhere, saved_tour }
 import ../helpers/problems { place }
 import ../helpers/small_tours { passage_on, small_tour, tour_of }
 import ../rules/score { Passage }
@@ -161,7 +160,7 @@ test "no step here loses a passage as another tab saved it, however late the new
   }
 
   theirs = edited_elsewhere(each(OtherEdit.all))
-  tab.store(:local, "tour", json.encode(theirs), is_heard: has_form and each(true, false))
+  save_elsewhere(tab, theirs, is_heard: has_form and each(true, false))
   tab.click(if has_form { "Save passage" } else { step })
   for passage in theirs.passages.filter(passage => not small_tour().passages.has(passage)) {
     expect saved_tour(tab).passages.has(passage)

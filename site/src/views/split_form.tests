@@ -1,6 +1,7 @@
-import json
 import test_tabs { BrowserTab, css, open_tab }
-import ../helpers/browsing { headline, open_tour, saved_tour, settled_rows, split }
+import ../helpers/browsing {
+  download, headline, open_file, open_tour, save_elsewhere, saved_tour, settled_rows, split,
+}
 import ../helpers/small_tours { passage_on, small_tour, tour_of, tour_with_offbeat_drum }
 import ../rules/score { Passage }
 import ../rules/tour { Tour }
@@ -68,11 +69,9 @@ test "a split holds in every hall, after a reload, in a second tab and from a fi
 
   tab.reload()
   expect has_both_halves(tab) and has_both_halves(open_tab("/"))
-  tab.click("Download")
   elsewhere = open_tab("/", browser: "laptop")
   expect not has_both_halves(elsewhere)
-  elsewhere.add_file("piece.json", "application/json", tab.downloads()[0].body)
-  elsewhere.type(css("input[type=file]"), "piece.json")
+  open_file(elsewhere, download(tab))
   expect has_both_halves(elsewhere)
 }
 
@@ -241,7 +240,7 @@ fn edited_elsewhere(other: OtherEdit) -> Tour {
 test "nothing is split if another tab has changed the passage, however late the news comes" {
   set_time_limit(120s)
   (tab, theirs) = (about_to_split_bells(), edited_elsewhere(each(OtherEdit.all)))
-  tab.store(:local, "tour", json.encode(theirs), is_heard: each(true, false))
+  save_elsewhere(tab, theirs, is_heard: each(true, false))
   tab.click("Split")
   expect tab.has_text(css(".toast"), "Another tab has changed this passage, so nothing was split.")
   expect saved_tour(tab) == theirs and tab.is_disabled("Undo")
@@ -255,7 +254,7 @@ test "the page still says so when the passage is gone, or is down to one bar" {
   var theirs = pinned_tour()
   done = each("deleted", "changed")
   if done == "deleted" { theirs.delete_passage(4) } else { theirs.split_passage(3, 2) }
-  tab.store(:local, "tour", json.encode(theirs), is_heard: false)
+  save_elsewhere(tab, theirs, is_heard: false)
   tab.click("Split")
   expect tab.has_text(css(".toast"), "Another tab has {done} this passage, so nothing was split.")
   expect saved_tour(tab) == theirs and not tab.is_visible("Split")
@@ -267,7 +266,7 @@ test "another tab's other edits don't stop a split, and aren't lost by it" {
   theirs.remove_player(0)
   theirs.delete_passage(1)
   theirs.save_passage(Passage { ..passage_on("Gong", 20, 21), id: theirs.unused_id() })
-  tab.store(:local, "tour", json.encode(theirs), is_heard: each(true, false))
+  save_elsewhere(tab, theirs, is_heard: each(true, false))
   tab.click("Split")
   theirs.split_passage(2, 3)
   expect saved_tour(tab) == theirs and selected(tab) == "Bells, bars 1–2"

@@ -1,7 +1,6 @@
-import json
 import random
 import test_tabs { BrowserTab, css, open_tab }
-import ../helpers/browsing { open_tour, saved_tour }
+import ../helpers/browsing { open_tour, save_elsewhere, saved_tour }
 import ../helpers/edits { kept }
 import ../helpers/small_tours { passage_on, tour_of }
 import ../rules/floor { Length }
@@ -124,7 +123,7 @@ test "whatever happens meanwhile, a mark with no meter typed changes no bar's be
       tour = saved_tour(tab)
     } else if meanwhile is :news | :late_news {
       tour.tempo.set(Mark { bar, beats: 32, bpm: 90 })
-      tab.store(:local, "tour", json.encode(tour), is_heard: meanwhile == :news)
+      save_elsewhere(tab, tour, is_heard: meanwhile == :news)
     }
 
     if meanwhile != :late_news {

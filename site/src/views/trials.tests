@@ -1,9 +1,8 @@
-import json
 import test_tabs { BrowserTab, css, wait }
-import ../helpers/browsing { open_tour }
+import ../helpers/browsing { open_tour, save_elsewhere }
 import ../helpers/long_tours { long_tour }
 import ../helpers/outcomes { helps_by }
-import ../helpers/problems { busy }
+import ../helpers/problems { as_tour, busy }
 import ../helpers/small_tours { learned_tour, passage_on, small_tour, tour_of }
 import ../rules/floor { Spot }
 import ../rules/hall { Placement }
@@ -79,7 +78,7 @@ test "an offer isn't taken if another tab has changed the piece, and the news is
   ask(tab)
   var newer = small_tour()
   newer.add_player()
-  tab.store(:local, "tour", json.encode(newer), is_heard: false)
+  save_elsewhere(tab, newer, is_heard: false)
   tab.click("Add another Drum")
   expect tab.is_visible("Every passage is covered") and tab.count(css(".instrument")) == 4
 }
@@ -103,7 +102,7 @@ test "after any edit in another tab, an offer is taken just if it's still about 
     :tonight => newer.add_hall()
   }
 
-  tab.store(:local, "tour", json.encode(newer), is_heard: false)
+  save_elsewhere(tab, newer, is_heard: false)
   tab.click("Add another Drum")
   expect tab.count(css("[aria-label='Drum 2']")) == if late is :title | :other_hall { 1 } else { 0 }
 }
@@ -238,9 +237,7 @@ fn best_offers(plan: Plan) -> List<Text> {
 
 test "on busy pieces with pins, each offer has the best spot that was tried, and the best is first" {
   set_time_limit(120s)
-  Problem { cues, hall, limits, .. } = busy(each(0..10), 12)
-  passages = cues.map(cue => cue.passage)
-  tour = Tour("Study", TempoMap.steady(1, 60), passages, ["Ana", "Ben", "Chi"], limits, [hall])
+  tour = as_tour(busy(each(0..10), 12))
   tab = open_tour(tour)
   ask(tab)
   expect tab.texts(css(".offer span")) == best_offers(solve(tour.problem()).plan)
