@@ -4,7 +4,7 @@ import ../rules/changes { Change }
 import ../rules/obstacles { learners_reason }
 import ../state/selection
 import ../state/session
-import ./findings { ReasonList }
+import ./reasons { ReasonList }
 
 pub view KeepButtons() {
   <div class="keeping">

@@ -7,8 +7,6 @@ header p { margin: 0; font-size: 0.8rem; }
 .details { display: grid; flex: 1; align-content: start; gap: 0.6rem; padding: 0.75rem 0.9rem; overflow-y: auto; }
 h3 { margin: 0; color: var(--muted-foreground); font: 700 0.68rem var(--font-sans); letter-spacing: 0.1em; text-transform: uppercase; }
 .moment button { color: var(--trouble); font-weight: 600; }
-.reasons { margin: 0.15rem 0 0; padding: 0; list-style: none; font-size: 0.8rem; line-height: 1.35; }
-.reasons li { margin: 2px 0; padding-left: 0.5rem; border-left: 3px solid var(--player, var(--trouble)); }
 .hint { margin: 0; color: var(--muted-foreground); font-size: 0.8rem; }
 
 @media (max-width: 60rem) {

@@ -4,8 +4,9 @@ import ../rules/words
 import ../state/selection
 import ../state/session
 import ./changes { Cause, describe }
-import ./findings { Reasons }
 import ./passage_form
+import ./pin_options { PinOptions }
+import ./reasons { Reasons }
 import ./split_form { SplitForm }
 
 pub view Inspector(position: Size) {
@@ -46,9 +47,4 @@ pub view Inspector(position: Size) {
     <SplitForm key={passage.id} passage={passage}/>
     <button on.click={passage_form.open(passage)}>"Edit this passage"</button>
   </div>
-}
-
-pub view PinOptions(players: List<Text>) {
-  <option value="">"Whoever is free"</option>
-  for player, name in players key player { <option value="{player}">{name}</option> }
 }

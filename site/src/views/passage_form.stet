@@ -5,10 +5,11 @@ import widgets/combobox { Combobox }
 import widgets/dialog { AlertDialog }
 import ../rules/catalog
 import ../rules/score { Hands, Passage, Sticks }
+import ../rules/seen { Seen, seen_in }
 import ../rules/tempo { Bar, Beat }
 import ../rules/tour { Tour }
 import ../state/session
-import ./inspector { PinOptions }
+import ./pin_options { PinOptions }
 
 // A new passage has no id until it's saved. `pin` is a position in `players`, who are those that
 // the form opened with, since another tab may change the tour's meanwhile.
@@ -24,15 +25,6 @@ data Draft {
   pin: Size? = none,
   players: List<Text> = [],
   replaces: Seen? = none,
-}
-
-// A passage as it was in the tour. Its pin is a name, since positions shift when a player leaves.
-pub data Seen { passage: Passage, pinned_to: Text? }
-
-pub fn seen_in(tour: Tour, id: Int?) -> Seen? {
-  passage = try tour.passages.first_where(other => other.id == id)
-  pinned_to = passage.pin.map(pin => tour.players[pin])
-  Seen { passage: Passage { ..passage, pin: none }, pinned_to }
 }
 
 data Mistake { message: Text }

@@ -2,9 +2,9 @@
 import unicode
 import widgets/toasts
 import ../rules/score { Passage }
+import ../rules/seen { seen_in }
 import ../state/session
 import ./once_button { OnceButton }
-import ./passage_form { seen_in }
 
 pub view SplitForm(passage: Passage) {
   // This is text, since a field that's tied to a number would refuse "34.5" in its own words.
