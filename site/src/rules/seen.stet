@@ -6,7 +6,7 @@ import ./tour { Tour }
 pub data Seen { passage: Passage, pinned_to: Text? }
 
 pub fn seen_in(tour: Tour, id: Int?) -> Seen? {
-  passage = try tour.passages.first_where(other => other.id == id)
+  passage = try tour.passage(try id)
   pinned_to = passage.pin.map(pin => tour.players[pin])
   Seen { passage: Passage { ..passage, pin: none }, pinned_to }
 }

@@ -62,6 +62,17 @@ test "both halves keep the pin, and nothing else changes, even an instrument tha
   ]
 }
 
+test "a half stays a half through any edit, until it's deleted and entered again" {
+  var tour = tour_with_offbeat_drum()
+  tour.split_passage(0, 3)
+  gong = Passage { ..passage_on("Gong", 20, 21, pin: 0), id: 1 }
+  tour.enter_passage(gong)
+  expect tour.passages[1] == Passage { ..gong, split_from: 0 }
+  tour.delete_passage(1)
+  tour.enter_passage(Passage { ..gong, id: tour.unused_id() })
+  expect tour.passages[1].split_from is none
+}
+
 test "whoever learned a passage has learned both halves, and otherwise nobody has" {
   var tour = learned_tour()
   tour.save_passage(Passage { ..passage_on("Cowbell", 20, 21), id: tour.unused_id() })

@@ -37,6 +37,8 @@ pub type Tour {
     delete_passage,
     remove_player,
   ] { @passages == old @passages }
+  // A half stays a half, of the same passage, through any edit.
+  claim every method except [hall] { keep_their_origins(old @passages, @passages) }
   claim every method except [hall, add_player, rename_player, remove_player] {
     @players == old @players
   }
@@ -85,6 +87,12 @@ fn pins_name_players(passages: [Passage], players: Size) -> Bool {
 fn have_their_own_ids(passages: [Passage]) -> Bool {
   every later in 0..passages.size {
     every earlier in 0..later { passages[earlier].id != passages[later].id }
+  }
+}
+
+spec fn keep_their_origins(before: [Passage], after: [Passage]) -> Bool {
+  every was in before {
+    every now in after { now.id != was.id or now.split_from == was.split_from }
   }
 }
 
@@ -199,11 +207,20 @@ pub fn Tour.instrument_names(self) -> List<Text> {
   names
 }
 
+pub fn Tour.passage(self, id: Int) -> read Passage? {
+  @passages.first_where(passage => passage.id == id)
+}
+
+// Only a split makes a half, so a passage that's saved is one just if it was already.
+fn Tour.with_its_origin(self, passage: Passage) -> Passage {
+  Passage { ..passage, split_from: @passage(passage.id)?.split_from }
+}
+
 fn is_same_name(a: Str, b: Str) -> Bool { unicode.name_key(a) == unicode.name_key(b) }
 
 // Returns the instrument that this passage has now, if what was typed is that in any capitals.
 fn Tour.own_instrument(self, typed: Passage) -> Text? {
-  instrument = (try @passages.first_where(passage => passage.id == typed.id)).instrument
+  instrument = (try @passage(typed.id)).instrument
   if is_same_name(instrument, typed.instrument) { instrument } else { none }
 }
 
@@ -227,7 +244,8 @@ pub fn Tour.enter_passage(edit self, typed: Passage) {
   spec own = old @own_instrument(typed)
   spec spelling = old @spelling_for(typed)
   spec is_correction = own is not none and not old @calls_for(spelling)
-  claim @passages.has(Passage { ..typed, instrument: spelling })
+  spec saved = old @with_its_origin(typed)
+  claim @passages.has(Passage { ..saved, instrument: spelling })
   claim keeps_every_spot(old @halls, @halls)
   claim every now in @passages {
     now.id == typed.id or (old @passages).any(was => was.id == now.id)
@@ -241,11 +259,11 @@ pub fn Tour.enter_passage(edit self, typed: Passage) {
   // If only the capitals were changed, then only they change.
   claim if is_correction
       and own is some(name)
-      and (old @passages).has(Passage { ..typed, instrument: name }) {
+      and (old @passages).has(Passage { ..saved, instrument: name }) {
     @is_respelled(old self, name, spelling)
   }
 
-  passage = Passage { ..typed, instrument: @spelling_for(typed) }
+  passage = Passage { ..@with_its_origin(typed), instrument: @spelling_for(typed) }
   if @own_instrument(typed) is some(name) and not @calls_for(passage.instrument) {
     @respell(name, passage.instrument)
   }
@@ -283,9 +301,10 @@ pub fn Tour.unused_id(self) -> Int {
 // all that another had to play, as when a name is corrected, it takes that one's places.
 pub fn Tour.save_passage(edit self, passage: Passage) {
   require (passage.pin else 0) < @players.size
+  spec saved = old @with_its_origin(passage)
   claim every other: Passage {
     @passages.has(other)
-      == if other.id == passage.id { other == passage } else { (old @passages).has(other) }
+      == if other.id == passage.id { other == saved } else { (old @passages).has(other) }
   }
 
   claim keeps_every_spot(old @halls, @halls)
@@ -299,9 +318,10 @@ pub fn Tour.save_passage(edit self, passage: Passage) {
     }
   }
 
+  stored = @with_its_origin(passage)
   match @passages.find_where(other => other.id == passage.id) {
-    some(position) => @passages[position] = passage
-    none => @passages.push(passage)
+    some(position) => @passages[position] = stored
+    none => @passages.push(stored)
   }
 }
 
@@ -313,7 +333,7 @@ spec fn keeps_every_spot(before: [Hall], after: [Hall]) -> Bool {
 
 // Returns the passage's instrument, if no other passage has it.
 fn Tour.needed_only_by(self, id: Int) -> Text? {
-  instrument = (try @passages.first_where(passage => passage.id == id)).instrument
+  instrument = (try @passage(id)).instrument
   if @passages.count(passage => passage.instrument == instrument) == 1 { instrument } else { none }
 }
 

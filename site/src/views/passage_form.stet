@@ -67,9 +67,8 @@ fn Draft.passage(self, tour: Tour) -> Passage {
     fail Mistake { message: "The passage can’t end before it begins." }
   }
 
-  id = @id else tour.unused_id()
   Passage {
-    id,
+    id: @id else tour.unused_id(),
     instrument,
     first_bar,
     first_beat,
@@ -78,7 +77,6 @@ fn Draft.passage(self, tour: Tour) -> Passage {
     sticks: @sticks,
     hands: @hands,
     pin: @pin_among(tour.players),
-    split_from: tour.passages.first_where(other => other.id == id)?.split_from,
   }
 }
 

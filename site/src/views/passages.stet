@@ -47,7 +47,7 @@ pub view Passages() {
 }
 
 view Cell(id: Int, field: Str, text: Str) {
-  passage = session.tour.passages.first_where(other => other.id == id) else return
+  passage = session.tour.passage(id) else return
 
   match field {
     "first_bar" => {
