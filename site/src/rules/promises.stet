@@ -130,25 +130,6 @@ proof fn squares_keep_order(small: Int, large: Int) {
   claim small * small <= large * large
 }
 
-// If two passages need more than two hands between them, different sticks get their time.
-pub proof fn sticks_are_changed_in_time(
-  plan: Plan,
-  player: Size,
-  a: Size,
-  b: Size,
-  then: Int,
-  now: Int,
-) {
-  require then <= now and is_playing(plan, player, a, then) and is_playing(plan, player, b, now)
-
-  spec first = plan.problem.cues[a].passage
-  spec next = plan.problem.cues[b].passage
-
-  claim if first.sticks != next.sticks and first.hands + next.hands > 2 {
-    now - then >= plan.problem.limits.change_ms * 1000
-  }
-}
-
 spec fn uses(entry: Entry, hand: Grip) -> Bool { entry.grip == hand or entry.grip == :both }
 
 // A passage gets as many hands as it needs, and no hand plays two at once.

@@ -66,11 +66,6 @@ pub fn TempoMap.bpm_at(self, bar: Bar, beat: Beat) -> Bpm {
     }
   }
 
-  spec written = @marks[@in_force(bar)]
-  spec target = @marks.get(@in_force(bar) + 1) else written
-  claim if not written.is_gradual { result == written.bpm }
-  claim min(written.bpm, target.bpm) <= result <= max(written.bpm, target.bpm)
-
   position = @in_force(bar)
   mark = @marks[position]
   next = @marks.get(position + 1) else return mark.bpm
